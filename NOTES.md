@@ -1,0 +1,46 @@
+# Notes
+
+## Open questions
+- **What if a managing editor or an editor is one of a paper's authors?** The brief doesn't say. Here they are only an author on that paper, so a journal whose only managing editor submits one needs a second to route it. The register can't know of a co-author who isn't listed by account, or make someone forget a name that they saw before they were listed.
+- **May an author read why an entry was changed?** Typed words could name a reviewer. So each late entry and correction has a reason from a fixed list, which the author sees, and may have a typed note, which they don't.
+- **Do reviewers see who wrote a paper?** The brief only hides the reviewers. Here the authors are hidden too.
+
+## Rules that always hold
+1. The days charged to the office, the editor, the reviewers and the author add up to the manuscript's age. A day on which several reviewers have it is charged once.
+2. Nothing that has been written on a slip is ever changed or removed. A correction is a new entry, and the earlier one stays readable.
+3. Every entry says who wrote it and on what day, and nobody can choose either. A late entry or a correction also says why.
+4. Nothing is recorded for a day that hasn't come.
+5. What the register said on a past day never changes.
+6. A slip always tells a story that could have happened. Nobody returns a paper that they didn't have.
+7. An edit made from an outdated slip is refused, and no part of it is saved.
+8. Authors never learn who reviewed them: not from the slip, its history, a search, a report or a refusal, whatever other role they have.
+9. Nobody reviews or edits their own paper.
+10. Reviewers see only their own assignments.
+11. People record and correct only their own handovers. The office may do so for anyone, and an editor may record for their reviewers.
+
+Sample papers are the one exception, to rules 2, 3 and 5: they come with a made-up past, are marked as samples, and can be cleared away.
+
+## Who may see and do what
+An account is a managing editor's, an editor's or a member's. What it may do with a manuscript depends on the first of these that fits.
+
+| On this manuscript | Sees | Records |
+|-|-|-|
+| One of its authors | The slip and its history, with "Reviewer 1" in place of each name. The decision only once its letter has gone. Their own notes | A new version, or a withdrawal |
+| Once listed as an author, and since removed | Nothing | Nothing |
+| A managing editor ("the office") | Everything | Any handover, any correction, and changes to the title and authors |
+| Its editor, until another is assigned | Everything | Sending it to reviewers, what came back, the decision, or handing it back |
+| One of its reviewers | The title, and their own assignments and notes | Their report, or that they decline |
+| Anyone else | Nothing, not even that it exists | Nothing |
+
+Anyone may join, and submit a paper of their own. Only a managing editor registers someone else's, invites people, gives roles, reads "Where the months went" and loads the samples.
+
+## Other rules
+- A day is charged to whoever has the manuscript when that day ends. Its age stops when it's accepted, rejected or withdrawn.
+- Days are the journal's, in the server's time zone, wherever the reader is.
+- A manuscript is overdue after 7 days with the office, 14 with the editor or 28 with any one reviewer. An author has 14 days for fixes, 30 for a minor revision and 60 for a major one.
+- A decision or a withdrawal ends any review that's still out. A report that came before that can still be entered late.
+- A reviewer keeps the same number in every round.
+- A correction can change a line's day, its editor or its decision. For any other mistake, strike the line out and record it afresh. Neither is allowed if a later line would then make no sense.
+- Once the office has corrected a line, only the office can correct it again. Only the office can correct the day of submission.
+- A reviewer's slip is only outdated by a change to their own assignment.
+- A day before the year 2000 is refused as a slip of the keyboard.
