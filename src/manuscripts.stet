@@ -1,0 +1,26 @@
+// Entering a manuscript in the register.
+import server/backend { Now, ServerZone, User }
+import ../share/typed { CoAuthors, Title }
+import ./access
+import ./slip { Details, Slip }
+import ./state { State }
+
+// Opens a slip for the caller's own paper, and returns its number.
+export mutation submit(
+  user: User,
+  edit db: State,
+  now: Now,
+  zone: ServerZone,
+  title: Title,
+  co_authors: CoAuthors,
+) -> Text {
+  db.numbers_issued += 1
+  number: Text = "MS-{db.numbers_issued.zero_pad(4)}"
+  details = Details { title, author_ids: [user.id], co_authors }
+  db.slips.insert(number, Slip { details, submitted_on: zone.to_local(now).date })
+  number
+}
+
+export query titles(user: User, db: State) -> List<Text> {
+  access.slips(db, user).map(((number, saved)) => "{number} {saved.details.title}")
+}
