@@ -1,0 +1,169 @@
+// Follows a manuscript's handovers in the order that they happened, to find whose desk it's on and
+// whom each day of waiting is charged to.
+import time { Date, days_between }
+import ../share/custody { Days, Decision, Desk, Ending, Stage }
+import ./handover { Handover, Seat, Step }
+
+// An unbroken time on one desk. It has the day on which it began, and not the day on which it
+// ended, so a day belongs to whoever has the manuscript that night.
+pub data Stay { desk: Desk, editor_id: Text?, from: Date, until: Date }
+  where days_between(from, until) >= 0
+
+pub fn Stay.days(self) -> Int { days_between(@from, @until) }
+
+pub data OpenReview { seat: Seat, sent_on: Date }
+pub data PastReview { seat: Seat, sent_on: Date, ended_on: Date, ending: Ending }
+
+// A handover that couldn't have happened, and the stage that the manuscript was at.
+pub data Misfit { handover: Handover, stage: Stage }
+
+pub type Route {
+  pub readonly submitted_on: Date,
+  pub readonly stage: Stage = :checking,
+  pub readonly since: Date,  // the day that it came to this desk, or was closed
+  pub readonly editor_id: Text? = none,
+  pub readonly decision: Decision? = none,  // the latest
+  pub readonly open_reviews: List<OpenReview> = [],
+  pub readonly past_reviews: List<PastReview> = [],
+  latest_day: Date,
+  past_stays: List<Stay> = [],
+}
+  claim days_between(@since, @latest_day) >= 0
+  claim @past_stays.sum(stay => stay.days()) == days_between(@submitted_on, @since)
+  // The reviewers are charged while one of them has the manuscript, and at no other time.
+  claim (@stage.desk == :reviewers) == (@open_reviews.size > 0)
+
+// Fails with the first Misfit.
+pub fn Route.of(first: Handover, rest: [Handover]) -> Route {
+  if first.step is not :submitted { fail Misfit { handover: first, stage: :checking } }
+  var route = Route { submitted_on: first.on, since: first.on, latest_day: first.on }
+  for handover in rest { route.follow(handover) }
+  route
+}
+
+// Whether this step could be the next.
+pub fn Route.allows(self, step: Step) -> Bool {
+  match step {
+    :submitted => false
+    :sent_back => @stage is :checking
+    :assigned(id) => @stage is :checking or (@is_in_editors_care() and @editor_id != id)
+    :handed_back => @stage is :with_editor
+    :sent_for_review(seat) => @is_in_editors_care() and not @is_out_with(seat)
+    :reported(seat) | :declined(seat) | :recalled(seat) => @is_out_with(seat)
+    :decided(_) => @is_in_editors_care()
+    :letter_sent(decision) => @stage is :decided and @decision == decision
+    :resubmitted => @stage.desk == :author
+    :withdrawn => @stage.desk is not none
+  }
+}
+
+fn Route.is_in_editors_care(self) -> Bool { @stage is :with_editor | :in_review }
+
+pub fn Route.is_out_with(self, seat: Seat) -> Bool {
+  @open_reviews.any(review => review.seat == seat)
+}
+
+fn Route.follow(edit self, handover: Handover) {
+  Handover { step, on } = handover
+  desk = @stage.desk else fail Misfit { handover, stage: @stage }
+  if days_between(@latest_day, on) < 0 or not @allows(step) {
+    fail Misfit { handover, stage: @stage }
+  }
+
+  (open_reviews, ended) = reviews_after(@open_reviews, handover)
+  stage = stage_after(step, has_reviews_out: not open_reviews.is_empty())
+  if stage != @stage or (stage is :with_editor and step is :assigned(_)) {
+    @past_stays.push(Stay { desk, editor_id: @editor_id, from: @since, until: on })
+    @since = on
+  }
+
+  if step is :assigned(id) { @editor_id = id }
+  if step is :decided(decision) { @decision = decision }
+  (@stage, @open_reviews, @latest_day) = (stage, open_reviews, on)
+  @past_reviews.extend(ended)
+}
+
+fn stage_after(step: Step, has_reviews_out: Bool) -> Stage {
+  if has_reviews_out { return :in_review }
+  match step {
+    :submitted | :handed_back | :resubmitted => :checking
+    :sent_back => :being_fixed
+    :assigned(_) | :sent_for_review(_) | :reported(_) | :declined(_) | :recalled(_) => :with_editor
+    :decided(_) => :decided
+    :letter_sent(decision) => decision.next
+    :withdrawn => :withdrawn
+  }
+}
+
+// Returns the reviews that are out after a handover, and those that it ends.
+fn reviews_after(out: [OpenReview], handover: Handover) -> (List<OpenReview>, List<PastReview>) {
+  var open = List<OpenReview>(), ended = List<PastReview>()
+  for review in out {
+    if ending_of(review.seat, handover.step) is some(ending) {
+      OpenReview { seat, sent_on } = review
+      ended.push(PastReview { seat, sent_on, ended_on: handover.on, ending })
+    } else {
+      open.push(review)
+    }
+  }
+
+  if handover.step is :sent_for_review(seat) {
+    open.push(OpenReview { seat, sent_on: handover.on })
+  }
+
+  (open, ended)
+}
+
+fn ending_of(seat: Seat, step: Step) -> Ending? {
+  match step {
+    :reported(whose) if whose == seat => :reported
+    :declined(whose) if whose == seat => :declined
+    :recalled(whose) if whose == seat => :recalled
+    :decided(_) | :withdrawn => :released
+    else => none
+  }
+}
+
+// ## Counting days
+
+// The days from submission to today, or to the day that it was closed.
+pub fn Route.age(self, today: Date) -> Int {
+  // If the server's clock is set back, today can be before the last handover.
+  is_running = @stage.desk is not none and days_between(@since, today) > 0
+  days_between(@submitted_on, if is_running { today } else { @since })
+}
+
+// Every stay so far, in order. The one that's under way ends today.
+pub fn Route.stays(self, today: Date) -> List<Stay> {
+  var stays = copy @past_stays
+  if @stage.desk is some(desk) {
+    until = if days_between(@since, today) > 0 { today } else { @since }
+    stays.push(Stay { desk, editor_id: @editor_id, from: @since, until })
+  }
+
+  stays
+}
+
+pub fn Route.days(self, today: Date) -> Days {
+  claim result.total() == @age(today)
+
+  // Nobody is charged less than nothing, so nobody is charged more than the manuscript's age.
+  claim result.office >= 0 and result.editor >= 0 and result.reviewers >= 0 and result.author >= 0
+
+  var days = Days {}
+  stays = @stays(today)
+  for done, stay in stays {
+    invariant days.total() == stays[..done].sum(earlier => earlier.days())
+    invariant days.office >= 0 and days.editor >= 0 and days.reviewers >= 0 and days.author >= 0
+
+    days.charge(stay.desk, stay.days())
+  }
+
+  days
+}
+
+// The last day on which it isn't overdue. Under review, that goes by the oldest review that's out.
+pub fn Route.due_on(self) -> Date? {
+  if @stage.desk is none { return none }
+  (@open_reviews.first()?.sent_on else @since).plus_days(@stage.allowance)
+}
