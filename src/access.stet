@@ -6,5 +6,5 @@ import ./state { State }
 
 // The slips that the user may see, with their numbers.
 pub fn slips(db: State, user: User) -> List<(Text, Slip)> {
-  db.slips.all().to_list().filter(((_, saved)) => saved.details.author_ids.has(user.id))
+  db.slips.all().to_list().filter(((_, saved)) => saved.details().author_ids.has(user.id))
 }

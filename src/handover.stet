@@ -21,3 +21,11 @@ pub type Step =
   | withdrawn
 
 pub data Handover { step: Step, on: Date }
+
+// The reviewer that a step is about, if any.
+pub fn Step.seat(self) -> Seat? {
+  match self {
+    :sent_for_review(seat) | :reported(seat) | :declined(seat) | :recalled(seat) => seat
+    else => none
+  }
+}

@@ -2,7 +2,8 @@
 import server/backend { Now, ServerZone, User }
 import ../share/typed { CoAuthors, Title }
 import ./access
-import ./slip { Details, Slip }
+import ./handover { Handover }
+import ./slip { Change, Details, Entry, Slip }
 import ./state { State }
 
 // Opens a slip for the caller's own paper, and returns its number.
@@ -17,10 +18,13 @@ export mutation submit(
   db.numbers_issued += 1
   number: Text = "MS-{db.numbers_issued.zero_pad(4)}"
   details = Details { title, author_ids: [user.id], co_authors }
-  db.slips.insert(number, Slip { details, submitted_on: zone.to_local(now).date })
+  today = zone.to_local(now).date
+  change = Change.recorded(Handover { step: :submitted, on: today }, 0)
+  entry = Entry { change, by: :author(user.id), written_on: today }
+  db.slips.insert(number, Slip { first_details: details, entries: [entry] })
   number
 }
 
 export query titles(user: User, db: State) -> List<Text> {
-  access.slips(db, user).map(((number, saved)) => "{number} {saved.details.title}")
+  access.slips(db, user).map(((number, saved)) => "{number} {saved.details().title}")
 }

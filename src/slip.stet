@@ -1,7 +1,175 @@
-// A manuscript's routing slip.
+// A manuscript's routing slip. All that's saved is a list of entries, in the order that they were
+// written down. The lines that stand today, or stood on any earlier day, are worked out from those.
 import time { Date }
+import ../share/reasons { Reason }
 import ../share/typed { CoAuthors, Title }
+import ./handover { Handover, Seat }
+import ./route { Misfit, Route }
 
 pub data Details { title: Title, author_ids: List<Text>, co_authors: CoAuthors = "" }
 
-pub data Slip { details: Details, submitted_on: Date }
+// Someone's part in one manuscript.
+pub type Party = office(id: Text) | editor(id: Text) | author(id: Text) | reviewer(Seat)
+
+// `place` is the new line's position among those that stood when it was written, which settles the
+// order of handovers on the same day. `replaces` is the position of an earlier entry.
+pub type Change =
+  | recorded(handover: Handover, place: Size)
+  | corrected(replaces: Size, handover: Handover, place: Size)
+  | struck(replaces: Size)
+  | amended(Details)
+
+pub fn Change.handover(self) -> Handover? {
+  match self {
+    :recorded(handover, _) | :corrected(_, handover, _) => handover
+    else => none
+  }
+}
+
+pub fn Change.replaces(self) -> Size? {
+  match self {
+    :corrected(earlier, _, _) | :struck(earlier) => earlier
+    else => none
+  }
+}
+
+pub data Entry { change: Change, by: Party, written_on: Date, reason: Reason? = none }
+  where is_in_the_past(change, written_on) and (reason is not none or is_timely(change, written_on))
+
+fn is_in_the_past(change: Change, today: Date) -> Bool {
+  (change.handover()?.on else today) <= today
+}
+
+// Whether a change needs no reason.
+pub fn is_timely(change: Change, today: Date) -> Bool {
+  change is :recorded(handover, _) and handover.on == today
+}
+
+pub data Slip { first_details: Details, entries: List<Entry>, is_sample: Bool = false }
+
+// A handover that stands, and the position of the entry that last wrote it.
+pub data Line { entry: Size, handover: Handover }
+
+// The lines that stand, in the order that they happened.
+pub fn Slip.lines(self) -> List<Line> {
+  var lines = List<Line>()
+  for position, entry in @entries {
+    if entry.change.replaces() is some(earlier) { lines.retain(line => line.entry != earlier) }
+    if entry.change is :recorded(handover, place) | :corrected(_, handover, place) {
+      lines.insert(place, Line { entry: position, handover })
+    }
+  }
+
+  lines
+}
+
+pub fn Slip.route(self) -> Route {
+  route_of(@handovers()) catch _ { panic("State.rules saves no slip that doesn't make sense") }
+}
+
+pub fn Slip.makes_sense(self) -> Bool {
+  _ = route_of(@handovers()) catch _ { return false }
+  true
+}
+
+fn Slip.handovers(self, without: Size? = none) -> List<Handover> {
+  @lines().filter(line => line.entry != without).map(line => copy line.handover)
+}
+
+fn route_of(handovers: [Handover]) -> Route {
+  Route.of(handovers.first() else panic("a slip keeps its first line"), handovers[1..])
+}
+
+// The handover that an entry wrote or struck out.
+pub fn Slip.subject_of(self, entry: Entry) -> Handover? {
+  if entry.change is :struck(earlier) { return @entries[earlier].change.handover() }
+  entry.change.handover()
+}
+
+// ## The title and the authors
+
+// Every version of them, from the first to the one that stands.
+pub fn Slip.all_details(self) -> List<Details> {
+  var all: List<Details> = [@first_details]
+  for entry in @entries {
+    if entry.change is :amended(details) { all.push(details) }
+  }
+
+  all
+}
+
+pub fn Slip.details(self) -> Details { @all_details().last() else never }
+
+pub fn Slip.has_listed_as_author(self, id: Str) -> Bool {
+  @first_details.author_ids.has(id)
+    or @entries.any(entry => entry.change is :amended(details) and details.author_ids.has(id))
+}
+
+// ## Earlier days
+
+// The slip as it read at the end of a day, or none if it hadn't been opened.
+pub fn Slip.as_of(self, day: Date) -> Slip? {
+  written = @entries.find_where(entry => entry.written_on > day) else @entries.size
+  if written == 0 { return none }
+  Slip { first_details: @first_details, entries: @entries[..written], is_sample: @is_sample }
+}
+
+// Whether this is an earlier slip with nothing done to it but the adding of entries.
+pub fn Slip.continues(self, earlier: Slip) -> Bool {
+  @first_details == earlier.first_details
+    and @is_sample == earlier.is_sample
+    and @entries.size >= earlier.entries.size
+    and @entries[..earlier.entries.size] == earlier.entries
+}
+
+// Nothing that's written after a day changes what the slip said on it.
+pub proof fn the_past_is_fixed(earlier: Slip, later: Slip, day: Date) {
+  require later.continues(earlier)
+  require every i in earlier.entries.size..later.entries.size { later.entries[i].written_on > day }
+  claim later.as_of(day) == earlier.as_of(day)
+}
+
+// ## Preparing a change
+// Each of these fails with a Misfit if the slip would then make no sense.
+
+pub fn Slip.recording(self, handover: Handover) -> Change {
+  :recorded(handover, place_for(handover, @handovers(), preferred: none))
+}
+
+pub fn Slip.correcting(self, entry: Size, handover: Handover) -> Change {
+  old_place = @lines().find_where(line => line.entry == entry)
+  :corrected(entry, handover, place_for(handover, @handovers(without: entry), old_place))
+}
+
+// The first line can't be struck out, since every slip starts with a submission.
+pub fn Slip.striking(self, entry: Size) -> Change {
+  first = @lines()[0]
+  if first.entry == entry { fail Misfit { handover: first.handover, stage: :checking } }
+  _ = route_of(@handovers(without: entry))
+  :struck(entry)
+}
+
+// A handover goes as late in its day as it can. That isn't always last: a report may be written
+// down after the decision that it led to, on the same day.
+fn place_for(handover: Handover, others: [Handover], preferred: Size?) -> Size {
+  if preferred is some(place) and fits_at(place, handover, others) { return place }
+  earliest = others.count(other => other.on < handover.on)
+  latest = others.count(other => other.on <= handover.on)
+  for place in reverse earliest..=latest {
+    if fits_at(place, handover, others) { return place }
+  }
+
+  _ = route_of(inserted(latest, handover, others))  // This fails, and says what doesn't fit.
+  latest
+}
+
+fn fits_at(place: Size, handover: Handover, others: [Handover]) -> Bool {
+  _ = route_of(inserted(place, handover, others)) catch _ { return false }
+  true
+}
+
+fn inserted(place: Size, handover: Handover, others: [Handover]) -> List<Handover> {
+  var all: List<Handover> = copy others
+  all.insert(place, handover)
+  all
+}

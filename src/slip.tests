@@ -1,0 +1,111 @@
+import ./handover { Step }
+import ./route { day }
+
+// Ann's paper, with each of these steps written down by the office on the day that it happened.
+pub fn slip_with(steps: [(Int, Step)]) -> Slip {
+  var made = Slip { first_details: Details { title: "Tides", author_ids: ["ann"] }, entries: [] }
+  write(edit made, :recorded(at(0, :submitted), 0), 0)
+  for (number, step) in steps { write(edit made, made.recording(at(number, step)), number) }
+  made
+}
+
+pub fn at(number: Int, step: Step) -> Handover { Handover { step, on: day(number) } }
+
+fn write(edit written: Slip, change: Change, today: Int) {
+  written.entries.push(Entry { change, by: :office("mo"), written_on: day(today), reason: :other })
+}
+
+test "a late entry goes where it happened, and leaves what the slip said before it was written" {
+  var tides = slip_with([(1, :assigned("ed")), (20, :decided(:reject))])
+  write(edit tides, tides.recording(at(5, :sent_for_review(1))), 30)
+  expect tides.lines().map(line => line.entry) == [0, 1, 3, 2]
+  expect tides.route().days(day(30)).reviewers == 15
+  expect tides.as_of(day(29))?.route().days(day(29)).reviewers == 0
+  expect tides.as_of(day(30)) == tides and tides.as_of(day(-1)) is none
+}
+
+test "a report that's written down after the decision of the same day goes before it" {
+  tides = slip_with([
+    (1, :assigned("ed")),
+    (2, :sent_for_review(1)),
+    (9, :decided(:accept)),
+    (9, :reported(1)),
+  ])
+  expect tides.route().past_reviews.map(review => review.ending) == [:reported]
+}
+
+test "a manuscript can go to the author and back twice in one day" {
+  tides = slip_with([(1, :sent_back), (1, :resubmitted), (1, :sent_back), (1, :resubmitted)])
+  expect tides.lines().map(line => line.entry) == [0, 1, 2, 3, 4]
+}
+
+test "a correction replaces a line, and keeps its place among others of its day" {
+  var tides = slip_with([(1, :assigned("ed")), (1, :assigned("flo"))])
+  write(edit tides, tides.correcting(1, at(1, :assigned("gus"))), 5)
+  expect tides.lines().map(line => line.entry) == [0, 3, 2]
+  expect tides.route().editor_id == "flo"
+    and tides.entries[1].change.handover()?.step == :assigned("ed")
+}
+
+test "a correction can move a line past another" {
+  var tides = slip_with([(1, :assigned("ed")), (2, :sent_for_review(1)), (4, :sent_for_review(2))])
+  write(edit tides, tides.correcting(2, at(6, :sent_for_review(1))), 9)
+  expect tides.lines().map(line => line.entry) == [0, 1, 3, 4]
+}
+
+test "no change may leave a later line making no sense" {
+  tides = slip_with([(1, :assigned("ed")), (2, :sent_for_review(1)), (9, :reported(1))])
+  expect tides.striking(2) fails Misfit { handover, .. } and handover == at(9, :reported(1))
+  expect tides.correcting(2, at(10, :sent_for_review(1))) fails _
+  expect tides.correcting(0, at(2, :submitted)) fails _
+  expect tides.recording(at(5, :withdrawn)) fails _
+  expect slip_with([]).striking(0) fails _
+}
+
+test "the latest title stands, and someone who was once an author is remembered" {
+  var tides = slip_with([])
+  write(edit tides, :amended(Details { title: "Waves", author_ids: ["bo"] }), 3)
+  expect tides.details().title == "Waves" and tides.as_of(day(2))?.details().title == "Tides"
+  expect tides.has_listed_as_author(each("ann", "bo")) and not tides.has_listed_as_author("cy")
+}
+
+const some_steps: List<Step> = [
+  :assigned("ed"),
+  :assigned("flo"),
+  :sent_for_review(1),
+  :sent_for_review(2),
+  :reported(1),
+  :declined(2),
+  :decided(:minor_revision),
+  :letter_sent(:minor_revision),
+  :resubmitted,
+  :sent_back,
+]
+
+type Attempt = record(step: u8, days_ago: u8) | move(line: u8, days_ago: u8) | strike(line: u8)
+
+fn change_for(attempt: Attempt, current: Slip, today: Int) -> Change {
+  lines = current.lines()
+  match attempt {
+    :record(step, days_ago) =>
+      current.recording(at(today - Int(days_ago) % 4, some_steps[Int(step) % some_steps.size]))
+    :move(choice, days_ago) => {
+      line = lines[Int(choice) % lines.size]
+      current.correcting(line.entry, at(today - Int(days_ago) % 9, line.handover.step))
+    }
+    :strike(choice) => current.striking(lines[Int(choice) % lines.size].entry)
+  }
+}
+
+test "after any run of changes, the slip reads for each past day as it did then" (
+  attempts: List<Attempt>,
+) {
+  var tides = slip_with([(0, :assigned("ed"))]), evenings = List<Slip>()
+  for today, attempt in attempts {
+    write(edit tides, change_for(attempt, tides, today), today) catch _ {}
+    expect tides.makes_sense()
+    evenings.push(tides)
+  }
+
+  for number, evening in evenings { expect tides.as_of(day(number)) == evening }
+}
