@@ -1,10 +1,67 @@
-// Who may see and do what. Queries and mutations get their slips from here, and don't test the user
-// themselves.
+// The only way to look inside a saved slip, its list of reviewers or its notes. Queries and
+// mutations get a Dossier from here, which has no name that its reader may not learn.
+import calls
+import time { Date }
 import server/backend { User }
-import ./slip { Slip }
-import ./state { State }
+import server/private_rows
+import ../share/roles { Role }
+import ./parties { is_insider }
+import ./slip { Party, Slip }
+import ./state { journal, State }
 
-// The slips that the user may see, with their numbers.
-pub fn slips(db: State, user: User) -> List<(Text, Slip)> {
-  db.slips.all().to_list().filter(((_, saved)) => saved.details().author_ids.has(user.id))
+// One manuscript, opened for one person. Only this module can make one.
+pub type Dossier {
+  pub readonly number: Text,
+  pub readonly slip: Slip,
+  pub readonly party: Party,
+  pub readonly reviewer_ids: List<Text>,
 }
+  claim is_insider(@party) or @reviewer_ids.is_empty()
+
+// Returns none if there's no such manuscript, or the user has no part in it.
+pub fn open(db: State, user: User, number: Str) -> Dossier? {
+  // Whatever their role, someone who has ever been listed as an author gets no reviewer's name.
+  claim if result is some(found) and found.slip.has_listed_as_author(user.id) {
+    found.party == :author(user.id) and found.reviewer_ids.is_empty()
+  }
+
+  claim if result is some(found) and user.role < Role.editor.rank { found.reviewer_ids.is_empty() }
+
+  reader = private_rows.read_as(journal)
+  stored = try db.slips.get(number)
+  saved = try stored.read(reader)
+  sealed = db.reviewers.get(number)
+  reviewer_ids: List<Text> = sealed?.read(reader) else []
+  party = try parties.party_of(saved, reviewer_ids, user.id, user.role)
+  Dossier {
+    number,
+    slip: saved,
+    party,
+    reviewer_ids: if is_insider(party) { reviewer_ids } else { [] },
+  }
+}
+
+// A stranger gets the same answer whether or not the manuscript exists.
+pub fn dossier(db: State, user: User, number: Str) -> Dossier {
+  open(db, user, number) else fail calls.not_found("You have no manuscript with that number.")
+}
+
+pub fn all_dossiers(db: State, user: User) -> List<Dossier> {
+  db.slips.all().keys().filter_map(number => open(db, user, number))
+}
+
+// The note that was typed with an entry. It may name a reviewer, so only insiders and its writer
+// can read it.
+pub fn note(db: State, opened: Dossier, position: Size) -> Text? {
+  claim if result is not none {
+    is_insider(opened.party) or opened.slip.entries.get(position)?.by == opened.party
+  }
+
+  entry = try opened.slip.entries.get(position)
+  if not is_insider(opened.party) and entry.by != opened.party { return none }
+  stored = try db.notes.get((opened.number, position))
+  stored.read(private_rows.read_as(journal))
+}
+
+// As it read at the end of a day. The reader keeps the part that they have today.
+pub fn Dossier.as_of(self, day: Date) -> Dossier? { Dossier { ..self, slip: try @slip.as_of(day) } }

@@ -1,6 +1,7 @@
 // One thing that happened to a manuscript.
 import time { Date }
 import ../share/custody { Decision }
+import ../share/kinds { Kind }
 
 // A reviewer's number on one manuscript, as in "Reviewer 2". A slip has only these, and never a
 // reviewer's name or account.
@@ -28,4 +29,19 @@ pub fn Step.seat(self) -> Seat? {
     :sent_for_review(seat) | :reported(seat) | :declined(seat) | :recalled(seat) => seat
     else => none
   }
+}
+
+pub table Step.kind(self) -> Kind {
+  :submitted          => :submitted
+  :sent_back          => :sent_back
+  :assigned(_)        => :assigned
+  :handed_back        => :handed_back
+  :sent_for_review(_) => :sent_for_review
+  :reported(_)        => :reported
+  :declined(_)        => :declined
+  :recalled(_)        => :recalled
+  :decided(_)         => :decided
+  :letter_sent(_)     => :letter_sent
+  :resubmitted        => :resubmitted
+  :withdrawn          => :withdrawn
 }

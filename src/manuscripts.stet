@@ -1,10 +1,11 @@
 // Entering a manuscript in the register.
 import server/backend { Now, ServerZone, User }
+import server/private_rows { Private }
 import ../share/typed { CoAuthors, Title }
 import ./access
 import ./handover { Handover }
 import ./slip { Change, Details, Entry, Slip }
-import ./state { State }
+import ./state { journal, State }
 
 // Opens a slip for the caller's own paper, and returns its number.
 export mutation submit(
@@ -21,10 +22,10 @@ export mutation submit(
   today = zone.to_local(now).date
   change = Change.recorded(Handover { step: :submitted, on: today }, 0)
   entry = Entry { change, by: :author(user.id), written_on: today }
-  db.slips.insert(number, Slip { first_details: details, entries: [entry] })
+  db.slips.insert(number, Private(journal, Slip { first_details: details, entries: [entry] }))
   number
 }
 
 export query titles(user: User, db: State) -> List<Text> {
-  access.slips(db, user).map(((number, saved)) => "{number} {saved.details().title}")
+  access.all_dossiers(db, user).map(found => "{found.number} {found.slip.details().title}")
 }

@@ -1,9 +1,12 @@
 // What the server saves, and the rules that it follows. Rows are held in memory, and each change is
 // synced to a log on disk before the reply is sent.
 import server/members
+import server/private_rows { Private, Reader }
 import server/saved_state
 import server/store
 import ../share/roles { Role }
+import ./parties
+import ./rules
 import ./slip { Slip }
 
 pub type UserName = Text
@@ -11,9 +14,17 @@ pub type UserName = Text
 
 pub type Names = store.Table<Text, UserName>
 
+// The owner of every private row. access.stet decides who reads them.
+pub const journal: Str = "journal"
+
+// The private tables go by a manuscript's number. What could give a reviewer away is kept off the
+// slip, in tables of its own.
 pub type State {
-  pub names: Names = store.Table(),                    // by account id
-  pub slips: store.Table<Text, Slip> = store.Table(),  // by manuscript number
+  pub names: Names = store.Table(),  // by account id
+  pub slips: store.Table<Text, Private<Slip>> = store.Table(),
+  // Reviewer 1's id is first.
+  pub reviewers: store.Table<Text, Private<List<Text>>> = store.Table(),
+  pub notes: store.Table<(Text, Int), Private<Text>> = store.Table(),  // and by an entry's position
   pub numbers_issued: Int = 0,
 }
 
@@ -37,12 +48,78 @@ pub State is saved_state.Stored {
 
   // This runs after every change. If a rule is broken, nothing is saved.
   fn rules(before: State, after: State, edit tx: saved_state.Tx) {
-    State { names, slips, numbers_issued: _ } = after
-    is_office = tx.role >= Role.managing_editor.rank
+    State { names, slips, reviewers, notes, numbers_issued: _ } = after
+    reader = private_rows.read_as(journal)
 
     only_own_name = names.all_changes(before.names, (member_id, _, _) => member_id == tx.user_id)
+    is_office = tx.role >= Role.managing_editor.rank
     tx.guard_rule("only the office can set someone else's name", only_own_name or is_office)
 
-    tx.guard_rule("a slip is never changed", slips.all_old_rows(before.slips, _ => false))
+    keeps_history = slips.all_changes(before.slips, (_, old_row, new_row) => {
+      rules.keeps_history(inside(old_row, reader), inside(new_row, reader))
+    })
+
+    tx.guard_rule("an entry is never changed or removed", keeps_history)
+
+    keeps_notes = notes.all_changes(before.notes, ((number, _), old_row, _) => {
+      old_row is none or not slips.has(number)
+    })
+
+    tx.guard_rule("a note is never changed or removed", keeps_notes)
+
+    keeps_reviewers = reviewers.all_changes(before.reviewers, (number, _, _) => {
+      not slips.has(number)
+        or rules.keeps_reviewers(
+          before.reviewer_ids(number, reader),
+          after.reviewer_ids(number, reader),
+        )
+    })
+
+    tx.guard_rule("a reviewer's number never passes to someone else", keeps_reviewers)
+
+    is_signed = slips.all_changes(before.slips, (number, old_row, new_row) => {
+      later = inside(new_row, reader) else return true
+      rules.is_signed(inside(old_row, reader), later, before.reviewer_ids(number, reader), tx)
+    })
+
+    tx.guard_rule("people write only their own entries, in their own name", is_signed)
+
+    is_dated = slips.all_changes(before.slips, (_, old_row, new_row) => {
+      later = inside(new_row, reader) else return true
+      rules.is_dated(inside(old_row, reader), later, tx.now)
+    })
+
+    tx.guard_rule("an entry has the day on which it was written", is_dated)
+
+    makes_sense = slips.all_changes(before.slips, (_, _, new_row) => {
+      inside(new_row, reader)?.makes_sense() else true
+    })
+
+    tx.guard_rule("a slip tells a story that could have happened", makes_sense)
+
+    is_impartial = slips.all_changes(
+      before.slips,
+      (number, _, _) => after.is_impartial(number, reader),
+    )
+      and reviewers.all_changes(
+        before.reviewers,
+        (number, _, _) => after.is_impartial(number, reader),
+      )
+    tx.guard_rule(
+      "nobody reviews or edits their own paper",
+      is_impartial,
+      message: "Nobody can be both an author of a manuscript and its editor or reviewer.",
+    )
   }
+}
+
+fn inside<T: Copy + Owned>(row: Private<T>?, reader: Reader) -> T? { row?.read(reader) }
+
+fn State.reviewer_ids(self, number: Str, reader: Reader) -> List<Text> {
+  inside(@reviewers.get(number), reader) else []
+}
+
+fn State.is_impartial(self, number: Str, reader: Reader) -> Bool {
+  saved = inside(@slips.get(number), reader) else return true
+  not parties.has_conflict(saved, @reviewer_ids(number, reader))
 }

@@ -1,16 +1,113 @@
 // These tests break each rule in `State.rules` on purpose. The mutations never do, so nothing else
 // would notice if a rule were weakened or removed.
+import ./handover { Step }
+import ./route { day }
+import ./slip { at, Change, Details, Entry, Party, slip_with }
 
-fn is_allowed(user_id: Str, role: Role = :member, make_edit: fn(edit State)) -> Bool {
-  before = State {}
-  var after = copy before, tx = saved_state.fake_tx(user_id, Moment.epoch(), role.rank)
-  make_edit(edit after)
-  saved_state.run_rules(before, after, edit tx)
-  tx.broken_rule is none
+// Ann's paper has Ed as its editor, and is out with Rae and Sol. Mo is the managing editor.
+fn in_review() -> Slip {
+  slip_with([(1, :assigned("ed")), (2, :sent_for_review(1)), (2, :sent_for_review(2))])
 }
 
+// Returns the rule that's broken if someone makes this edit on day 10, or "" if none is.
+fn broken_by(user_id: Str, make_edit: fn(edit State)) -> Text {
+  var before = State {}
+  put(edit before, in_review())
+  put_reviewers(edit before, ["rae", "sol"])
+  before.notes.put(("1", 1), Private(journal, Text("Ed asked for it")))
+  role: Role = match user_id {
+    "mo" => :managing_editor
+    "ed" | "flo" => :editor
+    else => :member
+  }
+
+  var after = copy before, tx = saved_state.fake_tx(user_id, day(10).start_of_day(), role.rank)
+  make_edit(edit after)
+  saved_state.run_rules(before, after, edit tx)
+  if tx.broken_rule is some(broken) { "{broken.text()}" } else { "" }
+}
+
+fn put(edit current: State, saved: Slip, number: Str = "1") {
+  current.slips.put(number, Private(journal, saved))
+}
+
+fn put_reviewers(edit current: State, take ids: List<Text>) {
+  current.reviewers.put("1", Private(journal, ids))
+}
+
+fn broken_by_entry(user_id: Str, by: Party, change: Change, written_on: Int = 10) -> Text {
+  var longer = in_review()
+  longer.entries.push(Entry { change, by, written_on: day(written_on), reason: :other })
+  broken_by(user_id, current => put(edit current, longer))
+}
+
+fn next(step: Step) -> Change { :recorded(at(5, step), 4) }
+
 test "only the office can set someone else's name" {
-  expect is_allowed("ann", current => current.names.put("ann", "Ann"))
-  expect not is_allowed("bo", :editor, current => current.names.put("ann", "Ann"))
-  expect is_allowed("bo", :managing_editor, current => current.names.put("ann", "Ann"))
+  expect broken_by(each("ann", "mo"), current => current.names.put("ann", "Ann")) == ""
+  expect broken_by("ed", current => current.names.put("ann", "Ann")).contains("else's name")
+}
+
+test "not even the office can change or remove what's been written" {
+  var rewritten = in_review()
+  match each(0..4) {
+    0 => rewritten.entries[1].by = :office("flo")
+    1 => rewritten.entries.truncate(3)
+    2 => rewritten.first_details.title = "Waves"
+    else => rewritten.is_sample = true
+  }
+
+  expect broken_by("mo", current => put(edit current, rewritten)).contains("an entry is never")
+  expect broken_by("mo", current => current.slips.remove("1")).contains("an entry is never")
+  expect broken_by("mo", current => current.notes.remove(("1", 1))).contains("a note is never")
+  expect broken_by("mo", current => put_reviewers(edit current, ["sol", "rae"])).contains("number")
+}
+
+test "people write only their own entries, in their own name" {
+  expect broken_by_entry("rae", :reviewer(1), next(:reported(1))) == ""
+  expect broken_by_entry("ed", :editor("ed"), next(:reported(1))) == ""
+  expect broken_by_entry("ann", :author("ann"), next(:withdrawn)) == ""
+  expect broken_by_entry("mo", :office("mo"), :struck(3)) == ""
+
+  for refusal in [
+    broken_by_entry("rae", :reviewer(1), next(:reported(2))),
+    broken_by_entry("rae", :reviewer(2), next(:reported(2))),
+    broken_by_entry("mo", :reviewer(1), next(:reported(1))),
+    broken_by_entry("flo", :editor("flo"), next(:decided(:accept))),
+    broken_by_entry("ann", :author("ann"), next(:decided(:accept))),
+    broken_by_entry("ed", :editor("ed"), :struck(3)),
+    broken_by_entry("ann", :author("ann"), :corrected(0, at(-9, :submitted), 0)),
+    broken_by_entry("ed", :editor("ed"), :amended(Details { title: "Waves", author_ids: ["ann"] })),
+  ] {
+    expect refusal.contains("their own entries")
+  }
+}
+
+test "only the office can open a slip for someone else, or a sample" {
+  var opened = slip_with([])
+  opened.entries = [
+    Entry { change: :recorded(at(10, :submitted), 0), by: :author("bo"), written_on: day(10) },
+  ]
+  expect broken_by("bo", current => put(edit current, opened, "2")).contains("their own entries")
+  opened.first_details.author_ids = ["bo"]
+  expect broken_by("bo", current => put(edit current, opened, "2")) == ""
+  opened.is_sample = true
+  expect broken_by("bo", current => put(edit current, opened, "2")).contains("their own entries")
+}
+
+test "an entry can't claim to have been written on another day" {
+  refusal = broken_by_entry("mo", :office("mo"), next(:withdrawn), written_on: each(8, 12))
+  expect refusal.contains("the day on which it was written")
+}
+
+test "a slip tells a story that could have happened" {
+  expect broken_by_entry("mo", :office("mo"), next(:resubmitted)).contains("could have happened")
+}
+
+test "nobody reviews or edits their own paper" {
+  with_rae = Change.amended(Details { title: "Tides", author_ids: ["ann", "rae"] })
+  expect broken_by_entry("mo", :office("mo"), each(next(:assigned("ann")), with_rae))
+    .contains("both")
+  expect broken_by("mo", current => put_reviewers(edit current, ["rae", "sol", "ann"]))
+    .contains("both")
 }

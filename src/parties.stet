@@ -1,0 +1,74 @@
+// What part someone has in a manuscript, and what that lets them see and write.
+import ../share/kinds { Kind }
+import ../share/roles { Role }
+import ./handover { Seat, Step }
+import ./slip { Change, Entry, Party, Slip }
+
+// Being an author comes before any role. Reviewer 1 is the first of `reviewer_ids`.
+pub fn party_of(saved: Slip, reviewer_ids: [Text], user_id: Str, rank: Int) -> Party? {
+  if saved.has_listed_as_author(user_id) {
+    return if saved.details().author_ids.has(user_id) { :author(user_id) } else { none }
+  }
+
+  if rank >= Role.managing_editor.rank { return :office(user_id) }
+  if rank >= Role.editor.rank and saved.route().editor_id == user_id { return :editor(user_id) }
+  :reviewer((try reviewer_ids.find(user_id)) + 1)
+}
+
+// Insiders see everything about the manuscript, including who its reviewers are.
+pub fn is_insider(party: Party) -> Bool { party is :office(_) | :editor(_) }
+
+pub fn own_seat(party: Party) -> Seat? {
+  if party is :reviewer(seat) { seat } else { none }
+}
+
+// A reviewer sees only the entries about their own assignments.
+pub fn may_see(party: Party, saved: Slip, entry: Entry) -> Bool {
+  seat = own_seat(party) else return true
+  saved.subject_of(entry)?.step.seat() == seat
+}
+
+pub table may_record_kind(party: Party, kind: Kind) -> Bool {
+  _            | :submitted                          => false
+  :office(_)   | _                                   => true
+  :editor(_)   | :sent_for_review or :decided or :handed_back => true
+  :editor(_)   | :reported or :declined or :recalled => true
+  :reviewer(_) | :reported or :declined              => true
+  :author(_)   | :resubmitted or :withdrawn          => true
+  _            | _                                   => false
+}
+
+pub fn may_record(party: Party, step: Step) -> Bool {
+  claim if result and party is :reviewer(seat) {
+    step == :reported(seat) or step == :declined(seat)
+  }
+
+  claim if result and party is :author(_) { step is :resubmitted | :withdrawn }
+
+  may_record_kind(party, step.kind())
+    and (party is not :reviewer(_) or step.seat() == own_seat(party))
+}
+
+// Whether they may correct or strike out the line that an entry wrote.
+pub fn may_replace(party: Party, entry: Entry) -> Bool {
+  step = entry.change.handover()?.step else return false
+  party is :office(_) or (entry.by == party and may_record(party, step))
+}
+
+pub fn may_make(party: Party, saved: Slip, change: Change) -> Bool {
+  match change {
+    :recorded(handover, _) => may_record(party, handover.step)
+    :corrected(earlier, handover, _) => saved.entries.get(earlier) is some(entry)
+      and may_replace(party, entry)
+      and (party is :office(_) or may_record(party, handover.step))
+    :struck(earlier) => saved.entries.get(earlier) is some(entry) and may_replace(party, entry)
+    :amended(_) => party is :office(_)
+  }
+}
+
+// Whether anyone who has been listed as an author has also been named as an editor or a reviewer.
+pub fn has_conflict(saved: Slip, reviewer_ids: [Text]) -> Bool {
+  reviewer_ids.any(id => saved.has_listed_as_author(id)) or saved.entries.any(entry => {
+    entry.change.handover()?.step is some(:assigned(id)) and saved.has_listed_as_author(id)
+  })
+}

@@ -1,0 +1,48 @@
+// The tests behind `State.rules`, on rows that it has opened.
+import time
+import server/saved_state { Tx }
+import ../share/roles { Role }
+import ./parties
+import ./slip { Entry, Slip }
+
+// A slip only gains entries, and only a sample is ever removed.
+pub fn keeps_history(earlier: Slip?, later: Slip?) -> Bool {
+  old_slip = earlier else return true
+  if later is some(new_slip) { new_slip.continues(old_slip) } else { old_slip.is_sample }
+}
+
+// Each new entry is in the name of the person who is writing it, and is one that they may write.
+pub fn is_signed(earlier: Slip?, later: Slip, reviewer_ids: [Text], tx: Tx) -> Bool {
+  old_slip = earlier else return is_fairly_opened(later, tx)
+  party = parties.party_of(old_slip, reviewer_ids, tx.user_id, tx.role) else return false
+  new_entries(earlier, later).all(entry => {
+    entry.by == party and parties.may_make(party, old_slip, entry.change)
+  })
+}
+
+fn is_fairly_opened(opened: Slip, tx: Tx) -> Bool {
+  is_office = tx.role >= Role.managing_editor.rank
+  if opened.is_sample { return is_office }
+  [entry] = opened.entries else return false
+  if entry.by == :office(tx.user_id) { return is_office }
+  entry.by == :author(tx.user_id)
+    and opened.first_details.author_ids == [tx.user_id]
+    and slip.is_timely(entry.change, entry.written_on)
+}
+
+// Each new entry has today's date. A rule can't know the journal's time zone, where the date may
+// be a day to either side of the one in UTC.
+pub fn is_dated(earlier: Slip?, later: Slip, now: Moment) -> Bool {
+  if earlier is none and later.is_sample { return true }
+  new_entries(earlier, later).all(entry => {
+    time.days_between(entry.written_on, time.date(now)).abs() <= 1
+  })
+}
+
+fn new_entries(earlier: Slip?, later: Slip) -> List<Entry> {
+  later.entries[min(earlier?.entries.size else 0, later.entries.size)..]
+}
+
+pub fn keeps_reviewers(earlier: [Text], later: [Text]) -> Bool {
+  later.size >= earlier.size and later[..earlier.size] == earlier
+}
