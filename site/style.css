@@ -6,6 +6,12 @@
 :root {
   --radius: 4px;
   --font-heading: "Iowan Old Style", "Palatino Linotype", Palatino, Georgia, "Liberation Serif", serif;
+  --typewriter: "Courier Prime", "Liberation Mono", "Courier New", ui-monospace, monospace;
+  --background: light-dark(#f5f2ea, #161513);
+  --paper: light-dark(#fffefa, #211f1c);
+  --rule: light-dark(#5d6578, #7c8496);
+  --faint-rule: light-dark(#d3d5da, #3d3f46);
+  --red-ink: light-dark(#b3261e, #f2938c);
 }
 
 .eyebrow { font-size: .7rem; font-weight: 600; letter-spacing: .1em; text-transform: uppercase; color: var(--muted-foreground) }
@@ -22,3 +28,16 @@
 .sign-in-again > .row { order: -1 }
 .sign-in-again::backdrop { background: var(--background) }
 fieldset[name=code] { display: contents }
+
+/* ## The desks, each of which has its color everywhere */
+
+.desk-office { --desk: light-dark(#3d5f9b, #8aabe6) }
+.desk-editor { --desk: light-dark(#b9791a, #e2ad58) }
+.desk-reviewers { --desk: light-dark(#25806f, #5fc2ae) }
+.desk-author { --desk: light-dark(#9c4a80, #d993c1) }
+
+.desk-mark { display: inline-flex; align-items: center; gap: .4em; font-weight: 600; white-space: nowrap }
+.desk-mark::before { content: ""; width: .7em; height: .7em; background: var(--desk); print-color-adjust: exact }
+.day-bar { display: flex; gap: 1px; height: .45rem; min-width: 5rem; background: var(--muted); print-color-adjust: exact }
+.day-bar > span { flex-basis: 0; background: var(--desk) }
+.serial { font-family: var(--typewriter); font-weight: 700; white-space: nowrap }

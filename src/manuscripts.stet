@@ -2,7 +2,7 @@
 import server/backend { Now, ServerZone, User }
 import server/private_rows { Private }
 import ../share/typed { CoAuthors, Title }
-import ./access
+import ./calendar
 import ./handover { Handover }
 import ./slip { Change, Details, Entry, Slip }
 import ./state { journal, State }
@@ -19,13 +19,9 @@ export mutation submit(
   db.numbers_issued += 1
   number: Text = "MS-{db.numbers_issued.zero_pad(4)}"
   details = Details { title, author_ids: [user.id], co_authors }
-  today = zone.to_local(now).date
+  today = calendar.today(now, zone)
   change = Change.recorded(Handover { step: :submitted, on: today }, 0)
   entry = Entry { change, by: :author(user.id), written_on: today }
   db.slips.insert(number, Private(journal, Slip { first_details: details, entries: [entry] }))
   number
-}
-
-export query titles(user: User, db: State) -> List<Text> {
-  access.all_dossiers(db, user).map(found => "{found.number} {found.slip.details().title}")
 }

@@ -5,6 +5,7 @@ import ./account
 import ./account_mail
 import ./manuscripts
 import ./people
+import ./register
 import ./reset
 import ./state { database }
 
@@ -15,6 +16,7 @@ pub fn add(edit router: backend.Router) {
   account.add_routes(edit router)
   manuscripts.add_routes(edit router)
   people.add_routes(edit router)
+  register.add_routes(edit router)
   reset.add_routes(edit router)
   backend.add_sign_out(edit router, database)
   router.background(() => account_mail.send_codes(database))

@@ -1,16 +1,72 @@
-// The first screen.
-import ../../src/manuscripts
+// The first screen: what's waiting for this person, what needs chasing, and the rest of theirs.
+import ../../share/words
+import ../../src/register
+import ../../src/summary { Summary }
+import ./figures { DayBar, DeskMark, Overdue }
 import ./layout { Shell }
 
+table Pile | heading: Str {
+  waiting  | "On your desk"
+  to_chase | "Overdue elsewhere"
+  handling | "Others that you're handling"
+  papers   | "Your papers"
+  reviewed | "Your past reviews"
+}
+
+// The office finds the manuscripts that are in no pile in the register.
+fn pile_for(row: Summary) -> Pile? {
+  if row.position.is_mine { return :waiting }
+  match row.capacity {
+    :author => :papers
+    :reviewer => :reviewed
+    :office | :editor if row.days_overdue > 0 => :to_chase
+    :editor if row.position.desk is not none => :handling
+    else => none
+  }
+}
+
 view DeskScreen() at "/" in Shell {
-  live titles = await Server.manuscripts.titles()
+  live found = await Server.register.list()
+  live rows = @found.rows.sorted_by(row => (-row.days_overdue, -(row.days_waiting else -1)))
 
   <title>"My desk"</title>
   <header>
-    <h1>"My desk"</h1>
+    <hgroup><h1>"My desk"</h1><p>{words.date(@found.today)}</p></hgroup>
     <a class="button primary" href="/submit">"Submit a paper"</a>
   </header>
-  <ul class="list">
-    for title in @titles { <li>{title}</li> }
-  </ul>
+  for pile in Pile.all {
+    piled = @rows.filter(row => pile_for(row) == pile)
+    if piled.is_empty() and pile is not :waiting { continue }
+    <section class="pile-{pile.name}">
+      <h2>"{pile.heading} " <span class="count">"{piled.size}"</span></h2>
+      if piled.is_empty() { <p class="muted">"Nothing is waiting for you."</p> }
+      <ul class="pile">
+        for row in piled { <Docket row={row}/> }
+      </ul>
+    </section>
+  }
+}
+
+view Docket(row: Summary) {
+  live position = row.position
+
+  <li class="docket">
+    <div class="docket-head">
+      <span class="serial">{row.number}</span>
+      <span class="eyebrow">{@position.status}</span>
+    </div>
+    <a class="docket-title" href="/manuscripts/{row.number}">{row.title}</a>
+    <div class="docket-foot">
+      if @position.desk is some(desk) {
+        <p class="holder"><DeskMark desk={desk}/><span>{@position.holder}</span></p>
+        <p class="since">
+          <span>"Since {words.date(@position.since)}, {words.days(row.days_waiting else 0)}"</span>
+          <Overdue days={row.days_overdue}/>
+        </p>
+      } else {
+        <p class="since">"On {words.date(@position.since)}"</p>
+      }
+      if row.charged is some(charged) { <DayBar charged={charged}/> }
+    </div>
+  </li>
 }

@@ -1,0 +1,16 @@
+// Reading the register.
+import time { Date }
+import server/backend { Now, ServerZone, User }
+import ./access
+import ./calendar
+import ./state { State }
+import ./summary { Summary }
+
+pub data Register { today: Date, rows: List<Summary> }
+
+// Every manuscript that the user has a part in.
+export query list(user: User, db: State, now: Now, zone: ServerZone) -> Register {
+  today = calendar.today(now, zone)
+  rows = access.all_dossiers(db, user).map(opened => Summary(db.names, opened, today))
+  Register { today, rows }
+}

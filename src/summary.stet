@@ -1,0 +1,146 @@
+// Where a manuscript stands, as one reader may know it. This is a row of the register, and the head
+// of a slip.
+import fields
+import time { Date, days_between }
+import ../share/custody { Days, Desk, Stage }
+import ../share/words
+import ./access { Dossier }
+import ./handover { Seat }
+import ./naming
+import ./parties
+import ./route { Route }
+import ./state { Names }
+
+pub type Capacity = office | editor | author | reviewer
+
+// Which printing of a slip someone had in front of them. It's made only from what they can see, so
+// a reviewer learns nothing from it of the others.
+pub data Edition { number: Text, entries: Int, status: Text }
+
+// `desk` is none once the wait is over. For a reviewer, all of this is about their own assignment.
+pub data Position {
+  status: Text,
+  desk: Desk? = none,
+  holder: Text = "",
+  since: Date,
+  due_on: Date? = none,
+  is_mine: Bool = false,
+}
+
+// A reviewer gets none of the fields that have defaults.
+pub data Summary {
+  key number: Text,
+  title: Text,
+  is_sample: Bool,
+  capacity: Capacity,
+  position: Position,
+  days_waiting: Int?,
+  days_overdue: Int,
+  authors: Text = "",
+  editor: Text = "",
+  reviewers: Text = "",  // only for those who may know
+  age: Int? = none,
+  charged: Days? = none,
+}
+
+pub Summary is fields.Fields
+
+pub fn Summary.new(names: Names, opened: Dossier, today: Date) -> Summary {
+  (details, course) = (opened.slip.details(), opened.slip.route())
+  position = position_of(names, opened, course)
+  basics = Summary {
+    number: opened.number,
+    title: details.title,
+    is_sample: opened.slip.is_sample,
+    capacity: capacity_of(opened),
+    days_waiting: position.desk.map(_ => max(0, days_between(position.since, today))),
+    days_overdue: max(0, days_between(position.due_on else today, today)),
+    position,
+  }
+
+  if opened.party is :reviewer(_) { return basics }
+  Summary {
+    ..basics,
+    authors: naming.authors(names, details),
+    editor: course.editor_id.map(id => naming.person(names, id)) else "",
+    reviewers: opened.reviewer_ids.map(id => naming.person(names, id)).join(", "),
+    age: course.age(today),
+    charged: course.days(today),
+  }
+}
+
+pub fn Edition.new(names: Names, opened: Dossier) -> Edition {
+  Edition {
+    number: opened.number,
+    entries: opened.slip.entries.count(entry => parties.may_see(opened.party, opened.slip, entry)),
+    status: position_of(names, opened, opened.slip.route()).status,
+  }
+}
+
+fn capacity_of(opened: Dossier) -> Capacity {
+  match opened.party {
+    :office(_) => :office
+    :editor(_) => :editor
+    :author(_) => :author
+    :reviewer(_) => :reviewer
+  }
+}
+
+fn position_of(names: Names, opened: Dossier, course: Route) -> Position {
+  if opened.party is :reviewer(seat) { return reviewers_position(opened, course, seat) }
+  Position {
+    status: course.stage.label,
+    desk: course.stage.desk,
+    holder: holder(names, opened, course),
+    since: course.since,
+    due_on: course.due_on(),
+    is_mine: is_waiting_for_reader(opened, course),
+  }
+}
+
+fn reviewers_position(opened: Dossier, course: Route, seat: Seat) -> Position {
+  if course.open_reviews.first_where(review => review.seat == seat) is some(review) {
+    return Position {
+      status: "Awaiting your report",
+      desk: :reviewers,
+      holder: "You",
+      since: review.sent_on,
+      due_on: review.sent_on.plus_days(Stage.in_review.allowance),
+      is_mine: true,
+    }
+  }
+
+  if course.past_reviews.last_where(review => review.seat == seat) is some(review) {
+    return Position { status: review.ending.label, since: review.ended_on }
+  }
+
+  striking =
+    opened.slip.entries.last_where(entry => parties.may_see(opened.party, opened.slip, entry))
+  Position {
+    status: "Struck out",
+    since: striking?.written_on else panic("each seat has an entry"),
+  }
+}
+
+fn holder(names: Names, opened: Dossier, course: Route) -> Text {
+  match course.stage.desk {
+    none => ""
+    some(:office) => "The office"
+    some(:editor) => naming.person(names, course.editor_id else "")
+    some(:author) =>
+      words.list(opened.slip.details().author_ids.map(id => naming.person(names, id)))
+    some(:reviewers) =>
+      words.list(course.open_reviews.map(review => naming.reviewer(names, opened, review.seat)))
+  }
+}
+
+// Someone from the office may also be a manuscript's editor, or one of its reviewers.
+fn is_waiting_for_reader(opened: Dossier, course: Route) -> Bool {
+  match (opened.party, course.stage.desk) {
+    (:office(_), some(:office)) | (:author(_), some(:author)) => true
+    (:office(id) | :editor(id), some(:editor)) => course.editor_id == id
+    (:office(id) | :editor(id), some(:reviewers)) =>
+      course.open_reviews.any(review => { opened.reviewer_ids.get(review.seat - 1) == id })
+    else => false
+  }
+}
