@@ -5,3 +5,5 @@ pub type Title = Text
 
 // The names of co-authors who have no account.
 pub type CoAuthors = Text where it.char_count() <= 500, "Keep the names to 500 characters."
+
+pub type Note = Text where it.char_count() <= 1_000, "Keep the note to 1,000 characters."

@@ -65,3 +65,8 @@ pub fn note(db: State, opened: Dossier, position: Size) -> Text? {
 
 // As it read at the end of a day. The reader keeps the part that they have today.
 pub fn Dossier.as_of(self, day: Date) -> Dossier? { Dossier { ..self, slip: try @slip.as_of(day) } }
+
+// A member who could list the others would have a short list of who might be reviewing them.
+pub fn check_may_name_people(user: User) {
+  if user.role < Role.editor.rank { fail calls.forbidden("Only editors can look people up.") }
+}

@@ -2,8 +2,12 @@ import server/access_test { Customer }
 import server/scenarios { anonymous }
 import server/two_worlds
 import ./account { joined, signed_in }
+import ./handovers { NewHandover }
+import ./journal { record }
 import ./main { play }
+import ./manuscripts
 import ./people { invited }
+import ./writing { Why }
 
 // This fails if a user can see or change what's another's, or use what's only for the office. It
 // finds each export by itself.
@@ -37,10 +41,13 @@ fn set_up_users(name: Str) -> Customer {
   expect signed_out.post("/_calls/sign_out", "").status() == 204
   ((editor, _), (leaver, leaver_id)) =
     (invited("editor-{name}", :editor), invited("left-{name}", :managing_editor))
+  number = user.send(Server.manuscripts.submit("The paper of {name}", ""))
+  record(admin, NewHandover { kind: :sent_back }, number: number)
+  record(user, NewHandover { kind: :resubmitted }, Why { note: "Fixed by {name}" }, number)
   Customer {
     people: [user],
     staff: [copy admin],  // They may see every user's data.
-    staff_only: ["/_calls/people/*"],
+    staff_only: ["/_calls/people/*", "/_calls/directory/*"],
     refused: [(signed_out, "/_calls/account/me"), (editor, "/_calls/people/*")],
     leavers: [(leaver, admin.new_call(Server.people.set_disabled(leaver_id, true)))],
   }

@@ -3,6 +3,8 @@ import server/backend
 import server/http
 import ./account
 import ./account_mail
+import ./directory
+import ./handovers
 import ./manuscripts
 import ./people
 import ./register
@@ -14,6 +16,8 @@ pub fn config() -> http.Config { http.Config {} }
 // A file's add_routes serves its queries and mutations.
 pub fn add(edit router: backend.Router) {
   account.add_routes(edit router)
+  directory.add_routes(edit router)
+  handovers.add_routes(edit router)
   manuscripts.add_routes(edit router)
   people.add_routes(edit router)
   register.add_routes(edit router)

@@ -30,6 +30,7 @@ pub data Position {
 // A reviewer gets none of the fields that have defaults.
 pub data Summary {
   key number: Text,
+  edition: Edition,
   title: Text,
   is_sample: Bool,
   capacity: Capacity,
@@ -50,6 +51,7 @@ pub fn Summary.new(names: Names, opened: Dossier, today: Date) -> Summary {
   position = position_of(names, opened, course)
   basics = Summary {
     number: opened.number,
+    edition: Edition(names, opened),
     title: details.title,
     is_sample: opened.slip.is_sample,
     capacity: capacity_of(opened),

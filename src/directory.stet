@@ -1,0 +1,54 @@
+// The people who can be named on a slip.
+import calls
+import server/backend { Tx, User }
+import ../share/roles { Role }
+import ./access
+import ./account
+import ./slip { Slip }
+import ./state { database }
+
+// Anyone can join under any name, so the address is what tells two people apart.
+pub data Contact { key id: Text, name: Text, email: Text, is_editor: Bool }
+
+export query contacts(user: User) -> List<Contact> {
+  access.check_may_name_people(user)
+  database.members().list().items.filter(member => not member.disabled).map(member => Contact {
+    id: member.id,
+    name: account.name_of(database.state(), member.id),
+    email: member.name,
+    is_editor: member.role >= Role.editor.rank,
+  })
+}
+
+// Returns none for someone who can't be named.
+fn rank_of(tx: Tx, id: Str) -> Int? {
+  member = try tx.members.get(id)
+  if member.disabled { none } else { member.role }
+}
+
+pub fn chosen_editor(tx: Tx, saved: Slip, editor_id: Text?) -> Text {
+  id = editor_id else ""
+  if (rank_of(tx, id) else Role.member.rank) < Role.editor.rank {
+    fail calls.invalid("Choose one of the editors.", field: "editor_id")
+  }
+
+  if saved.has_listed_as_author(id) {
+    fail calls.invalid("An author can't edit their own paper.", field: "editor_id")
+  }
+
+  id
+}
+
+pub fn check_reviewer(tx: Tx, saved: Slip, id: Str) {
+  problem: Str? = if rank_of(tx, id) is none {
+    "One of those people has no account, or has left."
+  } else if saved.has_listed_as_author(id) {
+    "An author can't review their own paper."
+  } else if saved.route().editor_id == id {
+    "Its editor can't also be its reviewer."
+  } else {
+    none
+  }
+
+  if problem is some(message) { fail calls.invalid(message, field: "reviewer_ids") }
+}
