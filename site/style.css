@@ -41,3 +41,7 @@ fieldset[name=code] { display: contents }
 .day-bar { display: flex; gap: 1px; height: .45rem; min-width: 5rem; background: var(--muted); print-color-adjust: exact }
 .day-bar > span { flex-basis: 0; background: var(--desk) }
 .serial { font-family: var(--typewriter); font-weight: 700; white-space: nowrap }
+
+@media print {
+  .screen-only { display: none }
+}

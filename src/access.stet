@@ -63,6 +63,17 @@ pub fn note(db: State, opened: Dossier, position: Size) -> Text? {
   stored.read(private_rows.read_as(journal))
 }
 
+// The positions of the entries that the reader may see. They know each by its place in this list,
+// from 1, so a reviewer's have no gaps that would count the others.
+pub fn Dossier.visible_entries(self) -> List<Size> {
+  var visible = List<Size>()
+  for position, entry in @slip.entries {
+    if parties.may_see(@party, @slip, entry) { visible.push(position) }
+  }
+
+  visible
+}
+
 // As it read at the end of a day. The reader keeps the part that they have today.
 pub fn Dossier.as_of(self, day: Date) -> Dossier? { Dossier { ..self, slip: try @slip.as_of(day) } }
 

@@ -1,10 +1,11 @@
 // What people and handovers are called, for one reader. Every name comes from their Dossier, so
 // nothing here can give away one that they may not learn.
+import ../share/custody { Decision }
 import ../share/words
 import ./access { Dossier }
-import ./handover { Seat }
+import ./handover { Seat, Step }
 import ./parties
-import ./slip { Details }
+import ./slip { Details, Party }
 import ./state { Names }
 
 pub fn person(names: Names, id: Str) -> Text { names.get(id) else "Someone unknown" }
@@ -19,4 +20,27 @@ pub fn authors(names: Names, details: Details) -> Text {
   if details.co_authors.is_blank() { return words.list(all) }
   all.push(details.co_authors.trim())
   all.join(", ")
+}
+
+pub fn writer(names: Names, opened: Dossier, party: Party) -> Text {
+  match party {
+    :office(id) | :editor(id) | :author(id) => person(names, id)
+    :reviewer(seat) => reviewer(names, opened, seat)
+  }
+}
+
+// Whom or what a step is about, or "".
+pub fn detail(names: Names, opened: Dossier, step: Step) -> Text {
+  if step.seat() is some(seat) { return reviewer(names, opened, seat) }
+  if step is :assigned(id) { return person(names, id) }
+  decision(opened, step)?.label else ""
+}
+
+// An author learns a decision from its letter, and not before.
+pub fn decision(opened: Dossier, step: Step) -> Decision? {
+  match step {
+    :letter_sent(told) => told
+    :decided(made) if parties.is_insider(opened.party) => made
+    else => none
+  }
 }

@@ -3,6 +3,7 @@ import time { Date }
 import server/backend { Now, ServerZone, User }
 import ./access
 import ./calendar
+import ./sheet { Sheet }
 import ./state { State }
 import ./summary { Summary }
 
@@ -13,4 +14,8 @@ export query list(user: User, db: State, now: Now, zone: ServerZone) -> Register
   today = calendar.today(now, zone)
   rows = access.all_dossiers(db, user).map(opened => Summary(db.names, opened, today))
   Register { today, rows }
+}
+
+export query slip(user: User, db: State, now: Now, zone: ServerZone, number: Text) -> Sheet {
+  Sheet(db.names, access.dossier(db, user, number), calendar.today(now, zone))
 }

@@ -12,7 +12,11 @@ pub data Stay { desk: Desk, editor_id: Text?, from: Date, until: Date }
 pub fn Stay.days(self) -> Int { days_between(@from, @until) }
 
 pub data OpenReview { seat: Seat, sent_on: Date }
-pub data PastReview { seat: Seat, sent_on: Date, ended_on: Date, ending: Ending }
+
+// A review that's still out has no ending, and runs until today.
+pub data Review { seat: Seat, sent_on: Date, until: Date, ending: Ending? }
+
+pub fn Review.days(self) -> Int { days_between(@sent_on, @until) }
 
 // A handover that couldn't have happened, and the stage that the manuscript was at.
 pub data Misfit { handover: Handover, stage: Stage }
@@ -24,7 +28,7 @@ pub type Route {
   pub readonly editor_id: Text? = none,
   pub readonly decision: Decision? = none,  // the latest
   pub readonly open_reviews: List<OpenReview> = [],
-  pub readonly past_reviews: List<PastReview> = [],
+  pub readonly past_reviews: List<Review> = [],
   latest_day: Date,
   past_stays: List<Stay> = [],
 }
@@ -96,12 +100,12 @@ fn stage_after(step: Step, has_reviews_out: Bool) -> Stage {
 }
 
 // Returns the reviews that are out after a handover, and those that it ends.
-fn reviews_after(out: [OpenReview], handover: Handover) -> (List<OpenReview>, List<PastReview>) {
-  var open = List<OpenReview>(), ended = List<PastReview>()
+fn reviews_after(out: [OpenReview], handover: Handover) -> (List<OpenReview>, List<Review>) {
+  var open = List<OpenReview>(), ended = List<Review>()
   for review in out {
     if ending_of(review.seat, handover.step) is some(ending) {
       OpenReview { seat, sent_on } = review
-      ended.push(PastReview { seat, sent_on, ended_on: handover.on, ending })
+      ended.push(Review { seat, sent_on, until: handover.on, ending })
     } else {
       open.push(review)
     }
@@ -142,6 +146,16 @@ pub fn Route.stays(self, today: Date) -> List<Stay> {
   }
 
   stays
+}
+
+// Every review so far, in the order that they were sent.
+pub fn Route.reviews(self, today: Date) -> List<Review> {
+  still_out = @open_reviews.map(review => {
+    OpenReview { seat, sent_on } = review
+    Review { seat, sent_on, until: max(today, sent_on), ending: none }
+  })
+
+  (@past_reviews + still_out).sorted_by(review => (review.sent_on.day_number(), review.seat))
 }
 
 pub fn Route.days(self, today: Date) -> Days {

@@ -27,7 +27,7 @@ test "days on which reviews overlap are charged once, and a gap between them is 
 test "a closed manuscript stops aging, and its open reviews are released" {
   route = route_of([(1, :assigned("ed")), (3, :sent_for_review(1)), (10, :withdrawn)])
   expect route.age(day(900)) == 10 and route.due_on() is none
-  expect route.past_reviews.map(review => review.ending) == [:released]
+  expect route.past_reviews.map(review => review.ending) == [some(:released)]
 }
 
 test "a review is due 28 days after the oldest that's still out was sent" {

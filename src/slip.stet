@@ -1,6 +1,7 @@
 // A manuscript's routing slip. All that's saved is a list of entries, in the order that they were
 // written down. The lines that stand today, or stood on any earlier day, are worked out from those.
 import time { Date }
+import ../share/custody { Desk }
 import ../share/reasons { Reason }
 import ../share/typed { CoAuthors, Title }
 import ./handover { Handover, Seat }
@@ -63,8 +64,12 @@ pub fn Slip.lines(self) -> List<Line> {
   lines
 }
 
-pub fn Slip.route(self) -> Route {
-  route_of(@handovers()) catch _ { panic("State.rules saves no slip that doesn't make sense") }
+pub fn Slip.route(self) -> Route { sensible_route_of(@handovers()) }
+
+// The desk that each line left the manuscript on.
+pub fn Slip.desks(self) -> List<Desk?> {
+  handovers = @handovers()
+  List.filled_by(handovers.size, index => sensible_route_of(handovers[..index + 1]).stage.desk)
 }
 
 pub fn Slip.makes_sense(self) -> Bool {
@@ -78,6 +83,10 @@ fn Slip.handovers(self, without: Size? = none) -> List<Handover> {
 
 fn route_of(handovers: [Handover]) -> Route {
   Route.of(handovers.first() else panic("a slip keeps its first line"), handovers[1..])
+}
+
+fn sensible_route_of(handovers: [Handover]) -> Route {
+  route_of(handovers) catch _ { panic("State.rules saves no slip that doesn't make sense") }
 }
 
 // The handover that an entry wrote or struck out.

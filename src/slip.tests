@@ -31,7 +31,7 @@ test "a report that's written down after the decision of the same day goes befor
     (9, :decided(:accept)),
     (9, :reported(1)),
   ])
-  expect tides.route().past_reviews.map(review => review.ending) == [:reported]
+  expect tides.route().past_reviews.map(review => review.ending) == [some(:reported)]
 }
 
 test "a manuscript can go to the author and back twice in one day" {

@@ -7,7 +7,6 @@ import ../share/words
 import ./access { Dossier }
 import ./handover { Seat }
 import ./naming
-import ./parties
 import ./route { Route }
 import ./state { Names }
 
@@ -74,7 +73,7 @@ pub fn Summary.new(names: Names, opened: Dossier, today: Date) -> Summary {
 pub fn Edition.new(names: Names, opened: Dossier) -> Edition {
   Edition {
     number: opened.number,
-    entries: opened.slip.entries.count(entry => parties.may_see(opened.party, opened.slip, entry)),
+    entries: opened.visible_entries().size,
     status: position_of(names, opened, opened.slip.route()).status,
   }
 }
@@ -112,16 +111,13 @@ fn reviewers_position(opened: Dossier, course: Route, seat: Seat) -> Position {
     }
   }
 
-  if course.past_reviews.last_where(review => review.seat == seat) is some(review) {
-    return Position { status: review.ending.label, since: review.ended_on }
+  if course.past_reviews.last_where(review => review.seat == seat) is some(review)
+      and review.ending is some(ending) {
+    return Position { status: ending.label, since: review.until }
   }
 
-  striking =
-    opened.slip.entries.last_where(entry => parties.may_see(opened.party, opened.slip, entry))
-  Position {
-    status: "Struck out",
-    since: striking?.written_on else panic("each seat has an entry"),
-  }
+  striking = opened.visible_entries().last() else panic("each seat has an entry")
+  Position { status: "Struck out", since: opened.slip.entries[striking].written_on }
 }
 
 fn holder(names: Names, opened: Dossier, course: Route) -> Text {

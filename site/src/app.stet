@@ -7,6 +7,7 @@ import ./desk_screen
 import ./people_screen
 import ./reset_screens
 import ./sign_in { Welcome }
+import ./slip_screen
 import ./submit_screen
 
 const config = site.Config {}

@@ -12,8 +12,8 @@ view SubmitScreen() at "/submit" in Shell {
   <form
     class="card form-card"
     on.submit={
-      _ = await Server.manuscripts.submit(form)
-      router.push("/")
+      number = await Server.manuscripts.submit(form)
+      router.push("/manuscripts/{number}")
     }
   >
     <Field label="Title" name="title" required autofocus/>

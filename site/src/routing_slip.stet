@@ -1,0 +1,113 @@
+// The slip itself, ruled and boxed like a printed form.
+import ../../share/words
+import ../../src/sheet { Sheet, SheetLine }
+import ../../src/summary { Summary }
+import ./figures { DeskMark, Overdue }
+import ./timeline { Timeline }
+
+pub view RoutingSlip(sheet: Sheet) {
+  live summary = sheet.summary
+
+  <div class="slip">
+    <header class="masthead">
+      <p>"Routing slip"</p>
+      <span class="serial">"No. {@summary.number}"</span>
+    </header>
+    <div class="title-box">
+      <p class="eyebrow">"Manuscript"</p>
+      <h1>{@summary.title}</h1>
+      <span class="stamp" class.closed={@summary.position.desk is none}>
+        {@summary.position.status}
+      </span>
+    </div>
+    <Particulars summary={@summary}/>
+    if @summary.charged is some(charged) {
+      <h2 class="band">"Where the days went"</h2>
+      <Timeline sheet={sheet} charged={charged}/>
+    }
+    <h2 class="band">"Handovers"</h2>
+    <Lines sheet={sheet}/>
+  </div>
+}
+
+view Particulars(summary: Summary) {
+  live position = summary.position
+
+  if summary.capacity is not :reviewer {
+    <dl class="boxes">
+      <Box label="Authors" class="double">{summary.authors}</Box>
+      <Box label="Editor">
+        if summary.editor.is_empty() { "Not assigned" } else { {summary.editor} }
+      </Box>
+      <Box label="Age">{words.days(summary.age else 0)}</Box>
+    </dl>
+  }
+  <dl class="boxes custody">
+    if @position.desk is some(desk) {
+      <Box label="On the desk of" class="double desk-{desk.name}">
+        <strong>{@position.holder}</strong>
+      </Box>
+      <Box label="Since">
+        "{words.date(@position.since)}, {words.days(summary.days_waiting else 0)}"
+      </Box>
+      <Box label="Due">
+        if @position.due_on is some(due_on) { "{words.date(due_on)} " }
+        <Overdue days={summary.days_overdue}/>
+      </Box>
+    } else {
+      <Box label="On the desk of" class="double">
+        if summary.capacity is :reviewer { "No longer with you" } else { "Nobody: it's closed" }
+      </Box>
+      <Box label="Since" class="double">{words.date(@position.since)}</Box>
+    }
+  </dl>
+}
+
+view Box(label: Str, children: view(), ...div) {
+  <div ...><dt class="eyebrow">{label}</dt><dd>children()</dd></div>
+}
+
+view Lines(sheet: Sheet) {
+  live shows_days = sheet.summary.charged is not none
+
+  <table class="lines" aria-label="Handovers">
+    <thead>
+      <tr>
+        <th>"Entry"</th>
+        <th>"Happened"</th>
+        <th>"Handover"</th>
+        if @shows_days {
+          <th>"Then with"</th>
+          <th class="days">"Days"</th>
+        }
+        <th>"Written down"</th>
+      </tr>
+    </thead>
+    <tbody>
+      for line in sheet.lines { <LineRow line={line} shows_days={@shows_days}/> }
+    </tbody>
+  </table>
+}
+
+view LineRow(line: SheetLine, shows_days: Bool) {
+  <tr>
+    <td class="entry">"{line.entry_number}"</td>
+    <td class="happened">{words.date(line.on)}</td>
+    <td class="what">
+      {line.kind.label}
+      if not line.detail.is_empty() { ": " <strong>{line.detail}</strong> }
+    </td>
+    if shows_days {
+      <td class="with">
+        if line.desk is some(desk) { <DeskMark desk={desk}/> } else { "Closed" }
+      </td>
+      <td class="days">
+        if line.days is some(days) { "{days}" }
+      </td>
+    }
+    <td class="written">
+      "{words.date(line.written_on)}, {line.by} "
+      if line.written_on > line.on { <span class="flag">"Late"</span> }
+    </td>
+  </tr>
+}

@@ -1,0 +1,99 @@
+// A slip as it's printed for one reader.
+import time { Date, days_between }
+import ../share/custody { Desk, Ending, Stage }
+import ../share/kinds { Kind }
+import ./access { Dossier }
+import ./naming
+import ./parties
+import ./route { Route }
+import ./state { Names }
+import ./summary { Summary }
+
+// `desk` is where the handover left the manuscript, and `days` is how long it was until the next
+// line. A reviewer gets neither, since both depend on the other reviews.
+pub data SheetLine {
+  key entry_number: Int,
+  kind: Kind,
+  on: Date,
+  detail: Text,
+  written_on: Date,
+  by: Text,
+  desk: Desk?,
+  days: Int?,
+}
+
+// A stretch of days to draw.
+pub data Span { from: Date, until: Date }
+
+pub data SheetStay { desk: Desk, span: Span }
+
+// `ending` is none while it's out. A reviewer isn't told their own seat, which would count the
+// rest.
+pub data SheetReview { seat: Int?, reviewer: Text, span: Span, ending: Ending?, days_overdue: Int }
+
+pub data Sheet {
+  day: Date,
+  summary: Summary,
+  lines: List<SheetLine>,
+  stays: List<SheetStay>,
+  reviews: List<SheetReview>,
+}
+
+pub fn Sheet.new(names: Names, opened: Dossier, day: Date) -> Sheet {
+  course = opened.slip.route()
+  stays = if opened.party is :reviewer(_) { [] } else { course.stays(day) }
+  Sheet {
+    day,
+    summary: Summary(names, opened, day),
+    lines: lines_of(names, opened, day),
+    stays: stays.map(stay => SheetStay {
+      desk: stay.desk,
+      span: Span { from: stay.from, until: stay.until },
+    }),
+    reviews: reviews_of(names, opened, course, day),
+  }
+}
+
+fn lines_of(names: Names, opened: Dossier, day: Date) -> List<SheetLine> {
+  (lines, desks, visible) = (opened.slip.lines(), opened.slip.desks(), opened.visible_entries())
+  var shown = List<SheetLine>()
+  for index, line in lines {
+    entry_number = (visible.find(line.entry) else continue) + 1
+    entry = opened.slip.entries[line.entry]
+    desk = if opened.party is :reviewer(_) { none } else { desks[index] }
+    until = lines.get(index + 1)?.handover.on else max(day, line.handover.on)
+    shown.push(SheetLine {
+      entry_number,
+      kind: line.handover.step.kind(),
+      on: line.handover.on,
+      detail: naming.detail(names, opened, line.handover.step),
+      written_on: entry.written_on,
+      by: naming.writer(names, opened, entry.by),
+      desk,
+      days: desk.map(_ => days_between(line.handover.on, until)),
+    })
+  }
+
+  shown
+}
+
+fn reviews_of(names: Names, opened: Dossier, course: Route, day: Date) -> List<SheetReview> {
+  own_seat = parties.own_seat(opened.party)
+  var shown = List<SheetReview>()
+  for review in course.reviews(day) {
+    if own_seat is some(seat) and seat != review.seat { continue }
+    shown.push(SheetReview {
+      seat: if own_seat is none { review.seat } else { none },
+      reviewer: naming.reviewer(names, opened, review.seat),
+      span: Span { from: review.sent_on, until: review.until },
+      ending: review.ending,
+      days_overdue: if review.ending is none {
+        max(0, review.days() - Stage.in_review.allowance)
+      } else {
+        0
+      },
+    })
+  }
+
+  shown
+}

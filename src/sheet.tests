@@ -1,0 +1,94 @@
+import test_tabs { css, role }
+import server/scenarios
+import ./handovers { NewHandover }
+import ./journal { in_review, Journal, march, record, submitted, wait_days }
+import ./main { play }
+import ./people { invited }
+import ./writing { Why }
+
+with scenarios, test_tabs
+
+// It's 21 March. Rae reported on the 11th, which Ed wrote down on the 16th, and Sol still has it.
+pub fn half_reviewed() -> Journal {
+  cast = in_review()
+  wait_days(10)
+  late_report = NewHandover { kind: :reported, seat: 1, on: march(11) }
+  record(cast.ed, late_report, Why { reason: :heard_later, note: "Rae wrote to me directly" })
+  wait_days(5)
+  cast
+}
+
+test "the slip says whose desk it's on, since when, and where its days went" {
+  play(() => {
+    tab = half_reviewed().office.open_tab("/manuscripts/MS-0001")
+    expect tab.texts(css(".boxes dd"))
+      == ["Ann", "Ed", "20 days", "Sol", "6 Mar 2027, 15 days", "3 Apr 2027"]
+    expect tab.texts(css(".charged")) == ["2", "3", "15", "0", "20"]
+    expect tab.texts(css(".review .name")) == ["Rae", "Sol"]
+    expect tab.texts(css(".held")) == ["(5)", "(15)"]
+
+    expect tab.texts(css("td.what")) == [
+      "Submitted",
+      "Assigned to an editor: Ed",
+      "Sent for review: Rae",
+      "Sent for review: Sol",
+      "Report returned: Rae",
+    ]
+    expect tab.texts(css("td.with")) == ["Office", "Editor", "Reviewers", "Reviewers", "Reviewers"]
+    expect tab.texts(css("td.days")) == ["2", "3", "0", "5", "10"]
+    expect tab.texts(css("td.happened"))[4] == "11 Mar 2027"
+    expect tab.texts(css("td.written"))[3..] == ["6 Mar 2027, Ed", "16 Mar 2027, Ed Late"]
+  })
+}
+
+test "each bar is drawn where its days fall" {
+  play(() => {
+    tab = half_reviewed().office.open_tab("/manuscripts/MS-0001")
+    for (label, left, width) in [
+      ("Office: 1 Mar 2027 to 3 Mar 2027, 2 days", 0, 10),
+      ("Editor: 3 Mar 2027 to 6 Mar 2027, 3 days", 10, 15),
+      ("Reviewers: 6 Mar 2027 to 21 Mar 2027, 15 days", 25, 75),
+      ("Report returned: 6 Mar 2027 to 11 Mar 2027, 5 days", 25, 25),
+    ] {
+      expect tab.attribute(role(:img, label), "style") == "left: {left}%; width: {width}%;"
+    }
+  })
+}
+
+test "it's overdue from the day after it's due" {
+  play(() => {
+    cast = submitted()
+    wait_days(7)
+    expect cast.office.open_tab("/manuscripts/MS-0001").count(css(".badge")) == 0
+    wait_days(1)
+    expect cast.office.open_tab("/manuscripts/MS-0001").texts(css(".badge")) == ["1 day overdue"]
+  })
+}
+
+test "an author sees numbered reviewers, and the decision only once its letter has gone" {
+  play(() => {
+    cast = half_reviewed()
+    record(cast.ed, NewHandover { kind: :decided, decision: :reject })
+    tab = cast.ann.open_tab("/manuscripts/MS-0001")
+    expect tab.texts(css("td.what"))[4..] == ["Report returned: Reviewer 1", "Decision made"]
+    for hidden in ["Rae", "Sol", "Reject"] { expect not tab.screen().contains(hidden) }
+
+    record(cast.office, NewHandover { kind: :letter_sent, decision: :reject })
+    wait_days(9)
+    tab.reload()
+    expect tab.texts(css(".stamp")) == ["Rejected"]
+    expect tab.texts(css(".boxes dd"))[2..] == ["20 days", "Nobody: it's closed", "21 Mar 2027"]
+  })
+}
+
+test "a reviewer sees only their own assignment, and a stranger sees nothing" {
+  play(() => {
+    tab = half_reviewed().sol.open_tab("/manuscripts/MS-0001")
+    expect tab.texts(css(".boxes dd")) == ["You", "6 Mar 2027, 15 days", "3 Apr 2027"]
+    expect tab.texts(css("td")) == ["1", "6 Mar 2027", "Sent for review: You", "6 Mar 2027, Ed"]
+    for hidden in ["Rae", "Ann", "Reviewer 2"] { expect not tab.screen().contains(hidden) }
+
+    stranger = invited("Flo", :editor).0.open_tab("/manuscripts/MS-0001")
+    expect stranger.is_visible("You have no manuscript with that number.")
+  })
+}
