@@ -42,6 +42,13 @@ fieldset[name=code] { display: contents }
 .day-bar > span { flex-basis: 0; background: var(--desk) }
 .serial { font-family: var(--typewriter); font-weight: 700; white-space: nowrap }
 
+/* ## Forms in dialogs */
+
+.form-dialog { width: 32rem }
+.form-dialog > h2 { margin-bottom: 1rem; padding-bottom: .6rem; border-bottom: 3px double var(--rule) }
+.pair { display: grid; grid-template-columns: repeat(auto-fit, minmax(11rem, 1fr)); gap: 1rem }
+.people-field { display: grid; gap: .4rem }
+
 @media print {
   .screen-only { display: none }
 }

@@ -4,6 +4,7 @@ import ../share/custody { Desk, Ending, Stage }
 import ../share/kinds { Kind }
 import ./access { Dossier }
 import ./naming
+import ./offers { Offers }
 import ./parties
 import ./route { Route }
 import ./state { Names }
@@ -37,6 +38,7 @@ pub data Sheet {
   lines: List<SheetLine>,
   stays: List<SheetStay>,
   reviews: List<SheetReview>,
+  offers: Offers,
 }
 
 pub fn Sheet.new(names: Names, opened: Dossier, day: Date) -> Sheet {
@@ -51,6 +53,7 @@ pub fn Sheet.new(names: Names, opened: Dossier, day: Date) -> Sheet {
       span: Span { from: stay.from, until: stay.until },
     }),
     reviews: reviews_of(names, opened, course, day),
+    offers: Offers(opened, course),
   }
 }
 

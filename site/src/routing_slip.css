@@ -15,6 +15,8 @@
 .boxes dd { margin: .15rem 0 0; font-family: var(--typewriter); font-size: .95rem; overflow-wrap: anywhere }
 .boxes :global(.badge) { font-family: var(--font-sans) }
 .custody > :first-child { box-shadow: inset 6px 0 var(--desk, transparent); padding-inline-start: 1.1rem; background: color-mix(in srgb, var(--desk, var(--paper)) 9%, var(--paper)) }
+.boxes.out { display: flex; flex-wrap: wrap }
+.out > div { flex: 1 1 11rem }
 .custody strong { font-size: 1.2rem }
 
 .band { margin: 0; padding: .3rem .8rem; border-block: 1px solid var(--rule); border-top-width: 2px; background: color-mix(in srgb, var(--rule) 12%, var(--paper)); font: 700 .72rem/1.5 var(--font-sans); letter-spacing: .14em; text-transform: uppercase }

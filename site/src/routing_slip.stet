@@ -1,6 +1,6 @@
 // The slip itself, ruled and boxed like a printed form.
 import ../../share/words
-import ../../src/sheet { Sheet, SheetLine }
+import ../../src/sheet { Sheet, SheetLine, SheetReview }
 import ../../src/summary { Summary }
 import ./figures { DeskMark, Overdue }
 import ./timeline { Timeline }
@@ -22,6 +22,7 @@ pub view RoutingSlip(sheet: Sheet) {
     </div>
     <Particulars summary={@summary}/>
     if @summary.charged is some(charged) {
+      <ReviewsOut reviews={sheet.reviews.filter(review => review.ending is none)}/>
       <h2 class="band">"Where the days went"</h2>
       <Timeline sheet={sheet} charged={charged}/>
     }
@@ -61,6 +62,20 @@ view Particulars(summary: Summary) {
       <Box label="Since" class="double">{words.date(@position.since)}</Box>
     }
   </dl>
+}
+
+// With only one review out, the boxes above have said it all.
+view ReviewsOut(reviews: List<SheetReview>) {
+  if reviews.size > 1 {
+    <dl class="boxes out">
+      for review in reviews key (review.seat else 0) {
+        <Box label="Out with {review.reviewer}">
+          "Since {words.date(review.span.from)} "
+          <Overdue days={review.days_overdue}/>
+        </Box>
+      }
+    </dl>
+  }
 }
 
 view Box(label: Str, children: view(), ...div) {

@@ -1,0 +1,95 @@
+// The fields that the slip's forms share.
+import text_search
+import widgets/combobox { MultiSelect, Option }
+import widgets/dialog
+import ../../share/custody { Decision }
+import ../../share/reasons { Reason }
+import ../../src/directory { Contact }
+
+pub const late_reasons: List<Reason> = [:found_in_email, :heard_later, :not_written, :other]
+
+pub view FormDialog(title: Str, on.close, children: view()) {
+  <dialog.AlertDialog aria-label={title} class="form-dialog" on.close={on.close()}>
+    <h2>{title}</h2>
+    children()
+  </dialog.AlertDialog>
+}
+
+pub view Buttons(action_label: Str, on.close) {
+  <footer>
+    <button type="button" on.click={on.close()}>"Cancel"</button>
+    <button class="primary">{action_label}</button>
+  </footer>
+}
+
+// A select that starts blank, so that nobody records a choice that they didn't make.
+pub view Choice(label: Str, children: view(), ...select) {
+  <div>
+    <label>
+      {label}
+      <select required ...>
+        <option value="">"Choose…"</option>
+        children()
+      </select>
+    </label>
+  </div>
+}
+
+pub view ReasonField(reasons: List<Reason>) {
+  <Choice label="Reason" name="reason">
+    for reason in reasons { <option value={reason}>{reason.label}</option> }
+  </Choice>
+}
+
+pub view NoteField() {
+  <div>
+    <label>"Note" <textarea name="note" rows="2"></textarea></label>
+    <small class="muted">"Optional. Only you, the editor and the office can read it."</small>
+  </div>
+}
+
+pub view DecisionField(chosen: Decision?) {
+  <Choice label="Decision" name="decision" value={chosen?.name else ""}>
+    for decision in Decision.all { <option value={decision}>{decision.label}</option> }
+  </Choice>
+}
+
+pub view EditorField() {
+  live contacts = Server.directory.contacts()
+
+  if @contacts is some(everyone) {
+    <Choice label="Editor" name="editor_id">
+      for contact in everyone if contact.is_editor {
+        <option value={contact.id}>{option_for(contact).label}</option>
+      }
+    </Choice>
+  }
+}
+
+// Picks several people by typing part of a name or an address.
+pub view PeopleField(label: Str, name: HtmlName, initial: List<Option> = []) {
+  live contacts = Server.directory.contacts()
+  var chosen = initial
+  var typed = ""
+  live options = @contacts.map(everyone => {
+    everyone.map(option_for).filter(option => text_search.contains(option.label, @typed))
+  })
+
+  <div class="people-field">
+    <label for={name}>{label}</label>
+    <MultiSelect
+      id={name}
+      name={name}
+      placeholder="Type a name"
+      no_options="Nobody has that name. The office can invite them."
+      chosen={@chosen}
+      options={@options}
+      on.search={@typed = value}
+      on.change={@chosen = value}
+    />
+  </div>
+}
+
+fn option_for(contact: Contact) -> Option {
+  Option { value: contact.id, label: "{contact.name} ({contact.email})" }
+}

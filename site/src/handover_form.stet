@@ -1,0 +1,101 @@
+// The buttons above a slip, and the form that they open to record a handover.
+import icons { Icon }
+import widgets/menus
+import ../../share/kinds { Kind }
+import ../../src/handovers { NewHandover }
+import ../../src/sheet { Sheet, SheetReview }
+import ../../src/writing { Why }
+import ./form_parts {
+  Buttons, Choice, DecisionField, EditorField, FormDialog, late_reasons, NoteField, PeopleField,
+  ReasonField,
+}
+import ./layout { Field }
+
+const max_buttons = 3
+
+// `on.choose` is given none for a late entry, whose kind is chosen in the form.
+pub view HandoverButtons(sheet: Sheet, on.choose: Kind?) {
+  live next = sheet.offers.next
+
+  for index, kind in @next if index < max_buttons key kind {
+    <button
+      class.primary={index == 0 and sheet.summary.position.is_mine}
+      on.click={on.choose(kind)}
+    >
+      {kind.action}
+    </button>
+  }
+  if @next.size > max_buttons {
+    <menus.Menu>
+      view label() { "More" <Icon name={icons.chevron_down}/> }
+      for kind in @next[max_buttons..] {
+        <menus.MenuItem on.click={on.choose(kind)}>{kind.action}</menus.MenuItem>
+      }
+    </menus.Menu>
+  }
+  if not sheet.offers.late.is_empty() {
+    <button class="ghost" on.click={on.choose(none)}>
+      <Icon name={icons.calendar_plus}/>
+      "Add a late entry"
+    </button>
+  }
+}
+
+pub view HandoverForm(sheet: Sheet, given_kind: Kind?, on.record: (NewHandover, Why), on.close) {
+  var kind = given_kind
+  var is_late = given_kind is none
+
+  fn entered(new: NewHandover, why: Why) -> (NewHandover, Why) { (new, why) }
+
+  <FormDialog title={given_kind?.action else "Add a late entry"} on.close={on.close()}>
+    <form on.submit={await on.record(entered(form))}>
+      if given_kind is some(given) {
+        <input type="hidden" name="kind" value={given.name}/>
+      } else {
+        <Choice label="What happened" name="kind" on.change={@kind = Kind.from_name(value)}>
+          for late in sheet.offers.late { <option value={late}>{late.label}</option> }
+        </Choice>
+      }
+      match @kind {
+        some(:assigned) => <EditorField/>
+        some(:sent_for_review) => <PeopleField label="Reviewers" name="reviewer_ids"/>
+        some(:reported | :declined | :recalled) => <SeatField
+          sheet={sheet}
+          is_late={given_kind is none}
+        />
+        some(:decided) => <DecisionField chosen={none}/>
+        some(:letter_sent) => <DecisionField chosen={sheet.offers.decision}/>
+        else => {}
+      }
+      if @kind is some(:decided | :withdrawn) and sheet.summary.position.desk == :reviewers {
+        <p class="alert warning">"This ends the reviews that are still out."</p>
+      }
+      if given_kind is not none {
+        <label><input type="checkbox" checked={edit @is_late}/> "It happened before today"</label>
+      }
+      if @is_late {
+        <div class="pair">
+          <Field label="Day it happened" name="on" type="date" required/>
+          <ReasonField reasons={late_reasons}/>
+        </div>
+      }
+      <NoteField/>
+      <Buttons action_label="Record it" on.close={on.close()}/>
+    </form>
+  </FormDialog>
+}
+
+// A reviewer answers for themselves, and so has nothing to choose.
+view SeatField(sheet: Sheet, is_late: Bool) {
+  live reviews = sheet.reviews.filter(review => is_late or review.ending is none)
+
+  if sheet.summary.capacity is not :reviewer {
+    <Choice label="Reviewer" name="seat">
+      for seat, name in reviewers_by_seat(@reviews) { <option value="{seat}">{name}</option> }
+    </Choice>
+  }
+}
+
+fn reviewers_by_seat(reviews: [SheetReview]) -> Map<Int, Text> {
+  Map.of(reviews, review => (review.seat else 0, copy review.reviewer))
+}

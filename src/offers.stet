@@ -1,0 +1,43 @@
+// What a slip offers to record, so that the page shows only what the server would allow.
+import ../share/custody { Decision }
+import ../share/kinds { Kind }
+import ./access { Dossier }
+import ./handover { Step }
+import ./parties
+import ./route { Route }
+
+// `next` could happen now, with the likeliest first. `late` is all that the reader may enter for an
+// earlier day. `decision` is the one whose letter is waiting to be sent.
+pub data Offers { next: List<Kind> = [], late: List<Kind> = [], decision: Decision? = none }
+
+pub fn Offers.new(opened: Dossier, course: Route) -> Offers {
+  var next = List<Kind>()
+  for step in candidates(course) {
+    is_offered = course.allows(step) and parties.may_record(opened.party, step)
+    if is_offered and not next.has(step.kind()) { next.push(step.kind()) }
+  }
+
+  Offers {
+    decision: if next.has(:letter_sent) { course.decision } else { none },
+    next,
+    late: Kind.all.filter(kind => parties.may_record_kind(opened.party, kind)),
+  }
+}
+
+// A step of each kind that might fit, with a stand-in for any choice that's still to be made.
+fn candidates(course: Route) -> List<Step> {
+  seats = course.open_reviews.map(review => review.seat)
+  var steps = seats.map(seat => Step.reported(seat))
+  steps.extend([
+    :sent_for_review((seats.max() else 0) + 1),
+    :decided(:accept),
+    :letter_sent(course.decision else :accept),
+    :resubmitted,
+    :assigned(""),
+    :sent_back,
+  ])
+
+  for seat in seats { steps.extend([:declined(seat), :recalled(seat)]) }
+  steps.extend([:handed_back, :withdrawn])
+  steps
+}

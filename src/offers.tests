@@ -1,0 +1,118 @@
+// Recording handovers through the page.
+import test_tabs { BrowserTab, css, role }
+import server/scenarios { TestClient, wait }
+import ./handovers { NewHandover }
+import ./journal { in_review, record, row, submitted, wait_days }
+import ./main { play }
+import ./register
+
+with scenarios, test_tabs
+
+pub fn open_slip(person: TestClient) -> BrowserTab { person.open_tab("/manuscripts/MS-0001") }
+
+fn last_line(tab: BrowserTab) -> Text { tab.texts(css("td.what")).last() else "" }
+
+fn offered(person: TestClient) -> List<Kind> {
+  person.send(Server.register.slip("MS-0001")).offers.next
+}
+
+test "each person is offered only what's theirs to do next" {
+  play(() => {
+    cast = in_review()
+    expect offered(cast.ann) == [:withdrawn] and offered(cast.rae) == [:reported, :declined]
+    expect offered(cast.ed) == [:reported, :sent_for_review, :decided, :declined, :recalled]
+    record(cast.rae, NewHandover { kind: :reported })
+    expect offered(cast.rae).is_empty()
+    record(cast.ed, NewHandover { kind: :decided, decision: :accept })
+    expect offered(cast.office) == [:letter_sent, :withdrawn] and offered(cast.ed).is_empty()
+    expect cast.ann.send(Server.register.slip("MS-0001")).offers.decision is none
+  })
+}
+
+test "four people take a paper from submission to a new version" {
+  play(() => {
+    cast = submitted()
+    office = open_slip(cast.office)
+    office.click("Assign an editor")
+    office.type("Editor", "Ed (ed@example.com)")
+    office.click("Record it")
+
+    ed = open_slip(cast.ed)
+    ed.click("Send to reviewers")
+    for name in ["Rae", "Sol"] {
+      ed.type("Reviewers", name)
+      ed.click(role(:option, "{name} ({name.lower_ascii()}@example.com)"))
+    }
+
+    ed.click("Record it")
+    expect ed.texts(css(".out dt")) == ["Out with Rae", "Out with Sol"]
+
+    rae = open_slip(cast.rae)
+    rae.click("Return the report")
+    rae.click("Record it")
+    expect rae.texts(css(".stamp")) == ["Report returned"]
+
+    ed.reload()
+    ed.click("Make a decision")
+    expect ed.is_visible("This ends the reviews that are still out.")
+    ed.type("Decision", "Major revision")
+    ed.click("Record it")
+
+    office.reload()
+    office.click("Send the letter")
+    office.click("Record it")
+
+    ann = open_slip(cast.ann)
+    expect last_line(ann) == "Decision letter sent: Major revision"
+    ann.click("Submit a new version")
+    ann.click("Record it")
+    expect ann.texts(css(".custody dd"))[0] == "The office"
+  })
+}
+
+test "a late entry that doesn't fit is explained, and what was typed stays" {
+  play(() => {
+    cast = in_review()
+    wait_days(5)
+    tab = open_slip(cast.office)
+    tab.click("Add a late entry")
+    tab.type("What happened", "Review declined")
+    tab.type("Reviewer", "Sol")
+    tab.type("Day it happened", "2027-03-12")
+    tab.type("Reason", "Found in the email")
+    tab.click("Record it")
+    expect tab.is_visible("That day hasn't come yet.")
+    tab.type("Day it happened", "2027-03-08")
+    tab.click("Record it")
+    expect last_line(tab) == "Review declined: Sol"
+    expect tab.texts(css("td.written")).last() == "11 Mar 2027, Managing Editor Late"
+  })
+}
+
+test "a decision isn't saved if a report came in while its form was open" {
+  play(() => {
+    cast = in_review()
+    tab = open_slip(cast.ed)
+    tab.click("Make a decision")
+    tab.type("Decision", "Reject")
+    record(cast.rae, NewHandover { kind: :reported })
+    wait(each(0s, 10s))  // The page may or may not have heard of it.
+    tab.click("Record it")
+    expect tab.has_text(css("dialog"), "changed since")
+    expect row(cast.ed).position.status == "Under review"
+      and last_line(tab) == "Report returned: Rae"
+  })
+}
+
+test "a handover is recorded once, whatever the network does" {
+  play(() => {
+    cast = submitted()
+    tab = open_slip(cast.office)
+    tab.click("Send back for fixes")
+    tab.set_network(each(:lost_request(1), :lost_reply(1), :repeat(5s)))
+    tab.click("Record it")
+    wait(45s)
+    expect tab.texts(css("td.what")) == ["Submitted", "Sent back for fixes"]
+    expect tab.count(css("dialog")) == 0
+  })
+}
