@@ -1,12 +1,15 @@
+import calls { Seen }
 import server/access_test { Customer }
-import server/scenarios { anonymous }
+import server/scenarios { TestClient, anonymous }
 import server/two_worlds
 import ./account { joined, signed_in }
+import ./corrections { Correction }
 import ./handovers { NewHandover }
-import ./journal { record }
+import ./journal { record, row, wait_days }
 import ./main { play }
 import ./manuscripts
 import ./people { invited }
+import ./register
 import ./writing { Why }
 
 // This fails if a user can see or change what's another's, or use what's only for the office. It
@@ -44,6 +47,9 @@ fn set_up_users(name: Str) -> Customer {
   number = user.send(Server.manuscripts.submit("The paper of {name}", ""))
   record(admin, NewHandover { kind: :sent_back }, number: number)
   record(user, NewHandover { kind: :resubmitted }, Why { note: "Fixed by {name}" }, number)
+  record(admin, NewHandover { kind: :sent_back }, number: number)
+  record(user, NewHandover { kind: :resubmitted }, number: number)
+  change_own_lines(user, number)
   Customer {
     people: [user],
     staff: [copy admin],  // They may see every user's data.
@@ -51,4 +57,14 @@ fn set_up_users(name: Str) -> Customer {
     refused: [(signed_out, "/_calls/account/me"), (editor, "/_calls/people/*")],
     leavers: [(leaver, admin.new_call(Server.people.set_disabled(leaver_id, true)))],
   }
+}
+
+// The test copies these requests, since it can't make up one that fits a slip.
+fn change_own_lines(user: TestClient, number: Str) {
+  wait_days(1)
+  why = Why { reason: :wrong_day }
+  seen = Seen.of(row(user, number).edition)
+  today = user.send(Server.register.list()).today
+  user.send(Server.corrections.correct(seen, 5, Correction { on: today }, why))
+  user.send(Server.corrections.strike(Seen.of(row(user, number).edition), 6, why))
 }

@@ -82,7 +82,7 @@ fn chosen_seat(opened: Dossier, seat: Int?) -> Seat {
   fail calls.invalid("Choose a reviewer.", field: "seat")
 }
 
-pub fn chosen_decision(decision: Decision?) -> Decision {
+fn chosen_decision(decision: Decision?) -> Decision {
   decision else fail calls.invalid("Choose a decision.", field: "decision")
 }
 

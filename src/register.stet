@@ -17,5 +17,5 @@ export query list(user: User, db: State, now: Now, zone: ServerZone) -> Register
 }
 
 export query slip(user: User, db: State, now: Now, zone: ServerZone, number: Text) -> Sheet {
-  Sheet(db.names, access.dossier(db, user, number), calendar.today(now, zone))
+  Sheet(db, access.dossier(db, user, number), calendar.today(now, zone))
 }

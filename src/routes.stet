@@ -3,6 +3,7 @@ import server/backend
 import server/http
 import ./account
 import ./account_mail
+import ./corrections
 import ./directory
 import ./handovers
 import ./manuscripts
@@ -16,6 +17,7 @@ pub fn config() -> http.Config { http.Config {} }
 // A file's add_routes serves its queries and mutations.
 pub fn add(edit router: backend.Router) {
   account.add_routes(edit router)
+  corrections.add_routes(edit router)
   directory.add_routes(edit router)
   handovers.add_routes(edit router)
   manuscripts.add_routes(edit router)

@@ -3,11 +3,12 @@ import time { Date, days_between }
 import ../share/custody { Desk, Ending, Stage }
 import ../share/kinds { Kind }
 import ./access { Dossier }
+import ./history { HistoryEntry }
 import ./naming
 import ./offers { Offers }
 import ./parties
 import ./route { Route }
-import ./state { Names }
+import ./state { Names, State }
 import ./summary { Summary }
 
 // `desk` is where the handover left the manuscript, and `days` is how long it was until the next
@@ -38,21 +39,23 @@ pub data Sheet {
   lines: List<SheetLine>,
   stays: List<SheetStay>,
   reviews: List<SheetReview>,
+  history: List<HistoryEntry>,
   offers: Offers,
 }
 
-pub fn Sheet.new(names: Names, opened: Dossier, day: Date) -> Sheet {
+pub fn Sheet.new(db: State, opened: Dossier, day: Date) -> Sheet {
   course = opened.slip.route()
   stays = if opened.party is :reviewer(_) { [] } else { course.stays(day) }
   Sheet {
     day,
-    summary: Summary(names, opened, day),
-    lines: lines_of(names, opened, day),
+    summary: Summary(db.names, opened, day),
+    lines: lines_of(db.names, opened, day),
     stays: stays.map(stay => SheetStay {
       desk: stay.desk,
       span: Span { from: stay.from, until: stay.until },
     }),
-    reviews: reviews_of(names, opened, course, day),
+    reviews: reviews_of(db.names, opened, course, day),
+    history: history.history_of(db, opened),
     offers: Offers(opened, course),
   }
 }

@@ -33,6 +33,11 @@ pub fn check_day(on: Date, today: Date) {
   if on.year < earliest_year { fail calls.invalid("Check the year.", field: "on") }
 }
 
+pub fn write(edit db: State, opened: Dossier, change: Change, today: Date, why: Why) {
+  var written = copy opened.slip
+  add_entry(edit db, opened.number, edit written, change, opened.party, today, why)
+}
+
 // Adds an entry to `written`, and saves that under `number`.
 pub fn add_entry(
   edit db: State,

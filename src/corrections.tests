@@ -1,0 +1,141 @@
+import calls { ExportCall }
+import server/scenarios { TestClient }
+import ../share/custody { Days }
+import ./handovers { NewHandover }
+import ./history { HistoryEntry }
+import ./journal { in_review, march, record, refusal, row, seen_by, tides, wait_days }
+import ./main { play }
+import ./people { invited }
+import ./register
+import ./sheet { half_reviewed }
+
+with scenarios
+
+pub fn correcting(
+  person: TestClient,
+  entry_number: Int,
+  day: Int,
+  note: Str = "",
+) -> ExportCall<()> {
+  why = Why { reason: :wrong_day, note }
+  Server.corrections.correct(seen_by(person), entry_number, Correction { on: march(day) }, why)
+}
+
+pub fn striking(person: TestClient, entry_number: Int) -> ExportCall<()> {
+  Server.corrections.strike(seen_by(person), entry_number, Why { reason: :never_happened })
+}
+
+fn history(person: TestClient) -> List<HistoryEntry> {
+  person.send(Server.register.slip(tides)).history
+}
+
+test "a correction moves the days, and leaves the earlier entry readable" {
+  play(() => {
+    cast = half_reviewed()
+    cast.office.send(correcting(cast.office, 2, 5, note: "See my email of the 5th"))
+    expect row(cast.ann).charged == Days { office: 4, editor: 1, reviewers: 15 }
+
+    entries = history(cast.office)
+    expect entries[1].says == "Assigned to an editor: Ed, 3 Mar 2027"
+      and entries[1].replaced_by == 6
+    expect entries[5] == HistoryEntry {
+      number: 6,
+      written_on: march(21),
+      by: "Managing Editor",
+      deed: :corrected,
+      says: "Assigned to an editor: Ed, 5 Mar 2027",
+      said: "Assigned to an editor: Ed, 3 Mar 2027",
+      replaces: 2,
+      replaced_by: none,
+      reason: :wrong_day,
+      note: "See my email of the 5th",
+    }
+
+    expect history(cast.ann)[5] == HistoryEntry { ..entries[5], note: none }
+  })
+}
+
+test "people change only their own lines, until the office has" {
+  play(() => {
+    cast = half_reviewed()
+    not_yours = "That line isn't yours to change. Ask the office."
+    expect refusal(cast.ed, correcting(cast.ed, 2, 2)) == not_yours
+    expect refusal(cast.ann, correcting(cast.ann, 1, 2)) == not_yours
+    expect refusal(cast.ann, striking(cast.ann, 5)) == not_yours
+    expect refusal(cast.sol, striking(cast.sol, 1)) == not_yours
+    expect refusal(cast.sol, striking(cast.sol, 3)) == "That entry isn't one of the slip's lines."
+
+    cast.ed.send(correcting(cast.ed, 5, 12))
+    expect refusal(cast.ed, correcting(cast.ed, 5, 13))
+      == "That entry isn't one of the slip's lines."
+    cast.office.send(correcting(cast.office, 6, 13))
+    expect refusal(cast.ed, correcting(cast.ed, 7, 14)) == not_yours
+  })
+}
+
+test "a correction has to change something, say why, and leave a slip that makes sense" {
+  play(() => {
+    office = half_reviewed().office
+    expect refusal(office, correcting(office, 2, 3)) == "That's what the line already says."
+    expect refusal(office, correcting(office, 5, 22)) == "That day hasn't come yet."
+    expect refusal(office, Server.corrections.strike(seen_by(office), 5, Why {}))
+      == "Choose a reason."
+    expect refusal(office, striking(office, 1)).contains("Record a withdrawal instead.")
+    expect refusal(office, striking(office, 3))
+      .starts_with("“Report returned” on 11 Mar 2027 would then make no sense.")
+    expect refusal(office, correcting(office, 1, 4))
+      .starts_with("“Assigned to an editor” on 3 Mar 2027 would then make no sense.")
+    expect history(office).size == 5
+  })
+}
+
+test "a correction from an outdated slip is refused whole" {
+  play(() => {
+    cast = half_reviewed()
+    (flo, flo_id) = invited("Flo", :editor)
+    both = Correction { on: march(2), editor_id: flo_id }
+    why = Why { reason: :wrong_person, note: "It was Flo" }
+    outdated = Server.corrections.correct(seen_by(cast.office), 2, both, why)
+    record(cast.sol, NewHandover { kind: :declined })
+    before = history(cast.office)
+    expect refusal(cast.office, outdated).contains("nothing was saved")
+    expect history(cast.office) == before and row(cast.office).editor == "Ed"
+
+    cast.office.send(Server.corrections.correct(seen_by(cast.office), 2, both, why))
+    expect row(flo).charged?.office == 1
+  })
+}
+
+test "striking out a decision puts the paper back with its reviewers" {
+  play(() => {
+    cast = in_review()
+    record(cast.ed, NewHandover { kind: :decided, decision: :reject })
+    wait_days(2)
+    cast.ed.send(striking(cast.ed, 5))
+    expect row(cast.rae).position.is_mine and row(cast.ann).charged?.reviewers == 2
+    expect history(cast.ed)[5].said == "Decision made: Reject, 6 Mar 2027"
+    expect history(cast.ann)[5].said == "Decision made, 6 Mar 2027"
+  })
+}
+
+test "a reviewer's history has only their own entries and notes, numbered without gaps" {
+  play(() => {
+    cast = half_reviewed()
+    record(cast.sol, NewHandover { kind: :reported }, Why { note: "Sorry for the wait" })
+    cast.sol.send(correcting(cast.sol, 2, 20))
+    expect history(cast.sol).map(entry => (entry.number, entry.replaces, copy entry.note))
+      == [(1, none, none), (2, none, some("Sorry for the wait")), (3, some(2), none)]
+    expect history(cast.rae).map(entry => copy entry.note) == [none, none]
+    expect history(cast.ed)[5].note == "Sorry for the wait"
+      and history(cast.ann)[5].by == "Reviewer 2"
+  })
+}
+
+test "someone who was named as a reviewer by mistake sees that it was struck out" {
+  play(() => {
+    cast = half_reviewed()
+    cast.ed.send(striking(cast.ed, 4))
+    expect row(cast.sol).position.status == "Struck out" and not row(cast.sol).position.is_mine
+    expect row(cast.ann).charged == Days { office: 2, editor: 13, reviewers: 5 }
+  })
+}

@@ -1,0 +1,79 @@
+// Every entry on a slip, in the order that it was written down, as one reader may see it.
+import time { Date }
+import ../share/reasons { Reason }
+import ../share/words
+import ./access { Dossier }
+import ./naming
+import ./slip { Details, Entry }
+import ./state { Names, State }
+
+pub type Deed = recorded | entered_late | corrected | struck | amended
+
+// `says` is none for a striking out, and `said` is what the entry replaced.
+pub data HistoryEntry {
+  key number: Int,
+  written_on: Date,
+  by: Text,
+  deed: Deed,
+  says: Text?,
+  said: Text?,
+  replaces: Int?,
+  replaced_by: Int?,
+  reason: Reason?,
+  note: Text?,
+}
+
+pub fn history_of(db: State, opened: Dossier) -> List<HistoryEntry> {
+  (entries, visible) = (opened.slip.entries, opened.visible_entries())
+  var history = List<HistoryEntry>()
+  for index, position in visible {
+    entry = entries[position]
+    replacement = visible.find_where(later => entries[later].change.replaces() == position)
+    history.push(HistoryEntry {
+      number: index + 1,
+      written_on: entry.written_on,
+      by: naming.writer(db.names, opened, entry.by),
+      deed: deed_of(entry),
+      says: wording(db.names, opened, entry),
+      said: earlier_wording(db.names, opened, position),
+      replaces: visible.find_where(earlier => entry.change.replaces() == earlier).map(at => at + 1),
+      replaced_by: replacement.map(at => at + 1),
+      reason: entry.reason,
+      note: access.note(db, opened, position),
+    })
+  }
+
+  history
+}
+
+pub fn deed_of(entry: Entry) -> Deed {
+  match entry.change {
+    :recorded(handover, _) => if handover.on < entry.written_on { :entered_late } else { :recorded }
+    :corrected(_, _, _) => :corrected
+    :struck(_) => :struck
+    :amended(_) => :amended
+  }
+}
+
+fn wording(names: Names, opened: Dossier, entry: Entry) -> Text? {
+  if entry.change is :amended(details) { return heading(names, details) }
+  handover = try entry.change.handover()
+  (label, detail) = (handover.step.kind().label, naming.detail(names, opened, handover.step))
+  what: Text = if detail.is_empty() { label } else { "{label}: {detail}" }
+  "{what}, {words.date(handover.on)}"
+}
+
+// What the entry at this position replaced, if anything.
+pub fn earlier_wording(names: Names, opened: Dossier, position: Size) -> Text? {
+  entries = opened.slip.entries
+  if entries[position].change is :amended(_) {
+    version = entries[..position].count(entry => entry.change is :amended(_))
+    return heading(names, opened.slip.all_details()[version])
+  }
+
+  wording(names, opened, entries[try entries[position].change.replaces()])
+}
+
+fn heading(names: Names, details: Details) -> Text {
+  "“{details.title}”, by {naming.authors(names, details)}"
+}
