@@ -15,6 +15,7 @@
 }
 
 .eyebrow { font-size: .7rem; font-weight: 600; letter-spacing: .1em; text-transform: uppercase; color: var(--muted-foreground) }
+del { color: var(--muted-foreground); text-decoration-color: var(--red-ink) }
 .form-card { max-width: 36rem }
 .invite { align-self: start }
 

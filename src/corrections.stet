@@ -65,9 +65,9 @@ export mutation strike(
 
 fn own_line(opened: Dossier, entry_number: Int) -> Line {
   visible = opened.visible_entries()
-  position = if 1 <= entry_number <= visible.size { some(visible[entry_number - 1]) } else { none }
-  line = opened.slip.lines().first_where(line => line.entry == position)
-    else fail calls.invalid("That entry isn't one of the slip's lines.")
+  if not (1 <= entry_number <= visible.size) { fail calls.invalid("The slip has no such entry.") }
+  line = opened.slip.lines().first_where(line => line.entry == visible[entry_number - 1])
+    else fail calls.invalid("That line has been changed or struck out. Look at the slip again.")
   if not parties.may_replace(opened.party, opened.slip.entries[line.entry]) {
     fail calls.forbidden("That line isn't yours to change. Ask the office.")
   }

@@ -63,11 +63,11 @@ test "people change only their own lines, until the office has" {
     expect refusal(cast.ann, correcting(cast.ann, 1, 2)) == not_yours
     expect refusal(cast.ann, striking(cast.ann, 5)) == not_yours
     expect refusal(cast.sol, striking(cast.sol, 1)) == not_yours
-    expect refusal(cast.sol, striking(cast.sol, 3)) == "That entry isn't one of the slip's lines."
+    expect refusal(cast.sol, striking(cast.sol, 3)) == "The slip has no such entry."
 
     cast.ed.send(correcting(cast.ed, 5, 12))
     expect refusal(cast.ed, correcting(cast.ed, 5, 13))
-      == "That entry isn't one of the slip's lines."
+      == "That line has been changed or struck out. Look at the slip again."
     cast.office.send(correcting(cast.office, 6, 13))
     expect refusal(cast.ed, correcting(cast.ed, 7, 14)) == not_yours
   })

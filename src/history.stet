@@ -46,7 +46,7 @@ pub fn history_of(db: State, opened: Dossier) -> List<HistoryEntry> {
   history
 }
 
-pub fn deed_of(entry: Entry) -> Deed {
+fn deed_of(entry: Entry) -> Deed {
   match entry.change {
     :recorded(handover, _) => if handover.on < entry.written_on { :entered_late } else { :recorded }
     :corrected(_, _, _) => :corrected

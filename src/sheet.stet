@@ -1,6 +1,6 @@
 // A slip as it's printed for one reader.
 import time { Date, days_between }
-import ../share/custody { Desk, Ending, Stage }
+import ../share/custody { Decision, Desk, Ending, Stage }
 import ../share/kinds { Kind }
 import ./access { Dossier }
 import ./history { HistoryEntry }
@@ -20,6 +20,9 @@ pub data SheetLine {
   detail: Text,
   written_on: Date,
   by: Text,
+  corrected_from: Text?,
+  decision: Decision?,
+  may_change: Bool,
   desk: Desk?,
   days: Int?,
 }
@@ -75,6 +78,9 @@ fn lines_of(names: Names, opened: Dossier, day: Date) -> List<SheetLine> {
       detail: naming.detail(names, opened, line.handover.step),
       written_on: entry.written_on,
       by: naming.writer(names, opened, entry.by),
+      corrected_from: history.earlier_wording(names, opened, line.entry),
+      decision: naming.decision(opened, line.handover.step),
+      may_change: parties.may_replace(opened.party, entry),
       desk,
       days: desk.map(_ => days_between(line.handover.on, until)),
     })

@@ -54,16 +54,23 @@ pub view DecisionField(chosen: Decision?) {
   </Choice>
 }
 
-pub view EditorField() {
+// In a correction, `kept` names the editor who stays if no other is chosen.
+pub view EditorField(kept: Text? = none) {
   live contacts = Server.directory.contacts()
 
-  if @contacts is some(everyone) {
-    <Choice label="Editor" name="editor_id">
-      for contact in everyone if contact.is_editor {
-        <option value={contact.id}>{option_for(contact).label}</option>
-      }
-    </Choice>
-  }
+  <div>
+    <label>
+      "Editor"
+      <select name="editor_id" required={kept is none}>
+        <option value="">
+          if kept is some(name) { "Still {name}" } else { "Choose…" }
+        </option>
+        for contact in @contacts else [] if contact.is_editor {
+          <option value={contact.id}>{option_for(contact).label}</option>
+        }
+      </select>
+    </label>
+  </div>
 }
 
 // Picks several people by typing part of a name or an address.

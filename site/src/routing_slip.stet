@@ -1,11 +1,15 @@
 // The slip itself, ruled and boxed like a printed form.
+import icons { Icon }
 import ../../share/words
 import ../../src/sheet { Sheet, SheetLine, SheetReview }
 import ../../src/summary { Summary }
 import ./figures { DeskMark, Overdue }
+import ./slip_history { SlipHistory }
 import ./timeline { Timeline }
 
-pub view RoutingSlip(sheet: Sheet) {
+pub type Side = front | history
+
+pub view RoutingSlip(sheet: Sheet, side: Side, on.change_line: SheetLine) {
   live summary = sheet.summary
 
   <div class="slip">
@@ -20,14 +24,19 @@ pub view RoutingSlip(sheet: Sheet) {
         {@summary.position.status}
       </span>
     </div>
-    <Particulars summary={@summary}/>
-    if @summary.charged is some(charged) {
-      <ReviewsOut reviews={sheet.reviews.filter(review => review.ending is none)}/>
-      <h2 class="band">"Where the days went"</h2>
-      <Timeline sheet={sheet} charged={charged}/>
+    if side is :history {
+      <h2 class="band">"Everything written on this slip, newest first"</h2>
+      <SlipHistory entries={sheet.history}/>
+    } else {
+      <Particulars summary={@summary}/>
+      if @summary.charged is some(charged) {
+        <ReviewsOut reviews={sheet.reviews.filter(review => review.ending is none)}/>
+        <h2 class="band">"Where the days went"</h2>
+        <Timeline sheet={sheet} charged={charged}/>
+      }
+      <h2 class="band">"Handovers"</h2>
+      <Lines sheet={sheet} on.change_line={on.change_line(value)}/>
     }
-    <h2 class="band">"Handovers"</h2>
-    <Lines sheet={sheet}/>
   </div>
 }
 
@@ -82,7 +91,7 @@ view Box(label: Str, children: view(), ...div) {
   <div ...><dt class="eyebrow">{label}</dt><dd>children()</dd></div>
 }
 
-view Lines(sheet: Sheet) {
+view Lines(sheet: Sheet, on.change_line: SheetLine) {
   live shows_days = sheet.summary.charged is not none
 
   <table class="lines" aria-label="Handovers">
@@ -99,18 +108,21 @@ view Lines(sheet: Sheet) {
       </tr>
     </thead>
     <tbody>
-      for line in sheet.lines { <LineRow line={line} shows_days={@shows_days}/> }
+      for line in sheet.lines {
+        <LineRow line={line} shows_days={@shows_days} on.change={on.change_line(line)}/>
+      }
     </tbody>
   </table>
 }
 
-view LineRow(line: SheetLine, shows_days: Bool) {
+view LineRow(line: SheetLine, shows_days: Bool, on.change) {
   <tr>
     <td class="entry">"{line.entry_number}"</td>
     <td class="happened">{words.date(line.on)}</td>
     <td class="what">
       {line.kind.label}
       if not line.detail.is_empty() { ": " <strong>{line.detail}</strong> }
+      if line.corrected_from is some(earlier) { <del>{earlier}</del> }
     </td>
     if shows_days {
       <td class="with">
@@ -121,8 +133,26 @@ view LineRow(line: SheetLine, shows_days: Bool) {
       </td>
     }
     <td class="written">
-      "{words.date(line.written_on)}, {line.by} "
-      if line.written_on > line.on { <span class="flag">"Late"</span> }
+      <div>
+        <span>
+          "{words.date(line.written_on)}, {line.by} "
+          if line.corrected_from is not none {
+            <span class="flag">"Corrected"</span>
+          } else if line.written_on > line.on {
+            <span class="flag">"Late"</span>
+          }
+        </span>
+        if line.may_change {
+          <button
+            class="ghost icon small screen-only"
+            aria-label="Change entry {line.entry_number}"
+            data-tip="Correct or strike out"
+            on.click={on.change()}
+          >
+            <Icon name={icons.pencil}/>
+          </button>
+        }
+      </div>
     </td>
   </tr>
 }
