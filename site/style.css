@@ -8,6 +8,7 @@
   --font-heading: "Iowan Old Style", "Palatino Linotype", Palatino, Georgia, "Liberation Serif", serif;
   --typewriter: "Courier Prime", "Liberation Mono", "Courier New", ui-monospace, monospace;
   --background: light-dark(#f5f2ea, #161513);
+  --secondary: light-dark(#e5e0d2, #2e2c28);
   --paper: light-dark(#fffefa, #211f1c);
   --rule: light-dark(#5d6578, #7c8496);
   --faint-rule: light-dark(#d3d5da, #3d3f46);
@@ -16,6 +17,9 @@
 
 .eyebrow { font-size: .7rem; font-weight: 600; letter-spacing: .1em; text-transform: uppercase; color: var(--muted-foreground) }
 del { color: var(--muted-foreground); text-decoration-color: var(--red-ink) }
+.as-of { display: flex; align-items: center; gap: .5rem; margin: 0; white-space: nowrap }
+.as-of input { width: auto }
+.past-notice { display: flex; align-items: center }
 .form-card { max-width: 36rem }
 .invite { align-self: start }
 

@@ -15,6 +15,7 @@ pub type Dossier {
   pub readonly slip: Slip,
   pub readonly party: Party,
   pub readonly reviewer_ids: List<Text>,
+  pub readonly is_copy: Bool = false,  // of an earlier day, or for the author
 }
   claim is_insider(@party) or @reviewer_ids.is_empty()
 
@@ -74,8 +75,26 @@ pub fn Dossier.visible_entries(self) -> List<Size> {
   visible
 }
 
-// As it read at the end of a day. The reader keeps the part that they have today.
-pub fn Dossier.as_of(self, day: Date) -> Dossier? { Dossier { ..self, slip: try @slip.as_of(day) } }
+// As it read at the end of a day, or none if it had nothing for this reader yet. They keep the part
+// that they have today.
+pub fn Dossier.as_of(self, day: Date) -> Dossier? {
+  claim if result is some(earlier) { earlier.party == @party }
+
+  then = try @slip.as_of(day)
+  seats_then = then.entries.filter_map(entry => entry.change.handover()?.step.seat()).max() else 0
+  reviewer_ids = @reviewer_ids[..min(seats_then, @reviewer_ids.size)]
+  earlier = Dossier { ..self, slip: then, reviewer_ids, is_copy: true }
+  if earlier.visible_entries().is_empty() { none } else { earlier }
+}
+
+// What an insider may pass on to the authors. For anyone else it's what they already have.
+pub fn Dossier.authors_copy(self) -> Dossier {
+  claim result.reviewer_ids.is_empty() and not is_insider(result.party)
+  claim if not is_insider(@party) { result.party == @party }
+
+  if not is_insider(@party) { return self }
+  Dossier { ..self, party: :author(""), reviewer_ids: [], is_copy: true }
+}
 
 // A member who could list the others would have a short list of who might be reviewing them.
 pub fn check_may_name_people(user: User) {

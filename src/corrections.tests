@@ -3,10 +3,9 @@ import server/scenarios { TestClient }
 import ../share/custody { Days }
 import ./handovers { NewHandover }
 import ./history { HistoryEntry }
-import ./journal { in_review, march, record, refusal, row, seen_by, tides, wait_days }
+import ./journal { in_review, march, record, refusal, row, seen_by, sheet_of, wait_days }
 import ./main { play }
 import ./people { invited }
-import ./register
 import ./sheet { half_reviewed }
 
 with scenarios
@@ -25,9 +24,7 @@ pub fn striking(person: TestClient, entry_number: Int) -> ExportCall<()> {
   Server.corrections.strike(seen_by(person), entry_number, Why { reason: :never_happened })
 }
 
-fn history(person: TestClient) -> List<HistoryEntry> {
-  person.send(Server.register.slip(tides)).history
-}
+fn history(person: TestClient) -> List<HistoryEntry> { sheet_of(person).history }
 
 test "a correction moves the days, and leaves the earlier entry readable" {
   play(() => {

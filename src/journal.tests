@@ -7,6 +7,7 @@ import ./handovers { NewHandover }
 import ./manuscripts
 import ./people { invited }
 import ./register
+import ./sheet { Sheet }
 import ./summary { Edition, Summary }
 import ./writing { Why }
 
@@ -50,6 +51,10 @@ pub fn march(day: Int) -> Date { Date.of(2027, 3, day) else panic("March has tha
 pub fn row(person: TestClient, number: Str = tides) -> Summary {
   person.send(Server.register.list()).rows.first_where(it => it.number == number)
     else panic("they can't see it")
+}
+
+pub fn sheet_of(person: TestClient, number: Str = tides) -> Sheet {
+  person.send(Server.register.slip(number, none, false)).sheet else panic("it has a slip today")
 }
 
 pub fn seen_by(person: TestClient) -> Seen<Edition> { Seen.of(row(person).edition) }

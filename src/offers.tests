@@ -2,9 +2,8 @@
 import test_tabs { BrowserTab, css, role }
 import server/scenarios { TestClient, wait }
 import ./handovers { NewHandover }
-import ./journal { in_review, record, row, submitted, wait_days }
+import ./journal { in_review, record, row, sheet_of, submitted, wait_days }
 import ./main { play }
-import ./register
 
 with scenarios, test_tabs
 
@@ -12,9 +11,7 @@ pub fn open_slip(person: TestClient) -> BrowserTab { person.open_tab("/manuscrip
 
 fn last_line(tab: BrowserTab) -> Text { tab.texts(css("td.what")).last() else "" }
 
-fn offered(person: TestClient) -> List<Kind> {
-  person.send(Server.register.slip("MS-0001")).offers.next
-}
+fn offered(person: TestClient) -> List<Kind> { sheet_of(person).offers.next }
 
 test "each person is offered only what's theirs to do next" {
   play(() => {
@@ -25,7 +22,7 @@ test "each person is offered only what's theirs to do next" {
     expect offered(cast.rae).is_empty()
     record(cast.ed, NewHandover { kind: :decided, decision: :accept })
     expect offered(cast.office) == [:letter_sent, :withdrawn] and offered(cast.ed).is_empty()
-    expect cast.ann.send(Server.register.slip("MS-0001")).offers.decision is none
+    expect sheet_of(cast.ann).offers.decision is none
   })
 }
 

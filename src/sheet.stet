@@ -38,6 +38,7 @@ pub data SheetReview { seat: Int?, reviewer: Text, span: Span, ending: Ending?, 
 
 pub data Sheet {
   day: Date,
+  is_copy: Bool,  // Nothing can be written on a copy.
   summary: Summary,
   lines: List<SheetLine>,
   stays: List<SheetStay>,
@@ -51,6 +52,7 @@ pub fn Sheet.new(db: State, opened: Dossier, day: Date) -> Sheet {
   stays = if opened.party is :reviewer(_) { [] } else { course.stays(day) }
   Sheet {
     day,
+    is_copy: opened.is_copy,
     summary: Summary(db.names, opened, day),
     lines: lines_of(db.names, opened, day),
     stays: stays.map(stay => SheetStay {
@@ -59,7 +61,7 @@ pub fn Sheet.new(db: State, opened: Dossier, day: Date) -> Sheet {
     }),
     reviews: reviews_of(db.names, opened, course, day),
     history: history.history_of(db, opened),
-    offers: Offers(opened, course),
+    offers: if opened.is_copy { Offers {} } else { Offers(opened, course) },
   }
 }
 
@@ -80,7 +82,7 @@ fn lines_of(names: Names, opened: Dossier, day: Date) -> List<SheetLine> {
       by: naming.writer(names, opened, entry.by),
       corrected_from: history.earlier_wording(names, opened, line.entry),
       decision: naming.decision(opened, line.handover.step),
-      may_change: parties.may_replace(opened.party, entry),
+      may_change: not opened.is_copy and parties.may_replace(opened.party, entry),
       desk,
       days: desk.map(_ => days_between(line.handover.on, until)),
     })

@@ -1,4 +1,5 @@
 .slip { border: 2px solid var(--rule); background: var(--paper); box-shadow: 5px 5px 0 var(--faint-rule) }
+.slip :global(:is(p, h1)) { margin: 0 }
 .masthead { display: flex; flex-wrap: wrap; justify-content: space-between; align-items: baseline; gap: 0 1rem; padding: .6rem .8rem; border-bottom: 4px double var(--rule) }
 .masthead p { font: 700 1.05rem var(--font-heading); letter-spacing: .22em; text-transform: uppercase }
 .masthead .serial { color: var(--red-ink); font-size: 1.15rem }
@@ -21,7 +22,7 @@
 
 .band { margin: 0; padding: .3rem .8rem; border-block: 1px solid var(--rule); border-top-width: 2px; background: color-mix(in srgb, var(--rule) 12%, var(--paper)); font: 700 .72rem/1.5 var(--font-sans); letter-spacing: .14em; text-transform: uppercase }
 
-.lines { width: 100%; border-collapse: collapse; font-size: .875rem }
+.lines { width: 100%; margin: 0; border-collapse: collapse; font-size: .875rem }
 .lines :is(th, td) { padding: .45rem .8rem; border: 1px solid var(--faint-rule); border-top: 0; vertical-align: baseline }
 .lines :is(th, td):first-child { border-inline-start: 0 }
 .lines :is(th, td):last-child { border-inline-end: 0 }

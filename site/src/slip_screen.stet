@@ -1,6 +1,7 @@
 // One manuscript's routing slip, and what can be written on it.
 import calls
 import icons { Icon }
+import time { Date }
 import widgets/tabs
 import widgets/toasts
 import ../../share/kinds { Kind }
@@ -8,16 +9,46 @@ import ../../src/corrections
 import ../../src/handovers
 import ../../src/register
 import ../../src/sheet { Sheet, SheetLine }
+import ./as_of { AsOfField, PastNotice }
 import ./correction_form { CorrectionForm }
 import ./handover_form { HandoverButtons, HandoverForm }
 import ./layout { Shell }
 import ./routing_slip { RoutingSlip, Side }
 
-view SlipScreen(number: Text, edit side: Side = :front) at "/manuscripts/{number}" in Shell {
-  live sheet = await Server.register.slip(number)
+view SlipScreen(
+  number: Text,
+  edit side: Side = :front,
+  edit as_of: Date? = none,
+  edit authors_copy: Bool = false,
+) at "/manuscripts/{number}" in Shell {
+  live found = await Server.register.slip(number, @as_of, @authors_copy)
+  live is_insider = @found.sheet?.summary.capacity is some(:office | :editor)
 
-  <title>"{number}: {@sheet.summary.title}"</title>
-  <Blotter sheet={@sheet} side={edit @side}/>
+  <title>{number}</title>
+  <div class="slip-screen">
+    <div class="row viewing screen-only">
+      <AsOfField day={edit @as_of}/>
+      if @is_insider or @authors_copy {
+        <label>
+          <input type="checkbox" role="switch" checked={edit @authors_copy}/>
+          "Author's copy"
+        </label>
+      }
+      <button class="ghost wide-only" on.click={Window.print()}>
+        <Icon name={icons.printer}/>
+        "Print"
+      </button>
+    </div>
+    if @found.past_day is some(day) { <PastNotice day={day} on.leave={@as_of = none}/> } else if @authors_copy {
+      <p class="alert top screen-only">"This is what the authors see, so it's safe to print and send to them."</p>
+    }
+    if @found.sheet is some(sheet) {
+      // Coming back from a copy mustn't look like someone else's change.
+      <Blotter sheet={sheet} side={edit @side} key={sheet.is_copy}/>
+    } else {
+      <p class="empty">"There was no such slip on that day."</p>
+    }
+  </div>
 }
 
 type OpenForm = handover(Kind?) | correction(SheetLine)
@@ -32,10 +63,11 @@ view Blotter(sheet: Sheet, edit side: Side) {
     toasts.show(message, kind: :success)
   }
 
-  <div class="row screen-only">
-    <HandoverButtons sheet={sheet} on.choose={@open_form = OpenForm.handover(value)}/>
-    <button class="ghost end" on.click={Window.print()}><Icon name={icons.printer}/>"Print"</button>
-  </div>
+  if not sheet.is_copy {
+    <div class="row top screen-only">
+      <HandoverButtons sheet={sheet} on.choose={@open_form = OpenForm.handover(value)}/>
+    </div>
+  }
   <div class="sides">
     <tabs.Tabs
       id="sides"
