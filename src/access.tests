@@ -2,12 +2,13 @@ import calls { Seen }
 import server/access_test { Customer }
 import server/scenarios { TestClient, anonymous }
 import server/two_worlds
+import ../share/typed { Title }
 import ./account { joined, signed_in }
 import ./corrections { Correction }
 import ./handovers { NewHandover }
-import ./journal { record, row, wait_days }
+import ./journal { record, row, sheet_of, wait_days }
 import ./main { play }
-import ./manuscripts
+import ./manuscripts { Heading }
 import ./people { invited }
 import ./register
 import ./writing { Why }
@@ -50,10 +51,14 @@ fn set_up_users(name: Str) -> Customer {
   record(admin, NewHandover { kind: :sent_back }, number: number)
   record(user, NewHandover { kind: :resubmitted }, number: number)
   change_own_lines(user, number)
+  retitle(admin, number, "The new paper of {name}")
   Customer {
     people: [user],
     staff: [copy admin],  // They may see every user's data.
-    staff_only: ["/_calls/people/*", "/_calls/directory/*"],
+    staff_only: [
+      "/_calls/people/*", "/_calls/directory/*", "/_calls/manuscripts/enter",
+      "/_calls/manuscripts/amend",
+    ],
     refused: [(signed_out, "/_calls/account/me"), (editor, "/_calls/people/*")],
     leavers: [(leaver, admin.new_call(Server.people.set_disabled(leaver_id, true)))],
   }
@@ -67,4 +72,13 @@ fn change_own_lines(user: TestClient, number: Str) {
   today = user.send(Server.register.list()).today
   user.send(Server.corrections.correct(seen, 5, Correction { on: today }, why))
   user.send(Server.corrections.strike(Seen.of(row(user, number).edition), 6, why))
+}
+
+fn retitle(office: TestClient, number: Str, title: Title) {
+  shown = sheet_of(office, number)
+  author_ids = (shown.heading else panic("the office may amend it")).authors.map(it => copy it.id)
+  seen = Seen.of(shown.summary.edition)
+  office.send(
+    Server.manuscripts.amend(seen, Heading { title, author_ids }, Why { reason: :mistyped })
+  )
 }

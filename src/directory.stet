@@ -20,6 +20,8 @@ export query contacts(user: User) -> List<Contact> {
   })
 }
 
+const has_no_account: Str = "One of those people has no account, or has left."
+
 // Returns none for someone who can't be named.
 fn rank_of(tx: Tx, id: Str) -> Int? {
   member = try tx.members.get(id)
@@ -41,7 +43,7 @@ pub fn chosen_editor(tx: Tx, saved: Slip, editor_id: Text?) -> Text {
 
 pub fn check_reviewer(tx: Tx, saved: Slip, id: Str) {
   problem: Str? = if rank_of(tx, id) is none {
-    "One of those people has no account, or has left."
+    has_no_account
   } else if saved.has_listed_as_author(id) {
     "An author can't review their own paper."
   } else if saved.route().editor_id == id {
@@ -51,4 +53,8 @@ pub fn check_reviewer(tx: Tx, saved: Slip, id: Str) {
   }
 
   if problem is some(message) { fail calls.invalid(message, field: "reviewer_ids") }
+}
+
+pub fn check_author(tx: Tx, id: Str) {
+  if rank_of(tx, id) is none { fail calls.invalid(has_no_account, field: "author_ids") }
 }

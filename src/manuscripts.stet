@@ -1,27 +1,99 @@
-// Entering a manuscript in the register.
-import server/backend { Now, ServerZone, User }
-import server/private_rows { Private }
+// Entering a manuscript in the register, and amending its title and authors.
+import calls { Seen }
+import time { Date }
+import server/backend { ServerZone, Staff, Tx, User }
 import ../share/typed { CoAuthors, Title }
 import ./calendar
+import ./directory
 import ./handover { Handover }
-import ./slip { Change, Details, Entry, Slip }
-import ./state { journal, State }
+import ./parties
+import ./slip { Change, Details, Party, Slip }
+import ./state { State }
+import ./summary { Edition }
+import ./writing { Why }
+
+// `author_ids` are the authors who have accounts, and so can follow the paper.
+pub data Heading { title: Title, author_ids: List<Text>, co_authors: CoAuthors = "" }
 
 // Opens a slip for the caller's own paper, and returns its number.
 export mutation submit(
   user: User,
   edit db: State,
-  now: Now,
+  edit tx: Tx,
   zone: ServerZone,
   title: Title,
   co_authors: CoAuthors,
 ) -> Text {
+  today = calendar.today(tx.now, zone)
+  details = Details { title, author_ids: [user.id], co_authors }
+  new_slip(edit db, details, today, :author(user.id), today, Why {})
+}
+
+// Opens a slip for a paper that came to the office some other way. With no day, it came today.
+export mutation enter(
+  staff: Staff,
+  edit db: State,
+  edit tx: Tx,
+  zone: ServerZone,
+  heading: Heading,
+  on: Date?,
+  why: Why,
+) -> Text {
+  today = calendar.today(tx.now, zone)
+  writing.check_day(on else today, today)
+  details = details_from(tx, heading, already_listed: [])
+  new_slip(edit db, details, on else today, :office(staff.id), today, why)
+}
+
+fn new_slip(edit db: State, details: Details, on: Date, by: Party, today: Date, why: Why) -> Text {
   db.numbers_issued += 1
   number: Text = "MS-{db.numbers_issued.zero_pad(4)}"
-  details = Details { title, author_ids: [user.id], co_authors }
-  today = calendar.today(now, zone)
-  change = Change.recorded(Handover { step: :submitted, on: today }, 0)
-  entry = Entry { change, by: :author(user.id), written_on: today }
-  db.slips.insert(number, Private(journal, Slip { first_details: details, entries: [entry] }))
+  var opened = Slip { first_details: details, entries: [] }
+  submission = Change.recorded(Handover { step: :submitted, on }, 0)
+  writing.add_entry(edit db, number, edit opened, submission, by, today, why)
   number
+}
+
+export mutation amend(
+  user: User,
+  edit db: State,
+  edit tx: Tx,
+  zone: ServerZone,
+  seen: Seen<Edition>,
+  heading: Heading,
+  why: Why,
+) {
+  opened = writing.open_unchanged(db, user, seen)
+  if not parties.may_amend(opened.party) {
+    fail calls.forbidden("Only the office can change the title or the authors.")
+  }
+
+  current = opened.slip.details()
+  details = details_from(tx, heading, current.author_ids)
+  if details == current { fail calls.invalid("That's what the slip already says.") }
+  if details.author_ids.any(
+    id => opened.reviewer_ids.has(id) or opened.slip.has_named_as_editor(id)
+  ) {
+    fail calls.invalid(
+      "Someone who has edited or reviewed it can't be its author.",
+      field: "author_ids",
+    )
+  }
+
+  writing.write(edit db, opened, :amended(details), calendar.today(tx.now, zone), why)
+}
+
+// An author who has left can stay on a slip, but can't be put on one.
+fn details_from(tx: Tx, heading: Heading, already_listed: [Text]) -> Details {
+  if heading.author_ids.is_empty() {
+    fail calls.invalid("Choose at least one author.", field: "author_ids")
+  }
+
+  var author_ids = List<Text>()
+  for id in heading.author_ids {
+    if not already_listed.has(id) { directory.check_author(tx, id) }
+    if not author_ids.has(id) { author_ids.push(id) }
+  }
+
+  Details { title: heading.title, author_ids, co_authors: heading.co_authors }
 }

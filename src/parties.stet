@@ -55,6 +55,8 @@ pub fn may_replace(party: Party, entry: Entry) -> Bool {
   party is :office(_) or (entry.by == party and may_record(party, step))
 }
 
+pub fn may_amend(party: Party) -> Bool { party is :office(_) }
+
 pub fn may_make(party: Party, saved: Slip, change: Change) -> Bool {
   match change {
     :recorded(handover, _) => may_record(party, handover.step)
@@ -62,13 +64,13 @@ pub fn may_make(party: Party, saved: Slip, change: Change) -> Bool {
       and may_replace(party, entry)
       and (party is :office(_) or may_record(party, handover.step))
     :struck(earlier) => saved.entries.get(earlier) is some(entry) and may_replace(party, entry)
-    :amended(_) => party is :office(_)
+    :amended(_) => may_amend(party)
   }
 }
 
 // Whether anyone who has been listed as an author has also been named as an editor or a reviewer.
 pub fn has_conflict(saved: Slip, reviewer_ids: [Text]) -> Bool {
-  reviewer_ids.any(id => saved.has_listed_as_author(id)) or saved.entries.any(entry => {
-    entry.change.handover()?.step is some(:assigned(id)) and saved.has_listed_as_author(id)
+  saved.all_details().any(details => {
+    details.author_ids.any(id => reviewer_ids.has(id) or saved.has_named_as_editor(id))
   })
 }

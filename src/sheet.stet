@@ -36,6 +36,9 @@ pub data SheetStay { desk: Desk, span: Span }
 // rest.
 pub data SheetReview { seat: Int?, reviewer: Text, span: Span, ending: Ending?, days_overdue: Int }
 
+pub data Author { id: Text, name: Text }
+pub data ShownHeading { title: Text = "", authors: List<Author> = [], co_authors: Text = "" }
+
 pub data Sheet {
   day: Date,
   is_copy: Bool,  // Nothing can be written on a copy.
@@ -45,6 +48,7 @@ pub data Sheet {
   reviews: List<SheetReview>,
   history: List<HistoryEntry>,
   offers: Offers,
+  heading: ShownHeading?,  // only for someone who may amend it
 }
 
 pub fn Sheet.new(db: State, opened: Dossier, day: Date) -> Sheet {
@@ -60,9 +64,17 @@ pub fn Sheet.new(db: State, opened: Dossier, day: Date) -> Sheet {
       span: Span { from: stay.from, until: stay.until },
     }),
     reviews: reviews_of(db.names, opened, course, day),
+    heading: heading_to_amend(db.names, opened),
     history: history.history_of(db, opened),
     offers: if opened.is_copy { Offers {} } else { Offers(opened, course) },
   }
+}
+
+fn heading_to_amend(names: Names, opened: Dossier) -> ShownHeading? {
+  if opened.is_copy or not parties.may_amend(opened.party) { return none }
+  details = opened.slip.details()
+  authors = details.author_ids.map(id => Author { id, name: naming.person(names, id) })
+  ShownHeading { title: details.title, authors, co_authors: details.co_authors }
 }
 
 fn lines_of(names: Names, opened: Dossier, day: Date) -> List<SheetLine> {

@@ -114,6 +114,10 @@ pub fn Slip.has_listed_as_author(self, id: Str) -> Bool {
     or @entries.any(entry => entry.change is :amended(details) and details.author_ids.has(id))
 }
 
+pub fn Slip.has_named_as_editor(self, id: Str) -> Bool {
+  @entries.any(entry => entry.change.handover()?.step is some(:assigned(named)) and named == id)
+}
+
 // ## Earlier days
 
 // The slip as it read at the end of a day, or none if it hadn't been opened.

@@ -1,8 +1,10 @@
 // The first screen: what's waiting for this person, what needs chasing, and the rest of theirs.
 import ../../share/words
+import ../../src/account
 import ../../src/register
 import ../../src/summary { Summary }
 import ./figures { DayBar, DeskMark, Overdue }
+import ./heading_forms { EnterForm }
 import ./layout { Shell }
 
 table Pile | heading: Str {
@@ -26,14 +28,22 @@ fn pile_for(row: Summary) -> Pile? {
 }
 
 view DeskScreen() at "/" in Shell {
+  live me = await Server.account.me()
+  var is_entering = false
   live found = await Server.register.list()
   live rows = @found.rows.sorted_by(row => (-row.days_overdue, -(row.days_waiting else -1)))
 
   <title>"My desk"</title>
   <header>
     <hgroup><h1>"My desk"</h1><p>{words.date(@found.today)}</p></hgroup>
-    <a class="button primary" href="/submit">"Submit a paper"</a>
+    <div class="row">
+      <a class="button" class.primary={@me.role is :member} href="/submit">"Submit a paper"</a>
+      if @me.role is :managing_editor {
+        <button class="primary" on.click={@is_entering = true}>"Enter a manuscript"</button>
+      }
+    </div>
   </header>
+  if @is_entering { <EnterForm on.close={@is_entering = false}/> }
   for pile in Pile.all {
     piled = @rows.filter(row => pile_for(row) == pile)
     if piled.is_empty() and pile is not :waiting { continue }

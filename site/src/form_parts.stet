@@ -5,8 +5,7 @@ import widgets/dialog
 import ../../share/custody { Decision }
 import ../../share/reasons { Reason }
 import ../../src/directory { Contact }
-
-pub const late_reasons: List<Reason> = [:found_in_email, :heard_later, :not_written, :other]
+import ./layout { Field }
 
 pub view FormDialog(title: Str, on.close, children: view()) {
   <dialog.AlertDialog aria-label={title} class="form-dialog" on.close={on.close()}>
@@ -39,6 +38,21 @@ pub view ReasonField(reasons: List<Reason>) {
   <Choice label="Reason" name="reason">
     for reason in reasons { <option value={reason}>{reason.label}</option> }
   </Choice>
+}
+
+// Unless the box is ticked no day is sent, so a page that's open overnight still means today.
+pub view WhenFields(question: Str, label: Str) {
+  var is_late = false
+
+  <label><input type="checkbox" checked={edit @is_late}/> {question}</label>
+  if @is_late { <LateFields label={label}/> }
+}
+
+pub view LateFields(label: Str) {
+  <div class="pair">
+    <Field label={label} name="on" type="date" required/>
+    <ReasonField reasons={[:found_in_email, :heard_later, :not_written, :other]}/>
+  </div>
 }
 
 pub view NoteField() {
@@ -82,7 +96,8 @@ pub view PeopleField(label: Str, name: HtmlName, initial: List<Option> = []) {
     everyone.map(option_for).filter(option => text_search.contains(option.label, @typed))
   })
 
-  <div class="people-field">
+  // A refusal of the choice is shown in the fieldset that has its name.
+  <fieldset class="people-field" name={name}>
     <label for={name}>{label}</label>
     <MultiSelect
       id={name}
@@ -94,7 +109,7 @@ pub view PeopleField(label: Str, name: HtmlName, initial: List<Option> = []) {
       on.search={@typed = value}
       on.change={@chosen = value}
     />
-  </div>
+  </fieldset>
 }
 
 fn option_for(contact: Contact) -> Option {

@@ -6,10 +6,9 @@ import ../../src/handovers { NewHandover }
 import ../../src/sheet { Sheet, SheetReview }
 import ../../src/writing { Why }
 import ./form_parts {
-  Buttons, Choice, DecisionField, EditorField, FormDialog, late_reasons, NoteField, PeopleField,
-  ReasonField,
+  Buttons, Choice, DecisionField, EditorField, FormDialog, LateFields, NoteField, PeopleField,
+  WhenFields,
 }
-import ./layout { Field }
 
 const max_buttons = 3
 
@@ -43,7 +42,6 @@ pub view HandoverButtons(sheet: Sheet, on.choose: Kind?) {
 
 pub view HandoverForm(sheet: Sheet, given_kind: Kind?, on.record: (NewHandover, Why), on.close) {
   var kind = given_kind
-  var is_late = given_kind is none
 
   fn entered(new: NewHandover, why: Why) -> (NewHandover, Why) { (new, why) }
 
@@ -70,14 +68,10 @@ pub view HandoverForm(sheet: Sheet, given_kind: Kind?, on.record: (NewHandover, 
       if @kind is some(:decided | :withdrawn) and sheet.summary.position.desk == :reviewers {
         <p class="alert warning">"This ends the reviews that are still out."</p>
       }
-      if given_kind is not none {
-        <label><input type="checkbox" checked={edit @is_late}/> "It happened before today"</label>
-      }
-      if @is_late {
-        <div class="pair">
-          <Field label="Day it happened" name="on" type="date" required/>
-          <ReasonField reasons={late_reasons}/>
-        </div>
+      if given_kind is none {
+        <LateFields label="Day it happened"/>
+      } else {
+        <WhenFields question="It happened before today" label="Day it happened"/>
       }
       <NoteField/>
       <Buttons action_label="Record it" on.close={on.close()}/>

@@ -7,11 +7,13 @@ import widgets/toasts
 import ../../share/kinds { Kind }
 import ../../src/corrections
 import ../../src/handovers
+import ../../src/manuscripts
 import ../../src/register
 import ../../src/sheet { Sheet, SheetLine }
 import ./as_of { AsOfField, PastNotice }
 import ./correction_form { CorrectionForm }
 import ./handover_form { HandoverButtons, HandoverForm }
+import ./heading_forms { AmendForm }
 import ./layout { Shell }
 import ./routing_slip { RoutingSlip, Side }
 
@@ -39,8 +41,12 @@ view SlipScreen(
         "Print"
       </button>
     </div>
-    if @found.past_day is some(day) { <PastNotice day={day} on.leave={@as_of = none}/> } else if @authors_copy {
-      <p class="alert top screen-only">"This is what the authors see, so it's safe to print and send to them."</p>
+    if @found.past_day is some(day) {
+      <PastNotice day={day} on.leave={@as_of = none}/>
+    } else if @authors_copy {
+      <p class="alert top screen-only">
+        "This is what the authors see, so it's safe to print and send to them."
+      </p>
     }
     if @found.sheet is some(sheet) {
       // Coming back from a copy mustn't look like someone else's change.
@@ -51,7 +57,7 @@ view SlipScreen(
   </div>
 }
 
-type OpenForm = handover(Kind?) | correction(SheetLine)
+type OpenForm = handover(Kind?) | correction(SheetLine) | heading
 
 // Every write is sent from here, with the edition of the slip that the person was looking at.
 view Blotter(sheet: Sheet, edit side: Side) {
@@ -66,6 +72,12 @@ view Blotter(sheet: Sheet, edit side: Side) {
   if not sheet.is_copy {
     <div class="row top screen-only">
       <HandoverButtons sheet={sheet} on.choose={@open_form = OpenForm.handover(value)}/>
+      if sheet.heading is not none {
+        <button class="ghost" on.click={@open_form = OpenForm.heading}>
+          <Icon name={icons.pencil}/>
+          "Change the title or authors"
+        </button>
+      }
     </div>
   }
   <div class="sides">
@@ -101,6 +113,16 @@ view Blotter(sheet: Sheet, edit side: Side) {
         finish("It's on the slip.")
       }
     />
+    some(:heading) => if sheet.heading is some(shown) {
+      <AmendForm
+        shown={shown}
+        on.close={@open_form = none}
+        on.amend={
+          await Server.manuscripts.amend(@decision.seen, value.0, value.1)
+          finish("The slip is amended.")
+        }
+      />
+    }
     some(:correction(line)) => <CorrectionForm
       line={line}
       on.close={@open_form = none}
