@@ -56,7 +56,7 @@ fn set_up_users(name: Str) -> Customer {
     people: [user],
     staff: [copy admin],  // They may see every user's data.
     staff_only: [
-      "/_calls/people/*", "/_calls/directory/*", "/_calls/manuscripts/enter",
+      "/_calls/people/*", "/_calls/directory/*", "/_calls/samples/*", "/_calls/manuscripts/enter",
       "/_calls/manuscripts/amend",
     ],
     refused: [(signed_out, "/_calls/account/me"), (editor, "/_calls/people/*")],

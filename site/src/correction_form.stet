@@ -9,7 +9,13 @@ import ./layout { Field }
 
 const reasons_to_strike: List<Reason> = [:never_happened, :wrong_person, :other]
 
-pub view CorrectionForm(line: SheetLine, on.correct: (Correction, Why), on.strike: Why, on.close) {
+pub view CorrectionForm(
+  line: SheetLine,
+  is_sample: Bool,
+  on.correct: (Correction, Why),
+  on.strike: Why,
+  on.close,
+) {
   var is_striking = false
 
   fn entered(correction: Correction, why: Why) -> (Correction, Why) { (correction, why) }
@@ -41,7 +47,7 @@ pub view CorrectionForm(line: SheetLine, on.correct: (Correction, Why), on.strik
         </form>
       } else {
         <form on.submit={await on.correct(entered(form))}>
-          if line.kind is :assigned { <EditorField kept={line.detail}/> }
+          if line.kind is :assigned { <EditorField is_sample={is_sample} kept={line.detail}/> }
           if line.decision is not none { <DecisionField chosen={line.decision}/> }
           <div class="pair">
             <Field label="Day it happened" name="on" type="date" value="{line.on}" required/>

@@ -6,6 +6,7 @@ import ../../src/summary { Summary }
 import ./figures { DayBar, DeskMark, Overdue }
 import ./heading_forms { EnterForm }
 import ./layout { Shell }
+import ./sample_notice { ClearSamples, LoadSamples }
 
 table Pile | heading: Str {
   waiting  | "On your desk"
@@ -54,6 +55,10 @@ view DeskScreen() at "/" in Shell {
         for row in piled { <Docket row={row}/> }
       </ul>
     </section>
+  }
+  if @me.role is :managing_editor {
+    if @rows.is_empty() { <LoadSamples/> }
+    if @rows.any(row => row.is_sample) { <ClearSamples/> }
   }
 }
 

@@ -69,8 +69,8 @@ pub view DecisionField(chosen: Decision?) {
 }
 
 // In a correction, `kept` names the editor who stays if no other is chosen.
-pub view EditorField(kept: Text? = none) {
-  live contacts = Server.directory.contacts()
+pub view EditorField(is_sample: Bool, kept: Text? = none) {
+  live contacts = Server.directory.contacts(is_sample)
 
   <div>
     <label>
@@ -88,8 +88,13 @@ pub view EditorField(kept: Text? = none) {
 }
 
 // Picks several people by typing part of a name or an address.
-pub view PeopleField(label: Str, name: HtmlName, initial: List<Option> = []) {
-  live contacts = Server.directory.contacts()
+pub view PeopleField(
+  label: Str,
+  name: HtmlName,
+  is_sample: Bool = false,
+  initial: List<Option> = [],
+) {
+  live contacts = Server.directory.contacts(is_sample)
   var chosen = initial
   var typed = ""
   live options = @contacts.map(everyone => {

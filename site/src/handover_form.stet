@@ -42,6 +42,7 @@ pub view HandoverButtons(sheet: Sheet, on.choose: Kind?) {
 
 pub view HandoverForm(sheet: Sheet, given_kind: Kind?, on.record: (NewHandover, Why), on.close) {
   var kind = given_kind
+  live is_sample = sheet.summary.is_sample
 
   fn entered(new: NewHandover, why: Why) -> (NewHandover, Why) { (new, why) }
 
@@ -55,8 +56,12 @@ pub view HandoverForm(sheet: Sheet, given_kind: Kind?, on.record: (NewHandover, 
         </Choice>
       }
       match @kind {
-        some(:assigned) => <EditorField/>
-        some(:sent_for_review) => <PeopleField label="Reviewers" name="reviewer_ids"/>
+        some(:assigned) => <EditorField is_sample={@is_sample}/>
+        some(:sent_for_review) => <PeopleField
+          label="Reviewers"
+          name="reviewer_ids"
+          is_sample={@is_sample}
+        />
         some(:reported | :declined | :recalled) => <SeatField
           sheet={sheet}
           is_late={given_kind is none}

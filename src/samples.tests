@@ -1,0 +1,47 @@
+import test_tabs { css }
+import server/scenarios
+import ./account { signed_in }
+import ./handovers { NewHandover }
+import ./journal { record, recording, refusal, row, submitted }
+import ./main { play }
+import ./register
+
+with scenarios, test_tabs
+
+test "the office's desk sorts the samples into what's theirs and what to chase, worst first" {
+  play(() => {
+    tab = signed_in("admin").open_tab("/")
+    tab.click("Load sample papers")
+    expect tab.texts(css(".pile-waiting .serial")) == ["SAMPLE-08", "SAMPLE-11"]
+    expect tab.texts(css(".pile-to_chase .serial")) == ["SAMPLE-07", "SAMPLE-05", "SAMPLE-03"]
+    expect tab.texts(css(".badge.danger"))
+      == ["3 days overdue", "15 days overdue", "13 days overdue", "11 days overdue"]
+    expect tab.texts(css(".pile-to_chase .holder span:last-child"))
+      == ["Tomas Lindqvist", "Amara Diallo", "Kwame Asante and Noor Haddad"]
+  })
+}
+
+test "clearing the samples leaves the real slips, and they can be loaded again" {
+  play(() => {
+    office = submitted().office
+    office.send(Server.samples.load())
+    expect refusal(office, Server.samples.load()) == "The samples are already in the register."
+
+    tab = office.open_tab("/")
+    tab.click("Clear the samples")
+    tab.click("Clear them")
+    expect office.send(Server.register.list()).rows.map(it => copy it.number) == ["MS-0001"]
+    office.send(Server.samples.load())
+  })
+}
+
+test "the made-up people can be named on a sample, but not on a real slip" {
+  play(() => {
+    office = submitted().office
+    office.send(Server.samples.load())
+    assigning = NewHandover { kind: :assigned, editor_id: Character.ines.id() }
+    expect refusal(office, recording(office, assigning)) == "Choose one of the editors."
+    record(office, assigning, number: "SAMPLE-11")
+    expect row(office, "SAMPLE-11").position.holder == "Inês Carvalho"
+  })
+}
