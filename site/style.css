@@ -20,6 +20,7 @@ del { color: var(--muted-foreground); text-decoration-color: var(--red-ink) }
 .as-of { display: flex; align-items: center; gap: .5rem; margin: 0; white-space: nowrap }
 .as-of input { width: auto }
 .past-notice { display: flex; align-items: center }
+.ledger { margin-inline: 0; --row-background: var(--paper); border: 1px solid var(--rule); background: var(--paper) }
 .form-card { max-width: 36rem }
 .invite { align-self: start }
 
@@ -43,6 +44,7 @@ fieldset[name=code] { display: contents }
 
 .desk-mark { display: inline-flex; align-items: center; gap: .4em; font-weight: 600; white-space: nowrap }
 .desk-mark::before { content: ""; width: .7em; height: .7em; background: var(--desk); print-color-adjust: exact }
+.desk-key { display: flex; flex-wrap: wrap; gap: .25rem 1rem; color: var(--muted-foreground); font-size: .8rem }
 .day-bar { display: flex; gap: 1px; height: .45rem; min-width: 5rem; background: var(--muted); print-color-adjust: exact }
 .day-bar > span { flex-basis: 0; background: var(--desk) }
 .serial { font-family: var(--typewriter); font-weight: 700; white-space: nowrap }

@@ -69,7 +69,7 @@ fn change_own_lines(user: TestClient, number: Str) {
   wait_days(1)
   why = Why { reason: :wrong_day }
   seen = Seen.of(row(user, number).edition)
-  today = user.send(Server.register.list()).today
+  today = user.send(Server.register.list(none)).today
   user.send(Server.corrections.correct(seen, 5, Correction { on: today }, why))
   user.send(Server.corrections.strike(Seen.of(row(user, number).edition), 6, why))
 }

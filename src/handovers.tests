@@ -93,7 +93,7 @@ test "if one of several reviewers is refused, it's sent to none of them" {
     }
 
     expect row(cast.ed).reviewers == "Rae, Sol"
-    expect tam.send(Server.register.list()).rows.is_empty()
+    expect tam.send(Server.register.list(none)).rows.is_empty()
   })
 }
 
@@ -107,9 +107,10 @@ test "only an editor who isn't an author is assigned, and loses it when replaced
 
     (flo, flo_id) = invited("Flo", :editor)
     record(cast.office, NewHandover { kind: :assigned, editor_id: flo_id })
-    expect cast.ed.send(Server.register.list()).rows.is_empty() and row(flo).reviewers == "Rae, Sol"
+    expect cast.ed.send(Server.register.list(none)).rows.is_empty()
+      and row(flo).reviewers == "Rae, Sol"
     cast.office.send(Server.people.set_role(flo_id, :member))
-    expect flo.send(Server.register.list()).rows.is_empty()
+    expect flo.send(Server.register.list(none)).rows.is_empty()
   })
 }
 

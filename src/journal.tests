@@ -49,7 +49,7 @@ pub fn wait_days(count: Int) { wait(24h * count) }
 pub fn march(day: Int) -> Date { Date.of(2027, 3, day) else panic("March has that day") }
 
 pub fn row(person: TestClient, number: Str = tides) -> Summary {
-  person.send(Server.register.list()).rows.first_where(it => it.number == number)
+  person.send(Server.register.list(none)).rows.first_where(it => it.number == number)
     else panic("they can't see it")
 }
 

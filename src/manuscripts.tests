@@ -17,7 +17,7 @@ test "an author submits a paper, and only they find it on their desk" with scena
     tab.click("My desk")
     expect tab.texts(css(".pile-papers .docket-title")) == ["Tides"]
     expect tab.texts(css(".since span")) == ["Since 1 Mar 2027, 0 days"]
-    expect joined("bo").send(Server.register.list()).rows.is_empty()
+    expect joined("bo").send(Server.register.list(none)).rows.is_empty()
   })
 }
 
@@ -87,6 +87,6 @@ test "a managing editor is only an author on her own paper, and nothing once she
     expect refusal(mo, listing(mo, [cast.ann_id])).starts_with("Only the office")
 
     cast.office.send(listing(cast.office, [cast.ann_id]))
-    expect mo.send(Server.register.list()).rows.is_empty()
+    expect mo.send(Server.register.list(none)).rows.is_empty()
   })
 }

@@ -7,13 +7,19 @@ import ./sheet { Sheet }
 import ./state { State }
 import ./summary { Summary }
 
-pub data Register { today: Date, rows: List<Summary> }
+// `past_day` is the day that was asked for, unless that's today or later.
+pub data Register { today: Date, past_day: Date?, rows: List<Summary> }
 
 // Every manuscript that the user has a part in.
-export query list(user: User, db: State, now: Now, zone: ServerZone) -> Register {
+export query list(user: User, db: State, now: Now, zone: ServerZone, as_of: Date?) -> Register {
   today = calendar.today(now, zone)
-  rows = access.all_dossiers(db, user).map(opened => Summary(db.names, opened, today))
-  Register { today, rows }
+  past_day = if_past(as_of, today)
+  shown = access.all_dossiers(db, user).filter_map(opened => turned_back(opened, past_day))
+  Register {
+    today,
+    past_day,
+    rows: shown.map(opened => Summary(db.names, opened, past_day else today)),
+  }
 }
 
 // `sheet` is none if there was no slip on that day.
@@ -29,14 +35,18 @@ export query slip(
   is_authors_copy: Bool,
 ) -> FoundSlip {
   today = calendar.today(now, zone)
-  day = min(as_of else today, today)
-  sheet = turned_back(access.dossier(db, user, number), day, today).map(opened => {
-    Sheet(db, if is_authors_copy { opened.authors_copy() } else { opened }, day)
+  past_day = if_past(as_of, today)
+  sheet = turned_back(access.dossier(db, user, number), past_day).map(opened => {
+    Sheet(db, if is_authors_copy { opened.authors_copy() } else { opened }, past_day else today)
   })
 
-  FoundSlip { past_day: if day < today { day } else { none }, sheet }
+  FoundSlip { past_day, sheet }
 }
 
-fn turned_back(take opened: Dossier, day: Date, today: Date) -> Dossier? {
-  if day < today { opened.as_of(day) } else { opened }
+fn if_past(day: Date?, today: Date) -> Date? {
+  if (day else today) < today { day } else { none }
+}
+
+fn turned_back(take opened: Dossier, past_day: Date?) -> Dossier? {
+  if past_day is some(day) { opened.as_of(day) } else { opened }
 }

@@ -1,5 +1,6 @@
-import test_tabs { css }
+import test_tabs { css, role }
 import server/scenarios
+import ./account { signed_in }
 import ./corrections { correcting }
 import ./handovers { NewHandover }
 import ./journal { march, record, sheet_of, tides }
@@ -8,6 +9,8 @@ import ./offers { open_slip }
 import ./people { invited }
 import ./sheet { half_reviewed }
 import ./writing { Why }
+import ./samples
+import ./manuscripts
 
 with scenarios, test_tabs
 
@@ -66,5 +69,41 @@ test "the office can print the author's copy, but a reviewer can't ask for it" {
     for hidden in ["Rae", "Sol"] { expect not tab.screen().contains(hidden) }
 
     expect cast.rae.send(Server.register.slip(tides, none, true)).sheet == sheet_of(cast.rae)
+  })
+}
+
+test "the register lists the longest waits first, with each one's days" {
+  play(() => {
+    office = signed_in("admin")
+    office.send(Server.samples.load())
+    tab = office.open_tab("/manuscripts")
+    expect tab.is_visible("11 manuscripts: 7 waiting, 4 of them overdue")
+    expect tab.texts(css(".serial"))[..3] == ["SAMPLE-05", "SAMPLE-03", "SAMPLE-07"]
+    expect tab.texts(css(".waiting > span:last-child")) == ["73", "39", "29", "19", "10", "8", "2"]
+    expect tab.texts(css(".age > span"))[..3] == ["171", "262", "96"]
+    expect tab.is_visible(role(:img, "Days charged: Office 28, Editor 20, Reviewers 50, Author 73"))
+  })
+}
+
+test "the whole register can be turned back, and its links stay on that day" {
+  play(() => {
+    cast = half_reviewed()
+    _ = cast.sol.send(Server.manuscripts.submit("Dunes", ""))
+    tab = cast.office.open_tab("/manuscripts")
+    expect tab.texts(css(".title")) == ["Tides", "Dunes"]
+    tab.type("As it read on", "2027-03-04")
+    expect tab.texts(css(".title")) == ["Tides"] and tab.texts(css(".desk small")) == ["Ed"]
+    tab.click("Tides")
+    expect tab.texts(css(".stamp")) == ["With the editor"]
+  })
+}
+
+test "the office can search by a reviewer's name, and the author can't" {
+  play(() => {
+    cast = half_reviewed()
+    for (person, hits) in [(cast.office, 1), (cast.ann, 0), (cast.sol, 0)] {
+      expect person.open_tab("/manuscripts?search=rae").count(css(".title")) == hits
+      expect person.open_tab("/manuscripts?search=tides").count(css(".title")) == 1
+    }
   })
 }

@@ -30,7 +30,7 @@ test "clearing the samples leaves the real slips, and they can be loaded again" 
     tab = office.open_tab("/")
     tab.click("Clear the samples")
     tab.click("Clear them")
-    expect office.send(Server.register.list()).rows.map(it => copy it.number) == ["MS-0001"]
+    expect office.send(Server.register.list(none)).rows.map(it => copy it.number) == ["MS-0001"]
     office.send(Server.samples.load())
   })
 }

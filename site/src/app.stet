@@ -5,6 +5,7 @@ import ./layout { Layout }
 import ./account_screen
 import ./desk_screen
 import ./people_screen
+import ./register_screen
 import ./reset_screens
 import ./sign_in { Welcome }
 import ./slip_screen

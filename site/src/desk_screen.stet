@@ -31,7 +31,7 @@ fn pile_for(row: Summary) -> Pile? {
 view DeskScreen() at "/" in Shell {
   live me = await Server.account.me()
   var is_entering = false
-  live found = await Server.register.list()
+  live found = await Server.register.list(none)
   live rows = @found.rows.sorted_by(row => (-row.days_overdue, -(row.days_waiting else -1)))
 
   <title>"My desk"</title>

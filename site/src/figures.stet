@@ -22,3 +22,10 @@ pub view DayBar(charged: Days) {
     }
   </div>
 }
+
+pub view DeskKey() {
+  <p class="desk-key">
+    "Days charged to"
+    for desk in Desk.all { <DeskMark desk={desk}/> }
+  </p>
+}

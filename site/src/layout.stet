@@ -42,6 +42,10 @@ pub view Shell(children: view()) in Layout {
           <Icon name={icons.inbox}/>
           "My desk"
         </a>
+        <a href="/manuscripts" aria-current={if @section == "manuscripts" { "page" }}>
+          <Icon name={icons.book_open}/>
+          "Register"
+        </a>
         if @me.role is :managing_editor {
           <a href="/people" aria-current={if @section == "people" { "page" }}>
             <Icon name={icons.users}/>
