@@ -51,6 +51,15 @@ pub fn all_dossiers(db: State, user: User) -> List<Dossier> {
   db.slips.all().keys().filter_map(number => open(db, user, number))
 }
 
+// A report names reviewers, so it leaves out the reader's own papers.
+pub fn dossiers_for_reports(db: State, user: User) -> List<Dossier> {
+  if user.role < Role.managing_editor.rank {
+    fail calls.forbidden("Only the office can read that.")
+  }
+
+  all_dossiers(db, user).filter(opened => is_insider(opened.party))
+}
+
 // The note that was typed with an entry. It may name a reviewer, so only insiders and its writer
 // can read it.
 pub fn note(db: State, opened: Dossier, position: Size) -> Text? {

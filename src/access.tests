@@ -56,8 +56,8 @@ fn set_up_users(name: Str) -> Customer {
     people: [user],
     staff: [copy admin],  // They may see every user's data.
     staff_only: [
-      "/_calls/people/*", "/_calls/directory/*", "/_calls/samples/*", "/_calls/manuscripts/enter",
-      "/_calls/manuscripts/amend",
+      "/_calls/people/*", "/_calls/directory/*", "/_calls/samples/*", "/_calls/months/*",
+      "/_calls/manuscripts/enter", "/_calls/manuscripts/amend",
     ],
     refused: [(signed_out, "/_calls/account/me"), (editor, "/_calls/people/*")],
     leavers: [(leaver, admin.new_call(Server.people.set_disabled(leaver_id, true)))],

@@ -7,6 +7,7 @@ import ./corrections
 import ./directory
 import ./handovers
 import ./manuscripts
+import ./months
 import ./people
 import ./register
 import ./reset
@@ -22,6 +23,7 @@ pub fn add(edit router: backend.Router) {
   directory.add_routes(edit router)
   handovers.add_routes(edit router)
   manuscripts.add_routes(edit router)
+  months.add_routes(edit router)
   people.add_routes(edit router)
   register.add_routes(edit router)
   reset.add_routes(edit router)

@@ -12,9 +12,13 @@ pub view Overdue(days: Int) {
   }
 }
 
+pub fn describe(charged: Days) -> Text {
+  Desk.all.map(desk => "{desk.label} {charged.at(desk)}").join(", ")
+}
+
 // One bar, divided among the desks by the days charged to each.
 pub view DayBar(charged: Days) {
-  live description = Desk.all.map(desk => "{desk.label} {charged.at(desk)}").join(", ")
+  live description = describe(charged)
 
   <div class="day-bar" role="img" aria-label="Days charged: {@description}" data-tip={@description}>
     for desk in Desk.all if charged.at(desk) > 0 {

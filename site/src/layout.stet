@@ -47,6 +47,10 @@ pub view Shell(children: view()) in Layout {
           "Register"
         </a>
         if @me.role is :managing_editor {
+          <a href="/months" aria-current={if @section == "months" { "page" }}>
+            <Icon name={icons.chart_column}/>
+            "Months"
+          </a>
           <a href="/people" aria-current={if @section == "people" { "page" }}>
             <Icon name={icons.users}/>
             "People"

@@ -1,0 +1,60 @@
+import test_tabs { css, role }
+import server/scenarios
+import ./account { signed_in }
+import ./handovers { NewHandover }
+import ./journal { in_review, record, wait_days }
+import ./main { play }
+import ./register
+import ./samples
+import ./sheet { half_reviewed }
+import ./people
+
+with scenarios, test_tabs
+
+// Sol has it until 5 April, and it's then with Ed until today, the 10th.
+test "the report splits a stay between its months, and counts each editor and reviewer" {
+  play(() => {
+    _ = half_reviewed()
+    wait_days(15)
+    record(signed_in("sol"), NewHandover { kind: :declined })  // A session lasts only a month.
+    wait_days(5)
+
+    tab = signed_in("admin").open_tab("/months")
+    expect tab.texts(css(".total")) == ["2 days", "8 days", "30 days", "0 days"]
+    expect tab.texts(css(".share")) == ["5%", "20%", "75%", "0%"]
+    expect tab.texts(css(".sum"))[9..] == ["0", "31", "9"]
+    march = role(:img, "Mar 2027: Office 2, Editor 3, Reviewers 26, Author 0")
+    expect tab.attribute(march, "style") == "height: 13rem;"
+    expect tab.is_visible(role(:img, "Apr 2027: Office 0, Editor 5, Reviewers 4, Author 0"))
+    expect tab.texts(css(".waits strong")) == ["30 days", "5 days", "3 days", "2 days"]
+    expect tab.texts(css(".editors td")) == ["Ed", "1", "8"]
+    expect tab.texts(css(".reviewers td")) == ["Rae", "1", "1", "0", "5", "Sol", "1", "0", "0", ""]
+  })
+}
+
+test "the years' days add up to the ages of all the manuscripts" {
+  play(() => {
+    office = signed_in("admin")
+    expect office.open_tab("/months").is_visible("No manuscript waited in this period.")
+    office.send(Server.samples.load())
+    expect office.send(Server.months.report(none)).years == [2027, 2026]
+    by_year = [2026, 2027].map(year => office.send(Server.months.report(year)))
+    ages = office.send(Server.register.list(none)).rows.sum(row => row.age else 0)
+    expect by_year.sum(year => year.months.sum(month => month.charged.total())) == ages
+
+    tab = office.open_tab("/months")
+    tab.type("Period", "2027")
+    expect tab.texts(css(".reviewers td:first-child")).sorted()
+      == ["Kwame Asante", "Noor Haddad", "Rafael Ortega", "Sabine Keller"]
+  })
+}
+
+test "only the office reads the report, which leaves out the reader's own papers" {
+  play(() => {
+    cast = in_review()
+    expect cast.ed.send(Server.months.report(none)) fails e and e.kind is :forbidden
+    cast.office.send(Server.people.set_role(cast.ann_id, :managing_editor))
+    expect cast.ann.send(Server.months.report(none)).reviewers.is_empty()
+    expect cast.office.send(Server.months.report(none)).reviewers.size == 2
+  })
+}
