@@ -8,7 +8,6 @@
   --font-heading: "Iowan Old Style", "Palatino Linotype", Palatino, Georgia, "Liberation Serif", serif;
   --typewriter: "Courier Prime", "Liberation Mono", "Courier New", ui-monospace, monospace;
   --background: light-dark(#f5f2ea, #161513);
-  --secondary: light-dark(#e5e0d2, #2e2c28);
   --paper: light-dark(#fffefa, #211f1c);
   --rule: light-dark(#5d6578, #7c8496);
   --faint-rule: light-dark(#d3d5da, #3d3f46);
@@ -21,6 +20,8 @@ del { color: var(--muted-foreground); text-decoration-color: var(--red-ink) }
 .as-of input { width: auto }
 .past-notice { display: flex; align-items: center }
 .ledger { margin-inline: 0; --row-background: var(--paper); border: 1px solid var(--rule); background: var(--paper) }
+/* The look's plain buttons are too close to this page's color, so the main ones get an edge. */
+:is(.actions, .empty) > :is(button, .button):not(.primary, .ghost) { background: var(--paper); box-shadow: inset 0 0 0 1px var(--rule) }
 .form-card { max-width: 36rem }
 .invite { align-self: start }
 

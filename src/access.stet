@@ -7,7 +7,7 @@ import server/private_rows
 import ../share/roles { Role }
 import ./parties { is_insider }
 import ./slip { Party, Slip }
-import ./state { journal, State }
+import ./state { journal, Notes, State }
 
 // One manuscript, opened for one person. Only this module can make one.
 pub type Dossier {
@@ -62,14 +62,14 @@ pub fn dossiers_for_reports(db: State, user: User) -> List<Dossier> {
 
 // The note that was typed with an entry. It may name a reviewer, so only insiders and its writer
 // can read it.
-pub fn note(db: State, opened: Dossier, position: Size) -> Text? {
+pub fn note(notes: Notes, opened: Dossier, position: Size) -> Text? {
   claim if result is not none {
     is_insider(opened.party) or opened.slip.entries.get(position)?.by == opened.party
   }
 
   entry = try opened.slip.entries.get(position)
   if not is_insider(opened.party) and entry.by != opened.party { return none }
-  stored = try db.notes.get((opened.number, position))
+  stored = try notes.get((opened.number, position))
   stored.read(private_rows.read_as(journal))
 }
 

@@ -5,7 +5,7 @@ import ../share/words
 import ./access { Dossier }
 import ./naming
 import ./slip { Details, Entry }
-import ./state { Names, State }
+import ./state { Names, Notes }
 
 pub type Deed = recorded | entered_late | corrected | struck | amended
 
@@ -23,7 +23,7 @@ pub data HistoryEntry {
   note: Text?,
 }
 
-pub fn history_of(db: State, opened: Dossier) -> List<HistoryEntry> {
+pub fn history_of(names: Names, notes: Notes, opened: Dossier) -> List<HistoryEntry> {
   (entries, visible) = (opened.slip.entries, opened.visible_entries())
   var history = List<HistoryEntry>()
   for index, position in visible {
@@ -32,14 +32,14 @@ pub fn history_of(db: State, opened: Dossier) -> List<HistoryEntry> {
     history.push(HistoryEntry {
       number: index + 1,
       written_on: entry.written_on,
-      by: naming.writer(db.names, opened, entry.by),
+      by: naming.writer(names, opened, entry.by),
       deed: deed_of(entry),
-      says: wording(db.names, opened, entry),
-      said: earlier_wording(db.names, opened, position),
+      says: wording(names, opened, entry),
+      said: earlier_wording(names, opened, position),
       replaces: visible.find_where(earlier => entry.change.replaces() == earlier).map(at => at + 1),
       replaced_by: replacement.map(at => at + 1),
       reason: entry.reason,
-      note: access.note(db, opened, position),
+      note: access.note(notes, opened, position),
     })
   }
 

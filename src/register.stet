@@ -4,7 +4,7 @@ import server/backend { Now, ServerZone, User }
 import ./access { Dossier }
 import ./calendar
 import ./sheet { Sheet }
-import ./state { State }
+import ./state { Names, Notes, State }
 import ./summary { Summary }
 
 // `past_day` is the day that was asked for, unless that's today or later.
@@ -34,10 +34,27 @@ export query slip(
   as_of: Date?,
   is_authors_copy: Bool,
 ) -> FoundSlip {
-  today = calendar.today(now, zone)
+  opened = access.dossier(db, user, number)
+  FoundSlip(db.names, db.notes, opened, calendar.today(now, zone), as_of, is_authors_copy)
+}
+
+// This isn't given the table of reviewers, so what it knows of them is only what's in the Dossier.
+fn FoundSlip.new(
+  names: Names,
+  notes: Notes,
+  opened: Dossier,
+  today: Date,
+  as_of: Date?,
+  is_authors_copy: Bool,
+) -> FoundSlip {
   past_day = if_past(as_of, today)
-  sheet = turned_back(access.dossier(db, user, number), past_day).map(opened => {
-    Sheet(db, if is_authors_copy { opened.authors_copy() } else { opened }, past_day else today)
+  sheet = turned_back(opened, past_day).map(then => {
+    Sheet(
+      names,
+      notes,
+      if is_authors_copy { then.authors_copy() } else { then },
+      past_day else today,
+    )
   })
 
   FoundSlip { past_day, sheet }

@@ -8,7 +8,7 @@ import ./naming
 import ./offers { Offers }
 import ./parties
 import ./route { Route }
-import ./state { Names, State }
+import ./state { Names, Notes }
 import ./summary { Summary }
 
 // `desk` is where the handover left the manuscript, and `days` is how long it was until the next
@@ -51,21 +51,21 @@ pub data Sheet {
   heading: ShownHeading?,  // only for someone who may amend it
 }
 
-pub fn Sheet.new(db: State, opened: Dossier, day: Date) -> Sheet {
+pub fn Sheet.new(names: Names, notes: Notes, opened: Dossier, day: Date) -> Sheet {
   course = opened.slip.route()
   stays = if opened.party is :reviewer(_) { [] } else { course.stays(day) }
   Sheet {
     day,
     is_copy: opened.is_copy,
-    summary: Summary(db.names, opened, day),
-    lines: lines_of(db.names, opened, day),
+    summary: Summary(names, opened, day),
+    lines: lines_of(names, opened, day),
     stays: stays.map(stay => SheetStay {
       desk: stay.desk,
       span: Span { from: stay.from, until: stay.until },
     }),
-    reviews: reviews_of(db.names, opened, course, day),
-    heading: heading_to_amend(db.names, opened),
-    history: history.history_of(db, opened),
+    reviews: reviews_of(names, opened, course, day),
+    heading: heading_to_amend(names, opened),
+    history: history.history_of(names, notes, opened),
     offers: if opened.is_copy { Offers {} } else { Offers(opened, course) },
   }
 }

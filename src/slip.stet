@@ -110,8 +110,9 @@ pub fn Slip.all_details(self) -> List<Details> {
 pub fn Slip.details(self) -> Details { @all_details().last() else never }
 
 pub fn Slip.has_listed_as_author(self, id: Str) -> Bool {
-  @first_details.author_ids.has(id)
-    or @entries.any(entry => entry.change is :amended(details) and details.author_ids.has(id))
+  claim if @details().author_ids.has(id) { result }
+
+  @all_details().any(details => details.author_ids.has(id))
 }
 
 pub fn Slip.has_named_as_editor(self, id: Str) -> Bool {

@@ -13,6 +13,7 @@ pub type UserName = Text
   where not it.is_blank() and it.char_count() <= 100, "Enter a name of up to 100 characters."
 
 pub type Names = store.Table<Text, UserName>
+pub type Notes = store.Table<(Text, Int), Private<Text>>
 
 // The owner of every private row. access.stet decides who reads them.
 pub const journal: Str = "journal"
@@ -24,7 +25,7 @@ pub type State {
   pub slips: store.Table<Text, Private<Slip>> = store.Table(),
   // Reviewer 1's id is first.
   pub reviewers: store.Table<Text, Private<List<Text>>> = store.Table(),
-  pub notes: store.Table<(Text, Int), Private<Text>> = store.Table(),  // and by an entry's position
+  pub notes: Notes = store.Table(),  // and by an entry's position
   pub numbers_issued: Int = 0,
 }
 

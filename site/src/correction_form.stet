@@ -46,6 +46,7 @@ pub view CorrectionForm(
           <Buttons action_label="Strike out the line" on.close={on.close()}/>
         </form>
       } else {
+        // allow(unchecked-edit): it's sent with the slip's edition, and refused if that has changed.
         <form on.submit={await on.correct(entered(form))}>
           if line.kind is :assigned { <EditorField is_sample={is_sample} kept={line.detail}/> }
           if line.decision is not none { <DecisionField chosen={line.decision}/> }

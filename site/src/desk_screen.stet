@@ -37,7 +37,7 @@ view DeskScreen() at "/" in Shell {
   <title>"My desk"</title>
   <header>
     <hgroup><h1>"My desk"</h1><p>{words.date(@found.today)}</p></hgroup>
-    <div class="row">
+    <div class="row actions">
       <a class="button" class.primary={@me.role is :member} href="/submit">"Submit a paper"</a>
       if @me.role is :managing_editor {
         <button class="primary" on.click={@is_entering = true}>"Enter a manuscript"</button>

@@ -47,6 +47,7 @@ pub view HandoverForm(sheet: Sheet, given_kind: Kind?, on.record: (NewHandover, 
   fn entered(new: NewHandover, why: Why) -> (NewHandover, Why) { (new, why) }
 
   <FormDialog title={given_kind?.action else "Add a late entry"} on.close={on.close()}>
+    // allow(unchecked-edit): it's sent with the slip's edition, and refused if that has changed.
     <form on.submit={await on.record(entered(form))}>
       if given_kind is some(given) {
         <input type="hidden" name="kind" value={given.name}/>

@@ -27,6 +27,7 @@ pub view AmendForm(shown: ShownHeading, on.amend: (Heading, Why), on.close) {
   fn entered(heading: Heading, why: Why) -> (Heading, Why) { (heading, why) }
 
   <FormDialog title="Change the title or authors" on.close={on.close()}>
+    // allow(unchecked-edit): it's sent with the slip's edition, and refused if that has changed.
     <form on.submit={await on.amend(entered(form))}>
       <HeadingFields shown={shown}/>
       <ReasonField reasons={[:authors_request, :mistyped, :wrong_person, :other]}/>

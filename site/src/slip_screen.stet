@@ -70,7 +70,7 @@ view Blotter(sheet: Sheet, edit side: Side) {
   }
 
   if not sheet.is_copy {
-    <div class="row top screen-only">
+    <div class="row actions top screen-only">
       <HandoverButtons sheet={sheet} on.choose={@open_form = OpenForm.handover(value)}/>
       if sheet.heading is not none {
         <button class="ghost" on.click={@open_form = OpenForm.heading}>

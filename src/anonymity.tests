@@ -1,0 +1,84 @@
+// Each of these plays a scene twice, changing only a secret. The outsiders then make every call,
+// including any that's added later, and the test fails if a reply differs by a single byte.
+import server/scenarios { Reply, TestClient, anonymous }
+import server/two_worlds
+import ./corrections { correcting }
+import ./handovers { NewHandover }
+import ./journal { in_review, Journal, record, recording, submitted, wait_days }
+import ./main { play }
+import ./people
+import ./writing { Why }
+
+with scenarios
+
+// Their name is typed into a note at every chance.
+fn reviewed_by(cast: Journal, reviewer: TestClient, id: Text, name: Str) -> Reply {
+  sending = NewHandover { kind: :sent_for_review, reviewer_ids: [id] }
+  record(cast.ed, sending, Why { note: "I asked {name}" })
+  wait_days(2)
+  record(reviewer, NewHandover { kind: :reported }, Why { note: "Best wishes, {name}" })
+  reviewer.send(correcting(reviewer, 2, 2, note: "{name} got the day wrong"))
+  cast.ed.post_call(recording(cast.ed, sending, Why { note: "Back to {name}" }))
+}
+
+test "an author can't tell who reviewed them, even if they're a managing editor" {
+  set_time_limit(5m)
+  is_managing_editor = each(false, true)
+  two_worlds.run(play, worlds => {
+    cast = submitted()
+    if is_managing_editor {
+      cast.office.send(Server.people.set_role(cast.ann_id, :managing_editor))
+    }
+
+    record(cast.office, NewHandover { kind: :assigned, editor_id: cast.ed_id })
+    _ = worlds.secretly_either(
+      owner: cast.ed,
+      outsiders: [cast.ann, anonymous()],
+      () => reviewed_by(cast, cast.rae, cast.rae_id, "Rae"),
+      () => reviewed_by(cast, cast.sol, cast.sol_id, "Sol"),
+    )
+    try_writing(cast.ann, NewHandover { kind: :withdrawn })
+  })
+}
+
+test "an author can't tell what the decision is before its letter goes" {
+  set_time_limit(5m)
+  two_worlds.run(play, worlds => {
+    cast = in_review()
+    _ = worlds.secretly_either(
+      owner: cast.ed,
+      outsiders: [cast.ann, cast.rae],
+      () => cast.ed.post_call(recording(cast.ed, NewHandover {
+        kind: :decided,
+        decision: :accept,
+      })),
+      () => cast.ed.post_call(recording(cast.ed, NewHandover {
+        kind: :decided,
+        decision: :reject,
+      })),
+    )
+    try_writing(cast.ann, NewHandover { kind: :resubmitted })
+  })
+}
+
+test "a reviewer can't tell that anyone else has reviewed the paper" {
+  set_time_limit(5m)
+  two_worlds.run(play, worlds => {
+    cast = submitted()
+    record(cast.office, NewHandover { kind: :assigned, editor_id: cast.ed_id })
+    _ = worlds.secretly(owner: cast.ed, outsiders: [cast.sol], () => {
+      reviewed_by(cast, cast.rae, cast.rae_id, "Rae")
+    })
+
+    record(cast.ed, NewHandover { kind: :sent_for_review, reviewer_ids: [cast.sol_id] })
+    try_writing(cast.sol, NewHandover { kind: :reported })
+  })
+}
+
+// The test can't make up a write that has the right edition, so the scene sends these.
+fn try_writing(outsider: TestClient, new: NewHandover) {
+  _ = outsider.post_call(recording(outsider, new))
+  for entry_number in 1..=6 {
+    _ = outsider.post_call(correcting(outsider, entry_number, 1))
+  }
+}
