@@ -39,6 +39,7 @@ test "a correction moves the days, and leaves the earlier entry readable" {
       number: 6,
       written_on: march(21),
       by: "Managing Editor",
+      capacity: :office,
       deed: :corrected,
       says: "Assigned to an editor: Ed, 5 Mar 2027",
       said: "Assigned to an editor: Ed, 3 Mar 2027",

@@ -6,6 +6,7 @@ import ./access { Dossier }
 import ./naming
 import ./slip { Details, Entry }
 import ./state { Names, Notes }
+import ./summary { Capacity }
 
 pub type Deed = recorded | entered_late | corrected | struck | amended
 
@@ -14,6 +15,7 @@ pub data HistoryEntry {
   key number: Int,
   written_on: Date,
   by: Text,
+  capacity: Capacity,  // since anyone can join under any name
   deed: Deed,
   says: Text?,
   said: Text?,
@@ -32,7 +34,8 @@ pub fn history_of(names: Names, notes: Notes, opened: Dossier) -> List<HistoryEn
     history.push(HistoryEntry {
       number: index + 1,
       written_on: entry.written_on,
-      by: naming.writer(names, opened, entry.by),
+      by: naming.writer(names, opened, entry),
+      capacity: summary.capacity_of(entry.by),
       deed: deed_of(entry),
       says: wording(names, opened, entry),
       said: earlier_wording(names, opened, position),

@@ -2,10 +2,12 @@
 import test_tabs { css }
 import server/scenarios
 import ./corrections { correcting }
-import ./journal { row }
+import ./handovers { NewHandover }
+import ./journal { in_review, record, row, sheet_of }
 import ./main { play }
 import ./offers { open_slip }
 import ./sheet { half_reviewed }
+import ./people
 
 with scenarios, test_tabs
 
@@ -26,7 +28,7 @@ test "the office corrects a day, and the slip and its history both keep the earl
     expect tab.texts(css(".history li:first-child :is(span, p, blockquote)")) == [
       "6",
       "21 Mar 2027",
-      "Managing Editor",
+      "Managing Editor (office)",
       "Corrected entry 2",
       "Assigned to an editor: Ed, 3 Mar 2027",
       "Assigned to an editor: Ed, 5 Mar 2027",
@@ -65,5 +67,17 @@ test "an open form doesn't overwrite someone else's correction of the same line"
     tab.click("Save the correction")
     expect tab.has_text(css("dialog"), "has been changed or struck out")
     expect row(cast.rae).position.since.day == 12
+  })
+}
+
+test "a managing editor who reviews a paper doesn't sign her name for its author to read" {
+  play(() => {
+    cast = in_review()
+    cast.office.send(Server.people.set_role(cast.rae_id, :managing_editor))
+    expect row(cast.rae).position.is_mine and not row(cast.office).position.is_mine
+    record(cast.rae, NewHandover { kind: :reported, seat: 1 })
+    expect sheet_of(cast.ed).history[4].by == "Rae"
+    expect sheet_of(cast.ann).history[4].by == "The office"
+    expect sheet_of(cast.ann).lines[4].by == "The office"
   })
 }

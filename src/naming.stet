@@ -5,7 +5,7 @@ import ../share/words
 import ./access { Dossier }
 import ./handover { Seat, Step }
 import ./parties
-import ./slip { Details, Party }
+import ./slip { Details, Entry }
 import ./state { Names }
 
 pub fn person(names: Names, id: Str) -> Text { names.get(id) else "Someone unknown" }
@@ -22,8 +22,12 @@ pub fn authors(names: Names, details: Details) -> Text {
   all.join(", ")
 }
 
-pub fn writer(names: Names, opened: Dossier, party: Party) -> Text {
-  match party {
+// Someone from the office may be a reviewer themselves. So authors aren't told which of them wrote
+// a line about a review.
+pub fn writer(names: Names, opened: Dossier, entry: Entry) -> Text {
+  is_about_review = opened.slip.subject_of(entry)?.step.seat() is not none
+  match entry.by {
+    :office(_) if is_about_review and opened.party is :author(_) => "The office"
     :office(id) | :editor(id) | :author(id) => person(names, id)
     :reviewer(seat) => reviewer(names, opened, seat)
   }

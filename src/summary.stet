@@ -8,6 +8,7 @@ import ./access { Dossier }
 import ./handover { Seat }
 import ./naming
 import ./route { Route }
+import ./slip { Party }
 import ./state { Names }
 
 pub type Capacity = office | editor | author | reviewer
@@ -53,7 +54,7 @@ pub fn Summary.new(names: Names, opened: Dossier, today: Date) -> Summary {
     edition: Edition(names, opened),
     title: details.title,
     is_sample: opened.slip.is_sample,
-    capacity: capacity_of(opened),
+    capacity: capacity_of(opened.party),
     days_waiting: position.desk.map(_ => max(0, days_between(position.since, today))),
     days_overdue: max(0, days_between(position.due_on else today, today)),
     position,
@@ -78,8 +79,8 @@ pub fn Edition.new(names: Names, opened: Dossier) -> Edition {
   }
 }
 
-fn capacity_of(opened: Dossier) -> Capacity {
-  match opened.party {
+pub fn capacity_of(party: Party) -> Capacity {
+  match party {
     :office(_) => :office
     :editor(_) => :editor
     :author(_) => :author

@@ -21,7 +21,7 @@ view HistoryRow(entry: HistoryEntry) {
     <span class="serial">"{entry.number}"</span>
     <div class="signature">
       <span class="written-on">{words.date(entry.written_on)}</span>
-      <span class="by">{entry.by}</span>
+      <span class="by">"{entry.by} ({entry.capacity.name})"</span>
     </div>
     <div class="content">
       <p class="eyebrow" class.changed={entry.deed is not :recorded}>
