@@ -81,3 +81,15 @@ test "a managing editor who reviews a paper doesn't sign her name for its author
     expect sheet_of(cast.ann).lines[4].by == "The office"
   })
 }
+
+test "what was typed for one line isn't offered for another" {
+  play(() => {
+    tab = open_slip(half_reviewed().office)
+    tab.click("Change entry 4")
+    tab.type("Day it happened", "2027-03-09")
+    tab.type("Note", "About Sol")
+    tab.click("Cancel")
+    tab.click("Change entry 5")
+    expect tab.value("Day it happened") == "2027-03-11" and tab.value("Note") == ""
+  })
+}

@@ -16,7 +16,7 @@ test "an author submits a paper, and only they find it on their desk" with scena
     expect tab.address() == "/manuscripts/MS-0001"
     tab.click("My desk")
     expect tab.texts(css(".pile-papers .docket-title")) == ["Tides"]
-    expect tab.texts(css(".since span")) == ["Since 1 Mar 2027, 0 days"]
+    expect tab.texts(css(".since span")) == ["Since 1 Mar 2027, 0 days", "Due 8 Mar 2027"]
     expect joined("bo").send(Server.register.list(none)).rows.is_empty()
   })
 }

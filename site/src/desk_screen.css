@@ -9,5 +9,6 @@
 .docket-title { font: 1.1rem/1.3 var(--font-heading); color: inherit; text-decoration: none; overflow-wrap: anywhere }
 .docket-title::after { content: ""; position: absolute; inset: 0 }
 .docket-foot { display: grid; gap: .35rem; padding-bottom: .8rem; border-top: 1px solid var(--faint-rule); font-size: .875rem }
+.docket p { margin: 0 }
 .holder { display: flex; gap: .5rem; align-items: baseline }
 .since { display: flex; flex-wrap: wrap; justify-content: space-between; align-items: center; gap: .25rem .5rem; min-height: 1.5rem; color: var(--muted-foreground) }

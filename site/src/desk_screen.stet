@@ -3,7 +3,7 @@ import ../../share/words
 import ../../src/account
 import ../../src/register
 import ../../src/summary { Summary }
-import ./figures { DayBar, DeskMark, Overdue }
+import ./figures { DayBar, DeskKey, DeskMark, Overdue }
 import ./heading_forms { EnterForm }
 import ./layout { Shell }
 import ./sample_notice { ClearSamples, LoadSamples }
@@ -30,9 +30,9 @@ fn pile_for(row: Summary) -> Pile? {
 
 view DeskScreen() at "/" in Shell {
   live me = await Server.account.me()
-  var is_entering = false
   live found = await Server.register.list(none)
   live rows = @found.rows.sorted_by(row => (-row.days_overdue, -(row.days_waiting else -1)))
+  var is_entering = false
 
   <title>"My desk"</title>
   <header>
@@ -56,9 +56,12 @@ view DeskScreen() at "/" in Shell {
       </ul>
     </section>
   }
+  if @rows.any(row => pile_for(row) is not none and row.charged is not none) { <DeskKey/> }
   if @me.role is :managing_editor {
     if @rows.is_empty() { <LoadSamples/> }
     if @rows.any(row => row.is_sample) { <ClearSamples/> }
+  } else if @rows.is_empty() {
+    <p class="empty">"The papers that you submit, and any that you're sent, will be here."</p>
   }
 }
 
@@ -73,10 +76,16 @@ view Docket(row: Summary) {
     <a class="docket-title" href="/manuscripts/{row.number}">{row.title}</a>
     <div class="docket-foot">
       if @position.desk is some(desk) {
-        <p class="holder"><DeskMark desk={desk}/><span>{@position.holder}</span></p>
+        <p class="holder">
+          <DeskMark desk={desk}/>
+          if desk is not :office { <span>{@position.holder}</span> }
+        </p>
         <p class="since">
           <span>"Since {words.date(@position.since)}, {words.days(row.days_waiting else 0)}"</span>
           <Overdue days={row.days_overdue}/>
+          if row.days_overdue == 0 and @position.due_on is some(due_on) {
+            <span>"Due {words.date(due_on)}"</span>
+          }
         </p>
       } else {
         <p class="since">"On {words.date(@position.since)}"</p>

@@ -79,6 +79,9 @@ pub view HandoverForm(sheet: Sheet, given_kind: Kind?, on.record: (NewHandover, 
       } else {
         <WhenFields question="It happened before today" label="Day it happened"/>
       }
+      if @kind is some(:sent_for_review | :reported | :letter_sent | :resubmitted) {
+        <p class="muted">"This only records it. Send the document itself as you usually do."</p>
+      }
       <NoteField/>
       <Buttons action_label="Record it" on.close={on.close()}/>
     </form>

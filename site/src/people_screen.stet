@@ -24,7 +24,7 @@ view PeopleScreen() at "/people" in Shell {
   </hgroup>
   <div class="columns">
     <div class="wide">
-      <DataTable table={@table} label="People">
+      <DataTable table={@table} label="People" class="ledger">
         view cell(person, field) {
           match field {
             "role" => <RoleCell person={person}/>

@@ -14,7 +14,12 @@ pub view RoutingSlip(sheet: Sheet, side: Side, on.change_line: SheetLine) {
 
   <div class="slip">
     <header class="masthead">
-      <p>"Routing slip"</p>
+      <p>
+        "Routing slip"
+        if @summary.capacity is :author | :reviewer {
+          <small>"{@summary.capacity.name}'s copy"</small>
+        }
+      </p>
       <span class="serial">"No. {@summary.number}"</span>
     </header>
     <div class="title-box">

@@ -26,7 +26,7 @@ view SlipScreen(
   live found = await Server.register.slip(number, @as_of, @authors_copy)
   live is_insider = @found.sheet?.summary.capacity is some(:office | :editor)
 
-  <title>{number}</title>
+  <title>"{number} {@found.sheet?.summary.title else ""}"</title>
   <div class="slip-screen">
     <div class="row viewing screen-only">
       <AsOfField day={edit @as_of}/>
@@ -43,7 +43,7 @@ view SlipScreen(
     </div>
     if @found.past_day is some(day) {
       <PastNotice day={day} on.leave={@as_of = none}/>
-    } else if @authors_copy {
+    } else if @found.sheet?.is_copy == true {
       <p class="alert top screen-only">
         "This is what the authors see, so it's safe to print and send to them."
       </p>

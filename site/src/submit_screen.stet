@@ -7,7 +7,9 @@ view SubmitScreen() at "/submit" in Shell {
   <title>"Submit a paper"</title>
   <hgroup>
     <h1>"Submit a paper"</h1>
-    <p>"This opens its routing slip, with you as its author, and puts it on the office's desk."</p>
+    <p>
+      "This opens its routing slip, with you as its author, and puts it on the office's desk. Send the paper itself as the journal asks."
+    </p>
   </hgroup>
   <form
     class="card form-card"
