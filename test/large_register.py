@@ -1,0 +1,94 @@
+#!/usr/bin/env python3
+"""Fills the built server with a decade of a small journal's papers, and reads each screen's data."""
+import datetime
+import http.cookiejar
+import json
+import os
+import subprocess
+import time
+import urllib.request
+
+MANUSCRIPTS = 600
+URL = os.environ["URL"]
+browser = urllib.request.build_opener(
+    urllib.request.ProxyHandler({}), urllib.request.HTTPCookieProcessor(http.cookiejar.CookieJar())
+)
+
+
+def call(route, **arguments):
+    request = urllib.request.Request(
+        f"{URL}/_calls/{route}", json.dumps(arguments).encode(), {"content-type": "application/json"}
+    )
+    with browser.open(request, timeout=60) as reply:
+        return json.loads(reply.read() or "null")
+
+
+def wait_for_server():
+    for _ in range(300):
+        try:
+            return browser.open(f"{URL}/healthz", timeout=5).close()
+        except OSError:
+            time.sleep(0.1)
+    raise SystemExit("the server didn't start")
+
+
+def invite(name, role):
+    call("people/invite", name=name, email=f"{name}@example.com", role=role)
+    return next(person["id"] for person in call("people/list") if person["name"] == name)
+
+
+def slip(number):
+    return call("register/slip", number=number, is_authors_copy=False)["sheet"]
+
+
+def add_paper(start, author, editor, reviewers):
+    """It takes 40 days: 4 with the office, 6 with the editor and 30 with the reviewers."""
+    why = {"reason": "found_in_email"}
+    heading = {"title": f"The paper of {start}", "author_ids": [author]}
+    number = call("manuscripts/enter", heading=heading, on=str(start), why=why)
+    for day, new in [
+        (2, {"kind": "assigned", "editor_id": editor}),
+        (5, {"kind": "sent_for_review", "reviewer_ids": reviewers}),
+        (25, {"kind": "reported", "seat": 1}),
+        (35, {"kind": "reported", "seat": 2}),
+        (38, {"kind": "decided", "decision": "accept"}),
+        (40, {"kind": "letter_sent", "decision": "accept"}),
+    ]:
+        new["on"] = str(start + datetime.timedelta(day))
+        call("handovers/record", seen=slip(number)["summary"]["edition"], new=new, why=why)
+
+
+def timed(name):
+    began = time.monotonic()
+    result = call(name)
+    print(f"{name}: {time.monotonic() - began:.3f} s")
+    return result
+
+
+def check():
+    wait_for_server()
+    call("account/sign_in", email="office@example.com", password="a-long-password")
+    author, editor = invite("ann", "member"), invite("ed", "editor")
+    reviewers = [invite("rae", "member"), invite("sol", "member")]
+    for index in range(MANUSCRIPTS):
+        add_paper(datetime.date(2012, 1, 1) + datetime.timedelta(6 * index), author, editor, reviewers)
+
+    rows = timed("register/list")["rows"]
+    assert len(rows) == MANUSCRIPTS
+    assert all(row["charged"] == {"office": 4, "editor": 6, "reviewers": 30, "author": 0} for row in rows)
+    assert timed("months/report")["years"][-1] == 2012
+
+
+settings = {
+    "ADMIN_EMAIL": "office@example.com",
+    "ADMIN_PASSWORD": "a-long-password",
+    "SMTP": "log",
+    "DATA": "data",
+}
+with open("server.log", "w") as log:
+    server = subprocess.Popen([os.environ["PROGRAM"]], env=os.environ | settings, stdout=log, stderr=log)
+    try:
+        check()
+    finally:
+        server.terminate()
+        server.wait()
