@@ -58,5 +58,6 @@ fieldset[name=code] { display: contents }
 .people-field { display: grid; gap: .4rem; margin: 0; padding: 0; border: 0 }
 
 @media print {
-  .screen-only { display: none }
+  :root { --background: white; --paper: white }
+  .screen-only, .shell > header { display: none }
 }

@@ -26,6 +26,7 @@ test "the report splits a stay between its months, and counts each editor and re
     march = role(:img, "Mar 2027: Office 2, Editor 3, Reviewers 26, Author 0")
     expect tab.attribute(march, "style") == "height: 13rem;"
     expect tab.is_visible(role(:img, "Apr 2027: Office 0, Editor 5, Reviewers 4, Author 0"))
+    expect tab.attribute(css(".chart li:last-child .desk-editor"), "style") == "flex-grow: 5;"
     expect tab.texts(css(".waits strong")) == ["30 days", "5 days", "3 days", "2 days"]
     expect tab.texts(css(".editors td")) == ["Ed", "1", "8"]
     expect tab.texts(css(".reviewers td")) == ["Rae", "1", "1", "0", "5", "Sol", "1", "0", "0", ""]
@@ -44,6 +45,10 @@ test "the years' days add up to the ages of all the manuscripts" {
 
     tab = office.open_tab("/months")
     tab.type("Period", "2027")
+
+    // One of Inês's stays began on 30 December, and only its last five days count.
+    expect tab.texts(css(".editors td"))
+      == ["Tomas Lindqvist", "2", "35", "Inês Carvalho", "2", "24", "Priya Raman", "1", "5"]
     expect tab.texts(css(".reviewers td:first-child")).sorted()
       == ["Kwame Asante", "Noor Haddad", "Rafael Ortega", "Sabine Keller"]
   })

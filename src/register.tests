@@ -82,6 +82,10 @@ test "the register lists the longest waits first, with each one's days" {
     expect tab.texts(css(".waiting > span:last-child")) == ["73", "39", "29", "19", "10", "8", "2"]
     expect tab.texts(css(".age > span"))[..3] == ["171", "262", "96"]
     expect tab.is_visible(role(:img, "Days charged: Office 28, Editor 20, Reviewers 50, Author 73"))
+    expect tab.attribute(css("tr:first-child .day-bar .desk-editor"), "style") == "flex-grow: 20;"
+
+    tab.visit("/manuscripts?filter=position.desk:reviewers")
+    expect tab.texts(css(".serial")) == ["SAMPLE-03", "SAMPLE-09"]
   })
 }
 

@@ -50,7 +50,7 @@ view HeadingFields(shown: ShownHeading) {
     key={shown.authors.map(author => copy author.id).join(" ")}
   />
   <small class="muted">
-    "Whoever you list here, even yourself, can never see this paper's reviewers, even if they're removed later."
+    "Nobody who is listed here can ever see this paper's reviewers. That includes you, and it lasts after they're taken off."
   </small>
   <Field label="Co-authors who have no account" name="co_authors" value={shown.co_authors}/>
 }

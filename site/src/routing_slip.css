@@ -3,6 +3,8 @@
 .masthead { display: flex; flex-wrap: wrap; justify-content: space-between; align-items: baseline; gap: 0 1rem; padding: .6rem .8rem; border-bottom: 4px double var(--rule) }
 .masthead p { font: 700 1.05rem var(--font-heading); letter-spacing: .22em; text-transform: uppercase }
 .masthead small { margin-inline-start: .75rem; color: var(--muted-foreground); font: 600 .7rem var(--font-sans); letter-spacing: .1em; white-space: nowrap }
+.dated { margin-inline-start: auto }
+.unbroken { white-space: nowrap }
 .masthead .serial { color: var(--red-ink); font-size: 1.15rem }
 
 .title-box { display: grid; grid-template-columns: 1fr auto; gap: .15rem 1.5rem; padding: .5rem .8rem .9rem }
@@ -39,6 +41,7 @@
 
 @media screen and (width < 46rem) {
   .slip { box-shadow: none }
+  .dated { display: none }
   .title-box { grid-template-columns: 1fr }
   .title-box h1 { font-size: 1.3rem }
   .stamp { grid-area: auto; justify-self: start; margin-top: .6rem }

@@ -20,6 +20,7 @@ pub view RoutingSlip(sheet: Sheet, side: Side, on.change_line: SheetLine) {
           <small>"{@summary.capacity.name}'s copy"</small>
         }
       </p>
+      <span class="eyebrow dated">"As of {words.date(sheet.day)}"</span>
       <span class="serial">"No. {@summary.number}"</span>
     </header>
     <div class="title-box">
@@ -63,7 +64,7 @@ view Particulars(summary: Summary) {
         <strong>{@position.holder}</strong>
       </Box>
       <Box label="Since">
-        "{words.date(@position.since)}, {words.days(summary.days_waiting else 0)}"
+        "{words.date(@position.since)}, " <span class="unbroken">{words.days(summary.days_waiting else 0)}</span>
       </Box>
       <Box label="Due">
         if @position.due_on is some(due_on) { "{words.date(due_on)} " }
