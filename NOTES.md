@@ -1,7 +1,7 @@
 # Notes
 
 ## Open questions
-- **What if a managing editor or an editor is one of a paper's authors?** The brief doesn't say. Here they are only an author on that paper, so a journal whose only managing editor submits one needs a second to route it. The register can't know of a co-author who isn't listed by account, or make someone forget a name that they saw before they were listed.
+- **What if a managing editor or an editor is one of a paper's authors?** The brief doesn't say. Here they are only an author on that paper, so a journal whose only managing editor submits one needs a second to route it. The register can't know of a co-author who isn't listed by account, or make someone forget a name that they saw before they were listed. It also has to trust them: editors can see who has an account, and a managing editor could invite a second account of their own.
 - **May an author read why an entry was changed?** Typed words could name a reviewer. So each late entry and correction has a reason from a fixed list, which the author sees, and may have a typed note, which they don't.
 - **Do reviewers see who wrote a paper?** The brief only hides the reviewers. Here the authors are hidden too.
 
@@ -32,7 +32,7 @@ An account is a managing editor's, an editor's or a member's. What it may do wit
 | One of its reviewers | The title, and their own assignments and notes | Their report, or that they decline |
 | Anyone else | Nothing, not even that it exists | Nothing |
 
-Anyone may join, and submit a paper of their own. Only a managing editor registers someone else's, invites people, gives roles, reads "Where the months went" and loads the samples.
+Anyone may join, and submit a paper of their own. Editors see everyone's name and address, to choose reviewers. Only a managing editor enters someone else's, invites people, gives roles, reads "Where the months went" and loads the samples.
 
 ## Other rules
 - A day is charged to whoever has the manuscript when that day ends. Its age stops when it's accepted, rejected or withdrawn.
@@ -44,3 +44,10 @@ Anyone may join, and submit a paper of their own. Only a managing editor registe
 - Once the office has corrected a line, only the office can correct it again. Only the office can correct the day of submission.
 - A reviewer's slip is only outdated by a change to their own assignment.
 - A day before the year 2000 is refused as a slip of the keyboard.
+- Authors aren't told which managing editor wrote a line about a review, in case it was the reviewer.
+- A manuscript's editor can't be named as its reviewer. Someone who has been either can't be listed as its author.
+- Authors and reviewers need accounts. Someone who has been invited can be named on a slip before they accept.
+- Slips show people's names as they are today. A name only changes if the office invites the person again before they've accepted.
+- Someone who looks at an earlier day sees it by the part that they have today.
+- The report leaves out its reader's own papers, and counts the samples while they're loaded.
+- The samples are only offered while the register is empty. Their made-up people can't be named on a real slip.
