@@ -64,7 +64,8 @@ view Particulars(summary: Summary) {
         <strong>{@position.holder}</strong>
       </Box>
       <Box label="Since">
-        "{words.date(@position.since)}, " <span class="unbroken">{words.days(summary.days_waiting else 0)}</span>
+        "{words.date(@position.since)}, "
+        <span class="unbroken">{words.days(summary.days_waiting else 0)}</span>
       </Box>
       <Box label="Due">
         if @position.due_on is some(due_on) { "{words.date(due_on)} " }
