@@ -73,16 +73,7 @@ pub fn note(notes: Notes, opened: Dossier, position: Size) -> Text? {
   stored.read(private_rows.read_as(journal))
 }
 
-// The positions of the entries that the reader may see. They know each by its place in this list,
-// from 1, so a reviewer's have no gaps that would count the others.
-pub fn Dossier.visible_entries(self) -> List<Size> {
-  var visible = List<Size>()
-  for position, entry in @slip.entries {
-    if parties.may_see(@party, @slip, entry) { visible.push(position) }
-  }
-
-  visible
-}
+pub fn Dossier.visible_entries(self) -> List<Size> { parties.visible_entries(@party, @slip) }
 
 // As it read at the end of a day, or none if it had nothing for this reader yet. They keep the part
 // that they have today.

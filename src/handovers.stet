@@ -2,17 +2,14 @@
 import calls { Seen }
 import time { Date }
 import server/backend { ServerZone, Tx, User }
-import server/private_rows { Private }
 import ../share/custody { Decision }
 import ../share/kinds { Kind }
-import ./access { Dossier }
-import ./calendar
 import ./directory
 import ./handover { Handover, Seat, Step }
 import ./parties
-import ./state { journal, State }
+import ./state { State }
 import ./summary { Edition }
-import ./writing { Why }
+import ./writing { Pen, Why }
 
 // Each kind reads only the fields that it needs. With no day, it happened today.
 pub data NewHandover {
@@ -34,39 +31,34 @@ export mutation record(
   new: NewHandover,
   why: Why,
 ) {
-  opened = writing.open_unchanged(db, user, seen)
-  if not parties.may_record_kind(opened.party, new.kind) {
+  var pen = Pen(db, tx, zone, user, seen)
+  if not parties.may_record_kind(pen.party, new.kind) {
     fail calls.forbidden("That handover isn't yours to record.")
   }
 
-  today = calendar.today(tx.now, zone)
-  on = new.on else today
-  writing.check_day(on, today)
+  on = new.on else pen.today
+  writing.check_day(on, pen.today)
   steps: List<Step> = if new.kind is :sent_for_review {
-    seat_reviewers(edit db, tx, opened, new.reviewer_ids).map(seat => Step.sent_for_review(seat))
+    seat_reviewers(edit db, tx, edit pen, new.reviewer_ids).map(seat => Step.sent_for_review(seat))
   } else {
-    [step_for(tx, opened, new)]
+    [step_for(tx, pen, new)]
   }
 
-  var written = copy opened.slip
   for step in steps {
     handover = Handover { step, on }
-    change = written.recording(handover) catch misfit {
-      fail writing.refusal(opened, misfit, handover)
-    }
-
-    writing.add_entry(edit db, opened.number, edit written, change, opened.party, today, why)
+    change = pen.slip.recording(handover) catch misfit { fail pen.refusal(misfit, handover) }
+    pen.write(edit db, change, why)
   }
 }
 
-fn step_for(tx: Tx, opened: Dossier, new: NewHandover) -> Step {
+fn step_for(tx: Tx, pen: Pen, new: NewHandover) -> Step {
   match new.kind {
     :sent_back => :sent_back
-    :assigned => :assigned(directory.chosen_editor(tx, opened.slip, new.editor_id))
+    :assigned => :assigned(directory.chosen_editor(tx, pen.slip, new.editor_id))
     :handed_back => :handed_back
-    :reported => :reported(chosen_seat(opened, new.seat))
-    :declined => :declined(chosen_seat(opened, new.seat))
-    :recalled => :recalled(chosen_seat(opened, new.seat))
+    :reported => :reported(chosen_seat(pen, new.seat))
+    :declined => :declined(chosen_seat(pen, new.seat))
+    :recalled => :recalled(chosen_seat(pen, new.seat))
     :decided => :decided(chosen_decision(new.decision))
     :letter_sent => :letter_sent(chosen_decision(new.decision))
     :resubmitted => :resubmitted
@@ -76,9 +68,9 @@ fn step_for(tx: Tx, opened: Dossier, new: NewHandover) -> Step {
 }
 
 // A reviewer always answers for themselves, whatever seat they send.
-fn chosen_seat(opened: Dossier, seat: Int?) -> Seat {
-  if parties.own_seat(opened.party) is some(own) { return own }
-  if seat is some(chosen) and 1 <= chosen <= opened.reviewer_ids.size { return chosen }
+fn chosen_seat(pen: Pen, seat: Int?) -> Seat {
+  if parties.own_seat(pen.party) is some(own) { return own }
+  if seat is some(chosen) and 1 <= chosen <= pen.reviewer_ids.size { return chosen }
   fail calls.invalid("Choose a reviewer.", field: "seat")
 }
 
@@ -86,19 +78,16 @@ fn chosen_decision(decision: Decision?) -> Decision {
   decision else fail calls.invalid("Choose a decision.", field: "decision")
 }
 
-// Returns these people's seats, giving the next free one to each who is new to the manuscript.
-fn seat_reviewers(edit db: State, tx: Tx, opened: Dossier, ids: [Text]) -> List<Seat> {
+fn seat_reviewers(edit db: State, tx: Tx, edit pen: Pen, ids: [Text]) -> List<Seat> {
   if ids.is_empty() {
     fail calls.invalid("Choose at least one reviewer.", field: "reviewer_ids")
   }
 
-  var seated = copy opened.reviewer_ids, seats = List<Seat>()
+  var seats = List<Seat>()
   for id in ids {
-    directory.check_reviewer(tx, opened.slip, id)
-    if not seated.has(id) { seated.push(id) }
-    seats.push((seated.find(id) else never) + 1)
+    directory.check_reviewer(tx, pen.slip, id)
+    seats.push(pen.seat(edit db, id))
   }
 
-  db.reviewers.put(opened.number, Private(journal, seated))
   seats
 }

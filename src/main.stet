@@ -1,6 +1,7 @@
 // Starts the server, which embeds the built page. Its settings are HOST, PORT, HOSTS, DATA,
 // TZ, STET_BEHIND_PROXY, ADMIN_NAME, ADMIN_EMAIL, ADMIN_PASSWORD and those in mail_settings.stet.
 
+import calls
 import cores
 import settings
 import system
@@ -17,9 +18,21 @@ import ./anonymity
 import ./people
 import ./routes
 import ./state { database }
+import ./writing
 
 // Nothing else can look inside a saved slip, its list of reviewers or its notes.
 claim never uses private_rows.read_as except [access.open, access.note, state.State.rules]
+
+// Nothing else can save one. Only a Pen changes a slip that's there, and a Pen needs the edition
+// that the caller saw, which the server can't make up for them.
+claim never uses private_rows.Private.new except [
+  writing.Pen.write,
+  writing.Pen.seat,
+  writing.open_slip,
+  writing.add_sample,
+]
+
+claim never uses calls.Seen.of
 
 fn main() {
   system.private_file_modes()  // so that this machine's other users can't read what it saves

@@ -3,14 +3,12 @@ import calls { Seen }
 import time { Date }
 import server/backend { ServerZone, Staff, Tx, User }
 import ../share/typed { CoAuthors, Title }
-import ./calendar
 import ./directory
-import ./handover { Handover }
 import ./parties
-import ./slip { Change, Details, Party, Slip }
+import ./slip { Details }
 import ./state { State }
 import ./summary { Edition }
-import ./writing { Why }
+import ./writing { Pen, Why }
 
 // `author_ids` are the authors who have accounts, and so can follow the paper.
 pub data Heading { title: Title, author_ids: List<Text>, co_authors: CoAuthors = "" }
@@ -24,9 +22,8 @@ export mutation submit(
   title: Title,
   co_authors: CoAuthors,
 ) -> Text {
-  today = calendar.today(tx.now, zone)
   details = Details { title, author_ids: [user.id], co_authors }
-  new_slip(edit db, details, today, :author(user.id), today, Why {})
+  writing.open_slip(edit db, tx, zone, details, none, :author(user.id), Why {})
 }
 
 // Opens a slip for a paper that came to the office some other way. With no day, it came today.
@@ -39,19 +36,8 @@ export mutation enter(
   on: Date?,
   why: Why,
 ) -> Text {
-  today = calendar.today(tx.now, zone)
-  writing.check_day(on else today, today)
   details = details_from(tx, heading, already_listed: [])
-  new_slip(edit db, details, on else today, :office(staff.id), today, why)
-}
-
-fn new_slip(edit db: State, details: Details, on: Date, by: Party, today: Date, why: Why) -> Text {
-  db.numbers_issued += 1
-  number: Text = "MS-{db.numbers_issued.zero_pad(4)}"
-  var opened = Slip { first_details: details, entries: [] }
-  submission = Change.recorded(Handover { step: :submitted, on }, 0)
-  writing.add_entry(edit db, number, edit opened, submission, by, today, why)
-  number
+  writing.open_slip(edit db, tx, zone, details, on, :office(staff.id), why)
 }
 
 export mutation amend(
@@ -63,24 +49,22 @@ export mutation amend(
   heading: Heading,
   why: Why,
 ) {
-  opened = writing.open_unchanged(db, user, seen)
-  if not parties.may_amend(opened.party) {
+  var pen = Pen(db, tx, zone, user, seen)
+  if not parties.may_amend(pen.party) {
     fail calls.forbidden("Only the office can change the title or the authors.")
   }
 
-  current = opened.slip.details()
+  current = pen.slip.details()
   details = details_from(tx, heading, current.author_ids)
   if details == current { fail calls.invalid("That's what the slip already says.") }
-  if details.author_ids.any(
-    id => opened.reviewer_ids.has(id) or opened.slip.has_named_as_editor(id)
-  ) {
+  if details.author_ids.any(id => pen.reviewer_ids.has(id) or pen.slip.has_named_as_editor(id)) {
     fail calls.invalid(
       "Someone who has edited or reviewed it can't be its author.",
       field: "author_ids",
     )
   }
 
-  writing.write(edit db, opened, :amended(details), calendar.today(tx.now, zone), why)
+  pen.write(edit db, :amended(details), why)
 }
 
 // An author who has left can stay on a slip, but can't be put on one.

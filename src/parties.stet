@@ -23,9 +23,20 @@ pub fn own_seat(party: Party) -> Seat? {
 }
 
 // A reviewer sees only the entries about their own assignments.
-pub fn may_see(party: Party, saved: Slip, entry: Entry) -> Bool {
+fn may_see(party: Party, saved: Slip, entry: Entry) -> Bool {
   seat = own_seat(party) else return true
   saved.subject_of(entry)?.step.seat() == seat
+}
+
+// The positions of the entries that they may see. They know each by its place in this list, from 1,
+// so a reviewer's have no gaps that would count the others.
+pub fn visible_entries(party: Party, saved: Slip) -> List<Size> {
+  var visible = List<Size>()
+  for position, entry in saved.entries {
+    if may_see(party, saved, entry) { visible.push(position) }
+  }
+
+  visible
 }
 
 pub table may_record_kind(party: Party, kind: Kind) -> Bool {

@@ -2,12 +2,11 @@
 import calls
 import time { Date }
 import server/backend { ServerZone, Staff, Tx }
-import server/private_rows { Private }
 import ./calendar
 import ./handover { Handover, Step }
 import ./sample_papers { Character, Event, Paper, papers }
-import ./slip { Change, Details, Party, Slip }
-import ./state { journal, State }
+import ./slip { Change, Details, Entry, Party, Slip }
+import ./state { State }
 import ./writing { Why }
 
 fn number_of(index: Int) -> Text { "SAMPLE-{(index + 1).zero_pad(2)}" }
@@ -42,28 +41,25 @@ fn add(edit db: State, number: Str, paper: Paper, start: Date) {
     co_authors: paper.co_authors,
   }
 
-  var sample = Slip { first_details: details, entries: [], is_sample: true }
-  submission = Change.recorded(Handover { step: :submitted, on: start }, 0)
-  writing.add_entry(
-    edit db,
-    number,
-    edit sample,
-    submission,
-    :author(paper.author.id()),
-    start,
-    Why {},
-  )
+  submission = Entry {
+    change: :recorded(Handover { step: :submitted, on: start }, 0),
+    by: :author(paper.author.id()),
+    written_on: start,
+  }
 
+  var sample = Slip { first_details: details, entries: [submission], is_sample: true }
+  var notes: List<Text> = [""]
   for event in paper.events {
     (written, change, why) = entry_for(sample, event, start) catch _ {
       panic("the samples make sense")
     }
 
     by = if event is :on(_, step) { usual_writer(sample, step) } else { the_office() }
-    writing.add_entry(edit db, number, edit sample, change, by, after(start, written), why)
+    sample.entries.push(Entry { change, by, written_on: after(start, written), reason: why.reason })
+    notes.push(why.note)
   }
 
-  db.reviewers.put(number, Private(journal, paper.reviewers.map(reviewer => reviewer.id())))
+  writing.add_sample(edit db, number, sample, notes, paper.reviewers.map(reviewer => reviewer.id()))
 }
 
 // Returns the day on which an event is written down, what's written, and why.

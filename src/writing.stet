@@ -1,16 +1,18 @@
-// Writing on a slip. Every entry is added here, so each is checked, signed and dated alike.
+// Writing on a slip. Nothing else can save a slip, its list of reviewers or a note (main.stet), so
+// every entry is checked, signed and dated alike.
 import calls { CallError, Seen }
 import time { Date }
-import server/backend { User }
+import server/backend { ServerZone, Tx, User }
 import server/private_rows { Private }
 import ../share/reasons { Reason }
 import ../share/typed { Note }
 import ../share/words
-import ./access { Dossier }
-import ./handover { Handover }
+import ./access
+import ./calendar
+import ./handover { Handover, Seat }
 import ./parties
 import ./route { Misfit }
-import ./slip { Change, Entry, Party, Slip }
+import ./slip { Change, Details, Entry, Party, Slip }
 import ./state { journal, State }
 import ./summary { Edition }
 
@@ -18,36 +20,96 @@ pub data Why { reason: Reason? = none, note: Note = "" }
 
 const earliest_year = 2000
 
+// One person's leave to write on one slip, today. It's the only way to change a saved slip, and
+// only `Pen.new` makes one, so no mutation can skip the check of the edition or choose its date.
+pub type Pen {
+  pub readonly number: Text,
+  pub readonly party: Party,
+  pub readonly today: Date,
+  pub readonly slip: Slip,
+  pub readonly reviewer_ids: List<Text>,
+}
+
 // Opens a slip to be written on, unless it has changed since the person saw it.
-pub fn open_unchanged(db: State, user: User, seen: Seen<Edition>) -> Dossier {
+pub fn Pen.new(db: State, tx: Tx, zone: ServerZone, user: User, seen: Seen<Edition>) -> Pen {
   opened = access.dossier(db, user, seen.value.number)
   seen.check_unchanged(
     Edition(db.names, opened),
     message: "This slip has changed since you saw it, so nothing was saved. Look at it again first.",
   )
-  opened
+
+  Pen {
+    number: opened.number,
+    party: opened.party,
+    today: calendar.today(tx.now, zone),
+    slip: opened.slip,
+    reviewer_ids: opened.reviewer_ids,
+  }
 }
+
+pub fn Pen.write(edit self, edit db: State, change: Change, why: Why) {
+  check_reason(change, @today, why)
+  save_note(edit db, @number, @slip.entries.size, why.note)
+  @slip.entries.push(Entry { change, by: @party, written_on: @today, reason: why.reason })
+  db.slips.put(@number, Private(journal, copy @slip))
+}
+
+// Returns this person's seat, which is the next free one if they're new to the manuscript.
+pub fn Pen.seat(edit self, edit db: State, id: Str) -> Seat {
+  require parties.is_insider(@party)  // Nobody else's Pen has the list.
+
+  if @reviewer_ids.find(id) is some(index) { return index + 1 }
+  @reviewer_ids.push(id)
+  db.reviewers.put(@number, Private(journal, copy @reviewer_ids))
+  @reviewer_ids.size
+}
+
+// Opens a slip for a paper that came on this day, or else today, and returns its number.
+pub fn open_slip(
+  edit db: State,
+  tx: Tx,
+  zone: ServerZone,
+  details: Details,
+  on: Date?,
+  by: Party,
+  why: Why,
+) -> Text {
+  today = calendar.today(tx.now, zone)
+  check_day(on else today, today)
+  change = Change.recorded(Handover { step: :submitted, on: on else today }, 0)
+  check_reason(change, today, why)
+
+  db.numbers_issued += 1
+  number: Text = "MS-{db.numbers_issued.zero_pad(4)}"
+  entry = Entry { change, by, written_on: today, reason: why.reason }
+  db.slips.insert(number, Private(journal, Slip { first_details: details, entries: [entry] }))
+  save_note(edit db, number, 0, why.note)
+  number
+}
+
+// A sample comes with its past. `notes` has one for each entry, which may be blank.
+pub fn add_sample(edit db: State, number: Str, sample: Slip, notes: [Text], reviewer_ids: [Text]) {
+  require sample.is_sample
+
+  db.slips.insert(number, Private(journal, copy sample))
+  db.reviewers.put(number, Private<List<Text>>(journal, reviewer_ids))
+  for position, note in notes { save_note(edit db, number, position, note) }
+}
+
+fn save_note(edit db: State, number: Str, position: Size, note: Str) {
+  if not note.is_blank() {
+    db.notes.insert((number, position), Private(journal, Text(note.trim())))
+  }
+}
+
+// ## Refusals
 
 pub fn check_day(on: Date, today: Date) {
   if on > today { fail calls.invalid("That day hasn't come yet.", field: "on") }
   if on.year < earliest_year { fail calls.invalid("Check the year.", field: "on") }
 }
 
-pub fn write(edit db: State, opened: Dossier, change: Change, today: Date, why: Why) {
-  var written = copy opened.slip
-  add_entry(edit db, opened.number, edit written, change, opened.party, today, why)
-}
-
-// Adds an entry to `written`, and saves that under `number`.
-pub fn add_entry(
-  edit db: State,
-  number: Str,
-  edit written: Slip,
-  change: Change,
-  by: Party,
-  today: Date,
-  why: Why,
-) {
+fn check_reason(change: Change, today: Date, why: Why) {
   if why.reason is none and not slip.is_timely(change, today) {
     fail calls.invalid("Choose a reason.", field: "reason")
   }
@@ -55,19 +117,12 @@ pub fn add_entry(
   if why.reason == :other and why.note.is_blank() {
     fail calls.invalid("Say what the reason is.", field: "note")
   }
-
-  if not why.note.is_blank() {
-    db.notes.insert((number, written.entries.size), Private(journal, Text(why.note.trim())))
-  }
-
-  written.entries.push(Entry { change, by, written_on: today, reason: why.reason })
-  db.slips.put(number, Private(journal, copy written))
 }
 
 // Says why a change would make no sense. `attempted` is the handover that it would have written.
-pub fn refusal(opened: Dossier, misfit: Misfit, attempted: Handover?) -> CallError {
+pub fn Pen.refusal(self, misfit: Misfit, attempted: Handover?) -> CallError {
   // The line that doesn't fit may be one that a reviewer can't see.
-  if parties.own_seat(opened.party) is not none {
+  if parties.own_seat(@party) is not none {
     return calls.invalid("That doesn't fit the days on which you had the manuscript.")
   }
 
@@ -77,7 +132,7 @@ pub fn refusal(opened: Dossier, misfit: Misfit, attempted: Handover?) -> CallErr
     return calls.invalid("{line} would then make no sense. Correct or strike out that line first.")
   }
 
-  submitted_on = opened.slip.route().submitted_on
+  submitted_on = @slip.route().submitted_on
   if step is not :submitted and on < submitted_on {
     return calls.invalid("It wasn't submitted until {words.date(submitted_on)}.", field: "on")
   }
