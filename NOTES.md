@@ -4,6 +4,7 @@
 - **What if a managing editor or an editor is one of a paper's authors?** The brief doesn't say. Here they are only an author on that paper, so a journal whose only managing editor submits one needs a second to route it. The register can't know of a co-author who isn't listed by account, or make someone forget a name that they saw before they were listed. It also has to trust them: editors can see who has an account, and a managing editor could invite a second account of their own.
 - **May an author read why an entry was changed?** Typed words could name a reviewer. So each late entry and correction has a reason from a fixed list, which the author sees, and may have a typed note, which they don't.
 - **Do reviewers see who wrote a paper?** The brief only hides the reviewers. Here the authors are hidden too.
+- **May a reviewer be made the editor afterward?** Here they may, even while their review is out, and they then see the other reviews as any editor does.
 
 ## Rules that always hold
 1. The days charged to the office, the editor, the reviewers and the author add up to the manuscript's age. A day on which several reviewers have it is charged once.
@@ -45,7 +46,8 @@ Anyone may join, and submit a paper of their own. Editors see everyone's name an
 - A reviewer's slip is only outdated by a change to their own assignment.
 - A day before the year 2000 is refused as a slip of the keyboard.
 - Authors aren't told which managing editor wrote a line about a review, in case it was the reviewer.
-- A manuscript's editor can't be named as its reviewer. Someone who has been either can't be listed as its author.
+- An editor can't record a handover, or move one, into a time when someone else was the editor. The office can.
+- A manuscript's editor can't be named as its reviewer, and no late entry or correction may leave it sent to whoever was then its editor. Someone who has been either can't be listed as its author.
 - Authors and reviewers need accounts. Someone who has been invited can be named on a slip before they accept.
 - Slips show people's names as they are today. A name only changes if the office invites the person again before they've accepted.
 - Someone who looks at an earlier day sees it by the part that they have today.

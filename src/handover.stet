@@ -31,6 +31,11 @@ pub fn Step.seat(self) -> Seat? {
   }
 }
 
+// The editor that a step assigns, if any.
+pub fn Step.editor_id(self) -> Text? {
+  if self is :assigned(id) { id } else { none }
+}
+
 pub table Step.kind(self) -> Kind {
   :submitted          => :submitted
   :sent_back          => :sent_back

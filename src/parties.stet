@@ -68,8 +68,14 @@ pub fn may_replace(party: Party, entry: Entry) -> Bool {
 
 pub fn may_amend(party: Party) -> Bool { party is :office(_) }
 
+// What happened under an earlier editor isn't a later one's to record.
+pub fn is_in_their_time(party: Party, saved: Slip, change: Change) -> Bool {
+  if party is not :editor(id) { return true }
+  change.handover() is none or saved.editor_at(change) == id
+}
+
 pub fn may_make(party: Party, saved: Slip, change: Change) -> Bool {
-  match change {
+  is_theirs = match change {
     :recorded(handover, _) => may_record(party, handover.step)
     :corrected(earlier, handover, _) => saved.entries.get(earlier) is some(entry)
       and may_replace(party, entry)
@@ -77,6 +83,27 @@ pub fn may_make(party: Party, saved: Slip, change: Change) -> Bool {
     :struck(earlier) => saved.entries.get(earlier) is some(entry) and may_replace(party, entry)
     :amended(_) => may_amend(party)
   }
+
+  is_theirs and is_in_their_time(party, saved, change)
+}
+
+// Whether a change leaves the manuscript sent for review to whoever was then its editor. A line
+// that already said so doesn't count, or a slip from before this rule couldn't be written on.
+pub fn makes_editor_a_reviewer(earlier: Slip, later: Slip, reviewer_ids: [Text]) -> Bool {
+  already = sendings_to_editor(earlier, reviewer_ids)
+  sendings_to_editor(later, reviewer_ids).any(entry => not already.has(entry))
+}
+
+fn sendings_to_editor(saved: Slip, reviewer_ids: [Text]) -> List<Size> {
+  var editor_id: Text? = none, entries = List<Size>()
+  for line in saved.lines() {
+    if line.handover.step is :assigned(id) { editor_id = id }
+    if line.handover.step is :sent_for_review(seat) and reviewer_ids.get(seat - 1) is some(id) {
+      if editor_id == id { entries.push(line.entry) }
+    }
+  }
+
+  entries
 }
 
 // Whether anyone who has been listed as an author has also been named as an editor or a reviewer.

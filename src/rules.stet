@@ -15,9 +15,14 @@ pub fn keeps_history(earlier: Slip?, later: Slip?) -> Bool {
 pub fn is_signed(earlier: Slip?, later: Slip, reviewer_ids: [Text], tx: Tx) -> Bool {
   old_slip = earlier else return is_fairly_opened(later, tx)
   party = parties.party_of(old_slip, reviewer_ids, tx.user_id, tx.role) else return false
-  new_entries(earlier, later).all(entry => {
-    entry.by == party and parties.may_make(party, old_slip, entry.change)
-  })
+  for position in old_slip.entries.size..later.entries.size {
+    Entry { by, change, .. } = later.entries[position]
+    if by != party or not parties.may_make(party, later.before_entry(position), change) {
+      return false
+    }
+  }
+
+  true
 }
 
 fn is_fairly_opened(opened: Slip, tx: Tx) -> Bool {

@@ -89,6 +89,13 @@ fn sensible_route_of(handovers: [Handover]) -> Route {
   route_of(handovers) catch _ { panic("State.rules saves no slip that doesn't make sense") }
 }
 
+// The editor that the manuscript had at the point where a change puts its line.
+pub fn Slip.editor_at(self, change: Change) -> Text? {
+  if change is not :recorded(_, place) | :corrected(_, _, place) { return none }
+  earlier = @handovers(without: change.replaces())[..place]
+  earlier.filter_map(handover => handover.step.editor_id()).last()
+}
+
 // The handover that an entry wrote or struck out.
 pub fn Slip.subject_of(self, entry: Entry) -> Handover? {
   if entry.change is :struck(earlier) { return @entries[earlier].change.handover() }
@@ -124,8 +131,11 @@ pub fn Slip.has_named_as_editor(self, id: Str) -> Bool {
 // The slip as it read at the end of a day, or none if it hadn't been opened.
 pub fn Slip.as_of(self, day: Date) -> Slip? {
   written = @entries.find_where(entry => entry.written_on > day) else @entries.size
-  if written == 0 { return none }
-  Slip { first_details: @first_details, entries: @entries[..written], is_sample: @is_sample }
+  if written == 0 { none } else { @before_entry(written) }
+}
+
+pub fn Slip.before_entry(self, position: Size) -> Slip {
+  Slip { first_details: @first_details, entries: @entries[..position], is_sample: @is_sample }
 }
 
 // Whether this is an earlier slip with nothing done to it but the adding of entries.

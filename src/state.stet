@@ -98,6 +98,14 @@ pub State is saved_state.Stored {
 
     tx.guard_rule("a slip tells a story that could have happened", makes_sense)
 
+    keeps_editor_apart = slips.all_changes(before.slips, (number, old_row, new_row) => {
+      (some(earlier), some(later)) =
+        (inside(old_row, reader), inside(new_row, reader)) else return true
+      not parties.makes_editor_a_reviewer(earlier, later, after.reviewer_ids(number, reader))
+    })
+
+    tx.guard_rule("a manuscript isn't sent for review to its own editor", keeps_editor_apart)
+
     is_impartial = slips.all_changes(
       before.slips,
       (number, _, _) => after.is_impartial(number, reader),

@@ -11,8 +11,12 @@ fn in_review() -> Slip {
 
 // Returns the rule that's broken if someone makes this edit on day 10, or "" if none is.
 fn broken_by(user_id: Str, make_edit: fn(edit State)) -> Text {
+  broken_on(in_review(), user_id, make_edit)
+}
+
+fn broken_on(saved: Slip, user_id: Str, make_edit: fn(edit State)) -> Text {
   var before = State {}
-  put(edit before, in_review())
+  put(edit before, saved)
   put_reviewers(edit before, ["rae", "sol"])
   before.notes.put(("1", 1), Private(journal, Text("Ed asked for it")))
   role: Role = match user_id {
@@ -35,10 +39,18 @@ fn put_reviewers(edit current: State, take ids: List<Text>) {
   current.reviewers.put("1", Private(journal, ids))
 }
 
+fn written(by: Party, change: Change, on: Int = 10) -> Entry {
+  Entry { change, by, written_on: day(on), reason: :other }
+}
+
+fn broken_by_adding(user_id: Str, saved: Slip, entry: Entry) -> Text {
+  var longer = copy saved
+  longer.entries.push(entry)
+  broken_on(saved, user_id, current => put(edit current, longer))
+}
+
 fn broken_by_entry(user_id: Str, by: Party, change: Change, written_on: Int = 10) -> Text {
-  var longer = in_review()
-  longer.entries.push(Entry { change, by, written_on: day(written_on), reason: :other })
-  broken_by(user_id, current => put(edit current, longer))
+  broken_by_adding(user_id, in_review(), written(by, change, written_on))
 }
 
 fn next(step: Step) -> Change { :recorded(at(5, step), 4) }
@@ -110,4 +122,28 @@ test "nobody reviews or edits their own paper" {
     .contains("both")
   expect broken_by("mo", current => put_reviewers(edit current, ["rae", "sol", "ann"]))
     .contains("both")
+}
+
+// Flo takes over on day 4.
+fn taken_over() -> Slip {
+  var longer = in_review()
+  longer.entries.push(written(:office("mo"), :recorded(at(4, :assigned("flo")), 4), 4))
+  longer
+}
+
+test "an editor writes only what happened in their own time" {
+  flo = Party.editor("flo")
+  in_time = written(flo, :recorded(at(4, :reported(1)), 5))
+  too_early = written(flo, :recorded(at(each(3, 4), :reported(1)), 4))
+  expect broken_by_adding("flo", taken_over(), in_time) == ""
+  expect broken_by_adding("flo", taken_over(), too_early).contains("their own entries")
+}
+
+test "a manuscript isn't sent for review to its own editor" {
+  to_rae = written(:office("mo"), :corrected(1, at(1, :assigned("rae")), 1))
+  expect broken_by_adding("mo", in_review(), to_rae).contains("its own editor")
+
+  // A slip that said so before there was this rule can still be written on.
+  old_slip = slip_with([(1, :assigned("rae")), (2, :sent_for_review(1)), (2, :sent_for_review(2))])
+  expect broken_by_adding("mo", old_slip, written(:office("mo"), next(:withdrawn))) == ""
 }

@@ -48,10 +48,20 @@ pub fn Pen.new(db: State, tx: Tx, zone: ServerZone, user: User, seen: Seen<Editi
 }
 
 pub fn Pen.write(edit self, edit db: State, change: Change, why: Why) {
+  if not parties.is_in_their_time(@party, @slip, change) {
+    fail calls.forbidden("You weren't its editor then. Ask the office.")
+  }
+
   check_reason(change, @today, why)
+  var written = copy @slip
+  written.entries.push(Entry { change, by: @party, written_on: @today, reason: why.reason })
+  if parties.makes_editor_a_reviewer(@slip, written, @reviewer_ids) {
+    fail calls.invalid("Its editor can't also be its reviewer.")
+  }
+
   save_note(edit db, @number, @slip.entries.size, why.note)
-  @slip.entries.push(Entry { change, by: @party, written_on: @today, reason: why.reason })
-  db.slips.put(@number, Private(journal, copy @slip))
+  db.slips.put(@number, Private(journal, copy written))
+  @slip = written
 }
 
 // Returns this person's seat, which is the next free one if they're new to the manuscript.
