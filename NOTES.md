@@ -5,13 +5,14 @@
 - **May an author read why an entry was changed?** Typed words could name a reviewer. So each late entry and correction has a reason from a fixed list, which the author sees, and may have a typed note, which they don't.
 - **Do reviewers see who wrote a paper?** The brief only hides the reviewers. Here the authors are hidden too.
 - **May a reviewer be made the editor afterward?** Here they may, even while their review is out, and they then see the other reviews as any editor does.
+- **What if the server's clock is set back past a slip's last entry?** A new entry would be dated before the one above it. Here that slip takes no more until the clock has caught up, so a clock that ran a month fast holds up, for a month, the slips that were written on meanwhile. A reviewer who is refused can tell from this that something was written.
 
 ## Rules that always hold
 1. The days charged to the office, the editor, the reviewers and the author add up to the manuscript's age. A day on which several reviewers have it is charged once.
 2. Nothing that has been written on a slip is ever changed or removed. A correction is a new entry, and the earlier one stays readable.
 3. Every entry says who wrote it and on what day, and nobody can choose either. A late entry or a correction also says why.
 4. Nothing is recorded for a day that hasn't come.
-5. What the register said on a past day never changes.
+5. What the register said on a past day never changes. No entry is dated before the one above it.
 6. A slip always tells a story that could have happened. Nobody returns a paper that they didn't have.
 7. An edit made from an outdated slip is refused, and no part of it is saved.
 8. Authors never learn who reviewed them: not from the slip, its history, a search, a report or a refusal, whatever other role they have.

@@ -1,8 +1,12 @@
 // Scenes run the real main on a simulated network, disk and clock.
-import server/scenarios
+import server/scenarios { move_clock, wait }
 import ./account { signed_in }
-import ./journal { march, sheet_of }
+import ./handovers { NewHandover }
+import ./journal { march, record, refusal, seen_by, sheet_of, submitted, tides, wait_days }
 import ./manuscripts
+import ./register
+import ./writing { Why }
+import ./corrections
 
 // Starts the server and runs a scene. It begins on Monday 1 March 2027.
 pub fn play(scene: fn()) { play_with([], scene) }
@@ -26,5 +30,32 @@ test "entries have the day in the journal's time zone, and the name that it gave
     _ = office.send(Server.manuscripts.submit("Tides", ""))
     entry = sheet_of(office).history[0]
     expect entry.by == "Margaret" and entry.written_on == march(1).plus_days(-1)
+  })
+}
+
+test "a day is closed at the journal's midnight, and reads the same from then on" with scenarios {
+  play_with(["TZ=JST-9"], () => {
+    cast = submitted()  // It's 18:00 there.
+    wait(5h + 50m)
+    record(cast.office, NewHandover { kind: :sent_back })
+    wait(20m)
+    on_the_1st = Server.register.slip(tides, march(1), false)
+    before = cast.ann.send(on_the_1st)
+    record(cast.ann, NewHandover { kind: :resubmitted })
+    expect sheet_of(cast.ann).history.map(entry => entry.written_on.day) == [1, 1, 2]
+    expect cast.ann.send(on_the_1st) == before and before.sheet?.history.size == 2
+  })
+}
+
+test "a clock that's set back can't date an entry before the one above it" with scenarios {
+  play(() => {
+    cast = submitted()
+    wait_days(2)
+    record(cast.office, NewHandover { kind: :sent_back })
+    move_clock(-24h)
+    striking = Server.corrections.strike(seen_by(cast.office), 2, Why { reason: :never_happened })
+    expect refusal(cast.office, striking).starts_with("The server's clock is behind")
+    wait_days(1)
+    cast.office.send(striking)
   })
 }

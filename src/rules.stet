@@ -36,12 +36,21 @@ fn is_fairly_opened(opened: Slip, tx: Tx) -> Bool {
 }
 
 // Each new entry has today's date. A rule can't know the journal's time zone, where the date may
-// be a day to either side of the one in UTC.
+// be a day to either side of the one in UTC, so the exact day is claimed in writing.stet.
 pub fn is_dated(earlier: Slip?, later: Slip, now: Moment) -> Bool {
   if earlier is none and later.is_sample { return true }
   new_entries(earlier, later).all(entry => {
     time.days_between(entry.written_on, time.date(now)).abs() <= 1
   })
+}
+
+pub fn is_in_order(earlier: Slip?, later: Slip) -> Bool {
+  for position in (earlier?.entries.size else 0)..later.entries.size {
+    day = later.entries[position].written_on
+    if later.entries[..position].any(above => above.written_on > day) { return false }
+  }
+
+  true
 }
 
 fn new_entries(earlier: Slip?, later: Slip) -> List<Entry> {

@@ -68,6 +68,13 @@ pub State is saved_state.Stored {
 
     tx.guard_rule("a note is never changed or removed", keeps_notes)
 
+    notes_come_with_entries = notes.all_changes(before.notes, ((number, position), _, new_row) => {
+      new_row is none
+        or before.entry_count(number, reader) <= position < after.entry_count(number, reader)
+    })
+
+    tx.guard_rule("a note is only written with its entry", notes_come_with_entries)
+
     keeps_reviewers = reviewers.all_changes(before.reviewers, (number, _, _) => {
       not slips.has(number)
         or rules.keeps_reviewers(
@@ -91,6 +98,13 @@ pub State is saved_state.Stored {
     })
 
     tx.guard_rule("an entry has the day on which it was written", is_dated)
+
+    is_in_order = slips.all_changes(before.slips, (_, old_row, new_row) => {
+      later = inside(new_row, reader) else return true
+      rules.is_in_order(inside(old_row, reader), later)
+    })
+
+    tx.guard_rule("an entry is never dated before the one above it", is_in_order)
 
     makes_sense = slips.all_changes(before.slips, (_, _, new_row) => {
       inside(new_row, reader)?.makes_sense() else true
@@ -122,10 +136,19 @@ pub State is saved_state.Stored {
   }
 }
 
+// For claims alone, which never run, and so show nobody anything.
+pub spec fn saved_slip(db: State, number: Str) -> Slip? {
+  inside(db.slips.row(number), private_rows.read_as(journal))
+}
+
 fn inside<T: Copy + Owned>(row: Private<T>?, reader: Reader) -> T? { row?.read(reader) }
 
 fn State.reviewer_ids(self, number: Str, reader: Reader) -> List<Text> {
   inside(@reviewers.get(number), reader) else []
+}
+
+fn State.entry_count(self, number: Str, reader: Reader) -> Size {
+  inside(@slips.get(number), reader)?.entries.size else 0
 }
 
 fn State.is_impartial(self, number: Str, reader: Reader) -> Bool {

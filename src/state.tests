@@ -112,6 +112,19 @@ test "an entry can't claim to have been written on another day" {
   expect refusal.contains("the day on which it was written")
 }
 
+test "an entry isn't dated before the one above it" {
+  var longer = in_review()
+  longer.entries.push(written(:office("mo"), :struck(3), 10))
+  expect broken_by_adding("mo", longer, written(:office("mo"), :struck(2), 10)) == ""
+  expect broken_by_adding("mo", longer, written(:office("mo"), :struck(2), 9)).contains("above it")
+}
+
+test "a note can't be added to an old entry, or be left waiting for a new one" {
+  key = (Text("1"), each(-1, 0, 3, 4))
+  refusal = broken_by("mo", current => current.notes.put(key, Private(journal, Text("By the way"))))
+  expect refusal.contains("only written with its entry")
+}
+
 test "a slip tells a story that could have happened" {
   expect broken_by_entry("mo", :office("mo"), next(:resubmitted)).contains("could have happened")
 }

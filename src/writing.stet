@@ -29,25 +29,51 @@ pub type Pen {
   pub readonly slip: Slip,
   pub readonly reviewer_ids: List<Text>,
 }
+  // So a new entry is never dated before the one above it.
+  claim every entry in @slip.entries { entry.written_on <= @today }
 
 // Opens a slip to be written on, unless it has changed since the person saw it.
 pub fn Pen.new(db: State, tx: Tx, zone: ServerZone, user: User, seen: Seen<Edition>) -> Pen {
+  claim if succeeds { result.today == calendar.today(tx.now, zone) }
+
   opened = access.dossier(db, user, seen.value.number)
   seen.check_unchanged(
     Edition(db.names, opened),
     message: "This slip has changed since you saw it, so nothing was saved. Look at it again first.",
   )
 
+  today = calendar.today(tx.now, zone)
+  if opened.slip.entries.any(entry => entry.written_on > today) {
+    fail calls.invalid("The server's clock is behind, so nothing can be written here for now.")
+  }
+
   Pen {
     number: opened.number,
     party: opened.party,
-    today: calendar.today(tx.now, zone),
+    today,
     slip: opened.slip,
     reviewer_ids: opened.reviewer_ids,
   }
 }
 
 pub fn Pen.write(edit self, edit db: State, change: Change, why: Why) {
+  // The slip gains one entry, in the writer's name and with today's date, and that's what is saved.
+  claim @party == old @party and @today == old @today and @slip.continues(old @slip)
+  claim if succeeds {
+    @slip.entries.size == (old @slip).entries.size + 1
+      and @slip.entries.last() is some(entry)
+      and (entry.change, entry.by, entry.written_on) == (change, @party, @today)
+      and entry.reason == why.reason
+      and state.saved_slip(db, @number) == @slip
+  }
+
+  claim db.slips.differs_only_at(old db.slips, @number)
+
+  // It reads for every earlier day just as it did.
+  claim every day: Date {
+    if day < @today { @slip.as_of(day) == (old @slip).as_of(day) }
+  }
+
   if not parties.is_in_their_time(@party, @slip, change) {
     fail calls.forbidden("You weren't its editor then. Ask the office.")
   }
@@ -84,6 +110,18 @@ pub fn open_slip(
   by: Party,
   why: Why,
 ) -> Text {
+  // It takes no other slip's place, and wasn't in the register on any earlier day.
+  claim if succeeds {
+    (old db.slips).row(result) is none
+      and db.slips.differs_only_at(old db.slips, result)
+      and state.saved_slip(db, result) is some(opened)
+      and opened.entries.size == 1
+      and opened.entries[0].written_on == calendar.today(tx.now, zone)
+      and every day: Date {
+        if day < calendar.today(tx.now, zone) { opened.as_of(day) is none }
+      }
+  }
+
   today = calendar.today(tx.now, zone)
   check_day(on else today, today)
   change = Change.recorded(Handover { step: :submitted, on: on else today }, 0)
