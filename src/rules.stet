@@ -57,6 +57,29 @@ fn new_entries(earlier: Slip?, later: Slip) -> List<Entry> {
   later.entries[min(earlier?.entries.size else 0, later.entries.size)..]
 }
 
+// A correction or a striking out is of a line that stood, so no entry is replaced twice. A
+// correction is about the same reviewer, whose history would otherwise lose a line to another's.
+pub fn replaces_fairly(earlier: Slip?, later: Slip) -> Bool {
+  for position in (earlier?.entries.size else 0)..later.entries.size {
+    change = later.entries[position].change
+    replaced = change.replaces() else continue
+    line = later.before_entry(position).lines().first_where(line => line.entry == replaced)
+      else return false
+    (said, says) = (line.handover.step, change.handover()?.step else continue)
+    if says.kind() != said.kind() or says.seat() != said.seat() { return false }
+  }
+
+  true
+}
+
+// Each seat on the slip is someone's, and each reviewer has one seat, with an entry about it.
+pub fn seats_match(saved: Slip, reviewer_ids: [Text]) -> Bool {
+  seats = Set.of(saved.entries.filter_map(entry => entry.change.handover()?.step.seat()))
+  seats.size == reviewer_ids.size
+    and seats.all(seat => seat <= reviewer_ids.size)
+    and Set.of(reviewer_ids).size == reviewer_ids.size
+}
+
 pub fn keeps_reviewers(earlier: [Text], later: [Text]) -> Bool {
   later.size >= earlier.size and later[..earlier.size] == earlier
 }

@@ -112,6 +112,13 @@ pub State is saved_state.Stored {
 
     tx.guard_rule("a slip tells a story that could have happened", makes_sense)
 
+    replaces_fairly = slips.all_changes(before.slips, (_, old_row, new_row) => {
+      later = inside(new_row, reader) else return true
+      rules.replaces_fairly(inside(old_row, reader), later)
+    })
+
+    tx.guard_rule("a correction replaces a line that stood with one of its kind", replaces_fairly)
+
     keeps_editor_apart = slips.all_changes(before.slips, (number, old_row, new_row) => {
       (some(earlier), some(later)) =
         (inside(old_row, reader), inside(new_row, reader)) else return true
@@ -133,6 +140,16 @@ pub State is saved_state.Stored {
       is_impartial,
       message: "Nobody can be both an author of a manuscript and its editor or reviewer.",
     )
+
+    seats_match = slips.all_changes(
+      before.slips,
+      (number, _, _) => after.seats_match(number, reader),
+    )
+      and reviewers.all_changes(
+        before.reviewers,
+        (number, _, _) => after.seats_match(number, reader),
+      )
+    tx.guard_rule("each reviewer has one seat, and each seat a reviewer", seats_match)
   }
 }
 
@@ -149,6 +166,11 @@ fn State.reviewer_ids(self, number: Str, reader: Reader) -> List<Text> {
 
 fn State.entry_count(self, number: Str, reader: Reader) -> Size {
   inside(@slips.get(number), reader)?.entries.size else 0
+}
+
+fn State.seats_match(self, number: Str, reader: Reader) -> Bool {
+  saved = inside(@slips.get(number), reader) else return not @reviewers.has(number)
+  rules.seats_match(saved, @reviewer_ids(number, reader))
 }
 
 fn State.is_impartial(self, number: Str, reader: Reader) -> Bool {

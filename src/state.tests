@@ -160,3 +160,39 @@ test "a manuscript isn't sent for review to its own editor" {
   old_slip = slip_with([(1, :assigned("rae")), (2, :sent_for_review(1)), (2, :sent_for_review(2))])
   expect broken_by_adding("mo", old_slip, written(:office("mo"), next(:withdrawn))) == ""
 }
+
+test "a correction replaces a line that stood with one of its kind" {
+  var longer = in_review()
+  longer.entries.push(written(:office("mo"), :corrected(3, at(3, :sent_for_review(2)), 3)))
+  fair = Change.corrected(4, at(4, :sent_for_review(2)), 3)
+  expect broken_by_adding("mo", longer, written(:office("mo"), fair)) == ""
+
+  unfair: Change = each(
+    :struck(3),
+    :corrected(3, at(4, :reported(2)), 4),
+    :corrected(4, at(4, :sent_for_review(3)), 3),
+    :corrected(4, at(4, :withdrawn), 3),
+  )
+  expect broken_by_adding("mo", longer, written(:office("mo"), unfair)).contains("line that stood")
+}
+
+fn broken_by_sending(seat: Int, take ids: List<Text>) -> Text {
+  var longer = in_review()
+  longer.entries.push(written(:office("mo"), next(:sent_for_review(seat))))
+  broken_by("mo", current => {
+    put(edit current, longer)
+    put_reviewers(edit current, copy ids)
+  })
+}
+
+test "each reviewer has one seat, and each seat a reviewer" {
+  expect broken_by_sending(3, ["rae", "sol", "tam"]) == ""
+  for refusal in [
+    broken_by_sending(3, ["rae", "sol"]),
+    broken_by_sending(4, ["rae", "sol", "tam"]),
+    broken_by_sending(3, ["rae", "sol", "rae"]),
+    broken_by("mo", current => put_reviewers(edit current, ["rae", "sol", "tam"])),
+  ] {
+    expect refusal.contains("one seat")
+  }
+}
