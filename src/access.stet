@@ -1,26 +1,31 @@
-// The only way to look inside a saved slip, its list of reviewers or its notes. Queries and
-// mutations get a Dossier from here, which has no name that its reader may not learn.
+// The only way to look inside a saved slip, its list of reviewers or its notes. Queries get a
+// Dossier from here, which has no name that its reader may not learn, and for a reviewer has
+// nothing but their own assignment.
 import calls
 import time { Date }
 import server/backend { User }
 import server/private_rows
 import ../share/roles { Role }
+import ./assignment { Assignment, only_seat }
 import ./parties { is_insider }
-import ./slip { Party, Slip }
+import ./slip { Entry, Line, Party, Slip }
 import ./state { journal, Notes, State }
 
-// One manuscript, opened for one person. Only this module can make one.
-pub type Dossier {
+// ## The whole slip
+// A write has to fit all of it, whoever makes it. So a Pen may have one of these, but no query may
+// (main.stet).
+
+pub type Original {
   pub readonly number: Text,
   pub readonly slip: Slip,
   pub readonly party: Party,
   pub readonly reviewer_ids: List<Text>,
-  pub readonly is_copy: Bool = false,  // of an earlier day, or for the author
+  is_copy: Bool = false,
 }
   claim is_insider(@party) or @reviewer_ids.is_empty()
 
 // Returns none if there's no such manuscript, or the user has no part in it.
-pub fn open(db: State, user: User, number: Str) -> Dossier? {
+pub fn find_original(db: State, user: User, number: Str) -> Original? {
   // Whatever their role, someone who has ever been listed as an author gets no reviewer's name.
   claim if result is some(found) and found.slip.has_listed_as_author(user.id) {
     found.party == :author(user.id) and found.reviewer_ids.is_empty()
@@ -34,7 +39,7 @@ pub fn open(db: State, user: User, number: Str) -> Dossier? {
   sealed = db.reviewers.get(number)
   reviewer_ids: List<Text> = sealed?.read(reader) else []
   party = try parties.party_of(saved, reviewer_ids, user.id, user.role)
-  Dossier {
+  Original {
     number,
     slip: saved,
     party,
@@ -43,26 +48,36 @@ pub fn open(db: State, user: User, number: Str) -> Dossier? {
 }
 
 // A stranger gets the same answer whether or not the manuscript exists.
-pub fn dossier(db: State, user: User, number: Str) -> Dossier {
-  open(db, user, number) else fail calls.not_found("You have no manuscript with that number.")
+pub fn original(db: State, user: User, number: Str) -> Original {
+  find_original(db, user, number)
+    else fail calls.not_found("You have no manuscript with that number.")
 }
 
-pub fn all_dossiers(db: State, user: User) -> List<Dossier> {
-  db.slips.all().keys().filter_map(number => open(db, user, number))
+// As it read at the end of a day, or none if it had nothing for this reader yet. They keep the part
+// that they have today.
+fn Original.as_of(take self, past_day: Date?) -> Original? {
+  claim if result is some(earlier) { earlier.party == @party }
+
+  day = past_day else return self
+  then = try @slip.as_of(day)
+  if parties.visible_entries(@party, then).is_empty() { return none }
+  seats_then = then.entries.filter_map(entry => entry.change.handover()?.step.seat()).max() else 0
+  reviewer_ids = @reviewer_ids[..min(seats_then, @reviewer_ids.size)]
+  Original { ..self, slip: then, reviewer_ids, is_copy: true }
 }
 
-// A report names reviewers, so it leaves out the reader's own papers.
-pub fn dossiers_for_reports(db: State, user: User) -> List<Dossier> {
-  if user.role < Role.managing_editor.rank {
-    fail calls.forbidden("Only the office can read that.")
-  }
+// What an insider may pass on to the authors. For anyone else it's what they already have.
+fn Original.authors_copy(self) -> Original {
+  claim result.reviewer_ids.is_empty() and not is_insider(result.party)
+  claim if not is_insider(@party) { result.party == @party }
 
-  all_dossiers(db, user).filter(opened => is_insider(opened.party))
+  if not is_insider(@party) { return self }
+  Original { ..self, party: :author(""), reviewer_ids: [], is_copy: true }
 }
 
 // The note that was typed with an entry. It may name a reviewer, so only insiders and its writer
 // can read it.
-pub fn note(notes: Notes, opened: Dossier, position: Size) -> Text? {
+pub fn note(notes: Notes, opened: Original, position: Size) -> Text? {
   claim if result is not none {
     is_insider(opened.party) or opened.slip.entries.get(position)?.by == opened.party
   }
@@ -73,27 +88,82 @@ pub fn note(notes: Notes, opened: Dossier, position: Size) -> Text? {
   stored.read(private_rows.read_as(journal))
 }
 
-pub fn Dossier.visible_entries(self) -> List<Size> { parties.visible_entries(@party, @slip) }
+// ## What one reader may know
 
-// As it read at the end of a day, or none if it had nothing for this reader yet. They keep the part
-// that they have today.
-pub fn Dossier.as_of(self, day: Date) -> Dossier? {
-  claim if result is some(earlier) { earlier.party == @party }
+pub type Contents = whole(Slip) | own(Assignment)
 
-  then = try @slip.as_of(day)
-  seats_then = then.entries.filter_map(entry => entry.change.handover()?.step.seat()).max() else 0
-  reviewer_ids = @reviewer_ids[..min(seats_then, @reviewer_ids.size)]
-  earlier = Dossier { ..self, slip: then, reviewer_ids, is_copy: true }
-  if earlier.visible_entries().is_empty() { none } else { earlier }
+// One manuscript, opened for one person. Only this module can make one.
+pub type Dossier {
+  pub readonly number: Text,
+  pub readonly party: Party,
+  pub readonly contents: Contents,
+  pub readonly reviewer_ids: List<Text>,
+  pub readonly notes: List<Text?>,  // one for each of its entries
+  pub readonly is_copy: Bool,       // of an earlier day, or for the author
+}
+  claim is_insider(@party) or @reviewer_ids.is_empty()
+  claim (@party is :reviewer(_)) == (@contents is :own(_))
+
+pub fn Dossier.new(take opened: Original, all_notes: Notes) -> Dossier {
+  notes = parties.visible_entries(opened.party, opened.slip)
+    .map(position => note(all_notes, opened, position))
+  Original { number, slip: saved, party, reviewer_ids, is_copy } = take opened
+  if party is :reviewer(seat) {
+    contents = Contents.own(Assignment(saved, seat))
+    return Dossier { number, party: :reviewer(only_seat), contents, reviewer_ids, notes, is_copy }
+  }
+
+  Dossier { number, party, contents: :whole(saved), reviewer_ids, notes, is_copy }
 }
 
-// What an insider may pass on to the authors. For anyone else it's what they already have.
-pub fn Dossier.authors_copy(self) -> Dossier {
-  claim result.reviewer_ids.is_empty() and not is_insider(result.party)
-  claim if not is_insider(@party) { result.party == @party }
+// Returns none if the slip had nothing for them on that day.
+pub fn dossier(
+  db: State,
+  user: User,
+  number: Str,
+  past_day: Date?,
+  is_authors_copy: Bool,
+) -> Dossier? {
+  then = try original(db, user, number).as_of(past_day)
+  Dossier(if is_authors_copy { then.authors_copy() } else { then }, db.notes)
+}
 
-  if not is_insider(@party) { return self }
-  Dossier { ..self, party: :author(""), reviewer_ids: [], is_copy: true }
+pub fn all_dossiers(db: State, user: User, past_day: Date?) -> List<Dossier> {
+  db.slips.all().keys().filter_map(number => open(db, user, number, past_day))
+}
+
+fn open(db: State, user: User, number: Str, past_day: Date?) -> Dossier? {
+  found = try find_original(db, user, number)
+  Dossier(try found.as_of(past_day), db.notes)
+}
+
+// A report names reviewers, so it leaves out the reader's own papers.
+pub fn dossiers_for_reports(db: State, user: User) -> List<Dossier> {
+  if user.role < Role.managing_editor.rank {
+    fail calls.forbidden("Only the office can read that.")
+  }
+
+  all_dossiers(db, user, none).filter(opened => is_insider(opened.party))
+}
+
+pub fn Dossier.slip(self) -> read Slip {
+  :whole(saved) = @contents else panic("a reviewer has no slip")
+  saved
+}
+
+// The entries that the reader may see, in the order that they were written.
+pub fn Dossier.entries(self) -> [Entry] {
+  match @contents {
+    :whole(saved) => saved.entries
+    :own(own) => own.entries
+  }
+}
+
+pub fn Dossier.lines(self) -> List<Line> {
+  match @contents {
+    :whole(saved) => saved.lines()
+    :own(own) => own.lines
+  }
 }
 
 // A member who could list the others would have a short list of who might be reviewing them.

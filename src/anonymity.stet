@@ -22,12 +22,12 @@ pub fn author_cannot_tell(
 ) -> ProofOnly<Bool> fails nothing {
   claim result
 
-  opened = access.open(db, user, number) else return proof_only(true)
+  opened = access.find_original(db, user, number) else return proof_only(true)
   if not opened.slip.details().author_ids.has(user.id) { return proof_only(true) }
 
   before = outcome(() => register.slip(user, db, now, zone, number, as_of, is_authors_copy))
   db.reviewers.put(number, Private(journal, other_reviewers))
-  prove identical(access.open(db, user, number), some(opened))
+  prove identical(access.find_original(db, user, number), some(opened))
   after = outcome(() => register.slip(user, db, now, zone, number, as_of, is_authors_copy))
   proof_only(identical(before, after))
 }

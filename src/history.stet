@@ -5,7 +5,7 @@ import ../share/words
 import ./access { Dossier }
 import ./naming
 import ./slip { Details, Entry }
-import ./state { Names, Notes }
+import ./state { Names }
 import ./summary { Capacity }
 
 pub type Deed = recorded | entered_late | corrected | struck | amended
@@ -25,24 +25,23 @@ pub data HistoryEntry {
   note: Text?,
 }
 
-pub fn history_of(names: Names, notes: Notes, opened: Dossier) -> List<HistoryEntry> {
-  (entries, visible) = (opened.slip.entries, opened.visible_entries())
+pub fn history_of(names: Names, opened: Dossier) -> List<HistoryEntry> {
+  entries = opened.entries()
   var history = List<HistoryEntry>()
-  for index, position in visible {
-    entry = entries[position]
-    replacement = visible.find_where(later => entries[later].change.replaces() == position)
+  for position, entry in entries {
+    replacement = entries.find_where(later => later.change.replaces() == position)
     history.push(HistoryEntry {
-      number: index + 1,
+      number: position + 1,
       written_on: entry.written_on,
       by: naming.writer(names, opened, entry),
       capacity: summary.capacity_of(entry.by),
       deed: deed_of(entry),
       says: wording(names, opened, entry),
       said: earlier_wording(names, opened, position),
-      replaces: visible.find_where(earlier => entry.change.replaces() == earlier).map(at => at + 1),
+      replaces: entry.change.replaces().map(at => at + 1),
       replaced_by: replacement.map(at => at + 1),
       reason: entry.reason,
-      note: access.note(notes, opened, position),
+      note: opened.notes[position],
     })
   }
 
@@ -68,10 +67,10 @@ fn wording(names: Names, opened: Dossier, entry: Entry) -> Text? {
 
 // What the entry at this position replaced, if anything.
 pub fn earlier_wording(names: Names, opened: Dossier, position: Size) -> Text? {
-  entries = opened.slip.entries
+  entries = opened.entries()
   if entries[position].change is :amended(_) {
     version = entries[..position].count(entry => entry.change is :amended(_))
-    return heading(names, opened.slip.all_details()[version])
+    return heading(names, opened.slip().all_details()[version])
   }
 
   wording(names, opened, entries[try entries[position].change.replaces()])

@@ -56,7 +56,7 @@ export query report(user: User, db: State, now: Now, zone: ServerZone, year: tim
 
   first = last.plus_months(-11) else last
   period = Period { from: first.first_day(), until: period_of(last).until }
-  stays = dossiers.flat_map(opened => opened.slip.route().stays(today))
+  stays = dossiers.flat_map(opened => opened.slip().route().stays(today))
   first_year = stays.map(stay => stay.from.year).min() else today.year
   Report {
     years: List.filled_by(max(0, today.year - first_year + 1), back => today.year - back),
@@ -66,7 +66,7 @@ export query report(user: User, db: State, now: Now, zone: ServerZone, year: tim
     longest_waits: longest_waits(dossiers, period, today),
     editors: editor_rows(db.names, dossiers, period, today),
     reviewers: reviewer_rows(db.names, dossiers, period, today),
-    has_samples: dossiers.any(opened => opened.slip.is_sample),
+    has_samples: dossiers.any(opened => opened.slip().is_sample),
   }
 }
 
@@ -85,13 +85,13 @@ fn charged_in(period: Period, stays: [Stay]) -> Days {
 }
 
 fn stays_in(period: Period, opened: Dossier, today: Date) -> List<Stay> {
-  opened.slip.route().stays(today).filter(stay => days_in(period, stay) > 0)
+  opened.slip().route().stays(today).filter(stay => days_in(period, stay) > 0)
 }
 
 fn longest_waits(dossiers: [Dossier], period: Period, today: Date) -> List<Wait> {
   var waits = List<Wait>()
   for opened in dossiers {
-    (number, title) = (opened.number, opened.slip.details().title)
+    (number, title) = (opened.number, opened.slip().details().title)
     for stay in stays_in(period, opened, today) {
       waits.push(Wait { number, title, desk: stay.desk, from: stay.from, days: stay.days() })
     }
@@ -126,7 +126,7 @@ fn reviewer_rows(
 ) -> List<ReviewerRow> {
   var by_reviewer = Map<Text, List<Review>>()
   for opened in dossiers {
-    for review in opened.slip.route().reviews(today) {
+    for review in opened.slip().route().reviews(today) {
       if not (period.from <= review.sent_on < period.until) { continue }
       by_reviewer.get_or_insert(opened.reviewer_ids[review.seat - 1], []).push(review)
     }

@@ -25,9 +25,10 @@ pub fn authors(names: Names, details: Details) -> Text {
 // Someone from the office may be a reviewer themselves. So authors aren't told which of them wrote
 // a line about a review.
 pub fn writer(names: Names, opened: Dossier, entry: Entry) -> Text {
-  is_about_review = opened.slip.subject_of(entry)?.step.seat() is not none
   match entry.by {
-    :office(_) if is_about_review and opened.party is :author(_) => "The office"
+    :office(_)
+      if opened.party is :author(_) and opened.slip().subject_of(entry)?.step.seat() is not none =>
+        "The office"
     :office(id) | :editor(id) | :author(id) => person(names, id)
     :reviewer(seat) => reviewer(names, opened, seat)
   }

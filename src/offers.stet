@@ -2,6 +2,7 @@
 import ../share/custody { Decision }
 import ../share/kinds { Kind }
 import ./access { Dossier }
+import ./assignment { only_seat }
 import ./handover { Step }
 import ./parties
 import ./route { Route }
@@ -10,17 +11,32 @@ import ./route { Route }
 // earlier day. `decision` is the one whose letter is waiting to be sent.
 pub data Offers { next: List<Kind> = [], late: List<Kind> = [], decision: Decision? = none }
 
-pub fn Offers.new(opened: Dossier, course: Route) -> Offers {
-  var next = List<Kind>()
-  for step in candidates(course) {
-    is_offered = course.allows(step) and parties.may_record(opened.party, step)
-    if is_offered and not next.has(step.kind()) { next.push(step.kind()) }
+pub fn Offers.new(opened: Dossier) -> Offers {
+  var next = List<Kind>(), decision: Decision? = none
+  for step in possible_steps(opened) {
+    if not parties.may_record(opened.party, step) or next.has(step.kind()) { continue }
+    next.push(step.kind())
+    if step is :letter_sent(made) { decision = made }
   }
 
   Offers {
-    decision: if next.has(:letter_sent) { course.decision } else { none },
     next,
     late: Kind.all.filter(kind => parties.may_record_kind(opened.party, kind)),
+    decision,
+  }
+}
+
+fn possible_steps(opened: Dossier) -> List<Step> {
+  match opened.contents {
+    :own(own) => if own.open_reviews.is_empty() {
+      []
+    } else {
+      [:reported(only_seat), :declined(only_seat)]
+    }
+    :whole(saved) => {
+      course = saved.route()
+      candidates(course).filter(step => course.allows(step))
+    }
   }
 }
 

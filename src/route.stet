@@ -118,6 +118,18 @@ fn reviews_after(out: [OpenReview], handover: Handover) -> (List<OpenReview>, Li
   (open, ended)
 }
 
+// Returns the reviews that are out after these handovers, and those that have ended.
+pub fn reviews_in(handovers: [Handover]) -> (List<OpenReview>, List<Review>) {
+  var open = List<OpenReview>(), past = List<Review>()
+  for handover in handovers {
+    (still_open, ended) = reviews_after(open, handover)
+    open = still_open
+    past.extend(ended)
+  }
+
+  (open, past)
+}
+
 fn ending_of(seat: Seat, step: Step) -> Ending? {
   match step {
     :reported(whose) if whose == seat => :reported
@@ -148,14 +160,18 @@ pub fn Route.stays(self, today: Date) -> List<Stay> {
   stays
 }
 
-// Every review so far, in the order that they were sent.
 pub fn Route.reviews(self, today: Date) -> List<Review> {
-  still_out = @open_reviews.map(review => {
+  all_reviews(@open_reviews, @past_reviews, today)
+}
+
+// Every review so far, in the order that they were sent.
+pub fn all_reviews(open: [OpenReview], past: [Review], today: Date) -> List<Review> {
+  still_out = open.map(review => {
     OpenReview { seat, sent_on } = review
     Review { seat, sent_on, until: max(today, sent_on), ending: none }
   })
 
-  (@past_reviews + still_out).sorted_by(review => (review.sent_on.day_number(), review.seat))
+  (past + still_out).sorted_by(review => (review.sent_on.day_number(), review.seat))
 }
 
 pub fn Route.days(self, today: Date) -> Days {

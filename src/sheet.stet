@@ -7,8 +7,8 @@ import ./history { HistoryEntry }
 import ./naming
 import ./offers { Offers }
 import ./parties
-import ./route { Route }
-import ./state { Names, Notes }
+import ./route
+import ./state { Names }
 import ./summary { Summary }
 
 // `desk` is where the handover left the manuscript, and `days` is how long it was until the next
@@ -51,9 +51,8 @@ pub data Sheet {
   heading: ShownHeading?,  // only for someone who may amend it
 }
 
-pub fn Sheet.new(names: Names, notes: Notes, opened: Dossier, day: Date) -> Sheet {
-  course = opened.slip.route()
-  stays = if opened.party is :reviewer(_) { [] } else { course.stays(day) }
+pub fn Sheet.new(names: Names, opened: Dossier, day: Date) -> Sheet {
+  stays = if opened.contents is :whole(saved) { saved.route().stays(day) } else { [] }
   Sheet {
     day,
     is_copy: opened.is_copy,
@@ -63,30 +62,34 @@ pub fn Sheet.new(names: Names, notes: Notes, opened: Dossier, day: Date) -> Shee
       desk: stay.desk,
       span: Span { from: stay.from, until: stay.until },
     }),
-    reviews: reviews_of(names, opened, course, day),
+    reviews: reviews_of(names, opened, day),
     heading: heading_to_amend(names, opened),
-    history: history.history_of(names, notes, opened),
-    offers: if opened.is_copy { Offers {} } else { Offers(opened, course) },
+    history: history.history_of(names, opened),
+    offers: if opened.is_copy { Offers {} } else { Offers(opened) },
   }
 }
 
 fn heading_to_amend(names: Names, opened: Dossier) -> ShownHeading? {
   if opened.is_copy or not parties.may_amend(opened.party) { return none }
-  details = opened.slip.details()
+  details = opened.slip().details()
   authors = details.author_ids.map(id => Author { id, name: naming.person(names, id) })
   ShownHeading { title: details.title, authors, co_authors: details.co_authors }
 }
 
 fn lines_of(names: Names, opened: Dossier, day: Date) -> List<SheetLine> {
-  (lines, desks, visible) = (opened.slip.lines(), opened.slip.desks(), opened.visible_entries())
+  lines = opened.lines()
+  desks = if opened.contents is :whole(saved) {
+    saved.desks()
+  } else {
+    List.filled<Desk?>(lines.size, none)
+  }
+
   var shown = List<SheetLine>()
   for index, line in lines {
-    entry_number = (visible.find(line.entry) else continue) + 1
-    entry = opened.slip.entries[line.entry]
-    desk = if opened.party is :reviewer(_) { none } else { desks[index] }
+    (entry, desk) = (opened.entries()[line.entry], desks[index])
     until = lines.get(index + 1)?.handover.on else max(day, line.handover.on)
     shown.push(SheetLine {
-      entry_number,
+      entry_number: line.entry + 1,
       kind: line.handover.step.kind(),
       on: line.handover.on,
       detail: naming.detail(names, opened, line.handover.step),
@@ -103,13 +106,16 @@ fn lines_of(names: Names, opened: Dossier, day: Date) -> List<SheetLine> {
   shown
 }
 
-fn reviews_of(names: Names, opened: Dossier, course: Route, day: Date) -> List<SheetReview> {
-  own_seat = parties.own_seat(opened.party)
+fn reviews_of(names: Names, opened: Dossier, day: Date) -> List<SheetReview> {
+  reviews = match opened.contents {
+    :whole(saved) => saved.route().reviews(day)
+    :own(own) => route.all_reviews(own.open_reviews, own.past_reviews, day)
+  }
+
   var shown = List<SheetReview>()
-  for review in course.reviews(day) {
-    if own_seat is some(seat) and seat != review.seat { continue }
+  for review in reviews {
     shown.push(SheetReview {
-      seat: if own_seat is none { review.seat } else { none },
+      seat: if opened.party is :reviewer(_) { none } else { review.seat },
       reviewer: naming.reviewer(names, opened, review.seat),
       span: Span { from: review.sent_on, until: review.until },
       ending: review.ending,

@@ -11,7 +11,7 @@ pub fn slip_with(steps: [(Int, Step)]) -> Slip {
 
 pub fn at(number: Int, step: Step) -> Handover { Handover { step, on: day(number) } }
 
-fn write(edit written: Slip, change: Change, today: Int) {
+pub fn write(edit written: Slip, change: Change, today: Int) {
   written.entries.push(Entry { change, by: :office("mo"), written_on: day(today), reason: :other })
 }
 
@@ -82,7 +82,7 @@ const some_steps: List<Step> = [
   :sent_back,
 ]
 
-type Attempt = record(step: u8, days_ago: u8) | move(line: u8, days_ago: u8) | strike(line: u8)
+pub type Attempt = record(step: u8, days_ago: u8) | move(line: u8, days_ago: u8) | strike(line: u8)
 
 fn change_for(attempt: Attempt, current: Slip, today: Int) -> Change {
   lines = current.lines()
@@ -95,6 +95,16 @@ fn change_for(attempt: Attempt, current: Slip, today: Int) -> Change {
     }
     :strike(choice) => current.striking(lines[Int(choice) % lines.size].entry)
   }
+}
+
+// Ed's paper after each attempt that fits, with one attempt a day.
+pub fn slip_after(attempts: [Attempt]) -> Slip {
+  var tides = slip_with([(0, :assigned("ed"))])
+  for today, attempt in attempts {
+    write(edit tides, change_for(attempt, tides, today), today) catch _ {}
+  }
+
+  tides
 }
 
 test "after any run of changes, the slip reads for each past day as it did then" (

@@ -5,7 +5,7 @@ import time { Date, days_between }
 import ../share/custody { Days, Desk, Stage }
 import ../share/words
 import ./access { Dossier }
-import ./handover { Seat }
+import ./assignment { Assignment }
 import ./naming
 import ./route { Route }
 import ./slip { Party }
@@ -47,22 +47,14 @@ pub data Summary {
 pub Summary is fields.Fields
 
 pub fn Summary.new(names: Names, opened: Dossier, today: Date) -> Summary {
-  (details, course) = (opened.slip.details(), opened.slip.route())
-  position = position_of(names, opened, course)
-  basics = Summary {
-    number: opened.number,
-    edition: Edition(names, opened),
-    title: details.title,
-    is_sample: opened.slip.is_sample,
-    capacity: capacity_of(opened.party),
-    days_waiting: position.desk.map(_ => max(0, days_between(position.since, today))),
-    days_overdue: max(0, days_between(position.due_on else today, today)),
-    position,
+  if opened.contents is :own(own) {
+    return basics(opened, own.title, own.is_sample, reviewers_position(own), today)
   }
 
-  if opened.party is :reviewer(_) { return basics }
+  saved = opened.slip()
+  (details, course) = (saved.details(), saved.route())
   Summary {
-    ..basics,
+    ..basics(opened, details.title, saved.is_sample, position_of(names, opened, course), today),
     authors: naming.authors(names, details),
     editor: course.editor_id.map(id => naming.person(names, id)) else "",
     reviewers: opened.reviewer_ids.map(id => naming.person(names, id)).join(", "),
@@ -71,12 +63,32 @@ pub fn Summary.new(names: Names, opened: Dossier, today: Date) -> Summary {
   }
 }
 
-pub fn Edition.new(names: Names, opened: Dossier) -> Edition {
-  Edition {
+fn basics(
+  opened: Dossier,
+  title: Str,
+  is_sample: Bool,
+  position: Position,
+  today: Date,
+) -> Summary {
+  Summary {
     number: opened.number,
-    entries: opened.visible_entries().size,
-    status: position_of(names, opened, opened.slip.route()).status,
+    edition: Edition(opened),
+    title,
+    is_sample,
+    capacity: capacity_of(opened.party),
+    days_waiting: position.desk.map(_ => max(0, days_between(position.since, today))),
+    days_overdue: max(0, days_between(position.due_on else today, today)),
+    position,
   }
+}
+
+pub fn Edition.new(opened: Dossier) -> Edition {
+  status: Text = match opened.contents {
+    :whole(saved) => saved.route().stage.label
+    :own(own) => reviewers_position(own).status
+  }
+
+  Edition { number: opened.number, entries: opened.entries().size, status }
 }
 
 pub fn capacity_of(party: Party) -> Capacity {
@@ -89,7 +101,6 @@ pub fn capacity_of(party: Party) -> Capacity {
 }
 
 fn position_of(names: Names, opened: Dossier, course: Route) -> Position {
-  if opened.party is :reviewer(seat) { return reviewers_position(opened, course, seat) }
   Position {
     status: course.stage.label,
     desk: course.stage.desk,
@@ -100,8 +111,8 @@ fn position_of(names: Names, opened: Dossier, course: Route) -> Position {
   }
 }
 
-fn reviewers_position(opened: Dossier, course: Route, seat: Seat) -> Position {
-  if course.open_reviews.first_where(review => review.seat == seat) is some(review) {
+fn reviewers_position(own: Assignment) -> Position {
+  if own.open_reviews.first() is some(review) {
     return Position {
       status: "Awaiting your report",
       desk: :reviewers,
@@ -112,13 +123,12 @@ fn reviewers_position(opened: Dossier, course: Route, seat: Seat) -> Position {
     }
   }
 
-  if course.past_reviews.last_where(review => review.seat == seat) is some(review)
-      and review.ending is some(ending) {
+  if own.past_reviews.last() is some(review) and review.ending is some(ending) {
     return Position { status: ending.label, since: review.until }
   }
 
-  striking = opened.visible_entries().last() else panic("each seat has an entry")
-  Position { status: "Struck out", since: opened.slip.entries[striking].written_on }
+  striking = own.entries.last() else panic("each seat has an entry")
+  Position { status: "Struck out", since: striking.written_on }
 }
 
 fn holder(names: Names, opened: Dossier, course: Route) -> Text {
@@ -127,7 +137,7 @@ fn holder(names: Names, opened: Dossier, course: Route) -> Text {
     some(:office) => "The office"
     some(:editor) => naming.person(names, course.editor_id else "")
     some(:author) =>
-      words.list(opened.slip.details().author_ids.map(id => naming.person(names, id)))
+      words.list(opened.slip().details().author_ids.map(id => naming.person(names, id)))
     some(:reviewers) =>
       words.list(course.open_reviews.map(review => naming.reviewer(names, opened, review.seat)))
   }

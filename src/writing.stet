@@ -7,7 +7,7 @@ import server/private_rows { Private }
 import ../share/reasons { Reason }
 import ../share/typed { Note }
 import ../share/words
-import ./access
+import ./access { Dossier }
 import ./calendar
 import ./handover { Handover, Seat }
 import ./parties
@@ -36,9 +36,9 @@ pub type Pen {
 pub fn Pen.new(db: State, tx: Tx, zone: ServerZone, user: User, seen: Seen<Edition>) -> Pen {
   claim if succeeds { result.today == calendar.today(tx.now, zone) }
 
-  opened = access.dossier(db, user, seen.value.number)
+  opened = access.original(db, user, seen.value.number)
   seen.check_unchanged(
-    Edition(db.names, opened),
+    Edition(Dossier(opened, db.notes)),
     message: "This slip has changed since you saw it, so nothing was saved. Look at it again first.",
   )
 

@@ -1,0 +1,71 @@
+// All that a reviewer may know of a manuscript. Their screens are given this in place of its slip,
+// so none of them has anything to filter out.
+import ../share/typed { Title }
+import ./handover { Handover, Seat, Step }
+import ./parties
+import ./route { OpenReview, Review }
+import ./slip { Change, Entry, Line, Slip }
+
+// Their real seat would count the reviewers before them, so here it's always the first.
+pub const only_seat: Seat = 1
+
+// The entries are numbered afresh too, with no gaps where the others were.
+pub type Assignment {
+  pub readonly title: Title,
+  pub readonly is_sample: Bool,
+  pub readonly entries: List<Entry>,
+  pub readonly lines: List<Line>,
+  pub readonly open_reviews: List<OpenReview>,
+  pub readonly past_reviews: List<Review>,
+}
+
+pub fn Assignment.new(saved: Slip, seat: Seat) -> Assignment {
+  own = parties.visible_entries(:reviewer(seat), saved)
+  lines = saved.lines()
+    .filter(line => bears_on(line.handover.step, seat))
+    .map(line => Line { entry: index_in(own, line.entry), handover: reseated(line.handover) })
+  (open_reviews, past_reviews) = route.reviews_in(lines.map(line => copy line.handover))
+  Assignment {
+    title: saved.details().title,
+    is_sample: saved.is_sample,
+    entries: own.map(position => renumbered(saved.entries[position], own)),
+    lines: lines.filter(line => line.handover.step.seat() is not none),
+    open_reviews,
+    past_reviews,
+  }
+}
+
+// A decision or a withdrawal ends a review that's out, which is all that they learn of it.
+fn bears_on(step: Step, seat: Seat) -> Bool {
+  step.seat() == seat or step is :decided(_) | :withdrawn
+}
+
+fn index_in(own: [Size], position: Size) -> Size { own.count(other => other < position) }
+
+// A line's place would count the lines above it, so that's left out.
+fn renumbered(entry: Entry, own: [Size]) -> Entry {
+  change: Change = match entry.change {
+    :recorded(handover, _) => :recorded(reseated(handover), 0)
+    :corrected(earlier, handover, _) => :corrected(index_in(own, earlier), reseated(handover), 0)
+    :struck(earlier) => :struck(index_in(own, earlier))
+    :amended(_) => panic("a reviewer sees no amendment")
+  }
+
+  Entry {
+    ..entry,
+    change,
+    by: if entry.by is :reviewer(_) { :reviewer(only_seat) } else { entry.by },
+  }
+}
+
+fn reseated(handover: Handover) -> Handover {
+  step: Step = match handover.step {
+    :sent_for_review(_) => :sent_for_review(only_seat)
+    :reported(_) => :reported(only_seat)
+    :declined(_) => :declined(only_seat)
+    :recalled(_) => :recalled(only_seat)
+    else => handover.step
+  }
+
+  Handover { step, on: handover.on }
+}
