@@ -1,5 +1,7 @@
 // All that a reviewer may know of a manuscript. Their screens are given this in place of its slip,
 // so none of them has anything to filter out.
+part assignment_proofs
+
 import ../share/typed { Title }
 import ./handover { Handover, Seat, Step }
 import ./parties
@@ -18,18 +20,36 @@ pub type Assignment {
   pub readonly open_reviews: List<OpenReview>,
   pub readonly past_reviews: List<Review>,
 }
+  claim every entry in @entries { is_only_theirs(entry) }
+  claim every line in @lines { line.handover.step.seat() == only_seat }
+
+// It names no other seat, no author and no decision, and has no place among the other lines.
+spec fn is_only_theirs(entry: Entry) -> Bool {
+  is_about_them = match entry.change {
+    :recorded(handover, place) | :corrected(_, handover, place) =>
+      handover.step.seat() == only_seat and place == 0
+    :struck(_) => true
+    :amended(_) => false
+  }
+
+  is_about_them and if entry.by is :reviewer(seat) { seat == only_seat }
+}
 
 pub fn Assignment.new(saved: Slip, seat: Seat) -> Assignment {
   own = parties.visible_entries(:reviewer(seat), saved)
-  lines = saved.lines()
-    .filter(line => bears_on(line.handover.step, seat))
-    .map(line => Line { entry: index_in(own, line.entry), handover: reseated(line.handover) })
-  (open_reviews, past_reviews) = route.reviews_in(lines.map(line => copy line.handover))
+  (open_reviews, past_reviews) = route.reviews_in(
+    saved.lines()
+      .filter(line => bears_on(line.handover.step, seat))
+      .map(line => reseated(line.handover))
+  )
+
   Assignment {
     title: saved.details().title,
     is_sample: saved.is_sample,
     entries: own.map(position => renumbered(saved.entries[position], own)),
-    lines: lines.filter(line => line.handover.step.seat() is not none),
+    lines: saved.lines()
+      .filter(line => line.handover.step.seat() == seat)
+      .map(line => Line { entry: index_in(own, line.entry), handover: reseated(line.handover) }),
     open_reviews,
     past_reviews,
   }

@@ -22,21 +22,31 @@ pub fn own_seat(party: Party) -> Seat? {
   if party is :reviewer(seat) { seat } else { none }
 }
 
-// A reviewer sees only the entries about their own assignments.
-fn may_see(party: Party, saved: Slip, entry: Entry) -> Bool {
-  seat = own_seat(party) else return true
-  saved.subject_of(entry)?.step.seat() == seat
-}
-
-// The positions of the entries that they may see. They know each by its place in this list, from 1,
-// so a reviewer's have no gaps that would count the others.
+// The positions of the entries that they may see, which for a reviewer are those about their own
+// assignments. They know each by its place in this list, from 1.
 pub fn visible_entries(party: Party, saved: Slip) -> List<Size> {
-  var visible = List<Size>()
-  for position, entry in saved.entries {
-    if may_see(party, saved, entry) { visible.push(position) }
+  claim if party is :reviewer(seat) { identical(result, positions_about(seat, saved.entries)) }
+  claim if party is not :reviewer(_) { result.size == saved.entries.size }
+
+  seat = own_seat(party) else return List.filled_by<Size>(saved.entries.size, position => position)
+  var own = List<Size>()
+  for position in 0..saved.entries.size {
+    invariant identical(own, positions_about(seat, saved.entries[..position]))
+
+    if slip.last_entrys_seat(saved.entries[..position + 1]) == seat { own.push(position) }
   }
 
-  visible
+  own
+}
+
+pub spec fn positions_about(seat: Seat, entries: [Entry]) -> [Size] {
+  claim every position in result {
+    position < entries.size and slip.last_entrys_seat(entries[..position + 1]) == seat
+  }
+
+  if entries.is_empty() { return [] }
+  earlier = positions_about(seat, entries[..entries.size - 1])
+  if slip.last_entrys_seat(entries) == seat { earlier + [entries.size - 1] } else { earlier }
 }
 
 pub table may_record_kind(party: Party, kind: Kind) -> Bool {

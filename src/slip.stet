@@ -34,6 +34,10 @@ pub fn Change.replaces(self) -> Size? {
   }
 }
 
+pub fn Change.details(self) -> Details? {
+  if self is :amended(details) { details } else { none }
+}
+
 pub data Entry { change: Change, by: Party, written_on: Date, reason: Reason? = none }
   where is_in_the_past(change, written_on) and (reason is not none or is_timely(change, written_on))
 
@@ -53,8 +57,12 @@ pub data Line { entry: Size, handover: Handover }
 
 // The lines that stand, in the order that they happened.
 pub fn Slip.lines(self) -> List<Line> {
+  claim identical(result, lines_after(@entries))
+
   var lines = List<Line>()
   for position, entry in @entries {
+    invariant identical(lines, lines_after(@entries[..position]))
+
     if entry.change.replaces() is some(earlier) { lines.retain(line => line.entry != earlier) }
     if entry.change is :recorded(handover, place) | :corrected(_, handover, place) {
       lines.insert(place, Line { entry: position, handover })
@@ -62,6 +70,20 @@ pub fn Slip.lines(self) -> List<Line> {
   }
 
   lines
+}
+
+// The same, one entry at a time, for proofs.
+pub spec fn lines_after(entries: [Entry]) -> [Line] {
+  claim every line in result {
+    line.entry < entries.size and entries[line.entry].change.handover() == line.handover
+  }
+
+  change = entries.last()?.change else return []
+  position = entries.size - 1
+  kept = lines_after(entries[..position]).filter(line => line.entry != change.replaces())
+  if change is not :recorded(handover, place) | :corrected(_, handover, place) { return kept }
+  at = min(place, kept.size)
+  kept[..at] + [Line { entry: position, handover }] + kept[at..]
 }
 
 pub fn Slip.route(self) -> Route { sensible_route_of(@handovers()) }
@@ -96,10 +118,11 @@ pub fn Slip.editor_at(self, change: Change) -> Text? {
   earlier.filter_map(handover => handover.step.editor_id()).last()
 }
 
-// The handover that an entry wrote or struck out.
-pub fn Slip.subject_of(self, entry: Entry) -> Handover? {
-  if entry.change is :struck(earlier) { return @entries[earlier].change.handover() }
-  entry.change.handover()
+// The reviewer whose line the last of these entries wrote or struck out, if any.
+pub fn last_entrys_seat(entries: [Entry]) -> Seat? {
+  change = (try entries.last()).change
+  subject = if change is :struck(earlier) { (try entries.get(earlier)).change } else { change }
+  subject.handover()?.step.seat()
 }
 
 // ## The title and the authors
@@ -107,10 +130,7 @@ pub fn Slip.subject_of(self, entry: Entry) -> Handover? {
 // Every version of them, from the first to the one that stands.
 pub fn Slip.all_details(self) -> List<Details> {
   var all: List<Details> = [@first_details]
-  for entry in @entries {
-    if entry.change is :amended(details) { all.push(details) }
-  }
-
+  all.extend(@entries.filter_map(entry => entry.change.details()))
   all
 }
 
