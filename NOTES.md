@@ -44,7 +44,7 @@ Anyone may join, and submit a paper of their own. Editors see everyone's name an
 - A reviewer keeps the same number in every round.
 - A correction can change a line's day, its editor or its decision. For any other mistake, strike the line out and record it afresh. Neither is allowed if a later line would then make no sense.
 - Once the office has corrected a line, only the office can correct it again. Only the office can correct the day of submission.
-- A reviewer's slip is only outdated by a change to their own assignment.
+- A reviewer's slip is only outdated by a change that they can see: to their own assignment, to how or when it ended, or to the title.
 - A day before the year 2000 is refused as a slip of the keyboard.
 - Authors aren't told which managing editor wrote a line about a review, in case it was the reviewer.
 - An editor can't record a handover, or move one, into a time when someone else was the editor. The office can.

@@ -17,6 +17,7 @@ import ./state { journal, Notes, State }
 
 pub type Original {
   pub readonly number: Text,
+  sample_load: Int,
   pub readonly slip: Slip,
   pub readonly party: Party,
   pub readonly reviewer_ids: List<Text>,
@@ -41,6 +42,7 @@ pub fn find_original(db: State, user: User, number: Str) -> Original? {
   party = try parties.party_of(saved, reviewer_ids, user.id, user.role)
   Original {
     number,
+    sample_load: if saved.is_sample { db.sample_loads } else { 0 },
     slip: saved,
     party,
     reviewer_ids: if is_insider(party) { reviewer_ids } else { [] },
@@ -95,6 +97,7 @@ pub type Contents = whole(Slip) | own(Assignment)
 // One manuscript, opened for one person. Only this module can make one.
 pub type Dossier {
   pub readonly number: Text,
+  pub readonly sample_load: Int,  // which loading of the samples it came with, or else 0
   pub readonly party: Party,
   pub readonly contents: Contents,
   pub readonly reviewer_ids: List<Text>,
@@ -107,13 +110,16 @@ pub type Dossier {
 pub fn Dossier.new(take opened: Original, all_notes: Notes) -> Dossier {
   notes = parties.visible_entries(opened.party, opened.slip)
     .map(position => note(all_notes, opened, position))
-  Original { number, slip: saved, party, reviewer_ids, is_copy } = take opened
-  if party is :reviewer(seat) {
-    contents = Contents.own(Assignment(saved, seat))
-    return Dossier { number, party: :reviewer(only_seat), contents, reviewer_ids, notes, is_copy }
+  Original { number, sample_load, slip: saved, party, reviewer_ids, is_copy } = take opened
+  Dossier {
+    number,
+    sample_load,
+    party: if party is :reviewer(_) { :reviewer(only_seat) } else { party },
+    contents: if party is :reviewer(seat) { :own(Assignment(saved, seat)) } else { :whole(saved) },
+    reviewer_ids,
+    notes,
+    is_copy,
   }
-
-  Dossier { number, party, contents: :whole(saved), reviewer_ids, notes, is_copy }
 }
 
 // Returns none if the slip had nothing for them on that day.

@@ -6,6 +6,7 @@ import ../share/typed { Title }
 import ./handover { Handover, Seat, Step }
 import ./parties
 import ./route { OpenReview, Review }
+import ./rules
 import ./slip { Change, Entry, Line, Slip }
 
 // Their real seat would count the reviewers before them, so here it's always the first.

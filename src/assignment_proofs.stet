@@ -16,6 +16,26 @@ pub proof fn other_reviews_change_nothing(earlier: Slip, later: Slip, seat: Seat
   prove identical(later.all_details(), earlier.all_details())
 }
 
+// A reviewer's entries and lines only change when an entry is added that they can see.
+pub proof fn lines_need_an_entry(earlier: Slip, later: Slip, seat: Seat) {
+  require later.continues(earlier)
+  require every position in earlier.entries.size..later.entries.size {
+    rules.keeps_seat(later.entries, position)
+  }
+
+  claim if Assignment(earlier, seat) returns was and Assignment(later, seat) returns now {
+    now.entries.size > was.entries.size
+      or (identical(now.entries, was.entries) and identical(now.lines, was.lines))
+  }
+
+  positions_grow(earlier.entries, later.entries, seat)
+  if parties.positions_about(seat, later.entries).size
+      == parties.positions_about(seat, earlier.entries).size {
+    positions_stay(earlier.entries, later.entries, seat)
+    lines_stay(earlier.entries, later.entries, step => step.seat() == seat)
+  }
+}
+
 pub spec fn adds_only_other_reviews(earlier: Slip, later: Slip, seat: Seat) -> Bool {
   later.continues(earlier) and every position in earlier.entries.size..later.entries.size {
     later.entries[position].change is not :amended(_)
@@ -104,6 +124,21 @@ proof fn positions_stay(earlier: [Entry], later: [Entry], seat: Seat) {
   claim identical(parties.positions_about(seat, later), parties.positions_about(seat, earlier))
 
   if later.size > earlier.size { positions_stay(earlier, later[..later.size - 1], seat) }
+}
+
+proof fn positions_grow(earlier: [Entry], later: [Entry], seat: Seat) {
+  require earlier.size <= later.size and identical(later[..earlier.size], earlier)
+  require every position in earlier.size..later.size { rules.keeps_seat(later, position) }
+
+  claim parties.positions_about(seat, later).size >= parties.positions_about(seat, earlier).size
+  claim if parties.positions_about(seat, later).size
+      == parties.positions_about(seat, earlier).size {
+    every position in earlier.size..later.size {
+      touches_only(later, position, step => step.seat() != seat)
+    }
+  }
+
+  if later.size > earlier.size { positions_grow(earlier, later[..later.size - 1], seat) }
 }
 
 proof fn details_stay(earlier: [Entry], later: [Entry]) {

@@ -4,11 +4,11 @@ import time { Date }
 import server/backend { ServerZone, Tx, User }
 import ../share/custody { Decision }
 import ./directory
+import ./edition { Edition }
 import ./handover { Handover, Step }
 import ./parties
 import ./slip { Line }
 import ./state { State }
-import ./summary { Edition }
 import ./writing { Pen, Why }
 
 // What a line should have said. An editor or a decision that's left out stays as it is.

@@ -5,10 +5,10 @@ import server/backend { ServerZone, Tx, User }
 import ../share/custody { Decision }
 import ../share/kinds { Kind }
 import ./directory
+import ./edition { Edition }
 import ./handover { Handover, Seat, Step }
 import ./parties
 import ./state { State }
-import ./summary { Edition }
 import ./writing { Pen, Why }
 
 // Each kind reads only the fields that it needs. With no day, it happened today.

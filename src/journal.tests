@@ -3,12 +3,13 @@ import calls { ExportCall, Seen }
 import time { Date }
 import server/scenarios { TestClient, wait }
 import ./account { signed_in }
+import ./edition { Edition }
 import ./handovers { NewHandover }
 import ./manuscripts
 import ./people { invited }
 import ./register
 import ./sheet { Sheet }
-import ./summary { Edition, Summary }
+import ./summary { Summary }
 import ./writing { Why }
 
 pub const tides: Str = "MS-0001"

@@ -4,10 +4,10 @@ import time { Date }
 import server/backend { ServerZone, Staff, Tx, User }
 import ../share/typed { CoAuthors, Title }
 import ./directory
+import ./edition { Edition }
 import ./parties
 import ./slip { Details }
 import ./state { State }
-import ./summary { Edition }
 import ./writing { Pen, Why }
 
 // `author_ids` are the authors who have accounts, and so can follow the paper.

@@ -60,7 +60,16 @@ fn new_entries(earlier: Slip?, later: Slip) -> List<Entry> {
 // A correction or a striking out is of a line that stood, so no entry is replaced twice. A
 // correction is about the same reviewer, whose history would otherwise lose a line to another's.
 pub fn replaces_fairly(earlier: Slip?, later: Slip) -> Bool {
-  for position in (earlier?.entries.size else 0)..later.entries.size {
+  claim if result {
+    every position in (earlier?.entries.size else 0)..later.entries.size {
+      keeps_seat(later.entries, position)
+    }
+  }
+
+  first = earlier?.entries.size else 0
+  for position in first..later.entries.size {
+    invariant every done in first..position { keeps_seat(later.entries, done) }
+
     change = later.entries[position].change
     replaced = change.replaces() else continue
     line = later.before_entry(position).lines().first_where(line => line.entry == replaced)
@@ -70,6 +79,14 @@ pub fn replaces_fairly(earlier: Slip?, later: Slip) -> Bool {
   }
 
   true
+}
+
+pub spec fn keeps_seat(entries: [Entry], position: Int) -> Bool {
+  change = entries[position].change
+  replaced = change.replaces() else return true
+  replaced < position
+    and entries[replaced].change.handover() is some(said)
+    and if change.handover() is some(says) { says.step.seat() == said.step.seat() }
 }
 
 // Each seat on the slip is someone's, and each reviewer has one seat, with an entry about it.

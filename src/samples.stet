@@ -16,6 +16,7 @@ export mutation load(_: Staff, edit db: State, edit tx: Tx, zone: ServerZone) {
     fail calls.invalid("The samples are already in the register.")
   }
 
+  db.sample_loads += 1
   for character in Character.all { db.names.put(character.id(), character.full_name) }
   today = calendar.today(tx.now, zone)
   for index, paper in papers {

@@ -27,6 +27,8 @@ pub type State {
   pub reviewers: store.Table<Text, Private<List<Text>>> = store.Table(),
   pub notes: Notes = store.Table(),  // and by an entry's position
   pub numbers_issued: Int = 0,
+  // The samples have the same numbers each time that they're loaded, so this tells them apart.
+  pub sample_loads: Int = 0,
 }
 
 pub State is store.Tables
@@ -49,7 +51,7 @@ pub State is saved_state.Stored {
 
   // This runs after every change. If a rule is broken, nothing is saved.
   fn rules(before: State, after: State, edit tx: saved_state.Tx) {
-    State { names, slips, reviewers, notes, numbers_issued: _ } = after
+    State { names, slips, reviewers, notes, numbers_issued: _, sample_loads: _ } = after
     reader = private_rows.read_as(journal)
 
     only_own_name = names.all_changes(before.names, (member_id, _, _) => member_id == tx.user_id)

@@ -6,16 +6,13 @@ import ../share/custody { Days, Desk, Stage }
 import ../share/words
 import ./access { Dossier }
 import ./assignment { Assignment }
+import ./edition { Edition }
 import ./naming
 import ./route { Route }
 import ./slip { Party }
 import ./state { Names }
 
 pub type Capacity = office | editor | author | reviewer
-
-// Which printing of a slip someone had in front of them. It's made only from what they can see, so
-// a reviewer learns nothing from it of the others.
-pub data Edition { number: Text, entries: Int, status: Text }
 
 // `desk` is none once the wait is over. For a reviewer, all of this is about their own assignment.
 pub data Position {
@@ -80,15 +77,6 @@ fn basics(
     days_overdue: max(0, days_between(position.due_on else today, today)),
     position,
   }
-}
-
-pub fn Edition.new(opened: Dossier) -> Edition {
-  status: Text = match opened.contents {
-    :whole(saved) => saved.route().stage.label
-    :own(own) => reviewers_position(own).status
-  }
-
-  Edition { number: opened.number, entries: opened.entries().size, status }
 }
 
 pub fn capacity_of(party: Party) -> Capacity {

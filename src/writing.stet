@@ -9,12 +9,12 @@ import ../share/typed { Note }
 import ../share/words
 import ./access { Dossier }
 import ./calendar
+import ./edition { Edition }
 import ./handover { Handover, Seat }
 import ./parties
 import ./route { Misfit }
 import ./slip { Change, Details, Entry, Party, Slip }
 import ./state { journal, State }
-import ./summary { Edition }
 
 pub data Why { reason: Reason? = none, note: Note = "" }
 
@@ -35,6 +35,15 @@ pub type Pen {
 // Opens a slip to be written on, unless it has changed since the person saw it.
 pub fn Pen.new(db: State, tx: Tx, zone: ServerZone, user: User, seen: Seen<Edition>) -> Pen {
   claim if succeeds { result.today == calendar.today(tx.now, zone) }
+
+  // It has the slip as it's saved now, and that's the edition that they saw.
+  claim if succeeds {
+    access.find_original(db, user, seen.value.number) is some(current)
+      and Edition(Dossier(current, db.notes)) == seen.value
+      and result.number == seen.value.number
+      and result.party == current.party
+      and state.saved_slip(db, result.number) == result.slip
+  }
 
   opened = access.original(db, user, seen.value.number)
   seen.check_unchanged(
