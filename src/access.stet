@@ -1,6 +1,8 @@
 // The only way to look inside a saved slip, its list of reviewers or its notes. Queries get a
 // Dossier from here, which has no name that its reader may not learn, and for a reviewer has
 // nothing but their own assignment.
+part access_proofs
+
 import calls
 import time { Date }
 import server/backend { User }
@@ -69,12 +71,26 @@ fn Original.as_of(take self, past_day: Date?) -> Original? {
 }
 
 // What an insider may pass on to the authors. For anyone else it's what they already have.
-fn Original.authors_copy(self) -> Original {
+fn Original.authors_copy(take self) -> Original {
   claim result.reviewer_ids.is_empty() and not is_insider(result.party)
   claim if not is_insider(@party) { result.party == @party }
 
   if not is_insider(@party) { return self }
   Original { ..self, party: :author(""), reviewer_ids: [], is_copy: true }
+}
+
+// Someone from the office may be a reviewer themselves. So authors aren't told which of them wrote
+// a line about a review.
+fn Original.unsigned(take self) -> Original {
+  if @party is not :author(_) { return self }
+  entries = List.filled_by(@slip.entries.size, position => unsigned_entry(@slip.entries, position))
+  Original { ..self, slip: Slip { ..@slip, entries } }
+}
+
+fn unsigned_entry(entries: [Entry], position: Size) -> Entry {
+  entry = entries[position]
+  is_hidden = entry.by is :office(_) and slip.last_entrys_seat(entries[..position + 1]) is not none
+  if is_hidden { Entry { ..entry, by: :office("") } } else { entry }
 }
 
 // The note that was typed with an entry. It may name a reviewer, so only insiders and its writer
@@ -130,17 +146,27 @@ pub fn dossier(
   past_day: Date?,
   is_authors_copy: Bool,
 ) -> Dossier? {
-  then = try original(db, user, number).as_of(past_day)
-  Dossier(if is_authors_copy { then.authors_copy() } else { then }, db.notes)
+  dossier_from(original(db, user, number), db.notes, past_day, is_authors_copy)
 }
 
 pub fn all_dossiers(db: State, user: User, past_day: Date?) -> List<Dossier> {
-  db.slips.all().keys().filter_map(number => open(db, user, number, past_day))
+  claim every number in db.slips.all().keys() { listed(db, user, number, past_day) returns _ }
+
+  db.slips.all().keys().map(number => listed(db, user, number, past_day)).filter_map(it => it)
 }
 
-fn open(db: State, user: User, number: Str, past_day: Date?) -> Dossier? {
-  found = try find_original(db, user, number)
-  Dossier(try found.as_of(past_day), db.notes)
+fn listed(db: State, user: User, number: Str, past_day: Date?) -> Dossier? {
+  dossier_from(try find_original(db, user, number), db.notes, past_day, is_authors_copy: false)
+}
+
+fn dossier_from(
+  take found: Original,
+  notes: Notes,
+  past_day: Date?,
+  is_authors_copy: Bool,
+) -> Dossier? {
+  shown = if is_authors_copy { found.authors_copy() } else { found }
+  Dossier(try shown.unsigned().as_of(past_day), notes)
 }
 
 // A report names reviewers, so it leaves out the reader's own papers.

@@ -1,37 +1,100 @@
-// A proof that reviewers stay anonymous. Nothing calls it.
+// Proofs that reviewers stay anonymous. Nothing calls them. Each puts the same question to two
+// registers that differ only in a secret.
 import time { Date }
 import server/backend { Now, ServerZone, User }
-import server/private_rows { Private }
 import ./access
-import ./register { FoundSlip }
-import ./state { journal, State }
+import ./months { Report }
+import ./register { FoundSlip, Register }
+import ./state { State }
 
-type Outcome<E> = replied(FoundSlip) | refused(E)
+// Every query that reads manuscripts. The page's search reads nothing but the list.
+pub type Question =
+  | slip(number: Text, as_of: Date?, is_authors_copy: Bool)
+  | list(as_of: Date?)
+  | report(year: time.Year?)
 
-// Whoever a paper's reviewers are, its author is sent exactly the same slip and history, for today
-// and for any earlier day.
+type Reply = slip(FoundSlip) | list(Register) | report(Report)
+type Outcome<E> = replied(Reply) | refused(E)
+
+fn ask(db: State, user: User, now: Now, zone: ServerZone, question: Question) -> Reply {
+  match question {
+    :slip(number, as_of, is_authors_copy) =>
+      :slip(register.slip(user, db, now, zone, number, as_of, is_authors_copy))
+    :list(as_of) => :list(register.list(user, db, now, zone, as_of))
+    :report(year) => :report(months.report(user, db, now, zone, year))
+  }
+}
+
+fn outcome<E>(query: fn() -> Reply fails E) -> Outcome<E> {
+  :replied(query() catch failure { return :refused(failure) })
+}
+
+// Whoever a paper's reviewers are, whatever anyone else typed in its notes, and whichever managing
+// editor wrote about its reviews, its author is sent exactly the same.
 pub fn author_cannot_tell(
-  edit db: State,
+  db: State,
+  other: State,
+  number: Text,
   user: User,
   now: Now,
   zone: ServerZone,
-  number: Text,
-  as_of: Date?,
-  is_authors_copy: Bool,
-  other_reviewers: List<Text>,
+  question: Question,
 ) -> ProofOnly<Bool> fails nothing {
   claim result
+  proved require differ_only_in(number, db, other)
+  proved require access.are_alike_for_author(db, other, number, user.id)
 
-  opened = access.find_original(db, user, number) else return proof_only(true)
-  if not opened.slip.details().author_ids.has(user.id) { return proof_only(true) }
+  prove every asked: Text, past_day: Date?, is_authors_copy: Bool {
+    access.opens_alike(db, other, user, asked, past_day, is_authors_copy)
+  } by {
+    if asked == number {
+      access.author_opens_alike(db, other, user, asked, past_day, is_authors_copy)
+    } else {
+      access.same_rows_open_alike(db, other, user, asked, past_day, is_authors_copy)
+    }
+  }
 
-  before = outcome(() => register.slip(user, db, now, zone, number, as_of, is_authors_copy))
-  db.reviewers.put(number, Private(journal, other_reviewers))
-  prove identical(access.find_original(db, user, number), some(opened))
-  after = outcome(() => register.slip(user, db, now, zone, number, as_of, is_authors_copy))
-  proof_only(identical(before, after))
+  gets_same_reply(db, other, user, now, zone, question)
 }
 
-fn outcome<E>(query: fn() -> FoundSlip fails E) -> Outcome<E> {
-  :replied(query() catch failure { return :refused(failure) })
+// The two registers have the same people and manuscripts, and all but one of those are the same.
+spec fn differ_only_in(number: Text, db: State, other: State) -> Bool {
+  identical(db.names, other.names)
+    and db.sample_loads == other.sample_loads
+    and identical(db.slips.all().keys(), other.slips.all().keys())
+    and every another: Text {
+      another == number or access.have_same_rows(db, other, another)
+    }
+}
+
+fn gets_same_reply(
+  db: State,
+  other: State,
+  user: User,
+  now: Now,
+  zone: ServerZone,
+  question: Question,
+) -> ProofOnly<Bool> fails nothing {
+  claim result
+  proved require identical(db.names, other.names)
+  proved require identical(db.slips.all().keys(), other.slips.all().keys())
+  proved require every number: Text, past_day: Date?, is_authors_copy: Bool {
+    access.opens_alike(db, other, user, number, past_day, is_authors_copy)
+  }
+
+  prove every past_day: Date? {
+    if access.all_dossiers(db, user, past_day) returns one
+        and access.all_dossiers(other, user, past_day) returns another {
+      identical(one, another)
+    }
+  } by {
+    access.lists_alike(db, other, user, past_day)
+  }
+
+  here = outcome(() => ask(db, user, now, zone, question))
+  there = outcome(() => ask(other, user, now, zone, question))
+  prove if question is :list(_) { identical(here, there) }
+  prove if question is :report(_) { identical(here, there) }
+  prove if question is :slip(_, _, _) { identical(here, there) }
+  proof_only(identical(here, there))
 }

@@ -33,7 +33,7 @@ pub fn history_of(names: Names, opened: Dossier) -> List<HistoryEntry> {
     history.push(HistoryEntry {
       number: position + 1,
       written_on: entry.written_on,
-      by: naming.writer(names, opened, position),
+      by: naming.writer(names, opened, entry),
       capacity: summary.capacity_of(entry.by),
       deed: deed_of(entry),
       says: wording(names, opened, entry),

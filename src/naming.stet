@@ -5,7 +5,7 @@ import ../share/words
 import ./access { Dossier }
 import ./handover { Seat, Step }
 import ./parties
-import ./slip { Details }
+import ./slip { Details, Entry }
 import ./state { Names }
 
 pub fn person(names: Names, id: Str) -> Text { names.get(id) else "Someone unknown" }
@@ -22,13 +22,9 @@ pub fn authors(names: Names, details: Details) -> Text {
   all.join(", ")
 }
 
-// Someone from the office may be a reviewer themselves. So authors aren't told which of them wrote
-// a line about a review.
-pub fn writer(names: Names, opened: Dossier, position: Size) -> Text {
-  match opened.entries()[position].by {
-    :office(_)
-      if opened.party is :author(_)
-        and slip.last_entrys_seat(opened.entries()[..position + 1]) is not none => "The office"
+pub fn writer(names: Names, opened: Dossier, entry: Entry) -> Text {
+  match entry.by {
+    :office("") => "The office"
     :office(id) | :editor(id) | :author(id) => person(names, id)
     :reviewer(seat) => reviewer(names, opened, seat)
   }

@@ -94,7 +94,7 @@ fn lines_of(names: Names, opened: Dossier, day: Date) -> List<SheetLine> {
       on: line.handover.on,
       detail: naming.detail(names, opened, line.handover.step),
       written_on: entry.written_on,
-      by: naming.writer(names, opened, line.entry),
+      by: naming.writer(names, opened, entry),
       corrected_from: history.earlier_wording(names, opened, line.entry),
       decision: naming.decision(opened, line.handover.step),
       may_change: not opened.is_copy and parties.may_replace(opened.party, entry),

@@ -1,0 +1,174 @@
+// When two registers give someone the same Dossier. anonymity.stet goes on from here to the
+// replies.
+part of access
+
+pub spec fn opens_alike(
+  db: State,
+  other: State,
+  user: User,
+  number: Text,
+  past_day: Date?,
+  is_authors_copy: Bool,
+) -> Bool {
+  if find_original(db, user, number) returns here
+      and find_original(other, user, number) returns there {
+    (here is none) == (there is none)
+      and if here is some(one) and there is some(another) {
+        if dossier_from(one, db.notes, past_day, is_authors_copy) returns first
+            and dossier_from(another, other.notes, past_day, is_authors_copy) returns second {
+          identical(first, second)
+        }
+      }
+  }
+}
+
+pub proof fn lists_alike(db: State, other: State, user: User, past_day: Date?) {
+  require identical(db.slips.all().keys(), other.slips.all().keys())
+  require every number: Text { opens_alike(db, other, user, number, past_day, false) }
+
+  claim if all_dossiers(db, user, past_day) returns here
+      and all_dossiers(other, user, past_day) returns there {
+    identical(here, there)
+  }
+
+  if all_dossiers(db, user, past_day) returns here
+      and all_dossiers(other, user, past_day) returns there {
+    spec numbers = db.slips.all().keys()
+    prove identical(
+      here,
+      numbers.map(number => listed(db, user, number, past_day)).filter_map(it => it),
+    )
+    prove identical(
+      there,
+      numbers.map(number => listed(other, user, number, past_day)).filter_map(it => it),
+    )
+    prove every number in numbers { listed(db, user, number, past_day) returns _ }
+    prove every number in numbers { listed(other, user, number, past_day) returns _ }
+    prove every number in numbers {
+      identical(listed(db, user, number, past_day), listed(other, user, number, past_day))
+    } by {
+      prove opens_alike(db, other, user, number, past_day, false)
+    }
+
+    map_same(
+      numbers,
+      number => listed(db, user, number, past_day),
+      number => listed(other, user, number, past_day),
+    )
+  }
+}
+
+pub spec fn have_same_rows(db: State, other: State, number: Text) -> Bool {
+  identical(db.slips.row(number), other.slips.row(number))
+    and identical(db.reviewers.row(number), other.reviewers.row(number))
+    and every position: Int {
+      identical(db.notes.row((number, position)), other.notes.row((number, position)))
+    }
+}
+
+pub proof fn same_rows_open_alike(
+  db: State,
+  other: State,
+  user: User,
+  number: Text,
+  past_day: Date?,
+  is_authors_copy: Bool,
+) {
+  require db.sample_loads == other.sample_loads and have_same_rows(db, other, number)
+
+  claim opens_alike(db, other, user, number, past_day, is_authors_copy)
+}
+
+// ## Authors
+
+// They've been listed as its author. It says nothing of the list of reviewers, or of anyone else's
+// notes, so those may differ in any way.
+pub spec fn are_alike_for_author(db: State, other: State, number: Text, id: Text) -> Bool {
+  state.saved_slip(db, number) is some(one)
+    and state.saved_slip(other, number) is some(another)
+    and one.has_listed_as_author(id)
+    and differ_only_in_signatures(one, another)
+    and every position in 0..one.entries.size {
+      if one.entries[position].by == :author(id) {
+        identical(db.notes.row((number, position)), other.notes.row((number, position)))
+      }
+    }
+}
+
+// An entry about a review may have been written by a different managing editor.
+spec fn differ_only_in_signatures(one: Slip, another: Slip) -> Bool {
+  identical(one.first_details, another.first_details)
+    and one.is_sample == another.is_sample
+    and one.entries.size == another.entries.size
+    and every position in 0..one.entries.size {
+      (entry, twin) = (one.entries[position], another.entries[position])
+      identical(entry, twin)
+        or (entry.by is :office(_)
+          and twin.by is :office(_)
+          and identical(twin, Entry { ..entry, by: twin.by })
+          and slip.last_entrys_seat(one.entries[..position + 1]) is not none)
+    }
+}
+
+pub proof fn author_opens_alike(
+  db: State,
+  other: State,
+  user: User,
+  number: Text,
+  past_day: Date?,
+  is_authors_copy: Bool,
+) {
+  require db.sample_loads == other.sample_loads
+  require are_alike_for_author(db, other, number, user.id)
+
+  claim opens_alike(db, other, user, number, past_day, is_authors_copy)
+
+  if state.saved_slip(db, number) is some(one)
+      and state.saved_slip(other, number) is some(another) {
+    same_details(one.entries, another.entries)
+    prove identical(one.all_details(), another.all_details())
+    prove every position in 0..one.entries.size {
+      identical(unsigned_entry(one.entries, position), unsigned_entry(another.entries, position))
+    }
+  }
+
+  if find_original(db, user, number) returns some(here)
+      and find_original(other, user, number) returns some(there) {
+    prove here.party == :author(user.id) and there.party == here.party
+    if here.unsigned() returns first and there.unsigned() returns second {
+      prove identical(first.slip.entries, second.slip.entries)
+      prove identical(first, second)
+      if first.as_of(past_day) returns some(then) {
+        prove every position: Size {
+          identical(note(db.notes, then, position), note(other.notes, then, position))
+        }
+
+        same_notes_same_dossier(then, db.notes, other.notes)
+      }
+    }
+  }
+}
+
+proof fn same_notes_same_dossier(opened: Original, one: Notes, another: Notes) {
+  require every position: Size {
+    identical(note(one, opened, position), note(another, opened, position))
+  }
+
+  claim if Dossier(opened, one) returns first and Dossier(opened, another) returns second {
+    identical(first, second)
+  }
+}
+
+proof fn same_details(one: [Entry], another: [Entry]) {
+  require one.size == another.size
+  require every position in 0..one.size {
+    identical(one[position].change, another[position].change)
+  }
+
+  claim identical(
+    one.filter_map(entry => entry.change.details()),
+    another.filter_map(entry => entry.change.details()),
+  )
+
+  if one.size > 0 { same_details(one[..one.size - 1], another[..one.size - 1]) }
+}
