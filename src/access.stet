@@ -9,6 +9,7 @@ import server/backend { User }
 import server/private_rows
 import ../share/roles { Role }
 import ./assignment { Assignment, only_seat }
+import ./handover { Seat }
 import ./parties { is_insider }
 import ./slip { Entry, Line, Party, Slip }
 import ./state { journal, Notes, State }

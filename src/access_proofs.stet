@@ -172,3 +172,129 @@ proof fn same_details(one: [Entry], another: [Entry]) {
 
   if one.size > 0 { same_details(one[..one.size - 1], another[..one.size - 1]) }
 }
+
+// ## Reviewers
+
+// They have the same seat in both, and the second slip has more entries about the other reviews.
+pub spec fn are_alike_for_reviewer(db: State, other: State, number: Text, user: User) -> Bool {
+  find_original(db, user, number) is some(one)
+    and find_original(other, user, number) is some(another)
+    and one.party is :reviewer(seat)
+    and another.party == one.party
+    and assignment.adds_only_other_reviews(one.slip, another.slip, seat)
+    and every position in 0..one.slip.entries.size {
+      if one.slip.entries[position].by == one.party {
+        identical(db.notes.row((number, position)), other.notes.row((number, position)))
+      }
+    }
+}
+
+pub proof fn reviewer_opens_alike(
+  db: State,
+  other: State,
+  user: User,
+  number: Text,
+  past_day: Date?,
+  is_authors_copy: Bool,
+) {
+  require db.sample_loads == other.sample_loads
+  require are_alike_for_reviewer(db, other, number, user)
+
+  claim opens_alike(db, other, user, number, past_day, is_authors_copy)
+
+  if find_original(db, user, number) returns some(one)
+      and find_original(other, user, number) returns some(another)
+      and one.party is :reviewer(seat) {
+    prove are_same_assignment(one, db.notes, another, other.notes, seat)
+    if one.as_of(past_day) returns here and another.as_of(past_day) returns there {
+      same_assignment_then(one, db.notes, another, other.notes, seat, past_day)
+      if here is some(first) and there is some(second) {
+        same_assignment_same_dossier(first, db.notes, second, other.notes, seat)
+      }
+    }
+  }
+}
+
+spec fn are_same_assignment(
+  one: Original,
+  notes: Notes,
+  another: Original,
+  other_notes: Notes,
+  seat: Seat,
+) -> Bool {
+  one.party == :reviewer(seat)
+    and another.party == one.party
+    and (another.number, another.sample_load, another.is_copy)
+      == (one.number, one.sample_load, one.is_copy)
+    and assignment.adds_only_other_reviews(one.slip, another.slip, seat)
+    and every position in 0..one.slip.entries.size {
+      if one.slip.entries[position].by == one.party {
+        identical(notes.row((one.number, position)), other_notes.row((one.number, position)))
+      }
+    }
+}
+
+proof fn same_assignment_then(
+  one: Original,
+  notes: Notes,
+  another: Original,
+  other_notes: Notes,
+  seat: Seat,
+  past_day: Date?,
+) {
+  require are_same_assignment(one, notes, another, other_notes, seat)
+
+  claim if one.as_of(past_day) returns here and another.as_of(past_day) returns there {
+    (here is none) == (there is none)
+      and if here is some(first) and there is some(second) {
+        are_same_assignment(first, notes, second, other_notes, seat)
+      }
+  }
+
+  if past_day is some(day)
+      and one.slip.as_of(day) returns here
+      and another.slip.as_of(day) returns there {
+    if there is some(second) {
+      if here is some(first) {
+        prove second.continues(first)
+        prove first.entries.size == second.entries.size
+          or first.entries.size == one.slip.entries.size
+        prove assignment.adds_only_other_reviews(first, second, seat)
+        assignment.other_reviews_add_no_entry(first, second, seat)
+      } else {
+        prove one.slip.entries.is_empty()
+        prove assignment.adds_only_other_reviews(one.slip, second, seat)
+        assignment.other_reviews_add_no_entry(one.slip, second, seat)
+      }
+    } else {
+      prove here is none
+    }
+  }
+}
+
+proof fn same_assignment_same_dossier(
+  one: Original,
+  notes: Notes,
+  another: Original,
+  other_notes: Notes,
+  seat: Seat,
+) {
+  require are_same_assignment(one, notes, another, other_notes, seat)
+
+  claim if Dossier(one, notes) returns first and Dossier(another, other_notes) returns second {
+    identical(first, second)
+  }
+
+  assignment.other_reviews_change_nothing(one.slip, another.slip, seat)
+  assignment.other_reviews_add_no_entry(one.slip, another.slip, seat)
+  spec own = parties.positions_about(seat, one.slip.entries)
+  prove every position in own {
+    identical(note(notes, one, position), note(other_notes, another, position))
+  }
+
+  map_same(
+    own,
+    position => note(notes, one, position),
+    position => note(other_notes, another, position),
+  )
+}

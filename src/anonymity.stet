@@ -57,6 +57,34 @@ pub fn author_cannot_tell(
   gets_same_reply(db, other, user, now, zone, question)
 }
 
+// Whoever the other reviewers are, whatever is then recorded, corrected or struck out about their
+// reviews, and whatever anyone else typed in a note, a reviewer is sent exactly the same.
+pub fn reviewer_cannot_tell(
+  db: State,
+  other: State,
+  number: Text,
+  user: User,
+  now: Now,
+  zone: ServerZone,
+  question: Question,
+) -> ProofOnly<Bool> fails nothing {
+  claim result
+  proved require differ_only_in(number, db, other)
+  proved require access.are_alike_for_reviewer(db, other, number, user)
+
+  prove every asked: Text, past_day: Date?, is_authors_copy: Bool {
+    access.opens_alike(db, other, user, asked, past_day, is_authors_copy)
+  } by {
+    if asked == number {
+      access.reviewer_opens_alike(db, other, user, asked, past_day, is_authors_copy)
+    } else {
+      access.same_rows_open_alike(db, other, user, asked, past_day, is_authors_copy)
+    }
+  }
+
+  gets_same_reply(db, other, user, now, zone, question)
+}
+
 // The two registers have the same people and manuscripts, and all but one of those are the same.
 spec fn differ_only_in(number: Text, db: State, other: State) -> Bool {
   identical(db.names, other.names)

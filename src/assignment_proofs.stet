@@ -11,9 +11,20 @@ pub proof fn other_reviews_change_nothing(earlier: Slip, later: Slip, seat: Seat
 
   lines_stay(earlier.entries, later.entries, step => step.seat() == seat)
   lines_stay(earlier.entries, later.entries, step => bears_on(step, seat))
-  positions_stay(earlier.entries, later.entries, seat)
+  other_reviews_add_no_entry(earlier, later, seat)
   details_stay(earlier.entries, later.entries)
   prove identical(later.all_details(), earlier.all_details())
+}
+
+pub proof fn other_reviews_add_no_entry(earlier: Slip, later: Slip, seat: Seat) {
+  require adds_only_other_reviews(earlier, later, seat)
+
+  claim identical(
+    parties.positions_about(seat, later.entries),
+    parties.positions_about(seat, earlier.entries),
+  )
+
+  positions_stay(earlier.entries, later.entries, seat)
 }
 
 // A reviewer's entries and lines only change when an entry is added that they can see.
