@@ -37,6 +37,15 @@ spec fn is_only_theirs(entry: Entry) -> Bool {
 }
 
 pub fn Assignment.new(saved: Slip, seat: Seat) -> Assignment {
+  // It has every entry about their seat, whether or not that stands.
+  claim result.entries.size == parties.positions_about(seat, saved.entries).size
+  claim every index, position in parties.positions_about(seat, saved.entries) {
+    (shown, entry) = (result.entries[index], saved.entries[position])
+    shown.written_on == entry.written_on
+      and shown.change.handover()?.on == entry.change.handover()?.on
+      and shown.change.handover()?.step.kind() == entry.change.handover()?.step.kind()
+  }
+
   own = parties.visible_entries(:reviewer(seat), saved)
   (open_reviews, past_reviews) = route.reviews_in(
     saved.lines()

@@ -26,26 +26,43 @@ pub data HistoryEntry {
 }
 
 pub fn history_of(names: Names, opened: Dossier) -> List<HistoryEntry> {
-  entries = opened.entries()
-  var history = List<HistoryEntry>()
-  for position, entry in entries {
-    replacement = entries.find_where(later => later.change.replaces() == position)
-    history.push(HistoryEntry {
-      number: position + 1,
-      written_on: entry.written_on,
-      by: naming.writer(names, opened, entry),
-      capacity: summary.capacity_of(entry.by),
-      deed: deed_of(entry),
-      says: wording(names, opened, entry),
-      said: earlier_wording(names, opened, position),
-      replaces: entry.change.replaces().map(at => at + 1),
-      replaced_by: replacement.map(at => at + 1),
-      reason: entry.reason,
-      note: opened.notes[position],
-    })
+  claim result.size == opened.entries().size
+
+  // Each entry still says what it said, whether or not it stands.
+  claim every position, entry in opened.entries() {
+    result[position].says == wording(names, opened, entry)
+      and result[position].written_on == entry.written_on
+      and result[position].reason == entry.reason
   }
 
-  history
+  // One that replaces another quotes it, and each is marked.
+  claim every position, entry in opened.entries() {
+    if entry.change.replaces() is some(earlier) {
+      result[position].said == result[earlier].says
+        and result[position].replaces == earlier + 1
+        and result[earlier].replaced_by is not none
+    }
+  }
+
+  List.filled_by(opened.entries().size, position => history_entry(names, opened, position))
+}
+
+fn history_entry(names: Names, opened: Dossier, position: Size) -> HistoryEntry {
+  entry = opened.entries()[position]
+  replacement = opened.entries().find_where(later => later.change.replaces() == position)
+  HistoryEntry {
+    number: position + 1,
+    written_on: entry.written_on,
+    by: naming.writer(names, opened, entry),
+    capacity: summary.capacity_of(entry.by),
+    deed: deed_of(entry),
+    says: wording(names, opened, entry),
+    said: earlier_wording(names, opened, position),
+    replaces: entry.change.replaces().map(at => at + 1),
+    replaced_by: replacement.map(at => at + 1),
+    reason: entry.reason,
+    note: opened.notes[position],
+  }
 }
 
 fn deed_of(entry: Entry) -> Deed {
@@ -58,6 +75,11 @@ fn deed_of(entry: Entry) -> Deed {
 }
 
 fn wording(names: Names, opened: Dossier, entry: Entry) -> Text? {
+  claim (result is none) == (entry.change is :struck(_))
+  claim if entry.change.handover() is some(written) and result is some(text) {
+    text.starts_with(written.step.kind().label) and text.ends_with(words.date(written.on))
+  }
+
   if entry.change is :amended(details) { return heading(names, details) }
   handover = try entry.change.handover()
   (label, detail) = (handover.step.kind().label, naming.detail(names, opened, handover.step))

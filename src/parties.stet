@@ -44,6 +44,10 @@ pub spec fn positions_about(seat: Seat, entries: [Entry]) -> [Size] {
     position < entries.size and slip.last_entrys_seat(entries[..position + 1]) == seat
   }
 
+  claim every position in 0..entries.size {
+    if slip.last_entrys_seat(entries[..position + 1]) == seat { result.has(position) }
+  }
+
   if entries.is_empty() { return [] }
   earlier = positions_about(seat, entries[..entries.size - 1])
   if slip.last_entrys_seat(entries) == seat { earlier + [entries.size - 1] } else { earlier }

@@ -3,6 +3,7 @@ import time { Date }
 import server/backend { Now, ServerZone, User }
 import ./access
 import ./calendar
+import ./parties
 import ./sheet { Sheet }
 import ./state { State }
 import ./summary { Summary }
@@ -34,6 +35,11 @@ export query slip(
   as_of: Date?,
   is_authors_copy: Bool,
 ) -> FoundSlip {
+  // Whoever has a part in it is sent today's slip, with a history of every entry that they may see.
+  claim if as_of is none and access.find_original(db, user, number) is some(saved) {
+    succeeds and result.sheet?.history.size == parties.visible_entries(saved.party, saved.slip).size
+  }
+
   today = calendar.today(now, zone)
   past_day = if_past(as_of, today)
   shown = access.dossier(db, user, number, past_day, is_authors_copy)

@@ -52,6 +52,8 @@ pub data Sheet {
 }
 
 pub fn Sheet.new(names: Names, opened: Dossier, day: Date) -> Sheet {
+  claim identical(result.history, history.history_of(names, opened))
+
   stays = if opened.contents is :whole(saved) { saved.route().stays(day) } else { [] }
   Sheet {
     day,

@@ -1,0 +1,197 @@
+// Six people write on one slip at random for some days, mostly what they're offered, while its
+// editor changes. The rules are then read off what each of them is sent, with no help from the
+// server's own code.
+import calls { ExportCall, Seen }
+import time
+import server/scenarios { TestClient }
+import ../share/custody { Decision }
+import ../share/words
+import ./corrections { Correction }
+import ./handovers { NewHandover }
+import ./history { HistoryEntry }
+import ./journal { in_review, record, refusal, sheet_of, tides, wait_days }
+import ./main { play }
+import ./manuscripts { Heading }
+import ./people { invited }
+import ./register
+import ./sheet { Sheet }
+import ./summary { Summary }
+import ./writing { Why }
+
+// Rae is an editor too, so Ed, Flo and she can each be named as its editor or as a reviewer.
+type Who = office | ann | ed | flo | rae | sol
+type Deed = record | record_late | correct | strike | retitle | wait
+type DaysAgo = Int where 0 <= it <= 6
+
+data Attempt { who: Who, deed: Deed, choice: u8, days_ago: DaysAgo, named: Who, decision: Decision }
+data Person { client: TestClient, id: Text }
+
+// Ed had it from 3 March, and Flo since the 8th. It's the 10th.
+fn set_up() -> List<Person> {
+  (cast, (flo, flo_id)) = (in_review(), invited("Flo", :editor))
+  cast.office.send(Server.people.set_role(cast.rae_id, :editor))
+  wait_days(2)
+  record(cast.office, NewHandover { kind: :assigned, editor_id: flo_id })
+  wait_days(2)
+  [
+    Person { client: cast.office, id: "" },
+    Person { client: cast.ann, id: cast.ann_id },
+    Person { client: cast.ed, id: cast.ed_id },
+    Person { client: flo, id: flo_id },
+    Person { client: cast.rae, id: cast.rae_id },
+    Person { client: cast.sol, id: cast.sol_id },
+  ]
+}
+
+fn everyones_sheets(everyone: [Person], as_of: time.Date? = none) -> List<Sheet?> {
+  everyone.map(person => {
+    found = person.client.send(Server.register.slip(tides, as_of, false)) catch error {
+      expect error.kind is :not_found
+      return none
+    }
+
+    found.sheet
+  })
+}
+
+fn call_for(attempt: Attempt, shown: Sheet, everyone: [Person]) -> ExportCall<()> {
+  Attempt { deed, choice, days_ago, named, decision, .. } = attempt
+  (seen, why) = (Seen.of(shown.summary.edition), Why { reason: :other, note: "Note {choice}" })
+  (id, on) = (everyone[Int(named)].id, shown.day.plus_days(-days_ago) else shown.day)
+  own_lines = shown.lines.filter(line => line.may_change)
+  entry_number = pick(own_lines, choice)?.entry_number else 1
+  match deed {
+    :record | :record_late => {
+      new = NewHandover {
+        kind: pick(shown.offers.next.filter(kind => kind != :withdrawn), choice)
+          else pick(shown.offers.late, choice)
+          else :withdrawn,
+        on: if deed is :record_late { on } else { none },
+        editor_id: id,
+        reviewer_ids: [id],
+        seat: pick(shown.reviews, choice)?.seat,
+        decision: shown.offers.decision else decision,
+      }
+
+      Server.handovers.record(seen, new, why)
+    }
+    :correct => {
+      editor_id: Text? = if named is :ed | :flo | :rae { id } else { none }
+      Server.corrections.correct(seen, entry_number, Correction { on, editor_id, decision }, why)
+    }
+    :strike => Server.corrections.strike(seen, entry_number, why)
+    :retitle | :wait => {
+      heading = Heading { title: "Tides {choice}", author_ids: [everyone[Int(Who.ann)].id] }
+      Server.manuscripts.amend(seen, heading, why)
+    }
+  }
+}
+
+fn pick<T: Copy>(items: [T], choice: u8) -> T? {
+  if items.is_empty() { none } else { items[Int(choice) % items.size] }
+}
+
+// ## The rules
+
+// Rule 2: all that they could read is still there, and a line that has gone is quoted and marked.
+fn check_history(before: Sheet, after: Sheet) {
+  for index, entry in before.history {
+    expect HistoryEntry { ..after.history[index], replaced_by: entry.replaced_by } == entry
+  }
+
+  for line in before.lines {
+    entry = after.history[line.entry_number - 1]
+    says = entry.says else ""
+    expect says.starts_with(line.kind.label) and says.contains(line.detail)
+    expect says.ends_with(words.date(line.on))
+    stands = after.lines.any(other => other.entry_number == line.entry_number)
+    expect stands == (entry.replaced_by is none)
+    if entry.replaced_by is some(number) { expect after.history[number - 1].said == says }
+  }
+}
+
+// Rules 6 and 11, and that its editor isn't its reviewer, from the names on the office's slip.
+fn check_story(before: Sheet, after: Sheet) {
+  var editor = Text(""), holders = Set<Text>()
+  for line in after.lines {
+    is_new = line.entry_number > before.history.size
+    if is_new and after.history[line.entry_number - 1].capacity is :editor {
+      expect line.by == editor
+    }
+
+    match line.kind {
+      :assigned => editor = line.detail
+      :sent_for_review => {
+        expect line.detail != editor and line.detail != "Ann" and not holders.has(line.detail)
+        holders.add(line.detail)
+      }
+      :reported | :declined | :recalled => {
+        expect holders.has(line.detail)
+        _ = holders.swap_remove(line.detail)
+      }
+      :decided | :withdrawn => holders = Set<Text>()
+      else => {}
+    }
+  }
+}
+
+// Someone whose part has changed sees another slip, so there's nothing to compare.
+fn pairs(before: [Sheet?], after: [Sheet?]) -> List<(Sheet, Sheet)> {
+  var same_part = List<(Sheet, Sheet)>()
+  for index, sheet in before {
+    (some(earlier), some(later)) = (sheet, after[index]) else continue
+    if earlier.summary.capacity == later.summary.capacity { same_part.push((earlier, later)) }
+  }
+
+  same_part
+}
+
+test "whatever is written, everyone's history, edition and past stay true" (attempts: [Attempt; 40])
+    with scenarios {
+  set_time_limit(5m)
+  play(() => {
+    everyone = set_up()
+    var sheets = everyones_sheets(everyone), evenings = List<(time.Date, List<Sheet?>)>()
+    for attempt in attempts {
+      before = copy sheets
+      offices = before[0] else panic("the office sees every slip")
+
+      // A session lasts only a month.
+      if attempt.deed is :wait and evenings.size < 15 {
+        wait_days(1)
+        evenings.push((offices.day, everyones_sheets(everyone, offices.day)))
+        sheets = everyones_sheets(everyone)
+        continue
+      }
+
+      writer = if before[Int(attempt.who)] is none { 0 } else { Int(attempt.who) }
+      call = call_for(attempt, before[writer] else offices, everyone)
+      status = everyone[writer].client.post_call(call).status()
+      sheets = everyones_sheets(everyone)
+      expect status is 200 | 400 | 403 and (status == 200) == (sheets != before)
+
+      check_story(offices, sheets[0] else offices)
+      for (earlier, later) in pairs(before, sheets) {
+        check_history(earlier, later)
+
+        // Rules 7 and 10: their edition changes if what they see does, and never otherwise.
+        unstamped = Sheet {
+          ..later,
+          summary: Summary { ..later.summary, edition: earlier.summary.edition },
+        }
+
+        expect (later.summary.edition == earlier.summary.edition) == (unstamped == earlier)
+      }
+
+      if status == 200 {
+        expect refusal(everyone[writer].client, call).starts_with("This slip has changed")
+        expect sheet_of(everyone[0].client) == sheets[0]
+      }
+    }
+
+    // Rule 5.
+    for (day, evening) in evenings {
+      for (then, now) in pairs(evening, everyones_sheets(everyone, day)) { expect now == then }
+    }
+  })
+}
