@@ -13,6 +13,10 @@ pub data Register { today: Date, past_day: Date?, rows: List<Summary> }
 
 // Every manuscript that the user has a part in.
 export query list(user: User, db: State, now: Now, zone: ServerZone, as_of: Date?) -> Register {
+  claim if succeeds {
+    every row in result.rows { summary.adds_up(row) }
+  }
+
   today = calendar.today(now, zone)
   past_day = if_past(as_of, today)
   shown = access.all_dossiers(db, user, past_day)
@@ -39,6 +43,8 @@ export query slip(
   claim if as_of is none and access.find_original(db, user, number) is some(saved) {
     succeeds and result.sheet?.history.size == parties.visible_entries(saved.party, saved.slip).size
   }
+
+  claim if succeeds and result.sheet is some(shown) { sheet.adds_up(shown) }
 
   today = calendar.today(now, zone)
   past_day = if_past(as_of, today)

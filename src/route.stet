@@ -29,21 +29,44 @@ pub type Route {
   pub readonly decision: Decision? = none,  // the latest
   pub readonly open_reviews: List<OpenReview> = [],
   pub readonly past_reviews: List<Review> = [],
-  latest_day: Date,
+  pub readonly latest_day: Date,  // of the last handover
   past_stays: List<Stay> = [],
 }
   claim days_between(@since, @latest_day) >= 0
   claim @past_stays.sum(stay => stay.days()) == days_between(@submitted_on, @since)
+  claim if @stage.desk is none { @since == @latest_day }
   // The reviewers are charged while one of them has the manuscript, and at no other time.
   claim (@stage.desk == :reviewers) == (@open_reviews.size > 0)
 
 // Fails with the first Misfit.
 pub fn Route.of(first: Handover, rest: [Handover]) -> Route {
+  claim if succeeds {
+    last = rest.last() else first
+    result.submitted_on == first.on
+      and result.latest_day == last.on
+      and (result.stage.desk is none) == closes(last.step)
+  }
+
+  // Nothing follows a line that closes it.
+  claim if succeeds {
+    not closes(first.step) and every i in 1..rest.size { not closes(rest[i - 1].step) }
+  }
+
   if first.step is not :submitted { fail Misfit { handover: first, stage: :checking } }
   var route = Route { submitted_on: first.on, since: first.on, latest_day: first.on }
-  for handover in rest { route.follow(handover) }
+  for done, handover in rest {
+    invariant route.submitted_on == first.on
+    invariant route.latest_day == (rest[..done].last() else first).on
+    invariant (route.stage.desk is none) == closes((rest[..done].last() else first).step)
+    invariant every i in 1..done { not closes(rest[i - 1].step) }
+
+    route.follow(handover)
+  }
+
   route
 }
+
+pub spec fn closes(step: Step) -> Bool { step is :withdrawn | :letter_sent(:accept | :reject) }
 
 // Whether this step could be the next.
 pub fn Route.allows(self, step: Step) -> Bool {
@@ -68,6 +91,13 @@ pub fn Route.is_out_with(self, seat: Seat) -> Bool {
 }
 
 fn Route.follow(edit self, handover: Handover) {
+  claim if succeeds {
+    (old @stage).desk is not none
+      and @submitted_on == old @submitted_on
+      and @latest_day == handover.on
+      and (@stage.desk is none) == closes(handover.step)
+  }
+
   Handover { step, on } = handover
   desk = @stage.desk else fail Misfit { handover, stage: @stage }
   if days_between(@latest_day, on) < 0 or not @allows(step) {
@@ -143,18 +173,21 @@ fn ending_of(seat: Seat, step: Step) -> Ending? {
 // ## Counting days
 
 // The days from submission to today, or to the day that it was closed.
-pub fn Route.age(self, today: Date) -> Int {
-  // If the server's clock is set back, today can be before the last handover.
-  is_running = @stage.desk is not none and days_between(@since, today) > 0
-  days_between(@submitted_on, if is_running { today } else { @since })
+pub fn Route.age(self, today: Date) -> Int { days_between(@submitted_on, @last_day(today)) }
+
+// If the server's clock is set back, today can be before the last handover.
+pub fn Route.last_day(self, today: Date) -> Date {
+  is_running = @stage.desk is not none and days_between(@latest_day, today) > 0
+  if is_running { today } else { @latest_day }
 }
 
 // Every stay so far, in order. The one that's under way ends today.
 pub fn Route.stays(self, today: Date) -> List<Stay> {
+  claim result.sum(stay => stay.days()) == @age(today)
+
   var stays = copy @past_stays
   if @stage.desk is some(desk) {
-    until = if days_between(@since, today) > 0 { today } else { @since }
-    stays.push(Stay { desk, editor_id: @editor_id, from: @since, until })
+    stays.push(Stay { desk, editor_id: @editor_id, from: @since, until: @last_day(today) })
   }
 
   stays

@@ -49,6 +49,10 @@ test "a new editor starts a new stay, unless the reviewers have the manuscript" 
 
 test "a clock that's set back charges nobody less than nothing" {
   expect route_of([(4, :assigned("ed"))]).days(day(1)) == Days { office: 4 }
+
+  // The slip's lines reach day 9, so its age does too.
+  in_review = route_of([(4, :assigned("ed")), (5, :sent_for_review(1)), (9, :sent_for_review(2))])
+  expect in_review.days(day(7)) == Days { office: 4, editor: 1, reviewers: 4 }
 }
 
 test "what couldn't have happened is refused" {

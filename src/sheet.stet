@@ -7,9 +7,10 @@ import ./history { HistoryEntry }
 import ./naming
 import ./offers { Offers }
 import ./parties
-import ./route
+import ./route { Stay }
 import ./state { Names }
 import ./summary { Summary }
+import ./slip
 
 // `desk` is where the handover left the manuscript, and `days` is how long it was until the next
 // line. A reviewer gets neither, since both depend on the other reviews.
@@ -51,7 +52,17 @@ pub data Sheet {
   heading: ShownHeading?,  // only for someone who may amend it
 }
 
+// The days charged, the bars on the timeline and the days beside the lines each come to its age.
+pub spec fn adds_up(shown: Sheet) -> Bool {
+  summary.adds_up(shown.summary)
+    and if shown.summary.age is some(age) {
+      shown.stays.sum(stay => days_between(stay.span.from, stay.span.until)) == age
+        and shown.lines.sum(line => line.days else 0) == age
+    }
+}
+
 pub fn Sheet.new(names: Names, opened: Dossier, day: Date) -> Sheet {
+  claim adds_up(result)
   claim identical(result.history, history.history_of(names, opened))
 
   stays = if opened.contents is :whole(saved) { saved.route().stays(day) } else { [] }
@@ -60,15 +71,22 @@ pub fn Sheet.new(names: Names, opened: Dossier, day: Date) -> Sheet {
     is_copy: opened.is_copy,
     summary: Summary(names, opened, day),
     lines: lines_of(names, opened, day),
-    stays: stays.map(stay => SheetStay {
-      desk: stay.desk,
-      span: Span { from: stay.from, until: stay.until },
-    }),
+    stays: drawn(stays),
     reviews: reviews_of(names, opened, day),
     heading: heading_to_amend(names, opened),
     history: history.history_of(names, opened),
     offers: if opened.is_copy { Offers {} } else { Offers(opened) },
   }
+}
+
+fn drawn(stays: [Stay]) -> List<SheetStay> {
+  claim result.sum(stay => days_between(stay.span.from, stay.span.until))
+    == stays.sum(stay => stay.days())
+
+  stays.map(stay => SheetStay {
+    desk: stay.desk,
+    span: Span { from: stay.from, until: stay.until },
+  })
 }
 
 fn heading_to_amend(names: Names, opened: Dossier) -> ShownHeading? {
@@ -79,6 +97,10 @@ fn heading_to_amend(names: Names, opened: Dossier) -> ShownHeading? {
 }
 
 fn lines_of(names: Names, opened: Dossier, day: Date) -> List<SheetLine> {
+  claim if opened.contents is :whole(saved) {
+    result.sum(line => line.days else 0) == slip.age_on(day, saved)
+  }
+
   lines = opened.lines()
   desks = if opened.contents is :whole(saved) {
     saved.desks()
@@ -88,6 +110,15 @@ fn lines_of(names: Names, opened: Dossier, day: Date) -> List<SheetLine> {
 
   var shown = List<SheetLine>()
   for index, line in lines {
+    invariant if opened.contents is :whole(saved) {
+      shown.sum(done => done.days else 0)
+        == if index < lines.size {
+          days_between(lines[0].handover.on, lines[index].handover.on)
+        } else {
+          slip.age_on(day, saved)
+        }
+    }
+
     (entry, desk) = (opened.entries()[line.entry], desks[index])
     until = lines.get(index + 1)?.handover.on else max(day, line.handover.on)
     shown.push(SheetLine {

@@ -1,6 +1,6 @@
 // A manuscript's routing slip. All that's saved is a list of entries, in the order that they were
 // written down. The lines that stand today, or stood on any earlier day, are worked out from those.
-import time { Date }
+import time { Date, days_between }
 import ../share/custody { Desk }
 import ../share/reasons { Reason }
 import ../share/typed { CoAuthors, Title }
@@ -86,10 +86,27 @@ pub spec fn lines_after(entries: [Entry]) -> [Line] {
   kept[..at] + [Line { entry: position, handover }] + kept[at..]
 }
 
-pub fn Slip.route(self) -> Route { sensible_route_of(@handovers()) }
+pub fn Slip.route(self) -> Route {
+  claim every today: Date { result.age(today) == age_on(today, self) }
+
+  sensible_route_of(@handovers())
+}
+
+// A manuscript's age, from nothing but its first and last lines. It stops if the last closes it.
+pub spec fn age_on(today: Date, saved: Slip) -> Int {
+  lines = lines_after(saved.entries)
+  (some(first), some(last)) = (lines.first()?.handover, lines.last()?.handover) else return 0
+  if route.closes(last.step) { return days_between(first.on, last.on) }
+  max(days_between(first.on, last.on), days_between(first.on, today))
+}
 
 // The desk that each line left the manuscript on.
 pub fn Slip.desks(self) -> List<Desk?> {
+  claim result.size == lines_after(@entries).size
+  claim every index, line in lines_after(@entries) {
+    (result[index] is none) == (index == result.size - 1 and route.closes(line.handover.step))
+  }
+
   handovers = @handovers()
   List.filled_by(handovers.size, index => sensible_route_of(handovers[..index + 1]).stage.desk)
 }
@@ -100,6 +117,10 @@ pub fn Slip.makes_sense(self) -> Bool {
 }
 
 fn Slip.handovers(self, without: Size? = none) -> List<Handover> {
+  claim if without is none {
+    identical(result, lines_after(@entries).map(line => line.handover))
+  }
+
   @lines().filter(line => line.entry != without).map(line => copy line.handover)
 }
 

@@ -41,9 +41,20 @@ pub data Summary {
   charged: Days? = none,
 }
 
+// Its figures agree, and a reviewer's has none.
+pub spec fn adds_up(row: Summary) -> Bool {
+  charged = row.charged else return row.age is none and row.capacity is :reviewer
+  row.capacity is not :reviewer
+    and charged.total() == row.age
+    and every desk: Desk { charged.at(desk) >= 0 }
+}
+
 pub Summary is fields.Fields
 
 pub fn Summary.new(names: Names, opened: Dossier, today: Date) -> Summary {
+  claim adds_up(result)
+  claim if opened.contents is :whole(saved) { result.age == slip.age_on(today, saved) }
+
   if opened.contents is :own(own) {
     return basics(opened, own.title, own.is_sample, reviewers_position(own), today)
   }
