@@ -7,6 +7,7 @@ import ./access { Dossier }
 import ./calendar
 import ./naming
 import ./route { Review, Stay }
+import ./slip { Slip }
 import ./state { Names, State }
 
 pub data Month { month: YearMonth, charged: Days }
@@ -46,6 +47,16 @@ data Period { from: Date, until: Date }
 
 // With no year, this covers the last twelve months.
 export query report(user: User, db: State, now: Now, zone: ServerZone, year: time.Year?) -> Report {
+  // Each month is charged every day that a manuscript waited in it, and no day twice.
+  claim if succeeds and access.dossiers_for_reports(db, user) returns counted {
+    every shown in result.months {
+      shown.charged.total()
+        == days_waited(period_of(shown.month), counted, calendar.today(now, zone))
+    }
+  }
+
+  claim if succeeds { result.charged.total() == result.months.sum(days_of) }
+
   today = calendar.today(now, zone)
   dossiers = access.dossiers_for_reports(db, user)
   last = if year is some(chosen) {
@@ -56,17 +67,72 @@ export query report(user: User, db: State, now: Now, zone: ServerZone, year: tim
 
   first = last.plus_months(-11) else last
   period = Period { from: first.first_day(), until: period_of(last).until }
-  stays = dossiers.flat_map(opened => opened.slip().route().stays(today))
+  stays = all_stays(dossiers, today)
+  months =
+    first.through(last).map(month => Month { month, charged: charged_in(period_of(month), stays) })
   first_year = stays.map(stay => stay.from.year).min() else today.year
   Report {
     years: List.filled_by(max(0, today.year - first_year + 1), back => today.year - back),
-    charged: charged_in(period, stays),
-    months: first.through(last)
-      .map(month => Month { month, charged: charged_in(period_of(month), stays) }),
+    charged: charged_in_all(months),
+    months,
     longest_waits: longest_waits(dossiers, period, today),
     editors: editor_rows(db.names, dossiers, period, today),
     reviewers: reviewer_rows(db.names, dossiers, period, today),
     has_samples: dossiers.any(opened => opened.slip().is_sample),
+  }
+}
+
+// The days of these manuscripts' ages that fall in a period, from their first and last lines alone.
+spec fn days_waited(period: Period, dossiers: [Dossier], today: Date) -> Int {
+  dossiers.sum(opened => if opened.contents is :whole(saved) {
+    age_in(period, saved, today)
+  } else {
+    0
+  })
+}
+
+spec fn age_in(period: Period, saved: Slip, today: Date) -> Int {
+  start = slip.lines_after(saved.entries).first()?.handover.on else return 0
+  overlap(period, start, slip.age_on(today, saved))
+}
+
+spec fn overlap(period: Period, start: Date, length: Int) -> Int {
+  max(0, min(length, days_between(start, period.until)) - max(0, days_between(start, period.from)))
+}
+
+fn all_stays(dossiers: [Dossier], today: Date) -> List<Stay> {
+  claim every period: Period {
+    result.sum(stay => days_in(period, stay)) == days_waited(period, dossiers, today)
+  }
+
+  var all = List<Stay>()
+  for done, opened in dossiers {
+    invariant every period: Period {
+      all.sum(stay => days_in(period, stay)) == days_waited(period, dossiers[..done], today)
+    }
+
+    course = opened.slip().route()
+    stays = course.stays(today)
+    prove every period: Period {
+      stays.sum(stay => days_in(period, stay)) == age_in(period, opened.slip(), today)
+    } by {
+      unbroken_stays_fill(period, stays, course.submitted_on, course.last_day(today))
+    }
+
+    all.extend(stays)
+  }
+
+  all
+}
+
+proof fn unbroken_stays_fill(period: Period, stays: [Stay], from: Date, until: Date) {
+  require route.is_unbroken(stays, from, until)
+
+  claim days_between(from, until) >= 0
+  claim stays.sum(stay => days_in(period, stay)) == overlap(period, from, days_between(from, until))
+
+  if stays.last() is some(last) {
+    unbroken_stays_fill(period, stays[..stays.size - 1], from, last.from)
   }
 }
 
@@ -75,13 +141,37 @@ fn period_of(month: YearMonth) -> Period {
 }
 
 fn days_in(period: Period, stay: Stay) -> Int {
+  claim result == overlap(period, stay.from, stay.days())
+
   max(0, days_between(max(period.from, stay.from), min(period.until, stay.until)))
 }
 
 fn charged_in(period: Period, stays: [Stay]) -> Days {
+  claim result.total() == stays.sum(stay => days_in(period, stay))
+
   var charged = Days {}
-  for stay in stays { charged.charge(stay.desk, days_in(period, stay)) }
+  for done, stay in stays {
+    invariant charged.total() == stays[..done].sum(earlier => days_in(period, earlier))
+
+    charged.charge(stay.desk, days_in(period, stay))
+  }
+
   charged
+}
+
+spec fn days_of(shown: Month) -> Int {
+  shown.charged.office + shown.charged.editor + shown.charged.reviewers + shown.charged.author
+}
+
+fn charged_in_all(months: [Month]) -> Days {
+  claim result.total() == months.sum(days_of)
+
+  Days {
+    office: months.sum(month => month.charged.office),
+    editor: months.sum(month => month.charged.editor),
+    reviewers: months.sum(month => month.charged.reviewers),
+    author: months.sum(month => month.charged.author),
+  }
 }
 
 fn stays_in(period: Period, opened: Dossier, today: Date) -> List<Stay> {

@@ -43,6 +43,17 @@ test "the years' days add up to the ages of all the manuscripts" {
     ages = office.send(Server.register.list(none)).rows.sum(row => row.age else 0)
     expect by_year.sum(year => year.months.sum(month => month.charged.total())) == ages
 
+    rows = office.send(Server.register.list(none)).rows
+    for desk in Desk.all {
+      expect by_year.sum(year => year.charged.at(desk))
+        == rows.sum(row => row.charged?.at(desk) else 0)
+    }
+
+    for year in by_year {
+      expect year.months.map(shown => shown.month.month) == [1, 2, 3, 4, 5, 6, 7, 8, 9, 10, 11, 12]
+      expect year.editors.sum(editor => editor.days) == year.charged.editor
+    }
+
     tab = office.open_tab("/months")
     tab.type("Period", "2027")
 

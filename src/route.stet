@@ -11,6 +11,12 @@ pub data Stay { desk: Desk, editor_id: Text?, from: Date, until: Date }
 
 pub fn Stay.days(self) -> Int { days_between(@from, @until) }
 
+// Each stay begins on the day that the one before it ended.
+pub spec fn is_unbroken(stays: [Stay], from: Date, until: Date) -> Bool {
+  last = stays.last() else return from == until
+  last.until == until and is_unbroken(stays[..stays.size - 1], from, last.from)
+}
+
 pub data OpenReview { seat: Seat, sent_on: Date }
 
 // A review that's still out has no ending, and runs until today.
@@ -34,6 +40,7 @@ pub type Route {
 }
   claim days_between(@since, @latest_day) >= 0
   claim @past_stays.sum(stay => stay.days()) == days_between(@submitted_on, @since)
+  claim is_unbroken(@past_stays, @submitted_on, @since)
   claim if @stage.desk is none { @since == @latest_day }
   // The reviewers are charged while one of them has the manuscript, and at no other time.
   claim (@stage.desk == :reviewers) == (@open_reviews.size > 0)
@@ -184,6 +191,7 @@ pub fn Route.last_day(self, today: Date) -> Date {
 // Every stay so far, in order. The one that's under way ends today.
 pub fn Route.stays(self, today: Date) -> List<Stay> {
   claim result.sum(stay => stay.days()) == @age(today)
+  claim is_unbroken(result, @submitted_on, @last_day(today))
 
   var stays = copy @past_stays
   if @stage.desk is some(desk) {

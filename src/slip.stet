@@ -87,6 +87,7 @@ pub spec fn lines_after(entries: [Entry]) -> [Line] {
 }
 
 pub fn Slip.route(self) -> Route {
+  claim result.submitted_on == lines_after(@entries).first()?.handover.on
   claim every today: Date { result.age(today) == age_on(today, self) }
 
   sensible_route_of(@handovers())
