@@ -52,6 +52,13 @@ pub fn find_original(db: State, user: User, number: Str) -> Original? {
   }
 }
 
+pub fn is_sample(db: State, number: Str) -> Bool {
+  claim result == (state.saved_slip(db, number)?.is_sample == true)
+
+  stored = db.slips.get(number) else return false
+  stored.read(private_rows.read_as(journal))?.is_sample == true
+}
+
 // A stranger gets the same answer whether or not the manuscript exists.
 pub fn original(db: State, user: User, number: Str) -> Original {
   find_original(db, user, number)

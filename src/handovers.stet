@@ -44,7 +44,13 @@ export mutation record(
     [step_for(tx, pen, new)]
   }
 
+  spec (number, seen_slip) = (pen.number, pen.slip)
   for step in steps {
+    invariant pen.number == number and pen.slip.continues(seen_slip)
+    invariant state.saved_slip(db, number) == pen.slip
+    invariant identical(db.slips, old db.slips) or db.slips.differs_only_at(old db.slips, number)
+    invariant writing.keeps_notes(old db.notes, db.notes)
+
     handover = Handover { step, on }
     change = pen.slip.recording(handover) catch misfit { fail pen.refusal(misfit, handover) }
     pen.write(edit db, change, why)

@@ -21,7 +21,12 @@ import ./state { database }
 import ./writing
 
 // Nothing else can look inside a saved slip, its list of reviewers or its notes.
-claim never uses private_rows.read_as except [access.find_original, access.note, state.State.rules]
+claim never uses private_rows.read_as except [
+  access.find_original,
+  access.note,
+  access.is_sample,
+  state.State.rules,
+]
 
 // A query only ever gets a Dossier, and never the whole slip that it's made from.
 claim never uses access.find_original except [access.dossier, access.all_dossiers, writing.Pen.new]

@@ -55,7 +55,9 @@ export query report(user: User, db: State, now: Now, zone: ServerZone, year: tim
     }
   }
 
-  claim if succeeds { result.charged.total() == result.months.sum(days_of) }
+  claim if succeeds {
+    total_of(result.charged) == result.months.sum(it => total_of(it.charged))
+  }
 
   today = calendar.today(now, zone)
   dossiers = access.dossiers_for_reports(db, user)
@@ -159,12 +161,11 @@ fn charged_in(period: Period, stays: [Stay]) -> Days {
   charged
 }
 
-spec fn days_of(shown: Month) -> Int {
-  shown.charged.office + shown.charged.editor + shown.charged.reviewers + shown.charged.author
-}
+// Unlike `Days.total`, this can't overflow.
+spec fn total_of(days: Days) -> Int { days.office + days.editor + days.reviewers + days.author }
 
 fn charged_in_all(months: [Month]) -> Days {
-  claim result.total() == months.sum(days_of)
+  claim total_of(result) == months.sum(it => total_of(it.charged))
 
   Days {
     office: months.sum(month => month.charged.office),

@@ -2,6 +2,7 @@
 import calls
 import time { Date }
 import server/backend { ServerZone, Staff, Tx }
+import ./access
 import ./calendar
 import ./handover { Handover, Step }
 import ./sample_papers { Character, Event, Paper, papers }
@@ -20,6 +21,8 @@ export mutation load(_: Staff, edit db: State, edit tx: Tx, zone: ServerZone) {
   for character in Character.all { db.names.put(character.id(), character.full_name) }
   today = calendar.today(tx.now, zone)
   for index, paper in papers {
+    invariant writing.keeps_notes(old db.notes, db.notes)
+
     add(edit db, number_of(index), paper, after(today, -paper.days_ago))
   }
 }
@@ -29,6 +32,7 @@ export mutation clear(_: Staff, edit db: State) {
   for character in Character.all { db.names.remove(character.id()) }
   for index in 0..papers.size {
     number = number_of(index)
+    if not access.is_sample(db, number) { continue }
     db.slips.remove(number)
     db.reviewers.remove(number)
     for key in db.notes.all().under(number).keys() { db.notes.remove(key) }

@@ -62,13 +62,15 @@ pub State is saved_state.Stored {
       rules.keeps_history(inside(old_row, reader), inside(new_row, reader))
     })
 
-    tx.guard_rule("an entry is never changed or removed", keeps_history)
+    kept_keeps_history = tx.keeps_rule("an entry is never changed or removed", keeps_history)
+    proved require kept_keeps_history
 
     keeps_notes = notes.all_changes(before.notes, ((number, _), old_row, _) => {
       old_row is none or not slips.has(number)
     })
 
-    tx.guard_rule("a note is never changed or removed", keeps_notes)
+    kept_keeps_notes = tx.keeps_rule("a note is never changed or removed", keeps_notes)
+    proved require kept_keeps_notes
 
     notes_come_with_entries = notes.all_changes(before.notes, ((number, position), _, new_row) => {
       new_row is none

@@ -14,7 +14,7 @@ import ./handover { Handover, Seat }
 import ./parties
 import ./route { Misfit }
 import ./slip { Change, Details, Entry, Party, Slip }
-import ./state { journal, State }
+import ./state { journal, Notes, State }
 
 pub data Why { reason: Reason? = none, note: Note = "" }
 
@@ -67,7 +67,7 @@ pub fn Pen.new(db: State, tx: Tx, zone: ServerZone, user: User, seen: Seen<Editi
 
 pub fn Pen.write(edit self, edit db: State, change: Change, why: Why) {
   // The slip gains one entry, in the writer's name and with today's date, and that's what is saved.
-  claim @party == old @party and @today == old @today and @slip.continues(old @slip)
+  claim (@number, @party, @today) == old (@number, @party, @today) and @slip.continues(old @slip)
   claim if succeeds {
     @slip.entries.size == (old @slip).entries.size + 1
       and @slip.entries.last() is some(entry)
@@ -77,6 +77,7 @@ pub fn Pen.write(edit self, edit db: State, change: Change, why: Why) {
   }
 
   claim db.slips.differs_only_at(old db.slips, @number)
+  claim keeps_notes(old db.notes, db.notes)
 
   // It reads for every earlier day just as it did.
   claim every day: Date {
@@ -147,10 +148,23 @@ pub fn open_slip(
 // A sample comes with its past. `notes` has one for each entry, which may be blank.
 pub fn add_sample(edit db: State, number: Str, sample: Slip, notes: [Text], reviewer_ids: [Text]) {
   require sample.is_sample
+  claim keeps_notes(old db.notes, db.notes)
+  claim (old db.slips).row(number) is none and db.slips.differs_only_at(old db.slips, number)
 
   db.slips.insert(number, Private(journal, copy sample))
   db.reviewers.put(number, Private<List<Text>>(journal, reviewer_ids))
-  for position, note in notes { save_note(edit db, number, position, note) }
+  spec with_slip = db.slips
+  for position, note in notes {
+    invariant keeps_notes(old db.notes, db.notes) and identical(db.slips, with_slip)
+
+    save_note(edit db, number, position, note)
+  }
+}
+
+pub spec fn keeps_notes(earlier: Notes, later: Notes) -> Bool {
+  every key: (Text, Int) {
+    earlier.row(key) is none or identical(later.row(key), earlier.row(key))
+  }
 }
 
 fn save_note(edit db: State, number: Str, position: Size, note: Str) {
