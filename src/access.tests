@@ -9,7 +9,7 @@ import ./handovers { NewHandover }
 import ./journal { record, row, sheet_of, wait_days }
 import ./main { play }
 import ./manuscripts { Heading }
-import ./people { invited }
+import ./people { id_of, invited }
 import ./register
 import ./writing { Why }
 
@@ -28,13 +28,18 @@ test "each route keeps users apart" with scenarios {
 test "a member can't tell what another's email address is" with scenarios {
   set_time_limit(5m)
   two_worlds.run(play, worlds => {
-    (admin, (bo, _)) = (signed_in("admin"), invited("bo"))
+    (admin, (bo, bo_id)) = (signed_in("admin"), invited("bo"))
     _ = worlds.secretly_either(
       owner: admin,
       outsiders: [bo, anonymous()],
       () => admin.post_call(Server.people.invite("Ann", "ann@example.com", :member)),
       () => admin.post_call(Server.people.invite("Ann", "amy@example.com", :member)),
     )
+
+    entering =
+      Server.manuscripts.enter(Heading { title: "Mine", author_ids: [bo_id] }, none, Why {})
+    expect admin.post_call(entering).status() == 200
+    for outsider in [bo, anonymous()] { _ = outsider.post_call(entering) }
   })
 }
 
@@ -51,6 +56,8 @@ fn set_up_users(name: Str) -> Customer {
   record(admin, NewHandover { kind: :sent_back }, number: number)
   record(user, NewHandover { kind: :resubmitted }, number: number)
   change_own_lines(user, number)
+  entered = Heading { title: "The other paper of {name}", author_ids: [id_of(admin, name)] }
+  _ = admin.send(Server.manuscripts.enter(entered, none, Why { reason: :other, note: "By post" }))
   retitle(admin, number, "The new paper of {name}")
   Customer {
     people: [user],

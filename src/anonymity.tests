@@ -4,9 +4,10 @@ import server/scenarios { Reply, TestClient, anonymous }
 import server/two_worlds
 import ./corrections { correcting }
 import ./handovers { NewHandover }
-import ./journal { in_review, Journal, record, recording, submitted, wait_days }
+import ./journal { in_review, Journal, record, recording, seen_by, submitted, wait_days }
 import ./main { play }
-import ./people
+import ./manuscripts { Heading }
+import ./people { id_of }
 import ./writing { Why }
 
 with scenarios
@@ -38,6 +39,7 @@ test "an author can't tell who reviewed them, even if they're a managing editor"
       () => reviewed_by(cast, cast.sol, cast.sol_id, "Sol"),
     )
     try_writing(cast.ann, NewHandover { kind: :withdrawn })
+    try_naming_people(cast, cast.ann)
   })
 }
 
@@ -58,6 +60,8 @@ test "an author can't tell what the decision is before its letter goes" {
       })),
     )
     try_writing(cast.ann, NewHandover { kind: :resubmitted })
+    try_naming_people(cast, cast.ann)
+    try_naming_people(cast, cast.rae)
   })
 }
 
@@ -72,7 +76,22 @@ test "a reviewer can't tell that anyone else has reviewed the paper" {
 
     record(cast.ed, NewHandover { kind: :sent_for_review, reviewer_ids: [cast.sol_id] })
     try_writing(cast.sol, NewHandover { kind: :reported })
+    try_naming_people(cast, cast.sol)
   })
+}
+
+// No refusal may depend on whether the person who is named has reviewed the paper.
+fn try_naming_people(cast: Journal, outsider: TestClient) {
+  cast.office.send(Server.people.invite("Tam", "tam@example.com", :member))
+  for id in [cast.rae_id, cast.sol_id, id_of(cast.office, "tam")] {
+    heading = Heading { title: "Tides", author_ids: [cast.ann_id, id] }
+    sending = NewHandover { kind: :sent_for_review, reviewer_ids: [id] }
+    why = Why { reason: :wrong_person }
+    _ = outsider.post_call(Server.manuscripts.amend(seen_by(outsider), heading, why))
+    _ = outsider.post_call(Server.manuscripts.enter(heading, none, Why {}))
+    _ = outsider.post_call(recording(outsider, sending))
+    _ = outsider.post_call(Server.people.withdraw(id))
+  }
 }
 
 // The test can't make up a write that has the right edition, so the scene sends these.

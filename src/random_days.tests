@@ -189,6 +189,12 @@ test "whatever is written, everyone's history, edition and past stay true" (atte
       }
     }
 
+    // Rule 8: what the office prints for the author says no more than her own slip.
+    for_author = everyone[0].client.send(Server.register.slip(tides, none, true)).sheet
+    anns = sheet_of(everyone[Int(Who.ann)].client)
+    expect for_author?.history == anns.history.map(entry => HistoryEntry { ..entry, note: none })
+    expect for_author?.reviews == anns.reviews and for_author?.summary.reviewers == ""
+
     // Rule 5.
     for (day, evening) in evenings {
       for (then, now) in pairs(evening, everyones_sheets(everyone, day)) { expect now == then }
