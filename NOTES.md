@@ -4,6 +4,7 @@
 - **What if a managing editor or an editor is one of a paper's authors?** The brief doesn't say. Here they are only an author on that paper, so a journal whose only managing editor submits one needs a second to route it. The register can't know of a co-author who isn't listed by account, or make someone forget a name that they saw before they were listed. It also has to trust them: editors can see who has an account, and a managing editor could invite a second account of their own.
 - **May an author read why an entry was changed?** Typed words could name a reviewer. So each late entry and correction has a reason from a fixed list, which the author sees, and may have a typed note, which they don't.
 - **Do reviewers see who wrote a paper?** The brief only hides the reviewers. Here the authors are hidden too.
+- **May a new editor enter a report that came back under the old one?** Here they may not, since it wasn't their handover. The office or the reviewer enters it.
 - **May a reviewer be made the editor afterward?** Here they may, even while their review is out, and they then see the other reviews as any editor does.
 - **What if the server's clock is set back past a slip's last entry?** A new entry would be dated before the one above it. Here that slip takes no more until the clock has caught up, so a clock that ran a month fast holds up, for a month, the slips that were written on meanwhile. A reviewer who is refused can tell from this that something was written.
 
@@ -45,6 +46,8 @@ Anyone may join, and submit a paper of their own. Editors see everyone's name an
 - A correction can change a line's day, its editor or its decision. For any other mistake, strike the line out and record it afresh. Neither is allowed if a later line would then make no sense.
 - Once the office has corrected a line, only the office can correct it again. Only the office can correct the day of submission.
 - A reviewer's slip is only outdated by a change that they can see: to their own assignment, to how or when it ended, or to the title.
+- A reviewer whose correction doesn't fit the rest of the slip is told only that it doesn't fit, and not which line is in the way.
+- Loading the samples afresh outdates every slip of the earlier ones.
 - A day before the year 2000 is refused as a slip of the keyboard.
 - Authors aren't told which managing editor wrote a line about a review, in case it was the reviewer.
 - An editor can't record a handover, or move one, into a time when someone else was the editor. The office can.

@@ -6,27 +6,41 @@ A small journal's register of whose desk each manuscript is on. Every manuscript
 
 Open http://127.0.0.1:8081, sign in as that managing editor, and press **Load sample papers**. `stet run` prints the mail that it would send. It needs Node 22.15 or later, as the tests do.
 
-NOTES.md has the rules, and who may see and do what. To read the code, start with src/slip.stet (what's saved), src/route.stet (how days are charged) and src/access.stet (who sees it). The page is in site/src/, and the stages and their time limits are in share/custody.stet.
+NOTES.md has the rules, and who may see and do what. To read the code, start with src/slip.stet (what's saved), src/route.stet (how days are charged), src/access.stet (who sees it) and src/writing.stet (how it's written on). The page is in site/src/, and the stages and their time limits are in share/custody.stet.
 
 ## How sure each rule is
 Run `stet prove --thorough` and `stet test --thorough --scripts`.
 
-**Proved**
-- The days that the server charges add up to the manuscript's age, and no desk's are negative. It's on the reviewers' desk exactly while a review is out. That each day goes to the right desk is only tested, against a count of the nights.
-- Whoever a paper's reviewers are, its author is sent the same slip and history, for today or any earlier day, whatever their role.
-- Only two functions and the store's rules can look inside a saved slip, list of reviewers or note. The two give an author no reviewer's account, and no note but those written as that author.
-- Adding entries that are dated after a day doesn't change which entries a slip had on that day.
+The numbers are those of the rules in NOTES.md. The proofs trust Stet's store and sign-in, and say nothing of timing, of a call that panics, or of what the page does with a reply.
 
-**Checked by the server on every write,** and tested by breaking each on purpose
-- No entry or note is changed or removed, apart from clearing the samples.
-- An entry is in its writer's name, is one that they may write, and is dated within a day of the server's clock. That the date is exactly the journal's is only tested.
-- A slip tells a story that could have happened, and nobody reviews or edits their own paper.
+**Proved**
+- **The days add up (1).** In every row and on every slip that's sent, the days charged come to the manuscript's age, and no desk's are negative. So do the timeline's bars, and the days beside the lines. The age runs from the slip's first line to today, or to the line that closed it. It's on the reviewers' desk exactly while a review is out. That each day goes to the right desk is only tested, against a count of the nights.
+- **So does the report (1).** Each month is charged every day that the report's manuscripts waited in it, once, and the total is the sum of the months. That it has the right manuscripts and months is only tested.
+- **Nothing is lost (2).** No route changes or removes an entry or a note, apart from clearing the samples. Whoever has a part in a manuscript is sent its history, with every entry that they may see. One that was corrected or struck out keeps its words, is marked, and is quoted by the entry that replaced it. The words give a handover's kind and day. That they give the right person or decision, or an earlier title, is only tested.
+- **The past is fixed (3, 5).** A write adds an entry in the writer's capacity, with the journal's date and never one before the entry above it. The slip then has the same entries for every earlier day as it did, and a new slip has none. This trusts the server's clock and leaves out the samples. Working out the date in the journal's time zone is only tested, and so is the whole reply for a past day.
+- **An outdated slip can't be written on (7).** A write needs the slip's current edition. Any entry that changes what someone may see of the slip gives them a new edition, given the store's check on corrections, below. Someone's name changing, or a day passing, doesn't. That a refused edit saves no part is only tested.
+- **Authors can't tell who reviewed them (8).** Whatever their role, an author is sent the same slips, histories, lists and reports, or the same refusals of those, whoever the reviewers are, whatever others typed in notes, and whichever managing editor wrote about a review. That holds for any past day. The search reads only that list. The proof covers the three queries that src/anonymity.stet names, and no write.
+- **Reviewers see only their own assignments (10).** A reviewer's screens are given only the title, and that reviewer's own entries, notes and reviews. The same three queries answer them the same whoever the other reviewers are, whatever others typed in notes, and whatever is added about the other reviews. That earlier entries about other reviews leave no trace in a reviewer's later ones is only tested. So is who counts as a reviewer.
+
+**Checked by the compiler,** for new code too (src/main.stet)
+- Only src/writing.stet can save a slip, a list of reviewers or a note, and only with a `Pen` can it change a slip that's there. The server can't make up the edition that a Pen needs.
+- Only three functions in src/access.stet, and the store's rules, can look inside one. A query gets only its reader's `Dossier`. A mutation's Pen has the whole slip, so what a mutation answers is only tested.
+
+**Checked by the server on every write,** and not proved. Tests break each on purpose
+- An entry is in its writer's name and is one that they may write, which for an editor means in their own time as editor (3, 11). It's dated within a day of the server's clock.
+- A note is only written with its entry, and a correction replaces a line that stood with one of the same kind, about the same reviewer (2, 5).
+- A slip tells a story that could have happened (6).
+- Nobody reviews or edits their own paper (9), and no paper is sent for review to whoever was then its editor. Each reviewer has one number, which never passes to someone else.
+
+An entry's type also checks that nothing is recorded for a day that hasn't come, and that a late entry or a correction has a reason (3, 4). The refusals for those are tested.
 
 **Only tested**
-- An edit from an outdated slip is refused whole, including when people race, a reply is lost or the server crashes.
-- A late entry or a correction has a reason, and nothing is recorded for a day that hasn't come.
-- Lists, search, reports and refusals tell an author nothing of who reviewed them or of a decision that hasn't been sent, and tell a reviewer nothing of the other reviews.
-- The overdue rules, the report's figures, and everything that the page shows.
+- An edit is saved once or not at all when people race, a reply is lost or the server crashes.
+- The refusal of a write tells an author nothing of who reviewed them, and a reviewer nothing of the other reviews. No reply tells an author of a decision that hasn't been sent.
+- The author's copy that the office prints says no more than the author's own slip.
+- The overdue rules, the report's rows for editors and reviewers, and everything that the page shows.
+
+src/random_days.tests has six people write on one slip at random while its editor changes, and reads the rules off what each of them is sent.
 
 ## Stet's parts
 The page uses the starter's look, extra/data_table, and the dialog, toasts, tabs, menus, tooltips and combobox widgets. The slip's lines are a plain table, since they belong to a printed form, have one true order, and mustn't be split into pages. The history doesn't use extra/diff_view, since a correction replaces one short line and both have to stay readable. Nor are its dates widgets/relative_time, since the exact day is the point.
