@@ -17,7 +17,7 @@ The numbers are those of the rules in NOTES.md. The proofs trust Stet's store an
 - **The days add up (1).** In every row and on every slip that's sent, the days charged come to the manuscript's age, and no desk's are negative. So do the timeline's bars, and the days beside the lines. The age runs from the slip's first line to today, or to the line that closed it. It's on the reviewers' desk exactly while a review is out. That each day goes to the right desk is only tested, against a count of the nights.
 - **So does the report (1).** Each month is charged every day that the report's manuscripts waited in it, once, and the total is the sum of the months. That it has the right manuscripts and months is only tested.
 - **Nothing is lost (2).** No route changes or removes an entry or a note, apart from clearing the samples. Whoever has a part in a manuscript is sent its history, with every entry that they may see. One that was corrected or struck out keeps its words, is marked, and is quoted by the entry that replaced it. The words give a handover's kind and day. That they give the right person or decision, or an earlier title, is only tested.
-- **The past is fixed (3, 5).** A write adds an entry in the writer's capacity, with the journal's date and never one before the entry above it. The slip then has the same entries for every earlier day as it did, and a new slip has none. This trusts the server's clock and leaves out the samples. Working out the date in the journal's time zone is only tested, and so is the whole reply for a past day.
+- **The past is fixed (5).** A write adds an entry with the journal's date and never one before the entry above it. The slip then has the same entries for every earlier day as it did, and a new slip has none. This trusts the server's clock and leaves out the samples. Working out the date in the journal's time zone is only tested, and so is the whole reply for a past day.
 - **An outdated slip can't be written on (7).** A write needs the slip's current edition. Any entry that changes what someone may see of the slip gives them a new edition, given the store's check on corrections, below. Someone's name changing, or a day passing, doesn't. That a refused edit saves no part is only tested.
 - **Authors can't tell who reviewed them (8).** Whatever their role, an author is sent the same slips, histories, lists and reports, or the same refusals of those, whoever the reviewers are, whatever others typed in notes, and whichever managing editor wrote about a review. That holds for any past day. The search reads only that list. The proof covers the three queries that src/anonymity.stet names, and no write.
 - **Reviewers see only their own assignments (10).** A reviewer's screens are given only the title, and that reviewer's own entries, notes and reviews. The same three queries answer them the same whoever the other reviewers are, whatever others typed in notes, and whatever is added about the other reviews. That earlier entries about other reviews leave no trace in a reviewer's later ones is only tested. So is who counts as a reviewer.

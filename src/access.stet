@@ -90,6 +90,11 @@ fn Original.authors_copy(take self) -> Original {
 // Someone from the office may be a reviewer themselves. So authors aren't told which of them wrote
 // a line about a review.
 fn Original.unsigned(take self) -> Original {
+  claim result.party == @party and result.slip.entries.size == @slip.entries.size
+  claim every position, entry in @slip.entries {
+    identical(Entry { ..result.slip.entries[position], by: entry.by }, entry)
+  }
+
   if @party is not :author(_) { return self }
   entries = List.filled_by(@slip.entries.size, position => unsigned_entry(@slip.entries, position))
   Original { ..self, slip: Slip { ..@slip, entries } }

@@ -3,6 +3,7 @@ import time { Date }
 import ../share/reasons { Reason }
 import ../share/words
 import ./access { Dossier }
+import ./handover { Handover }
 import ./naming
 import ./slip { Details, Entry }
 import ./state { Names }
@@ -74,11 +75,15 @@ fn deed_of(entry: Entry) -> Deed {
   }
 }
 
+pub spec fn tells_of(says: Text?, written: Handover) -> Bool {
+  says is some(text)
+    and text.starts_with(written.step.kind().label)
+    and text.ends_with(words.date(written.on))
+}
+
 fn wording(names: Names, opened: Dossier, entry: Entry) -> Text? {
   claim (result is none) == (entry.change is :struck(_))
-  claim if entry.change.handover() is some(written) and result is some(text) {
-    text.starts_with(written.step.kind().label) and text.ends_with(words.date(written.on))
-  }
+  claim if entry.change.handover() is some(written) { tells_of(result, written) }
 
   if entry.change is :amended(details) { return heading(names, details) }
   handover = try entry.change.handover()

@@ -26,7 +26,9 @@ pub fn own_seat(party: Party) -> Seat? {
 // assignments. They know each by its place in this list, from 1.
 pub fn visible_entries(party: Party, saved: Slip) -> List<Size> {
   claim if party is :reviewer(seat) { identical(result, positions_about(seat, saved.entries)) }
-  claim if party is not :reviewer(_) { result.size == saved.entries.size }
+  claim if party is not :reviewer(_) {
+    result.size == saved.entries.size and every index, position in result { position == index }
+  }
 
   seat = own_seat(party) else return List.filled_by<Size>(saved.entries.size, position => position)
   var own = List<Size>()

@@ -3,6 +3,7 @@ import time { Date }
 import server/backend { Now, ServerZone, User }
 import ./access
 import ./calendar
+import ./history
 import ./parties
 import ./sheet { Sheet }
 import ./state { State }
@@ -42,6 +43,18 @@ export query slip(
   // Whoever has a part in it is sent today's slip, with a history of every entry that they may see.
   claim if as_of is none and access.find_original(db, user, number) is some(saved) {
     succeeds and result.sheet?.history.size == parties.visible_entries(saved.party, saved.slip).size
+  }
+
+  // Each of those that wrote a handover gives the kind and the day that were saved.
+  claim if succeeds
+      and as_of is none
+      and result.sheet is some(shown)
+      and access.find_original(db, user, number) is some(saved) {
+    every index, position in parties.visible_entries(saved.party, saved.slip) {
+      if saved.slip.entries[position].change.handover() is some(written) {
+        history.tells_of(shown.history[index].says, written)
+      }
+    }
   }
 
   claim if succeeds and result.sheet is some(shown) { sheet.adds_up(shown) }
