@@ -1,9 +1,13 @@
 import test_tabs { open_tab }
 import server/scenarios { TestClient, anonymous, checkpoint }
 import ./account { mailed_code, signed_in }
+import ./handovers { NewHandover }
+import ./journal { in_review, record, recording, refusal, row, seen_by, wait_days }
 import ./main { play }
+import ./manuscripts { Heading }
 import ./people
 import ./reset
+import ./writing { Why }
 import ../share/roles { Role }
 
 // Returns someone whom the admin has invited, and their account's id.
@@ -59,5 +63,28 @@ test "a managing editor can disable another, even the first, but not themselves"
     ann.send(Server.people.set_disabled(id_of(ann, "admin"), true))
     expect first.send(Server.people.list()) fails e and e.kind is :signed_out
     expect ann.send(Server.people.set_disabled(ann_id, true)) fails e and e.kind is :forbidden
+  })
+}
+
+test "someone whose invitation is withdrawn and sent again is still the person on the slip"
+    with scenarios {
+  play(() => {
+    cast = in_review()
+    cast.office.send(Server.people.invite("Mo", "mo@example.com", :managing_editor))
+    cast.office.send(Server.people.invite("Tam", "tam@example.com", :member))
+    (mo_id, tam_id) = (id_of(cast.office, "mo"), id_of(cast.office, "tam"))
+    heading = Heading { title: "Tides", author_ids: [cast.ann_id, mo_id] }
+    why = Why { reason: :authors_request }
+    cast.office.send(Server.manuscripts.amend(seen_by(cast.office), heading, why))
+    record(cast.ed, NewHandover { kind: :sent_for_review, reviewer_ids: [tam_id] })
+
+    wait_days(8)  // Their links have expired.
+    for id in [mo_id, tam_id] { cast.office.send(Server.people.withdraw(id)) }
+    ((mo, mos_id_now), (tam, _)) = (invited("Mo", :managing_editor), invited("Tam"))
+    expect row(mo).reviewers == "" and row(mo).capacity is :author
+    expect row(tam).position.status == "Awaiting your report"
+    sending = NewHandover { kind: :sent_for_review, reviewer_ids: [mos_id_now] }
+    expect refusal(cast.ed, recording(cast.ed, sending))
+      == "An author can't review their own paper."
   })
 }
