@@ -11,6 +11,7 @@ import server/compression
 import server/config
 import server/earlier_pages
 import server/http
+import server/members
 import server/private_rows
 import server/saved_state
 import ./access
@@ -41,6 +42,14 @@ claim never uses private_rows.Private.new except [
 ]
 
 claim never uses calls.Seen.of
+
+// A slip knows people by their accounts, so an address keeps its account for good. With a second
+// one, an author would be a stranger to their own paper, and could be shown its reviewers.
+claim never uses members.withdraw_invitation
+claim never uses members.remove_account
+claim never uses members.delete_account
+claim never uses members.set_name
+claim never uses members.change_name
 
 fn main() {
   system.private_file_modes()  // so that this machine's other users can't read what it saves
