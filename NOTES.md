@@ -53,6 +53,7 @@ Anyone may join, and submit a paper of their own. Editors see everyone's name an
 - An editor can't record a handover, or move one, into a time when someone else was the editor. The office can.
 - A manuscript's editor can't be named as its reviewer, and no late entry or correction may leave it sent to whoever was then its editor. Someone who has been either can't be listed as its author.
 - Authors and reviewers need accounts. Someone who has been invited can be named on a slip before they accept.
+- An address keeps its account for good. Withdrawing an invitation ends its link, and that address can't join until the office invites it again. It then has the same slips as before.
 - Slips show people's names as they are today. A name only changes if the office invites the person again before they've accepted.
 - Someone who looks at an earlier day sees it by the part that they have today.
 - The report leaves out its reader's own papers, and counts the samples while they're loaded.

@@ -3,6 +3,7 @@
 //
 // Nothing here sets a password or an address, since whoever can do that can sign in as anyone, and
 // read what's private to them. People choose their own passwords, by a link that's mailed to them.
+import calls
 import fields
 import settings
 import server/backend { After, Staff, Tx }
@@ -54,7 +55,8 @@ export query list(staff: Staff) -> List<Person> {
   })
 }
 
-// Adds a member, and mails them a link. Until they've used it, inviting them again sends a new one.
+// Adds a member, and mails them a link. Until they've used it, inviting them again sends a new one
+// for the same account, even if the last was withdrawn.
 // Checking the mail settings needs a port, which a transaction can't use. So this returns `After`,
 // and Invitation's `save` is the transaction.
 export mutation invite(_: Staff, name: UserName, email: Text, role: Role) -> After<Invitation, ()> {
@@ -66,16 +68,22 @@ data Invitation { name: UserName, email: Text, role: Role }
 
 Invitation is backend.Change {
   fn save(self, staff: Staff, edit db: State, edit tx: Tx) {
+    if tx.members.by_name(@email) is some(earlier) and earlier.invited and earlier.disabled {
+      members.enable(edit tx, earlier.id, members.as_staff(staff), database)
+    }
+
     member = password_reset.invite(edit tx, @email, members.as_staff(staff), database)
     members.set_role(edit tx, member.id, @role.rank, members.as_staff(staff), database)
     db.names.put(member.id, @name)
   }
 }
 
-// Removes someone who hasn't accepted, which ends their link and frees their address. Their name
-// stays, since a slip may have it.
+// Ends the link of someone who hasn't accepted. Their account stays, since a slip may name it.
+// Looking to see would tell a managing editor who is reviewing her own paper.
 export mutation withdraw(staff: Staff, edit _db: State, edit tx: Tx, id: Text) {
-  members.withdraw_invitation(edit tx, id, members.as_staff(staff), database)
+  member = tx.members.get(id) else fail calls.not_found()
+  if not member.invited { fail calls.invalid("They've already accepted.") }
+  members.disable(edit tx, id, members.as_staff(staff), database)
 }
 
 export mutation set_role(staff: Staff, edit _db: State, edit tx: Tx, id: Text, role: Role) {

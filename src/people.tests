@@ -1,4 +1,4 @@
-import test_tabs { open_tab }
+import test_tabs { css, open_tab }
 import server/scenarios { TestClient, anonymous, checkpoint }
 import ./account { mailed_code, signed_in }
 import ./handovers { NewHandover }
@@ -86,5 +86,49 @@ test "someone whose invitation is withdrawn and sent again is still the person o
     sending = NewHandover { kind: :sent_for_review, reviewer_ids: [mos_id_now] }
     expect refusal(cast.ed, recording(cast.ed, sending))
       == "An author can't review their own paper."
+  })
+}
+
+test "withdrawing an invitation ends its link for good, but can't shut out someone who has accepted"
+    with scenarios, test_tabs {
+  play(() => {
+    (office, since) = (signed_in("admin"), checkpoint())
+    office.send(Server.people.invite("Tam", "tam@example.com", :member))
+    (id, old_code) = (id_of(office, "tam"), mailed_code("tam", since))
+    by_old_link = Server.reset.set_password(old_code, "a-password")
+    tab = office.open_tab("/people")
+    tab.click("Change tam@example.com")
+    tab.click("Withdraw the invitation")
+    expect tab.texts(css("td .badge")) == ["Invitation withdrawn"]
+    expect anonymous().send(by_old_link) fails _
+
+    office.send(Server.people.invite("Tam", "Tam@Example.com", :member))
+    expect anonymous().send(by_old_link) fails _
+    expect invited("Tam").1 == id
+    expect refusal(office, Server.people.withdraw(id)) == "They've already accepted."
+  })
+}
+
+test "an invitation doesn't bring back someone who has left" with scenarios {
+  play(() => {
+    (office, (_, id)) = (signed_in("admin"), invited("Tam"))
+    office.send(Server.people.set_disabled(id, true))
+    expect refusal(office, Server.people.invite("Tam", "tam@example.com", :member))
+      .contains("already has an account")
+    expect anonymous().send(Server.account.sign_in("tam@example.com", "a-password")) fails _
+  })
+}
+
+test "someone whose invitation was withdrawn can't join under a second account" with scenarios {
+  play(() => {
+    office = signed_in("admin")
+    office.send(Server.people.invite("Tam", "tam@example.com", :member))
+    office.send(Server.people.withdraw(id_of(office, "tam")))
+    wait_days(1)  // so that the invitation's mail isn't taken for the code's
+    since = checkpoint()
+    anonymous().send(Server.account.join("Tam", "tam@example.com", "a-password", none))
+    joining = Server.account.join("Tam", "tam@example.com", "a-password", mailed_code("tam", since))
+    expect refusal(anonymous(), joining) == "That account has been disabled."
+    expect office.send(Server.people.list()).size == 2
   })
 }

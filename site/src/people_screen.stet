@@ -40,8 +40,12 @@ view PeopleScreen() at "/people" in Shell {
 
 view RoleCell(person: Person) {
   "{person.role.label} "
-  if person.is_invited { <span class="badge">"Invited"</span> }
-  if person.is_disabled { <span class="badge danger">"Disabled"</span> }
+  match (person.is_invited, person.is_disabled) {
+    (true, false) => <span class="badge">"Invited"</span>
+    (true, true) => <span class="badge danger">"Invitation withdrawn"</span>
+    (false, true) => <span class="badge danger">"Disabled"</span>
+    (false, false) => {}
+  }
 }
 
 view PersonMenu(person: Person) {
@@ -52,10 +56,11 @@ view PersonMenu(person: Person) {
         "Make {role.with_article}"
       </menus.MenuItem>
     }
-    <menus.MenuItem on.click={await Server.people.set_disabled(person.id, not person.is_disabled)}>
-      if person.is_disabled { "Enable" } else { "Disable" }
-    </menus.MenuItem>
-    if person.is_invited {
+    if not person.is_invited {
+      <menus.MenuItem on.click={await Server.people.set_disabled(person.id, not person.is_disabled)}>
+        if person.is_disabled { "Enable" } else { "Disable" }
+      </menus.MenuItem>
+    } else if not person.is_disabled {
       <menus.MenuItem on.click={await Server.people.withdraw(person.id)}>
         "Withdraw the invitation"
       </menus.MenuItem>
