@@ -2,8 +2,9 @@ import test_tabs { css }
 import server/scenarios { TestClient, becomes_true }
 import ./account { signed_in }
 import ./handovers { NewHandover }
-import ./journal { record, wait_days }
+import ./journal { record, row, wait_days }
 import ./main { play }
+import ./people { invited }
 import ./sheet { half_reviewed }
 
 with scenarios, test_tabs
@@ -42,5 +43,19 @@ test "of two reviews that are out, only the one that's past its 28 days is marke
     expect signed_in("ed").open_tab("/manuscripts/MS-0001").texts(css(".out dd"))
       == ["Since 6 Mar 2027 2 days overdue", "Since 21 Mar 2027"]
     expect signed_in("sol").open_tab("/").texts(css(".badge")) == ["2 days overdue"]
+  })
+}
+
+test "a reviewer who takes over from another has only had the paper since it was sent to them" {
+  play(() => {
+    cast = half_reviewed()
+    record(cast.ed, NewHandover { kind: :sent_for_review, reviewer_ids: [invited("Tam").1] })
+    record(cast.sol, NewHandover { kind: :declined })
+    wait_days(1)
+    expect cast.office.open_tab("/manuscripts/MS-0001").texts(css(".custody dd"))
+      == ["Tam", "21 Mar 2027, 1 day", "18 Apr 2027"]
+    expect cast.ann.open_tab("/").texts(css(".docket-foot span:not([class])"))
+      == ["Reviewer 3", "Since 21 Mar 2027, 1 day", "Due 18 Apr 2027"]
+    expect row(cast.office).charged?.reviewers == 16
   })
 }
