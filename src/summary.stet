@@ -8,7 +8,7 @@ import ./access { Dossier }
 import ./assignment { Assignment }
 import ./edition { Edition }
 import ./naming
-import ./route { Route }
+import ./route { OpenReview, Route }
 import ./slip { Party }
 import ./state { Names }
 
@@ -49,11 +49,21 @@ pub spec fn adds_up(row: Summary) -> Bool {
     and every desk: Desk { charged.at(desk) >= 0 }
 }
 
+// Under review, it's been waiting since the earliest day on which anyone who still has it got it.
+spec fn is_dated_by_its_holders(position: Position, out: [OpenReview]) -> Bool {
+  if position.desk != :reviewers { return true }
+  out.any(review => review.sent_on == position.since)
+    and every review in out { review.sent_on >= position.since }
+}
+
 pub Summary is fields.Fields
 
 pub fn Summary.new(names: Names, opened: Dossier, today: Date) -> Summary {
   claim adds_up(result)
   claim if opened.contents is :whole(saved) { result.age == slip.age_on(today, saved) }
+  claim if opened.contents is :whole(saved) {
+    is_dated_by_its_holders(result.position, saved.route().open_reviews)
+  }
 
   if opened.contents is :own(own) {
     return basics(opened, own.title, own.is_sample, reviewers_position(own), today)

@@ -57,7 +57,9 @@ view PersonMenu(person: Person) {
       </menus.MenuItem>
     }
     if not person.is_invited {
-      <menus.MenuItem on.click={await Server.people.set_disabled(person.id, not person.is_disabled)}>
+      <menus.MenuItem
+        on.click={await Server.people.set_disabled(person.id, not person.is_disabled)}
+      >
         if person.is_disabled { "Enable" } else { "Disable" }
       </menus.MenuItem>
     } else if not person.is_disabled {
