@@ -39,6 +39,7 @@ Anyone may join, and submit a paper of their own. Editors see everyone's name an
 
 ## Other rules
 - A day is charged to whoever has the manuscript when that day ends. Its age stops when it's accepted, rejected or withdrawn.
+- Under review, "since" is the day on which the oldest review that's still out was sent.
 - Days are the journal's, in the server's time zone, wherever the reader is.
 - A manuscript is overdue after 7 days with the office, 14 with the editor or 28 with any one reviewer. An author has 14 days for fixes, 30 for a minor revision and 60 for a major one.
 - A decision or a withdrawal ends any review that's still out. A report that came before that can still be entered late.

@@ -233,8 +233,14 @@ pub fn Route.days(self, today: Date) -> Days {
   days
 }
 
-// The last day on which it isn't overdue. Under review, that goes by the oldest review that's out.
+// The day on which whoever has it now got it, or that it was closed. Under review, that goes by the
+// oldest review that's still out, which may have been sent long after the stay began.
+pub fn Route.held_since(self) -> Date {
+  @open_reviews.min_by(review => review.sent_on)?.sent_on else @since
+}
+
+// The last day on which it isn't overdue.
 pub fn Route.due_on(self) -> Date? {
   if @stage.desk is none { return none }
-  (@open_reviews.first()?.sent_on else @since).plus_days(@stage.allowance)
+  @held_since().plus_days(@stage.allowance)
 }

@@ -114,7 +114,7 @@ fn position_of(names: Names, opened: Dossier, course: Route) -> Position {
     status: course.stage.label,
     desk: course.stage.desk,
     holder: holder(names, opened, course),
-    since: course.since,
+    since: course.held_since(),
     due_on: course.due_on(),
     is_mine: is_waiting_for_reader(opened, course),
   }
