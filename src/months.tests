@@ -1,5 +1,5 @@
 import test_tabs { css, role }
-import server/scenarios
+import server/scenarios { wait }
 import ./account { signed_in }
 import ./handovers { NewHandover }
 import ./journal { in_review, record, wait_days }
@@ -72,5 +72,15 @@ test "only the office reads the report, which leaves out the reader's own papers
     cast.office.send(Server.people.set_role(cast.ann_id, :managing_editor))
     expect cast.ann.send(Server.months.report(none)).reviewers.is_empty()
     expect cast.office.send(Server.months.report(none)).reviewers.size == 2
+  })
+}
+
+test "each month's days can be read desk by desk with the keyboard alone" {
+  play(() => {
+    tab = half_reviewed().office.open_tab("/months")
+    tab.focus("Period")
+    for _ in 0..12 { tab.press("tab") }
+    wait(1s)
+    expect tab.texts(role(:tooltip)) == ["Mar 2027: Office 2, Editor 3, Reviewers 15, Author 0"]
   })
 }
