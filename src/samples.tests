@@ -45,3 +45,15 @@ test "the made-up people can be named on a sample, but not on a real slip" {
     expect row(office, "SAMPLE-11").position.holder == "Inês Carvalho"
   })
 }
+
+// The exceptions only repeat what the slip prints: its days for each desk, and its lines' dates.
+test "no screen keeps something in a tooltip that the keyboard can't reach" {
+  play(() => {
+    office = signed_in("admin")
+    office.send(Server.samples.load())
+    for address in ["/", "/manuscripts", "/manuscripts/SAMPLE-03", "/months", "/people"] {
+      out_of_reach = css("[data-tip]:not(button, a, [tabindex], .day-bar, .timeline *)")
+      expect office.open_tab(address).count(out_of_reach) == 0
+    }
+  })
+}
