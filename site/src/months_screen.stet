@@ -65,6 +65,7 @@ view MonthChart(months: List<Month>) {
           <div
             class="column"
             role="img"
+            tabindex="0"
             aria-label={description}
             data-tip={description}
             style.height="{13.0 * F64(charged.total()) / F64(@tallest)}rem"
