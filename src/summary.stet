@@ -49,10 +49,11 @@ pub spec fn adds_up(row: Summary) -> Bool {
     and every desk: Desk { charged.at(desk) >= 0 }
 }
 
-// Under review, it's been waiting since the earliest day on which anyone who still has it got it.
+// It's with the reviewers while a review is out, and has been since the oldest of those was sent.
 spec fn is_dated_by_its_holders(position: Position, out: [OpenReview]) -> Bool {
-  if position.desk != :reviewers { return true }
-  out.any(review => review.sent_on == position.since)
+  if out.is_empty() { return position.desk != :reviewers }
+  position.desk == :reviewers
+    and out.any(review => review.sent_on == position.since)
     and every review in out { review.sent_on >= position.since }
 }
 
