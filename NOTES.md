@@ -1,12 +1,19 @@
 # Notes
 
 ## Open questions
-- **What if a managing editor or an editor is one of a paper's authors?** The brief doesn't say. Here they are only an author on that paper, so a journal whose only managing editor submits one needs a second to route it. The register can't know of a co-author who isn't listed by account, or make someone forget a name that they saw before they were listed. It also has to trust them: editors can see who has an account, and a managing editor could invite a second account of their own.
+- **What if a managing editor or an editor is one of a paper's authors?** The brief doesn't say. Here they are only an author on that paper, so a journal whose only managing editor submits one needs a second to route it. Three ways to learn of a reviewer remain.
+  - Editors and managing editors see everyone who has an account. If a reviewer is invited for their paper, they see a new name appear just as it's sent out. Closing that means hiding the list of people, and choosing reviewers by their whole address.
+  - A co-author who is only typed by name, as on "Submit a paper", isn't known to be one. A managing editor among them sees the reviewers until the office lists her account, and can't be made to forget them.
+  - A managing editor could invite a second account of her own.
+- **Should several entries be saved together?** Here each has to leave a slip that makes sense by itself. So a forgotten round, such as "sent back for fixes" and its new version, can't be entered once later lines stand, and a decision can't be corrected once its letter has gone. The office has to strike out every later line and enter them again.
+- **In what order do one day's handovers go?** Here each goes as late in its day as it fits, and nobody can choose. So an editor's hand-back that's entered after the same day's new assignment is taken for the new editor's. A sending to reviewers that's entered after the same day's withdrawal goes in above it.
+- **May a late entry name someone who has left?** Here it may not. The office has to enable their account, and give an editor their role back, while it enters the line.
+- **Should there be a limit on what one member submits?** Here there's none, anyone may join, and a slip is never removed. A script can add 30,000 papers in half a minute, after which the office's list is 40 MB for good. Setting `anyone_may_join` to false in share/joining.stet leaves only the people who are invited.
 - **May an author read why an entry was changed?** Typed words could name a reviewer. So each late entry and correction has a reason from a fixed list, which the author sees, and may have a typed note, which they don't.
 - **Do reviewers see who wrote a paper?** The brief only hides the reviewers. Here the authors are hidden too.
 - **May a new editor enter a report that came back under the old one?** Here they may not, since it wasn't their handover. The office or the reviewer enters it.
-- **May a reviewer be made the editor afterward?** Here they may, even while their review is out, and they then see the other reviews as any editor does.
-- **What if the server's clock is set back past a slip's last entry?** A new entry would be dated before the one above it. Here that slip takes no more until the clock has caught up, so a clock that ran a month fast holds up, for a month, the slips that were written on meanwhile. A reviewer who is refused can tell from this that something was written.
+- **May a reviewer be made the editor afterward?** Here they may, even while their review is out, and they then see the other reviews as any editor does. So does a managing editor who is asked to review.
+- **What if the server's clock is set back past a slip's last entry?** A new entry would be dated before the one above it. Here that slip takes no more until the clock has caught up, so a clock that ran a month fast holds up, for a month, the slips that were written on meanwhile. A reviewer who is refused can tell from this that something was written. The other slips go on taking entries with the clock's date, which changes what they said on days that had already ended. Stopping that would hold up the whole register.
 
 ## Rules that always hold
 1. The days charged to the office, the editor, the reviewers and the author add up to the manuscript's age. A day on which several reviewers have it is charged once.
@@ -46,6 +53,8 @@ Anyone may join, and submit a paper of their own. Editors see everyone's name an
 - A reviewer keeps the same number in every round.
 - A correction can change a line's day, its editor or its decision. For any other mistake, strike the line out and record it afresh. Neither is allowed if a later line would then make no sense.
 - Once the office has corrected a line, only the office can correct it again. Only the office can correct the day of submission.
+- When an edit is refused as outdated, its form stays open over the new slip, and saving again goes ahead.
+- Someone whose sending was struck out still sees the title, and the office can still find the paper by their name.
 - A reviewer's slip is only outdated by a change that they can see: to their own assignment, to how or when it ended, or to the title.
 - A reviewer whose correction doesn't fit the rest of the slip is told only that it doesn't fit, and not which line is in the way.
 - Loading the samples afresh outdates every slip of the earlier ones.

@@ -14,17 +14,19 @@ Run `stet prove --thorough` and `stet test --thorough --scripts`.
 The numbers are those of the rules in NOTES.md. The proofs trust Stet's store and sign-in, and say nothing of timing, of a call that panics, or of what the page does with a reply.
 
 **Proved**
-- **The days add up (1).** In every row and on every slip that's sent, the days charged come to the manuscript's age, and no desk's are negative. So do the timeline's bars, and the days beside the lines. The age runs from the slip's first line to today, or to the line that closed it. It's on the reviewers' desk exactly while a review is out. That each day goes to the right desk is only tested, against a count of the nights.
+- **The days add up (1).** In every row and on every slip, the days charged come to the manuscript's age, and no desk is charged less than nothing. The timeline's bars come to the age too, and so do the days beside the lines. The age runs from the slip's first line to today, or to the line that closed it. That each day goes to the right desk is only tested, against a count of the nights.
 - **So does the report (1).** Each month is charged every day that the report's manuscripts waited in it, once, and the total is the sum of the months. That it has the right manuscripts and months is only tested.
-- **Nothing is lost (2).** No route changes or removes an entry or a note, apart from clearing the samples. Whoever has a part in a manuscript is sent its history, with every entry that they may see. One that was corrected or struck out keeps its words, is marked, and is quoted by the entry that replaced it. The words give a handover's kind and day. That they give the right person or decision, or an earlier title, is only tested.
-- **The past is fixed (5).** A write adds an entry with the journal's date and never one before the entry above it. The slip then has the same entries for every earlier day as it did, and a new slip has none. This trusts the server's clock and leaves out the samples. Working out the date in the journal's time zone is only tested, and so is the whole reply for a past day.
-- **An outdated slip can't be written on (7).** A write needs the slip's current edition. Any entry that changes what someone may see of the slip gives them a new edition, given the store's check on corrections, below. Someone's name changing, or a day passing, doesn't. That a refused edit saves no part is only tested.
-- **Authors can't tell who reviewed them (8).** Whatever their role, an author is sent the same slips, histories, lists and reports, or the same refusals of those, whoever the reviewers are, whatever others typed in notes, and whichever managing editor wrote about a review. That holds for any past day. The search reads only that list. The proof covers the three queries that src/anonymity.stet names, and no write.
-- **Reviewers see only their own assignments (10).** A reviewer's screens are given only the title, and that reviewer's own entries, notes and reviews. The same three queries answer them the same whoever the other reviewers are, whatever others typed in notes, and whatever is added about the other reviews. That earlier entries about other reviews leave no trace in a reviewer's later ones is only tested. So is who counts as a reviewer.
+- **A paper is with the reviewers exactly while a review is out,** and its "since" is then the day on which the oldest of those was sent. Working out which reviews are out is only tested, and so is "since" for the other desks and on a reviewer's own slip.
+- **Nothing is lost (2).** No route changes or removes an entry or a note, apart from clearing the samples. A manuscript's history has every entry that its reader may see. One that was corrected or struck out keeps its words, is marked, and is quoted by the entry that replaced it. The words give a handover's kind and day. That they give the right person or decision, or an earlier title, is only tested.
+- **The past is fixed (5),** so long as the server's clock is never set back. A write adds an entry with the journal's date, and never one before the entry above it. The slip then has the same entries for every earlier day as it did, and a new slip has none. This leaves out the samples. Working out the date in the journal's time zone is only tested, and so is what's shown for a past day.
+- **An outdated slip can't be written on (7).** Each write has to name the edition of the slip that its writer saw, and any entry that changes what they may see makes a new edition. That relies on the server's check of corrections, below. A change to someone's name, or a day passing, outdates nothing. That a refused edit saves no part is only tested.
+- **Slips, histories, lists and reports don't tell an author who reviewed them (8).** Whatever their role, someone whose account is listed as an author is sent the same, or refused the same, whoever the reviewers are, whatever others typed in notes, and whichever managing editor wrote about a review. That holds for any past day, and the search reads only that list. It doesn't cover the list of people, from which an editor might guess (see NOTES.md).
+- **Reviewers see only their own assignments (10),** unless they're a managing editor or the paper's editor. They're given only the title, and their own entries, notes and reviews. Their slips and lists are the same whoever the other reviewers are, whatever others typed in notes, and whatever is then added about the other reviews. That earlier entries about other reviews leave no trace in their later ones is only tested.
 
 **Checked by the compiler,** for new code too (src/main.stet)
 - Only src/writing.stet can save a slip, a list of reviewers or a note, and only with a `Pen` can it change a slip that's there. The server can't make up the edition that a Pen needs.
 - Only three functions in src/access.stet, and the store's rules, can look inside one. A query gets only its reader's `Dossier`. A mutation's Pen has the whole slip, so what a mutation answers is only tested.
+- Nothing removes an account or changes its address, so an address always means the same person on a slip.
 
 **Checked by the server on every write,** and not proved. Tests break each on purpose
 - An entry is in its writer's name and is one that they may write, which for an editor means in their own time as editor (3, 11). It's dated within a day of the server's clock.
@@ -35,6 +37,7 @@ The numbers are those of the rules in NOTES.md. The proofs trust Stet's store an
 An entry's type also checks that nothing is recorded for a day that hasn't come, and that a late entry or a correction has a reason (3, 4). The refusals for those are tested.
 
 **Only tested**
+- Who is a manuscript's editor or reviewer, that its authors can open it, and that a stranger can't.
 - An edit is saved once or not at all when people race, a reply is lost or the server crashes.
 - The refusal of a write tells an author nothing of who reviewed them, and a reviewer nothing of the other reviews. No reply tells an author of a decision that hasn't been sent.
 - The author's copy that the office prints says no more than the author's own slip.
