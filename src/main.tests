@@ -11,7 +11,7 @@ import ./corrections
 // Starts the server and runs a scene. It begins on Monday 1 March 2027.
 pub fn play(scene: fn()) { play_with([], scene) }
 
-fn play_with(more_settings: [Str], scene: fn()) {
+pub fn play_with(more_settings: [Str], scene: fn()) {
   settings: List<Str> = [
     "ADMIN_EMAIL=admin@example.com",
     "ADMIN_PASSWORD=a-password",
