@@ -211,7 +211,20 @@ pub fn Dossier.lines(self) -> List<Line> {
   }
 }
 
+// ## Lists of people
+
 // A member who could list the others would have a short list of who might be reviewing them.
 pub fn check_may_name_people(user: User) {
   if user.role < Role.editor.rank { fail calls.forbidden("Only editors can look people up.") }
+}
+
+// Whether they are, or ever were, listed as an author of a real manuscript.
+pub fn has_been_author(db: State, user: User) -> Bool {
+  db.slips.count_by(it => it.author, user.id) > 0
+}
+
+// The authors and reviewers of the manuscripts on which the user sees everything.
+pub fn people_on_overseen_slips(db: State, user: User) -> Set<Text> {
+  overseen = all_dossiers(db, user, none).filter(opened => is_insider(opened.party))
+  Set.of(overseen.flat_map(opened => opened.slip().details().author_ids + opened.reviewer_ids))
 }

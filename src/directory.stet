@@ -4,28 +4,33 @@ import text_search
 import server/backend { Tx, User }
 import ../share/roles { Role }
 import ./access
-import ./account
+import ./roster { Person }
 import ./sample_papers { Character }
 import ./slip { Slip }
-import ./state { database }
+import ./state { State }
 
 // Anyone can join under any name, so the address is what tells two people apart.
 pub data Contact { key id: Text, name: Text, email: Text, is_editor: Bool }
 
 export query contacts(user: User, is_for_sample: Bool) -> List<Contact> {
-  access.check_may_name_people(user)
-  var all = database.members()
-    .list().items
-    .filter(member => not member.disabled)
-    .map(member => Contact {
-      id: member.id,
-      name: account.name_of(database.state(), member.id),
-      email: member.name,
-      is_editor: member.role >= Role.editor.rank,
-    })
-
+  var all = roster.list(user).filter_map(contact_for)
   if is_for_sample { all.extend(Character.all.map(made_up_contact)) }
   all.sorted_by(contact => text_search.fold(contact.name))
+}
+
+// Whether the user's lists of people are short, so that they have to find the others by address.
+export query is_list_short(user: User, db: State) -> Bool {
+  access.check_may_name_people(user)
+  access.has_been_author(db, user)
+}
+
+export query find(user: User, address: Text) -> Contact? {
+  contact_for(try roster.find(user, address))
+}
+
+fn contact_for(person: Person) -> Contact? {
+  Person { id, name, email, role, is_disabled, .. } = person
+  if is_disabled { none } else { Contact { id, name, email, is_editor: role is not :member } }
 }
 
 fn made_up_contact(character: Character) -> Contact {

@@ -17,6 +17,7 @@ import server/saved_state
 import ./access
 import ./anonymity
 import ./people
+import ./roster
 import ./routes
 import ./state { database }
 import ./writing
@@ -42,6 +43,9 @@ claim never uses private_rows.Private.new except [
 ]
 
 claim never uses calls.Seen.of
+
+// Every list of people comes from the roster, which gives an author a short one.
+claim never uses members.Members.list except [roster.list]
 
 // A slip knows people by their accounts, so an address keeps its account for good. With a second
 // one, an author would be a stranger to their own paper, and could be shown its reviewers.

@@ -25,7 +25,7 @@ fn happen(cast: Journal, who: Who, event: Event) {
   match event {
     :is_invited => invite(cast, who)
     :accepts => if not is_in { _ = invited(who.name) }
-    :joins => if not is_in and found?.is_disabled != true { _ = joined(who.name) }
+    :joins => if found is none { _ = joined(who.name) }
     :has_invitation_withdrawn => _ = cast.office.post_call(Server.people.withdraw(id))
     :is_sent_the_paper => {
       sending = NewHandover { kind: :sent_for_review, reviewer_ids: [id] }

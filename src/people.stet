@@ -4,16 +4,15 @@
 // Nothing here sets a password or an address, since whoever can do that can sign in as anyone, and
 // read what's private to them. People choose their own passwords, by a link that's mailed to them.
 import calls
-import fields
 import settings
-import server/backend { After, Staff, Tx }
+import server/backend { After, Staff, Tx, User }
 import server/config
 import server/members
 import server/password_reset
-import ./account
 import ./account { UserName }
 import ./account_mail
 import ../share/roles { Role }
+import ./roster { Person }
 import ./state { database, State }
 
 // If the role went to whoever joined first, a stranger could take over a new server. If no admin
@@ -31,28 +30,10 @@ pub fn add_first_admin() {
   )
 }
 
-pub data Person {
-  key id: Text,
-  name: Text,
-  email: Text,
-  role: Role,
-  is_invited: Bool,
-  is_disabled: Bool,
-  may_change: Bool,
-}
+export query list(staff: Staff) -> List<Person> { roster.list(User.of_staff(staff)) }
 
-pub Person is fields.Fields
-
-export query list(staff: Staff) -> List<Person> {
-  database.members().list().items.map(member => Person {
-    id: member.id,
-    name: account.name_of(database.state(), member.id),
-    email: member.name,
-    role: roles.with_rank(member.role),
-    is_invited: member.invited,
-    is_disabled: member.disabled,
-    may_change: member.id != staff.id,
-  })
+export query find(staff: Staff, address: Text) -> Person? {
+  roster.find(User.of_staff(staff), address)
 }
 
 // Adds a member, and mails them a link. Until they've used it, inviting them again sends a new one

@@ -22,7 +22,7 @@ pub const journal: Str = "journal"
 // slip, in tables of its own.
 pub type State {
   pub names: Names = store.Table(),  // by account id
-  pub slips: store.Table<Text, Private<Slip>> = store.Table(),
+  pub slips: store.Table<Text, Private<Slip>, store.InMemory, SlipIndexes> = store.Table(),
   // Reviewer 1's id is first.
   pub reviewers: store.Table<Text, Private<List<Text>>> = store.Table(),
   pub notes: Notes = store.Table(),  // and by an entry's position
@@ -32,6 +32,19 @@ pub type State {
 }
 
 pub State is store.Tables
+
+// Any code can search these, so they say nothing of reviewers. The samples are left out.
+pub data SlipIndexes {
+  author: store.Index<Text>,  // everyone who has ever been listed as one
+}
+
+pub SlipIndexes is store.Indexes<Text, Private<Slip>> {
+  fn add_keys(edit self, _number: Text, stored: Private<Slip>) {
+    saved = stored.read_for_index(@author)
+    if saved.is_sample { return }
+    for id in saved.all_details().flat_map(details => details.author_ids) { @author.add(id) }
+  }
+}
 
 pub const database = saved_state.Database<State>.new()
 

@@ -87,7 +87,8 @@ pub view EditorField(is_sample: Bool, kept: Text? = none) {
   </div>
 }
 
-// Picks several people by typing part of a name or an address.
+// Picks several people by typing part of a name or an address. Someone who isn't on a short list
+// takes their whole address.
 pub view PeopleField(
   label: Str,
   name: HtmlName,
@@ -95,11 +96,12 @@ pub view PeopleField(
   initial: List<Option> = [],
 ) {
   live contacts = Server.directory.contacts(is_sample)
+  live is_short = Server.directory.is_list_short()
   var chosen = initial
   var typed = ""
-  live options = @contacts.map(everyone => {
-    everyone.map(option_for).filter(option => text_search.contains(option.label, @typed))
-  })
+  live address = address_to_find(@typed, @is_short == true)
+  live found = Server.directory.find(@address)
+  live options = @contacts.map(listed => options_for(@typed, listed, @found else none))
 
   // A refusal of the choice is shown in the fieldset that has its name.
   <fieldset class="people-field" name={name}>
@@ -108,13 +110,38 @@ pub view PeopleField(
       id={name}
       name={name}
       placeholder="Type a name"
-      no_options="Nobody has that name. The office can invite them."
+      no_options={
+        if @is_short == true {
+          "Nobody found. Type their whole address, or the office can invite them."
+        } else {
+          "Nobody has that name. The office can invite them."
+        }
+      }
       chosen={@chosen}
       options={@options}
       on.search={@typed = value}
       on.change={@chosen = value}
     />
+    if @is_short == true {
+      <small class="muted">"{why_short} To find anyone else, type their whole address."</small>
+    }
   </fieldset>
+}
+
+pub const why_short: Str = "You've been an author here, so your list of people is kept short. A full one could show who reviews you. Yours has the editors, and the authors and reviewers of the slips that you see in full."
+
+// The server is only asked about what could be an address.
+pub fn address_to_find(typed: Str, is_list_short: Bool) -> Text {
+  if is_list_short and typed.has('@') { typed } else { "" }
+}
+
+fn options_for(typed: Str, listed: [Contact], found: Contact?) -> List<Option> {
+  var options = listed.map(option_for).filter(option => text_search.contains(option.label, typed))
+  if found is some(contact) and not options.any(option => option.value == contact.id) {
+    options.insert(0, option_for(contact))
+  }
+
+  options
 }
 
 fn option_for(contact: Contact) -> Option {
