@@ -55,6 +55,7 @@ fieldset[name=code] { display: contents }
 .form-dialog { width: 32rem }
 .form-dialog > h2 { margin-bottom: 1rem; padding-bottom: .6rem; border-bottom: 3px double var(--rule) }
 .pair { display: grid; grid-template-columns: repeat(auto-fit, minmax(11rem, 1fr)); gap: 1rem }
+.co-authors { display: grid; gap: .4rem; overflow-wrap: anywhere }
 .people-field { display: grid; gap: .4rem; margin: 0; padding: 0; border: 0 }
 
 @media print {

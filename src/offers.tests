@@ -1,9 +1,11 @@
 // Recording handovers through the page.
 import test_tabs { BrowserTab, css, role }
 import server/scenarios { TestClient, wait }
+import ../share/typed { CoAuthors }
 import ./handovers { NewHandover }
 import ./journal { in_review, record, row, sheet_of, submitted, wait_days }
 import ./main { play }
+import ./manuscripts
 
 with scenarios, test_tabs
 
@@ -111,5 +113,64 @@ test "a handover is recorded once, whatever the network does" {
     wait(45s)
     expect tab.texts(css("td.what")) == ["Submitted", "Sent back for fixes"]
     expect tab.count(css("dialog")) == 0
+  })
+}
+
+// The names that the open form warns of.
+fn warned_of(tab: BrowserTab) -> List<Text> { tab.texts(css("dialog .co-authors strong")) }
+
+test "the forms that choose an editor or reviewers warn of typed co-authors, and still save" {
+  set_time_limit(2m)
+  co_authors: CoAuthors = each("Moira Vance, T. Okafor", "", "  ")
+  expected: List<Text> = if co_authors.is_blank() { [] } else { [co_authors] }
+  play(() => {
+    cast = submitted()
+    number = cast.ann.send(Server.manuscripts.submit("Dunes", co_authors))
+    office = cast.office.open_tab("/manuscripts/{number}")
+    office.click("Assign an editor")
+    expect warned_of(office) == expected
+    expect office.has_text(css("dialog"), "the office has to list them as an author first")
+      == not expected.is_empty()
+    office.type("Editor", "Ed (ed@example.com)")
+    office.click("Record it")
+    office.click("Change entry 2")
+    expect warned_of(office) == expected
+
+    wait_days(1)
+    ed = cast.ed.open_tab("/manuscripts/{number}")
+    ed.click("Add a late entry")
+    ed.type("What happened", "Sent for review")
+    expect warned_of(ed) == expected
+    ed.type("Reviewers", "Rae")
+    ed.click(role(:option, "Rae (rae@example.com)"))
+    ed.type("Day it happened", "2027-03-01")
+    ed.type("Reason", "Found in the email")
+    ed.click("Record it")
+
+    ed.click("Send to reviewers")
+    expect warned_of(ed) == expected
+    ed.type("Reviewers", "Sol")
+    ed.click(role(:option, "Sol (sol@example.com)"))
+    ed.click("Record it")
+    expect ed.texts(css(".out dt")) == ["Out with Rae", "Out with Sol"]
+
+    ed.click("Make a decision")
+    expect warned_of(ed).is_empty() and sheet_of(cast.rae, number).typed_co_authors == ""
+  })
+}
+
+test "the warning follows the co-authors as the office amends them" {
+  play(() => {
+    tab = open_slip(submitted().office)
+    for (typed, expected) in [("B. Lin", 1), ("", 0)] {
+      tab.click("Change the title or authors")
+      tab.type("Co-authors who have no account", typed)
+      tab.type("Reason", "The authors asked for it")
+      tab.click("Save the change")
+      tab.click("Add a late entry")
+      tab.type("What happened", "Assigned to an editor")
+      expect warned_of(tab).size == expected
+      tab.click("Cancel")
+    }
   })
 }

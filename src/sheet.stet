@@ -50,6 +50,7 @@ pub data Sheet {
   history: List<HistoryEntry>,
   offers: Offers,
   heading: ShownHeading?,  // only for someone who may amend it
+  typed_co_authors: Text,  // only for someone who chooses its editor or its reviewers
 }
 
 // The days charged, the bars on the timeline and the days beside the lines each come to its age.
@@ -74,6 +75,7 @@ pub fn Sheet.new(names: Names, opened: Dossier, day: Date) -> Sheet {
     stays: drawn(stays),
     reviews: reviews_of(names, opened, day),
     heading: heading_to_amend(names, opened),
+    typed_co_authors: typed_co_authors(opened),
     history: history.history_of(names, opened),
     offers: if opened.is_copy { Offers {} } else { Offers(opened) },
   }
@@ -94,6 +96,10 @@ fn heading_to_amend(names: Names, opened: Dossier) -> ShownHeading? {
   details = opened.slip().details()
   authors = details.author_ids.map(id => Author { id, name: naming.person(names, id) })
   ShownHeading { title: details.title, authors, co_authors: details.co_authors }
+}
+
+fn typed_co_authors(opened: Dossier) -> Text {
+  if parties.is_insider(opened.party) { opened.slip().details().co_authors.trim() } else { "" }
 }
 
 fn lines_of(names: Names, opened: Dossier, day: Date) -> List<SheetLine> {

@@ -4,7 +4,7 @@ import ../../share/words
 import ../../src/corrections { Correction }
 import ../../src/sheet { SheetLine }
 import ../../src/writing { Why }
-import ./form_parts { Buttons, DecisionField, EditorField, FormDialog, NoteField, ReasonField }
+import ./form_parts { Buttons, CoAuthorWarning, DecisionField, EditorField, FormDialog, NoteField, ReasonField }
 import ./layout { Field }
 
 const reasons_to_strike: List<Reason> = [:never_happened, :wrong_person, :other]
@@ -12,6 +12,7 @@ const reasons_to_strike: List<Reason> = [:never_happened, :wrong_person, :other]
 pub view CorrectionForm(
   line: SheetLine,
   is_sample: Bool,
+  typed_co_authors: Str,
   on.correct: (Correction, Why),
   on.strike: Why,
   on.close,
@@ -48,7 +49,10 @@ pub view CorrectionForm(
       } else {
         // allow(unchecked-edit): it's sent with the slip's edition, and refused if that has changed.
         <form on.submit={await on.correct(entered(form))}>
-          if line.kind is :assigned { <EditorField is_sample={is_sample} kept={line.detail}/> }
+          if line.kind is :assigned {
+            <CoAuthorWarning typed={typed_co_authors}/>
+            <EditorField is_sample={is_sample} kept={line.detail}/>
+          }
           if line.decision is not none { <DecisionField chosen={line.decision}/> }
           <div class="pair">
             <Field label="Day it happened" name="on" type="date" value="{line.on}" required/>

@@ -68,6 +68,18 @@ pub view DecisionField(chosen: Decision?) {
   </Choice>
 }
 
+// The register can't know who a typed name is, so it leaves that to whoever is choosing.
+pub view CoAuthorWarning(typed: Str) {
+  if not typed.is_empty() {
+    <div class="alert warning co-authors">
+      <p>"These co-authors are only typed by name: " <strong>{typed}</strong></p>
+      <p>
+        "If any of them has an account, the office has to list them as an author first. Otherwise they could be chosen here, or see the reviewers."
+      </p>
+    </div>
+  }
+}
+
 // In a correction, `kept` names the editor who stays if no other is chosen.
 pub view EditorField(is_sample: Bool, kept: Text? = none) {
   live contacts = Server.directory.contacts(is_sample)

@@ -6,7 +6,7 @@ import ../../src/handovers { NewHandover }
 import ../../src/sheet { Sheet, SheetReview }
 import ../../src/writing { Why }
 import ./form_parts {
-  Buttons, Choice, DecisionField, EditorField, FormDialog, LateFields, NoteField, PeopleField,
+  Buttons, Choice, CoAuthorWarning, DecisionField, EditorField, FormDialog, LateFields, NoteField, PeopleField,
   WhenFields,
 }
 
@@ -55,6 +55,9 @@ pub view HandoverForm(sheet: Sheet, given_kind: Kind?, on.record: (NewHandover, 
         <Choice label="What happened" name="kind" on.change={@kind = Kind.from_name(value)}>
           for late in sheet.offers.late { <option value={late}>{late.label}</option> }
         </Choice>
+      }
+      if @kind is some(:assigned | :sent_for_review) {
+        <CoAuthorWarning typed={sheet.typed_co_authors}/>
       }
       match @kind {
         some(:assigned) => <EditorField is_sample={@is_sample}/>
