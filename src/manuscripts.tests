@@ -1,9 +1,12 @@
 import calls { ExportCall }
+import tasks
 import test_tabs { css, role }
-import server/scenarios { TestClient }
+import server/scenarios { TestClient, kill, start, wait }
 import ./account { joined, signed_in }
-import ./journal { in_review, refusal, row, seen_by, submitted }
-import ./main { play }
+import ./corrections { Correction }
+import ./handovers { NewHandover }
+import ./journal { in_review, march, record, refusal, row, seen_by, submitted, wait_days }
+import ./main { play, play_with }
 import ./offers { open_slip }
 import ./people { invited }
 import ./register
@@ -88,5 +91,85 @@ test "a managing editor is only an author on her own paper, and nothing once she
 
     cast.office.send(listing(cast.office, [cast.ann_id]))
     expect mo.send(Server.register.list(none)).rows.is_empty()
+  })
+}
+
+const too_many: Str =
+  "You've submitted five papers today, which is the limit. Try tomorrow, or write to the office."
+
+// Returns the paper's number, or the words that it's refused with.
+fn try_submitting(author: TestClient) -> Text {
+  author.send(Server.manuscripts.submit("Dunes", "")) catch error { error.message }
+}
+
+test "a sixth paper in a day is refused, but not someone else's, the office's or tomorrow's"
+    with scenarios, test_tabs {
+  play(() => {
+    cast = submitted()
+    wait_days(1)
+    for index in 2..=6 { expect try_submitting(cast.ann) == "MS-000{index}" }
+    record(cast.ann, NewHandover { kind: :withdrawn }, number: "MS-0002")
+    tab = cast.ann.open_tab("/submit")
+    tab.type("Title", "One more")
+    tab.click("Submit")
+    expect tab.is_visible(too_many) and cast.ann.send(Server.register.list(none)).rows.size == 6
+
+    expect try_submitting(cast.rae) == "MS-0007"
+    anns = Heading { title: "By post", author_ids: [cast.ann_id] }
+    expect cast.office.send(Server.manuscripts.enter(anns, none, Why {})) == "MS-0008"
+    wait_days(1)
+    expect try_submitting(cast.ann) == "MS-0009"
+  })
+}
+
+test "a paper still counts once it's backdated or is someone else's, and after a restart"
+    with scenarios {
+  play(() => {
+    cast = submitted()
+    for _ in 2..=5 { _ = try_submitting(cast.ann) }
+    backdated = Correction { on: march(1).plus_days(-9) else never }
+    why = Why { reason: :wrong_day }
+    cast.office.send(Server.corrections.correct(seen_by(cast.office), 1, backdated, why))
+    cast.office.send(listing(cast.office, [cast.rae_id]))
+    kill()
+    start([])
+    expect try_submitting(cast.ann) == too_many
+  })
+}
+
+test "what the office enters doesn't count, but what a managing editor submits does"
+    with scenarios {
+  play(() => {
+    (mo, mo_id) = invited("Mo", :managing_editor)
+    hers = Heading { title: "By post", author_ids: [mo_id] }
+    for _ in 1..=6 { _ = mo.send(Server.manuscripts.enter(hers, none, Why {})) }
+    for index in 7..=11 { expect try_submitting(mo) == "MS-{index.zero_pad(4)}" }
+    expect try_submitting(mo) == too_many
+  })
+}
+
+test "the count starts again at the journal's midnight" with scenarios {
+  play_with(["TZ=JST-9"], () => {
+    ann = joined("ann")  // It's 18:00 there.
+    for _ in 1..=5 { _ = try_submitting(ann) }
+    wait(5h + 50m)
+    expect try_submitting(ann) == too_many
+    wait(20m)
+    for index in 6..=10 { expect try_submitting(ann) == "MS-{index.zero_pad(4)}" }
+    wait(12h)  // A new day has begun in UTC, but not there.
+    expect try_submitting(ann) == too_many
+  })
+}
+
+test "of eight papers that are sent at once, exactly five are saved" with scenarios {
+  play(() => {
+    ann = joined("ann")
+    simulate(only: [], () => {
+      answers = tasks.map_index(8, _ => try_submitting(ann))
+      expect answers.count(answer => answer == too_many) == 3
+    })
+
+    expect ann.send(Server.register.list(none)).rows.size == 5
+    expect try_submitting(joined("bo")) == "MS-0006"
   })
 }

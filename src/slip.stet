@@ -168,6 +168,13 @@ pub fn Slip.has_named_as_editor(self, id: Str) -> Bool {
   @entries.any(entry => entry.change.handover()?.step is some(:assigned(named)) and named == id)
 }
 
+// The account that submitted it, and the day on which that was written down. It's none if the
+// office entered it. No later entry changes this.
+pub fn Slip.submission(self) -> (Text, Date)? {
+  first = try @entries.first()
+  if first.by is :author(id) and not @is_sample { (id, first.written_on) } else { none }
+}
+
 // ## Earlier days
 
 // The slip as it read at the end of a day, or none if it hadn't been opened.

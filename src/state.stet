@@ -1,5 +1,6 @@
 // What the server saves, and the rules that it follows. Rows are held in memory, and each change is
 // synced to a log on disk before the reply is sent.
+import time { Date }
 import server/members
 import server/private_rows { Private, Reader }
 import server/saved_state
@@ -36,6 +37,7 @@ pub State is store.Tables
 // Any code can search these, so they say nothing of reviewers. The samples are left out.
 pub data SlipIndexes {
   author: store.Index<Text>,  // everyone who has ever been listed as one
+  submission: store.Index<(Text, Date)>,
 }
 
 pub SlipIndexes is store.Indexes<Text, Private<Slip>> {
@@ -43,8 +45,11 @@ pub SlipIndexes is store.Indexes<Text, Private<Slip>> {
     saved = stored.read_for_index(@author)
     if saved.is_sample { return }
     for id in saved.all_details().flat_map(details => details.author_ids) { @author.add(id) }
+    if saved.submission() is some(by_and_day) { @submission.add(by_and_day) }
   }
 }
+
+pub const max_papers_a_day = 5
 
 pub const database = saved_state.Database<State>.new()
 
@@ -108,6 +113,15 @@ pub State is saved_state.Stored {
     })
 
     tx.guard_rule("people write only their own entries, in their own name", is_signed)
+
+    // Only a new slip is tested, since an account may have sent more before there was a limit.
+    is_within_limit = slips.all_changes(before.slips, (_, old_row, new_row) => {
+      if old_row is not none { return true }
+      by_and_day = inside(new_row, reader)?.submission() else return true
+      slips.count_by(it => it.submission, by_and_day) <= max_papers_a_day
+    })
+
+    tx.guard_rule("an account submits at most five papers in a day", is_within_limit)
 
     is_dated = slips.all_changes(before.slips, (_, old_row, new_row) => {
       later = inside(new_row, reader) else return true

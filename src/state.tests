@@ -19,6 +19,10 @@ fn broken_on(saved: Slip, user_id: Str, make_edit: fn(edit State)) -> Text {
   put(edit before, saved)
   put_reviewers(edit before, ["rae", "sol"])
   before.notes.put(("1", 1), Private(journal, Text("Ed asked for it")))
+  broken_from(before, user_id, make_edit)
+}
+
+fn broken_from(before: State, user_id: Str, make_edit: fn(edit State)) -> Text {
   role: Role = match user_id {
     "mo" => :managing_editor
     "ed" | "flo" => :editor
@@ -105,6 +109,31 @@ test "only the office can open a slip for someone else, or a sample" {
   expect broken_by("bo", current => put(edit current, opened, "2")) == ""
   opened.is_sample = true
   expect broken_by("bo", current => put(edit current, opened, "2")).contains("their own entries")
+}
+
+// Bo has already submitted this many papers on day 10.
+fn broken_after_submitting(count: Int, make_edit: fn(edit State)) -> Text {
+  var before = State {}
+  for index in 0..count { put(edit before, submitted_by_bo(), "{index}") }
+  broken_from(before, "bo", make_edit)
+}
+
+fn submitted_by_bo() -> Slip {
+  Slip {
+    first_details: Details { title: "Tides", author_ids: ["bo"] },
+    entries: [written(:author("bo"), :recorded(at(10, :submitted), 0))],
+  }
+}
+
+test "an account submits at most five papers in a day" {
+  expect broken_after_submitting(4, current => put(edit current, submitted_by_bo(), "new")) == ""
+  expect broken_after_submitting(5, current => put(edit current, submitted_by_bo(), "new"))
+    .contains("at most five")
+
+  // Papers from before there was a limit can still be written on.
+  var withdrawn = submitted_by_bo()
+  withdrawn.entries.push(written(:author("bo"), :recorded(at(10, :withdrawn), 1)))
+  expect broken_after_submitting(7, current => put(edit current, withdrawn, "6")) == ""
 }
 
 test "an entry can't claim to have been written on another day" {

@@ -136,6 +136,7 @@ pub fn open_slip(
   check_day(on else today, today)
   change = Change.recorded(Handover { step: :submitted, on: on else today }, 0)
   check_reason(change, today, why)
+  if by is :author(id) { check_may_submit(db, id, today) }
 
   db.numbers_issued += 1
   number: Text = "MS-{db.numbers_issued.zero_pad(4)}"
@@ -178,6 +179,14 @@ fn save_note(edit db: State, number: Str, position: Size, note: Str) {
 pub fn check_day(on: Date, today: Date) {
   if on > today { fail calls.invalid("That day hasn't come yet.", field: "on") }
   if on.year < earliest_year { fail calls.invalid("Check the year.", field: "on") }
+}
+
+fn check_may_submit(db: State, id: Str, today: Date) {
+  if db.slips.count_by(it => it.submission, (Text(id), today)) >= state.max_papers_a_day {
+    fail calls.invalid(
+      "You've submitted five papers today, which is the limit. Try tomorrow, or write to the office."
+    )
+  }
 }
 
 fn check_reason(change: Change, today: Date, why: Why) {
