@@ -6,8 +6,8 @@ import ../../src/handovers { NewHandover }
 import ../../src/sheet { Sheet, SheetReview }
 import ../../src/writing { Why }
 import ./form_parts {
-  Buttons, Choice, CoAuthorWarning, DecisionField, EditorField, FormDialog, LateFields, NoteField, PeopleField,
-  WhenFields,
+  Buttons, Choice, CoAuthorWarning, DecisionField, EditorField, FormDialog, LateFields, NoteField,
+  PeopleField, WhenFields,
 }
 
 const max_buttons = 3
