@@ -220,6 +220,10 @@ pub fn check_may_name_people(user: User) {
 
 // Whether they are, or ever were, listed as an author of a real manuscript.
 pub fn has_been_author(db: State, user: User) -> Bool {
+  claim every number: Text {
+    if state.saved_slip(db, number) is some(saved) and state.is_by_author(saved, user.id) { result }
+  }
+
   db.slips.count_by(it => it.author, user.id) > 0
 }
 

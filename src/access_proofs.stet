@@ -125,8 +125,7 @@ pub proof fn author_opens_alike(
 
   if state.saved_slip(db, number) is some(one)
       and state.saved_slip(other, number) is some(another) {
-    same_details(one.entries, another.entries)
-    prove identical(one.all_details(), another.all_details())
+    same_authors(one, another)
     prove every position in 0..one.entries.size {
       identical(unsigned_entry(one.entries, position), unsigned_entry(another.entries, position))
     }
@@ -157,6 +156,14 @@ proof fn same_notes_same_dossier(opened: Original, one: Notes, another: Notes) {
   claim if Dossier(opened, one) returns first and Dossier(opened, another) returns second {
     identical(first, second)
   }
+}
+
+pub proof fn same_authors(one: Slip, another: Slip) {
+  require differ_only_in_signatures(one, another)
+
+  claim identical(one.all_details(), another.all_details())
+
+  same_details(one.entries, another.entries)
 }
 
 proof fn same_details(one: [Entry], another: [Entry]) {

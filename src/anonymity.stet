@@ -2,9 +2,11 @@
 // registers that differ only in a secret.
 import time { Date }
 import server/backend { Now, ServerZone, User }
+import server/members { Member }
 import ./access
 import ./months { Report }
 import ./register { FoundSlip, Register }
+import ./roster
 import ./state { State }
 
 // Every query that reads manuscripts. The page's search reads nothing but the list.
@@ -57,6 +59,45 @@ pub fn author_cannot_tell(
   gets_same_reply(db, other, user, now, zone, question)
 }
 
+// Whoever a real paper's reviewers are, and whichever members were invited or joined meanwhile, its
+// author is given the same list of people.
+pub fn author_cannot_tell_from_people(
+  db: State,
+  other: State,
+  number: Text,
+  user: User,
+  accounts: [Member],
+  other_accounts: [Member],
+) -> ProofOnly<Bool> fails nothing {
+  claim result
+  proved require have_same_papers_but(number, db, other)
+  proved require access.are_alike_for_author(db, other, number, user.id)
+  proved require state.saved_slip(db, number)?.is_sample == false
+  proved require roster.differ_only_in_newcomers(db, other, user, accounts, other_accounts)
+
+  prove every asked: Text { access.opens_alike(db, other, user, asked, none, false) } by {
+    if asked == number {
+      access.author_opens_alike(db, other, user, asked, none, false)
+    } else {
+      access.same_rows_open_alike(db, other, user, asked, none, false)
+    }
+  }
+
+  here = roster.listed_for(db, user, accounts)
+  there = roster.listed_for(other, user, other_accounts)
+  prove state.saved_slip(other, number) is some(another)
+      and state.is_by_author(another, user.id) by {
+    if state.saved_slip(db, number) is some(one)
+        and state.saved_slip(other, number) is some(another) {
+      access.same_authors(one, another)
+    }
+  }
+
+  proof access.lists_alike(db, other, user, none)
+  proof roster.newcomers_change_nothing(db, other, user, accounts, other_accounts)
+  proof_only(here == there)
+}
+
 // Whoever the other reviewers are, whatever is then recorded, corrected or struck out about their
 // reviews, and whatever anyone else typed in a note, a reviewer is sent exactly the same.
 pub fn reviewer_cannot_tell(
@@ -87,8 +128,11 @@ pub fn reviewer_cannot_tell(
 
 // The two registers have the same people and manuscripts, and all but one of those are the same.
 spec fn differ_only_in(number: Text, db: State, other: State) -> Bool {
-  identical(db.names, other.names)
-    and db.sample_loads == other.sample_loads
+  identical(db.names, other.names) and have_same_papers_but(number, db, other)
+}
+
+spec fn have_same_papers_but(number: Text, db: State, other: State) -> Bool {
+  db.sample_loads == other.sample_loads
     and identical(db.slips.all().keys(), other.slips.all().keys())
     and every another: Text {
       another == number or access.have_same_rows(db, other, another)

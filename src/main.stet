@@ -30,6 +30,9 @@ claim never uses private_rows.read_as except [
   state.State.rules,
 ]
 
+// Any code can search an index, so there are only the slips' own, which name no reviewer.
+claim never uses private_rows.Private.read_for_index except [state.SlipIndexes.add_keys]
+
 // A query only ever gets a Dossier, and never the whole slip that it's made from.
 claim never uses access.find_original except [access.dossier, access.all_dossiers, writing.Pen.new]
 

@@ -34,6 +34,11 @@ pub fn find(user: User, address: Str) -> Person? {
 }
 
 pub fn listed_for(db: State, user: User, accounts: [Member]) -> List<Person> {
+  // Someone who has never been an author is given everyone.
+  claim if not access.has_been_author(db, user) {
+    result.map(person => person.id) == accounts.map(member => member.id)
+  }
+
   if not access.has_been_author(db, user) { return accounts.map(it => in_full(db, user, it)) }
   known_ids = access.people_on_overseen_slips(db, user)
   accounts.filter_map(it => on_short_list(db, user, known_ids, it))
@@ -58,5 +63,67 @@ fn in_full(db: State, user: User, member: Member) -> Person {
     is_invited: member.invited,
     is_disabled: member.disabled,
     may_change: member.id != user.id,
+  }
+}
+
+// ## Proofs
+
+// The later accounts are the earlier ones, and then any number of new members who are on no slip
+// that the user oversees. An earlier member may have been invited again, or have accepted.
+pub spec fn differ_only_in_newcomers(
+  db: State,
+  later_db: State,
+  user: User,
+  accounts: [Member],
+  later: [Member],
+) -> Bool {
+  later.size >= accounts.size
+    and every index, member in accounts {
+      differ_only_in_invitation(member, later[index])
+        and identical(db.names.row(member.id), later_db.names.row(member.id))
+    }
+    and every member in later[accounts.size..] {
+      member.role < Role.editor.rank
+        and not access.people_on_overseen_slips(db, user).has(member.id)
+    }
+}
+
+spec fn differ_only_in_invitation(member: Member, later: Member) -> Bool {
+  identical(later, member)
+    or (member.role < Role.editor.rank
+      and member.invited
+      and (later.invited or not later.disabled)
+      and (later.id, later.name, later.role) == (member.id, member.name, member.role))
+}
+
+pub proof fn newcomers_change_nothing(
+  db: State,
+  later_db: State,
+  user: User,
+  accounts: [Member],
+  later: [Member],
+) {
+  require access.has_been_author(db, user) and access.has_been_author(later_db, user)
+  require identical(
+    access.people_on_overseen_slips(db, user),
+    access.people_on_overseen_slips(later_db, user),
+  )
+  require differ_only_in_newcomers(db, later_db, user, accounts, later)
+
+  claim if listed_for(db, user, accounts) returns was
+      and listed_for(later_db, user, later) returns now {
+    was == now
+  }
+
+  if accounts.size < later.size {
+    newcomers_change_nothing(db, later_db, user, accounts, later[..later.size - 1])
+  } else if accounts.size > 0 {
+    newcomers_change_nothing(
+      db,
+      later_db,
+      user,
+      accounts[..accounts.size - 1],
+      later[..later.size - 1],
+    )
   }
 }

@@ -22,6 +22,10 @@ export mutation load(_: Staff, edit db: State, edit tx: Tx, zone: ServerZone) {
   today = calendar.today(tx.now, zone)
   for index, paper in papers {
     invariant writing.keeps_notes(old db.notes, db.notes)
+    invariant every number: Text {
+      identical(db.slips.row(number), (old db.slips).row(number))
+        or state.saved_slip(db, number)?.is_sample == true
+    }
 
     add(edit db, number_of(index), paper, after(today, -paper.days_ago))
   }

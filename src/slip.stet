@@ -164,6 +164,13 @@ pub fn Slip.has_listed_as_author(self, id: Str) -> Bool {
   @all_details().any(details => details.author_ids.has(id))
 }
 
+// Everyone who has ever been listed, perhaps more than once.
+pub fn Slip.all_author_ids(self) -> List<Text> {
+  claim every id: Text { result.has(id) == @has_listed_as_author(id) }
+
+  @all_details().flat_map(details => details.author_ids)
+}
+
 pub fn Slip.has_named_as_editor(self, id: Str) -> Bool {
   @entries.any(entry => entry.change.handover()?.step is some(:assigned(named)) and named == id)
 }

@@ -42,11 +42,34 @@ pub data SlipIndexes {
 
 pub SlipIndexes is store.Indexes<Text, Private<Slip>> {
   fn add_keys(edit self, _number: Text, stored: Private<Slip>) {
+    claim every id: Text {
+      @author.has(id) == ((old @author).has(id) or is_by_author(stored.read_for_index(@author), id))
+    }
+
+    claim every by_and_day: (Text, Date) {
+      @submission.has(by_and_day)
+        == ((old @submission).has(by_and_day)
+          or stored.read_for_index(@author).submission() == by_and_day)
+    }
+
     saved = stored.read_for_index(@author)
     if saved.is_sample { return }
-    for id in saved.all_details().flat_map(details => details.author_ids) { @author.add(id) }
+    author_ids = saved.all_author_ids()
+    for index, id in author_ids {
+      invariant identical(@submission, old @submission)
+      invariant every other: Text {
+        @author.has(other) == ((old @author).has(other) or author_ids[..index].has(other))
+      }
+
+      @author.add(id)
+    }
+
     if saved.submission() is some(by_and_day) { @submission.add(by_and_day) }
   }
+}
+
+pub spec fn is_by_author(saved: Slip, id: Text) -> Bool {
+  not saved.is_sample and saved.has_listed_as_author(id)
 }
 
 pub const max_papers_a_day = 5
@@ -121,7 +144,9 @@ pub State is saved_state.Stored {
       slips.count_by(it => it.submission, by_and_day) <= max_papers_a_day
     })
 
-    tx.guard_rule("an account submits at most five papers in a day", is_within_limit)
+    kept_is_within_limit =
+      tx.keeps_rule("an account submits at most five papers in a day", is_within_limit)
+    proved require kept_is_within_limit
 
     is_dated = slips.all_changes(before.slips, (_, old_row, new_row) => {
       later = inside(new_row, reader) else return true

@@ -151,6 +151,7 @@ pub fn add_sample(edit db: State, number: Str, sample: Slip, notes: [Text], revi
   require sample.is_sample
   claim keeps_notes(old db.notes, db.notes)
   claim (old db.slips).row(number) is none and db.slips.differs_only_at(old db.slips, number)
+  claim state.saved_slip(db, number)?.is_sample == true
 
   db.slips.insert(number, Private(journal, copy sample))
   db.reviewers.put(number, Private<List<Text>>(journal, reviewer_ids))
