@@ -58,9 +58,9 @@ def add_paper(start, author, editor, reviewers):
         call("handovers/record", seen=slip(number)["summary"]["edition"], new=new, why=why)
 
 
-def timed(name):
+def timed(name, **arguments):
     began = time.monotonic()
-    result = call(name)
+    result = call(name, **arguments)
     print(f"{name}: {time.monotonic() - began:.3f} s")
     return result
 
@@ -77,6 +77,14 @@ def check():
     assert len(rows) == MANUSCRIPTS
     assert all(row["charged"] == {"office": 4, "editor": 6, "reviewers": 30, "author": 0} for row in rows)
     assert timed("months/report")["years"][-1] == 2012
+
+    # Once the office has submitted a paper, its list is read off all the other slips.
+    una = invite("una", "member")
+    assert len(timed("people/list")) == 6
+    call("manuscripts/submit", title="The office's own", co_authors="")
+    short = {person["id"] for person in timed("people/list")}
+    assert len(short) == 5 and una not in short
+    assert timed("directory/find", address="Una@Example.com")["id"] == una
 
 
 settings = {
