@@ -20,12 +20,15 @@ The numbers are those of the rules in NOTES.md. The proofs trust Stet's store an
 - **Nothing is lost (2).** No route changes or removes an entry or a note, apart from clearing the samples. A manuscript's history has every entry that its reader may see. One that was corrected or struck out keeps its words, is marked, and is quoted by the entry that replaced it. The words give a handover's kind and day. That they give the right person or decision, or an earlier title, is only tested.
 - **The past is fixed (5),** so long as the server's clock is never set back. A write adds an entry with the journal's date, and never one before the entry above it. The slip then has the same entries for every earlier day as it did, and a new slip has none. This leaves out the samples. Working out the date in the journal's time zone is only tested, and so is what's shown for a past day.
 - **An outdated slip can't be written on (7).** Each write has to name the edition of the slip that its writer saw, and any entry that changes what they may see makes a new edition. That relies on the server's check of corrections, below. A change to someone's name, or a day passing, outdates nothing. That a refused edit saves no part is only tested.
-- **Slips, histories, lists and reports don't tell an author who reviewed them (8).** Whatever their role, someone whose account is listed as an author is sent the same, or refused the same, whoever the reviewers are, whatever others typed in notes, and whichever managing editor wrote about a review. That holds for any past day, and the search reads only that list. It doesn't cover the list of people, from which an editor might guess (see NOTES.md).
+- **Slips, histories, lists and reports don't tell an author who reviewed them (8).** Whatever their role, someone whose account is listed as an author is sent the same, or refused the same, whoever the reviewers are, whatever others typed in notes, and whichever managing editor wrote about a review. That holds for any past day, and the search reads only that list.
+- **Nor does the list of people (8, 12).** Someone who is or was an author of a real paper is given the same list whoever its reviewers are. It stays the same when members who are on none of the slips that she sees in full are invited or join, and when a member's invitation is sent again under the same name, withdrawn or accepted. Who is on a short list, that staff who have never been authors keep the full one, and making a form's choices from the list are only tested.
+- **No route saves an account's sixth paper of a day (14).** A paper counts by the writer and the day of its first entry. That the first five are accepted, and that the office's aren't counted, is only tested.
 - **Reviewers see only their own assignments (10),** unless they're a managing editor or the paper's editor. They're given only the title, and their own entries, notes and reviews. Their slips and lists are the same whoever the other reviewers are, whatever others typed in notes, and whatever is then added about the other reviews. That earlier entries about other reviews leave no trace in their later ones is only tested.
 
 **Checked by the compiler,** for new code too (src/main.stet)
 - Only src/writing.stet can save a slip, a list of reviewers or a note, and only with a `Pen` can it change a slip that's there. The server can't make up the edition that a Pen needs.
-- Only three functions in src/access.stet, and the store's rules, can look inside one. A query gets only its reader's `Dossier`. A mutation's Pen has the whole slip, so what a mutation answers is only tested.
+- Only three functions in src/access.stet, the store's rules, and the index of the slips' authors can look inside one. A query gets only its reader's `Dossier`. A mutation's Pen has the whole slip, so what a mutation answers is only tested.
+- Only src/roster.stet can list the accounts.
 - Nothing removes an account or changes its address, so an address always means the same person on a slip.
 
 **Checked by the server on every write,** and not proved. Tests break each on purpose
@@ -40,10 +43,22 @@ An entry's type also checks that nothing is recorded for a day that hasn't come,
 - Who is a manuscript's editor or reviewer, that its authors can open it, and that a stranger can't.
 - An edit is saved once or not at all when people race, a reply is lost or the server crashes.
 - The refusal of a write tells an author nothing of who reviewed them, and a reviewer nothing of the other reviews. No reply tells an author of a decision that hasn't been sent.
+- The staff find anyone by their whole address, and nobody outside a short list by less (13). Members can't look anyone up.
 - The author's copy that the office prints says no more than the author's own slip.
 - The overdue rules, the report's rows for editors and reviewers, and everything that the page shows.
 
 src/random_days.tests has six people write on one slip at random while its editor changes, and reads the rules off what each of them is sent.
+
+## Limits
+An editor or a managing editor who has been an author gets a short list of people, so that a reviewer who is invited for her paper doesn't appear on it. That leaves these ways to guess:
+- Trying a guessed address shows whether it has an account, and whether that can be named. A managing editor also sees whether its invitation has been accepted.
+- A new editor is visible to all the staff, even one who was invited to review.
+- A managing editor could make herself a second account, which would see the reviewers.
+- Someone who is already on her list is seen to be disabled or enabled, or to be invited again under another name.
+
+A co-author who is only typed by name isn't known to be an author. Until the office lists their account, they can be chosen as the paper's editor or reviewer, keep the full list of people, and as a managing editor can see its reviewers. The forms warn of this, but refuse nothing, and listing them later can't undo what they've seen.
+
+The five papers a day are for each account, and anyone with another address can join again. Setting `anyone_may_join` to false in share/joining.stet leaves only the people who are invited.
 
 ## Stet's parts
 The page uses the starter's look, extra/data_table, and the dialog, toasts, tabs, menus, tooltips and combobox widgets. The slip's lines are a plain table, since they belong to a printed form, have one true order, and mustn't be split into pages. The history doesn't use extra/diff_view, since a correction replaces one short line and both have to stay readable. Nor are its dates widgets/relative_time, since the exact day is the point.

@@ -9,7 +9,7 @@ import ./register { FoundSlip, Register }
 import ./roster
 import ./state { State }
 
-// Every query that reads manuscripts. The page's search reads nothing but the list.
+// Every query that shows manuscripts. The page's search reads nothing but the list.
 pub type Question =
   | slip(number: Text, as_of: Date?, is_authors_copy: Bool)
   | list(as_of: Date?)
