@@ -54,10 +54,12 @@ fn set_up_users(name: Str) -> Customer {
   record(admin, NewHandover { kind: :sent_back }, number: number)
   record(user, NewHandover { kind: :resubmitted }, Why { note: "Fixed by {name}" }, number)
   record(admin, NewHandover { kind: :sent_back }, number: number)
-  record(user, NewHandover { kind: :resubmitted }, number: number)
+  record(user, NewHandover { kind: :resubmitted }, Why { reason: :heard_later }, number)
   change_own_lines(user, number)
   entered = Heading { title: "The other paper of {name}", author_ids: [id_of(admin, name)] }
-  _ = admin.send(Server.manuscripts.enter(entered, none, Why { reason: :other, note: "By post" }))
+  other =
+    admin.send(Server.manuscripts.enter(entered, none, Why { reason: :other, note: "By post" }))
+  take_through_review(admin, other, leaver_id, invited("reviewer-{name}").1)
   retitle(admin, number, "The new paper of {name}")
   Customer {
     people: [user],
@@ -79,6 +81,28 @@ fn change_own_lines(user: TestClient, number: Str) {
   today = user.send(Server.register.list(none)).today
   user.send(Server.corrections.correct(seen, 5, Correction { on: today }, why))
   user.send(Server.corrections.strike(Seen.of(row(user, number).edition), 6, why))
+}
+
+// This gives the leaver a paper to lose, and the test a handover of each kind to copy.
+fn take_through_review(office: TestClient, number: Str, editor_id: Text, reviewer_id: Text) {
+  assigning = NewHandover { kind: :assigned, editor_id }
+  sending = NewHandover { kind: :sent_for_review, reviewer_ids: [reviewer_id] }
+  today = office.send(Server.register.list(none)).today
+  for new in [
+    assigning,
+    NewHandover { kind: :handed_back, on: today },
+    assigning,
+    sending,
+    NewHandover { kind: :declined, seat: 1 },
+    sending,
+    NewHandover { kind: :recalled, seat: 1 },
+    sending,
+    NewHandover { kind: :reported, seat: 1 },
+    NewHandover { kind: :decided, decision: :minor_revision },
+    NewHandover { kind: :letter_sent, decision: :minor_revision },
+  ] {
+    record(office, new, Why { reason: :heard_later }, number)
+  }
 }
 
 fn retitle(office: TestClient, number: Str, title: Title) {
