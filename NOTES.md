@@ -1,9 +1,7 @@
 # Notes
 
 ## Open questions
-Both are left for a later ticket.
-- **Should several entries be saved together?** Here each has to leave a slip that makes sense by itself. So a forgotten round, such as "sent back for fixes" and its new version, can't be entered once later lines stand, and a decision can't be corrected once its letter has gone. The office has to strike out every later line and enter them again.
-- **In what order do one day's handovers go?** Here each goes as late in its day as it fits, and nobody can choose. So an editor's hand-back that's entered after the same day's new assignment is taken for the new editor's. A sending to reviewers that's entered after the same day's withdrawal goes in above it.
+None.
 
 ## Rules that always hold
 1. The days charged to the office, the editor, the reviewers and the author add up to the manuscript's age. A day on which several reviewers have it is charged once.
@@ -20,6 +18,9 @@ Both are left for a later ticket.
 12. An author's lists of people stay the same when a member is invited, joins, or is named to review their paper.
 13. A short list keeps nobody from being named. The staff can find anyone by their whole address.
 14. No account submits more than five papers in one of the journal's days, even if it sends them all at once.
+15. A set of changes is saved whole or not at all, and is exactly what its draft showed.
+16. Nobody ever sees a slip part of the way through a set, today or on an earlier day.
+17. No draft or set tells an author who reviewed them, or a reviewer about another review.
 
 Sample papers are the one exception, to rules 2, 3 and 5: they come with a made-up past, are marked as samples, and can be cleared away.
 
@@ -42,6 +43,24 @@ Members can't list or look up anyone. Editors and managing editors ("the staff")
 - They find anyone else by typing the whole address, in capitals or not. Part of a name or of an address finds nobody outside the list.
 - It doesn't show whether a member has accepted their invitation, or had it withdrawn, since either would change when they're invited again or join (rule 12). People shows that once the whole address is typed. A form goes on offering a listed member whose invitation was withdrawn, and refuses them when it's saved.
 
+## Drafts and sets
+The office and the paper's editor can make several changes in a draft, also on a closed slip, and save them as one set.
+- A draft can add handovers, correct or strike out lines, and move a line within its day, which is a correction. Any line's change can be taken back.
+- An added line, or one given another day, starts last in its day. One that's given its own day back returns to its place.
+- The submission stays first and can't be struck out. A line that's dated before it is marked.
+- A draft needn't make sense along the way. It shows the desk, "since" and the days that it would give, or else marks the first line that would be refused, and says why.
+- A draft is only in its writer's open page. Nobody else sees it, it gives nobody a number or a sight of the paper, and cancelling or leaving it leaves no trace.
+- A set has 1 to 50 changes, one reason, which is required, and one note. A line counts once, and not at all if it ends as it began.
+- Of two lines that change places, only the one that was moved counts. Passing a line that the draft adds, strikes out or brings from another day isn't a move.
+- Only the finished slip is judged, and one bad change refuses the whole set. The checks on days, on people who have left and on authors are those of the single forms.
+- A set can send the paper to someone who is its editor at another time, even today, but not to whoever was its editor then.
+- An editor adds only what they could record, and changes only their own lines. Each line that they write has to be in their own time as editor on the finished slip. As in the single form, they can strike out any line of their own.
+- New reviewers are numbered after the old, in the order of the finished slip.
+- If the slip has changed meanwhile, saving is refused once. The draft stays, over the new slip, and says which changes it has dropped because their lines were replaced.
+- Each change is its own entry, with the set's day, writer, reason and note. The strikings out come first, and the rest follow the finished slip. Other lines keep their entries and writers.
+- The history groups a set as "Saved together", even a set of one, and says that a line was moved, but not past what.
+- Authors see the grouping. If any of a set's entries is about a review, they aren't told which managing editor saved any of it. Reviewers see no grouping.
+
 ## Other rules
 - An editor or a managing editor is only an author on their own paper, so a journal whose only managing editor submits one needs a second to route it.
 - Reviewers don't see who wrote a paper.
@@ -56,7 +75,8 @@ Members can't list or look up anyone. Editors and managing editors ("the staff")
 - A manuscript is overdue after 7 days with the office, 14 with the editor or 28 with any one reviewer. An author has 14 days for fixes, 30 for a minor revision and 60 for a major one.
 - A decision or a withdrawal ends any review that's still out. A report that came before that can still be entered late.
 - A reviewer keeps the same number in every round.
-- A correction can change a line's day, its editor or its decision. For any other mistake, strike the line out and record it afresh. Neither is allowed if a later line would then make no sense.
+- A correction can change a line's day, its editor or its decision. For any other mistake, strike the line out and record it afresh. A single form allows neither if a later line would then make no sense, and then points the office to the draft.
+- A single form puts a handover as late in its day as it fits. Only a draft can choose the order.
 - Once the office has corrected a line, only the office can correct it again. Only the office can correct the day of submission.
 - When an edit is refused as outdated, its form stays open over the new slip, and saving again goes ahead.
 - Someone whose sending was struck out still sees the title, and the office can still find the paper by their name.
@@ -66,7 +86,7 @@ Members can't list or look up anyone. Editors and managing editors ("the staff")
 - A day before the year 2000 is refused as a slip of the keyboard.
 - Authors aren't told which managing editor wrote a line about a review, in case it was the reviewer.
 - An editor can't record a handover, or move one, into a time when someone else was the editor. The office can, and a reviewer can enter their own report.
-- A manuscript's editor can't be named as its reviewer, and no late entry or correction may leave it sent to whoever was then its editor. Someone who has been either can't be listed as its author.
+- A single form can't name a manuscript's editor as its reviewer, and no late entry, correction or set may leave it sent to whoever was then its editor. Someone who has been either can't be listed as its author.
 - Authors and reviewers need accounts. Someone who has been invited can be named on a slip before they accept.
 - An address keeps its account for good. Withdrawing an invitation ends its link, and that address can't join until the office invites it again. It then has the same slips as before.
 - Slips show people's names as they are today. A name only changes if the office invites the person again before they've accepted.
