@@ -92,3 +92,15 @@ test "a reviewer sees only their own assignment, and a stranger sees nothing" {
     expect stranger.is_visible("You have no manuscript with that number.")
   })
 }
+
+test "on a phone, every button is in sight, and a row's last line says when it was written" {
+  play(() => {
+    tab = half_reviewed().office.open_tab("/manuscripts/MS-0001")
+    tab.resize(360, 800)
+    expect not tab.overflows_horizontally(css(".actions"))
+    expect tab.bounding_boxes(css(".actions > button")).all(box => box.x + box.width <= 360.0)
+
+    one_line = tab.bounding_boxes(css("td.happened"))[0].height
+    expect tab.bounding_boxes(css("td.written")).all(box => box.height < 1.5 * one_line)
+  })
+}

@@ -55,5 +55,5 @@
   .lines td.days:not(:empty)::after { content: " d" }
   .lines .what { order: 1; width: 100% }
   .lines .written { order: 2; flex: 1 }
-  .lines .written::before { content: "Written " }
+  .lines .written > div > span::before { content: "Written " }
 }

@@ -8,8 +8,7 @@
 
 @media screen and (width < 46rem) {
   .slip-screen { grid-template-areas: "top top" "viewing viewing" "tabs tabs" "slip slip" }
-  .top.row { flex-wrap: nowrap; overflow-x: auto }
-  .top.row > :global(*) { flex: none }
+  .top.row { gap: .4rem }
   .viewing { column-gap: .75rem; font-size: .8rem }
   .viewing :global(.as-of) { font-size: inherit }
 }
