@@ -1,0 +1,265 @@
+// Several changes to a slip, before they're saved. The page keeps only what was done, as a list of
+// touches, and the server plays those over the slip as it now stands. What comes of that needn't
+// make sense.
+import calls
+import time { Date }
+import ../share/custody { Decision }
+import ../share/kinds { Kind }
+import ./corrections { Correction }
+import ./handover { Handover, Step }
+import ./slip { Change, Line, Slip }
+
+// A line that's on the slip goes by its entry's number. The page numbers those that it adds.
+pub type LineId = entry(Int) | added(Int)
+
+// Each kind reads only the fields that it needs. A reviewer may have no seat yet.
+pub data NewLine {
+  kind: Kind,
+  on: Date,
+  editor_id: Text? = none,
+  reviewer_id: Text? = none,
+  decision: Decision? = none,
+}
+
+// A move names the line that it passes, so that it means the same once the slip has changed.
+pub type Act = add(NewLine) | correct(Correction) | strike | move_above(LineId) | move_below(LineId)
+
+pub data Touch { line: LineId, act: Act }
+
+// `was` is none for a line that the draft adds.
+pub data Row { id: LineId, handover: Handover, was: Line?, is_struck: Bool, is_moved: Bool }
+
+pub fn Row.is_changed(self) -> Bool { @is_struck or @is_moved or @was?.handover != @handover }
+
+// The rows are in the order of the finished slip, with any that are struck out still in place.
+// `reviewer_ids` goes on from the slip's own.
+pub data Draft { rows: List<Row>, reviewer_ids: List<Text> }
+
+pub fn Draft.new(saved: Slip, reviewer_ids: [Text], touches: [Touch]) -> Draft {
+  var layout = Layout(saved)
+  for turn, touch in touches { layout.play(saved, touch, turn) }
+
+  lines = layout.in_order()
+  moved = moved_lines(lines)
+  var rows = List<Row>(), ids: List<Text> = reviewer_ids
+  for line in lines {
+    (step, was): (Step, Line?) = match line.source {
+      :slip(standing, _) => (standing.handover.step, standing)
+      :draft(new) => (step_for(new, edit ids), none)
+    }
+
+    handover = Handover { step: corrected(step, line.says), on: line.says.on }
+    is_moved = moved.has(line.id)
+    rows.push(Row { id: line.id, handover, was, is_struck: line.is_struck, is_moved })
+  }
+
+  Draft { rows, reviewer_ids: ids }
+}
+
+// Someone who is new to the manuscript takes the next seat.
+fn step_for(new: NewLine, edit reviewer_ids: List<Text>) -> Step {
+  match new.kind {
+    :submitted => fail calls.invalid("A slip has only one submission.")
+    :sent_back => :sent_back
+    :assigned => :assigned(new.editor_id else fail calls.invalid("Choose one of the editors."))
+    :handed_back => :handed_back
+    :sent_for_review => :sent_for_review(seat_for(new, edit reviewer_ids))
+    :reported => :reported(seat_for(new, edit reviewer_ids))
+    :declined => :declined(seat_for(new, edit reviewer_ids))
+    :recalled => :recalled(seat_for(new, edit reviewer_ids))
+    :decided => :decided(new.decision else fail calls.invalid("Choose a decision."))
+    :letter_sent => :letter_sent(new.decision else fail calls.invalid("Choose a decision."))
+    :resubmitted => :resubmitted
+    :withdrawn => :withdrawn
+  }
+}
+
+fn seat_for(new: NewLine, edit reviewer_ids: List<Text>) -> handover.Seat {
+  id = new.reviewer_id else fail calls.invalid("Choose a reviewer.")
+  if reviewer_ids.find(id) is some(index) { return index + 1 }
+  reviewer_ids.push(id)
+  reviewer_ids.size
+}
+
+fn corrected(step: Step, correction: Correction) -> Step {
+  match step {
+    :assigned(id) => :assigned(correction.editor_id else id)
+    :decided(decision) => :decided(correction.decision else decision)
+    :letter_sent(decision) => :letter_sent(correction.decision else decision)
+    else => step
+  }
+}
+
+// ## Playing the touches
+
+type Source = slip(line: Line, place: Size) | draft(NewLine)
+
+// `says` is all of its corrections in one. `last_move` is the turn of its last move in its own day.
+data Drafted {
+  id: LineId,
+  source: Source,
+  says: Correction,
+  is_struck: Bool = false,
+  last_move: Size? = none,
+}
+
+fn Drafted.is_submission(self) -> Bool { @source is :slip(_, 0) }
+
+fn Drafted.day_on_slip(self) -> Date? {
+  if @source is :slip(line, _) { line.handover.on } else { none }
+}
+
+// `order` settles the order within each day. A line of the slip that's given another day keeps its
+// old place in it too, and so returns there if it's given its own day back.
+type Layout { lines: Map<LineId, Drafted> = Map(), order: List<(LineId, Date)> = [] }
+
+fn Layout.new(saved: Slip) -> Layout {
+  var layout = Layout {}
+  for place, line in saved.lines() {
+    layout.append(:entry(line.entry + 1), :slip(line, place), line.handover.on)
+  }
+
+  layout
+}
+
+fn Layout.append(edit self, id: LineId, source: Source, on: Date) {
+  @lines[id] = Drafted { id, source, says: Correction { on } }
+  @order.push((id, on))
+}
+
+// A touch of a line that has gone does nothing.
+fn Layout.play(edit self, saved: Slip, touch: Touch, turn: Size) {
+  id = touch.line
+  if touch.act is :add(new) {
+    if id is :entry(_) or @lines.has(id) { fail calls.invalid("The draft already has that line.") }
+    return @append(id, :draft(new), new.on)
+  }
+
+  var line = @lines.get(id) else return
+  match touch.act {
+    :add(_) => never
+    :strike => line.is_struck = true
+    :correct(correction) => @correct(edit line, correction)
+    :move_above(other) => @move(edit line, as_corrected(saved, other), 0, turn)
+    :move_below(other) => @move(edit line, as_corrected(saved, other), 1, turn)
+  }
+
+  @lines[id] = line
+}
+
+fn Layout.correct(edit self, edit line: Drafted, correction: Correction) {
+  (from, to) = (line.says.on, correction.on)
+  if from != to {
+    if from != line.day_on_slip() { @order.retain(slot => slot != (line.id, from)) }
+    if to != line.day_on_slip() { @order.push((line.id, to)) }
+  }
+
+  line.says.on = to
+  if correction.editor_id is some(id) { line.says.editor_id = id }
+  if correction.decision is some(decision) { line.says.decision = decision }
+}
+
+// It does nothing if the other line isn't in the same day.
+fn Layout.move(edit self, edit line: Drafted, other: LineId, offset: Size, turn: Size) {
+  if line.is_submission() or @lines.get(other)?.is_submission() == true {
+    fail calls.invalid("Nothing goes above the submission.")
+  }
+
+  day = line.says.on
+  if other == line.id or not @order.has((other, day)) { return }
+  @order.retain(slot => slot != (line.id, day))
+  @order.insert((@order.find((other, day)) else panic("it's still there")) + offset, (line.id, day))
+  if day == line.day_on_slip() { line.last_move = turn }
+}
+
+// The number that a line has now, if someone has corrected it since the touch was made.
+fn as_corrected(saved: Slip, id: LineId) -> LineId {
+  :entry(first) = id else return id
+  var number = first
+  for position, entry in saved.entries {
+    if entry.change is :corrected(earlier, _, _) and earlier + 1 == number { number = position + 1 }
+  }
+
+  :entry(number)
+}
+
+// An added line that's then struck out leaves nothing behind.
+fn Layout.in_order(self) -> List<Drafted> {
+  var lines = List<Drafted>()
+  for (id, day) in @order {
+    line = @lines[id]
+    if line.says.on == day and not (line.is_struck and id is :added(_)) { lines.push(line) }
+  }
+
+  lines.sorted_by(line => (not line.is_submission(), line.says.on.day_number()))
+}
+
+// ## Which lines count as moved
+
+// A line that stays on the slip, in its own day, with its place before and after.
+data Shift { id: LineId, from: Size, to: Size, last_move: Size? }
+
+fn have_crossed(one: Shift, other: Shift) -> Bool { (one.from < other.from) != (one.to < other.to) }
+
+// Of two lines that have changed places, only one needs an entry. That's one that was moved, and if
+// both were, the one that passed more lines, or else the one that was moved last.
+fn moved_lines(lines: [Drafted]) -> Set<LineId> {
+  var shifts = List<Shift>()
+  for to, line in lines {
+    if line.source is :slip(_, from) and line.says.on == line.day_on_slip() and not line.is_struck {
+      shifts.push(Shift { id: line.id, from, to, last_move: line.last_move })
+    }
+  }
+
+  var still = shifts.filter(shift => shift.last_move is none), moved = Set<LineId>()
+  in_doubt = shifts
+    .filter(shift => shift.last_move is not none)
+    .map(shift => (shifts.count(other => have_crossed(shift, other)), shift))
+  for (_, shift) in in_doubt.sorted_by(((passed, it)) => (passed, it.last_move else 0)) {
+    if still.any(other => have_crossed(shift, other)) {
+      moved.add(shift.id)
+    } else {
+      still.push(shift)
+    }
+  }
+
+  moved
+}
+
+// ## The entries that it takes
+
+// The handovers of the finished slip.
+pub fn Draft.handovers(self) -> List<Handover> {
+  @rows.filter(row => not row.is_struck).map(row => copy row.handover)
+}
+
+// One for each row that has changed, with whether that was moved. The strikings out come first.
+// Each of the rest puts its line just below the row above it, which is by then where it belongs.
+pub fn Draft.changes(self, saved: Slip) -> List<(Change, Bool)> {
+  struck = @rows.filter(row => row.is_struck).filter_map(row => row.was?.entry)
+  var changes = struck.map(entry => (Change.struck(entry), false))
+  var standing = saved.lines().map(line => line.entry).filter(entry => not struck.has(entry))
+  var above: Size? = none
+  for row in @rows {
+    if row.is_struck { continue }
+    replaced = row.was?.entry
+    if not row.is_changed() {
+      above = replaced
+      continue
+    }
+
+    standing.retain(entry => entry != replaced)
+    place = above.map(entry => (standing.find(entry) else panic("that line stands")) + 1) else 0
+    position = saved.entries.size + changes.size
+    standing.insert(place, position)
+    above = position
+    change: Change = match replaced {
+      some(earlier) => :corrected(earlier, row.handover, place)
+      none => :recorded(row.handover, place)
+    }
+
+    changes.push((change, row.is_moved))
+  }
+
+  changes
+}
