@@ -2,8 +2,10 @@
 import calls
 import text_search
 import server/backend { Tx, User }
+import server/members { Member }
 import ../share/roles { Role }
 import ./access
+import ./parties
 import ./roster { Person }
 import ./sample_papers { Character }
 import ./slip { Slip }
@@ -44,45 +46,51 @@ fn made_up_contact(character: Character) -> Contact {
 
 const has_no_account: Str = "One of those people has no account, or has left."
 
-// Returns none for someone who can't be named.
-fn rank_of(tx: Tx, id: Str, is_for_sample: Bool) -> Int? {
+// Returns none for someone who can't be named. `account` is the one that has this id, if any.
+fn rank_of(account: Member?, id: Str, is_for_sample: Bool) -> Int? {
   if is_for_sample and Character.all.first_where(it => it.id() == id) is some(character) {
     return if character.is_editor { Role.editor.rank } else { Role.member.rank }
   }
 
-  member = try tx.members.get(id)
+  member = try account
   if member.disabled { none } else { member.role }
 }
 
 pub fn chosen_editor(tx: Tx, saved: Slip, editor_id: Text?) -> Text {
   id = editor_id else ""
-  if (rank_of(tx, id, saved.is_sample) else Role.member.rank) < Role.editor.rank {
+  check_may_edit(tx.members.get(id), saved, id)
+  id
+}
+
+pub fn check_may_edit(account: Member?, saved: Slip, id: Str) {
+  if (rank_of(account, id, saved.is_sample) else Role.member.rank) < Role.editor.rank {
     fail calls.invalid("Choose one of the editors.", field: "editor_id")
   }
 
   if saved.has_listed_as_author(id) {
     fail calls.invalid("An author can't edit their own paper.", field: "editor_id")
   }
-
-  id
 }
 
 pub fn check_reviewer(tx: Tx, saved: Slip, id: Str) {
-  problem: Str? = if rank_of(tx, id, saved.is_sample) is none {
-    has_no_account
-  } else if saved.has_listed_as_author(id) {
-    "An author can't review their own paper."
-  } else if saved.route().editor_id == id {
-    "Its editor can't also be its reviewer."
-  } else {
-    none
+  check_may_review(tx.members.get(id), saved, id)
+  if saved.route().editor_id == id {
+    fail calls.invalid(parties.editor_cannot_review, field: "reviewer_ids")
+  }
+}
+
+pub fn check_may_review(account: Member?, saved: Slip, id: Str) {
+  if rank_of(account, id, saved.is_sample) is none {
+    fail calls.invalid(has_no_account, field: "reviewer_ids")
   }
 
-  if problem is some(message) { fail calls.invalid(message, field: "reviewer_ids") }
+  if saved.has_listed_as_author(id) {
+    fail calls.invalid("An author can't review their own paper.", field: "reviewer_ids")
+  }
 }
 
 pub fn check_author(tx: Tx, id: Str) {
-  if rank_of(tx, id, is_for_sample: false) is none {
+  if rank_of(tx.members.get(id), id, is_for_sample: false) is none {
     fail calls.invalid(has_no_account, field: "author_ids")
   }
 }

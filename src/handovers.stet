@@ -33,7 +33,7 @@ export mutation record(
 ) {
   var pen = Pen(db, tx, zone, user, seen)
   if not parties.may_record_kind(pen.party, new.kind) {
-    fail calls.forbidden("That handover isn't yours to record.")
+    fail calls.forbidden(parties.not_yours_to_record)
   }
 
   on = new.on else pen.today

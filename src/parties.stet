@@ -4,6 +4,15 @@ import ../share/roles { Role }
 import ./handover { Seat, Step }
 import ./slip { Change, Entry, Party, Slip }
 
+// What a single form and a draft both say when they refuse a change.
+pub const not_yours_to_record: Str = "That handover isn't yours to record."
+pub const not_yours_to_change: Str = "That line isn't yours to change. Ask the office."
+pub const not_in_your_time: Str = "You weren't its editor then. Ask the office."
+pub const editor_cannot_review: Str = "Its editor can't also be its reviewer."
+
+pub const keeps_its_submission: Str =
+  "Every slip starts with a submission. Record a withdrawal instead."
+
 // Being an author comes before any role. Reviewer 1 is the first of `reviewer_ids`.
 pub fn party_of(saved: Slip, reviewer_ids: [Text], user_id: Str, rank: Int) -> Party? {
   if saved.has_listed_as_author(user_id) {
@@ -110,7 +119,8 @@ pub fn makes_editor_a_reviewer(earlier: Slip, later: Slip, reviewer_ids: [Text])
   sendings_to_editor(later, reviewer_ids).any(entry => not already.has(entry))
 }
 
-fn sendings_to_editor(saved: Slip, reviewer_ids: [Text]) -> List<Size> {
+// The entries whose lines send it to whoever was then its editor.
+pub fn sendings_to_editor(saved: Slip, reviewer_ids: [Text]) -> List<Size> {
   var editor_id: Text? = none, entries = List<Size>()
   for line in saved.lines() {
     if line.handover.step is :assigned(id) { editor_id = id }

@@ -97,7 +97,7 @@ pub fn Route.is_out_with(self, seat: Seat) -> Bool {
   @open_reviews.any(review => review.seat == seat)
 }
 
-fn Route.follow(edit self, handover: Handover) {
+pub fn Route.follow(edit self, handover: Handover) {
   claim if succeeds {
     (old @stage).desk is not none
       and @submitted_on == old @submitted_on

@@ -85,14 +85,14 @@ pub fn Pen.write(edit self, edit db: State, change: Change, why: Why) {
   }
 
   if not parties.is_in_their_time(@party, @slip, change) {
-    fail calls.forbidden("You weren't its editor then. Ask the office.")
+    fail calls.forbidden(parties.not_in_your_time)
   }
 
   check_reason(change, @today, why)
   var written = copy @slip
   written.entries.push(Entry { change, by: @party, written_on: @today, reason: why.reason })
   if parties.makes_editor_a_reviewer(@slip, written, @reviewer_ids) {
-    fail calls.invalid("Its editor can't also be its reviewer.")
+    fail calls.invalid(parties.editor_cannot_review)
   }
 
   save_note(edit db, @number, @slip.entries.size, why.note)
@@ -207,13 +207,17 @@ pub fn Pen.refusal(self, misfit: Misfit, attempted: Handover?) -> CallError {
     return calls.invalid("That doesn't fit the days on which you had the manuscript.")
   }
 
-  Handover { step, on } = misfit.handover
-  line: Text = "“{step.kind().label}” on {words.date(on)}"
   if misfit.handover != attempted {
+    line = quoted(misfit.handover)
     return calls.invalid("{line} would then make no sense. Correct or strike out that line first.")
   }
 
-  submitted_on = @slip.route().submitted_on
+  why_not(misfit, @slip.route().submitted_on)
+}
+
+// Says why a line doesn't follow from those above it.
+pub fn why_not(misfit: Misfit, submitted_on: Date) -> CallError {
+  Handover { step, on } = misfit.handover
   if step is not :submitted and on < submitted_on {
     return calls.invalid("It wasn't submitted until {words.date(submitted_on)}.", field: "on")
   }
@@ -224,6 +228,10 @@ pub fn Pen.refusal(self, misfit: Misfit, attempted: Handover?) -> CallError {
     :sent_for_review(_) if misfit.stage is :in_review => "That reviewer already had it."
     _ if step.seat() is not none and misfit.stage is :in_review =>
       "That reviewer didn't have it then."
-    else => "{line} doesn't fit: the slip then said “{misfit.stage.label}”."
+    else => "{quoted(misfit.handover)} doesn't fit: the slip then said “{misfit.stage.label}”."
   })
+}
+
+pub fn quoted(handover: Handover) -> Text {
+  "“{handover.step.kind().label}” on {words.date(handover.on)}"
 }

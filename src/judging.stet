@@ -1,0 +1,76 @@
+// Whether a draft could be saved. Only its finished slip is judged, a line at a time from the top.
+// The draft's screen and the saving of its set both ask here, so they can't disagree.
+import calls { CallError }
+import time { Date }
+import server/members { Member }
+import ./directory
+import ./draft { Draft, Row }
+import ./parties
+import ./route { Route }
+import ./slip { Party, Slip }
+import ./writing
+
+// `accounts` has those of the people whom the draft names.
+pub data Judge { saved: Slip, party: Party, today: Date, accounts: List<Member> }
+
+// The first row that would be refused.
+pub data Fault { row: Row, refusal: CallError }
+
+// Returns the finished slip's route, or fails with a Fault.
+pub fn Judge.follow(self, made: Draft) -> Route {
+  // As with a single form, a slip from before there was this rule can still be written on.
+  excused = parties.sendings_to_editor(@saved, made.reviewer_ids)
+
+  first = made.rows[0]
+  var course = Route.of(first.handover, []) catch _ { panic("the submission stays first") }
+  for index, row in made.rows {
+    {
+      if row.is_changed() { @check_change(row, made.reviewer_ids, course.editor_id) }
+      if index > 0 and not row.is_struck {
+        is_excused = not row.is_changed() and excused.any(entry => entry == row.was?.entry)
+        if not is_excused { check_not_sent_to_editor(row, made.reviewer_ids, course) }
+        course.follow(row.handover) catch misfit { fail writing.why_not(misfit, first.handover.on) }
+      }
+    } catch refusal {
+      fail Fault { row, refusal }
+    }
+  }
+
+  course
+}
+
+// `editor_id` is the editor that the finished slip has just above this row.
+fn Judge.check_change(self, row: Row, reviewer_ids: [Text], editor_id: Text?) {
+  step = row.handover.step
+  if row.was is some(line) {
+    if not parties.may_replace(@party, @saved.entries[line.entry]) {
+      fail calls.forbidden(parties.not_yours_to_change)
+    }
+  } else if not parties.may_record(@party, step) {
+    fail calls.forbidden(parties.not_yours_to_record)
+  }
+
+  if row.is_struck {
+    if step is :submitted { fail calls.invalid(parties.keeps_its_submission) }
+    return
+  }
+
+  writing.check_day(row.handover.on, @today)
+  if @party is :editor(id) and editor_id != id { fail calls.forbidden(parties.not_in_your_time) }
+
+  // Someone who has left can stay on a line, but can't be put on one.
+  if row.was?.handover.step == step { return }
+  if step is :assigned(id) { directory.check_may_edit(@account(id), @saved, id) }
+  if step is :sent_for_review(seat) {
+    id = reviewer_ids[seat - 1]
+    directory.check_may_review(@account(id), @saved, id)
+  }
+}
+
+fn Judge.account(self, id: Str) -> Member? { @accounts.first_where(member => member.id == id) }
+
+fn check_not_sent_to_editor(row: Row, reviewer_ids: [Text], so_far: Route) {
+  if row.handover.step is :sent_for_review(seat) and so_far.editor_id == reviewer_ids[seat - 1] {
+    fail calls.invalid(parties.editor_cannot_review)
+  }
+}
