@@ -8,6 +8,7 @@ pub table Reason  | label: Str {
   wrong_day       | "The day was wrong"
   wrong_person    | "The person was wrong"
   wrong_decision  | "The decision was wrong"
+  wrong_order     | "The order was wrong"
   never_happened  | "It didn't happen"
   mistyped        | "It was mistyped"
   authors_request | "The authors asked for it"

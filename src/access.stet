@@ -88,7 +88,7 @@ fn Original.authors_copy(take self) -> Original {
 }
 
 // Someone from the office may be a reviewer themselves. So authors aren't told which of them wrote
-// a line about a review.
+// a line about a review, or any of a set that has one.
 fn Original.unsigned(take self) -> Original {
   claim result.party == @party and result.slip.entries.size == @slip.entries.size
   claim every position, entry in @slip.entries {
@@ -102,7 +102,7 @@ fn Original.unsigned(take self) -> Original {
 
 fn unsigned_entry(entries: [Entry], position: Size) -> Entry {
   entry = entries[position]
-  is_hidden = entry.by is :office(_) and slip.last_entrys_seat(entries[..position + 1]) is not none
+  is_hidden = entry.by is :office(_) and slip.comes_with_a_review(entries, position)
   if is_hidden { Entry { ..entry, by: :office("") } } else { entry }
 }
 

@@ -24,7 +24,8 @@ pub type Assignment {
   claim every entry in @entries { is_only_theirs(entry) }
   claim every line in @lines { line.handover.step.seat() == only_seat }
 
-// It names no other seat, no author and no decision, and has no place among the other lines.
+// It names no other seat, no author and no decision, has no place among the other lines, and isn't
+// in a set.
 spec fn is_only_theirs(entry: Entry) -> Bool {
   is_about_them = match entry.change {
     :recorded(handover, place) | :corrected(_, handover, place) =>
@@ -33,7 +34,7 @@ spec fn is_only_theirs(entry: Entry) -> Bool {
     :amended(_) => false
   }
 
-  is_about_them and if entry.by is :reviewer(seat) { seat == only_seat }
+  is_about_them and entry.set_start is none and if entry.by is :reviewer(seat) { seat == only_seat }
 }
 
 pub fn Assignment.new(saved: Slip, seat: Seat) -> Assignment {
@@ -72,7 +73,8 @@ fn bears_on(step: Step, seat: Seat) -> Bool {
 
 fn index_in(own: [Size], position: Size) -> Size { own.count(other => other < position) }
 
-// A line's place would count the lines above it, so that's left out.
+// A line's place would count the lines above it, and a set would tell of other entries, so both are
+// left out.
 fn renumbered(entry: Entry, own: [Size]) -> Entry {
   change: Change = match entry.change {
     :recorded(handover, _) => :recorded(reseated(handover), 0)
@@ -85,6 +87,7 @@ fn renumbered(entry: Entry, own: [Size]) -> Entry {
     ..entry,
     change,
     by: if entry.by is :reviewer(_) { :reviewer(only_seat) } else { entry.by },
+    set_start: none,
   }
 }
 

@@ -1,6 +1,7 @@
 // The tests behind `State.rules`, on rows that it has opened.
 import time
 import server/saved_state { Tx }
+import ../share/limits
 import ../share/roles { Role }
 import ./parties
 import ./slip { Entry, Slip }
@@ -51,6 +52,18 @@ pub fn is_in_order(earlier: Slip?, later: Slip) -> Bool {
   }
 
   true
+}
+
+// A set is all that one write adds to a slip, so nothing can be added to it later. Its entries have
+// one writer, one day and one reason.
+pub fn saves_sets_whole(earlier: Slip?, later: Slip) -> Bool {
+  added = new_entries(earlier, later)
+  if added.all(entry => entry.set_start is none) { return true }
+  (first, start) = (added[0], earlier?.entries.size else 0)
+  added.size <= limits.max_changes and first.reason is not none and added.all(entry => {
+    (entry.set_start, entry.by, entry.written_on, entry.reason)
+      == (some(start), first.by, first.written_on, first.reason)
+  })
 }
 
 fn new_entries(earlier: Slip?, later: Slip) -> List<Entry> {

@@ -38,8 +38,16 @@ pub fn Change.details(self) -> Details? {
   if self is :amended(details) { details } else { none }
 }
 
-pub data Entry { change: Change, by: Party, written_on: Date, reason: Reason? = none }
-  where is_in_the_past(change, written_on) and (reason is not none or is_timely(change, written_on))
+// Entries that were saved together have the position of the first of them as their `set_start`.
+// `is_moved` marks a correction that gave its line another place in the same day.
+pub data Entry {
+  change: Change,
+  by: Party,
+  written_on: Date,
+  reason: Reason? = none,
+  set_start: Size? = none,
+  is_moved: Bool = false,
+} where is_in_the_past(change, written_on) and (reason is not none or is_timely(change, written_on))
 
 fn is_in_the_past(change: Change, today: Date) -> Bool {
   (change.handover()?.on else today) <= today
@@ -145,6 +153,19 @@ pub fn last_entrys_seat(entries: [Entry]) -> Seat? {
   change = (try entries.last()).change
   subject = if change is :struck(earlier) { (try entries.get(earlier)).change } else { change }
   subject.handover()?.step.seat()
+}
+
+// Whether this entry is about a review, or was saved together with one that is.
+pub fn comes_with_a_review(entries: [Entry], position: Size) -> Bool {
+  start =
+    entries[position].set_start else return last_entrys_seat(entries[..position + 1]) is not none
+  for other, entry in entries {
+    if entry.set_start == start and last_entrys_seat(entries[..other + 1]) is not none {
+      return true
+    }
+  }
+
+  false
 }
 
 // ## The title and the authors

@@ -69,6 +69,18 @@ test "the latest title stands, and someone who was once an author is remembered"
   expect tides.has_listed_as_author(each("ann", "bo")) and not tides.has_listed_as_author("cy")
 }
 
+test "an entry comes with a review if any of its own set is about one" {
+  var tides = slip_with([(1, :assigned("ed")), (2, :sent_for_review(1))])
+  for change in [Change.struck(2), :struck(1), :recorded(at(3, :sent_back), 1)] {
+    write(edit tides, change, 5)
+  }
+
+  (tides.entries[3].set_start, tides.entries[4].set_start) = (3, 3)
+  tides.entries[5].set_start = 5
+  expect List.filled_by(6, position => comes_with_a_review(tides.entries, position))
+    == [false, false, true, true, true, false]
+}
+
 const some_steps: List<Step> = [
   :assigned("ed"),
   :assigned("flo"),

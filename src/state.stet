@@ -162,6 +162,13 @@ pub State is saved_state.Stored {
 
     tx.guard_rule("an entry is never dated before the one above it", is_in_order)
 
+    saves_sets_whole = slips.all_changes(before.slips, (_, old_row, new_row) => {
+      later = inside(new_row, reader) else return true
+      rules.saves_sets_whole(inside(old_row, reader), later)
+    })
+
+    tx.guard_rule("a set is saved in one go, with one writer, day and reason", saves_sets_whole)
+
     makes_sense = slips.all_changes(before.slips, (_, _, new_row) => {
       inside(new_row, reader)?.makes_sense() else true
     })

@@ -148,6 +148,33 @@ test "an entry isn't dated before the one above it" {
   expect broken_by_adding("mo", longer, written(:office("mo"), :struck(2), 9)).contains("above it")
 }
 
+// Mo sends it back to Rae and has her report, over and over, in one write.
+fn broken_by_set(size: Int, change_last: fn(edit Entry)) -> Text {
+  var longer = in_review()
+  for index in 0..size {
+    step: Step = if index % 2 == 0 { :reported(1) } else { :sent_for_review(1) }
+    entry = written(:office("mo"), :recorded(at(5, step), 4 + index))
+    longer.entries.push(Entry { ..entry, set_start: 4 })
+  }
+
+  change_last(edit longer.entries[3 + size])
+  broken_by("mo", current => put(edit current, longer))
+}
+
+test "a set is saved in one go, with one writer, day and reason" {
+  expect broken_by_set(each(1, 50), _ => {}) == ""
+  for refusal in [
+    broken_by_set(51, _ => {}),
+    broken_by_set(2, last => { last.set_start = none }),
+    broken_by_set(2, last => { last.set_start = 5 }),
+    broken_by_set(1, last => { last.set_start = 3 }),
+    broken_by_set(2, last => { last.reason = :wrong_day }),
+    broken_by_set(2, last => { last.written_on = day(11) }),
+  ] {
+    expect refusal.contains("in one go")
+  }
+}
+
 test "a note can't be added to an old entry, or be left waiting for a new one" {
   key = (Text("1"), each(-1, 0, 3, 4))
   refusal = broken_by("mo", current => current.notes.put(key, Private(journal, Text("By the way"))))

@@ -1,0 +1,2 @@
+// The most changes that can be saved together.
+pub const max_changes = 50
