@@ -4,7 +4,9 @@ import server/scenarios { TestClient, anonymous }
 import server/two_worlds
 import ../share/typed { Title }
 import ./account { joined, signed_in }
+import ./annika { saving }
 import ./corrections { Correction }
+import ./draft { adding, NewLine }
 import ./handovers { NewHandover }
 import ./journal { record, row, sheet_of, wait_days }
 import ./main { play }
@@ -61,12 +63,13 @@ fn set_up_users(name: Str) -> Customer {
     admin.send(Server.manuscripts.enter(entered, none, Why { reason: :other, note: "By post" }))
   take_through_review(admin, other, leaver_id, invited("reviewer-{name}").1)
   retitle(admin, number, "The new paper of {name}")
+  save_a_set(admin, other)
   Customer {
     people: [user],
     staff: [copy admin],  // They may see every user's data.
     staff_only: [
       "/_calls/people/*", "/_calls/directory/*", "/_calls/samples/*", "/_calls/months/*",
-      "/_calls/manuscripts/enter", "/_calls/manuscripts/amend",
+      "/_calls/manuscripts/enter", "/_calls/manuscripts/amend", "/_calls/sets/*",
     ],
     refused: [(signed_out, "/_calls/account/me"), (editor, "/_calls/people/*")],
     leavers: [(leaver, admin.new_call(Server.people.set_disabled(leaver_id, true)))],
@@ -103,6 +106,13 @@ fn take_through_review(office: TestClient, number: Str, editor_id: Text, reviewe
   ] {
     record(office, new, Why { reason: :heard_later }, number)
   }
+}
+
+fn save_a_set(office: TestClient, number: Str) {
+  today = office.send(Server.register.list(none)).today
+  office.send(
+    saving(office, [adding(1, NewLine { kind: :resubmitted, on: today })], number: number)
+  )
 }
 
 fn retitle(office: TestClient, number: Str, title: Title) {

@@ -90,6 +90,37 @@ fn corrected(step: Step, correction: Correction) -> Step {
   }
 }
 
+pub fn Draft.change_count(self) -> Size { @rows.count(row => row.is_changed()) }
+
+// The lines that these touches had changed, and that have since been corrected or struck out.
+pub fn dropped_lines(saved: Slip, reviewer_ids: [Text], touches: [Touch]) -> List<Line> {
+  touched = Set.of(touches.map(touch => touch.line))
+  var dropped = List<Line>()
+  for position, entry in saved.entries {
+    id = LineId.entry((entry.change.replaces() else continue) + 1)
+    if not touched.has(id) { continue }
+    rows = Draft(saved.before_entry(position), reviewer_ids, touches).rows
+    if rows.first_where(row => row.id == id and row.is_changed())?.was is some(line) {
+      dropped.push(line)
+    }
+  }
+
+  dropped
+}
+
+// Everyone whom the touches would put on a line.
+pub fn people_named(touches: [Touch]) -> Set<Text> {
+  Set.of(touches.flat_map(touch => {
+    ids: List<Text?> = match touch.act {
+      :add(new) => [new.editor_id, new.reviewer_id]
+      :correct(correction) => [correction.editor_id]
+      else => []
+    }
+
+    ids.filter_map(id => id)
+  }))
+}
+
 // ## Playing the touches
 
 type Source = slip(line: Line, place: Size) | draft(NewLine)

@@ -85,6 +85,15 @@ test "a move still passes a line that someone else has since corrected" {
   expect numbers(drafted([moving_above(3, 2)], corrected_since).rows) == [1, 3, 4]
 }
 
+test "a change is dropped once its line has been replaced, unless it had come to nothing" {
+  var changed = sent_to_three()
+  write(edit changed, changed.correcting(3, at(3, :sent_for_review(2))), 9)
+  write(edit changed, changed.striking(4), 9)
+  touches = [redating(4, day(1)), redating(5, day(1)), redating(5, day(2)), redating(6, day(7))]
+  expect dropped_lines(changed, [], touches).map(line => line.entry + 1) == [4]
+  expect numbers(drafted(touches, changed).rows.filter(row => row.is_changed())) == [6]
+}
+
 test "new reviewers are numbered after the old, in the order of the finished slip" {
   to = NewLine { kind: :sent_for_review, on: day(4), reviewer_id: "uma" }
   made = drafted([

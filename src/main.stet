@@ -40,6 +40,7 @@ claim never uses access.find_original except [access.dossier, access.all_dossier
 // that the caller saw, which the server can't make up for them.
 claim never uses private_rows.Private.new except [
   writing.Pen.write,
+  writing.Pen.write_set,
   writing.Pen.seat,
   writing.open_slip,
   writing.add_sample,

@@ -93,6 +93,8 @@ pub fn may_replace(party: Party, entry: Entry) -> Bool {
 
 pub fn may_amend(party: Party) -> Bool { party is :office(_) }
 
+pub fn may_draft(party: Party) -> Bool { is_insider(party) }
+
 // What happened under an earlier editor isn't a later one's to record.
 pub fn is_in_their_time(party: Party, saved: Slip, change: Change) -> Bool {
   if party is not :editor(id) { return true }

@@ -12,6 +12,7 @@ import ./people
 import ./register
 import ./reset
 import ./samples
+import ./sets
 import ./state { database }
 
 pub fn config() -> http.Config { http.Config {} }
@@ -28,6 +29,7 @@ pub fn add(edit router: backend.Router) {
   register.add_routes(edit router)
   reset.add_routes(edit router)
   samples.add_routes(edit router)
+  sets.add_routes(edit router)
   backend.add_sign_out(edit router, database)
   router.background(() => account_mail.send_codes(database))
   router.background(() => account_mail.send_links(database))

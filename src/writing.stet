@@ -88,7 +88,7 @@ pub fn Pen.write(edit self, edit db: State, change: Change, why: Why) {
     fail calls.forbidden(parties.not_in_your_time)
   }
 
-  check_reason(change, @today, why)
+  check_reason(why, is_needed: not slip.is_timely(change, @today))
   var written = copy @slip
   written.entries.push(Entry { change, by: @party, written_on: @today, reason: why.reason })
   if parties.makes_editor_a_reviewer(@slip, written, @reviewer_ids) {
@@ -96,6 +96,44 @@ pub fn Pen.write(edit self, edit db: State, change: Change, why: Why) {
   }
 
   save_note(edit db, @number, @slip.entries.size, why.note)
+  db.slips.put(@number, Private(journal, copy written))
+  @slip = written
+}
+
+// Writes a draft's changes, each with whether it moved its line. The draft has to have been judged.
+pub fn Pen.write_set(edit self, edit db: State, changes: [(Change, Bool)], why: Why) {
+  // The slip gains an entry for each, all in the writer's name and with today's date and the one
+  // reason, and that's what is saved. Otherwise it gains none.
+  claim (@number, @party, @today) == old (@number, @party, @today) and @slip.continues(old @slip)
+  claim if succeeds {
+    start = (old @slip).entries.size
+    @slip.entries.size == start + changes.size
+      and why.reason is not none
+      and state.saved_slip(db, @number) == @slip
+      and every index, (change, is_moved) in changes {
+        @slip.entries[start + index]
+          == Entry { change, by: @party, written_on: @today, reason: why.reason, set_start: start, is_moved }
+      }
+  } else {
+    identical(db.slips, old db.slips)
+  }
+
+  claim db.slips.differs_only_at(old db.slips, @number)
+  claim keeps_notes(old db.notes, db.notes)
+
+  // It reads for every earlier day just as it did, and for every other with all of the set.
+  claim every day: Date {
+    @slip.as_of(day) == if day < @today { (old @slip).as_of(day) } else { @slip.before_entry(@slip.entries.size) }
+  }
+
+  check_reason(why, is_needed: true)
+  start = @slip.entries.size
+  var written = copy @slip
+  for (change, is_moved) in changes {
+    save_note(edit db, @number, written.entries.size, why.note)
+    written.entries.push(Entry { change, by: @party, written_on: @today, reason: why.reason, set_start: start, is_moved })
+  }
+
   db.slips.put(@number, Private(journal, copy written))
   @slip = written
 }
@@ -135,7 +173,7 @@ pub fn open_slip(
   today = calendar.today(tx.now, zone)
   check_day(on else today, today)
   change = Change.recorded(Handover { step: :submitted, on: on else today }, 0)
-  check_reason(change, today, why)
+  check_reason(why, is_needed: not slip.is_timely(change, today))
   if by is :author(id) { check_may_submit(db, id, today) }
 
   db.numbers_issued += 1
@@ -190,8 +228,8 @@ fn check_may_submit(db: State, id: Str, today: Date) {
   }
 }
 
-fn check_reason(change: Change, today: Date, why: Why) {
-  if why.reason is none and not slip.is_timely(change, today) {
+fn check_reason(why: Why, is_needed: Bool) {
+  if why.reason is none and is_needed {
     fail calls.invalid("Choose a reason.", field: "reason")
   }
 

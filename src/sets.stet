@@ -1,0 +1,77 @@
+// Saving a draft's changes together, as one set.
+import calls { Seen }
+import server/backend { ServerZone, Tx, User }
+import server/members { Member, Members }
+import ../share/limits
+import ./draft { Draft, Touch }
+import ./edition { Edition }
+import ./judging { Judge }
+import ./parties
+import ./slip { Party, Slip }
+import ./state { State }
+import ./writing { Pen, Why }
+
+export mutation save(
+  user: User,
+  edit db: State,
+  edit tx: Tx,
+  zone: ServerZone,
+  seen: Seen<Edition>,
+  touches: List<Touch>,
+  why: Why,
+) {
+  var pen = Pen(db, tx, zone, user, seen)
+  check_may_draft(pen.party)
+  check_lines_stand(pen, touches)
+
+  made = Draft(pen.slip, pen.reviewer_ids, touches)
+  check_size(made.change_count())
+  accounts = accounts_named(tx.members, touches)
+  judge = Judge { saved: pen.slip, party: pen.party, today: pen.today, accounts }
+  _ = judge.follow(made) catch fault {
+    message: Text = "{writing.quoted(fault.row.handover)} can't be saved. {fault.refusal.message}"
+    fail calls.CallError { ..fault.refusal, message, field: none }
+  }
+
+  for id in made.reviewer_ids { _ = pen.seat(edit db, id) }
+  pen.write_set(edit db, made.changes(pen.slip), why)
+}
+
+fn check_may_draft(party: Party) {
+  if not parties.may_draft(party) {
+    fail calls.forbidden("Only the office and its editor can make several changes.")
+  }
+}
+
+// A draft drops such a change and says so, but a set mustn't be saved without it unannounced.
+fn check_lines_stand(pen: Pen, touches: [Touch]) {
+  for touch in touches {
+    if touch.line is :entry(number) and not wrote_a_line(pen.slip, number) {
+      fail calls.invalid("The slip has no such line.")
+    }
+  }
+
+  if not draft.dropped_lines(pen.slip, pen.reviewer_ids, touches).is_empty() {
+    fail calls.invalid("One of those lines has been changed or struck out. Look at the slip again.")
+  }
+}
+
+fn wrote_a_line(saved: Slip, number: Int) -> Bool {
+  1 <= number <= saved.entries.size and saved.entries[number - 1].change.handover() is not none
+}
+
+fn check_size(count: Size) {
+  if count == 0 { fail calls.invalid("The draft has no changes to save.") }
+  if count > limits.max_changes {
+    fail calls.invalid("A set has at most {limits.max_changes} changes, and this has {count}.")
+  }
+}
+
+fn accounts_named(everyone: Members, touches: [Touch]) -> List<Member> {
+  var accounts = List<Member>()
+  for id in draft.people_named(touches) {
+    if everyone.get(id) is some(member) { accounts.push(member) }
+  }
+
+  accounts
+}
