@@ -9,9 +9,10 @@ import ./slip { Details, Entry }
 import ./state { Names }
 import ./summary { Capacity }
 
-pub type Deed = recorded | entered_late | corrected | struck | amended
+pub type Deed = recorded | entered_late | corrected | moved | corrected_and_moved | struck | amended
 
-// `says` is none for a striking out, and `said` is what the entry replaced.
+// `says` is none for a striking out, and `said` is what the entry replaced. Entries that were saved
+// together have the number of the first of them as their `set`.
 pub data HistoryEntry {
   key number: Int,
   written_on: Date,
@@ -24,6 +25,7 @@ pub data HistoryEntry {
   replaced_by: Int?,
   reason: Reason?,
   note: Text?,
+  set: Int? = none,
 }
 
 pub fn history_of(names: Names, opened: Dossier) -> List<HistoryEntry> {
@@ -56,19 +58,27 @@ fn history_entry(names: Names, opened: Dossier, position: Size) -> HistoryEntry 
     written_on: entry.written_on,
     by: naming.writer(names, opened, entry),
     capacity: summary.capacity_of(entry.by),
-    deed: deed_of(entry),
+    deed: deed_of(opened, entry),
     says: wording(names, opened, entry),
     said: earlier_wording(names, opened, position),
     replaces: entry.change.replaces().map(at => at + 1),
     replaced_by: replacement.map(at => at + 1),
     reason: entry.reason,
     note: opened.notes[position],
+    set: entry.set_start.map(at => at + 1),
   }
 }
 
-fn deed_of(entry: Entry) -> Deed {
+pub fn deed_of(opened: Dossier, entry: Entry) -> Deed {
   match entry.change {
     :recorded(handover, _) => if handover.on < entry.written_on { :entered_late } else { :recorded }
+    :corrected(earlier, handover, _) if entry.is_moved => if opened.entries()[earlier].change
+          .handover()
+        == handover {
+      :moved
+    } else {
+      :corrected_and_moved
+    }
     :corrected(_, _, _) => :corrected
     :struck(_) => :struck
     :amended(_) => :amended

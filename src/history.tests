@@ -1,13 +1,17 @@
 // Corrections and the history, through the page.
 import test_tabs { css }
 import server/scenarios
-import ./corrections { correcting }
+import ./annika { saving }
+import ./corrections { correcting, Correction }
+import ./draft { moving_above, redating, striking_out, Touch }
 import ./handovers { NewHandover }
-import ./journal { in_review, record, row, sheet_of }
+import ./journal { in_review, march, record, row, sheet_of }
 import ./main { play }
 import ./offers { open_slip }
 import ./sheet { half_reviewed }
-import ./people
+import ./people { invited }
+import ./register
+import ./writing { Why }
 
 with scenarios, test_tabs
 
@@ -91,5 +95,73 @@ test "what was typed for one line isn't offered for another" {
     tab.click("Cancel")
     tab.click("Change entry 5")
     expect tab.value("Day it happened") == "2027-03-11" and tab.value("Note") == ""
+  })
+}
+
+fn history_tab(person: scenarios.TestClient) -> test_tabs.BrowserTab {
+  person.open_tab("/manuscripts/MS-0001?side=history")
+}
+
+test "each set is grouped, and a moved line says so, but a reviewer is shown no grouping" {
+  play(() => {
+    cast = half_reviewed()
+    reordering = [moving_above(4, 3), redating(2, march(4))]
+    cast.office.send(saving(cast.office, reordering, Why { reason: :wrong_order }))
+    cast.office.send(saving(cast.office, [striking_out(5)]))
+    for person in [cast.office, cast.ann] {
+      tab = history_tab(person)
+      expect tab.texts(css(".together > p"))
+        == ["Saved together: 1 entry", "Saved together: 2 entries"]
+      expect tab.texts(css(".together .serial")) == ["8", "7", "6"]
+      expect tab.texts(css(".together .content .eyebrow"))
+        == ["Struck out entry 5", "Moved entry 4 within its day", "Corrected entry 2"]
+    }
+
+    slip = open_slip(cast.office)
+    expect slip.texts(css("td.what"))[2..] == ["Sent for review: Sol", "Sent for review: Rae"]
+    expect slip.texts(css("td.written"))[2..]
+      == ["21 Mar 2027, Managing Editor Moved", "6 Mar 2027, Ed"]
+
+    sol = history_tab(cast.sol)
+    expect sol.texts(css(".history li:first-child p")) == [
+      "Moved entry 1 within its day",
+      "Sent for review: You, 6 Mar 2027",
+      "Why: The order was wrong",
+    ]
+    expect sol.count(css(".together")) == 0 and history_tab(cast.rae).count(css(".together")) == 0
+  })
+}
+
+test "a line that's both corrected and moved says both" {
+  play(() => {
+    cast = in_review()
+    ((_, flo_id), (_, gus_id)) = (invited("Flo", :editor), invited("Gus", :editor))
+    record(cast.office, NewHandover { kind: :assigned, editor_id: flo_id })
+    to_gus = Touch {
+      line: :entry(5),
+      act: :correct(Correction { on: march(6), editor_id: gus_id }),
+    }
+
+    cast.office.send(saving(cast.office, [to_gus, moving_above(5, 3)]))
+    expect history_tab(cast.office).texts(css(".together .content p"))[..3] == [
+      "Corrected and moved entry 5 within its day",
+      "Assigned to an editor: Flo, 6 Mar 2027",
+      "Assigned to an editor: Gus, 6 Mar 2027",
+    ]
+  })
+}
+
+test "an author is told who saved a set, unless any of it is about a review" {
+  play(() => {
+    cast = half_reviewed()
+    cast.office.send(saving(cast.office, [redating(2, march(4))]))
+    cast.office.send(saving(cast.office, [redating(1, march(2)), striking_out(5)]))
+    copy_for_her =
+      cast.office.send(Server.register.slip("MS-0001", none, true)).sheet else panic("it's there")
+    for shown in [sheet_of(cast.ann), copy_for_her] {
+      expect shown.history[5..].map(entry => copy entry.by)
+        == ["Managing Editor", "The office", "The office"]
+      expect shown.lines[..2].map(line => copy line.by) == ["The office", "Managing Editor"]
+    }
   })
 }

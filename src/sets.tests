@@ -34,6 +34,7 @@ test "a decision and its letter are corrected together, and the other lines stay
     office.send(saving(office, [decision, letter]))
     after = sheet_of(office)
     expect after.history.size == 12 and days_of(office) == [10, 16, 30, 36]
+    expect after.history[9..].map(entry => entry.set) == [none, some(11), some(11)]
     expect after.lines[..6] == before.lines[..6] and after.lines[8..] == before.lines[8..]
     expect after.lines[8].by == "Annika"
       and after.lines.count(it => it.detail == "Major revision") == 2
@@ -65,10 +66,11 @@ test "the wrong reviewer is put right, and each person learns only their own par
     annikas = sheet_of(signed_in("annika")).history[10..]
     expect annikas.size == 5
       and annikas.all(entry => entry.by == "The office" and entry.note is none)
+    expect annikas.all(entry => entry.set == 11)
     expect annikas[2].says == "Sent for review: Reviewer 3, 10 Mar 2027"
 
     for entries in [sheet_of(signed_in("timur")).history, sheet_of(solomon).history[2..]] {
-      expect entries.size == 2 and entries.all(entry => entry.note is none)
+      expect entries.size == 2 and entries.all(entry => entry.note is none and entry.set is none)
     }
 
     expect sheet_of(raquel) == raquels_slip

@@ -22,6 +22,7 @@ pub data SheetLine {
   written_on: Date,
   by: Text,
   corrected_from: Text?,
+  is_only_moved: Bool,
   decision: Decision?,
   may_change: Bool,
   desk: Desk?,
@@ -135,6 +136,7 @@ fn lines_of(names: Names, opened: Dossier, day: Date) -> List<SheetLine> {
       written_on: entry.written_on,
       by: naming.writer(names, opened, entry),
       corrected_from: history.earlier_wording(names, opened, line.entry),
+      is_only_moved: history.deed_of(opened, entry) is :moved,
       decision: naming.decision(opened, line.handover.step),
       may_change: not opened.is_copy and parties.may_replace(opened.party, entry),
       desk,

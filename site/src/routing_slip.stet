@@ -129,7 +129,7 @@ view LineRow(line: SheetLine, shows_days: Bool, on.change) {
     <td class="what">
       {line.kind.label}
       if not line.detail.is_empty() { ": " <strong>{line.detail}</strong> }
-      if line.corrected_from is some(earlier) { <del>{earlier}</del> }
+      if line.corrected_from is some(earlier) and not line.is_only_moved { <del>{earlier}</del> }
     </td>
     if shows_days {
       <td class="with">
@@ -143,7 +143,9 @@ view LineRow(line: SheetLine, shows_days: Bool, on.change) {
       <div>
         <span>
           "{words.date(line.written_on)}, {line.by} "
-          if line.corrected_from is not none {
+          if line.is_only_moved {
+            <span class="flag">"Moved"</span>
+          } else if line.corrected_from is not none {
             <span class="flag">"Corrected"</span>
           } else if line.written_on > line.on {
             <span class="flag">"Late"</span>

@@ -6,14 +6,31 @@ table label(deed: Deed) -> Str {
   :recorded     => "Recorded"
   :entered_late => "Entered late"
   :corrected    => "Corrected"
+  :moved => "Moved"
+  :corrected_and_moved => "Corrected and moved"
   :struck       => "Struck out"
   :amended      => "Amended"
 }
 
 pub view SlipHistory(entries: List<HistoryEntry>) {
   <ol class="history" aria-label="History">
-    for entry in entries.reversed() { <HistoryRow entry={entry}/> }
+    for entry in entries.reversed() {
+      if entry.set is none {
+        <HistoryRow entry={entry}/>
+      } else if entry.set == entry.number {
+        <SavedTogether entries={entries.filter(other => other.set == entry.set)}/>
+      }
+    }
   </ol>
+}
+
+view SavedTogether(entries: List<HistoryEntry>) {
+  <li class="together">
+    <p class="eyebrow">"Saved together: {entries.size.with_noun("entry", "entries")}"</p>
+    <ol aria-label="Saved together">
+      for entry in entries.reversed() { <HistoryRow entry={entry}/> }
+    </ol>
+  </li>
 }
 
 view HistoryRow(entry: HistoryEntry) {
@@ -27,8 +44,9 @@ view HistoryRow(entry: HistoryEntry) {
       <p class="eyebrow" class.changed={entry.deed is not :recorded}>
         {label(entry.deed)}
         if entry.replaces is some(earlier) { " entry {earlier}" }
+        if entry.deed is :moved | :corrected_and_moved { " within its day" }
       </p>
-      if entry.said is some(said) { <p><del>{said}</del></p> }
+      if entry.said is some(said) and entry.deed is not :moved { <p><del>{said}</del></p> }
       if entry.says is some(says) {
         <p class="says">
           {says}
