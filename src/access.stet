@@ -196,6 +196,13 @@ pub fn Dossier.slip(self) -> read Slip {
   saved
 }
 
+// So that a draft can name the reviewers whom it adds.
+pub fn Dossier.with_reviewers(self, reviewer_ids: [Text]) -> Dossier {
+  require is_insider(@party)
+
+  Dossier { ..self, reviewer_ids }
+}
+
 // The entries that the reader may see, in the order that they were written.
 pub fn Dossier.entries(self) -> [Entry] {
   match @contents {

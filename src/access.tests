@@ -2,9 +2,10 @@ import calls { Seen }
 import server/access_test { Customer }
 import server/scenarios { TestClient, anonymous }
 import server/two_worlds
+import ../share/kinds { Kind }
 import ../share/typed { Title }
 import ./account { joined, signed_in }
-import ./annika { saving }
+import ./annika { preview, saving }
 import ./corrections { Correction }
 import ./draft { adding, NewLine }
 import ./handovers { NewHandover }
@@ -63,7 +64,7 @@ fn set_up_users(name: Str) -> Customer {
     admin.send(Server.manuscripts.enter(entered, none, Why { reason: :other, note: "By post" }))
   take_through_review(admin, other, leaver_id, invited("reviewer-{name}").1)
   retitle(admin, number, "The new paper of {name}")
-  save_a_set(admin, other)
+  save_a_set(admin, other, leaver_id)
   Customer {
     people: [user],
     staff: [copy admin],  // They may see every user's data.
@@ -108,8 +109,20 @@ fn take_through_review(office: TestClient, number: Str, editor_id: Text, reviewe
   }
 }
 
-fn save_a_set(office: TestClient, number: Str) {
+// The draft gives the test a line of each kind to copy.
+fn save_a_set(office: TestClient, number: Str, id: Text) {
   today = office.send(Server.register.list(none)).today
+  kinds = Kind.all.filter(kind => kind != :submitted)
+  of_any_kind = NewLine {
+    kind: :assigned,
+    on: today,
+    editor_id: id,
+    reviewer_id: id,
+    decision: :accept,
+  }
+
+  touches = List.filled_by(kinds.size, at => adding(at, NewLine { ..of_any_kind, kind: kinds[at] }))
+  _ = preview(office, touches, number)
   office.send(
     saving(office, [adding(1, NewLine { kind: :resubmitted, on: today })], number: number)
   )

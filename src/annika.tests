@@ -6,6 +6,7 @@ import ../share/custody { Decision }
 import ./account { signed_in }
 import ./corrections { Correction }
 import ./draft { Touch }
+import ./draft_sheet { DraftSheet }
 import ./handovers { NewHandover }
 import ./journal { march, record, row, tides, wait_days }
 import ./main { play_with }
@@ -66,6 +67,10 @@ pub fn days_of(person: TestClient, number: Str = tides) -> List<Int> {
 
 pub fn deciding(number: Int, on: Date, decision: Decision) -> Touch {
   Touch { line: :entry(number), act: :correct(Correction { on, decision }) }
+}
+
+pub fn preview(person: TestClient, touches: [Touch], number: Str = tides) -> DraftSheet {
+  person.send(Server.sets.preview(number, touches))
 }
 
 pub fn saving(

@@ -2,13 +2,18 @@
 // including any that's added later, and the test fails if a reply differs by a single byte.
 import server/scenarios { Reply, TestClient, anonymous }
 import server/two_worlds
+import ./annika { saving }
 import ./corrections { correcting }
+import ./draft { adding, moving_above, moving_below, NewLine, redating, striking_out, Touch }
 import ./handovers { NewHandover }
-import ./journal { in_review, Journal, record, recording, seen_by, submitted, wait_days }
+import ./journal {
+  in_review, Journal, march, record, recording, seen_by, submitted, tides, wait_days,
+}
 import ./main { play }
 import ./manuscripts { Heading }
-import ./people { id_of }
+import ./people { id_of, invited }
 import ./writing { Why }
+import ./sets
 
 with scenarios
 
@@ -80,6 +85,46 @@ test "a reviewer can't tell that anyone else has reviewed the paper" {
   })
 }
 
+// Each of two managing editors says that it was she who reviewed, and not Rae.
+fn took_over_review(office: TestClient, id: Text, name: Str) -> Reply {
+  to_her = adding(1, NewLine { kind: :sent_for_review, on: march(6), reviewer_id: id })
+  why = Why { reason: :wrong_person, note: "It was {name}" }
+  office.post_call(saving(office, [redating(2, march(2)), striking_out(3), to_her], why))
+}
+
+test "a set tells an author nothing of who reviewed her, or of who saved it" {
+  set_time_limit(5m)
+  two_worlds.run(play, worlds => {
+    cast = in_review()
+    ((mo, mo_id), (jo, jo_id)) = (invited("Mo", :managing_editor), invited("Jo", :managing_editor))
+    _ = worlds.secretly_either(
+      owner: cast.office,
+      outsiders: [cast.ann],
+      () => took_over_review(mo, mo_id, "Mo"),
+      () => took_over_review(jo, jo_id, "Jo"),
+    )
+    try_drafting(cast.ann, striking_out(7))
+    try_naming_people(cast, cast.ann)
+  })
+}
+
+test "a reviewer can't tell what else was in a set, or what their line was moved past" {
+  set_time_limit(5m)
+  two_worlds.run(play, worlds => {
+    (cast, (_, uma_id), (_, flo_id)) = (in_review(), invited("Uma"), invited("Flo", :editor))
+    record(cast.office, NewHandover { kind: :assigned, editor_id: flo_id })
+    to_uma = adding(1, NewLine { kind: :sent_for_review, on: march(4), reviewer_id: uma_id })
+    _ = worlds.secretly_either(
+      owner: cast.office,
+      outsiders: [cast.sol],
+      () => cast.office.post_call(saving(cast.office, [to_uma, moving_above(4, 3)])),
+      () => cast.office.post_call(saving(cast.office, [moving_below(4, 5)])),
+    )
+    try_drafting(cast.sol, striking_out(3))
+    try_naming_people(cast, cast.sol)
+  })
+}
+
 // No refusal may depend on whether the person who is named has reviewed the paper.
 fn try_naming_people(cast: Journal, outsider: TestClient) {
   cast.office.send(Server.people.invite("Tam", "tam@example.com", :member))
@@ -91,7 +136,13 @@ fn try_naming_people(cast: Journal, outsider: TestClient) {
     _ = outsider.post_call(Server.manuscripts.enter(heading, none, Why {}))
     _ = outsider.post_call(recording(outsider, sending))
     _ = outsider.post_call(Server.people.withdraw(id))
+    try_drafting(outsider, adding(1, NewLine { kind: :reported, on: march(1), reviewer_id: id }))
   }
+}
+
+fn try_drafting(outsider: TestClient, touch: Touch) {
+  _ = outsider.post_call(Server.sets.preview(tides, [touch]))
+  _ = outsider.post_call(saving(outsider, [touch]))
 }
 
 // The test can't make up a write that has the right edition, so the scene sends these.

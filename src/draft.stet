@@ -158,7 +158,7 @@ fn Layout.append(edit self, id: LineId, source: Source, on: Date) {
   @order.push((id, on))
 }
 
-// A touch of a line that has gone does nothing.
+// A touch of a line that has gone does nothing. One that's struck out loses its corrections.
 fn Layout.play(edit self, saved: Slip, touch: Touch, turn: Size) {
   id = touch.line
   if touch.act is :add(new) {
@@ -167,9 +167,13 @@ fn Layout.play(edit self, saved: Slip, touch: Touch, turn: Size) {
   }
 
   var line = @lines.get(id) else return
+  if line.is_struck { return }
   match touch.act {
     :add(_) => never
-    :strike => line.is_struck = true
+    :strike => {
+      if line.day_on_slip() is some(on) { @correct(edit line, Correction { on }) }
+      (line.says, line.is_struck) = (Correction { on: line.says.on }, true)
+    }
     :correct(correction) => @correct(edit line, correction)
     :move_above(other) => @move(edit line, as_corrected(saved, other), 0, turn)
     :move_below(other) => @move(edit line, as_corrected(saved, other), 1, turn)

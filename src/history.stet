@@ -91,7 +91,7 @@ pub spec fn tells_of(says: Text?, written: Handover) -> Bool {
     and text.ends_with(words.date(written.on))
 }
 
-fn wording(names: Names, opened: Dossier, entry: Entry) -> Text? {
+pub fn wording(names: Names, opened: Dossier, entry: Entry) -> Text? {
   claim (result is none) == (entry.change is :struck(_))
   claim if entry.change.handover() is some(written) { tells_of(result, written) }
 

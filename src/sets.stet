@@ -1,15 +1,44 @@
-// Saving a draft's changes together, as one set.
+// Showing a draft, and saving its changes together as one set. The server keeps no draft.
 import calls { Seen }
-import server/backend { ServerZone, Tx, User }
+import time { Date }
+import server/backend { Now, ServerZone, Tx, User }
 import server/members { Member, Members }
 import ../share/limits
+import ./access
+import ./calendar
 import ./draft { Draft, Touch }
+import ./draft_sheet { DraftSheet }
 import ./edition { Edition }
 import ./judging { Judge }
 import ./parties
 import ./slip { Party, Slip }
-import ./state { State }
+import ./state { database, State }
 import ./writing { Pen, Why }
+
+export query preview(
+  user: User,
+  now: Now,
+  zone: ServerZone,
+  number: Text,
+  touches: List<Touch>,
+) -> DraftSheet {
+  accounts = accounts_named(database.members(), touches)
+  preview_for(user, database.state(), calendar.today(now, zone), number, touches, accounts)
+}
+
+pub fn preview_for(
+  user: User,
+  db: State,
+  today: Date,
+  number: Str,
+  touches: [Touch],
+  accounts: [Member],
+) -> DraftSheet {
+  opened =
+    access.dossier(db, user, number, none, is_authors_copy: false) else panic("it has a slip today")
+  check_may_draft(opened.party)
+  DraftSheet(db.names, opened, today, touches, accounts)
+}
 
 export mutation save(
   user: User,

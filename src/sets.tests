@@ -3,7 +3,9 @@ import tasks
 import time
 import server/scenarios { kill, start }
 import ./account { signed_in }
-import ./annika { april, days_of, deciding, id, june, margo, may, on_the_first_of_june, saving }
+import ./annika {
+  april, days_of, deciding, id, june, margo, may, on_the_first_of_june, preview, saving,
+}
 import ./corrections { correcting, Correction }
 import ./draft { adding, moving_above, NewLine, redating, striking_out }
 import ./handovers { NewHandover }
@@ -92,9 +94,11 @@ test "an editor saves a set of their own lines, and nobody else but the office s
 
     not_theirs = "Only the office and its editor can make several changes."
     expect refusal(raquel, saving(raquel, [redating(2, march(29))])) == not_theirs
+    expect preview(raquel, []) fails calls.CallError { kind: :forbidden, .. }
     for role in [roles.Role.member, :managing_editor] {
       margo().send(Server.people.set_role(id("annika"), role))
       expect refusal(annika, saving(annika, [redating(9, may(21))])) == not_theirs
+      expect preview(annika, []) fails calls.CallError { kind: :forbidden, .. }
     }
 
     expect sheet_of(edwin) == before

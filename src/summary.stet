@@ -110,7 +110,7 @@ pub fn capacity_of(party: Party) -> Capacity {
   }
 }
 
-fn position_of(names: Names, opened: Dossier, course: Route) -> Position {
+pub fn position_of(names: Names, opened: Dossier, course: Route) -> Position {
   Position {
     status: course.stage.label,
     desk: course.stage.desk,
