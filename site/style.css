@@ -15,6 +15,7 @@
 }
 
 .eyebrow { font-size: .7rem; font-weight: 600; letter-spacing: .1em; text-transform: uppercase; color: var(--muted-foreground) }
+.flag { padding: 0 .3em; border: 1px solid; color: var(--red-ink); font-size: .65rem; font-weight: 700; letter-spacing: .06em; text-transform: uppercase }
 del { color: var(--muted-foreground); text-decoration-color: var(--red-ink) }
 .as-of { display: flex; align-items: center; gap: .5rem; margin: 0; white-space: nowrap }
 .as-of input { width: auto }

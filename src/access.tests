@@ -7,7 +7,7 @@ import ../share/typed { Title }
 import ./account { joined, signed_in }
 import ./annika { preview, saving }
 import ./corrections { Correction }
-import ./draft { adding, NewLine }
+import ./draft { adding, moving_above, moving_below, NewLine, redating, striking_out, Touch }
 import ./handovers { NewHandover }
 import ./journal { record, row, sheet_of, wait_days }
 import ./main { play }
@@ -109,7 +109,7 @@ fn take_through_review(office: TestClient, number: Str, editor_id: Text, reviewe
   }
 }
 
-// The draft gives the test a line of each kind to copy.
+// The draft gives the test a line of each kind, and each touch, to copy.
 fn save_a_set(office: TestClient, number: Str, id: Text) {
   today = office.send(Server.register.list(none)).today
   kinds = Kind.all.filter(kind => kind != :submitted)
@@ -122,7 +122,15 @@ fn save_a_set(office: TestClient, number: Str, id: Text) {
   }
 
   touches = List.filled_by(kinds.size, at => adding(at, NewLine { ..of_any_kind, kind: kinds[at] }))
-  _ = preview(office, touches, number)
+  to_added = Touch { line: :entry(2), act: :move_below(:added(0)) }
+  more: List<Touch> = [
+    redating(1, today),
+    striking_out(3),
+    moving_above(5, 4),
+    moving_below(6, 7),
+    to_added,
+  ]
+  _ = preview(office, touches + more, number)
   office.send(
     saving(office, [adding(1, NewLine { kind: :resubmitted, on: today })], number: number)
   )

@@ -9,7 +9,12 @@ import ./route { Route }
 
 // `next` could happen now, with the likeliest first. `late` is all that the reader may enter for an
 // earlier day. `decision` is the one whose letter is waiting to be sent.
-pub data Offers { next: List<Kind> = [], late: List<Kind> = [], decision: Decision? = none }
+pub data Offers {
+  next: List<Kind> = [],
+  late: List<Kind> = [],
+  decision: Decision? = none,
+  may_draft: Bool = false,
+}
 
 pub fn Offers.new(opened: Dossier) -> Offers {
   var next = List<Kind>(), decision: Decision? = none
@@ -23,6 +28,7 @@ pub fn Offers.new(opened: Dossier) -> Offers {
     next,
     late: Kind.all.filter(kind => parties.may_record_kind(opened.party, kind)),
     decision,
+    may_draft: parties.may_draft(opened.party),
   }
 }
 

@@ -51,7 +51,10 @@ test "no screen keeps something in a tooltip that the keyboard can't reach" {
   play(() => {
     office = signed_in("admin")
     office.send(Server.samples.load())
-    for address in ["/", "/manuscripts", "/manuscripts/SAMPLE-03", "/months", "/people"] {
+    for address in [
+      "/", "/manuscripts", "/manuscripts/SAMPLE-03", "/manuscripts/SAMPLE-03/draft", "/months",
+      "/people",
+    ] {
       out_of_reach = css("[data-tip]:not(button, a, [tabindex], .day-bar, .timeline *)")
       expect office.open_tab(address).count(out_of_reach) == 0
     }

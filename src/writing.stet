@@ -111,8 +111,14 @@ pub fn Pen.write_set(edit self, edit db: State, changes: [(Change, Bool)], why: 
       and why.reason is not none
       and state.saved_slip(db, @number) == @slip
       and every index, (change, is_moved) in changes {
-        @slip.entries[start + index]
-          == Entry { change, by: @party, written_on: @today, reason: why.reason, set_start: start, is_moved }
+        @slip.entries[start + index] == Entry {
+          change,
+          by: @party,
+          written_on: @today,
+          reason: why.reason,
+          set_start: start,
+          is_moved,
+        }
       }
   } else {
     identical(db.slips, old db.slips)
@@ -123,7 +129,8 @@ pub fn Pen.write_set(edit self, edit db: State, changes: [(Change, Bool)], why: 
 
   // It reads for every earlier day just as it did, and for every other with all of the set.
   claim every day: Date {
-    @slip.as_of(day) == if day < @today { (old @slip).as_of(day) } else { @slip.before_entry(@slip.entries.size) }
+    @slip.as_of(day)
+      == if day < @today { (old @slip).as_of(day) } else { @slip.before_entry(@slip.entries.size) }
   }
 
   check_reason(why, is_needed: true)
@@ -131,7 +138,14 @@ pub fn Pen.write_set(edit self, edit db: State, changes: [(Change, Bool)], why: 
   var written = copy @slip
   for (change, is_moved) in changes {
     save_note(edit db, @number, written.entries.size, why.note)
-    written.entries.push(Entry { change, by: @party, written_on: @today, reason: why.reason, set_start: start, is_moved })
+    written.entries.push(Entry {
+      change,
+      by: @party,
+      written_on: @today,
+      reason: why.reason,
+      set_start: start,
+      is_moved,
+    })
   }
 
   db.slips.put(@number, Private(journal, copy written))
@@ -229,9 +243,7 @@ fn check_may_submit(db: State, id: Str, today: Date) {
 }
 
 fn check_reason(why: Why, is_needed: Bool) {
-  if why.reason is none and is_needed {
-    fail calls.invalid("Choose a reason.", field: "reason")
-  }
+  if why.reason is none and is_needed { fail calls.invalid("Choose a reason.", field: "reason") }
 
   if why.reason == :other and why.note.is_blank() {
     fail calls.invalid("Say what the reason is.", field: "note")

@@ -4,6 +4,7 @@ import site
 import ./layout { Layout }
 import ./account_screen
 import ./desk_screen
+import ./draft_screen
 import ./months_screen
 import ./people_screen
 import ./register_screen

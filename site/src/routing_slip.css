@@ -37,7 +37,6 @@
 .written > div { display: flex; justify-content: space-between; align-items: center; gap: .5rem }
 .written button { flex: none; margin: -.4rem }
 .what del { display: block; font-size: .8rem }
-.flag { padding: 0 .3em; border: 1px solid; color: var(--red-ink); font-size: .65rem; font-weight: 700; letter-spacing: .06em; text-transform: uppercase }
 
 @media screen and (width < 46rem) {
   .slip { box-shadow: none }

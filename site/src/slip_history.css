@@ -7,7 +7,7 @@ li > div { display: grid; align-content: start; gap: .15rem; border-inline-start
 .by, .why { color: var(--muted-foreground) }
 .changed { color: var(--red-ink) }
 .together { display: block; box-shadow: inset 4px 0 var(--rule); break-inside: auto }
-.together > p { padding-block: .3rem; background: color-mix(in srgb, var(--rule) 10%, transparent); color: inherit }
+.together > p { max-width: none; padding-block: .3rem; background: color-mix(in srgb, var(--rule) 10%, transparent); color: inherit }
 .together > ol { margin: 0; padding: 0; list-style: none }
 .together li:last-child { border-bottom: 0 }
 blockquote { margin: .25rem 0 0; padding-inline-start: .6rem; border-inline-start: 2px solid var(--faint-rule); color: inherit; font: italic .95rem var(--font-heading); white-space: pre-wrap }

@@ -3,13 +3,13 @@ import ../../share/words
 import ../../src/history { Deed, HistoryEntry }
 
 table label(deed: Deed) -> Str {
-  :recorded     => "Recorded"
-  :entered_late => "Entered late"
-  :corrected    => "Corrected"
-  :moved => "Moved"
+  :recorded            => "Recorded"
+  :entered_late        => "Entered late"
+  :corrected           => "Corrected"
+  :moved               => "Moved"
   :corrected_and_moved => "Corrected and moved"
-  :struck       => "Struck out"
-  :amended      => "Amended"
+  :struck              => "Struck out"
+  :amended             => "Amended"
 }
 
 pub view SlipHistory(entries: List<HistoryEntry>) {

@@ -9,6 +9,7 @@
 @media screen and (width < 46rem) {
   .slip-screen { grid-template-areas: "top top" "viewing viewing" "tabs tabs" "slip slip" }
   .top.row { gap: .4rem }
+  .top.row > :global(.ghost) { padding-inline: .3rem }
   .viewing { column-gap: .75rem; font-size: .8rem }
   .viewing :global(.as-of) { font-size: inherit }
 }

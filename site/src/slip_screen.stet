@@ -1,6 +1,7 @@
 // One manuscript's routing slip, and what can be written on it.
 import calls
 import icons { Icon }
+import router
 import time { Date }
 import widgets/tabs
 import widgets/toasts
@@ -72,6 +73,12 @@ view Blotter(sheet: Sheet, edit side: Side) {
   if not sheet.is_copy {
     <div class="row actions top screen-only">
       <HandoverButtons sheet={sheet} on.choose={@open_form = OpenForm.handover(value)}/>
+      if sheet.offers.may_draft {
+        <button class="ghost" on.click={router.push("/manuscripts/{sheet.summary.number}/draft")}>
+          <Icon name={icons.list_ordered}/>
+          "Make several changes"
+        </button>
+      }
       if sheet.heading is not none {
         <button class="ghost" on.click={@open_form = OpenForm.heading}>
           <Icon name={icons.pencil}/>
