@@ -3,7 +3,7 @@ import server/scenarios { TestClient }
 import ../share/custody { Days }
 import ./handovers { NewHandover }
 import ./history { HistoryEntry }
-import ./journal { in_review, march, record, refusal, row, seen_by, sheet_of, wait_days }
+import ./journal { in_review, march, record, recording, refusal, row, seen_by, sheet_of, wait_days }
 import ./main { play }
 import ./people { invited }
 import ./sheet { half_reviewed }
@@ -84,6 +84,21 @@ test "a correction has to change something, say why, and leave a slip that makes
     expect refusal(office, correcting(office, 1, 4))
       .starts_with("“Assigned to an editor” on 3 Mar 2027 would then make no sense.")
     expect history(office).size == 5
+  })
+}
+
+test "the office is pointed to the draft when a later line is in a single form's way" {
+  play(() => {
+    cast = half_reviewed()
+    (office, late) = (cast.office, Why { reason: :not_written })
+    sending_back = recording(office, NewHandover { kind: :sent_back, on: march(2) }, late)
+    for call in [sending_back, correcting(office, 2, 7), striking(office, 3)] {
+      expect refusal(office, call)
+        .ends_with("Use “Make several changes” to put both right at once.")
+    }
+
+    expect refusal(cast.ed, striking(cast.ed, 3))
+      .ends_with("Correct or strike out that line first.")
   })
 }
 

@@ -258,8 +258,13 @@ pub fn Pen.refusal(self, misfit: Misfit, attempted: Handover?) -> CallError {
   }
 
   if misfit.handover != attempted {
-    line = quoted(misfit.handover)
-    return calls.invalid("{line} would then make no sense. Correct or strike out that line first.")
+    advice = if @party is :office(_) {
+      "Use “Make several changes” to put both right at once."
+    } else {
+      "Correct or strike out that line first."
+    }
+
+    return calls.invalid("{quoted(misfit.handover)} would then make no sense. {advice}")
   }
 
   why_not(misfit, @slip.route().submitted_on)
