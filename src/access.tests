@@ -130,7 +130,8 @@ fn save_a_set(office: TestClient, number: Str, id: Text) {
     moving_below(6, 7),
     to_added,
   ]
-  _ = preview(office, touches + more, number)
+  for touch in touches + more { _ = preview(office, [touch], number) }
+  _ = preview(office, more + touches, number)
   office.send(
     saving(office, [adding(1, NewLine { kind: :resubmitted, on: today })], number: number)
   )

@@ -5,8 +5,12 @@ import calls { ExportCall, Seen }
 import time
 import server/scenarios { TestClient }
 import ../share/custody { Decision }
+import ../share/kinds { Kind }
 import ../share/words
+import ./annika { preview, saving }
 import ./corrections { Correction }
+import ./draft { adding, NewLine, Touch }
+import ./draft_sheet { DraftSheet }
 import ./handovers { NewHandover }
 import ./history { HistoryEntry }
 import ./journal { in_review, record, refusal, sheet_of, tides, wait_days }
@@ -146,6 +150,23 @@ fn pairs(before: [Sheet?], after: [Sheet?]) -> List<(Sheet, Sheet)> {
   same_part
 }
 
+// What each person was sent before and after a write. The office is first.
+fn check_write(before: [Sheet?], after: [Sheet?]) {
+  (some(was), some(now)) = (before[0], after[0]) else panic("the office sees every slip")
+  check_story(was, now)
+  for (earlier, later) in pairs(before, after) {
+    check_history(earlier, later)
+
+    // Rules 7 and 10: their edition changes if what they see does, and never otherwise.
+    unstamped = Sheet {
+      ..later,
+      summary: Summary { ..later.summary, edition: earlier.summary.edition },
+    }
+
+    expect (later.summary.edition == earlier.summary.edition) == (unstamped == earlier)
+  }
+}
+
 test "whatever is written, everyone's history, edition and past stay true" (attempts: [Attempt; 40])
     with scenarios {
   set_time_limit(5m)
@@ -170,19 +191,7 @@ test "whatever is written, everyone's history, edition and past stay true" (atte
       sheets = everyones_sheets(everyone)
       expect status is 200 | 400 | 403 and (status == 200) == (sheets != before)
 
-      check_story(offices, sheets[0] else offices)
-      for (earlier, later) in pairs(before, sheets) {
-        check_history(earlier, later)
-
-        // Rules 7 and 10: their edition changes if what they see does, and never otherwise.
-        unstamped = Sheet {
-          ..later,
-          summary: Summary { ..later.summary, edition: earlier.summary.edition },
-        }
-
-        expect (later.summary.edition == earlier.summary.edition) == (unstamped == earlier)
-      }
-
+      check_write(before, sheets)
       if status == 200 {
         expect refusal(everyone[writer].client, call).starts_with("This slip has changed")
         expect sheet_of(everyone[0].client) == sheets[0]
@@ -196,6 +205,115 @@ test "whatever is written, everyone's history, edition and past stay true" (atte
     expect for_author?.reviews == anns.reviews and for_author?.summary.reviewers == ""
 
     // Rule 5.
+    for (day, evening) in evenings {
+      for (then, now) in pairs(evening, everyones_sheets(everyone, day)) { expect now == then }
+    }
+  })
+}
+
+// ## Sets
+
+type Tool = add | correct | strike | up | down
+data Gesture { tool: Tool, choice: u8, days_ago: DaysAgo, named: Who, decision: Decision }
+data Sitting { is_editor: Bool, gestures: [Gesture; 10] }
+
+// It may be of a line that isn't theirs, or name someone who can't be named.
+fn touch_for(
+  gesture: Gesture,
+  turn: Int,
+  shown: DraftSheet,
+  today: time.Date,
+  everyone: [Person],
+) -> Touch {
+  Gesture { tool, choice, days_ago, named, decision } = gesture
+  (id, on) = (everyone[Int(named)].id, today.plus_days(-days_ago) else today)
+  line = pick(shown.lines, choice) else panic("it has its submission")
+  match (tool, line.above, line.below) {
+    (:up, some(other), _) | (:down, some(other), none) => Touch {
+      line: line.id,
+      act: :move_above(other),
+    }
+    (:up | :down, _, some(other)) => Touch { line: line.id, act: :move_below(other) }
+    (:strike, _, _) => Touch { line: line.id, act: :strike }
+    (:correct, _, _) => Touch {
+      line: line.id,
+      act: :correct(Correction { on, editor_id: id, decision }),
+    }
+    else => {
+      kind = pick(Kind.all.filter(it => it != :submitted), choice) else never
+      adding(turn, NewLine { kind, on, editor_id: id, reviewer_id: id, decision })
+    }
+  }
+}
+
+// Rule 15: the slip has the draft's lines, desk and days, and an entry for each marked line.
+fn check_set(shown: DraftSheet, before: Sheet, after: Sheet) {
+  standing = shown.lines.filter(line => line.mark != :struck)
+  expect after.lines.map(line => (line.kind, line.on, copy line.detail))
+    == standing.map(line => (line.kind, line.on, copy line.detail))
+  expect shown.outcome is :fits(position, charged)
+    and (after.summary.position, after.summary.charged) == (position, some(charged))
+
+  added = after.history[before.history.size..]
+  expect added.size == shown.change_count == shown.lines.count(line => line.mark is not none)
+  expect added.all(entry => entry.set == before.history.size + 1 and entry.note == "By Rae")
+  for index, line in standing {
+    expect (line.mark is none) == (line.id == :entry(after.lines[index].entry_number))
+  }
+}
+
+test "a set is saved just when its draft fits, and is what the draft showed" (
+  sittings: [Sitting; 4],
+) with scenarios {
+  set_time_limit(5m)
+  play(() => {
+    everyone = set_up()
+    var evenings = List<(time.Date, List<Sheet?>)>()
+    for sitting in sittings {
+      before = everyones_sheets(everyone)
+      offices = before[0] else panic("the office sees every slip")
+      editor = before.find_where(it => it?.summary.capacity == :editor)
+      writer = everyone[if sitting.is_editor { editor else 0 } else { 0 }].client
+      why = Why { reason: :other, note: "By Rae" }
+
+      // A touch that doesn't fit is given one more to put it right, and then they're taken back.
+      var touches = List<Touch>(), fitting = List<Touch>(), shown = preview(writer, [])
+      for turn, gesture in sitting.gestures {
+        touches.push(touch_for(gesture, turn, shown, offices.day, everyone))
+        shown = preview(writer, touches)
+        if shown.outcome is not :refused(_, reason) {
+          fitting = touches
+          continue
+        }
+
+        expect refusal(writer, saving(writer, touches, why)).ends_with(reason)
+        if touches.size > fitting.size + 1 {
+          (touches, shown) = (fitting, preview(writer, fitting))
+        }
+      }
+
+      expect everyones_sheets(everyone) == before
+      shown = preview(writer, fitting)
+      if shown.change_count > 0 {
+        writer.send(saving(writer, fitting, why))
+        check_set(shown, offices, sheet_of(writer))
+        check_write(before, everyones_sheets(everyone))
+      }
+
+      wait_days(1)
+      evenings.push((offices.day, everyones_sheets(everyone, offices.day)))
+    }
+
+    // Rule 17.
+    for sheet in everyones_sheets(everyone).filter_map(it => it) {
+      if sheet.summary.capacity is :office | :editor { continue }
+      expect sheet.history.all(entry => entry.note is none)
+      if sheet.summary.capacity is :reviewer {
+        expect sheet.history.all(entry => entry.set is none)
+      }
+    }
+
+    // Rule 16.
     for (day, evening) in evenings {
       for (then, now) in pairs(evening, everyones_sheets(everyone, day)) { expect now == then }
     }
