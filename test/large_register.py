@@ -65,6 +65,29 @@ def timed(name, **arguments):
     return result
 
 
+def save_largest_sets(author, editor, reviewer):
+    """Twenty sets of 50 lines, all of one day, and then one that moves 50 of those."""
+    why = {"reason": "found_in_email", "note": "n" * 1000}
+    heading = {"title": "The long slip", "author_ids": [author]}
+    number = call("manuscripts/enter", heading=heading, on="2020-01-01", why=why)
+    assigning = {"kind": "assigned", "on": "2020-01-02", "editor_id": editor}
+    call("handovers/record", seen=slip(number)["summary"]["edition"], new=assigning, why=why)
+
+    def save(touches, send):
+        shown = send("sets/preview", number=number, touches=touches)
+        assert shown["change_count"] == 50 and "fits" in shown["outcome"]
+        send("sets/save", seen=shown["edition"], touches=touches, why=why)
+
+    lines = [{"kind": kind, "on": "2020-01-03", "reviewer_id": reviewer} for kind in ["sent_for_review", "declined"]]
+    for _ in range(20):
+        save([{"line": {"added": at}, "act": {"add": lines[at % 2]}} for at in range(50)], call)
+    save([{"line": {"entry": at}, "act": {"move_below": {"entry": 1002}}} for at in range(52, 2, -1)], timed)
+
+    moved = timed("register/slip", number=number, is_authors_copy=True)["sheet"]["lines"][-50:]
+    assert [line["entry_number"] for line in moved] == list(range(1003, 1053))
+    assert all(line["is_only_moved"] and line["by"] == "The office" for line in moved)
+
+
 def check():
     wait_for_server()
     call("account/sign_in", email="office@example.com", password="a-long-password")
@@ -77,6 +100,8 @@ def check():
     assert len(rows) == MANUSCRIPTS
     assert all(row["charged"] == {"office": 4, "editor": 6, "reviewers": 30, "author": 0} for row in rows)
     assert timed("months/report")["years"][-1] == 2012
+
+    save_largest_sets(author, editor, reviewers[0])
 
     # Once the office has submitted a paper, its list is read off all the other slips.
     una = invite("una", "member")
