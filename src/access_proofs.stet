@@ -95,7 +95,8 @@ pub spec fn are_alike_for_author(db: State, other: State, number: Text, id: Text
     }
 }
 
-// An entry about a review may have been written by a different managing editor.
+// An entry about a review, or any of a set that has one, may have been written by a different
+// managing editor.
 spec fn differ_only_in_signatures(one: Slip, another: Slip) -> Bool {
   identical(one.first_details, another.first_details)
     and one.is_sample == another.is_sample
@@ -106,7 +107,7 @@ spec fn differ_only_in_signatures(one: Slip, another: Slip) -> Bool {
         or (entry.by is :office(_)
           and twin.by is :office(_)
           and identical(twin, Entry { ..entry, by: twin.by })
-          and slip.last_entrys_seat(one.entries[..position + 1]) is not none)
+          and slip.comes_with_a_review(one.entries, position))
     }
 }
 
@@ -128,6 +129,8 @@ pub proof fn author_opens_alike(
     same_authors(one, another)
     prove every position in 0..one.entries.size {
       identical(unsigned_entry(one.entries, position), unsigned_entry(another.entries, position))
+    } by {
+      same_reviews(one.entries, another.entries, position)
     }
   }
 
@@ -145,6 +148,19 @@ pub proof fn author_opens_alike(
         same_notes_same_dossier(then, db.notes, other.notes)
       }
     }
+  }
+}
+
+proof fn same_reviews(one: [Entry], another: [Entry], position: Size) {
+  require one.size == another.size and position < one.size
+  require every at in 0..one.size {
+    identical(one[at].change, another[at].change) and one[at].set_start == another[at].set_start
+  }
+
+  claim slip.comes_with_a_review(one, position) == slip.comes_with_a_review(another, position)
+
+  prove every at in 0..one.size {
+    slip.last_entrys_seat(one[..at + 1]) == slip.last_entrys_seat(another[..at + 1])
   }
 }
 

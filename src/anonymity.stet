@@ -4,9 +4,13 @@ import time { Date }
 import server/backend { Now, ServerZone, User }
 import server/members { Member }
 import ./access
+import ./calendar
+import ./draft { Touch }
+import ./draft_sheet { DraftSheet }
 import ./months { Report }
 import ./register { FoundSlip, Register }
 import ./roster
+import ./sets
 import ./state { State }
 
 // Every query that shows manuscripts. The page's search reads nothing but the list.
@@ -14,8 +18,9 @@ pub type Question =
   | slip(number: Text, as_of: Date?, is_authors_copy: Bool)
   | list(as_of: Date?)
   | report(year: time.Year?)
+  | draft(number: Text, touches: List<Touch>, accounts: List<Member>)
 
-type Reply = slip(FoundSlip) | list(Register) | report(Report)
+type Reply = slip(FoundSlip) | list(Register) | report(Report) | draft(DraftSheet)
 type Outcome<E> = replied(Reply) | refused(E)
 
 fn ask(db: State, user: User, now: Now, zone: ServerZone, question: Question) -> Reply {
@@ -24,6 +29,8 @@ fn ask(db: State, user: User, now: Now, zone: ServerZone, question: Question) ->
       :slip(register.slip(user, db, now, zone, number, as_of, is_authors_copy))
     :list(as_of) => :list(register.list(user, db, now, zone, as_of))
     :report(year) => :report(months.report(user, db, now, zone, year))
+    :draft(number, touches, accounts) =>
+      :draft(sets.preview_for(user, db, calendar.today(now, zone), number, touches, accounts))
   }
 }
 
@@ -32,7 +39,7 @@ fn outcome<E>(query: fn() -> Reply fails E) -> Outcome<E> {
 }
 
 // Whoever a paper's reviewers are, whatever anyone else typed in its notes, and whichever managing
-// editor wrote about its reviews, its author is sent exactly the same.
+// editor wrote about its reviews or saved a set with them, its author is sent exactly the same.
 pub fn author_cannot_tell(
   db: State,
   other: State,
@@ -167,6 +174,7 @@ fn gets_same_reply(
   there = outcome(() => ask(other, user, now, zone, question))
   prove if question is :list(_) { identical(here, there) }
   prove if question is :report(_) { identical(here, there) }
+  prove if question is :draft(_, _, _) { identical(here, there) }
   prove if question is :slip(_, _, _) { identical(here, there) }
   proof_only(identical(here, there))
 }

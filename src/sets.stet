@@ -34,6 +34,13 @@ pub fn preview_for(
   touches: [Touch],
   accounts: [Member],
 ) -> DraftSheet {
+  // Only the office and the editor are shown one, and never on a paper of their own.
+  claim if succeeds {
+    access.find_original(db, user, number) is some(found)
+      and found.party is :office(_) | :editor(_)
+      and not found.slip.has_listed_as_author(user.id)
+  }
+
   opened =
     access.dossier(db, user, number, none, is_authors_copy: false) else panic("it has a slip today")
   check_may_draft(opened.party)
@@ -57,13 +64,19 @@ export mutation save(
   check_size(made.change_count())
   accounts = accounts_named(tx.members, touches)
   judge = Judge { saved: pen.slip, party: pen.party, today: pen.today, accounts }
-  _ = judge.follow(made) catch fault {
+  course = judge.follow(made) catch fault {
     message: Text = "{writing.quoted(fault.row.handover)} can't be saved. {fault.refusal.message}"
     fail calls.CallError { ..fault.refusal, message, field: none }
   }
 
   for id in made.reviewer_ids { _ = pen.seat(edit db, id) }
   pen.write_set(edit db, made.changes(pen.slip), why)
+
+  // A panic saves nothing.
+  is_as_shown = pen.slip.lines().map(line => copy line.handover) == made.handovers()
+    and pen.slip.route() == course
+    and pen.reviewer_ids == made.reviewer_ids
+  if not is_as_shown { panic("a set's entries make the slip that its draft showed") }
 }
 
 fn check_may_draft(party: Party) {

@@ -157,6 +157,13 @@ pub fn last_entrys_seat(entries: [Entry]) -> Seat? {
 
 // Whether this entry is about a review, or was saved together with one that is.
 pub fn comes_with_a_review(entries: [Entry], position: Size) -> Bool {
+  require position < entries.size
+  claim never panics
+  claim result == any other in 0..entries.size {
+    (other == position or are_in_one_set(entries[other], entries[position]))
+      and last_entrys_seat(entries[..other + 1]) is not none
+  }
+
   start =
     entries[position].set_start else return last_entrys_seat(entries[..position + 1]) is not none
   for other, entry in entries {
@@ -166,6 +173,10 @@ pub fn comes_with_a_review(entries: [Entry], position: Size) -> Bool {
   }
 
   false
+}
+
+spec fn are_in_one_set(one: Entry, another: Entry) -> Bool {
+  one.set_start is not none and one.set_start == another.set_start
 }
 
 // ## The title and the authors
@@ -228,6 +239,24 @@ pub proof fn the_past_is_fixed(earlier: Slip, later: Slip, day: Date) {
   require later.continues(earlier)
   require every i in earlier.entries.size..later.entries.size { later.entries[i].written_on > day }
   claim later.as_of(day) == earlier.as_of(day)
+}
+
+// Whatever is written later, no day's slip has only some of the entries that one write added.
+pub proof fn no_day_splits_a_set(
+  before: Slip,
+  after: Slip,
+  later: Slip,
+  saved_on: Date,
+  day: Date,
+) {
+  require after.continues(before) and later.continues(after)
+  require every i in before.entries.size..after.entries.size {
+    after.entries[i].written_on == saved_on
+  }
+
+  claim if later.as_of(day) is some(shown) {
+    shown.entries.size <= before.entries.size or shown.entries.size >= after.entries.size
+  }
 }
 
 // ## Preparing a change

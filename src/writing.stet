@@ -129,8 +129,11 @@ pub fn Pen.write_set(edit self, edit db: State, changes: [(Change, Bool)], why: 
 
   // It reads for every earlier day just as it did, and for every other with all of the set.
   claim every day: Date {
-    @slip.as_of(day)
-      == if day < @today { (old @slip).as_of(day) } else { @slip.before_entry(@slip.entries.size) }
+    if day < @today {
+      @slip.as_of(day) == (old @slip).as_of(day)
+    } else if not @slip.entries.is_empty() {
+      @slip.as_of(day) == @slip
+    }
   }
 
   check_reason(why, is_needed: true)
