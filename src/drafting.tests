@@ -3,7 +3,7 @@ import test_tabs { BrowserTab, css, role }
 import server/scenarios { TestClient, wait }
 import ./account { signed_in }
 import ./annika { april, days_of, margo, on_the_first_of_june }
-import ./corrections { Correction }
+import ./corrections { correcting, Correction }
 import ./handovers { NewHandover }
 import ./journal { in_review, march, record, row, seen_by, sheet_of, tides }
 import ./main { play }
@@ -128,6 +128,24 @@ test "a draft outlives a change to its slip, and drops its own change to that li
     tab.click("Save the changes")
     expect sheet_of(edwin).history.size == 13
     expect sheet_of(edwin).history[11].says == "Decision made: Major revision, 13 Apr 2027"
+  })
+}
+
+test "a draft can be saved though lines that it had only shuffled have been replaced" {
+  play(() => {
+    cast = half_reviewed()
+    tab = open_draft(cast.office)
+    for button in ["Move entry 3 down", "Move entry 4 down", "Strike out entry 5"] {
+      tab.click(button)
+    }
+
+    correct(tab, 4, "Day it happened", "2027-03-07")
+    cast.ed.send(correcting(cast.ed, 3, 5))
+    cast.ed.send(correcting(cast.ed, 4, 8))
+    save(tab)
+    wait(1s)
+    tab.click("Save the changes")
+    expect sheet_of(cast.ed).history[7..].map(entry => entry.replaces) == [some(5)]
   })
 }
 

@@ -6,7 +6,7 @@ import server/members { Member, Members }
 import ../share/limits
 import ./access
 import ./calendar
-import ./draft { Draft, Touch }
+import ./draft { Draft, LineId, Touch }
 import ./draft_sheet { DraftSheet }
 import ./edition { Edition }
 import ./judging { Judge }
@@ -58,7 +58,7 @@ export mutation save(
 ) {
   var pen = Pen(db, tx, zone, user, seen)
   check_may_draft(pen.party)
-  check_lines_stand(pen, touches)
+  check_lines_stand(pen.slip, touches)
 
   made = Draft(pen.slip, pen.reviewer_ids, touches)
   check_size(made.change_count())
@@ -85,21 +85,13 @@ fn check_may_draft(party: Party) {
   }
 }
 
-// A draft drops such a change and says so, but a set mustn't be saved without it unannounced.
-fn check_lines_stand(pen: Pen, touches: [Touch]) {
-  for touch in touches {
-    if touch.line is :entry(number) and not wrote_a_line(pen.slip, number) {
-      fail calls.invalid("The slip has no such line.")
-    }
+// A draft drops its changes to lines that have gone, and says so. A set can't say so, and so it's
+// refused rather than saved in part.
+fn check_lines_stand(saved: Slip, touches: [Touch]) {
+  standing = Set.of(saved.lines().map(line => LineId.entry(line.entry + 1)))
+  if touches.any(touch => touch.line is :entry(_) and not standing.has(touch.line)) {
+    fail calls.invalid("One of those lines isn't on the slip. Look at it again.")
   }
-
-  if not draft.dropped_lines(pen.slip, pen.reviewer_ids, touches).is_empty() {
-    fail calls.invalid("One of those lines has been changed or struck out. Look at the slip again.")
-  }
-}
-
-fn wrote_a_line(saved: Slip, number: Int) -> Bool {
-  1 <= number <= saved.entries.size and saved.entries[number - 1].change.handover() is not none
 }
 
 fn check_size(count: Size) {

@@ -129,7 +129,7 @@ test "a refused set leaves the slip as it was, and gives nobody a number or a si
       (saving(office, [to_timur, sending(2, "edwin", may(25))]), "can't also be its reviewer."),
       (saving(office, [to_timur], Why {}), "Choose a reason."),
       (saving(office, [to_timur], Why { reason: :other }), "Say what the reason is."),
-      (saving(office, [to_timur, striking_out(11)]), "The slip has no such line."),
+      (saving(office, [to_timur, striking_out(11)]), "isn't on the slip. Look at it again."),
       (saving(office, []), "no changes to save."),
       (saving(office, comings_and_goings(51)), "at most 50 changes, and this has 51."),
     ] {
@@ -169,7 +169,7 @@ test "a set with a change to a line that has been replaced is refused, even from
     cast = in_review()
     cast.ed.send(correcting(cast.ed, 3, 5))
     expect refusal(cast.office, saving(cast.office, [redating(3, march(4)), striking_out(4)]))
-      .contains("has been changed or struck out")
+      == "One of those lines isn't on the slip. Look at it again."
   })
 }
 

@@ -69,7 +69,7 @@ type OpenForm = adding | correcting(DraftLine)
 // While `is_stale`, the last touch isn't shown yet, and so the draft can't be saved.
 view Draft(sheet: Sheet, draft: DraftSheet, edit touches: List<Touch>, is_stale: Bool, on.leave) {
   live decision = calls.deciding_on(draft.edition)
-  live kept = @touches.filter(touch => not draft.dropped.any(gone => gone.line == touch.line))
+  live kept = @touches.filter(touch => draft.lines.any(line => line.id == touch.line))
   var open_form: OpenForm? = none
   var lines_added = 0
 
