@@ -45,11 +45,11 @@ Members can't list or look up anyone. Editors and managing editors ("the staff")
 
 ## Drafts and sets
 The office and the paper's editor can make several changes in a draft, also on a closed slip, and save them as one set.
-- A draft can add handovers, correct or strike out lines, and move a line within its day, which is a correction. Any line's change can be taken back.
+- A draft can add handovers, correct or strike out lines, and move a line within its day, which is a correction. Taking a line's change back undoes all that was done to that line.
 - An added line, or one given another day, starts last in its day. One that's given its own day back returns to its place.
 - The submission stays first and can't be struck out. A line that's dated before it is marked.
 - A draft needn't make sense along the way. It shows the desk, "since" and the days that it would give, or else marks the first line that would be refused, and says why.
-- A draft is only in its writer's open page. Nobody else sees it, it gives nobody a number or a sight of the paper, and cancelling or leaving it leaves no trace.
+- A draft is only in its writer's open page. Nobody else sees it, it gives nobody a number or a sight of the paper, and cancelling or leaving it leaves no trace. The page asks before a link or a reload leaves one that has changes.
 - A set has 1 to 50 changes, one reason, which is required, and one note. A line counts once, and not at all if it ends as it began.
 - Of two lines that change places, only the one that was moved counts. Passing a line that the draft adds, strikes out or brings from another day isn't a move.
 - Only the finished slip is judged, and one bad change refuses the whole set. The checks on days, on people who have left and on authors are those of the single forms.

@@ -1,12 +1,12 @@
 # Manuscript Custody Register
 
-A small journal's register of whose desk each manuscript is on. Every manuscript has a routing slip, on which editors, reviewers and authors record their own handovers, and each day of waiting is charged to the office, the editor, the reviewers or the author. Late entries and corrections keep both their days, so any slip, or the whole register, can be turned back to what it said on an earlier one. It records handovers, and doesn't hold the papers or the reports.
+A small journal's register of whose desk each manuscript is on. Every manuscript has a routing slip, on which editors, reviewers and authors record their own handovers, and each day of waiting is charged to the office, the editor, the reviewers or the author. Late entries and corrections keep both their days, so any slip, or the whole register, can be turned back to what it said on an earlier one. The office and a paper's editor can put a slip right with several changes in a draft, which are saved as one set. It records handovers, and doesn't hold the papers or the reports.
 
     ADMIN_NAME=Margaret ADMIN_EMAIL=you@example.com ADMIN_PASSWORD=… stet run --watch
 
 Open http://127.0.0.1:8081, sign in as that managing editor, and press **Load sample papers**. `stet run` prints the mail that it would send. It needs Node 22.15 or later, as the tests do.
 
-NOTES.md has the rules, and who may see and do what. To read the code, start with src/slip.stet (what's saved), src/route.stet (how days are charged), src/access.stet (who sees it) and src/writing.stet (how it's written on). The page is in site/src/, and the stages and their time limits are in share/custody.stet.
+NOTES.md has the rules, and who may see and do what. To read the code, start with src/slip.stet (what's saved), src/route.stet (how days are charged), src/access.stet (who sees it) and src/writing.stet (how it's written on). A draft is laid out by src/draft.stet, judged by src/judging.stet and saved by src/sets.stet. The page is in site/src/, and the stages and their time limits are in share/custody.stet.
 
 ## How sure each rule is
 Run `stet prove --thorough` and `stet test --thorough --scripts`.
@@ -18,12 +18,14 @@ The numbers are those of the rules in NOTES.md. The proofs trust Stet's store an
 - **So does the report (1).** Each month is charged every day that the report's manuscripts waited in it, once, and the total is the sum of the months. That it has the right manuscripts and months is only tested.
 - **A paper is with the reviewers exactly while a review is out,** and its "since" is then the day on which the oldest of those was sent. Working out which reviews are out is only tested, and so is "since" for the other desks and on a reviewer's own slip.
 - **Nothing is lost (2).** No route changes or removes an entry or a note, apart from clearing the samples. A manuscript's history has every entry that its reader may see. One that was corrected or struck out keeps its words, is marked, and is quoted by the entry that replaced it. The words give a handover's kind and day. That they give the right person or decision, or an earlier title, is only tested.
-- **The past is fixed (5),** so long as the server's clock is never set back. A write adds an entry with the journal's date, and never one before the entry above it. The slip then has the same entries for every earlier day as it did, and a new slip has none. This leaves out the samples. Working out the date in the journal's time zone is only tested, and so is what's shown for a past day.
+- **The past is fixed (5),** so long as the server's clock is never set back. A write adds its entries with the journal's date, and never one before the entry above it. The slip then has the same entries for every earlier day as it did, and a new slip has none. This leaves out the samples. Working out the date in the journal's time zone is only tested, and so is what's shown for a past day.
 - **An outdated slip can't be written on (7).** Each write has to name the edition of the slip that its writer saw, and any entry that changes what they may see makes a new edition. That relies on the server's check of corrections, below. A change to someone's name, or a day passing, outdates nothing. That a refused edit saves no part is only tested.
-- **Slips, histories, lists and reports don't tell an author who reviewed them (8).** Whatever their role, someone whose account is listed as an author is sent the same, or refused the same, whoever the reviewers are, whatever others typed in notes, and whichever managing editor wrote about a review. That holds for any past day, and the search reads only that list.
+- **A set is written in one go (15, 16).** The slip gains an entry for every change, all with one writer, day and reason, or else gains none. Whatever is written later, it reads on any day with all of those entries or with none. Working out the changes from the draft, and giving each the note, are only tested.
+- **Only the office and the paper's editor are shown a draft (17),** and never one of its authors, whatever their role.
+- **Slips, histories, lists, reports and drafts don't tell an author who reviewed them (8, 17).** Whatever their role, someone whose account is listed as an author is sent the same, or refused the same, whoever the reviewers are, whatever others typed in notes, and whichever managing editor wrote about a review, or saved a set that has an entry about one. That holds for any past day, and the search reads only that list.
 - **Nor does the list of people (8, 12).** Someone who is or was an author of a real paper is given the same list whoever its reviewers are. It stays the same when members who are on none of the slips that she sees in full are invited or join, and when a member's invitation is sent again under the same name, withdrawn or accepted. Who is on a short list, that staff who have never been authors keep the full one, and making a form's choices from the list are only tested.
 - **No route saves an account's sixth paper of a day (14).** A paper counts by the writer and the day of its first entry. That the first five are accepted, and that the office's aren't counted, is only tested.
-- **Reviewers see only their own assignments (10),** unless they're a managing editor or the paper's editor. They're given only the title, and their own entries, notes and reviews. Their slips and lists are the same whoever the other reviewers are, whatever others typed in notes, and whatever is then added about the other reviews. That earlier entries about other reviews leave no trace in their later ones is only tested.
+- **Reviewers see only their own assignments (10, 17),** unless they're a managing editor or the paper's editor. They're given only the title, and their own entries, notes and reviews. Their entries have no mark of a set, and no place among the other lines. Their slips and lists are the same whoever the other reviewers are, whatever others typed in notes, and whatever is then added about the other reviews. That earlier entries about other reviews leave no trace in their later ones is only tested, and so is a set that has entries about both.
 
 **Checked by the compiler,** for new code too (src/main.stet)
 - Only src/writing.stet can save a slip, a list of reviewers or a note, and only with a `Pen` can it change a slip that's there. The server can't make up the edition that a Pen needs.
@@ -35,19 +37,23 @@ The numbers are those of the rules in NOTES.md. The proofs trust Stet's store an
 - An entry is in its writer's name and is one that they may write, which for an editor means in their own time as editor (3, 11). It's dated within a day of the server's clock.
 - A note is only written with its entry, and a correction replaces a line that stood with one of the same kind, about the same reviewer (2, 5).
 - A slip tells a story that could have happened (6).
+- A set has at most 50 entries, with one writer, day and reason, and no later write adds to it (15).
 - Nobody reviews or edits their own paper (9), and no paper is sent for review to whoever was then its editor. Each reviewer has one number, which never passes to someone else.
+
+Every save of a set also checks that the slip then has the lines, the days and the reviewers that its draft comes to (15), and otherwise saves nothing. No test breaks that on purpose.
 
 An entry's type also checks that nothing is recorded for a day that hasn't come, and that a late entry or a correction has a reason (3, 4). The refusals for those are tested.
 
 **Only tested**
 - Who is a manuscript's editor or reviewer, that its authors can open it, and that a stranger can't.
-- An edit is saved once or not at all when people race, a reply is lost or the server crashes.
+- A draft's order, against a list that's rearranged by hand. Which of its lines count as changed, which is marked and why, and what it drops when the slip changes.
+- An edit or a set is saved once or not at all when people race, a reply is lost or the server crashes.
 - The refusal of a write tells an author nothing of who reviewed them, and a reviewer nothing of the other reviews. No reply tells an author of a decision that hasn't been sent.
 - The staff find anyone by their whole address, and nobody outside a short list by less (13). Members can't look anyone up.
 - The author's copy that the office prints says no more than the author's own slip.
 - The overdue rules, the report's rows for editors and reviewers, and everything that the page shows.
 
-src/random_days.tests has six people write on one slip at random while its editor changes, and reads the rules off what each of them is sent.
+src/random_days.tests has six people write on one slip at random while its editor changes, and reads the rules off what each of them is sent. It also makes random drafts, and compares each with the slip that's saved.
 
 ## Limits
 An editor or a managing editor who has been an author gets a short list of people, so that a reviewer who is invited for her paper doesn't appear on it. That leaves these ways to guess:
@@ -58,10 +64,14 @@ An editor or a managing editor who has been an author gets a short list of peopl
 
 A co-author who is only typed by name isn't known to be an author. Until the office lists their account, they can be chosen as the paper's editor or reviewer, keep the full list of people, and as a managing editor can see its reviewers. The forms warn of this, but refuse nothing, and listing them later can't undo what they've seen.
 
+A draft is only in the open page, so a reload or a closed tab loses it. The page asks first, but a phone's browser may not. Showing a draft takes the server.
+
+A reviewer whose own line is moved can tell that the slip has another line on that day, though not what it is.
+
 The five papers a day are for each account, and anyone with another address can join again. Setting `anyone_may_join` to false in share/joining.stet leaves only the people who are invited.
 
 ## Stet's parts
-The page uses the starter's look, extra/data_table, and the dialog, toasts, tabs, menus, tooltips and combobox widgets. The slip's lines are a plain table, since they belong to a printed form, have one true order, and mustn't be split into pages. The history doesn't use extra/diff_view, since a correction replaces one short line and both have to stay readable. Nor are its dates widgets/relative_time, since the exact day is the point.
+The page uses the starter's look, extra/data_table, and the dialog, toasts, tabs, menus, tooltips and combobox widgets. The slip's lines are a plain table, since they belong to a printed form, have one true order, and mustn't be split into pages. The history doesn't use extra/diff_view, since a correction replaces one short line and both have to stay readable. Nor are its dates widgets/relative_time, since the exact day is the point. A draft's lines are a plain list for the same reason as the slip's. They don't use extra/sortable, which lets any row go anywhere, since a line moves only within its day and only for someone who may change it. They don't use extra/undo, since any one change can be taken back, and not just the last. Nor is a draft kept by drafts.Autosave, since it has to leave no trace.
 
 ## Putting it online
 Stet's pages are experimental, and `stet doc KNOWN.pages` lists their known bugs.
