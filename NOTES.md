@@ -1,7 +1,7 @@
 # Notes
 
 ## Open questions
-None.
+- **Should the figures beside a reviewer count the papers that the reader wrote, or only reviews?** "Show how busy a reviewer is" asks for every review that's out. But an editor who saw Raquel's figure rise on the day that her own paper went out would know her reviewer (rule 8), and one who reviews a paper would learn of its other reviews in the same way (rule 10). So those rules win, and her figures leave those reviews out. The price is that she may see someone as less busy than they are.
 
 ## Rules that always hold
 1. The days charged to the office, the editor, the reviewers and the author add up to the manuscript's age. A day on which several reviewers have it is charged once.
@@ -11,7 +11,7 @@ None.
 5. What the register said on a past day never changes, unless the server's clock is set back (see Limits). No entry is dated before the one above it.
 6. A slip always tells a story that could have happened. Nobody returns a paper that they didn't have.
 7. An edit made from an outdated slip is refused, and no part of it is saved.
-8. Authors never learn who reviewed them: not from the slip, its history, a search, a report, a list of people or a refusal, whatever other role they have.
+8. Authors never learn who reviewed them: not from the slip, its history, a search, a report, a list of people, a reviewer's figures or a refusal, whatever other role they have.
 9. Nobody reviews or edits their own paper.
 10. Reviewers see only their own assignments. A reviewer who is also a managing editor, or that paper's editor, sees what that role sees.
 11. People record and correct only their own handovers. The office may do so for anyone, and an editor may record for their reviewers.
@@ -21,6 +21,9 @@ None.
 15. A set of changes is saved whole or not at all, and is exactly what its draft showed.
 16. Nobody ever sees a slip part of the way through a set, today or on an earlier day.
 17. No draft or set tells an author who reviewed them, or a reviewer about another review.
+18. A review that has ended, or whose sending was struck out, is never counted in a reviewer's figures.
+19. The figures are only advice. Nobody is refused for being busy, and a change in them outdates no slip.
+20. An editor gets only the figures, and never the title or number of a paper that they can't open.
 
 Sample papers are the one exception, to rules 2, 3 and 5: they come with a made-up past, are marked as samples, and can be cleared away.
 
@@ -34,7 +37,7 @@ An account is a managing editor's, an editor's or a member's. What it may do wit
 | A managing editor ("the office") | Everything | Any handover, any correction, and changes to the title and authors |
 | Its editor, until another is assigned | Everything | Sending it to reviewers, what came back, the decision, or handing it back |
 | One of its reviewers | The title, and their own assignments and notes | Their report, or that they decline |
-| Anyone else | Nothing, not even that it exists | Nothing |
+| Anyone else | Nothing, not even that it exists, though its reviews count in the figures that an editor sees | Nothing |
 
 Anyone may join, and submit a paper of their own. Only a managing editor enters someone else's, invites people, gives roles, reads "Where the months went" and loads the samples.
 
@@ -60,6 +63,15 @@ The office and the paper's editor can make several changes in a draft, also on a
 - Each change is its own entry, with the set's day, writer, reason and note. The strikings out come first, and the rest follow the finished slip. Other lines keep their entries and writers.
 - The history groups a set as "Saved together", even a set of one, and says that a line was moved, but not past what.
 - Authors see the grouping. If any of a set's entries is about a review, they aren't told which managing editor saved any of it. Reviewers see no grouping.
+
+## How busy a reviewer is
+Wherever the staff choose whom to send a paper to, in "Send to reviewers", a late entry or a draft, each person who is offered has "No reviews out", "1 review out" or "3 reviews out, 1 overdue" beside them.
+- A review is out from its sending until a report, a declining, a recall, a decision or a withdrawal ends it. It's overdue after the same 28 days as on its slip.
+- Every editor's papers count, and so does the paper that's being sent. A real paper's form counts only real papers, and a sample's only samples.
+- A paper on which the reader is, or ever was, listed as an author isn't counted (rule 8). On one where the reader is only a reviewer, only their own review is (rule 10). The form always says that such reviews are left out, and never whether there are any.
+- The figures are today's, from the slips as they now stand, even in a form for an earlier day. An unsaved draft adds nothing.
+- Someone with a short list gets figures only for the people on it, and for anyone whom they find by their whole address.
+- Typing doesn't match the figures, and someone who has been chosen is shown without them. The fields for an editor or authors have none, and members are refused them.
 
 ## Other rules
 - An editor or a managing editor is only an author on their own paper, so a journal whose only managing editor submits one needs a second to route it.
@@ -95,6 +107,6 @@ The office and the paper's editor can make several changes in a draft, also on a
 - The samples are only offered while the register is empty. Their made-up people can't be named on a real slip.
 
 ## Limits
-README.md gives those of the short list, of typed co-authors and of the five papers.
+README.md gives those of the short list, of typed co-authors, of the figures and of the five papers.
 - If the server's clock is set back past a slip's last entry, that slip takes no more until the clock has caught up. So a clock that ran a month fast holds up, for a month, the slips that were written on meanwhile. A reviewer who is refused can tell from this that something was written.
 - The other slips go on taking entries with the clock's date, which changes what they said on days that had already ended.
