@@ -13,6 +13,7 @@ import ./handover { Seat }
 import ./parties { is_insider }
 import ./slip { Entry, Line, Party, Slip }
 import ./state { journal, Notes, State }
+import ./workload { ReviewOut, Workload }
 
 // ## The whole slip
 // A write has to fit all of it, whoever makes it. So a Pen may have one of these, but no query may
@@ -238,4 +239,39 @@ pub fn has_been_author(db: State, user: User) -> Bool {
 pub fn people_on_overseen_slips(db: State, user: User) -> Set<Text> {
   overseen = all_dossiers(db, user, none).filter(opened => is_insider(opened.party))
   Set.of(overseen.flat_map(opened => opened.slip().details().author_ids + opened.reviewer_ids))
+}
+
+// ## How busy people are
+// These count papers that the user can't open, so nothing but the totals leaves this module.
+
+pub fn workloads(
+  db: State,
+  user: User,
+  today: Date,
+  is_for_sample: Bool,
+  ids: [Text],
+) -> List<Workload> {
+  check_may_name_people(user)
+  reviews = db.slips.all().keys().flat_map(it => reviews_to_count(db, user, it, is_for_sample))
+  workload.tally(ids, reviews, today)
+}
+
+// An author or a reviewer knows when their paper went out, and could see whose figure rose then. So
+// none of its reviews counts for an author, and for a reviewer only their own does.
+fn reviews_to_count(db: State, user: User, number: Str, is_for_sample: Bool) -> List<ReviewOut> {
+  reader = private_rows.read_as(journal)
+  stored = db.slips.get(number) else return []
+  saved = stored.read(reader) else return []
+  if saved.is_sample != is_for_sample or saved.has_listed_as_author(user.id) { return [] }
+
+  sealed = db.reviewers.get(number)
+  reviewer_ids: List<Text> = sealed?.read(reader) else []
+  if parties.party_of(saved, reviewer_ids, user.id, user.role) is some(:reviewer(seat)) {
+    own = Assignment(saved, seat).open_reviews
+    return own.map(review => ReviewOut { reviewer_id: user.id, sent_on: review.sent_on })
+  }
+
+  saved.route().open_reviews.map(review => {
+    ReviewOut { reviewer_id: reviewer_ids[review.seat - 1], sent_on: review.sent_on }
+  })
 }

@@ -1,15 +1,17 @@
 // The people who can be named on a slip.
 import calls
 import text_search
-import server/backend { Tx, User }
+import server/backend { Now, ServerZone, Tx, User }
 import server/members { Member }
 import ../share/roles { Role }
 import ./access
+import ./calendar
 import ./parties
 import ./roster { Person }
 import ./sample_papers { Character }
 import ./slip { Slip }
-import ./state { State }
+import ./state { database, State }
+import ./workload { Workload }
 
 // Anyone can join under any name, so the address is what tells two people apart.
 pub data Contact { key id: Text, name: Text, email: Text, is_editor: Bool }
@@ -28,6 +30,19 @@ export query is_list_short(user: User, db: State) -> Bool {
 
 export query find(user: User, address: Text) -> Contact? {
   contact_for(try roster.find(user, address))
+}
+
+// How busy each of their contacts is, and anyone else whom this address finds.
+export query workloads(
+  user: User,
+  now: Now,
+  zone: ServerZone,
+  is_for_sample: Bool,
+  address: Text,
+) -> List<Workload> {
+  var ids = contacts(user, is_for_sample).map(contact => copy contact.id)
+  if find(user, address) is some(found) and not ids.has(found.id) { ids.push(found.id) }
+  access.workloads(database.state(), user, calendar.today(now, zone), is_for_sample, ids)
 }
 
 fn contact_for(person: Person) -> Contact? {

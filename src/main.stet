@@ -27,6 +27,7 @@ claim never uses private_rows.read_as except [
   access.find_original,
   access.note,
   access.is_sample,
+  access.reviews_to_count,
   state.State.rules,
 ]
 

@@ -66,9 +66,11 @@ test "an author's lists stay the same whoever is invited, joins, or is sent her 
 
     at_first = lists_sent_to(cast.ann, role)
     expect at_first.all(sent => sent.contains("wen@example.com"))
+    figures = cast.ann.send(Server.directory.workloads(false, ""))
     for (who, event) in events {
       happen(cast, who, event)
       expect lists_sent_to(cast.ann, role) == at_first
+      expect cast.ann.send(Server.directory.workloads(false, "")) == figures
     }
   })
 }

@@ -1,0 +1,199 @@
+// The figures that the server gives of how busy people are.
+import calls { Seen }
+import time
+import server/scenarios { TestClient }
+import ./account { signed_in }
+import ./annika { id, june, margo, may }
+import ./corrections { Correction }
+import ./directory
+import ./handovers { NewHandover }
+import ./journal { march, record, row, seen_by, sheet_of, wait_days }
+import ./main { play_with }
+import ./manuscripts { Heading }
+import ./people { invited }
+import ./samples
+import ./writing { Why }
+import ./register
+
+with scenarios
+
+pub const annikas: Str = "MS-0001"
+pub const boriss: Str = "MS-0002"
+pub const chens: Str = "MS-0003"
+
+// Runs a scene on 1 June. Annika's paper is Edwin's, and went to Raquel and Solomon on 3 May.
+// Boris's is Florence's, and went to Raquel on 4 May. Chen's is Edwin's, and has gone to nobody.
+pub fn with_three_papers(scene: fn()) {
+  play_with(["ADMIN_NAME=Margo"], () => {
+    for name in ["Annika", "Boris", "Chen"] {
+      _ = invited(name).0.send(Server.manuscripts.submit("{name}'s paper", ""))
+    }
+
+    for name in ["Raquel", "Solomon", "Timur"] { _ = invited(name) }
+    for name in ["Edwin", "Florence"] { _ = invited(name, :editor) }
+    wait_days(4)
+    for (number, editor) in [(annikas, "edwin"), (boriss, "florence"), (chens, "edwin")] {
+      assign(number, editor)
+    }
+
+    wait_days(time.days_between(march(5), may(3)))
+    send(signed_in("edwin"), annikas, ["raquel", "solomon"])
+    wait_days(1)
+    send(signed_in("florence"), boriss, ["raquel"])
+    wait_days(time.days_between(may(4), june(1)))
+    scene()
+  })
+}
+
+pub fn assign(number: Str, editor: Str) {
+  record(margo(), NewHandover { kind: :assigned, editor_id: id(editor) }, number: number)
+}
+
+pub fn send(editor: TestClient, number: Str, names: [Str]) {
+  sending = NewHandover { kind: :sent_for_review, reviewer_ids: names.map(name => id(name)) }
+  record(editor, sending, number: number)
+}
+
+// How many reviews they have out, and how many of those are overdue.
+fn figures(reader: TestClient, name: Str, is_for_sample: Bool = false) -> (Int, Int) {
+  (sent, theirs) =
+    (reader.send(Server.directory.workloads(is_for_sample, "{name}@example.com")), id(name))
+  found = sent.first_where(it => it.id == theirs) else panic("their address finds them")
+  (found.out, found.overdue)
+}
+
+fn strike(number: Str, entry_number: Int) {
+  seen = Seen.of(row(margo(), number).edition)
+  margo().send(Server.corrections.strike(seen, entry_number, Why { reason: :never_happened }))
+}
+
+test "every editor's papers count, and a review is overdue on its 29th day" {
+  with_three_papers(() => {
+    edwin = signed_in("edwin")
+    for reader in [copy edwin, margo()] {
+      expect ["raquel", "solomon", "timur"].map(name => figures(reader, name))
+        == [(2, 1), (1, 1), (0, 0)]
+    }
+
+    expect edwin.send(Server.register.slip(boriss, none, false)) fails e and e.kind is :not_found
+    sent = edwin.post_call(Server.directory.workloads(false, "")).body
+    expect not sent.contains("MS-") and not sent.contains("paper")
+
+    wait_days(1)
+    expect figures(edwin, "raquel") == (2, 2)
+  })
+}
+
+test "the figures follow a report, strikings out and a correction" {
+  with_three_papers(() => {
+    edwin = signed_in("edwin")
+    record(signed_in("raquel"), NewHandover { kind: :reported })
+    expect figures(edwin, "raquel") == (1, 0)
+    strike(annikas, 5)
+    expect figures(edwin, "raquel") == (2, 1)
+    strike(annikas, 4)
+    expect figures(edwin, "solomon") == (0, 0)
+
+    why = Why { reason: :wrong_day }
+    edwin.send(Server.corrections.correct(seen_by(edwin), 3, Correction { on: may(4) }, why))
+    expect figures(edwin, "raquel") == (2, 0)
+  })
+}
+
+test "a decision and a withdrawal end the reviews that are out" {
+  with_three_papers(() => {
+    edwin = signed_in("edwin")
+    record(edwin, NewHandover { kind: :decided, decision: :reject })
+    expect figures(edwin, "solomon") == (0, 0) and figures(edwin, "raquel") == (1, 0)
+    record(signed_in("boris"), NewHandover { kind: :withdrawn }, number: boriss)
+    expect figures(edwin, "raquel") == (0, 0)
+  })
+}
+
+test "a declining or a recall ends one review, and a second sending starts afresh" {
+  with_three_papers(() => {
+    edwin = signed_in("edwin")
+    record(edwin, NewHandover { kind: each(:declined, :recalled), seat: 2 })
+    expect figures(edwin, "solomon") == (0, 0) and figures(edwin, "raquel") == (2, 1)
+    send(edwin, annikas, ["solomon"])
+    expect figures(edwin, "solomon") == (1, 0)
+  })
+}
+
+test "a member is refused the figures" {
+  with_three_papers(() => {
+    (timur, is_for_sample) = (signed_in("timur"), each(false, true))
+    for address in ["", "timur@example.com"] {
+      expect timur.send(Server.directory.workloads(is_for_sample, address)) fails e
+        and e.kind is :forbidden
+    }
+  })
+}
+
+test "samples and real papers are counted apart" {
+  play_with(["ADMIN_NAME=Margo"], () => {
+    ((edwin, _), _, (_, annika_id)) =
+      (invited("Edwin", :editor), invited("Timur"), invited("Annika"))
+    office = margo()
+    office.send(Server.samples.load())
+    sample = office.send(Server.register.list(none)).rows
+        .first_where(it => it.position.desk == :reviewers)
+      else panic("a sample is under review")
+    send(office, sample.number, ["timur"])
+    heading = Heading { title: "Tides", author_ids: [annika_id] }
+    real = office.send(Server.manuscripts.enter(heading, none, Why {}))
+    assign(real, "edwin")
+    expect figures(edwin, "timur") == (0, 0)
+    expect figures(office, "timur", is_for_sample: true) == (1, 0)
+
+    send(edwin, real, ["timur"])
+    expect figures(office, "timur", is_for_sample: true) == (1, 0)
+
+    // The made-up people have figures too.
+    reviews = office.send(Server.register.list(none)).rows
+      .filter(it => it.is_sample)
+      .flat_map(it => sheet_of(office, it.number).reviews)
+    sent = office.send(Server.directory.workloads(true, ""))
+    expect sent.sum(it => it.out) == reviews.count(it => it.ending is none) > 1
+    expect sent.sum(it => it.overdue) == reviews.count(it => it.days_overdue > 0) > 0
+
+    office.send(Server.samples.clear())
+    expect figures(office, "timur", is_for_sample: true) == (0, 0)
+    expect figures(edwin, "timur") == (1, 0)
+  })
+}
+
+test "an author's figures leave out her own paper, even once she's off it" {
+  with_three_papers(() => {
+    (office, florence) = (margo(), signed_in("florence"))
+    office.send(Server.people.set_role(id("florence"), each(:editor, :managing_editor)))
+    hers = florence.send(Server.manuscripts.submit("Dunes", ""))
+    assign(hers, "edwin")
+    send(office, hers, ["raquel", "timur"])
+    expect figures(office, "raquel") == (3, 1) and figures(office, "timur") == (1, 0)
+    expect figures(florence, "raquel") == (2, 1) and figures(florence, "timur") == (0, 0)
+
+    (seen, why) = (Seen.of(row(office, hers).edition), Why { reason: :wrong_person })
+    heading = Heading { title: "Dunes", author_ids: [id("chen")] }
+    office.send(Server.manuscripts.amend(seen, heading, why))
+    expect figures(florence, "raquel") == (2, 1) and figures(florence, "timur") == (0, 0)
+
+    // Timur isn't on her short list, and so nor are his figures.
+    listed = florence.send(Server.directory.workloads(false, "")).map(it => copy it.id)
+    expect listed == florence.send(Server.directory.contacts(false)).map(it => copy it.id)
+    expect not listed.has(id("timur"))
+  })
+}
+
+test "an editor who reviews a paper is given only her own review of it, unless she sees it all" {
+  with_three_papers(() => {
+    (edwin, florence) = (signed_in("edwin"), signed_in("florence"))
+    send(edwin, chens, ["florence", "timur", "admin"])
+    expect figures(florence, "florence") == (1, 0) and figures(florence, "timur") == (0, 0)
+    expect figures(florence, "solomon") == (1, 1)
+    expect figures(edwin, "florence") == (1, 0) and figures(margo(), "timur") == (1, 0)
+
+    assign(chens, "florence")
+    expect figures(florence, "florence") == (1, 0) and figures(florence, "timur") == (1, 0)
+  })
+}
