@@ -58,6 +58,8 @@ fieldset[name=code] { display: contents }
 .pair { display: grid; grid-template-columns: repeat(auto-fit, minmax(11rem, 1fr)); gap: 1rem }
 .co-authors { display: grid; gap: .4rem; overflow-wrap: anywhere }
 .people-field { display: grid; gap: .4rem; margin: 0; padding: 0; border: 0 }
+/* A person's figures go under their name where there's no room beside it. */
+.offered { display: flex; flex: 1; flex-wrap: wrap; align-items: baseline; justify-content: space-between; gap: 0 1rem; min-width: 0; white-space: normal; overflow-wrap: anywhere }
 
 @media print {
   :root { --background: white; --paper: white }

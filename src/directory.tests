@@ -120,7 +120,7 @@ test "an editor with a short list finds a reviewer by his whole address, and the
       expect options_after_typing(tab, "Reviewers", part).is_empty()
     }
 
-    timur = "Timur (timur@example.com)"
+    timur = "Timur (timur@example.com) No reviews out"
     expect options_after_typing(tab, "Reviewers", "Timur@Example.com") == [timur]
     tab.click(role(:option, timur))
     tab.click("Record it")
@@ -128,7 +128,8 @@ test "an editor with a short list finds a reviewer by his whole address, and the
 
     tab.click("Send to reviewers")
     for typed in ["Tim", "timur@example.com"] {
-      expect options_after_typing(tab, "Reviewers", typed) == [timur]
+      expect options_after_typing(tab, "Reviewers", typed)
+        == ["Timur (timur@example.com) 1 review out"]
     }
   })
 }

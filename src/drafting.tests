@@ -177,7 +177,7 @@ test "a reviewer who is new in the draft can report in it, on a slip that's clos
     tab.click("Add to the draft")
     expect tab.is_visible("Choose at least one reviewer.")
     tab.type("Reviewers", "Tam")
-    tab.click(role(:option, "Tam (tam@example.com)"))
+    tab.click(role(:option, "Tam (tam@example.com) No reviews out"))
     tab.click("Add to the draft")
 
     tab.click("Add a handover")

@@ -40,7 +40,7 @@ test "four people take a paper from submission to a new version" {
     ed.click("Send to reviewers")
     for name in ["Rae", "Sol"] {
       ed.type("Reviewers", name)
-      ed.click(role(:option, "{name} ({name.lower_ascii()}@example.com)"))
+      ed.click(role(:option, "{name} ({name.lower_ascii()}@example.com) No reviews out"))
     }
 
     ed.click("Record it")
@@ -142,7 +142,7 @@ test "the forms that choose an editor or reviewers warn of typed co-authors, and
     ed.type("What happened", "Sent for review")
     expect warned_of(ed) == expected
     ed.type("Reviewers", "Rae")
-    ed.click(role(:option, "Rae (rae@example.com)"))
+    ed.click(role(:option, "Rae (rae@example.com) No reviews out"))
     ed.type("Day it happened", "2027-03-01")
     ed.type("Reason", "Found in the email")
     ed.click("Record it")
@@ -150,7 +150,7 @@ test "the forms that choose an editor or reviewers warn of typed co-authors, and
     ed.click("Send to reviewers")
     expect warned_of(ed) == expected
     ed.type("Reviewers", "Sol")
-    ed.click(role(:option, "Sol (sol@example.com)"))
+    ed.click(role(:option, "Sol (sol@example.com) No reviews out"))
     ed.click("Record it")
     expect ed.texts(css(".out dt")) == ["Out with Rae", "Out with Sol"]
 

@@ -7,7 +7,7 @@ import ../../src/draft { NewLine }
 import ../../src/draft_sheet { DraftLine, DraftReviewer }
 import ../../src/sheet { Sheet }
 import ./form_parts {
-  Buttons, Choice, CoAuthorWarning, DecisionField, EditorField, FormDialog, PeopleField,
+  Buttons, Choice, CoAuthorWarning, DecisionField, EditorField, FormDialog, ReviewersField,
 }
 import ./layout { Field }
 
@@ -41,11 +41,7 @@ pub view AddLineForm(
       }
       match @kind {
         some(:assigned) => <EditorField is_sample={@is_sample}/>
-        some(:sent_for_review) => <PeopleField
-          label="Reviewers"
-          name="reviewer_ids"
-          is_sample={@is_sample}
-        />
+        some(:sent_for_review) => <ReviewersField is_sample={@is_sample}/>
         some(:reported | :declined | :recalled) => {
           <Choice label="Reviewer" name="reviewer_id">
             for reviewer in reviewers { <option value={reviewer.id}>{reviewer.name}</option> }

@@ -1,10 +1,12 @@
 // The fields that the slip's forms share.
+import calls
 import text_search
 import widgets/combobox { MultiSelect, Option }
 import widgets/dialog
 import ../../share/custody { Decision }
 import ../../share/reasons { Reason }
 import ../../src/directory { Contact }
+import ../../src/workload { Workload }
 import ./layout { Field }
 
 pub view FormDialog(title: Str, on.close, children: view()) {
@@ -100,12 +102,14 @@ pub view EditorField(is_sample: Bool, kept: Text? = none) {
 }
 
 // Picks several people by typing part of a name or an address. Someone who isn't on a short list
-// takes their whole address.
+// takes their whole address, which `on.look_up` is given. `beside` follows each who is offered.
 pub view PeopleField(
   label: Str,
   name: HtmlName,
   is_sample: Bool = false,
   initial: List<Option> = [],
+  on.look_up: Text,
+  beside: view(Option),
 ) {
   live contacts = Server.directory.contacts(is_sample)
   live is_short = Server.directory.is_list_short()
@@ -131,13 +135,50 @@ pub view PeopleField(
       }
       chosen={@chosen}
       options={@options}
-      on.search={@typed = value}
+      on.search={
+        @typed = value
+        on.look_up(@address)
+      }
       on.change={@chosen = value}
-    />
+    >
+      view row(option) {
+        <span class="offered"><span>{option.label}</span> beside(option)</span>
+      }
+    </MultiSelect>
     if @is_short == true {
       <small class="muted">"{why_short} To find anyone else, type their whole address."</small>
     }
   </fieldset>
+}
+
+// The same, with how busy each of them is.
+pub view ReviewersField(is_sample: Bool) {
+  var address = ""
+  live asked = Server.directory.workloads(is_sample, @address)
+  live latest = calls.keep_previous(@asked)
+  live figures = Map.of(@latest.value else [], theirs => (copy theirs.id, copy theirs))
+
+  <PeopleField
+    label="Reviewers"
+    name="reviewer_ids"
+    is_sample={is_sample}
+    on.look_up={@address = value}
+  >
+    view beside(option) {
+      if @figures.get(option.value) is some(theirs) {
+        " " <small class="workload" class.danger={theirs.overdue > 0}>{wording(theirs)}</small>
+      }
+    }
+  </PeopleField>
+  <small class="muted">
+    "The figures beside each person leave out any review that has to stay anonymous to you, such as one of your own paper."
+  </small>
+}
+
+fn wording(theirs: Workload) -> Text {
+  if theirs.out == 0 { return "No reviews out" }
+  out: Text = "{theirs.out.with_noun("review", "reviews")} out"
+  if theirs.overdue == 0 { out } else { "{out}, {theirs.overdue} overdue" }
 }
 
 pub const why_short: Str = "You've been an author here, so your list of people is kept short. A full one could show who reviews you. Yours has the editors, and the authors and reviewers of the slips that you see in full."

@@ -7,7 +7,7 @@ import ../../src/sheet { Sheet, SheetReview }
 import ../../src/writing { Why }
 import ./form_parts {
   Buttons, Choice, CoAuthorWarning, DecisionField, EditorField, FormDialog, LateFields, NoteField,
-  PeopleField, WhenFields,
+  ReviewersField, WhenFields,
 }
 
 const max_buttons = 3
@@ -61,11 +61,7 @@ pub view HandoverForm(sheet: Sheet, given_kind: Kind?, on.record: (NewHandover, 
       }
       match @kind {
         some(:assigned) => <EditorField is_sample={@is_sample}/>
-        some(:sent_for_review) => <PeopleField
-          label="Reviewers"
-          name="reviewer_ids"
-          is_sample={@is_sample}
-        />
+        some(:sent_for_review) => <ReviewersField is_sample={@is_sample}/>
         some(:reported | :declined | :recalled) => <SeatField
           sheet={sheet}
           is_late={given_kind is none}
