@@ -21,6 +21,7 @@ import ./register
 import ./sheet { Sheet }
 import ./summary { Summary }
 import ./writing { Why }
+import ./directory
 
 // Rae is an editor too, so Ed, Flo and she can each be named as its editor or as a reviewer.
 type Who = office | ann | ed | flo | rae | sol
@@ -139,6 +140,25 @@ fn check_story(before: Sheet, after: Sheet) {
   }
 }
 
+// Rule 18, from the office's slip. Whoever only reviews the paper is given just their own review.
+fn check_figures(everyone: [Person], sheets: [Sheet?]) {
+  offices = sheets[0] else panic("the office sees every slip")
+  for reader in [Who.office, :ed, :flo, :rae] {
+    sent = everyone[Int(reader)].client.send(Server.directory.workloads(false, ""))
+    is_reviewer = sheets[Int(reader)]?.summary.capacity == :reviewer
+    for who in [Who.ann, :ed, :flo, :rae, :sol] {
+      latest = offices.lines.last_where(line => {
+        line.kind is :decided | :withdrawn
+          or (line.kind is not :assigned and line.detail.equals_no_case_ascii(who.name))
+      })
+
+      is_counted = latest?.kind == :sent_for_review and (who == reader or not is_reviewer)
+      theirs = sent.first_where(it => it.id == everyone[Int(who)].id)
+      expect theirs?.out == if is_counted { 1 } else { 0 }
+    }
+  }
+}
+
 // Someone whose part has changed sees another slip, so there's nothing to compare.
 fn pairs(before: [Sheet?], after: [Sheet?]) -> List<(Sheet, Sheet)> {
   var same_part = List<(Sheet, Sheet)>()
@@ -193,6 +213,7 @@ test "whatever is written, everyone's history, edition and past stay true" (atte
 
       check_write(before, sheets)
       if status == 200 {
+        check_figures(everyone, sheets)
         expect refusal(everyone[writer].client, call).starts_with("This slip has changed")
         expect sheet_of(everyone[0].client) == sheets[0]
       }
@@ -297,7 +318,9 @@ test "a set is saved just when its draft fits, and is what the draft showed" (
       if shown.change_count > 0 {
         writer.send(saving(writer, fitting, why))
         check_set(shown, offices, sheet_of(writer))
-        check_write(before, everyones_sheets(everyone))
+        after = everyones_sheets(everyone)
+        check_write(before, after)
+        check_figures(everyone, after)
       }
 
       wait_days(1)

@@ -88,6 +88,24 @@ def save_largest_sets(author, editor, reviewer):
     assert all(line["is_only_moved"] and line["by"] == "The office" for line in moved)
 
 
+def send_many(author, editor, reviewers):
+    """Two hundred papers go out for review, half of them long ago and half today."""
+    why = {"reason": "found_in_email"}
+    for index in range(200):
+        heading = {"title": f"Waiting paper {index}", "author_ids": [author]}
+        number = call("manuscripts/enter", heading=heading, on="2021-01-01", why=why)
+        for new in [
+            {"kind": "assigned", "on": "2021-01-02", "editor_id": editor},
+            {"kind": "sent_for_review", "on": "2021-01-03" if index % 2 else None, "reviewer_ids": reviewers},
+        ]:
+            call("handovers/record", seen=slip(number)["summary"]["edition"], new=new, why=why)
+
+
+def figures(ids, address=""):
+    sent = {it["id"]: it for it in timed("directory/workloads", is_for_sample=False, address=address)}
+    return [(sent[id]["out"], sent[id]["overdue"]) for id in ids]
+
+
 def check():
     wait_for_server()
     call("account/sign_in", email="office@example.com", password="a-long-password")
@@ -103,6 +121,9 @@ def check():
 
     save_largest_sets(author, editor, reviewers[0])
 
+    send_many(author, editor, reviewers)
+    assert figures(reviewers) == [(200, 100), (200, 100)]
+
     # Once the office has submitted a paper, its list is read off all the other slips.
     una = invite("una", "member")
     assert len(timed("people/list")) == 6
@@ -110,6 +131,7 @@ def check():
     short = {person["id"] for person in timed("people/list")}
     assert len(short) == 5 and una not in short
     assert timed("directory/find", address="Una@Example.com")["id"] == una
+    assert figures([reviewers[0], una], address="Una@Example.com") == [(200, 100), (0, 0)]
 
 
 settings = {
