@@ -252,8 +252,18 @@ pub fn workloads(
   ids: [Text],
 ) -> List<Workload> {
   check_may_name_people(user)
-  reviews = db.slips.all().keys().flat_map(it => reviews_to_count(db, user, it, is_for_sample))
-  workload.tally(ids, reviews, today)
+  workload.tally(ids, all_to_count(db, user, is_for_sample), today)
+}
+
+fn all_to_count(db: State, user: User, is_for_sample: Bool) -> List<ReviewOut> {
+  claim every number in db.slips.all().keys() {
+    reviews_to_count(db, user, number, is_for_sample) returns _
+  }
+
+  db.slips.all()
+    .keys()
+    .map(number => reviews_to_count(db, user, number, is_for_sample))
+    .flat_map(it => it)
 }
 
 // An author or a reviewer knows when their paper went out, and could see whose figure rose then. So

@@ -1,5 +1,5 @@
-// When two registers give someone the same Dossier. anonymity.stet goes on from here to the
-// replies.
+// When two registers give someone the same Dossier, and the same reviews to count. anonymity.stet
+// goes on from here to the replies.
 part of access
 
 pub spec fn opens_alike(
@@ -320,4 +320,114 @@ proof fn same_assignment_same_dossier(
     position => note(notes, one, position),
     position => note(other_notes, another, position),
   )
+}
+
+// ## How busy people are
+
+pub spec fn counts_alike(
+  db: State,
+  other: State,
+  user: User,
+  number: Text,
+  is_for_sample: Bool,
+) -> Bool {
+  if reviews_to_count(db, user, number, is_for_sample) returns here
+      and reviews_to_count(other, user, number, is_for_sample) returns there {
+    identical(here, there)
+  }
+}
+
+pub spec fn all_count_alike(db: State, other: State, user: User, is_for_sample: Bool) -> Bool {
+  if all_to_count(db, user, is_for_sample) returns here
+      and all_to_count(other, user, is_for_sample) returns there {
+    identical(here, there)
+  }
+}
+
+pub proof fn totals_alike(db: State, other: State, user: User, is_for_sample: Bool) {
+  require identical(db.slips.all().keys(), other.slips.all().keys())
+  require every number: Text { counts_alike(db, other, user, number, is_for_sample) }
+
+  claim all_count_alike(db, other, user, is_for_sample)
+
+  if all_to_count(db, user, is_for_sample) returns here
+      and all_to_count(other, user, is_for_sample) returns there {
+    spec numbers = db.slips.all().keys()
+    prove identical(
+      here,
+      numbers.map(number => reviews_to_count(db, user, number, is_for_sample)).flat_map(it => it),
+    )
+    prove identical(
+      there,
+      numbers
+        .map(number => reviews_to_count(other, user, number, is_for_sample))
+        .flat_map(it => it),
+    )
+    prove every number in numbers { reviews_to_count(db, user, number, is_for_sample) returns _ }
+    prove every number in numbers {
+      reviews_to_count(other, user, number, is_for_sample) returns _
+    }
+
+    prove every number in numbers {
+      identical(
+        reviews_to_count(db, user, number, is_for_sample),
+        reviews_to_count(other, user, number, is_for_sample),
+      )
+    } by {
+      prove counts_alike(db, other, user, number, is_for_sample)
+    }
+
+    map_same(
+      numbers,
+      number => reviews_to_count(db, user, number, is_for_sample),
+      number => reviews_to_count(other, user, number, is_for_sample),
+    )
+  }
+}
+
+pub proof fn same_rows_count_alike(
+  db: State,
+  other: State,
+  user: User,
+  number: Text,
+  is_for_sample: Bool,
+) {
+  require have_same_rows(db, other, number)
+
+  claim counts_alike(db, other, user, number, is_for_sample)
+}
+
+pub proof fn author_counts_alike(
+  db: State,
+  other: State,
+  user: User,
+  number: Text,
+  is_for_sample: Bool,
+) {
+  require are_alike_for_author(db, other, number, user.id)
+
+  claim counts_alike(db, other, user, number, is_for_sample)
+
+  if state.saved_slip(db, number) is some(one)
+      and state.saved_slip(other, number) is some(another) {
+    same_authors(one, another)
+  }
+}
+
+pub proof fn reviewer_counts_alike(
+  db: State,
+  other: State,
+  user: User,
+  number: Text,
+  is_for_sample: Bool,
+) {
+  require are_alike_for_reviewer(db, other, number, user)
+
+  claim counts_alike(db, other, user, number, is_for_sample)
+
+  if find_original(db, user, number) returns some(one)
+      and find_original(other, user, number) returns some(another)
+      and one.party is :reviewer(seat) {
+    assignment.other_reviews_change_nothing(one.slip, another.slip, seat)
+  }
 }

@@ -12,15 +12,23 @@ import ./register { FoundSlip, Register }
 import ./roster
 import ./sets
 import ./state { State }
+import ./workload { Workload }
 
-// Every query that shows manuscripts. The page's search reads nothing but the list.
+// Every query that shows or counts manuscripts. The page's search reads nothing but the list.
 pub type Question =
   | slip(number: Text, as_of: Date?, is_authors_copy: Bool)
   | list(as_of: Date?)
   | report(year: time.Year?)
   | draft(number: Text, touches: List<Touch>, accounts: List<Member>)
+  | workloads(is_for_sample: Bool, ids: List<Text>)
 
-type Reply = slip(FoundSlip) | list(Register) | report(Report) | draft(DraftSheet)
+type Reply =
+  | slip(FoundSlip)
+  | list(Register)
+  | report(Report)
+  | draft(DraftSheet)
+  | workloads(List<Workload>)
+
 type Outcome<E> = replied(Reply) | refused(E)
 
 fn ask(db: State, user: User, now: Now, zone: ServerZone, question: Question) -> Reply {
@@ -31,6 +39,8 @@ fn ask(db: State, user: User, now: Now, zone: ServerZone, question: Question) ->
     :report(year) => :report(months.report(user, db, now, zone, year))
     :draft(number, touches, accounts) =>
       :draft(sets.preview_for(user, db, calendar.today(now, zone), number, touches, accounts))
+    :workloads(is_for_sample, ids) =>
+      :workloads(access.workloads(db, user, calendar.today(now, zone), is_for_sample, ids))
   }
 }
 
@@ -60,6 +70,16 @@ pub fn author_cannot_tell(
       access.author_opens_alike(db, other, user, asked, past_day, is_authors_copy)
     } else {
       access.same_rows_open_alike(db, other, user, asked, past_day, is_authors_copy)
+    }
+  }
+
+  prove every asked: Text, is_for_sample: Bool {
+    access.counts_alike(db, other, user, asked, is_for_sample)
+  } by {
+    if asked == number {
+      access.author_counts_alike(db, other, user, asked, is_for_sample)
+    } else {
+      access.same_rows_count_alike(db, other, user, asked, is_for_sample)
     }
   }
 
@@ -130,6 +150,16 @@ pub fn reviewer_cannot_tell(
     }
   }
 
+  prove every asked: Text, is_for_sample: Bool {
+    access.counts_alike(db, other, user, asked, is_for_sample)
+  } by {
+    if asked == number {
+      access.reviewer_counts_alike(db, other, user, asked, is_for_sample)
+    } else {
+      access.same_rows_count_alike(db, other, user, asked, is_for_sample)
+    }
+  }
+
   gets_same_reply(db, other, user, now, zone, question)
 }
 
@@ -161,6 +191,10 @@ fn gets_same_reply(
     access.opens_alike(db, other, user, number, past_day, is_authors_copy)
   }
 
+  proved require every number: Text, is_for_sample: Bool {
+    access.counts_alike(db, other, user, number, is_for_sample)
+  }
+
   prove every past_day: Date? {
     if access.all_dossiers(db, user, past_day) returns one
         and access.all_dossiers(other, user, past_day) returns another {
@@ -170,11 +204,16 @@ fn gets_same_reply(
     access.lists_alike(db, other, user, past_day)
   }
 
+  prove every is_for_sample: Bool { access.all_count_alike(db, other, user, is_for_sample) } by {
+    access.totals_alike(db, other, user, is_for_sample)
+  }
+
   here = outcome(() => ask(db, user, now, zone, question))
   there = outcome(() => ask(other, user, now, zone, question))
   prove if question is :list(_) { identical(here, there) }
   prove if question is :report(_) { identical(here, there) }
   prove if question is :draft(_, _, _) { identical(here, there) }
   prove if question is :slip(_, _, _) { identical(here, there) }
+  prove if question is :workloads(_, _) { identical(here, there) }
   proof_only(identical(here, there))
 }
