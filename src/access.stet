@@ -11,6 +11,7 @@ import ../share/roles { Role }
 import ./assignment { Assignment, only_seat }
 import ./handover { Seat }
 import ./parties { is_insider }
+import ./route { OpenReview }
 import ./slip { Entry, Line, Party, Slip }
 import ./state { journal, Notes, State }
 import ./workload { ReviewOut, Workload }
@@ -251,6 +252,13 @@ pub fn workloads(
   is_for_sample: Bool,
   ids: [Text],
 ) -> List<Workload> {
+  claim fails == (user.role < Role.editor.rank)
+  claim if succeeds {
+    result.size == ids.size and every index, id in ids {
+      workload.is_tally_of(result[index], id, all_to_count(db, user, is_for_sample), today)
+    }
+  }
+
   check_may_name_people(user)
   workload.tally(ids, all_to_count(db, user, is_for_sample), today)
 }
@@ -269,6 +277,31 @@ fn all_to_count(db: State, user: User, is_for_sample: Bool) -> List<ReviewOut> {
 // An author or a reviewer knows when their paper went out, and could see whose figure rose then. So
 // none of its reviews counts for an author, and for a reviewer only their own does.
 fn reviews_to_count(db: State, user: User, number: Str, is_for_sample: Bool) -> List<ReviewOut> {
+  // A review that has ended, or whose sending was struck out, is never counted.
+  claim every counted in result {
+    state.saved_slip(db, number) is some(saved)
+      and saved.is_sample == is_for_sample
+      and any index, id in state.saved_reviewer_ids(db, number) {
+        id == counted.reviewer_id
+          and slip.has_out(saved, OpenReview { seat: index + 1, sent_on: counted.sent_on })
+      }
+  }
+
+  // Every other one is, for a reader who neither wrote the paper nor reviews it.
+  claim if state.saved_slip(db, number) is some(saved)
+      and saved.is_sample == is_for_sample
+      and not saved.has_listed_as_author(user.id)
+      and not state.saved_reviewer_ids(db, number).has(user.id) {
+    every review: OpenReview {
+      if slip.has_out(saved, review) {
+        result.any(
+          it => it.sent_on == review.sent_on
+            and state.saved_reviewer_ids(db, number).get(review.seat - 1) == it.reviewer_id
+        )
+      }
+    }
+  }
+
   reader = private_rows.read_as(journal)
   stored = db.slips.get(number) else return []
   saved = stored.read(reader) else return []

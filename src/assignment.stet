@@ -47,12 +47,18 @@ pub fn Assignment.new(saved: Slip, seat: Seat) -> Assignment {
       and shown.change.handover()?.step.kind() == entry.change.handover()?.step.kind()
   }
 
+  claim every review in result.open_reviews { slip.has_out(saved, OpenReview { ..review, seat }) }
+
   own = parties.visible_entries(:reviewer(seat), saved)
   (open_reviews, past_reviews) = route.reviews_in(
     saved.lines()
       .filter(line => bears_on(line.handover.step, seat))
       .map(line => reseated(line.handover))
   )
+
+  prove every review in open_reviews { slip.has_out(saved, OpenReview { ..review, seat }) } by {
+    own_review_is_out(slip.lines_after(saved.entries), seat, review)
+  }
 
   Assignment {
     title: saved.details().title,

@@ -47,6 +47,19 @@ pub proof fn lines_need_an_entry(earlier: Slip, later: Slip, seat: Seat) {
   }
 }
 
+// A review that's out by a reviewer's own lines is out by all of them.
+proof fn own_review_is_out(lines: [Line], seat: Seat, review: OpenReview) {
+  claim if route.is_still_out(
+    review,
+    lines.filter(line => bears_on(line.handover.step, seat)).map(line => reseated(line.handover)),
+  ) {
+    review.seat == only_seat
+      and route.is_still_out(OpenReview { ..review, seat }, lines.map(line => line.handover))
+  }
+
+  if lines.size > 0 { own_review_is_out(lines[..lines.size - 1], seat, review) }
+}
+
 pub spec fn adds_only_other_reviews(earlier: Slip, later: Slip, seat: Seat) -> Bool {
   later.continues(earlier) and every position in earlier.entries.size..later.entries.size {
     later.entries[position].change is not :amended(_)

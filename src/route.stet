@@ -19,6 +19,24 @@ pub spec fn is_unbroken(stays: [Stay], from: Date, until: Date) -> Bool {
 
 pub data OpenReview { seat: Seat, sent_on: Date }
 
+// One of these handovers sent it, and none has ended it since.
+pub spec fn is_still_out(review: OpenReview, handovers: [Handover]) -> Bool {
+  last = handovers.last() else return false
+  is_sending(last, review)
+    or (not ends(last.step, review.seat) and is_still_out(review, handovers[..handovers.size - 1]))
+}
+
+spec fn is_sending(handover: Handover, review: OpenReview) -> Bool {
+  handover.step == :sent_for_review(review.seat) and handover.on == review.sent_on
+}
+
+spec fn ends(step: Step, seat: Seat) -> Bool {
+  step == :reported(seat)
+    or step == :declined(seat)
+    or step == :recalled(seat)
+    or step is :decided(_) | :withdrawn
+}
+
 // A review that's still out has no ending, and runs until today.
 pub data Review { seat: Seat, sent_on: Date, until: Date, ending: Ending? }
 
@@ -59,6 +77,12 @@ pub fn Route.of(first: Handover, rest: [Handover]) -> Route {
     not closes(first.step) and every i in 1..rest.size { not closes(rest[i - 1].step) }
   }
 
+  claim if succeeds {
+    every review: OpenReview {
+      result.open_reviews.has(review) == is_still_out(review, [first] + rest)
+    }
+  }
+
   if first.step is not :submitted { fail Misfit { handover: first, stage: :checking } }
   var route = Route { submitted_on: first.on, since: first.on, latest_day: first.on }
   for done, handover in rest {
@@ -66,6 +90,9 @@ pub fn Route.of(first: Handover, rest: [Handover]) -> Route {
     invariant route.latest_day == (rest[..done].last() else first).on
     invariant (route.stage.desk is none) == closes((rest[..done].last() else first).step)
     invariant every i in 1..done { not closes(rest[i - 1].step) }
+    invariant every review: OpenReview {
+      route.open_reviews.has(review) == is_still_out(review, [first] + rest[..done])
+    }
 
     route.follow(handover)
   }
@@ -105,6 +132,8 @@ pub fn Route.follow(edit self, handover: Handover) {
       and (@stage.desk is none) == closes(handover.step)
   }
 
+  claim if succeeds { are_out_after(old @open_reviews, handover, @open_reviews) }
+
   Handover { step, on } = handover
   desk = @stage.desk else fail Misfit { handover, stage: @stage }
   if days_between(@latest_day, on) < 0 or not @allows(step) {
@@ -138,6 +167,8 @@ fn stage_after(step: Step, has_reviews_out: Bool) -> Stage {
 
 // Returns the reviews that are out after a handover, and those that it ends.
 fn reviews_after(out: [OpenReview], handover: Handover) -> (List<OpenReview>, List<Review>) {
+  claim are_out_after(out, handover, result.0)
+
   var open = List<OpenReview>(), ended = List<Review>()
   for review in out {
     if ending_of(review.seat, handover.step) is some(ending) {
@@ -155,10 +186,24 @@ fn reviews_after(out: [OpenReview], handover: Handover) -> (List<OpenReview>, Li
   (open, ended)
 }
 
+spec fn are_out_after(before: [OpenReview], handover: Handover, after: [OpenReview]) -> Bool {
+  every review: OpenReview {
+    after.has(review)
+      == (is_sending(handover, review)
+        or (before.has(review) and not ends(handover.step, review.seat)))
+  }
+}
+
 // Returns the reviews that are out after these handovers, and those that have ended.
 pub fn reviews_in(handovers: [Handover]) -> (List<OpenReview>, List<Review>) {
+  claim every review: OpenReview { result.0.has(review) == is_still_out(review, handovers) }
+
   var open = List<OpenReview>(), past = List<Review>()
-  for handover in handovers {
+  for done, handover in handovers {
+    invariant every review: OpenReview {
+      open.has(review) == is_still_out(review, handovers[..done])
+    }
+
     (still_open, ended) = reviews_after(open, handover)
     open = still_open
     past.extend(ended)

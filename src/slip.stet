@@ -5,7 +5,7 @@ import ../share/custody { Desk }
 import ../share/reasons { Reason }
 import ../share/typed { CoAuthors, Title }
 import ./handover { Handover, Seat }
-import ./route { Misfit, Route }
+import ./route { Misfit, OpenReview, Route }
 
 pub data Details { title: Title, author_ids: List<Text>, co_authors: CoAuthors = "" }
 
@@ -86,6 +86,11 @@ pub spec fn lines_after(entries: [Entry]) -> [Line] {
     line.entry < entries.size and entries[line.entry].change.handover() == line.handover
   }
 
+  // No later entry has struck it out or corrected it.
+  claim every line in result {
+    every later in line.entry + 1..entries.size { entries[later].change.replaces() != line.entry }
+  }
+
   change = entries.last()?.change else return []
   position = entries.size - 1
   kept = lines_after(entries[..position]).filter(line => line.entry != change.replaces())
@@ -97,8 +102,14 @@ pub spec fn lines_after(entries: [Entry]) -> [Line] {
 pub fn Slip.route(self) -> Route {
   claim result.submitted_on == lines_after(@entries).first()?.handover.on
   claim every today: Date { result.age(today) == age_on(today, self) }
+  claim every review: OpenReview { result.open_reviews.has(review) == has_out(self, review) }
 
   sensible_route_of(@handovers())
+}
+
+// A line that stands sent it, and no line below that ends it.
+pub spec fn has_out(saved: Slip, review: OpenReview) -> Bool {
+  route.is_still_out(review, lines_after(saved.entries).map(line => line.handover))
 }
 
 // A manuscript's age, from nothing but its first and last lines. It stops if the last closes it.

@@ -221,6 +221,10 @@ pub spec fn saved_slip(db: State, number: Str) -> Slip? {
   inside(db.slips.row(number), private_rows.read_as(journal))
 }
 
+pub spec fn saved_reviewer_ids(db: State, number: Str) -> [Text] {
+  inside(db.reviewers.row(number), private_rows.read_as(journal)) else []
+}
+
 fn inside<T: Copy + Owned>(row: Private<T>?, reader: Reader) -> T? { row?.read(reader) }
 
 fn State.reviewer_ids(self, number: Str, reader: Reader) -> List<Text> {
