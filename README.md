@@ -17,7 +17,7 @@ The numbers are those of the rules in NOTES.md. The proofs trust Stet's store an
 - **The days add up (1).** In every row and on every slip, the days charged come to the manuscript's age, and no desk is charged less than nothing. The timeline's bars come to the age too, and so do the days beside the lines. The age runs from the slip's first line to today, or to the line that closed it. That each day goes to the right desk is only tested, against a count of the nights.
 - **So does the report (1).** Each month is charged every day that the report's manuscripts waited in it, once, and the total is the sum of the months. That it has the right manuscripts and months is only tested.
 - **A paper is with the reviewers exactly while a review is out,** and its "since" is then the day on which the oldest of those was sent. A review is out just when a line that stands sent it, and no report, declining, recall, decision or withdrawal below that ends it. "Since" for the other desks, and on a reviewer's own slip, is only tested.
-- **A reviewer's figures never count a review that has ended, or whose sending was struck out (18).** Nor do they mix samples with real papers. They count every other review of the papers that the reader neither wrote nor reviews, as overdue after 28 days, and a member is refused them. That no review is counted twice, which people are given figures, and that a reader who reviews a paper is given all that they may see of it are only tested.
+- **A reviewer's figures never count a review that has ended, or whose sending was struck out (18).** Nor do they mix samples with real papers. They count every other review of the papers that the reader neither wrote nor reviews, as overdue after 28 days, and a member is refused them. That each review is counted exactly once, which people are given figures, and that a reader who reviews a paper is given all that they may see of it are only tested.
 - **Nothing is lost (2).** No route changes or removes an entry or a note, apart from clearing the samples. A manuscript's history has every entry that its reader may see. One that was corrected or struck out keeps its words, is marked, and is quoted by the entry that replaced it. The words give a handover's kind and day. That they give the right person or decision, or an earlier title, is only tested.
 - **The past is fixed (5),** so long as the server's clock is never set back. A write adds its entries with the journal's date, and never one before the entry above it. The slip then has the same entries for every earlier day as it did, and a new slip has none. This leaves out the samples. Working out the date in the journal's time zone is only tested, and so is what's shown for a past day.
 - **An outdated slip can't be written on (7).** Each write has to name the edition of the slip that its writer saw, and any entry that changes what they may see makes a new edition. That relies on the server's check of corrections, below. A change to someone's name, or a day passing, outdates nothing. That a refused edit saves no part is only tested.

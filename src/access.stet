@@ -268,6 +268,12 @@ fn all_to_count(db: State, user: User, is_for_sample: Bool) -> List<ReviewOut> {
     reviews_to_count(db, user, number, is_for_sample) returns _
   }
 
+  claim every review: ReviewOut {
+    result.has(review) == any number in db.slips.all().keys() {
+      reviews_to_count(db, user, number, is_for_sample).has(review)
+    }
+  }
+
   db.slips.all()
     .keys()
     .map(number => reviews_to_count(db, user, number, is_for_sample))
