@@ -17,20 +17,22 @@ The numbers are those of the rules in NOTES.md. The proofs trust Stet's store an
 - **The days add up (1).** In every row and on every slip, the days charged come to the manuscript's age, and no desk is charged less than nothing. The timeline's bars come to the age too, and so do the days beside the lines. The age runs from the slip's first line to today, or to the line that closed it. That each day goes to the right desk is only tested, against a count of the nights.
 - **So does the report (1).** Each month is charged every day that the report's manuscripts waited in it, once, and the total is the sum of the months. That it has the right manuscripts and months is only tested.
 - **A paper is with the reviewers exactly while a review is out,** and its "since" is then the day on which the oldest of those was sent. A review is out just when a line that stands sent it, and no report, declining, recall, decision or withdrawal below that ends it. "Since" for the other desks, and on a reviewer's own slip, is only tested.
-- **A reviewer's figures never count a review that has ended, or whose sending was struck out (18).** Nor do they mix samples with real papers. They count every other review of the papers that the reader neither wrote nor reviews, as overdue after 28 days, and a member is refused them. That each review is counted exactly once, which people are given figures, and that a reader who reviews a paper is given all that they may see of it are only tested.
+- **A reviewer's figures never count a review that has ended, or whose sending was struck out (18).** They do count every review that's out, except perhaps on a paper that the reader was ever sent or listed as an author of. A review is overdue after 28 days, samples and real papers are never mixed, and members are refused the figures. It's only tested that no review counts twice, that the right people are given figures for the right day, and what counts on a paper that the reader was sent.
 - **Nothing is lost (2).** No route changes or removes an entry or a note, apart from clearing the samples. A manuscript's history has every entry that its reader may see. One that was corrected or struck out keeps its words, is marked, and is quoted by the entry that replaced it. The words give a handover's kind and day. That they give the right person or decision, or an earlier title, is only tested.
 - **The past is fixed (5),** so long as the server's clock is never set back. A write adds its entries with the journal's date, and never one before the entry above it. The slip then has the same entries for every earlier day as it did, and a new slip has none. This leaves out the samples. Working out the date in the journal's time zone is only tested, and so is what's shown for a past day.
 - **An outdated slip can't be written on (7).** Each write has to name the edition of the slip that its writer saw, and any entry that changes what they may see makes a new edition. That relies on the server's check of corrections, below. A change to someone's name, or a day passing, outdates nothing. That a refused edit saves no part is only tested.
 - **A set is written in one go (15, 16).** The slip gains an entry for every change, all with one writer, day and reason, or else gains none. Whatever is written later, it reads on any day with all of those entries or with none. Working out the changes from the draft, and giving each the note, are only tested.
 - **Only the office and the paper's editor are shown a draft (17),** and never one of its authors, whatever their role.
-- **Slips, histories, lists, reports, drafts and reviewers' figures don't tell an author who reviewed them (8, 17).** Whatever their role, someone whose account is listed as an author is sent the same, or refused the same, whoever the reviewers are, whatever others typed in notes, and whichever managing editor wrote about a review, or saved a set that has an entry about one. That holds for any past day, and the search reads only that list. It doesn't cover figures that she saw before she was listed (see Limits).
-- **Nor does the list of people (8, 12).** Someone who is or was an author of a real paper is given the same list whoever its reviewers are. It stays the same when members who are on none of the slips that she sees in full are invited or join, and when a member's invitation is sent again under the same name, withdrawn or accepted. Who is on a short list, that staff who have never been authors keep the full one, and making a form's choices from the list are only tested.
+- **Slips, histories, lists, reports, drafts and figures hide who reviewed a paper from its authors (8, 17),** whatever their role, and for any past day. A listed author gets the same answer whoever "Reviewer 1" is, and whatever others typed in notes. Nor can she tell which managing editor wrote a line about a review, or saved a set that has one. An editor's name on such a line isn't hidden, so a reviewer who is made the paper's editor, and then records her own report, signs it by name (REVIEWS.md). That the search finds no more than the list shows is only tested.
+- **So does the list of people (8, 12).** Someone who is or was an author of a real paper is given the same list whoever its reviewers are. A new member doesn't appear on it, unless they're on a slip that she sees in full. Nor does it change when a member's invitation is withdrawn, accepted, or sent again under the same name. Who is on a short list, that staff who have never been authors keep the full one, and making a form's choices from the list are only tested.
 - **No route saves an account's sixth paper of a day (14).** A paper counts by the writer and the day of its first entry. That the first five are accepted, and that the office's aren't counted, is only tested.
-- **Reviewers see only their own assignments (10, 17),** unless they're a managing editor or the paper's editor. They're given only the title, and their own entries, notes and reviews. Their entries have no mark of a set, and no place among the other lines. Their slips and lists, and the figures that they get if they're an editor, are the same whoever the other reviewers are, whatever others typed in notes, and whatever is then added about the other reviews. That earlier entries about other reviews leave no trace in their later ones is only tested, and so is a set that has entries about both.
+- **Reviewers see only their own assignments (10, 17),** unless they're a managing editor or the paper's editor. They're given only the title, and their own entries, notes and reviews, with no sign of a set or of the lines around theirs. Their slips, lists and figures are the same whoever the other reviewers are, and whatever others typed in notes. A new entry about another review changes none of them. It's only tested that such an entry leaves no trace in their later ones, or in a set that's about both reviews.
+
+What's proved of authors and reviewers starts when someone is listed as an author, or is sent the paper. An editor's figures count its reviews until then, and can give its reviewers away (see Limits).
 
 **Checked by the compiler,** for new code too (src/main.stet)
 - Only src/writing.stet can save a slip, a list of reviewers or a note, and only with a `Pen` can it change a slip that's there. The server can't make up the edition that a Pen needs.
-- Only four functions in src/access.stet, the store's rules, and the index of the slips' authors can look inside one. A query gets only its reader's `Dossier`, or each person's two figures, which have no title or number (20). A mutation's Pen has the whole slip, so what a mutation answers is only tested.
+- Only four functions in src/access.stet, the store's rules, and the index of the slips' authors can look inside one. That file gives a query its reader's `Dossier`, or each person's two figures, which have no title or number (20). Any query can list the slips' numbers and search that index, and a mutation's Pen has the whole slip. That they give none of this away isn't checked by the compiler.
 - Only src/roster.stet can list the accounts.
 - Nothing removes an account or changes its address, so an address always means the same person on a slip.
 
@@ -66,7 +68,7 @@ An editor or a managing editor who has been an author gets a short list of peopl
 
 A co-author who is only typed by name isn't known to be an author. Until the office lists their account, they can be chosen as the paper's editor or reviewer, keep the full list of people, and as a managing editor can see its reviewers. The forms warn of this, but refuse nothing, and listing them later can't undo what they've seen.
 
-The figures beside a reviewer leave out the reader's own papers, and the other reviews of a paper that she only reviews, so she may see someone as less busy than they are. Those reviews drop out of her figures when she's listed as an author, or is first sent the paper. If some were already out, an editor who remembers the earlier figures could guess whose they are.
+The figures beside a reviewer leave out the reader's own papers, and the other reviews of a paper that she only reviews, so she may see someone as less busy than they are. Those reviews drop out of her figures when she's listed as an author, or is first sent the paper. If some were already out, an editor who remembers the earlier figures can tell whose they are. An editor who is only a typed co-author also sees whose figures rise when the paper goes out.
 
 A draft is only in the open page, so a reload or a closed tab loses it. The page asks first, but a phone's browser may not. Showing a draft takes the server.
 
