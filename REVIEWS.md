@@ -34,3 +34,45 @@ Each of these was tried. README.md or NOTES.md names the first five, at least in
 - **Guessing an address tells an author on the staff more than that it has an account.** The id in the reply begins with the time at which the account was made, to the millisecond. The page doesn't show it. She could match it to the day on which her paper went out.
 - **A clock that ran 20 days fast** left a reviewer unable to decline once it was put right. A clock set back two days added a line to what a slip said on 31 May.
 - **Two reviewers of one paper with the same name** are offered as "Raquel" and "Raquel" in "Return the report", with no address or number, so a report could be put down to the wrong one.
+
+## 8 January 2027, again, at 40ed725
+The code is the same, so the findings above still stand. This review looked where that one didn't.
+
+### What was tried
+These showed nothing wrong, apart from what's listed below. Releases and backups weren't tried.
+- **An upgrade.** Forty random slips, saved by the first version (f5e23ac), kept their histories, notes and days. The short list and the limit of five applied to the old data.
+- **The report and past days.** Each year's days by month, desk and editor, and its rows for reviewers, against a separate count of those slips. The samples' slips and rows on 133 past days.
+- **Accounts and settings.** Eighty invitations in a row, a dead mail relay, changes of role, two managing editors demoting each other at once, and time zones at +14, −11 and misspelled.
+- **The page, in Chromium.** Printing, typed dates, repeated presses on a slow connection, forms whose reviewer, decision or line changed under them, odd searches, filters and addresses, ten tabs, and Back after signing out.
+
+### Bugs, worst first
+Margo and Moira are managing editors, and Edwin and Florence are editors.
+
+**1. With "Author's copy" switched on, Print can print the reviewers' names.**
+- Input: Annika's paper is out with Raquel and Solomon. Margo opens its slip, switches on "Author's copy", and presses Print a second later. Replies take 3 seconds. Or she has gone offline, and presses it 30 seconds later.
+- Right: "Reviewer 1 and Reviewer 2", or nothing printed yet. That copy is for sending to the author (rule 8), and README.md says that it "says no more than the author's own slip".
+- Seen: the switch is on, and the slip that's printed says "On the desk of Raquel and Solomon". She could notice, since the names are still on the screen and "safe to print" hasn't appeared. But the only warning is a thin loading bar or, offline, "This page couldn't be brought up to date".
+
+**2. Assigning the same editor twice can put a handover that never happened on the slip.**
+- Input: Edwin hands a paper back today. Margo opens "Assign an editor" and chooses Florence. Meanwhile Moira assigns it to Florence. Margo is refused as outdated, and presses "Record it" again. It also happens with no race, if Margo assigns Florence twice that day.
+- Right: "They were already its editor", as it says when there was no handing back that day.
+- Seen: it's saved, above Edwin's line. The slip reads "Assigned: Edwin", "Assigned: Florence", "Handed back" (written by Edwin), "Assigned: Florence". So he returned a paper that he didn't have (rule 6). The days are right, and the line can be struck out.
+
+**3. The report doesn't count a manuscript for an editor who passes it on the same day.**
+- Input: the register has three papers. Each was assigned to Edwin 15 days ago, and he sent it for review that day. Margo opens "Where the months went".
+- Right: Edwin, 3 manuscripts, 0 days charged.
+- Seen: under Editors, "None had a manuscript." After a fourth, which he kept for 12 days, he has 1 manuscript and 12 days, and not 4 and 12. So a prompt editor looks slow.
+
+**4. Someone whose part in a paper changes can't read their own note.**
+- Input: Margo uses "Enter a manuscript" for a paper of her own, types a note, and opens its history.
+- Right: her note. NOTES.md gives authors and reviewers their own notes, and the form says "Only you, the editor and the office can read it."
+- Seen: her entry has no note, though Moira sees it. Likewise a managing editor who returns her own report, and is then made an editor, loses its note. She's also refused a correction of that line, as not hers to change (rule 11).
+
+### For the owner to decide
+Each of these was tried.
+- **A co-author who was assigned as editor by mistake can never be listed as an author,** even once that line is corrected. As a managing editor she then reads the reviewers' names, and the cure that the forms advise is refused. Likewise, someone who was listed as an author by mistake can never review that paper.
+- **A managing editor's invitations outlast her account.** Moira invited a spare address as a managing editor, and was then disabled. Its link still worked, and gave that role.
+- **Authors and reviewers can move months onto other desks, with no time limit.** The history shows each, but nobody is asked or told. An author who had her paper for 99 days dated her new version 99 days back, and the office was charged them all. One struck out a withdrawal dated 45 days back, and reviewers who had been "No longer needed" were 22 days overdue. A reviewer struck out her report on an accepted paper, which moved 39 of the editor's days to the reviewers.
+- **The same correction gives different editors in the single form and in a draft.** A paper went to Edwin on 24 December and to Florence on the 29th. Correcting his line to the 29th leaves it with Florence in the single form, and with Edwin in a draft. The first seems the likelier wish, but NOTES.md says that a single form puts a handover "as late in its day as it fits".
+- **A reviewer whose address is typed but not picked is silently left out.** Edwin picked Raquel, typed solomon@example.com, and pressed Tab and then "Record it". The address was still in the field, and only Raquel's line was saved.
+- **Making an editor a member gives no warning of the papers that she holds.** One stayed on her desk, and was charged to the editor, though she couldn't open it. It wasn't on Margo's desk either, since it wasn't yet overdue.
