@@ -3,7 +3,7 @@ import server/scenarios { TestClient }
 import ../share/custody { Days }
 import ./handovers { NewHandover }
 import ./history { HistoryEntry }
-import ./journal { in_review, march, record, recording, refusal, row, seen_by, sheet_of, wait_days }
+import ./journal { in_review, march, record, recording, refusal, row, seen_by, sheet_of, tides, wait_days }
 import ./main { play }
 import ./people { invited }
 import ./sheet { half_reviewed }
@@ -20,8 +20,8 @@ pub fn correcting(
   Server.corrections.correct(seen_by(person), entry_number, Correction { on: march(day) }, why)
 }
 
-pub fn striking(person: TestClient, entry_number: Int) -> ExportCall<()> {
-  Server.corrections.strike(seen_by(person), entry_number, Why { reason: :never_happened })
+pub fn striking(person: TestClient, entry_number: Int, number: Str = tides) -> ExportCall<()> {
+  Server.corrections.strike(seen_by(person, number), entry_number, Why { reason: :never_happened })
 }
 
 fn history(person: TestClient) -> List<HistoryEntry> { sheet_of(person).history }

@@ -58,14 +58,14 @@ pub fn sheet_of(person: TestClient, number: Str = tides) -> Sheet {
   person.send(Server.register.slip(number, none, false)).sheet else panic("it has a slip today")
 }
 
-pub fn seen_by(person: TestClient) -> Seen<Edition> { Seen.of(row(person).edition) }
+pub fn seen_by(person: TestClient, number: Str = tides) -> Seen<Edition> { Seen.of(row(person, number).edition) }
 
-pub fn recording(person: TestClient, new: NewHandover, why: Why = Why {}) -> ExportCall<()> {
-  Server.handovers.record(seen_by(person), new, why)
+pub fn recording(person: TestClient, new: NewHandover, why: Why = Why {}, number: Str = tides) -> ExportCall<()> {
+  Server.handovers.record(seen_by(person, number), new, why)
 }
 
 pub fn record(person: TestClient, new: NewHandover, why: Why = Why {}, number: Str = tides) {
-  person.send(Server.handovers.record(Seen.of(row(person, number).edition), new, why))
+  person.send(recording(person, new, why, number))
 }
 
 // The words that a call is refused with, or "" if it isn't.
