@@ -1,5 +1,7 @@
 // Who is said to have written a line, when a reviewer has been made the paper's editor.
+import calls { ExportCall }
 import test_tabs { css }
+import time { Date }
 import server/scenarios { TestClient }
 import ../share/kinds { Kind }
 import ./account { signed_in }
@@ -8,11 +10,16 @@ import ./corrections { Correction, striking }
 import ./draft { adding, moving_below, NewLine, redating, striking_out }
 import ./drafting { open_draft }
 import ./handovers { NewHandover }
-import ./journal { record, refusal, seen_by, sheet_of }
+import ./journal {
+  march, record, recording, refusal, seen_by, sheet_of, submitted, tides, wait_days,
+}
+import ./main { play }
 import ./register
 import ./summary { Capacity }
 import ./workload { assign, chens, send, with_three_papers }
 import ./writing { Why }
+import ./people
+import ./manuscripts
 
 with scenarios, test_tabs
 
@@ -114,5 +121,57 @@ test "a draft refuses her any change to her own report, but not the office" {
     // Once the office has changed it, it's no longer hers.
     margo().send(saving(margo(), [moving_below(6, 7)], late, chens))
     expect refusal(florence, striking(florence, 8, chens)).starts_with("That line isn't yours")
+  })
+}
+
+// ## Whatever a reviewer does
+
+type Deed = report | decline | correct | strike | add_in_draft | strike_in_draft
+type DaysAgo = Int where 0 <= it <= 4
+
+fn call_for(deed: Deed, on: Date, reviewer: TestClient, id: Text, number: Str) -> ExportCall<()> {
+  last_answer = sheet_of(reviewer, number).lines.last_where(it => it.kind is :reported | :declined)
+  entry_number = last_answer?.entry_number else 0
+  match deed {
+    :report => recording(reviewer, NewHandover { kind: :reported, on, seat: 1 }, late, number)
+    :decline => recording(reviewer, NewHandover { kind: :declined, on, seat: 1 }, late, number)
+    :correct =>
+      Server.corrections.correct(seen_by(reviewer, number), entry_number, Correction { on }, late)
+    :strike => striking(reviewer, entry_number, number)
+    :add_in_draft =>
+      saving(reviewer, [adding(1, NewLine { kind: :reported, on, reviewer_id: id })], late, number)
+    :strike_in_draft => saving(reviewer, [striking_out(entry_number)], late, number)
+  }
+}
+
+// Rule 8. Rae is made the editor of both of Ann's papers, and is the reviewer of only the first.
+test "an author can't tell a reviewer who is made the editor from one who isn't" (
+  deeds: [(Deed, DaysAgo); 8],
+  turn: u8,
+) {
+  set_time_limit(5m)
+  play(() => {
+    cast = submitted()
+    cast.office.send(Server.people.set_role(cast.rae_id, :editor))
+    twin = cast.ann.send(Server.manuscripts.submit("Tides", ""))
+    papers = [(Text(tides), cast.rae, cast.rae_id), (twin, cast.sol, cast.sol_id)]
+    for (number, _, id) in papers {
+      record(cast.office, NewHandover { kind: :assigned, editor_id: cast.ed_id }, number: number)
+      record(cast.ed, NewHandover { kind: :sent_for_review, reviewer_ids: [id] }, number: number)
+    }
+
+    wait_days(5)
+    for index, (deed, days_ago) in deeds {
+      for (number, reviewer, id) in papers {
+        if index == Int(turn) % 4 {
+          taking_over = NewHandover { kind: :assigned, editor_id: cast.rae_id, on: march(4) }
+          record(cast.office, taking_over, late, number)
+        }
+
+        _ = reviewer.post_call(call_for(deed, march(6 - days_ago), reviewer, id, number))
+      }
+
+      expect sheet_of(cast.ann).history == sheet_of(cast.ann, twin).history
+    }
   })
 }
