@@ -11,7 +11,7 @@
 5. What the register said on a past day never changes, unless the server's clock is set back (see Limits). No entry is dated before the one above it.
 6. A slip always tells a story that could have happened. Nobody returns a paper that they didn't have.
 7. An edit made from an outdated slip is refused, and no part of it is saved.
-8. Authors never learn who reviewed them: not from the slip, its history, a search, a report, a list of people, a reviewer's figures or a refusal, whatever other role they have.
+8. Authors never learn who reviewed them: not from the slip, its history, who wrote a line, a search, a report, a list of people, a reviewer's figures or a refusal, whatever other role they have.
 9. Nobody reviews or edits their own paper.
 10. Reviewers see only their own assignments. A reviewer who is also a managing editor, or that paper's editor, sees what that role sees.
 11. People record and correct only their own handovers. The office may do so for anyone, and an editor may record for their reviewers.
@@ -58,6 +58,7 @@ The office and the paper's editor can make several changes in a draft, also on a
 - Only the finished slip is judged, and one bad change refuses the whole set. The checks on days, on people who have left and on authors are those of the single forms.
 - A set can send the paper to someone who is its editor at another time, even today, but not to whoever was its editor then.
 - An editor adds only what they could record, and changes only their own lines. Each line that they write has to be in their own time as editor on the finished slip. As in the single form, they can strike out any line of their own.
+- A set has one writer, so an editor can't add, correct, move or strike out her own report or declining in a draft. It points her to the single form.
 - New reviewers are numbered after the old, in the order of the finished slip.
 - If the slip has changed meanwhile, saving is refused once. The draft stays, over the new slip, and says which changes it has dropped because their lines were replaced.
 - Each change is its own entry, with the set's day, writer, reason and note. The strikings out come first, and the rest follow the finished slip. Other lines keep their entries and writers.
@@ -76,7 +77,7 @@ Wherever the staff choose whom to send a paper to, in "Send to reviewers", a lat
 ## Other rules
 - An editor or a managing editor is only an author on their own paper, so a journal whose only managing editor submits one needs a second to route it.
 - Reviewers don't see who wrote a paper.
-- A reviewer may be made the paper's editor afterward, even while their review is out.
+- A reviewer may be made the paper's editor afterward, even while their review is out. Her own report or declining is still signed as a reviewer's, for any day on which she had the paper. So is her correction or striking out of it, whenever she wrote it. All else that she writes has her name, even a recall of her own review.
 - A paper counts toward its author's five on the day that it was written down, even if it has since been withdrawn or corrected. Papers that the office enters aren't limited, and don't count.
 - While a slip has typed co-authors, the forms that assign its editor, correct that line or send it for review show their names, with a warning. Nothing is refused because of a typed name.
 - Each late entry and correction has a reason from a fixed list, which the author sees. It may have a typed note, which they don't, since it could name a reviewer.

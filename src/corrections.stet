@@ -61,7 +61,7 @@ fn own_line(pen: Pen, entry_number: Int) -> Line {
   if not (1 <= entry_number <= visible.size) { fail calls.invalid("The slip has no such entry.") }
   line = pen.slip.lines().first_where(line => line.entry == visible[entry_number - 1])
     else fail calls.invalid("That line has been changed or struck out. Look at the slip again.")
-  if not parties.may_replace(pen.party, pen.slip.entries[line.entry]) {
+  if not parties.may_replace(pen.party, pen.reviewer_ids, pen.slip.entries[line.entry]) {
     fail calls.forbidden(parties.not_yours_to_change)
   }
 

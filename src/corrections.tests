@@ -3,7 +3,9 @@ import server/scenarios { TestClient }
 import ../share/custody { Days }
 import ./handovers { NewHandover }
 import ./history { HistoryEntry }
-import ./journal { in_review, march, record, recording, refusal, row, seen_by, sheet_of, tides, wait_days }
+import ./journal {
+  in_review, march, record, recording, refusal, row, seen_by, sheet_of, tides, wait_days,
+}
 import ./main { play }
 import ./people { invited }
 import ./sheet { half_reviewed }

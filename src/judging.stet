@@ -43,11 +43,18 @@ pub fn Judge.follow(self, made: Draft) -> Route {
 fn Judge.check_change(self, row: Row, reviewer_ids: [Text], editor_id: Text?) {
   step = row.handover.step
   if row.was is some(line) {
-    if not parties.may_replace(@party, @saved.entries[line.entry]) {
+    if not parties.may_replace(@party, reviewer_ids, @saved.entries[line.entry]) {
       fail calls.forbidden(parties.not_yours_to_change)
     }
   } else if not parties.may_record(@party, step) {
     fail calls.forbidden(parties.not_yours_to_record)
+  }
+
+  // A set has one writer, so it would put her name on her own review.
+  if parties.acting_as(@party, reviewer_ids, step) != @party {
+    fail calls.forbidden(
+      "A draft can't record or change your own report or declining. Use the single form on the slip, which doesn't give your name."
+    )
   }
 
   if row.is_struck {

@@ -85,10 +85,18 @@ pub fn may_record(party: Party, step: Step) -> Bool {
     and (party is not :reviewer(_) or step.seat() == own_seat(party))
 }
 
+// The part in which they write about a step, and so sign it. Authors read an editor's name, so one
+// who has also been sent the paper answers for that review as its reviewer.
+pub fn acting_as(party: Party, reviewer_ids: [Text], step: Step?) -> Party {
+  (:editor(id), some(:reported(seat) | :declined(seat))) = (party, step) else return party
+  if reviewer_ids.get(seat - 1) == id { :reviewer(seat) } else { party }
+}
+
 // Whether they may correct or strike out the line that an entry wrote.
-pub fn may_replace(party: Party, entry: Entry) -> Bool {
+pub fn may_replace(party: Party, reviewer_ids: [Text], entry: Entry) -> Bool {
   step = entry.change.handover()?.step else return false
-  party is :office(_) or (entry.by == party and may_record(party, step))
+  is_theirs = entry.by == party or entry.by == acting_as(party, reviewer_ids, step)
+  party is :office(_) or (is_theirs and may_record(party, step))
 }
 
 pub fn may_amend(party: Party) -> Bool { party is :office(_) }
@@ -101,17 +109,19 @@ pub fn is_in_their_time(party: Party, saved: Slip, change: Change) -> Bool {
   change.handover() is none or saved.editor_at(change) == id
 }
 
-pub fn may_make(party: Party, saved: Slip, change: Change) -> Bool {
+pub fn may_make(party: Party, reviewer_ids: [Text], saved: Slip, change: Change) -> Bool {
   is_theirs = match change {
     :recorded(handover, _) => may_record(party, handover.step)
     :corrected(earlier, handover, _) => saved.entries.get(earlier) is some(entry)
-      and may_replace(party, entry)
+      and may_replace(party, reviewer_ids, entry)
       and (party is :office(_) or may_record(party, handover.step))
-    :struck(earlier) => saved.entries.get(earlier) is some(entry) and may_replace(party, entry)
+    :struck(earlier) =>
+      saved.entries.get(earlier) is some(entry) and may_replace(party, reviewer_ids, entry)
     :amended(_) => may_amend(party)
   }
 
-  is_theirs and is_in_their_time(party, saved, change)
+  is_theirs
+    and is_in_their_time(acting_as(party, reviewer_ids, saved.step_of(change)), saved, change)
 }
 
 // Whether a change leaves the manuscript sent for review to whoever was then its editor. A line

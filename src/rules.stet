@@ -12,15 +12,16 @@ pub fn keeps_history(earlier: Slip?, later: Slip?) -> Bool {
   if later is some(new_slip) { new_slip.continues(old_slip) } else { old_slip.is_sample }
 }
 
-// Each new entry is in the name of the person who is writing it, and is one that they may write.
+// Each new entry is signed by the person who is writing it, in the part that they write it in, and
+// is one that they may write.
 pub fn is_signed(earlier: Slip?, later: Slip, reviewer_ids: [Text], tx: Tx) -> Bool {
   old_slip = earlier else return is_fairly_opened(later, tx)
   party = parties.party_of(old_slip, reviewer_ids, tx.user_id, tx.role) else return false
   for position in old_slip.entries.size..later.entries.size {
     Entry { by, change, .. } = later.entries[position]
-    if by != party or not parties.may_make(party, later.before_entry(position), change) {
-      return false
-    }
+    so_far = later.before_entry(position)
+    if by != parties.acting_as(party, reviewer_ids, so_far.step_of(change)) { return false }
+    if not parties.may_make(party, reviewer_ids, so_far, change) { return false }
   }
 
   true

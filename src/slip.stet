@@ -4,7 +4,7 @@ import time { Date, days_between }
 import ../share/custody { Desk }
 import ../share/reasons { Reason }
 import ../share/typed { CoAuthors, Title }
-import ./handover { Handover, Seat }
+import ./handover { Handover, Seat, Step }
 import ./route { Misfit, OpenReview, Route }
 
 pub data Details { title: Title, author_ids: List<Text>, co_authors: CoAuthors = "" }
@@ -157,6 +157,12 @@ pub fn Slip.editor_at(self, change: Change) -> Text? {
   if change is not :recorded(_, place) | :corrected(_, _, place) { return none }
   earlier = @handovers(without: change.replaces())[..place]
   earlier.filter_map(handover => handover.step.editor_id()).last()
+}
+
+// What the line says that a change writes or strikes out.
+pub fn Slip.step_of(self, change: Change) -> Step? {
+  subject = if change is :struck(earlier) { (try @entries.get(earlier)).change } else { change }
+  subject.handover()?.step
 }
 
 // The reviewer whose line the last of these entries wrote or struck out, if any.

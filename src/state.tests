@@ -25,7 +25,7 @@ fn broken_on(saved: Slip, user_id: Str, make_edit: fn(edit State)) -> Text {
 fn broken_from(before: State, user_id: Str, make_edit: fn(edit State)) -> Text {
   role: Role = match user_id {
     "mo" => :managing_editor
-    "ed" | "flo" => :editor
+    "ed" | "flo" | "rae" => :editor
     else => :member
   }
 
@@ -206,6 +206,24 @@ test "an editor writes only what happened in their own time" {
   too_early = written(flo, :recorded(at(each(3, 4), :reported(1)), 4))
   expect broken_by_adding("flo", taken_over(), in_time) == ""
   expect broken_by_adding("flo", taken_over(), too_early).contains("their own entries")
+}
+
+test "an editor signs as a reviewer just when it's about her own report or declining" {
+  var hers = in_review()
+  hers.entries.push(written(:office("mo"), :recorded(at(4, :assigned("rae")), 4), 4))
+  (as_editor, as_reviewer) = (Party.editor("rae"), Party.reviewer(1))
+  answer: Step = each(:reported(1), :declined(1))
+  own = Change.recorded(at(5, answer), 5)
+  expect broken_by_adding("rae", hers, written(as_reviewer, own)) == ""
+  expect broken_by_adding("rae", hers, written(as_editor, own)).contains("their own entries")
+  anothers = written(each(as_reviewer, :reviewer(2)), :recorded(at(5, :reported(2)), 5))
+  expect broken_by_adding("rae", hers, anothers).contains("their own entries")
+
+  // A report from before there was this rule has her name, and is still hers to change.
+  hers.entries.push(written(each(as_editor, as_reviewer), own))
+  change: Change = each(:struck(5), :corrected(5, at(3, answer), 4))
+  expect broken_by_adding("rae", hers, written(as_reviewer, change)) == ""
+  expect broken_by_adding("rae", hers, written(as_editor, change)).contains("their own entries")
 }
 
 test "a manuscript isn't sent for review to its own editor" {

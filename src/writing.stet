@@ -66,14 +66,24 @@ pub fn Pen.new(db: State, tx: Tx, zone: ServerZone, user: User, seen: Seen<Editi
 }
 
 pub fn Pen.write(edit self, edit db: State, change: Change, why: Why) {
-  // The slip gains one entry, in the writer's name and with today's date, and that's what is saved.
+  // The slip gains one entry, with today's date, and that's what is saved.
   claim (@number, @party, @today) == old (@number, @party, @today) and @slip.continues(old @slip)
   claim if succeeds {
     @slip.entries.size == (old @slip).entries.size + 1
       and @slip.entries.last() is some(entry)
-      and (entry.change, entry.by, entry.written_on) == (change, @party, @today)
-      and entry.reason == why.reason
+      and (entry.change, entry.written_on, entry.reason) == (change, @today, why.reason)
       and state.saved_slip(db, @number) == @slip
+  }
+
+  // It's in the writer's name, except that an editor's own report or declining has only her seat.
+  claim if succeeds and @slip.entries.last() is some(entry) {
+    if @party is :editor(id)
+        and (old @slip).step_of(change) is some(:reported(seat) | :declined(seat))
+        and @reviewer_ids.get(seat - 1) == id {
+      entry.by == :reviewer(seat)
+    } else {
+      entry.by == @party
+    }
   }
 
   claim db.slips.differs_only_at(old db.slips, @number)
@@ -84,13 +94,14 @@ pub fn Pen.write(edit self, edit db: State, change: Change, why: Why) {
     if day < @today { @slip.as_of(day) == (old @slip).as_of(day) }
   }
 
-  if not parties.is_in_their_time(@party, @slip, change) {
+  by = parties.acting_as(@party, @reviewer_ids, @slip.step_of(change))
+  if not parties.is_in_their_time(by, @slip, change) {
     fail calls.forbidden(parties.not_in_your_time)
   }
 
   check_reason(why, is_needed: not slip.is_timely(change, @today))
   var written = copy @slip
-  written.entries.push(Entry { change, by: @party, written_on: @today, reason: why.reason })
+  written.entries.push(Entry { change, by, written_on: @today, reason: why.reason })
   if parties.makes_editor_a_reviewer(@slip, written, @reviewer_ids) {
     fail calls.invalid(parties.editor_cannot_review)
   }
