@@ -2,7 +2,9 @@
 import test_tabs { BrowserTab, css }
 import server/scenarios { wait }
 import ./annika { margo }
+import ./main { play }
 import ./offers { open_slip }
+import ./sheet { half_reviewed }
 import ./workload { with_three_papers }
 
 with scenarios, test_tabs
@@ -60,5 +62,49 @@ test "a copy that the server never sends is given up on, and comes once it can" 
     tab.set_network(:ok)
     wait(40s)
     expect tab.texts(css(".custody dd"))[0] == "Reviewer 1 and Reviewer 2"
+  })
+}
+
+type Gesture =
+  | flip
+  | turn_over
+  | turn_back
+  | turn_to_today
+  | disconnect
+  | connect
+  | slow_down
+  | pause
+
+fn make(gesture: Gesture, tab: BrowserTab) {
+  match gesture {
+    :flip => tab.click("Author's copy")
+    :turn_over => if tab.is_visible(css(".slip")) {
+      tab.click(css("[role=tab][aria-selected=false]"))
+    }
+    :turn_back => tab.type("As it read on", "2027-03-15")
+    :turn_to_today => tab.type("As it read on", "")
+    :disconnect => tab.set_network(:offline, optional: true)
+    :connect => tab.set_network(:ok)
+    :slow_down => tab.set_network(:late_reply(3s), only: "register/slip", optional: true)
+    :pause => wait(2s)
+  }
+}
+
+// Rule 8. An earlier day's slip is a copy too, and has the names.
+test "while the switch is on, the page has the author's copy or says why not" (
+  gestures: [Gesture; 14],
+) {
+  set_time_limit(5m)
+  play(() => {
+    tab = open_slip(half_reviewed().office)
+    for gesture in gestures {
+      make(gesture, tab)
+      if not tab.is_checked("Author's copy") { continue }
+      shown = tab.screen()
+      expect not shown.contains("Rae") and not shown.contains("Sol")
+      expect [css(".masthead small", text: "author's copy"), loading, not_loaded].count(
+        it => tab.is_visible(it)
+      ) == 1
+    }
   })
 }
