@@ -11,7 +11,7 @@
 5. What the register said on a past day never changes, unless the server's clock is set back (see Limits). No entry is dated before the one above it.
 6. A slip always tells a story that could have happened. Nobody returns a paper that they didn't have.
 7. An edit made from an outdated slip is refused, and no part of it is saved.
-8. Authors never learn who reviewed them: not from the slip, its history, who wrote a line, a search, a report, a list of people, a reviewer's figures or a refusal, whatever other role they have.
+8. Authors never learn who reviewed them: not from the slip, its history, who wrote a line, the author's copy, a search, a report, a list of people, a reviewer's figures or a refusal, whatever other role they have.
 9. Nobody reviews or edits their own paper.
 10. Reviewers see only their own assignments. A reviewer who is also a managing editor, or that paper's editor, sees what that role sees.
 11. People record and correct only their own handovers. The office may do so for anyone, and an editor may record for their reviewers.
@@ -97,6 +97,7 @@ Wherever the staff choose whom to send a paper to, in "Send to reviewers", a lat
 - A reviewer whose correction doesn't fit the rest of the slip is told only that it doesn't fit, and not which line is in the way.
 - Loading the samples afresh outdates every slip of the earlier ones.
 - A day before the year 2000 is refused as a slip of the keyboard.
+- While "Author's copy" is switched on, no other slip or history is shown or printed, even by the browser's own Print. Until the copy has come, the page says that it's loading, or couldn't be loaded.
 - Authors aren't told which managing editor wrote a line about a review, in case it was the reviewer.
 - An editor can't record a handover, or move one, into a time when someone else was the editor. The office can, and a reviewer can enter their own report.
 - A single form can't name a manuscript's editor as its reviewer, and no late entry, correction or set may leave it sent to whoever was then its editor. Someone who has been either can't be listed as its author.

@@ -2,6 +2,7 @@
 import calls
 import icons { Icon }
 import router
+import tab
 import time { Date }
 import widgets/tabs
 import widgets/toasts
@@ -9,7 +10,7 @@ import ../../share/kinds { Kind }
 import ../../src/corrections
 import ../../src/handovers
 import ../../src/manuscripts
-import ../../src/register
+import ../../src/register { FoundSlip }
 import ../../src/sheet { Sheet, SheetLine }
 import ./as_of { AsOfField, PastNotice }
 import ./correction_form { CorrectionForm }
@@ -24,7 +25,7 @@ view SlipScreen(
   edit as_of: Date? = none,
   edit authors_copy: Bool = false,
 ) at "/manuscripts/{number}" in Shell {
-  live found = await Server.register.slip(number, @as_of, @authors_copy)
+  live found = await Server.register.slip(number, @as_of, false)
   live is_insider = @found.sheet?.summary.capacity is some(:office | :editor)
 
   <title>"{number} {@found.sheet?.summary.title else ""}"</title>
@@ -42,20 +43,42 @@ view SlipScreen(
         "Print"
       </button>
     </div>
-    if @found.past_day is some(day) {
-      <PastNotice day={day} on.leave={@as_of = none}/>
-    } else if @found.sheet?.is_copy == true {
-      <p class="alert top screen-only">
-        "This is what the authors see, so it's safe to print and send to them."
-      </p>
-    }
-    if @found.sheet is some(sheet) {
-      // Coming back from a copy mustn't look like someone else's change.
-      <Blotter sheet={sheet} side={edit @side} key={sheet.is_copy}/>
+    if @authors_copy {
+      <AuthorsCopy number={number} side={edit @side} as_of={edit @as_of}/>
     } else {
-      <p class="empty">"There was no such slip on that day."</p>
+      <ShownSlip found={@found} side={edit @side} as_of={edit @as_of}/>
     }
   </div>
+}
+
+// It has a query of its own, which isn't awaited. An awaited one would leave the reader's own slip,
+// with the reviewers' names, on the screen and the printout until the copy had come.
+view AuthorsCopy(number: Text, edit side: Side, edit as_of: Date?) {
+  live asked = Server.register.slip(number, @as_of, true)
+
+  if @asked is some(found) {
+    <ShownSlip found={found} side={edit @side} as_of={edit @as_of}/>
+  } else if @asked.failure is none and tab.online {
+    <p class="alert top" role="status">"The author's copy is loading…"</p>
+  } else {
+    <p class="alert danger top" role="alert">"The author's copy couldn't be loaded."</p>
+  }
+}
+
+view ShownSlip(found: FoundSlip, edit side: Side, edit as_of: Date?) {
+  if found.past_day is some(day) {
+    <PastNotice day={day} on.leave={@as_of = none}/>
+  } else if found.sheet?.is_copy == true {
+    <p class="alert top screen-only">
+      "This is what the authors see, so it's safe to print and send to them."
+    </p>
+  }
+  if found.sheet is some(sheet) {
+    // Coming back from a copy mustn't look like someone else's change.
+    <Blotter sheet={sheet} side={edit @side} key={sheet.is_copy}/>
+  } else {
+    <p class="empty">"There was no such slip on that day."</p>
+  }
 }
 
 type OpenForm = handover(Kind?) | correction(SheetLine) | heading
