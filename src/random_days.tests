@@ -13,7 +13,7 @@ import ./draft { adding, NewLine, Touch }
 import ./draft_sheet { DraftSheet }
 import ./handovers { NewHandover }
 import ./history { HistoryEntry }
-import ./journal { in_review, record, refusal, sheet_of, tides, wait_days }
+import ./journal { in_review, march, record, refusal, seen_by, sheet_of, tides, wait_days }
 import ./main { play }
 import ./manuscripts { Heading }
 import ./people { invited }
@@ -228,6 +228,46 @@ test "whatever is written, everyone's history, edition and past stay true" (atte
     // Rule 5.
     for (day, evening) in evenings {
       for (then, now) in pairs(evening, everyones_sheets(everyone, day)) { expect now == then }
+    }
+  })
+}
+
+// ## Listing authors
+
+fn gives_a_part(shown: Sheet, who: Who) -> Bool {
+  shown.lines.any(line => {
+    line.kind is :assigned | :sent_for_review and line.detail.equals_no_case_ascii(who.name)
+  })
+}
+
+// Rules 8 and 9. The office does all the writing, so that many lines are corrected or struck out.
+test "someone can be listed just when no line gives them a part, and is then only an author" (
+  attempts: [Attempt; 30],
+) with scenarios {
+  set_time_limit(5m)
+  play(() => {
+    everyone = set_up()
+    office = everyone[0].client
+    var authors: List<Who> = [:ann]
+    for attempt in attempts {
+      (shown, named) = (sheet_of(office), attempt.named)
+      if attempt.deed is not :retitle | :wait {
+        _ = office.post_call(call_for(attempt, shown, everyone))
+      } else if named != :office and not authors.has(named) {
+        author_ids = (authors + [named]).map(who => copy everyone[Int(who)].id)
+        (heading, why) = (Heading { title: "Tides", author_ids }, Why { reason: :wrong_person })
+        status = office.post_call(Server.manuscripts.amend(seen_by(office), heading, why)).status()
+        expect status == if gives_a_part(shown, named) { 400 } else { 200 }
+        if status == 200 { authors.push(named) }
+      }
+
+      offices = sheet_of(office)
+      expect not authors.any(who => gives_a_part(offices, who))
+    }
+
+    for day in [6, 8, 10] {
+      sheets = everyones_sheets(everyone, march(day))
+      expect authors.all(who => sheets[Int(who)] == sheets[Int(Who.ann)])
     }
   })
 }
