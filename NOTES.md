@@ -11,8 +11,8 @@
 5. What the register said on a past day never changes, unless the server's clock is set back (see Limits). No entry is dated before the one above it.
 6. A slip always tells a story that could have happened. Nobody returns a paper that they didn't have.
 7. An edit made from an outdated slip is refused, and no part of it is saved.
-8. Authors never learn who reviewed them: not from the slip, its history, who wrote a line, the author's copy, a search, a report, a list of people, a reviewer's figures or a refusal, whatever other role they have.
-9. Nobody reviews or edits their own paper.
+8. Authors never learn who reviewed them: not from the slip, its history, who wrote a line, the author's copy, a search, a report, a list of people, a reviewer's figures or a refusal, whatever other role they have, or part they were given by mistake before they were listed.
+9. Nobody reviews or edits their own paper. No line that stands assigns or sends it to anyone who is, or was, listed as its author.
 10. Reviewers see only their own assignments. A reviewer who is also a managing editor, or that paper's editor, sees what that role sees.
 11. People record and correct only their own handovers. The office may do so for anyone, and an editor may record for their reviewers.
 12. An author's lists of people stay the same when a member is invited, joins, or is named to review their paper.
@@ -100,7 +100,8 @@ Wherever the staff choose whom to send a paper to, in "Send to reviewers", a lat
 - While "Author's copy" is switched on, no other slip or history is shown or printed, even by the browser's own Print. Until the copy has come, the page says that it's loading, or couldn't be loaded.
 - Authors aren't told which managing editor wrote a line about a review, in case it was the reviewer.
 - An editor can't record a handover, or move one, into a time when someone else was the editor. The office can, and a reviewer can enter their own report.
-- A single form can't name a manuscript's editor as its reviewer, and no late entry, correction or set may leave it sent to whoever was then its editor. Someone who has been either can't be listed as its author.
+- A single form can't name a manuscript's editor as its reviewer, and no late entry, correction or set may leave it sent to whoever was then its editor.
+- Someone can be listed as an author once no line that stands assigns or sends the paper to them. Until then the refusal names the first such line, and says to correct it or strike it out. They're then only its author, on earlier days too, and can no longer read the notes that they typed in their other part.
 - Authors and reviewers need accounts. Someone who has been invited can be named on a slip before they accept.
 - An address keeps its account for good. Withdrawing an invitation ends its link, and that address can't join until the office invites it again. It then has the same slips as before.
 - Slips show people's names as they are today. A name only changes if the office invites the person again before they've accepted.

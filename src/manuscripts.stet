@@ -57,9 +57,11 @@ export mutation amend(
   current = pen.slip.details()
   details = details_from(tx, heading, current.author_ids)
   if details == current { fail calls.invalid("That's what the slip already says.") }
-  if details.author_ids.any(id => pen.reviewer_ids.has(id) or pen.slip.has_named_as_editor(id)) {
+  if parties.line_giving_a_part(pen.slip, pen.reviewer_ids, details.author_ids) is some(line) {
+    advice: Text =
+      "If {writing.quoted(line.handover)} is a mistake, correct that line or strike it out first."
     fail calls.invalid(
-      "Someone who has edited or reviewed it can't be its author.",
+      "Someone who has edited or reviewed it can't be its author. {advice}",
       field: "author_ids",
     )
   }

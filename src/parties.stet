@@ -2,7 +2,7 @@
 import ../share/kinds { Kind }
 import ../share/roles { Role }
 import ./handover { Seat, Step }
-import ./slip { Change, Entry, Party, Slip }
+import ./slip { Change, Entry, Line, Party, Slip }
 
 // What a single form and a draft both say when they refuse a change.
 pub const not_yours_to_record: Str = "That handover isn't yours to record."
@@ -144,9 +144,11 @@ pub fn sendings_to_editor(saved: Slip, reviewer_ids: [Text]) -> List<Size> {
   entries
 }
 
-// Whether anyone who has been listed as an author has also been named as an editor or a reviewer.
-pub fn has_conflict(saved: Slip, reviewer_ids: [Text]) -> Bool {
-  saved.all_details().any(details => {
-    details.author_ids.any(id => reviewer_ids.has(id) or saved.has_named_as_editor(id))
+// The first line that stands and assigns or sends the paper to one of these people.
+pub fn line_giving_a_part(saved: Slip, reviewer_ids: [Text], ids: [Text]) -> Line? {
+  saved.lines().first_where(line => match line.handover.step {
+    :assigned(id) => ids.has(id)
+    :sent_for_review(seat) => reviewer_ids.get(seat - 1) is some(id) and ids.has(id)
+    else => false
   })
 }

@@ -220,10 +220,6 @@ pub fn Slip.all_author_ids(self) -> List<Text> {
   @all_details().flat_map(details => details.author_ids)
 }
 
-pub fn Slip.has_named_as_editor(self, id: Str) -> Bool {
-  @entries.any(entry => entry.change.handover()?.step is some(:assigned(named)) and named == id)
-}
-
 // The account that submitted it, and the day on which that was written down. It's none if the
 // office entered it. No later entry changes this.
 pub fn Slip.submission(self) -> (Text, Date)? {

@@ -242,5 +242,5 @@ fn State.seats_match(self, number: Str, reader: Reader) -> Bool {
 
 fn State.is_impartial(self, number: Str, reader: Reader) -> Bool {
   saved = inside(@slips.get(number), reader) else return true
-  not parties.has_conflict(saved, @reviewer_ids(number, reader))
+  parties.line_giving_a_part(saved, @reviewer_ids(number, reader), saved.all_author_ids()) is none
 }

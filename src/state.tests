@@ -189,8 +189,18 @@ test "nobody reviews or edits their own paper" {
   with_rae = Change.amended(Details { title: "Tides", author_ids: ["ann", "rae"] })
   expect broken_by_entry("mo", :office("mo"), each(next(:assigned("ann")), with_rae))
     .contains("both")
-  expect broken_by("mo", current => put_reviewers(edit current, ["rae", "sol", "ann"]))
-    .contains("both")
+  expect broken_by_sending(3, ["rae", "sol", "ann"]).contains("both")
+
+  // Only the lines that stand count, and they count for someone who has been taken off the paper.
+  var mended = in_review()
+  mended.entries.push(written(:office("mo"), :struck(2)))
+  expect broken_by_adding("mo", mended, written(:office("mo"), with_rae)) == ""
+  for change in [with_rae, :amended(mended.first_details)] {
+    mended.entries.push(written(:office("mo"), change))
+  }
+
+  again = written(:office("mo"), :recorded(at(5, each(:sent_for_review(1), :assigned("rae"))), 3))
+  expect broken_by_adding("mo", mended, again).contains("both")
 }
 
 // Flo takes over on day 4.
@@ -265,7 +275,7 @@ test "each reviewer has one seat, and each seat a reviewer" {
     broken_by_sending(3, ["rae", "sol"]),
     broken_by_sending(4, ["rae", "sol", "tam"]),
     broken_by_sending(3, ["rae", "sol", "rae"]),
-    broken_by("mo", current => put_reviewers(edit current, ["rae", "sol", "tam"])),
+    broken_by("mo", current => put_reviewers(edit current, ["rae", "sol", each("tam", "ann")])),
   ] {
     expect refusal.contains("one seat")
   }
