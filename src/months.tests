@@ -1,12 +1,17 @@
 import test_tabs { css, role }
 import server/scenarios { wait }
 import ./account { signed_in }
+import ./annika { margo }
+import ./corrections { Correction, striking }
 import ./handovers { NewHandover }
-import ./journal { in_review, record, wait_days }
+import ./journal { in_review, record, seen_by, submitted, wait_days }
 import ./main { play }
 import ./register
+import ./route { day }
 import ./samples
 import ./sheet { half_reviewed }
+import ./workload { annikas, assign, chens, send, with_three_papers }
+import ./writing { Why }
 import ./people
 
 with scenarios, test_tabs
@@ -82,5 +87,45 @@ test "each month's days can be read desk by desk with the keyboard alone" {
     for _ in 0..12 { tab.press("tab") }
     wait(1s)
     expect tab.texts(role(:tooltip)) == ["Mar 2027: Office 2, Editor 3, Reviewers 15, Author 0"]
+  })
+}
+
+fn editors_of(year: time.Year? = none) -> List<(Text, Int, Int)> {
+  rows = margo().send(Server.months.report(year)).editors
+  rows.map(row => (copy row.name, row.manuscripts, row.days))
+}
+
+test "a manuscript counts for an editor who passes it on at once, while those lines stand" {
+  with_three_papers(() => {
+    assign(chens, "florence")
+    send(signed_in("florence"), chens, ["timur"])
+    expect margo().open_tab("/months").texts(css(".editors td"))
+      == ["Edwin", "2", "147", "Florence", "2", "60"]
+    for entry_number in [4, 3] { margo().send(striking(margo(), entry_number, chens)) }
+    expect editors_of() == [("Edwin", 2, 147), ("Florence", 1, 60)]
+
+    // It stays with the reviewers, and so is never on her desk.
+    assign(annikas, "florence")
+    expect editors_of() == [("Edwin", 2, 147), ("Florence", 1, 60)]
+  })
+}
+
+test "an editor who is passed a paper on its first day is shown, though nobody has waited" {
+  play(() => {
+    cast = submitted()
+    record(cast.office, NewHandover { kind: :assigned, editor_id: cast.ed_id })
+    expect cast.office.open_tab("/months").texts(css(".editors td")) == ["Ed", "1", "0"]
+  })
+}
+
+test "a paper that leaves an editor on 1 January counts in both years, with no day in the new one" {
+  play(() => {
+    (cast, late) = (submitted(), Why { reason: :found_in_email })
+    submission = Correction { on: day(-9) }
+    cast.office.send(Server.corrections.correct(seen_by(cast.office), 1, submission, late))
+    record(cast.office, NewHandover { kind: :assigned, editor_id: cast.ed_id, on: day(-3) }, late)
+    record(cast.ed, NewHandover { kind: :handed_back, on: day(0) }, late)
+    expect editors_of(2026) == [("Ed", 1, 3)] and editors_of(2027) == [("Ed", 1, 0)]
+    expect editors_of(2025).is_empty()
   })
 }
