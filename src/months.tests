@@ -4,15 +4,16 @@ import ./account { signed_in }
 import ./annika { margo }
 import ./corrections { Correction, striking }
 import ./handovers { NewHandover }
-import ./journal { in_review, record, seen_by, submitted, wait_days }
+import ./journal { in_review, record, recording, seen_by, sheet_of, submitted, wait_days }
 import ./main { play }
+import ./manuscripts { Heading }
+import ./people { invited }
 import ./register
 import ./route { day }
 import ./samples
-import ./sheet { half_reviewed }
+import ./sheet { half_reviewed, Sheet }
 import ./workload { annikas, assign, chens, send, with_three_papers }
 import ./writing { Why }
-import ./people
 
 with scenarios, test_tabs
 
@@ -127,5 +128,68 @@ test "a paper that leaves an editor on 1 January counts in both years, with no d
     record(cast.ed, NewHandover { kind: :handed_back, on: day(0) }, late)
     expect editors_of(2026) == [("Ed", 1, 3)] and editors_of(2027) == [("Ed", 1, 0)]
     expect editors_of(2025).is_empty()
+  })
+}
+
+// ## A slow model
+
+type Move = to_ed | to_flo | hand_back | send | report | strike_last | next_day
+
+// Each editor's days in a year, if they had the paper in it at all. This goes by the office's slip,
+// a day at a time.
+fn held_in(year: Int, shown: Sheet) -> Map<Text, Int> {
+  var held = Map<Text, Int>(), editor = Text("")
+  for line in shown.lines {
+    if line.kind is :assigned { editor = line.detail }
+    if line.desk != :editor { continue }
+    nights = line.days else panic("it's on a desk")
+    for passed in 0..=nights {
+      if line.on.plus_days(passed)?.year != year { continue }
+      held.get_or_insert(editor, 0) += if passed < nights { 1 } else { 0 }
+    }
+  }
+
+  held
+}
+
+test "each editor has every paper that was on their desk in the year, once, with its nights" (
+  papers: [[Move; 12]; 2],
+) {
+  set_time_limit(5m)
+  play(() => {
+    (cast, (_, flo_id), late) = (submitted(), invited("Flo", :editor), Why { reason: :heard_later })
+    (office, heading) = (cast.office, Heading { title: "Dunes", author_ids: [cast.ann_id] })
+    var sheets = List<Sheet>()
+    for moves in papers {
+      var today = -1
+      number = office.send(Server.manuscripts.enter(heading, day(today), late))
+      for move in moves {
+        new = NewHandover { kind: :assigned, on: day(today), reviewer_ids: [cast.rae_id], seat: 1 }
+        _ = office.post_call(match move {
+          :to_ed => recording(office, NewHandover { ..new, editor_id: cast.ed_id }, late, number)
+          :to_flo => recording(office, NewHandover { ..new, editor_id: flo_id }, late, number)
+          :hand_back => recording(office, NewHandover { ..new, kind: :handed_back }, late, number)
+          :send => recording(office, NewHandover { ..new, kind: :sent_for_review }, late, number)
+          :report => recording(office, NewHandover { ..new, kind: :reported }, late, number)
+          :strike_last => striking(office, sheet_of(office, number).history.size, number)
+          :next_day => {
+            today += 1
+            continue
+          }
+        })
+      }
+
+      sheets.push(sheet_of(office, number))
+    }
+
+    for year in [2026, 2027] {
+      var expected = List<(Text, Int, Int)>()
+      for name in ["Ed", "Flo"] {
+        days = sheets.filter_map(shown => held_in(year, shown).get(name))
+        if not days.is_empty() { expected.push((name, days.size, days.sum())) }
+      }
+
+      expect editors_of(year).sorted() == expected
+    }
   })
 }
