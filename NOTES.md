@@ -107,6 +107,7 @@ Wherever the staff choose whom to send a paper to, in "Send to reviewers", a lat
 - Slips show people's names as they are today. A name only changes if the office invites the person again before they've accepted.
 - Someone who looks at an earlier day sees it by the part that they have today.
 - The report leaves out its reader's own papers, and counts the samples while they're loaded.
+- The report counts a manuscript once for each editor whose desk it was on in the period, even for part of a day, by the lines that stand. One that stays with its reviewers throughout an editor's time isn't counted for them.
 - The samples are only offered while the register is empty. Their made-up people can't be named on a real slip.
 
 ## Limits

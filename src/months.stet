@@ -175,8 +175,12 @@ fn charged_in_all(months: [Month]) -> Days {
   }
 }
 
+// Even for part of a day, so one that began and ended on the same day is here, with none to charge.
 fn stays_in(period: Period, opened: Dossier, today: Date) -> List<Stay> {
-  opened.slip().route().stays(today).filter(stay => days_in(period, stay) > 0)
+  opened.slip()
+    .route()
+    .stays(today)
+    .filter(stay => stay.from < period.until and stay.until >= period.from)
 }
 
 fn longest_waits(dossiers: [Dossier], period: Period, today: Date) -> List<Wait> {
@@ -184,6 +188,7 @@ fn longest_waits(dossiers: [Dossier], period: Period, today: Date) -> List<Wait>
   for opened in dossiers {
     (number, title) = (opened.number, opened.slip().details().title)
     for stay in stays_in(period, opened, today) {
+      if days_in(period, stay) == 0 { continue }
       waits.push(Wait { number, title, desk: stay.desk, from: stay.from, days: stay.days() })
     }
   }

@@ -115,7 +115,8 @@ test "an editor who is passed a paper on its first day is shown, though nobody h
   play(() => {
     cast = submitted()
     record(cast.office, NewHandover { kind: :assigned, editor_id: cast.ed_id })
-    expect cast.office.open_tab("/months").texts(css(".editors td")) == ["Ed", "1", "0"]
+    tab = cast.office.open_tab("/months")
+    expect tab.texts(css(".editors td")) == ["Ed", "1", "0"] and tab.count(css(".waits li")) == 0
   })
 }
 

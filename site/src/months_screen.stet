@@ -24,7 +24,7 @@ view MonthsScreen(edit year: time.Year? = none) at "/months" in Shell {
       for choice in @report.years { <option value="{choice}">"{choice}"</option> }
     </select>
   </header>
-  if @report.charged.total() == 0 {
+  if @report.charged.total() == 0 and @report.editors.is_empty() {
     <p class="empty">"No manuscript waited in this period."</p>
   } else {
     <div class="account">
