@@ -9,8 +9,12 @@ import ./annika { id, june, margo, may, saving }
 import ./corrections { Correction }
 import ./draft { adding, NewLine, Touch }
 import ./handovers { NewHandover }
-import ./journal { record, recording, refusal, seen_by, sheet_of }
+import ./journal {
+  Journal, record, recording, refusal, row, seen_by, sheet_of, submitted, wait_days,
+}
+import ./main { play }
 import ./people { invited }
+import ./sheet { Sheet, SheetLine }
 import ./workload { chens, with_three_papers }
 import ./writing { Why }
 
@@ -116,5 +120,84 @@ test "an assignment that was forgotten still goes above what the office recorded
     assign_on("florence", may(22))
     assign_on("florence", on)
     expect order() == [1, 2, 7, 3, 4, 5, 6]
+  })
+}
+
+// ## Any handover, on any slip
+
+type Move = to_ed | to_flo | hand_back | decide | send | report | next_day
+type DaysBefore = Int where 0 <= it <= 2
+
+// Rule 6, from the names on the office's slip.
+fn check_returns(shown: Sheet) {
+  var editor = Text("")
+  for line in shown.lines {
+    if line.kind is :assigned { editor = line.detail }
+    is_by_an_editor = shown.history[line.entry_number - 1].capacity is :editor
+    if is_by_an_editor and line.kind is :handed_back | :decided { expect line.by == editor }
+  }
+}
+
+// Each editor records their own part as it happens, and a decision goes round to a new version.
+fn make(move: Move, cast: Journal, flo: TestClient, flo_id: Text) {
+  editor = if row(cast.office).editor == "Flo" { flo } else { cast.ed }
+  steps: List<(TestClient, Kind)> = match move {
+    :to_ed | :to_flo => [(cast.office, :assigned)]
+    :hand_back => [(editor, :handed_back)]
+    :decide => [(editor, :decided), (cast.office, :letter_sent), (cast.ann, :resubmitted)]
+    :send => [(editor, :sent_for_review)]
+    :report => [(editor, :reported)]
+    :next_day => return wait_days(1)
+  }
+
+  editor_id = if move is :to_flo { flo_id } else { cast.ed_id }
+  for (writer, kind) in steps {
+    new = NewHandover {
+      kind,
+      editor_id,
+      reviewer_ids: [cast.rae_id],
+      seat: 1,
+      decision: :minor_revision,
+    }
+
+    if sheet_of(cast.office).offers.next.has(kind) { _ = writer.post_call(recording(writer, new)) }
+  }
+}
+
+test "a repeat never goes above its original, or has someone return a paper that they didn't have" (
+  moves: [Move; 12],
+  repeats: [(u8, DaysBefore, Bool); 8],
+) {
+  set_time_limit(5m)
+  play(() => {
+    (cast, (flo, flo_id)) = (submitted(), invited("Flo", :editor))
+    for move in moves { make(move, cast, flo, flo_id) }
+
+    office = cast.office
+    for (choice, days_before, is_in_draft) in repeats {
+      before = sheet_of(office)
+      SheetLine { kind, on: first_on, detail, decision, .. } =
+        before.lines[Int(choice) % before.lines.size]
+      on = first_on.plus_days(-days_before) else first_on
+      editor_id = if detail == "Flo" { flo_id } else { cast.ed_id }
+      call = if is_in_draft {
+        saving(office, [
+          adding(1, NewLine { kind, on, editor_id, reviewer_id: cast.rae_id, decision }),
+        ])
+      } else {
+        recording(
+          office,
+          NewHandover { kind, on, editor_id, reviewer_ids: [cast.rae_id], seat: 1, decision },
+          late,
+        )
+      }
+
+      if office.post_call(call).status() != 200 { continue }
+      after = sheet_of(office)
+      check_returns(after)
+      alike =
+        after.lines.filter(line => line.kind == kind and line.on == on and line.detail == detail)
+      expect alike.last()?.entry_number == after.history.size
+    }
   })
 }
