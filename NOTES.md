@@ -9,7 +9,7 @@
 3. Every entry says who wrote it and on what day, and nobody can choose either. A late entry or a correction also says why.
 4. Nothing is recorded for a day that hasn't come.
 5. What the register said on a past day never changes, unless the server's clock is set back (see Limits). No entry is dated before the one above it.
-6. A slip always tells a story that could have happened. Nobody returns a paper that they didn't have.
+6. A slip always tells a story that could have happened. Nobody returns a paper that they didn't have, even if a handover is recorded a second time.
 7. An edit made from an outdated slip is refused, and no part of it is saved.
 8. Authors never learn who reviewed them: not from the slip, its history, who wrote a line, the author's copy, a search, a report, a list of people, a reviewer's figures or a refusal, whatever other role they have, or part they were given by mistake before they were listed.
 9. Nobody reviews or edits their own paper. No line that stands assigns or sends it to anyone who is, or was, listed as its author.
@@ -89,7 +89,8 @@ Wherever the staff choose whom to send a paper to, in "Send to reviewers", a lat
 - A decision or a withdrawal ends any review that's still out. A report that came before that can still be entered late.
 - A reviewer keeps the same number in every round.
 - A correction can change a line's day, its editor or its decision. For any other mistake, strike the line out and record it afresh. A single form allows neither if a later line would then make no sense, and then points the office to the draft.
-- A single form puts a handover as late in its day as it fits. Only a draft can choose the order.
+- A single form puts a handover as late in its day as it fits, but never above a line of that day that says the same. Nor does it try an assignment any higher if the next line assigns the same editor. Only a draft can choose the order.
+- Neither a single form nor a draft can assign an editor once more where that would put another editor's handing back, or decision, in their time. If the office wrote that line, it may have been for either editor, so only an assignment for the same day as the first is refused.
 - Once the office has corrected a line, only the office can correct it again. Only the office can correct the day of submission.
 - When an edit is refused as outdated, its form stays open over the new slip, and saving again goes ahead.
 - Someone whose sending was struck out still sees the title, and the office can still find the paper by their name.

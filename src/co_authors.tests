@@ -9,7 +9,6 @@ import ./draft { adding, NewLine }
 import ./handovers { NewHandover }
 import ./journal { record, recording, refusal, row, seen_by, sheet_of }
 import ./manuscripts { Heading }
-import ./offers { open_slip }
 import ./people { invited }
 import ./register
 import ./workload { annikas, assign, send, with_three_papers }

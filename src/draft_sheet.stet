@@ -80,7 +80,8 @@ fn shown_line(names: Names, drafted: Dossier, rows: [Row], index: Size) -> Draft
   (step, mark) = (row.handover.step, mark_of(row))
   corrected = if mark is some(:corrected | :corrected_and_moved) { row.was } else { none }
   written = row.was.map(line => drafted.entries()[line.entry])
-  may_change = written.map(entry => parties.may_replace(drafted.party, drafted.reviewer_ids, entry)) else true
+  may_change =
+    written.map(entry => parties.may_replace(drafted.party, drafted.reviewer_ids, entry)) else true
   (above, below) = if may_change { neighbors(rows, index) } else { (none, none) }
   DraftLine {
     id: row.id,

@@ -58,9 +58,16 @@ pub fn sheet_of(person: TestClient, number: Str = tides) -> Sheet {
   person.send(Server.register.slip(number, none, false)).sheet else panic("it has a slip today")
 }
 
-pub fn seen_by(person: TestClient, number: Str = tides) -> Seen<Edition> { Seen.of(row(person, number).edition) }
+pub fn seen_by(person: TestClient, number: Str = tides) -> Seen<Edition> {
+  Seen.of(row(person, number).edition)
+}
 
-pub fn recording(person: TestClient, new: NewHandover, why: Why = Why {}, number: Str = tides) -> ExportCall<()> {
+pub fn recording(
+  person: TestClient,
+  new: NewHandover,
+  why: Why = Why {},
+  number: Str = tides,
+) -> ExportCall<()> {
   Server.handovers.record(seen_by(person, number), new, why)
 }
 

@@ -30,6 +30,7 @@ pub fn Judge.follow(self, made: Draft) -> Route {
         is_excused = not row.is_changed() and excused.any(entry => entry == row.was?.entry)
         if not is_excused { check_not_sent_to_editor(row, made.reviewer_ids, course) }
         course.follow(row.handover) catch misfit { fail writing.why_not(misfit, first.handover.on) }
+        if row.was is none { @check_not_a_repeat(row, made.rows[index + 1..]) }
       }
     } catch refusal {
       fail Fault { row, refusal }
@@ -71,6 +72,15 @@ fn Judge.check_change(self, row: Row, reviewer_ids: [Text], editor_id: Text?) {
   if step is :sent_for_review(seat) {
     id = reviewer_ids[seat - 1]
     directory.check_may_review(@account(id), @saved, id)
+  }
+}
+
+// A line that the draft changes will have the draft's writer, and not its old one.
+fn Judge.check_not_a_repeat(self, added: Row, below: [Row]) {
+  next = below.first_where(row => not row.is_struck and parties.ends_a_turn(row.handover.step))
+    else return
+  if not next.is_changed() and parties.repeat_takes_a_return(@saved, added.handover, next.was) {
+    fail calls.invalid(parties.takes_a_return)
   }
 }
 

@@ -1,7 +1,7 @@
 // What part someone has in a manuscript, and what that lets them see and write.
 import ../share/kinds { Kind }
 import ../share/roles { Role }
-import ./handover { Seat, Step }
+import ./handover { Handover, Seat, Step }
 import ./slip { Change, Entry, Line, Party, Slip }
 
 // What a single form and a draft both say when they refuse a change.
@@ -12,6 +12,8 @@ pub const editor_cannot_review: Str = "Its editor can't also be its reviewer."
 
 pub const keeps_its_submission: Str =
   "Every slip starts with a submission. Record a withdrawal instead."
+
+pub const takes_a_return: Str = "The slip already assigns it to them. A line here would put another editor's handing back or decision in their time."
 
 // Being an author comes before any role. Reviewer 1 is the first of `reviewer_ids`.
 pub fn party_of(saved: Slip, reviewer_ids: [Text], user_id: Str, rank: Int) -> Party? {
@@ -143,6 +145,23 @@ pub fn sendings_to_editor(saved: Slip, reviewer_ids: [Text]) -> List<Size> {
 
   entries
 }
+
+// Whether a new line assigns someone whom the slip already assigns, just before another editor
+// hands the paper back or decides on it. `next` is the first line below it that `ends_a_turn`.
+pub fn repeat_takes_a_return(saved: Slip, added: Handover, next: Line?) -> Bool {
+  (:assigned(id), some(line)) = (added.step, next) else return false
+  if line.handover.step is :assigned(_) { return false }
+  originals = saved.lines().filter(other => other.handover.step == added.step)
+  if saved.entries[line.entry].by is :editor(writer) {
+    return writer != id and not originals.is_empty()
+  }
+
+  // The office may have recorded it for either editor, so only the same day shows a repeat.
+  originals.any(original => original.handover.on == added.on)
+}
+
+// After one of these, whoever was its editor no longer has the paper.
+pub fn ends_a_turn(step: Step) -> Bool { step is :assigned(_) | :handed_back | :decided(_) }
 
 // The first line that stands and assigns or sends the paper to one of these people.
 pub fn line_giving_a_part(saved: Slip, reviewer_ids: [Text], ids: [Text]) -> Line? {

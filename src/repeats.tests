@@ -23,7 +23,7 @@ with scenarios
 const late = Why { reason: :found_in_email }
 const already: Str = "They were already its editor."
 
-const takes_a_return: Str = "The slip already assigns it to them. A line here would have another editor return a paper that was theirs."
+const takes_a_return: Str = "The slip already assigns it to them. A line here would put another editor's handing back or decision in their time."
 
 fn assigning(office: TestClient, editor: Str, on: Date) -> ExportCall<()> {
   recording(office, NewHandover { kind: :assigned, editor_id: id(editor), on }, late, chens)
@@ -109,6 +109,14 @@ test "nor is her assignment entered again for an earlier day, above the handing 
   })
 }
 
+test "nor for its own day, if that would change who handed the paper back later" {
+  with_three_papers(() => {
+    for editor in ["florence", "edwin"] { assign_on(editor, may(10)) }
+    hand_back(each("edwin", "admin"), may(20))
+    expect refusal(margo(), assigning(margo(), "florence", may(10))) == takes_a_return
+  })
+}
+
 test "an assignment that was forgotten still goes above what the office recorded for her" {
   on = each(may(10), may(20))
   with_three_papers(() => {
@@ -125,25 +133,30 @@ test "an assignment that was forgotten still goes above what the office recorded
 
 // ## Any handover, on any slip
 
-type Move = to_ed | to_flo | hand_back | decide | send | report | next_day
+type Move = to_ed | to_flo | hand_back | take_back | decide | send | report | next_day
 type DaysBefore = Int where 0 <= it <= 2
 
-// Rule 6, from the names on the office's slip.
-fn check_returns(shown: Sheet) {
-  var editor = Text("")
+// Who had the paper at each handing back or decision, by its entry. Rule 6 is that an editor who
+// wrote one had it.
+fn returners(shown: Sheet) -> Map<Int, Text> {
+  var editor = Text(""), had_it = Map<Int, Text>()
   for line in shown.lines {
     if line.kind is :assigned { editor = line.detail }
-    is_by_an_editor = shown.history[line.entry_number - 1].capacity is :editor
-    if is_by_an_editor and line.kind is :handed_back | :decided { expect line.by == editor }
+    if line.kind is not :handed_back | :decided { continue }
+    if shown.history[line.entry_number - 1].capacity is :editor { expect line.by == editor }
+    had_it[line.entry_number] = editor
   }
+
+  had_it
 }
 
-// Each editor records their own part as it happens, and a decision goes round to a new version.
+// Each is recorded as it happens, and a decision goes round to a new version.
 fn make(move: Move, cast: Journal, flo: TestClient, flo_id: Text) {
   editor = if row(cast.office).editor == "Flo" { flo } else { cast.ed }
   steps: List<(TestClient, Kind)> = match move {
     :to_ed | :to_flo => [(cast.office, :assigned)]
     :hand_back => [(editor, :handed_back)]
+    :take_back => [(cast.office, :handed_back)]
     :decide => [(editor, :decided), (cast.office, :letter_sent), (cast.ann, :resubmitted)]
     :send => [(editor, :sent_for_review)]
     :report => [(editor, :reported)]
@@ -194,7 +207,11 @@ test "a repeat never goes above its original, or has someone return a paper that
 
       if office.post_call(call).status() != 200 { continue }
       after = sheet_of(office)
-      check_returns(after)
+      had_it = returners(after)
+      if days_before == 0 {
+        expect returners(before).all((entry, name) => had_it[entry] == name)
+      }
+
       alike =
         after.lines.filter(line => line.kind == kind and line.on == on and line.detail == detail)
       expect alike.last()?.entry_number == after.history.size

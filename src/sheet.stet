@@ -138,7 +138,8 @@ fn lines_of(names: Names, opened: Dossier, day: Date) -> List<SheetLine> {
       corrected_from: history.earlier_wording(names, opened, line.entry),
       is_only_moved: history.deed_of(opened, entry) is :moved,
       decision: naming.decision(opened, line.handover.step),
-      may_change: not opened.is_copy and parties.may_replace(opened.party, opened.reviewer_ids, entry),
+      may_change: not opened.is_copy
+        and parties.may_replace(opened.party, opened.reviewer_ids, entry),
       desk,
       days: desk.map(_ => days_between(line.handover.on, until)),
     })

@@ -300,10 +300,19 @@ fn place_for(handover: Handover, others: [Handover], preferred: Size?) -> Size {
   latest = others.count(other => other.on <= handover.on)
   for place in reverse earliest..=latest {
     if fits_at(place, handover, others) { return place }
+
+    // Any higher, a repeat could only fit as a handover that never happened.
+    if repeats_at(place, handover, others) { break }
   }
 
   _ = route_of(inserted(latest, handover, others))  // This fails, and says what doesn't fit.
   latest
+}
+
+// The line above says the same, or the one below assigns the same editor, on whatever day.
+fn repeats_at(place: Size, handover: Handover, others: [Handover]) -> Bool {
+  others[..place].last() == handover
+    or (handover.step is :assigned(_) and others.get(place)?.step == handover.step)
 }
 
 fn fits_at(place: Size, handover: Handover, others: [Handover]) -> Bool {

@@ -99,6 +99,13 @@ pub fn Pen.write(edit self, edit db: State, change: Change, why: Why) {
     fail calls.forbidden(parties.not_in_your_time)
   }
 
+  if change is :recorded(handover, place) {
+    next = @slip.lines()[place..].first_where(line => parties.ends_a_turn(line.handover.step))
+    if parties.repeat_takes_a_return(@slip, handover, next) {
+      fail calls.invalid(parties.takes_a_return)
+    }
+  }
+
   check_reason(why, is_needed: not slip.is_timely(change, @today))
   var written = copy @slip
   written.entries.push(Entry { change, by, written_on: @today, reason: why.reason })
