@@ -6,6 +6,7 @@ import json
 import os
 import subprocess
 import time
+import urllib.error
 import urllib.request
 
 MANUSCRIPTS = 600
@@ -86,6 +87,30 @@ def save_largest_sets(author, editor, reviewer):
     moved = timed("register/slip", number=number, is_authors_copy=True)["sheet"]["lines"][-50:]
     assert [line["entry_number"] for line in moved] == list(range(1003, 1053))
     assert all(line["is_only_moved"] and line["by"] == "The office" for line in moved)
+    return number
+
+
+def mend_long_slip(number, author, editor, reviewer):
+    """A repeat and a reviewer's listing are refused, and its first editor is listed once corrected."""
+    why = {"reason": "wrong_person"}
+
+    def write(route, **arguments):
+        try:
+            return timed(route, seen=slip(number)["summary"]["edition"], why=why, **arguments)
+        except urllib.error.HTTPError as refusal:
+            return json.load(refusal)["message"]
+
+    def listing(other):
+        return write("manuscripts/amend", heading={"title": "The long slip", "author_ids": [author, other]})
+
+    me = next(person["id"] for person in call("people/list") if not person["may_change"])
+    assigning = {"kind": "assigned", "on": "2020-01-03", "editor_id": me}
+    assert write("handovers/record", new=assigning) is None
+    assert write("handovers/record", new=assigning) == "They were already its editor."
+    assert write("corrections/strike", entry_number=1053) is None
+    assert "strike it out first" in listing(reviewer) and "strike it out first" in listing(editor)
+    assert write("corrections/correct", entry_number=2, correction={"on": "2020-01-02", "editor_id": me}) is None
+    assert listing(editor) is None
 
 
 def send_many(author, editor, reviewers):
@@ -119,7 +144,8 @@ def check():
     assert all(row["charged"] == {"office": 4, "editor": 6, "reviewers": 30, "author": 0} for row in rows)
     assert timed("months/report")["years"][-1] == 2012
 
-    save_largest_sets(author, editor, reviewers[0])
+    mend_long_slip(save_largest_sets(author, editor, reviewers[0]), author, editor, reviewers[0])
+    assert [(row["manuscripts"], row["days"]) for row in timed("months/report", year=2012)["editors"]] == [(61, 349)]
 
     send_many(author, editor, reviewers)
     assert figures(reviewers) == [(200, 100), (200, 100)]
