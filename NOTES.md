@@ -1,7 +1,8 @@
 # Notes
 
 ## Open questions
-- **Should the figures beside a reviewer count the papers that the reader wrote, or only reviews?** "Show how busy a reviewer is" asks for every review that's out. But an editor who saw Raquel's figure rise on the day that her own paper went out would know her reviewer (rule 8), and one who reviews a paper would learn of its other reviews in the same way (rule 10). So those rules win, and her figures leave those reviews out. The price is that she may see someone as less busy than they are.
+- **Should a change that isn't a repeat be refused too, if it puts an editor's own handing back or decision in another editor's time?** A late entry for a new editor can do that, and so can correcting or striking out an assignment. The slip then reads as if the first editor returned a paper that he didn't have (rule 6). These are allowed, since that's also how the office mends an assignment to the wrong person after they've handed it back.
+- **Should an editor be sent to the office to change a report of her own that already has her name on it?** She may correct it or strike it out herself, and that reads as "Reviewer 1". But people change only their own lines, so an author who knows that could be sure of what the name had only suggested (rule 8). A change by the office shows nothing.
 
 ## Rules that always hold
 1. The days charged to the office, the editor, the reviewers and the author add up to the manuscript's age. A day on which several reviewers have it is charged once.
@@ -77,7 +78,7 @@ Wherever the staff choose whom to send a paper to, in "Send to reviewers", a lat
 ## Other rules
 - An editor or a managing editor is only an author on their own paper, so a journal whose only managing editor submits one needs a second to route it.
 - Reviewers don't see who wrote a paper.
-- A reviewer may be made the paper's editor afterward, even while their review is out. Her own report or declining is still signed as a reviewer's, for any day on which she had the paper. So is her correction or striking out of it, whenever she wrote it. All else that she writes has her name, even a recall of her own review.
+- A reviewer may be made the paper's editor afterward, even while their review is out. Her own report or declining is still signed as a reviewer's, for any day on which she had the paper. So is her correction or striking out of it, whenever she wrote it. All else that she writes has her name, even a recall of her own review. An entry keeps the signature that it was written with.
 - A paper counts toward its author's five on the day that it was written down, even if it has since been withdrawn or corrected. Papers that the office enters aren't limited, and don't count.
 - While a slip has typed co-authors, the forms that assign its editor, correct that line or send it for review show their names, with a warning. Nothing is refused because of a typed name.
 - Each late entry and correction has a reason from a fixed list, which the author sees. It may have a typed note, which they don't, since it could name a reviewer.

@@ -23,8 +23,9 @@ The numbers are those of the rules in NOTES.md. The proofs trust Stet's store an
 - **An outdated slip can't be written on (7).** Each write has to name the edition of the slip that its writer saw, and any entry that changes what they may see makes a new edition. That relies on the server's check of corrections, below. A change to someone's name, or a day passing, outdates nothing. That a refused edit saves no part is only tested.
 - **A set is written in one go (15, 16).** The slip gains an entry for every change, all with one writer, day and reason, or else gains none. Whatever is written later, it reads on any day with all of those entries or with none. Working out the changes from the draft, and giving each the note, are only tested.
 - **Only the office and the paper's editor are shown a draft (17),** and never one of its authors, whatever their role.
-- **Slips, histories, lists, reports, drafts and figures hide who reviewed a paper from its authors (8, 17),** whatever their role, and for any past day. A listed author gets the same answer whoever "Reviewer 1" is, and whatever others typed in notes. Nor can she tell which managing editor wrote a line about a review, or saved a set that has one. An editor's name on such a line isn't hidden, so a reviewer who is made the paper's editor, and then records her own report, signs it by name (REVIEWS.md). That the search finds no more than the list shows is only tested.
-- **So does the list of people (8, 12).** Someone who is or was an author of a real paper is given the same list whoever its reviewers are. A new member doesn't appear on it, unless they're on a slip that she sees in full. Nor does it change when a member's invitation is withdrawn, accepted, or sent again under the same name. Who is on a short list, that staff who have never been authors keep the full one, and making a form's choices from the list are only tested.
+- **Slips, histories, lists, reports, drafts and figures hide who reviewed a paper from its authors (8, 17),** whatever their role, and for any past day. A listed author gets the same answer whoever "Reviewer 1" is, and whatever others typed in notes. Nor can she tell which managing editor wrote a line about a review, or saved a set that has one. All this holds whatever part she had before she was listed. An editor's name on a line isn't hidden, which is why the next rule is needed. That the search finds no more than the list shows is only tested.
+- **A single form never puts an editor's name to her own report or declining (8),** or to her correction or striking out of it. It's saved with only her number as a reviewer, and every other entry is in its writer's name. That a draft refuses her these changes is only tested, and the server checks each signature on every write.
+- **The list of people hides an author's reviewers too (8, 12).** Someone who is or was an author of a real paper is given the same list whoever its reviewers are. A new member doesn't appear on it, unless they're on a slip that she sees in full. Nor does it change when a member's invitation is withdrawn, accepted, or sent again under the same name. Who is on a short list, that staff who have never been authors keep the full one, and making a form's choices from the list are only tested.
 - **No route saves an account's sixth paper of a day (14).** A paper counts by the writer and the day of its first entry. That the first five are accepted, and that the office's aren't counted, is only tested.
 - **Reviewers see only their own assignments (10, 17),** unless they're a managing editor or the paper's editor. They're given only the title, and their own entries, notes and reviews, with no sign of a set or of the lines around theirs. Their slips, lists and figures are the same whoever the other reviewers are, and whatever others typed in notes. A new entry about another review changes none of them. It's only tested that such an entry leaves no trace in their later ones, or in a set that's about both reviews.
 
@@ -37,11 +38,11 @@ What's proved of authors and reviewers starts when someone is listed as an autho
 - Nothing removes an account or changes its address, so an address always means the same person on a slip.
 
 **Checked by the server on every write,** and not proved. Tests break each on purpose
-- An entry is in its writer's name and is one that they may write, which for an editor means in their own time as editor (3, 11). It's dated within a day of the server's clock.
+- An entry is in its writer's name and is one that they may write, which for an editor means in their own time as editor (3, 11). An editor's own report or declining has her number as a reviewer instead, and can be for any day that she had the paper (8). It's dated within a day of the server's clock.
 - A note is only written with its entry, and a correction replaces a line that stood with one of the same kind, about the same reviewer (2, 5).
-- A slip tells a story that could have happened (6).
+- A slip's lines tell a story that could have happened (6). This doesn't look at who wrote them.
 - A set has at most 50 entries, with one writer, day and reason, and no later write adds to it (15).
-- Nobody reviews or edits their own paper (9), and no paper is sent for review to whoever was then its editor. Each reviewer has one number, which never passes to someone else.
+- No line that stands assigns or sends a paper to anyone who has been listed as its author (9), and no paper is sent for review to whoever was then its editor. Each reviewer has one number, which never passes to someone else.
 
 Every save of a set also checks that the slip then has the lines, the days and the reviewers that its draft comes to (15), and otherwise saves nothing. No test breaks that on purpose.
 
@@ -54,8 +55,11 @@ An entry's type also checks that nothing is recorded for a day that hasn't come,
 - The refusal of a write tells an author nothing of who reviewed them, and a reviewer nothing of the other reviews. No reply tells an author of a decision that hasn't been sent.
 - The staff find anyone by their whole address, and nobody outside a short list by less (13). Members can't look anyone up.
 - Nobody is refused for being busy, and a change in the figures outdates no slip (19).
-- The author's copy that the office prints says no more than the author's own slip.
-- The overdue rules, the report's rows for editors and reviewers, and everything that the page shows.
+- The author's copy that the office prints says no more than the author's own slip. While its switch is on, no other slip is shown or printed, even on a slow or lost connection.
+- Someone can be listed as an author as soon as no line that stands assigns or sends them the paper.
+- A handover that's recorded a second time never goes above the first in a single form, and never has an editor return a paper that they didn't have (6).
+- The report's rows for editors, against a count of each slip's days.
+- The overdue rules, the report's rows for reviewers, and everything that the page shows.
 
 src/random_days.tests has six people write on one slip at random while its editor changes, and reads the rules off what each of them is sent. It also makes random drafts, and compares each with the slip that's saved.
 
@@ -69,6 +73,8 @@ An editor or a managing editor who has been an author gets a short list of peopl
 A co-author who is only typed by name isn't known to be an author. Until the office lists their account, they can be chosen as the paper's editor or reviewer, keep the full list of people, and as a managing editor can see its reviewers. The forms warn of this, but refuse nothing, and listing them later can't undo what they've seen.
 
 The figures beside a reviewer leave out the reader's own papers, and the other reviews of a paper that she only reviews, so she may see someone as less busy than they are. Those reviews drop out of her figures when she's listed as an author, or is first sent the paper. If some were already out, an editor who remembers the earlier figures can tell whose they are. An editor who is only a typed co-author also sees whose figures rise when the paper goes out.
+
+An entry can't be changed, so a report that a reviewer once signed by name, as the paper's editor, still has her name on it.
 
 A draft is only in the open page, so a reload or a closed tab loses it. The page asks first, but a phone's browser may not. Showing a draft takes the server.
 
