@@ -57,7 +57,7 @@ An entry's type also checks that nothing is recorded for a day that hasn't come,
 - Nobody is refused for being busy, and a change in the figures outdates no slip (19).
 - The author's copy that the office prints says no more than the author's own slip. While its switch is on, no other slip is shown or printed, even on a slow or lost connection.
 - Someone can be listed as an author as soon as no line that stands assigns or sends them the paper.
-- A handover that's recorded a second time never goes above the first in a single form, and never has an editor return a paper that they didn't have (6).
+- A single form never puts a repeat above the line of its day that it repeats. No repeat leaves a handing back or a decision that an editor wrote in another editor's time (6). Other changes still can (see the open questions in NOTES.md).
 - The report's rows for editors, against a count of each slip's days.
 - The overdue rules, the report's rows for reviewers, and everything that the page shows.
 
