@@ -17,23 +17,23 @@ The numbers are those of the rules in NOTES.md. The proofs trust Stet's store an
 - **The days add up (1).** In every row and on every slip, the days charged come to the manuscript's age, and no desk is charged less than nothing. The timeline's bars come to the age too, and so do the days beside the lines. The age runs from the slip's first line to today, or to the line that closed it. That each day goes to the right desk is only tested, against a count of the nights.
 - **So does the report (1).** Each month is charged every day that the report's manuscripts waited in it, once, and the total is the sum of the months. That it has the right manuscripts and months is only tested.
 - **A paper is with the reviewers exactly while a review is out,** and its "since" is then the day on which the oldest of those was sent. A review is out just when a line that stands sent it, and no report, declining, recall, decision or withdrawal below that ends it. "Since" for the other desks, and on a reviewer's own slip, is only tested.
-- **A reviewer's figures never count a review that has ended, or whose sending was struck out (18).** They do count every review that's out, except perhaps on a paper that the reader was ever sent or listed as an author of. A review is overdue after 28 days, samples and real papers are never mixed, and members are refused the figures. It's only tested that no review counts twice, that the right people are given figures for the right day, and what counts on a paper that the reader was sent.
+- **A reviewer's figures never count a review that has ended, or whose sending was struck out (15).** They do count every review that's out, except perhaps on a paper that the reader was ever sent or listed as an author of. A review is overdue after 28 days, samples and real papers are never mixed, and members are refused the figures. It's only tested that no review counts twice, that the right people are given figures for the right day, and what counts on a paper that the reader was sent.
 - **Nothing is lost (2).** No route changes or removes an entry or a note, apart from clearing the samples. A manuscript's history has every entry that its reader may see. One that was corrected or struck out keeps its words, is marked, and is quoted by the entry that replaced it. The words give a handover's kind and day. That they give the right person or decision, or an earlier title, is only tested.
 - **The past is fixed (5),** so long as the server's clock is never set back. A write adds its entries with the journal's date, and never one before the entry above it. The slip then has the same entries for every earlier day as it did, and a new slip has none. This leaves out the samples. Working out the date in the journal's time zone is only tested, and so is what's shown for a past day.
 - **An outdated slip can't be written on (7).** Each write has to name the edition of the slip that its writer saw, and any entry that changes what they may see makes a new edition. That relies on the server's check of corrections, below. A change to someone's name, or a day passing, outdates nothing. That a refused edit saves no part is only tested.
-- **A set is written in one go (15, 16).** The slip gains an entry for every change, all with one writer, day and reason, or else gains none. Whatever is written later, it reads on any day with all of those entries or with none. Working out the changes from the draft, and giving each the note, are only tested.
-- **Only the office and the paper's editor are shown a draft (17),** and never one of its authors, whatever their role.
-- **Slips, histories, lists, reports, drafts and figures hide who reviewed a paper from its authors (8, 17),** whatever their role, and for any past day. A listed author gets the same answer whoever "Reviewer 1" is, and whatever others typed in notes. Nor can she tell which managing editor wrote a line about a review, or saved a set that has one. All this holds whatever part she had before she was listed. An editor's name on a line isn't hidden, which is why the next rule is needed. That the search finds no more than the list shows is only tested.
+- **A set is written in one go (14).** The slip gains an entry for every change, all with one writer, day and reason, or else gains none. Whatever is written later, it reads on any day with all of those entries or with none. Working out the changes from the draft, and giving each the note, are only tested.
+- **Only the office and the paper's editor are shown a draft (8, 10),** and never one of its authors, whatever their role.
+- **Slips, histories, lists, reports, drafts and figures hide who reviewed a paper from its authors (8),** whatever their role, and for any past day. A listed author gets the same answer whoever "Reviewer 1" is, and whatever others typed in notes. Nor can she tell which managing editor wrote a line about a review, or saved a set that has one. All this holds whatever part she had before she was listed. An editor's name on a line isn't hidden, which is why the next rule is needed. That the search finds no more than the list shows is only tested.
 - **A single form never puts an editor's name to her own report or declining (8),** or to her correction or striking out of it. It's saved with only her number as a reviewer, and every other entry is in its writer's name. That a draft refuses her these changes is only tested, and the server checks each signature on every write.
-- **The list of people hides an author's reviewers too (8, 12).** Someone who is or was an author of a real paper is given the same list whoever its reviewers are. A new member doesn't appear on it, unless they're on a slip that she sees in full. Nor does it change when a member's invitation is withdrawn, accepted, or sent again under the same name. Who is on a short list, that staff who have never been authors keep the full one, and making a form's choices from the list are only tested.
-- **No route saves an account's sixth paper of a day (14).** A paper counts by the writer and the day of its first entry. That the first five are accepted, and that the office's aren't counted, is only tested.
-- **Reviewers see only their own assignments (10, 17),** unless they're a managing editor or the paper's editor. They're given only the title, and their own entries, notes and reviews, with no sign of a set or of the lines around theirs. Their slips, lists and figures are the same whoever the other reviewers are, and whatever others typed in notes. A new entry about another review changes none of them. It's only tested that such an entry leaves no trace in their later ones, or in a set that's about both reviews.
+- **The list of people hides an author's reviewers too (8).** Someone who is or was an author of a real paper is given the same list whoever its reviewers are. A new member doesn't appear on it, unless they're on a slip that she sees in full. Nor does it change when a member's invitation is withdrawn, accepted, or sent again under the same name. Who is on a short list, that staff who have never been authors keep the full one, and making a form's choices from the list are only tested.
+- **No route saves an account's sixth paper of a day (13).** A paper counts by the writer and the day of its first entry. That the first five are accepted, and that the office's aren't counted, is only tested.
+- **Reviewers see only their own assignments (10),** unless they're a managing editor or the paper's editor. They're given only the title, and their own entries, notes and reviews, with no sign of a set or of the lines around theirs. Their slips, lists and figures are the same whoever the other reviewers are, and whatever others typed in notes. A new entry about another review changes none of them. It's only tested that such an entry leaves no trace in their later ones, or in a set that's about both reviews.
 
 What's proved of authors and reviewers starts when someone is listed as an author, or is sent the paper. An editor's figures count its reviews until then, and can give its reviewers away (see Limits).
 
 **Checked by the compiler,** for new code too (src/main.stet)
 - Only src/writing.stet can save a slip, a list of reviewers or a note, and only with a `Pen` can it change a slip that's there. The server can't make up the edition that a Pen needs.
-- Only four functions in src/access.stet, the store's rules, and the index of the slips' authors can look inside one. That file gives a query its reader's `Dossier`, or each person's two figures, which have no title or number (20). Any query can list the slips' numbers and search that index, and a mutation's Pen has the whole slip. That they give none of this away isn't checked by the compiler.
+- Only four functions in src/access.stet, the store's rules, and the index of the slips' authors can look inside one. That file gives a query its reader's `Dossier`, or each person's two figures, which have no title or number (17). Any query can list the slips' numbers and search that index, and a mutation's Pen has the whole slip. That they give none of this away isn't checked by the compiler.
 - Only src/roster.stet can list the accounts.
 - Nothing removes an account or changes its address, so an address always means the same person on a slip.
 
@@ -41,10 +41,10 @@ What's proved of authors and reviewers starts when someone is listed as an autho
 - An entry is in its writer's name and is one that they may write, which for an editor means in their own time as editor (3, 11). An editor's own report or declining has her number as a reviewer instead, and can be for any day that she had the paper (8). It's dated within a day of the server's clock.
 - A note is only written with its entry, and a correction replaces a line that stood with one of the same kind, about the same reviewer (2, 5).
 - A slip's lines tell a story that could have happened (6). This doesn't look at who wrote them.
-- A set has at most 50 entries, with one writer, day and reason, and no later write adds to it (15).
+- A set has at most 50 entries, with one writer, day and reason, and no later write adds to it (14).
 - No line that stands assigns or sends a paper to anyone who has been listed as its author (9), and no paper is sent for review to whoever was then its editor. Each reviewer has one number, which never passes to someone else.
 
-Every save of a set also checks that the slip then has the lines, the days and the reviewers that its draft comes to (15), and otherwise saves nothing. No test breaks that on purpose.
+Every save of a set also checks that the slip then has the lines, the days and the reviewers that its draft comes to (14), and otherwise saves nothing. No test breaks that on purpose.
 
 An entry's type also checks that nothing is recorded for a day that hasn't come, and that a late entry or a correction has a reason (3, 4). The refusals for those are tested.
 
@@ -53,11 +53,11 @@ An entry's type also checks that nothing is recorded for a day that hasn't come,
 - A draft's order, against a list that's rearranged by hand. Which of its lines count as changed, which is marked and why, and what it drops when the slip changes.
 - An edit or a set is saved once or not at all when people race, a reply is lost or the server crashes.
 - The refusal of a write tells an author nothing of who reviewed them, and a reviewer nothing of the other reviews. No reply tells an author of a decision that hasn't been sent.
-- The staff find anyone by their whole address, and nobody outside a short list by less (13). Members can't look anyone up.
-- Nobody is refused for being busy, and a change in the figures outdates no slip (19).
+- The staff find anyone by their whole address, and nobody outside a short list by less (12). Members can't look anyone up.
+- Nobody is refused for being busy, and a change in the figures outdates no slip (16).
 - The author's copy that the office prints says no more than the author's own slip. While its switch is on, no other slip is shown or printed, even on a slow or lost connection.
 - Someone can be listed as an author as soon as no line that stands assigns or sends them the paper.
-- A single form never puts a repeat above the line of its day that it repeats. No repeat leaves a handing back or a decision that an editor wrote in another editor's time (6). Other changes still can (see the open questions in NOTES.md).
+- A single form never puts a repeat above the line of its day that it repeats. No repeat leaves a handing back or a decision that an editor wrote in another editor's time (6). Other changes still can (see Limits).
 - The report's rows for editors, against a count of each slip's days.
 - The overdue rules, the report's rows for reviewers, and everything that the page shows.
 
@@ -74,7 +74,11 @@ A co-author who is only typed by name isn't known to be an author. Until the off
 
 The figures beside a reviewer leave out the reader's own papers, and the other reviews of a paper that she only reviews, so she may see someone as less busy than they are. Those reviews drop out of her figures when she's listed as an author, or is first sent the paper. If some were already out, an editor who remembers the earlier figures can tell whose they are. An editor who is only a typed co-author also sees whose figures rise when the paper goes out.
 
-An entry can't be changed, so a report that a reviewer once signed by name, as the paper's editor, still has her name on it.
+An entry can't be changed, so a report that a reviewer once signed by name, as the paper's editor, still has her name on it. The office should make any correction to such a report. She may do it herself, and it then reads as "Reviewer 1", but an author who knows that people change only their own lines could be sure that it was her.
+
+A late assignment of a new editor, or one that's corrected or struck out, can leave an editor's own handing back or decision in another editor's time. That's allowed, since it's also how the office mends an assignment to the wrong person.
+
+If the server's clock is set back past a slip's last entry, that slip takes no more until the clock has caught up. A reviewer who is refused can tell from this that something was written. The other slips go on taking entries with the clock's date, which changes what they said on days that had already ended.
 
 A draft is only in the open page, so a reload or a closed tab loses it. The page asks first, but a phone's browser may not. Showing a draft takes the server.
 

@@ -140,7 +140,7 @@ fn check_story(before: Sheet, after: Sheet) {
   }
 }
 
-// Rule 18, from the office's slip. Whoever only reviews the paper is given just their own review.
+// Rule 15, from the office's slip. Whoever only reviews the paper is given just their own review.
 fn check_figures(everyone: [Person], sheets: [Sheet?]) {
   offices = sheets[0] else panic("the office sees every slip")
   for reader in [Who.office, :ed, :flo, :rae] {
@@ -307,7 +307,7 @@ fn touch_for(
   }
 }
 
-// Rule 15: the slip has the draft's lines, desk and days, and an entry for each marked line.
+// Rule 14: the slip has the draft's lines, desk and days, and an entry for each marked line.
 fn check_set(shown: DraftSheet, before: Sheet, after: Sheet) {
   standing = shown.lines.filter(line => line.mark != :struck)
   expect after.lines.map(line => (line.kind, line.on, copy line.detail))
@@ -367,7 +367,7 @@ test "a set is saved just when its draft fits, and is what the draft showed" (
       evenings.push((offices.day, everyones_sheets(everyone, offices.day)))
     }
 
-    // Rule 17.
+    // Rules 8 and 10.
     for sheet in everyones_sheets(everyone).filter_map(it => it) {
       if sheet.summary.capacity is :office | :editor { continue }
       expect sheet.history.all(entry => entry.note is none)
@@ -376,7 +376,7 @@ test "a set is saved just when its draft fits, and is what the draft showed" (
       }
     }
 
-    // Rule 16.
+    // Rule 14.
     for (day, evening) in evenings {
       for (then, now) in pairs(evening, everyones_sheets(everyone, day)) { expect now == then }
     }
