@@ -5,16 +5,17 @@ import server/two_worlds
 import ../share/kinds { Kind }
 import ../share/typed { Title }
 import ./account { joined, signed_in }
-import ./annika { preview, saving }
 import ./corrections { Correction }
-import ./draft { adding, moving_above, moving_below, NewLine, redating, striking_out, Touch }
+import ./draft { NewLine, Touch }
 import ./handovers { NewHandover }
-import ./journal { record, row, sheet_of, wait_days }
 import ./main { play }
 import ./manuscripts { Heading }
 import ./people { id_of, invited }
 import ./register
 import ./writing { Why }
+import ./testing/days { wait_days }
+import ./testing/steps { preview, record, row, saving, sheet_of }
+import ./testing/touches { adding, moving_above, moving_below, redating, striking_out }
 
 // This fails if a user can see or change what's another's, or use what's only for the office. It
 // finds each export by itself.

@@ -2,18 +2,18 @@
 // including any that's added later, and the test fails if a reply differs by a single byte.
 import server/scenarios { Reply, TestClient, anonymous }
 import server/two_worlds
-import ./annika { saving }
-import ./corrections { correcting }
-import ./draft { adding, moving_above, moving_below, NewLine, redating, striking_out, Touch }
+import ./draft { NewLine, Touch }
 import ./handovers { NewHandover }
-import ./journal {
-  in_review, Journal, march, record, recording, seen_by, submitted, tides, wait_days,
-}
 import ./main { play }
 import ./manuscripts { Heading }
 import ./people { id_of, invited }
 import ./writing { Why }
 import ./sets
+import ./testing/casts { Journal }
+import ./testing/days { march, wait_days }
+import ./testing/starts { in_review, submitted, tides }
+import ./testing/steps { correcting, record, recording, saving, seen_by }
+import ./testing/touches { adding, moving_above, moving_below, redating, striking_out }
 
 with scenarios
 

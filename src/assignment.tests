@@ -1,5 +1,6 @@
-import ./route { day }
-import ./slip { at, Attempt, slip_after, slip_with, write }
+import ./route
+import ./testing/days { day }
+import ./testing/slips { at, Attempt, slip_after, slip_with, write }
 
 test "a second reviewer's assignment is just what it would be if they were the only one" {
   var alone = slip_with([(1, :assigned("ed")), (3, :sent_for_review(1)), (6, :declined(1))])

@@ -1,11 +1,10 @@
 // The switch for the author's copy, on a bad connection.
 import test_tabs { BrowserTab, css }
 import server/scenarios { wait }
-import ./annika { margo }
 import ./main { play }
-import ./offers { open_slip }
-import ./sheet { half_reviewed }
-import ./workload { with_three_papers }
+import ./testing/casts { margo }
+import ./testing/pages { open_slip }
+import ./testing/starts { half_reviewed, with_three_papers }
 
 with scenarios, test_tabs
 

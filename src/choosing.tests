@@ -2,14 +2,15 @@
 import test_tabs { BrowserTab, css, role }
 import server/scenarios { TestClient, becomes_true, wait }
 import ./account { signed_in }
-import ./annika { margo }
-import ./drafting { open_draft }
-import ./journal { row, wait_days }
 import ./manuscripts
 import ./samples
-import ./workload { assign, boriss, chens, send, with_three_papers }
 import ./register
 import ./people
+import ./testing/casts { margo }
+import ./testing/days { wait_days }
+import ./testing/pages { open_draft }
+import ./testing/starts { boriss, chens, with_three_papers }
+import ./testing/steps { assign, row, send }
 
 with scenarios, test_tabs
 

@@ -3,16 +3,18 @@ import calls { ExportCall }
 import test_tabs { css }
 import server/scenarios { TestClient }
 import ./account { signed_in }
-import ./annika { id, june, margo, may, saving }
-import ./corrections { Correction, striking }
-import ./draft { adding, NewLine }
+import ./corrections { Correction }
+import ./draft { NewLine }
 import ./handovers { NewHandover }
-import ./journal { record, recording, refusal, row, seen_by, sheet_of }
 import ./manuscripts { Heading }
 import ./people { invited }
 import ./register
-import ./workload { annikas, assign, send, with_three_papers }
 import ./writing { Why }
+import ./testing/casts { id, margo }
+import ./testing/days { june, may }
+import ./testing/starts { annikas, with_three_papers }
+import ./testing/steps { record, recording, refusal, saving, seen_by, send, striking }
+import ./testing/touches { adding }
 
 with scenarios, test_tabs
 

@@ -1,30 +1,14 @@
-import calls { ExportCall }
 import server/scenarios { TestClient }
 import ../share/custody { Days }
 import ./handovers { NewHandover }
 import ./history { HistoryEntry }
-import ./journal {
-  in_review, march, record, recording, refusal, row, seen_by, sheet_of, tides, wait_days,
-}
 import ./main { play }
 import ./people { invited }
-import ./sheet { half_reviewed }
+import ./testing/days { march, wait_days }
+import ./testing/starts { half_reviewed, in_review }
+import ./testing/steps { correcting, record, recording, refusal, row, seen_by, sheet_of, striking }
 
 with scenarios
-
-pub fn correcting(
-  person: TestClient,
-  entry_number: Int,
-  day: Int,
-  note: Str = "",
-) -> ExportCall<()> {
-  why = Why { reason: :wrong_day, note }
-  Server.corrections.correct(seen_by(person), entry_number, Correction { on: march(day) }, why)
-}
-
-pub fn striking(person: TestClient, entry_number: Int, number: Str = tides) -> ExportCall<()> {
-  Server.corrections.strike(seen_by(person, number), entry_number, Why { reason: :never_happened })
-}
 
 fn history(person: TestClient) -> List<HistoryEntry> { sheet_of(person).history }
 

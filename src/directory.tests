@@ -3,35 +3,17 @@ import calls { Seen }
 import test_tabs { BrowserTab, css, role }
 import unicode
 import server/scenarios { TestClient, wait }
-import ./account { joined, signed_in }
+import ./account { joined }
 import ./handovers { NewHandover }
-import ./journal { record, row, seen_by }
-import ./main { play_with }
 import ./manuscripts { Heading }
 import ./people { id_of, invited }
 import ./samples
 import ./writing { Why }
-
-// Margo and Moira are managing editors, and Edwin and Florence are editors.
-data Masthead {
-  margo: TestClient,
-  moira: TestClient,
-  edwin: TestClient,
-  florence: TestClient,
-  edwin_id: Text,
-  florence_id: Text,
-}
+import ./testing/casts { Masthead, masthead, play_with_margo }
+import ./testing/pages { options_after_typing }
+import ./testing/steps { record, row, seen_by }
 
 const the_staff: List<Text> = ["Edwin", "Florence", "Margo", "Moira"]
-
-fn masthead() -> Masthead {
-  ((edwin, edwin_id), (florence, florence_id)) =
-    (invited("Edwin", :editor), invited("Florence", :editor))
-  moira = invited("Moira", :managing_editor).0
-  Masthead { margo: signed_in("admin"), moira, edwin, florence, edwin_id, florence_id }
-}
-
-fn play_with_margo(scene: fn()) { play_with(["ADMIN_NAME=Margo"], scene) }
 
 // Whom their forms offer.
 fn offered_to(person: TestClient) -> List<Text> {
@@ -96,11 +78,6 @@ test "a managing editor's lists have other papers' reviewers but not her own, ev
     expect on_people(staff.moira) == with_raquel and offered_to(staff.moira) == with_raquel
     expect on_people(staff.margo) == (the_staff + ["Boris", "Raquel", "Solomon"]).sorted()
   })
-}
-
-fn options_after_typing(tab: BrowserTab, field: Str, text: Str) -> List<Text> {
-  tab.type(field, text)
-  tab.texts(css("[role=option]"))
 }
 
 test "an editor with a short list finds a reviewer by his whole address, and then by his name"

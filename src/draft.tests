@@ -1,5 +1,6 @@
-import ./route { day }
-import ./slip { at, slip_with, write }
+import ./testing/days { day }
+import ./testing/slips { at, slip_with, write }
+import ./testing/touches { adding, moving_above, moving_below, redating, striking_out }
 
 // Entries 3 to 5 are all of day 2.
 fn sent_to_three() -> Slip {
@@ -14,22 +15,6 @@ fn sent_to_three() -> Slip {
 
 fn drafted(touches: [Touch], saved: Slip = sent_to_three()) -> Draft {
   Draft(saved, ["rae", "sol", "tam"], touches)
-}
-
-pub fn adding(id: Int, new: NewLine) -> Touch { Touch { line: :added(id), act: :add(new) } }
-
-pub fn redating(number: Int, on: Date) -> Touch {
-  Touch { line: :entry(number), act: :correct(Correction { on }) }
-}
-
-pub fn striking_out(number: Int) -> Touch { Touch { line: :entry(number), act: :strike } }
-
-pub fn moving_above(number: Int, other: Int) -> Touch {
-  Touch { line: :entry(number), act: :move_above(:entry(other)) }
-}
-
-pub fn moving_below(number: Int, other: Int) -> Touch {
-  Touch { line: :entry(number), act: :move_below(:entry(other)) }
 }
 
 // Added lines are shown below zero.

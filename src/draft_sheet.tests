@@ -1,11 +1,12 @@
 import server/scenarios
-import ./annika { preview }
-import ./draft { adding, moving_above, NewLine, redating, striking_out }
-import ./journal { march, sheet_of }
+import ./draft { NewLine }
 import ./main { play }
 import ./people { invited }
-import ./sheet { half_reviewed }
 import ./register
+import ./testing/days { march }
+import ./testing/starts { half_reviewed }
+import ./testing/steps { preview, sheet_of }
+import ./testing/touches { adding, moving_above, redating, striking_out }
 
 with scenarios
 

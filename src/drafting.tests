@@ -1,23 +1,19 @@
 // Making several changes, through the page.
 import test_tabs { BrowserTab, css, role }
-import server/scenarios { TestClient, wait }
+import server/scenarios { wait }
 import ./account { signed_in }
-import ./annika { april, days_of, margo, on_the_first_of_june }
-import ./corrections { correcting, Correction }
+import ./corrections { Correction }
 import ./handovers { NewHandover }
-import ./journal { in_review, march, record, row, seen_by, sheet_of, tides }
 import ./main { play }
 import ./people { invited }
-import ./sheet { half_reviewed }
 import ./writing { Why }
+import ./testing/casts { margo }
+import ./testing/days { april, march }
+import ./testing/pages { open_draft }
+import ./testing/starts { half_reviewed, in_review, on_the_first_of_june }
+import ./testing/steps { correcting, days_of, record, row, seen_by, sheet_of }
 
 with scenarios, test_tabs
-
-pub fn open_draft(person: TestClient, number: Str = tides) -> BrowserTab {
-  tab = person.open_tab("/manuscripts/{number}")
-  tab.click("Make several changes")
-  tab
-}
 
 fn add(tab: BrowserTab, what: Str, day: Str) {
   tab.click("Add a handover")

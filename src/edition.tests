@@ -2,14 +2,15 @@
 import calls { Seen }
 import server/scenarios
 import ./account { signed_in }
-import ./corrections { correcting }
 import ./handovers { NewHandover }
-import ./journal { in_review, march, record, recording, refusal, row, seen_by, wait_days }
 import ./main { play }
 import ./manuscripts { Heading }
 import ./people { invited }
 import ./samples
 import ./writing { Why }
+import ./testing/days { march, wait_days }
+import ./testing/starts { in_review }
+import ./testing/steps { correcting, record, recording, refusal, row, seen_by }
 
 with scenarios
 

@@ -1,12 +1,12 @@
 import tasks
 import server/scenarios { TestClient, anonymous, kill, start }
 import ../share/custody { Days }
-import ./journal {
-  in_review, march, record, recording, refusal, row, seen_by, submitted, wait_days,
-}
 import ./main { play }
 import ./people { invited }
 import ./register
+import ./testing/days { march, wait_days }
+import ./testing/starts { in_review, submitted }
+import ./testing/steps { record, recording, refusal, row }
 
 with scenarios
 

@@ -1,17 +1,18 @@
 // Corrections and the history, through the page.
 import test_tabs { css }
 import server/scenarios
-import ./annika { saving }
-import ./corrections { correcting, Correction }
-import ./draft { moving_above, redating, striking_out, Touch }
+import ./corrections { Correction }
+import ./draft { Touch }
 import ./handovers { NewHandover }
-import ./journal { in_review, march, record, row, sheet_of }
 import ./main { play }
-import ./offers { open_slip }
-import ./sheet { half_reviewed }
 import ./people { invited }
 import ./register
 import ./writing { Why }
+import ./testing/days { march }
+import ./testing/pages { open_slip }
+import ./testing/starts { half_reviewed, in_review }
+import ./testing/steps { correcting, record, row, saving, sheet_of }
+import ./testing/touches { moving_above, redating, striking_out }
 
 with scenarios, test_tabs
 

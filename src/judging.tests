@@ -1,7 +1,9 @@
 import ./corrections { Correction }
-import ./draft { adding, LineId, moving_above, NewLine, redating, striking_out, Touch }
-import ./route { day }
-import ./slip { at, Entry, slip_with }
+import ./draft { LineId, NewLine, Touch }
+import ./slip { Entry }
+import ./testing/days { day }
+import ./testing/slips { at, slip_with }
+import ./testing/touches { adding, moving_above, redating, striking_out }
 
 // Ed had it from day 1, and Flo has since day 6. She wrote entry 5, and it's now day 9.
 fn taken_over() -> Slip {

@@ -2,11 +2,13 @@
 import server/scenarios { move_clock, wait }
 import ./account { signed_in }
 import ./handovers { NewHandover }
-import ./journal { march, record, refusal, seen_by, sheet_of, submitted, tides, wait_days }
 import ./manuscripts
 import ./register
 import ./writing { Why }
 import ./corrections
+import ./testing/days { march, wait_days }
+import ./testing/starts { submitted, tides }
+import ./testing/steps { record, refusal, seen_by, sheet_of }
 
 // Starts the server and runs a scene. It begins on Monday 1 March 2027.
 pub fn play(scene: fn()) { play_with([], scene) }

@@ -5,11 +5,13 @@ import server/scenarios { TestClient, kill, start, wait }
 import ./account { joined, signed_in }
 import ./corrections { Correction }
 import ./handovers { NewHandover }
-import ./journal { in_review, march, record, refusal, row, seen_by, submitted, wait_days }
 import ./main { play, play_with }
-import ./offers { open_slip }
 import ./people { invited }
 import ./register
+import ./testing/days { march, wait_days }
+import ./testing/pages { open_slip }
+import ./testing/starts { in_review, submitted }
+import ./testing/steps { record, refusal, row, seen_by }
 
 test "an author submits a paper, and only they find it on their desk" with scenarios, test_tabs {
   play(() => {

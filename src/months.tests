@@ -1,19 +1,19 @@
 import test_tabs { css, role }
 import server/scenarios { wait }
 import ./account { signed_in }
-import ./annika { margo }
-import ./corrections { Correction, striking }
+import ./corrections { Correction }
 import ./handovers { NewHandover }
-import ./journal { in_review, record, recording, seen_by, sheet_of, submitted, wait_days }
 import ./main { play }
 import ./manuscripts { Heading }
 import ./people { invited }
 import ./register
-import ./route { day }
 import ./samples
-import ./sheet { half_reviewed, Sheet }
-import ./workload { annikas, assign, chens, send, with_three_papers }
+import ./sheet { Sheet }
 import ./writing { Why }
+import ./testing/casts { margo }
+import ./testing/days { day, wait_days }
+import ./testing/starts { annikas, chens, half_reviewed, in_review, submitted, with_three_papers }
+import ./testing/steps { assign, record, recording, seen_by, send, sheet_of, striking }
 
 with scenarios, test_tabs
 

@@ -3,12 +3,15 @@ import server/scenarios { TestClient }
 import ../share/roles { Role }
 import ./account { joined }
 import ./handovers { NewHandover }
-import ./journal { Journal, record, recording, seen_by, submitted, wait_days }
 import ./main { play }
 import ./manuscripts { Heading }
 import ./people { id_of, invited }
 import ./writing { Why }
 import ./directory
+import ./testing/casts { Journal }
+import ./testing/days { wait_days }
+import ./testing/starts { submitted }
+import ./testing/steps { record, recording, seen_by }
 
 // Wen is on another paper's slip, and so on Ann's lists, but hasn't accepted her invitation.
 type Who = tam | uma | wen

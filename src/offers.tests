@@ -3,13 +3,14 @@ import test_tabs { BrowserTab, css, role }
 import server/scenarios { TestClient, wait }
 import ../share/typed { CoAuthors }
 import ./handovers { NewHandover }
-import ./journal { in_review, record, row, sheet_of, submitted, wait_days }
 import ./main { play }
 import ./manuscripts
+import ./testing/days { wait_days }
+import ./testing/pages { open_slip }
+import ./testing/starts { in_review, submitted }
+import ./testing/steps { record, row, sheet_of }
 
 with scenarios, test_tabs
-
-pub fn open_slip(person: TestClient) -> BrowserTab { person.open_tab("/manuscripts/MS-0001") }
 
 fn last_line(tab: BrowserTab) -> Text { tab.texts(css("td.what")).last() else "" }
 

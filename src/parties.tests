@@ -1,13 +1,14 @@
 // Late entries and corrections on a slip whose editor has changed.
 import server/scenarios
-import ./corrections { correcting, Correction, striking }
+import ./corrections { Correction }
 import ./handovers { NewHandover }
-import ./journal {
-  in_review, Journal, march, record, recording, refusal, row, seen_by, sheet_of, wait_days,
-}
 import ./main { play }
 import ./people { invited }
 import ./writing { Why }
+import ./testing/casts { Journal }
+import ./testing/days { march, wait_days }
+import ./testing/starts { in_review }
+import ./testing/steps { correcting, record, recording, refusal, row, seen_by, sheet_of, striking }
 
 with scenarios
 

@@ -1,14 +1,16 @@
-import test_tabs { css, open_tab }
+import test_tabs { css }
 import server/scenarios { TestClient, anonymous, checkpoint }
 import ./account { mailed_code, signed_in }
 import ./handovers { NewHandover }
-import ./journal { in_review, record, recording, refusal, row, seen_by, wait_days }
 import ./main { play }
 import ./manuscripts { Heading }
 import ./people
 import ./reset
 import ./writing { Why }
 import ../share/roles { Role }
+import ./testing/days { wait_days }
+import ./testing/starts { in_review }
+import ./testing/steps { record, recording, refusal, row, seen_by }
 
 // Returns someone whom the admin has invited, and their account's id.
 pub fn invited(name: Str, role: Role = :member) -> (TestClient, Text) {

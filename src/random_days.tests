@@ -7,13 +7,11 @@ import server/scenarios { TestClient }
 import ../share/custody { Decision }
 import ../share/kinds { Kind }
 import ../share/words
-import ./annika { preview, saving }
 import ./corrections { Correction }
-import ./draft { adding, NewLine, Touch }
+import ./draft { NewLine, Touch }
 import ./draft_sheet { DraftSheet }
 import ./handovers { NewHandover }
 import ./history { HistoryEntry }
-import ./journal { in_review, march, record, refusal, seen_by, sheet_of, tides, wait_days }
 import ./main { play }
 import ./manuscripts { Heading }
 import ./people { invited }
@@ -22,6 +20,10 @@ import ./sheet { Sheet }
 import ./summary { Summary }
 import ./writing { Why }
 import ./directory
+import ./testing/days { march, wait_days }
+import ./testing/starts { in_review, tides }
+import ./testing/steps { preview, record, refusal, saving, seen_by, sheet_of }
+import ./testing/touches { adding }
 
 // Rae is an editor too, so Ed, Flo and she can each be named as its editor or as a reviewer.
 type Who = office | ann | ed | flo | rae | sol

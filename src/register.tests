@@ -1,16 +1,16 @@
 import test_tabs { css, role }
 import server/scenarios
 import ./account { signed_in }
-import ./corrections { correcting }
 import ./handovers { NewHandover }
-import ./journal { march, record, sheet_of, tides }
 import ./main { play }
-import ./offers { open_slip }
 import ./people { invited }
-import ./sheet { half_reviewed }
 import ./writing { Why }
 import ./samples
 import ./manuscripts
+import ./testing/days { march }
+import ./testing/pages { open_slip }
+import ./testing/starts { half_reviewed, tides }
+import ./testing/steps { correcting, record, sheet_of }
 
 with scenarios, test_tabs
 

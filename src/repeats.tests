@@ -5,18 +5,18 @@ import time { Date }
 import server/scenarios { TestClient }
 import ../share/kinds { Kind }
 import ./account { signed_in }
-import ./annika { id, june, margo, may, saving }
 import ./corrections { Correction }
-import ./draft { adding, NewLine, Touch }
+import ./draft { NewLine, Touch }
 import ./handovers { NewHandover }
-import ./journal {
-  Journal, record, recording, refusal, row, seen_by, sheet_of, submitted, wait_days,
-}
 import ./main { play }
 import ./people { invited }
 import ./sheet { Sheet, SheetLine }
-import ./workload { chens, with_three_papers }
 import ./writing { Why }
+import ./testing/casts { id, Journal, margo }
+import ./testing/days { june, may, wait_days }
+import ./testing/starts { chens, submitted, with_three_papers }
+import ./testing/steps { record, recording, refusal, row, saving, seen_by, sheet_of }
+import ./testing/touches { adding }
 
 with scenarios
 

@@ -1,7 +1,4 @@
-// Day 0 is 1 January 2027.
-pub fn day(number: Int) -> Date {
-  Date.of(2027, 1, 1)?.plus_days(number) else panic("that's a date")
-}
+import ./testing/days { day }
 
 fn route_of(steps: [(Int, Step)]) -> Route {
   rest = steps.map(((number, step)) => Handover { step, on: day(number) })

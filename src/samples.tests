@@ -2,9 +2,10 @@ import test_tabs { css }
 import server/scenarios
 import ./account { signed_in }
 import ./handovers { NewHandover }
-import ./journal { record, recording, refusal, row, submitted }
 import ./main { play }
 import ./register
+import ./testing/starts { submitted }
+import ./testing/steps { record, recording, refusal, row }
 
 with scenarios, test_tabs
 

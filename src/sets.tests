@@ -3,19 +3,21 @@ import tasks
 import time
 import server/scenarios { kill, start }
 import ./account { signed_in }
-import ./annika {
-  april, days_of, deciding, id, june, margo, may, on_the_first_of_june, preview, saving,
-}
-import ./corrections { correcting, Correction }
-import ./draft { adding, moving_above, NewLine, redating, striking_out }
+import ./draft { NewLine }
 import ./handovers { NewHandover }
-import ./journal { in_review, march, record, recording, refusal, row, sheet_of, tides }
 import ./main { play }
 import ./manuscripts { Heading }
 import ./people
 import ./register
 import ../share/roles
 import ../share/kinds
+import ./testing/casts { id, margo }
+import ./testing/days { april, june, march, may }
+import ./testing/starts { in_review, on_the_first_of_june, tides }
+import ./testing/steps {
+  correcting, days_of, preview, record, recording, refusal, row, saving, sheet_of,
+}
+import ./testing/touches { adding, deciding, moving_above, redating, striking_out }
 
 with scenarios
 

@@ -1,22 +1,13 @@
 import test_tabs { css, role }
 import server/scenarios
 import ./handovers { NewHandover }
-import ./journal { in_review, Journal, march, record, submitted, wait_days }
 import ./main { play }
 import ./people { invited }
-import ./writing { Why }
+import ./testing/days { wait_days }
+import ./testing/starts { half_reviewed, submitted }
+import ./testing/steps { record }
 
 with scenarios, test_tabs
-
-// It's 21 March. Rae reported on the 11th, which Ed wrote down on the 16th, and Sol still has it.
-pub fn half_reviewed() -> Journal {
-  cast = in_review()
-  wait_days(10)
-  late_report = NewHandover { kind: :reported, seat: 1, on: march(11) }
-  record(cast.ed, late_report, Why { reason: :heard_later, note: "Rae wrote to me directly" })
-  wait_days(5)
-  cast
-}
 
 test "the slip says whose desk it's on, since when, and where its days went" {
   play(() => {

@@ -5,21 +5,23 @@ import time { Date }
 import server/scenarios { TestClient }
 import ../share/kinds { Kind }
 import ./account { signed_in }
-import ./annika { days_of, id, june, margo, may, saving }
-import ./corrections { Correction, striking }
-import ./draft { adding, moving_below, NewLine, redating, striking_out }
-import ./drafting { open_draft }
+import ./corrections { Correction }
+import ./draft { NewLine }
 import ./handovers { NewHandover }
-import ./journal {
-  march, record, recording, refusal, seen_by, sheet_of, submitted, tides, wait_days,
-}
 import ./main { play }
 import ./register
 import ./summary { Capacity }
-import ./workload { assign, chens, send, with_three_papers }
 import ./writing { Why }
 import ./people
 import ./manuscripts
+import ./testing/casts { id, margo }
+import ./testing/days { june, march, may, wait_days }
+import ./testing/pages { open_draft }
+import ./testing/starts { chens, submitted, tides, with_three_papers }
+import ./testing/steps {
+  assign, days_of, record, recording, refusal, saving, seen_by, send, sheet_of, striking,
+}
+import ./testing/touches { adding, moving_below, redating, striking_out }
 
 with scenarios, test_tabs
 

@@ -1,19 +1,5 @@
-import ./handover { Step }
-import ./route { day }
-
-// Ann's paper, with each of these steps written down by the office on the day that it happened.
-pub fn slip_with(steps: [(Int, Step)]) -> Slip {
-  var made = Slip { first_details: Details { title: "Tides", author_ids: ["ann"] }, entries: [] }
-  write(edit made, :recorded(at(0, :submitted), 0), 0)
-  for (number, step) in steps { write(edit made, made.recording(at(number, step)), number) }
-  made
-}
-
-pub fn at(number: Int, step: Step) -> Handover { Handover { step, on: day(number) } }
-
-pub fn write(edit written: Slip, change: Change, today: Int) {
-  written.entries.push(Entry { change, by: :office("mo"), written_on: day(today), reason: :other })
-}
+import ./testing/days { day }
+import ./testing/slips { at, Attempt, change_for, slip_with, write }
 
 test "a late entry goes where it happened, and leaves what the slip said before it was written" {
   var tides = slip_with([(1, :assigned("ed")), (20, :decided(:reject))])
@@ -79,44 +65,6 @@ test "an entry comes with a review if any of its own set is about one" {
   tides.entries[5].set_start = 5
   expect List.filled_by(6, position => comes_with_a_review(tides.entries, position))
     == [false, false, true, true, true, false]
-}
-
-const some_steps: List<Step> = [
-  :assigned("ed"),
-  :assigned("flo"),
-  :sent_for_review(1),
-  :sent_for_review(2),
-  :reported(1),
-  :declined(2),
-  :decided(:minor_revision),
-  :letter_sent(:minor_revision),
-  :resubmitted,
-  :sent_back,
-]
-
-pub type Attempt = record(step: u8, days_ago: u8) | move(line: u8, days_ago: u8) | strike(line: u8)
-
-fn change_for(attempt: Attempt, current: Slip, today: Int) -> Change {
-  lines = current.lines()
-  match attempt {
-    :record(step, days_ago) =>
-      current.recording(at(today - Int(days_ago) % 4, some_steps[Int(step) % some_steps.size]))
-    :move(choice, days_ago) => {
-      line = lines[Int(choice) % lines.size]
-      current.correcting(line.entry, at(today - Int(days_ago) % 9, line.handover.step))
-    }
-    :strike(choice) => current.striking(lines[Int(choice) % lines.size].entry)
-  }
-}
-
-// Ed's paper after each attempt that fits, with one attempt a day.
-pub fn slip_after(attempts: [Attempt]) -> Slip {
-  var tides = slip_with([(0, :assigned("ed"))])
-  for today, attempt in attempts {
-    write(edit tides, change_for(attempt, tides, today), today) catch _ {}
-  }
-
-  tides
 }
 
 test "after any run of changes, the slip reads for each past day as it did then" (

@@ -1,8 +1,9 @@
 // These tests break each rule in `State.rules` on purpose. The mutations never do, so nothing else
 // would notice if a rule were weakened or removed.
 import ./handover { Step }
-import ./route { day }
-import ./slip { at, Change, Details, Entry, Party, slip_with }
+import ./slip { Change, Details, Entry, Party }
+import ./testing/days { day }
+import ./testing/slips { at, slip_with }
 
 // Ann's paper has Ed as its editor, and is out with Rae and Sol. Mo is the managing editor.
 fn in_review() -> Slip {

@@ -2,10 +2,11 @@ import test_tabs { css }
 import server/scenarios { TestClient, becomes_true }
 import ./account { signed_in }
 import ./handovers { NewHandover }
-import ./journal { record, row, wait_days }
 import ./main { play }
 import ./people { invited }
-import ./sheet { half_reviewed }
+import ./testing/days { wait_days }
+import ./testing/starts { half_reviewed }
+import ./testing/steps { record, row }
 
 with scenarios, test_tabs
 

@@ -1,58 +1,21 @@
 // The figures that the server gives of how busy people are.
 import calls { Seen }
-import time
 import server/scenarios { TestClient }
 import ./account { signed_in }
-import ./annika { id, june, margo, may }
 import ./corrections { Correction }
 import ./directory
 import ./handovers { NewHandover }
-import ./journal { march, record, row, seen_by, sheet_of, wait_days }
-import ./main { play_with }
 import ./manuscripts { Heading }
 import ./people { invited }
 import ./samples
 import ./writing { Why }
 import ./register
+import ./testing/casts { id, margo, play_with_margo }
+import ./testing/days { may, wait_days }
+import ./testing/starts { annikas, boriss, chens, with_three_papers }
+import ./testing/steps { assign, record, row, seen_by, send, sheet_of }
 
 with scenarios
-
-pub const annikas: Str = "MS-0001"
-pub const boriss: Str = "MS-0002"
-pub const chens: Str = "MS-0003"
-
-// Runs a scene on 1 June. Annika's paper is Edwin's, and went to Raquel and Solomon on 3 May.
-// Boris's is Florence's, and went to Raquel on 4 May. Chen's is Edwin's, and has gone to nobody.
-pub fn with_three_papers(scene: fn()) {
-  play_with(["ADMIN_NAME=Margo"], () => {
-    for name in ["Annika", "Boris", "Chen"] {
-      _ = invited(name).0.send(Server.manuscripts.submit("{name}'s paper", ""))
-    }
-
-    for name in ["Raquel", "Solomon", "Timur"] { _ = invited(name) }
-    for name in ["Edwin", "Florence"] { _ = invited(name, :editor) }
-    wait_days(4)
-    for (number, editor) in [(annikas, "edwin"), (boriss, "florence"), (chens, "edwin")] {
-      assign(number, editor)
-    }
-
-    wait_days(time.days_between(march(5), may(3)))
-    send(signed_in("edwin"), annikas, ["raquel", "solomon"])
-    wait_days(1)
-    send(signed_in("florence"), boriss, ["raquel"])
-    wait_days(time.days_between(may(4), june(1)))
-    scene()
-  })
-}
-
-pub fn assign(number: Str, editor: Str) {
-  record(margo(), NewHandover { kind: :assigned, editor_id: id(editor) }, number: number)
-}
-
-pub fn send(editor: TestClient, number: Str, names: [Str]) {
-  sending = NewHandover { kind: :sent_for_review, reviewer_ids: names.map(name => id(name)) }
-  record(editor, sending, number: number)
-}
 
 // How many reviews they have out, and how many of those are overdue.
 fn figures(reader: TestClient, name: Str, is_for_sample: Bool = false) -> (Int, Int) {
@@ -131,7 +94,7 @@ test "a member is refused the figures" {
 }
 
 test "samples and real papers are counted apart" {
-  play_with(["ADMIN_NAME=Margo"], () => {
+  play_with_margo(() => {
     ((edwin, _), _, (_, annika_id)) =
       (invited("Edwin", :editor), invited("Timur"), invited("Annika"))
     office = margo()

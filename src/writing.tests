@@ -5,9 +5,11 @@ import ../share/custody { Decision }
 import ../share/kinds { Kind }
 import ./corrections { Correction }
 import ./handovers { NewHandover }
-import ./journal { Journal, march, seen_by, sheet_of }
 import ./main { play }
-import ./sheet { half_reviewed }
+import ./testing/casts { Journal }
+import ./testing/days { march }
+import ./testing/starts { half_reviewed }
+import ./testing/steps { record, seen_by, sheet_of }
 
 type Who = office | ann | ed | rae | sol
 type DayOfMarch = Int where 1 <= it <= 22

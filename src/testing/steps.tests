@@ -1,0 +1,95 @@
+// What people do in a scene, by calling the server. One that ends in -ing only makes the call, to
+// be given to `send` or `refusal`.
+import calls { ExportCall, Seen }
+import server/scenarios { TestClient }
+import ../corrections { Correction }
+import ../draft { Touch }
+import ../draft_sheet { DraftSheet }
+import ../edition { Edition }
+import ../handovers { NewHandover }
+import ../register
+import ../sets
+import ../sheet { Sheet }
+import ../summary { Summary }
+import ../writing { Why }
+import ./casts { id, margo }
+import ./days { march }
+import ./starts { tides }
+
+// ## Reading
+
+pub fn row(person: TestClient, number: Str = tides) -> Summary {
+  person.send(Server.register.list(none)).rows.first_where(it => it.number == number)
+    else panic("they can't see it")
+}
+
+pub fn sheet_of(person: TestClient, number: Str = tides) -> Sheet {
+  person.send(Server.register.slip(number, none, false)).sheet else panic("it has a slip today")
+}
+
+pub fn seen_by(person: TestClient, number: Str = tides) -> Seen<Edition> {
+  Seen.of(row(person, number).edition)
+}
+
+// Office, editor, reviewers and author.
+pub fn days_of(person: TestClient, number: Str = tides) -> List<Int> {
+  charged = row(person, number).charged else panic("they aren't a reviewer")
+  [charged.office, charged.editor, charged.reviewers, charged.author]
+}
+
+pub fn preview(person: TestClient, touches: [Touch], number: Str = tides) -> DraftSheet {
+  person.send(Server.sets.preview(number, touches))
+}
+
+// ## Writing
+
+// The words that a call is refused with, or "" if it isn't.
+pub fn refusal(person: TestClient, call: ExportCall<()>) -> Text {
+  person.send(call) catch error { return error.message }
+  ""
+}
+
+pub fn recording(
+  person: TestClient,
+  new: NewHandover,
+  why: Why = Why {},
+  number: Str = tides,
+) -> ExportCall<()> {
+  Server.handovers.record(seen_by(person, number), new, why)
+}
+
+pub fn record(person: TestClient, new: NewHandover, why: Why = Why {}, number: Str = tides) {
+  person.send(recording(person, new, why, number))
+}
+
+pub fn assign(number: Str, editor: Str) {
+  record(margo(), NewHandover { kind: :assigned, editor_id: id(editor) }, number: number)
+}
+
+pub fn send(editor: TestClient, number: Str, names: [Str]) {
+  sending = NewHandover { kind: :sent_for_review, reviewer_ids: names.map(name => id(name)) }
+  record(editor, sending, number: number)
+}
+
+pub fn correcting(
+  person: TestClient,
+  entry_number: Int,
+  day: Int,
+  note: Str = "",
+) -> ExportCall<()> {
+  why = Why { reason: :wrong_day, note }
+  Server.corrections.correct(seen_by(person), entry_number, Correction { on: march(day) }, why)
+}
+
+pub fn striking(person: TestClient, entry_number: Int, number: Str = tides) -> ExportCall<()> {
+  Server.corrections.strike(seen_by(person, number), entry_number, Why { reason: :never_happened })
+}
+
+pub fn saving(
+  person: TestClient,
+  touches: [Touch],
+  why: Why = Why { reason: :found_in_email },
+  number: Str = tides,
+) -> ExportCall<()> {
+  Server.sets.save(Seen.of(row(person, number).edition), touches, why)
+}
