@@ -1,11 +1,9 @@
-import calls { Seen }
 import server/access_test { Customer }
 import server/scenarios { TestClient, anonymous }
 import server/two_worlds
 import ../share/kinds { Kind }
 import ../share/typed { Title }
 import ./account { joined, signed_in }
-import ./corrections { Correction }
 import ./draft { NewLine, Touch }
 import ./handovers { NewHandover }
 import ./main { play }
@@ -14,7 +12,7 @@ import ./people { id_of, invited }
 import ./register
 import ./writing { Why }
 import ./testing/days { wait_days }
-import ./testing/steps { preview, record, row, saving, sheet_of }
+import ./testing/steps { correcting, preview, record, saving, seen_by, sheet_of, striking }
 import ./testing/touches { adding, moving_above, moving_below, redating, striking_out }
 
 // This fails if a user can see or change what's another's, or use what's only for the office. It
@@ -81,11 +79,9 @@ fn set_up_users(name: Str) -> Customer {
 // The test copies these requests, since it can't make up one that fits a slip.
 fn change_own_lines(user: TestClient, number: Str) {
   wait_days(1)
-  why = Why { reason: :wrong_day }
-  seen = Seen.of(row(user, number).edition)
   today = user.send(Server.register.list(none)).today
-  user.send(Server.corrections.correct(seen, 5, Correction { on: today }, why))
-  user.send(Server.corrections.strike(Seen.of(row(user, number).edition), 6, why))
+  user.send(correcting(user, 5, today, number: number))
+  user.send(striking(user, 6, number))
 }
 
 // This gives the leaver a paper to lose, and the test a handover of each kind to copy.
@@ -139,10 +135,8 @@ fn save_a_set(office: TestClient, number: Str, id: Text) {
 }
 
 fn retitle(office: TestClient, number: Str, title: Title) {
-  shown = sheet_of(office, number)
-  author_ids = (shown.heading else panic("the office may amend it")).authors.map(it => copy it.id)
-  seen = Seen.of(shown.summary.edition)
-  office.send(
-    Server.manuscripts.amend(seen, Heading { title, author_ids }, Why { reason: :mistyped })
-  )
+  shown = sheet_of(office, number).heading else panic("the office may amend it")
+  author_ids = shown.authors.map(it => copy it.id)
+  (heading, why) = (Heading { title, author_ids }, Why { reason: :mistyped })
+  office.send(Server.manuscripts.amend(seen_by(office, number), heading, why))
 }

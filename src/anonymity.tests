@@ -12,7 +12,7 @@ import ./sets
 import ./testing/casts { Journal }
 import ./testing/days { march, wait_days }
 import ./testing/starts { in_review, submitted, tides }
-import ./testing/steps { correcting, record, recording, saving, seen_by }
+import ./testing/steps { correcting, listing, record, recording, saving }
 import ./testing/touches { adding, moving_above, moving_below, redating, striking_out }
 
 with scenarios
@@ -23,7 +23,8 @@ fn reviewed_by(cast: Journal, reviewer: TestClient, id: Text, name: Str) -> Repl
   record(cast.ed, sending, Why { note: "I asked {name}" })
   wait_days(2)
   record(reviewer, NewHandover { kind: :reported }, Why { note: "Best wishes, {name}" })
-  reviewer.send(correcting(reviewer, 2, 2, note: "{name} got the day wrong"))
+  why = Why { reason: :wrong_day, note: "{name} got the day wrong" }
+  reviewer.send(correcting(reviewer, 2, march(2), why: why))
   cast.ed.post_call(recording(cast.ed, sending, Why { note: "Back to {name}" }))
 }
 
@@ -131,8 +132,7 @@ fn try_naming_people(cast: Journal, outsider: TestClient) {
   for id in [cast.rae_id, cast.sol_id, id_of(cast.office, "tam")] {
     heading = Heading { title: "Tides", author_ids: [cast.ann_id, id] }
     sending = NewHandover { kind: :sent_for_review, reviewer_ids: [id] }
-    why = Why { reason: :wrong_person }
-    _ = outsider.post_call(Server.manuscripts.amend(seen_by(outsider), heading, why))
+    _ = outsider.post_call(listing(outsider, heading.author_ids))
     _ = outsider.post_call(Server.manuscripts.enter(heading, none, Why {}))
     _ = outsider.post_call(recording(outsider, sending))
     _ = outsider.post_call(Server.people.withdraw(id))
@@ -149,6 +149,6 @@ fn try_drafting(outsider: TestClient, touch: Touch) {
 fn try_writing(outsider: TestClient, new: NewHandover) {
   _ = outsider.post_call(recording(outsider, new))
   for entry_number in 1..=6 {
-    _ = outsider.post_call(correcting(outsider, entry_number, 1))
+    _ = outsider.post_call(correcting(outsider, entry_number, march(1)))
   }
 }

@@ -8,21 +8,16 @@ import ./register
 import ./people
 import ./testing/casts { margo }
 import ./testing/days { wait_days }
-import ./testing/pages { open_draft }
+import ./testing/pages { open_draft, open_slip, options_after_typing }
 import ./testing/starts { boriss, chens, with_three_papers }
-import ./testing/steps { assign, row, send }
+import ./testing/steps { assign, row, send_for_review }
 
 with scenarios, test_tabs
 
 fn open_form(person: TestClient, button: Str, number: Str = chens) -> BrowserTab {
-  tab = person.open_tab("/manuscripts/{number}")
+  tab = open_slip(person, number)
   tab.click(button)
   tab
-}
-
-fn offered(tab: BrowserTab, typed: Str, field: Str = "Reviewers") -> List<Text> {
-  tab.type(field, typed)
-  tab.texts(css("[role=option]"))
 }
 
 fn figures(tab: BrowserTab, typed: Str) -> List<Text> {
@@ -38,7 +33,7 @@ fn choose(tab: BrowserTab, typed: Str) {
 test "everyone who is offered has their figures, in the order of their names" {
   with_three_papers(() => {
     reader = signed_in(each("edwin", "admin"))
-    expect offered(open_form(reader, "Send to reviewers"), "example") == [
+    expect options_after_typing(open_form(reader, "Send to reviewers"), "Reviewers", "example") == [
       "Annika (annika@example.com) No reviews out",
       "Boris (boris@example.com) No reviews out",
       "Chen (chen@example.com) No reviews out",
@@ -91,11 +86,14 @@ test "typing doesn't match the figures, and a change in them holds up no form" {
   with_three_papers(() => {
     edwin = signed_in("edwin")
     (tab, edition) = (open_form(edwin, "Send to reviewers"), row(edwin, chens).edition)
-    for typed in ["overdue", "review", "2"] { expect offered(tab, typed).is_empty() }
+    for typed in ["overdue", "review", "2"] {
+      expect options_after_typing(tab, "Reviewers", typed).is_empty()
+    }
+
     choose(tab, "raq")
     expect figures(tab, "tim") == ["No reviews out"]
 
-    send(signed_in("florence"), boriss, ["timur"])
+    send_for_review(signed_in("florence"), boriss, ["timur"])
     expect becomes_true(5s, () => tab.texts(css(".workload")) == ["1 review out"])
     expect row(edwin, chens).edition == edition
     tab.press("escape")
@@ -111,11 +109,11 @@ test "typing doesn't match the figures, and a change in them holds up no form" {
 test "the fields for authors and for an editor have no figures" {
   with_three_papers(() => {
     office = margo()
-    send(office, chens, ["florence"])
+    send_for_review(office, chens, ["florence"])
     entering = office.open_tab("/")
     entering.click("Enter a manuscript")
     for tab in [entering, open_form(office, "Change the title or authors")] {
-      expect offered(tab, "raq", field: "Authors") == ["Raquel (raquel@example.com)"]
+      expect options_after_typing(tab, "Authors", "raq") == ["Raquel (raquel@example.com)"]
     }
 
     tab = open_form(office, "Add a late entry")
@@ -136,7 +134,7 @@ test "a sample's form counts only the samples, and a real paper's none of them" 
     sample = office.send(Server.register.list(none)).rows
         .first_where(it => it.is_sample and it.position.desk == :reviewers)
       else panic("a sample is under review")
-    send(office, sample.number, ["timur"])
+    send_for_review(office, sample.number, ["timur"])
 
     real = open_form(office, "Send to reviewers")
     expect figures(real, "timur") == ["No reviews out"]
@@ -151,10 +149,10 @@ test "someone whom an author finds by address has figures, without her own paper
     florence = signed_in("florence")
     hers = florence.send(Server.manuscripts.submit("Dunes", ""))
     assign(hers, "edwin")
-    send(signed_in("edwin"), hers, ["solomon"])
+    send_for_review(signed_in("edwin"), hers, ["solomon"])
 
     tab = open_form(florence, "Send to reviewers", boriss)
-    expect offered(tab, "sol").is_empty()
+    expect options_after_typing(tab, "Reviewers", "sol").is_empty()
     expect figures(tab, "Solomon@Example.com") == ["1 review out, 1 overdue"]
     expect figures(tab, "raq") == ["2 reviews out, 1 overdue"]
     expect tab.has_text(css("dialog"), "leave out any review that has to stay anonymous to you")

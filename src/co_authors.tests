@@ -3,31 +3,23 @@ import calls { ExportCall }
 import test_tabs { css }
 import server/scenarios { TestClient }
 import ./account { signed_in }
-import ./corrections { Correction }
 import ./draft { NewLine }
 import ./handovers { NewHandover }
-import ./manuscripts { Heading }
 import ./people { invited }
 import ./register
 import ./writing { Why }
 import ./testing/casts { id, margo }
 import ./testing/days { june, may }
 import ./testing/starts { annikas, with_three_papers }
-import ./testing/steps { record, recording, refusal, saving, seen_by, send, striking }
+import ./testing/steps {
+  correcting, listing, record, recording, refusal, saving, send_for_review, striking, wrong_person,
+}
 import ./testing/touches { adding }
 
 with scenarios, test_tabs
 
-const wrong_person = Why { reason: :wrong_person }
-
-fn listing_moira() -> ExportCall<()> {
-  heading = Heading { title: "Annika's paper", author_ids: [id("annika"), id("moira")] }
-  Server.manuscripts.amend(seen_by(margo()), heading, wrong_person)
-}
-
 fn reassigning(entry_number: Int, editor: Str) -> ExportCall<()> {
-  correction = Correction { on: june(1), editor_id: id(editor) }
-  Server.corrections.correct(seen_by(margo()), entry_number, correction, wrong_person)
+  correcting(margo(), entry_number, june(1), editor_id: id(editor), why: wrong_person)
 }
 
 fn because_of(line: Str) -> Text {
@@ -50,13 +42,14 @@ test "a co-author who was assigned by mistake can be listed once that line is co
   set_time_limit(2m)
   with_three_papers(() => {
     (moira, moira_id) = invited("Moira", :managing_editor)
+    with_moira: List<Text> = [id("annika"), moira_id]
     assigning = NewHandover { kind: :assigned, editor_id: moira_id }
     record(each(margo(), moira), assigning, Why { note: "Solomon is late" })
     expect moira.open_tab("/manuscripts?search=Solomon").count(css(".title")) == 1
-    expect refusal(margo(), listing_moira()) == because_of("Assigned to an editor")
+    expect refusal(margo(), listing(margo(), with_moira)) == because_of("Assigned to an editor")
 
     margo().send(reassigning(5, "florence"))
-    margo().send(listing_moira())
+    margo().send(listing(margo(), with_moira))
     check_is_only_an_author(moira)
     expect refusal(margo(), reassigning(6, "moira")) == "An author can't edit their own paper."
   })
@@ -66,15 +59,16 @@ test "one who was sent it by mistake can be listed once that sending is struck o
   set_time_limit(2m)
   with_three_papers(() => {
     (moira, moira_id) = invited("Moira", each(:managing_editor, :member))
-    send(signed_in("edwin"), annikas, ["moira"])
-    expect refusal(margo(), listing_moira()) == because_of("Sent for review")
+    with_moira: List<Text> = [id("annika"), moira_id]
+    send_for_review(signed_in("edwin"), annikas, ["moira"])
+    expect refusal(margo(), listing(margo(), with_moira)) == because_of("Sent for review")
 
     // Declining leaves the sending on the slip.
     record(moira, NewHandover { kind: :declined, seat: 3 }, Why { note: "It's my own paper" })
-    expect refusal(margo(), listing_moira()) == because_of("Sent for review")
+    expect refusal(margo(), listing(margo(), with_moira)) == because_of("Sent for review")
 
     for entry_number in [6, 5] { margo().send(striking(margo(), entry_number)) }
-    margo().send(listing_moira())
+    margo().send(listing(margo(), with_moira))
     check_is_only_an_author(moira)
 
     again = NewHandover { kind: :sent_for_review, reviewer_ids: [moira_id] }

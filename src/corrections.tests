@@ -6,7 +6,9 @@ import ./main { play }
 import ./people { invited }
 import ./testing/days { march, wait_days }
 import ./testing/starts { half_reviewed, in_review }
-import ./testing/steps { correcting, record, recording, refusal, row, seen_by, sheet_of, striking }
+import ./testing/steps {
+  correcting, late, record, recording, refusal, row, seen_by, sheet_of, striking,
+}
 
 with scenarios
 
@@ -15,7 +17,8 @@ fn history(person: TestClient) -> List<HistoryEntry> { sheet_of(person).history 
 test "a correction moves the days, and leaves the earlier entry readable" {
   play(() => {
     cast = half_reviewed()
-    cast.office.send(correcting(cast.office, 2, 5, note: "See my email of the 5th"))
+    why = Why { reason: :wrong_day, note: "See my email of the 5th" }
+    cast.office.send(correcting(cast.office, 2, march(5), why: why))
     expect row(cast.ann).charged == Days { office: 4, editor: 1, reviewers: 15 }
 
     entries = history(cast.office)
@@ -43,31 +46,31 @@ test "people change only their own lines, until the office has" {
   play(() => {
     cast = half_reviewed()
     not_yours = "That line isn't yours to change. Ask the office."
-    expect refusal(cast.ed, correcting(cast.ed, 2, 2)) == not_yours
-    expect refusal(cast.ann, correcting(cast.ann, 1, 2)) == not_yours
+    expect refusal(cast.ed, correcting(cast.ed, 2, march(2))) == not_yours
+    expect refusal(cast.ann, correcting(cast.ann, 1, march(2))) == not_yours
     expect refusal(cast.ann, striking(cast.ann, 5)) == not_yours
     expect refusal(cast.sol, striking(cast.sol, 1)) == not_yours
     expect refusal(cast.sol, striking(cast.sol, 3)) == "The slip has no such entry."
 
-    cast.ed.send(correcting(cast.ed, 5, 12))
-    expect refusal(cast.ed, correcting(cast.ed, 5, 13))
+    cast.ed.send(correcting(cast.ed, 5, march(12)))
+    expect refusal(cast.ed, correcting(cast.ed, 5, march(13)))
       == "That line has been changed or struck out. Look at the slip again."
-    cast.office.send(correcting(cast.office, 6, 13))
-    expect refusal(cast.ed, correcting(cast.ed, 7, 14)) == not_yours
+    cast.office.send(correcting(cast.office, 6, march(13)))
+    expect refusal(cast.ed, correcting(cast.ed, 7, march(14))) == not_yours
   })
 }
 
 test "a correction has to change something, say why, and leave a slip that makes sense" {
   play(() => {
     office = half_reviewed().office
-    expect refusal(office, correcting(office, 2, 3)) == "That's what the line already says."
-    expect refusal(office, correcting(office, 5, 22)) == "That day hasn't come yet."
+    expect refusal(office, correcting(office, 2, march(3))) == "That's what the line already says."
+    expect refusal(office, correcting(office, 5, march(22))) == "That day hasn't come yet."
     expect refusal(office, Server.corrections.strike(seen_by(office), 5, Why {}))
       == "Choose a reason."
     expect refusal(office, striking(office, 1)).contains("Record a withdrawal instead.")
     expect refusal(office, striking(office, 3))
       .starts_with("“Report returned” on 11 Mar 2027 would then make no sense.")
-    expect refusal(office, correcting(office, 1, 4))
+    expect refusal(office, correcting(office, 1, march(4)))
       .starts_with("“Assigned to an editor” on 3 Mar 2027 would then make no sense.")
     expect history(office).size == 5
   })
@@ -76,9 +79,9 @@ test "a correction has to change something, say why, and leave a slip that makes
 test "the office is pointed to the draft when a later line is in a single form's way" {
   play(() => {
     cast = half_reviewed()
-    (office, late) = (cast.office, Why { reason: :not_written })
+    office = cast.office
     sending_back = recording(office, NewHandover { kind: :sent_back, on: march(2) }, late)
-    for call in [sending_back, correcting(office, 2, 7), striking(office, 3)] {
+    for call in [sending_back, correcting(office, 2, march(7)), striking(office, 3)] {
       expect refusal(office, call)
         .ends_with("Use “Make several changes” to put both right at once.")
     }
@@ -121,7 +124,7 @@ test "a reviewer's history has only their own entries and notes, numbered withou
   play(() => {
     cast = half_reviewed()
     record(cast.sol, NewHandover { kind: :reported }, Why { note: "Sorry for the wait" })
-    cast.sol.send(correcting(cast.sol, 2, 20))
+    cast.sol.send(correcting(cast.sol, 2, march(20)))
     expect history(cast.sol).map(entry => (entry.number, entry.replaces, copy entry.note))
       == [(1, none, none), (2, none, some("Sorry for the wait")), (3, some(2), none)]
     expect history(cast.rae).map(entry => copy entry.note) == [none, none]

@@ -1,17 +1,15 @@
 // Who is on whose list of people.
-import calls { Seen }
 import test_tabs { BrowserTab, css, role }
 import unicode
 import server/scenarios { TestClient, wait }
 import ./account { joined }
 import ./handovers { NewHandover }
-import ./manuscripts { Heading }
+import ./manuscripts
 import ./people { id_of, invited }
 import ./samples
-import ./writing { Why }
 import ./testing/casts { Masthead, masthead, play_with_margo }
-import ./testing/pages { options_after_typing }
-import ./testing/steps { record, row, seen_by }
+import ./testing/pages { open_slip, options_after_typing }
+import ./testing/steps { listing, record, send_for_review }
 
 const the_staff: List<Text> = ["Edwin", "Florence", "Margo", "Moira"]
 
@@ -35,23 +33,15 @@ fn submit_and_assign(staff: Masthead, author: TestClient, editor_id: Text) -> Te
   number
 }
 
-fn send_for_review(editor: TestClient, number: Str, reviewer_id: Text) {
-  record(
-    editor,
-    NewHandover { kind: :sent_for_review, reviewer_ids: [reviewer_id] },
-    number: number,
-  )
-}
-
 test "an editor's list doesn't gain the reviewer who is invited for her paper" with scenarios {
   play_with_margo(() => {
     staff = masthead()
     number = submit_and_assign(staff, staff.florence, staff.edwin_id)
     expect offered_to(staff.florence) == the_staff
 
-    raquel_id = invited("Raquel").1
+    _ = invited("Raquel")
     expect offered_to(staff.edwin).has("Raquel")
-    send_for_review(staff.edwin, number, raquel_id)
+    send_for_review(staff.edwin, number, ["raquel"])
     expect offered_to(staff.florence) == the_staff
 
     record(staff.edwin, NewHandover { kind: :decided, decision: :reject })
@@ -67,14 +57,13 @@ test "a managing editor's lists have other papers' reviewers but not her own, ev
     staff = masthead()
     hers = submit_and_assign(staff, staff.moira, staff.edwin_id)
     florences = submit_and_assign(staff, staff.florence, staff.edwin_id)
-    send_for_review(staff.edwin, florences, invited("Raquel").1)
-    send_for_review(staff.edwin, hers, invited("Solomon").1)
+    for name in ["Raquel", "Solomon"] { _ = invited(name) }
+    send_for_review(staff.edwin, florences, ["raquel"])
+    send_for_review(staff.edwin, hers, ["solomon"])
     with_raquel = the_staff + ["Raquel"]
     expect on_people(staff.moira) == with_raquel and offered_to(staff.moira) == with_raquel
 
-    heading = Heading { title: "Tides", author_ids: [invited("Boris").1] }
-    why = Why { reason: :wrong_person }
-    staff.margo.send(Server.manuscripts.amend(seen_by(staff.margo), heading, why))
+    staff.margo.send(listing(staff.margo, [invited("Boris").1]))
     expect on_people(staff.moira) == with_raquel and offered_to(staff.moira) == with_raquel
     expect on_people(staff.margo) == (the_staff + ["Boris", "Raquel", "Solomon"]).sorted()
   })
@@ -89,7 +78,7 @@ test "an editor with a short list finds a reviewer by his whole address, and the
     number = submit_and_assign(staff, invited("Annika").0, staff.florence_id)
     expect offered_to(staff.florence) == (the_staff + ["Annika"]).sorted()
 
-    tab = staff.florence.open_tab("/manuscripts/{number}")
+    tab = open_slip(staff.florence, number)
     tab.click("Send to reviewers")
     expect tab.has_text(css("dialog"), "You've been an author here")
     expect tab.has_text(css("dialog"), "To find anyone else, type their whole address.")
@@ -185,7 +174,7 @@ test "a short list shows a member's invitation only once she's looked up"
     _ = submit_and_assign(staff, staff.moira, staff.edwin_id)
     number = submit_and_assign(staff, staff.florence, staff.edwin_id)
     staff.margo.send(Server.people.invite("Raquel", "raquel@example.com", :member))
-    send_for_review(staff.edwin, number, id_of(staff.margo, "raquel"))
+    send_for_review(staff.edwin, number, ["raquel"])
 
     tab = staff.moira.open_tab("/people")
     expect tab.is_visible("Raquel") and tab.count(css("td .badge")) == 0
@@ -205,12 +194,12 @@ test "a short list doesn't offer someone who has left, or the people of another 
     _ = submit_and_assign(staff, staff.florence, staff.edwin_id)
     number = submit_and_assign(staff, invited("Annika").0, staff.florence_id)
     raquel_id = invited("Raquel").1
-    send_for_review(staff.florence, number, raquel_id)
+    send_for_review(staff.florence, number, ["raquel"])
     staff.margo.send(Server.people.set_disabled(raquel_id, true))
     expect offered_to(staff.florence) == (the_staff + ["Annika"]).sorted()
 
     record(staff.margo, NewHandover { kind: :assigned, editor_id: staff.edwin_id }, number: number)
-    send_for_review(staff.edwin, number, staff.florence_id)
+    send_for_review(staff.edwin, number, ["florence"])
     expect offered_to(staff.florence) == the_staff
   })
 }
@@ -220,10 +209,8 @@ test "being listed later makes a list short, unless it's on a sample" with scena
     (staff, _) = (masthead(), invited("Una"))
     staff.margo.send(Server.samples.load())
     number = invited("Annika").0.send(Server.manuscripts.submit("Tides", ""))
-    heading = Heading { title: "Tides", author_ids: [staff.florence_id] }
     for (listed_on, is_short) in [(Text("SAMPLE-01"), false), (number, true)] {
-      seen = Seen.of(row(staff.margo, listed_on).edition)
-      staff.margo.send(Server.manuscripts.amend(seen, heading, Why { reason: :wrong_person }))
+      staff.margo.send(listing(staff.margo, [staff.florence_id], listed_on))
       expect staff.florence.send(Server.directory.is_list_short()) == is_short
       expect offered_to(staff.florence).has("Una") == not is_short
     }

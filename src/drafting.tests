@@ -2,16 +2,15 @@
 import test_tabs { BrowserTab, css, role }
 import server/scenarios { wait }
 import ./account { signed_in }
-import ./corrections { Correction }
 import ./handovers { NewHandover }
 import ./main { play }
 import ./people { invited }
 import ./writing { Why }
 import ./testing/casts { margo }
 import ./testing/days { april, march }
-import ./testing/pages { open_draft }
+import ./testing/pages { open_draft, open_slip }
 import ./testing/starts { half_reviewed, in_review, on_the_first_of_june }
-import ./testing/steps { correcting, days_of, record, row, seen_by, sheet_of }
+import ./testing/steps { correcting, days_of, record, row, sheet_of }
 
 with scenarios, test_tabs
 
@@ -109,8 +108,7 @@ test "a draft outlives a change to its slip, and drops its own change to that li
     (tab, edwin) = (open_draft(margo()), signed_in("edwin"))
     correct(tab, 7, "Decision", "Major revision")
     correct(tab, 8, "Decision", "Major revision")
-    later = Correction { on: april(13) }
-    edwin.send(Server.corrections.correct(seen_by(edwin), 7, later, Why { reason: :wrong_day }))
+    edwin.send(correcting(edwin, 7, april(13)))
     wait(each(0s, 10s))  // The page may or may not have heard of it.
     save(tab)
     expect tab.has_text(css(".form-error"), "changed") and sheet_of(edwin).history.size == 11
@@ -136,8 +134,8 @@ test "a draft can be saved though lines that it had only shuffled have been repl
     }
 
     correct(tab, 4, "Day it happened", "2027-03-07")
-    cast.ed.send(correcting(cast.ed, 3, 5))
-    cast.ed.send(correcting(cast.ed, 4, 8))
+    cast.ed.send(correcting(cast.ed, 3, march(5)))
+    cast.ed.send(correcting(cast.ed, 4, march(8)))
     save(tab)
     wait(1s)
     tab.click("Save the changes")
@@ -223,7 +221,7 @@ test "only the office and the editor are offered a draft" {
   play(() => {
     cast = in_review()
     for person in [cast.ann, cast.rae] {
-      tab = person.open_tab("/manuscripts/MS-0001")
+      tab = open_slip(person)
       expect not tab.is_visible("Make several changes")
       tab.visit("/manuscripts/MS-0001/draft")
       expect tab.is_visible("Only the office and its editor can make several changes.")
@@ -255,7 +253,7 @@ fn tab_to(tab: BrowserTab, target: Str) {
 test "a draft is made and saved by keyboard on a phone" {
   play(() => {
     cast = half_reviewed()
-    tab = cast.office.open_tab("/manuscripts/MS-0001")
+    tab = open_slip(cast.office)
     tab.resize(360, 700)
     tab_to(tab, "Make several changes")
     tab.press("enter")

@@ -1,5 +1,4 @@
 // Changes that outdate a slip without adding an entry that its reader can see.
-import calls { Seen }
 import server/scenarios
 import ./account { signed_in }
 import ./handovers { NewHandover }
@@ -10,7 +9,7 @@ import ./samples
 import ./writing { Why }
 import ./testing/days { march, wait_days }
 import ./testing/starts { in_review }
-import ./testing/steps { correcting, record, recording, refusal, row, seen_by }
+import ./testing/steps { correcting, record, recording, refusal, seen_by }
 
 with scenarios
 
@@ -23,7 +22,7 @@ test "a reviewer's slip is outdated when the day that their review ended is corr
     record(cast.ed, NewHandover { kind: :decided, decision: :accept })
     late_report = NewHandover { kind: :reported, on: march(8) }
     reporting = recording(cast.rae, late_report, Why { reason: :not_written })
-    cast.ed.send(correcting(cast.ed, 5, 12))
+    cast.ed.send(correcting(cast.ed, 5, march(12)))
     expect refusal(cast.rae, reporting).starts_with(outdated)
     record(cast.rae, late_report, Why { reason: :not_written })
   })
@@ -49,8 +48,7 @@ test "a sample's slip is outdated once the samples have been loaded afresh, and 
     (cast, office) = (in_review(), signed_in("admin"))
     office.send(Server.samples.load())
     withdrawal = NewHandover { kind: :withdrawn }
-    of_sample =
-      Server.handovers.record(Seen.of(row(office, "SAMPLE-11").edition), withdrawal, Why {})
+    of_sample = Server.handovers.record(seen_by(office, "SAMPLE-11"), withdrawal, Why {})
     of_real = recording(cast.ann, withdrawal)
     wait_days(3)
     office.send(Server.samples.clear())

@@ -6,7 +6,7 @@ import ./people { invited }
 import ./register
 import ./testing/days { march, wait_days }
 import ./testing/starts { in_review, submitted }
-import ./testing/steps { record, recording, refusal, row }
+import ./testing/steps { late, record, recording, refusal, row }
 
 with scenarios
 
@@ -57,22 +57,21 @@ test "a late entry needs a reason, and a day on which it could have happened" {
   play(() => {
     cast = in_review()
     wait_days(4)
-    why = Why { reason: :found_in_email }
     on_the_8th = NewHandover { kind: :reported, seat: 1, on: march(8) }
     expect refused(cast.ed, on_the_8th) == "Choose a reason."
     expect refused(cast.ed, on_the_8th, Why { reason: :other }) == "Say what the reason is."
-    expect refused(cast.ed, NewHandover { ..on_the_8th, on: march(11) }, why)
+    expect refused(cast.ed, NewHandover { ..on_the_8th, on: march(11) }, late)
       == "That day hasn't come yet."
-    expect refused(cast.ed, NewHandover { ..on_the_8th, on: Date.of(27, 3, 8) }, why)
+    expect refused(cast.ed, NewHandover { ..on_the_8th, on: Date.of(27, 3, 8) }, late)
       == "Check the year."
-    expect refused(cast.ed, NewHandover { ..on_the_8th, on: Date.of(2027, 2, 8) }, why)
+    expect refused(cast.ed, NewHandover { ..on_the_8th, on: Date.of(2027, 2, 8) }, late)
       == "It wasn't submitted until 1 Mar 2027."
-    expect refused(cast.ed, NewHandover { ..on_the_8th, on: march(4) }, why)
+    expect refused(cast.ed, NewHandover { ..on_the_8th, on: march(4) }, late)
       == "“Report returned” on 4 Mar 2027 doesn't fit: the slip then said “With the editor”."
-    expect refused(cast.rae, NewHandover { ..on_the_8th, on: march(4) }, why)
+    expect refused(cast.rae, NewHandover { ..on_the_8th, on: march(4) }, late)
       == "That doesn't fit the days on which you had the manuscript."
 
-    record(cast.ed, on_the_8th, why)
+    record(cast.ed, on_the_8th, late)
     expect row(cast.rae).position.status == "Report returned"
     expect row(cast.rae).position.since == march(8)
   })

@@ -66,7 +66,7 @@ test "an open form doesn't overwrite someone else's correction of the same line"
     tab.click("Change entry 5")
     tab.type("Day it happened", "2027-03-09")
     tab.type("Reason", "The day was wrong")
-    cast.ed.send(correcting(cast.ed, 5, 12))
+    cast.ed.send(correcting(cast.ed, 5, march(12)))
     tab.click("Save the correction")
     expect tab.has_text(css("dialog"), "changed since")
     tab.click("Save the correction")

@@ -4,11 +4,9 @@ import ./account { signed_in }
 import ./handovers { NewHandover }
 import ./manuscripts
 import ./register
-import ./writing { Why }
-import ./corrections
 import ./testing/days { march, wait_days }
 import ./testing/starts { submitted, tides }
-import ./testing/steps { record, refusal, seen_by, sheet_of }
+import ./testing/steps { record, refusal, sheet_of, striking }
 
 // Starts the server and runs a scene. It begins on Monday 1 March 2027.
 pub fn play(scene: fn()) { play_with([], scene) }
@@ -55,9 +53,9 @@ test "a clock that's set back can't date an entry before the one above it" with 
     wait_days(2)
     record(cast.office, NewHandover { kind: :sent_back })
     move_clock(-24h)
-    striking = Server.corrections.strike(seen_by(cast.office), 2, Why { reason: :never_happened })
-    expect refusal(cast.office, striking).starts_with("The server's clock is behind")
+    call = striking(cast.office, 2)
+    expect refusal(cast.office, call).starts_with("The server's clock is behind")
     wait_days(1)
-    cast.office.send(striking)
+    cast.office.send(call)
   })
 }

@@ -1,9 +1,7 @@
-import calls { ExportCall }
 import tasks
 import test_tabs { css, role }
 import server/scenarios { TestClient, kill, start, wait }
 import ./account { joined, signed_in }
-import ./corrections { Correction }
 import ./handovers { NewHandover }
 import ./main { play, play_with }
 import ./people { invited }
@@ -11,7 +9,7 @@ import ./register
 import ./testing/days { march, wait_days }
 import ./testing/pages { open_slip }
 import ./testing/starts { in_review, submitted }
-import ./testing/steps { record, refusal, row, seen_by }
+import ./testing/steps { correcting, listing, record, refusal, row }
 
 test "an author submits a paper, and only they find it on their desk" with scenarios, test_tabs {
   play(() => {
@@ -57,11 +55,6 @@ test "the office changes a title, and the history keeps the old one" with scenar
     tab.click("History (2)")
     expect tab.texts(css("h1")) == ["Waves"] and tab.texts(css("del")) == ["“Tides”, by Ann"]
   })
-}
-
-fn listing(person: TestClient, author_ids: List<Text>) -> ExportCall<()> {
-  heading = Heading { title: "Tides", author_ids }
-  Server.manuscripts.amend(seen_by(person), heading, Why { reason: :wrong_person })
 }
 
 test "only the office changes the authors, and never to an editor or a reviewer" with scenarios {
@@ -129,9 +122,7 @@ test "a paper still counts once it's backdated or is someone else's, and after a
   play(() => {
     cast = submitted()
     for _ in 2..=5 { _ = try_submitting(cast.ann) }
-    backdated = Correction { on: march(1).plus_days(-9) else never }
-    why = Why { reason: :wrong_day }
-    cast.office.send(Server.corrections.correct(seen_by(cast.office), 1, backdated, why))
+    cast.office.send(correcting(cast.office, 1, march(1).plus_days(-9) else never))
     cast.office.send(listing(cast.office, [cast.rae_id]))
     kill()
     start([])

@@ -1,7 +1,6 @@
 import test_tabs { css, role }
 import server/scenarios { wait }
 import ./account { signed_in }
-import ./corrections { Correction }
 import ./handovers { NewHandover }
 import ./main { play }
 import ./manuscripts { Heading }
@@ -9,11 +8,12 @@ import ./people { invited }
 import ./register
 import ./samples
 import ./sheet { Sheet }
-import ./writing { Why }
 import ./testing/casts { margo }
 import ./testing/days { day, wait_days }
 import ./testing/starts { annikas, chens, half_reviewed, in_review, submitted, with_three_papers }
-import ./testing/steps { assign, record, recording, seen_by, send, sheet_of, striking }
+import ./testing/steps {
+  assign, correcting, late, record, recording, send_for_review, sheet_of, striking,
+}
 
 with scenarios, test_tabs
 
@@ -99,7 +99,7 @@ fn editors_of(year: time.Year? = none) -> List<(Text, Int, Int)> {
 test "a manuscript counts for an editor who passes it on at once, while those lines stand" {
   with_three_papers(() => {
     assign(chens, "florence")
-    send(signed_in("florence"), chens, ["timur"])
+    send_for_review(signed_in("florence"), chens, ["timur"])
     expect margo().open_tab("/months").texts(css(".editors td"))
       == ["Edwin", "2", "147", "Florence", "2", "60"]
     for entry_number in [4, 3] { margo().send(striking(margo(), entry_number, chens)) }
@@ -122,9 +122,8 @@ test "an editor who is passed a paper on its first day is shown, though nobody h
 
 test "a paper that leaves an editor on 1 January counts in both years, with no day in the new one" {
   play(() => {
-    (cast, late) = (submitted(), Why { reason: :found_in_email })
-    submission = Correction { on: day(-9) }
-    cast.office.send(Server.corrections.correct(seen_by(cast.office), 1, submission, late))
+    cast = submitted()
+    cast.office.send(correcting(cast.office, 1, day(-9)))
     record(cast.office, NewHandover { kind: :assigned, editor_id: cast.ed_id, on: day(-3) }, late)
     record(cast.ed, NewHandover { kind: :handed_back, on: day(0) }, late)
     expect editors_of(2026) == [("Ed", 1, 3)] and editors_of(2027) == [("Ed", 1, 0)]
@@ -158,7 +157,7 @@ test "each editor has every paper that was on their desk in the year, once, with
 ) {
   set_time_limit(5m)
   play(() => {
-    (cast, (_, flo_id), late) = (submitted(), invited("Flo", :editor), Why { reason: :heard_later })
+    (cast, (_, flo_id)) = (submitted(), invited("Flo", :editor))
     (office, heading) = (cast.office, Heading { title: "Dunes", author_ids: [cast.ann_id] })
     var sheets = List<Sheet>()
     for moves in papers {

@@ -4,14 +4,13 @@ import ../share/roles { Role }
 import ./account { joined }
 import ./handovers { NewHandover }
 import ./main { play }
-import ./manuscripts { Heading }
+import ./manuscripts
 import ./people { id_of, invited }
-import ./writing { Why }
 import ./directory
 import ./testing/casts { Journal }
 import ./testing/days { wait_days }
 import ./testing/starts { submitted }
-import ./testing/steps { record, recording, seen_by }
+import ./testing/steps { listing, record, recording }
 
 // Wen is on another paper's slip, and so on Ann's lists, but hasn't accepted her invitation.
 type Who = tam | uma | wen
@@ -55,11 +54,7 @@ test "an author's lists stay the same whoever is invited, joins, or is sent her 
     (cast, role) = (submitted(), if is_managing_editor { Role.managing_editor } else { :editor })
     cast.office.send(Server.people.set_role(cast.ann_id, role))
     record(cast.office, NewHandover { kind: :assigned, editor_id: cast.ed_id })
-    if is_taken_off {
-      heading = Heading { title: "Tides", author_ids: [cast.rae_id] }
-      why = Why { reason: :wrong_person }
-      cast.office.send(Server.manuscripts.amend(seen_by(cast.office), heading, why))
-    }
+    if is_taken_off { cast.office.send(listing(cast.office, [cast.rae_id])) }
 
     invite(cast, :wen)
     number = cast.sol.send(Server.manuscripts.submit("Dunes", ""))

@@ -127,7 +127,7 @@ test "the forms that choose an editor or reviewers warn of typed co-authors, and
   play(() => {
     cast = submitted()
     number = cast.ann.send(Server.manuscripts.submit("Dunes", co_authors))
-    office = cast.office.open_tab("/manuscripts/{number}")
+    office = open_slip(cast.office, number)
     office.click("Assign an editor")
     expect warned_of(office) == expected
     expect office.has_text(css("dialog"), "the office has to list them as an author first")
@@ -138,7 +138,7 @@ test "the forms that choose an editor or reviewers warn of typed co-authors, and
     expect warned_of(office) == expected
 
     wait_days(1)
-    ed = cast.ed.open_tab("/manuscripts/{number}")
+    ed = open_slip(cast.ed, number)
     ed.click("Add a late entry")
     ed.type("What happened", "Sent for review")
     expect warned_of(ed) == expected

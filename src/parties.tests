@@ -1,18 +1,15 @@
 // Late entries and corrections on a slip whose editor has changed.
 import server/scenarios
-import ./corrections { Correction }
 import ./handovers { NewHandover }
 import ./main { play }
 import ./people { invited }
-import ./writing { Why }
 import ./testing/casts { Journal }
 import ./testing/days { march, wait_days }
 import ./testing/starts { in_review }
-import ./testing/steps { correcting, record, recording, refusal, row, seen_by, sheet_of, striking }
+import ./testing/steps { correcting, late, record, recording, refusal, row, sheet_of, striking }
 
 with scenarios
 
-const late = Why { reason: :found_in_email }
 const before_their_time: Str = "You weren't its editor then. Ask the office."
 const is_its_editor: Str = "Its editor can't also be its reviewer."
 
@@ -49,13 +46,13 @@ test "an editor can't move a line of their own into another editor's time" {
   play(() => {
     (cast, flo, _) = taken_over()
     record(flo, NewHandover { kind: :reported, seat: 1 })
-    expect refusal(flo, correcting(flo, 6, 9)) == before_their_time
-    flo.send(correcting(flo, 6, 10))
+    expect refusal(flo, correcting(flo, 6, march(9))) == before_their_time
+    flo.send(correcting(flo, 6, march(10)))
 
     // Ed has it back, and with it the time that he had before.
     record(cast.office, NewHandover { kind: :assigned, editor_id: cast.ed_id })
-    expect refusal(cast.ed, correcting(cast.ed, 4, 11)) == before_their_time
-    cast.ed.send(correcting(cast.ed, 4, 9))
+    expect refusal(cast.ed, correcting(cast.ed, 4, march(11))) == before_their_time
+    cast.ed.send(correcting(cast.ed, 4, march(9)))
     record(cast.ed, NewHandover { kind: :declined, seat: 2, on: march(9) }, late)
   })
 }
@@ -75,8 +72,8 @@ test "a former editor can be its reviewer, but not from a day on which they were
     // Each of these would leave Ed as its editor when it was sent to him.
     back_to_ed = NewHandover { kind: :assigned, editor_id: cast.ed_id, on: march(11) }
     for attempt in [
-      correcting(office, 6, 9),
-      correcting(office, 5, 13),
+      correcting(office, 6, march(9)),
+      correcting(office, 5, march(13)),
       striking(office, 5),
       recording(office, back_to_ed, late),
     ] {
@@ -89,8 +86,7 @@ test "a correction can't make a reviewer the editor who sent it to them" {
   play(() => {
     cast = in_review()
     cast.office.send(Server.people.set_role(cast.rae_id, :editor))
-    to_rae = Correction { on: march(3), editor_id: cast.rae_id }
-    correction = Server.corrections.correct(seen_by(cast.office), 2, to_rae, late)
-    expect refusal(cast.office, correction) == is_its_editor
+    to_rae = correcting(cast.office, 2, march(3), editor_id: cast.rae_id)
+    expect refusal(cast.office, to_rae) == is_its_editor
   })
 }

@@ -22,7 +22,7 @@ import ./writing { Why }
 import ./directory
 import ./testing/days { march, wait_days }
 import ./testing/starts { in_review, tides }
-import ./testing/steps { preview, record, refusal, saving, seen_by, sheet_of }
+import ./testing/steps { listing, preview, record, refusal, saving, sheet_of }
 import ./testing/touches { adding }
 
 // Rae is an editor too, so Ed, Flo and she can each be named as its editor or as a reviewer.
@@ -257,8 +257,7 @@ test "someone can be listed just when no line gives them a part, and is then onl
         _ = office.post_call(call_for(attempt, shown, everyone))
       } else if named != :office and not authors.has(named) {
         author_ids = (authors + [named]).map(who => copy everyone[Int(who)].id)
-        (heading, why) = (Heading { title: "Tides", author_ids }, Why { reason: :wrong_person })
-        status = office.post_call(Server.manuscripts.amend(seen_by(office), heading, why)).status()
+        status = office.post_call(listing(office, author_ids)).status()
         expect status == if gives_a_part(shown, named) { 400 } else { 200 }
         if status == 200 { authors.push(named) }
       }

@@ -4,13 +4,12 @@ import ./account { signed_in }
 import ./handovers { NewHandover }
 import ./main { play }
 import ./people { invited }
-import ./writing { Why }
 import ./samples
 import ./manuscripts
 import ./testing/days { march }
 import ./testing/pages { open_slip }
 import ./testing/starts { half_reviewed, tides }
-import ./testing/steps { correcting, record, sheet_of }
+import ./testing/steps { correcting, late, record, sheet_of }
 
 with scenarios, test_tabs
 
@@ -43,10 +42,10 @@ test "what a slip said on a past day isn't changed by anything that's written la
     readers = [cast.office, cast.ann, cast.rae]
     before = readers.map(reader => reader.send(on_the_20th))
 
-    cast.office.send(correcting(cast.office, 2, 5))
+    cast.office.send(correcting(cast.office, 2, march(5)))
     (tam, tam_id) = invited("Tam")
     sending = NewHandover { kind: :sent_for_review, reviewer_ids: [tam_id], on: march(7) }
-    record(cast.ed, sending, Why { reason: :found_in_email })
+    record(cast.ed, sending, late)
     expect readers.map(reader => reader.send(on_the_20th)) == before
     expect tam.send(on_the_20th).sheet is none
   })

@@ -5,22 +5,19 @@ import time { Date }
 import server/scenarios { TestClient }
 import ../share/kinds { Kind }
 import ./account { signed_in }
-import ./corrections { Correction }
 import ./draft { NewLine, Touch }
 import ./handovers { NewHandover }
 import ./main { play }
 import ./people { invited }
 import ./sheet { Sheet, SheetLine }
-import ./writing { Why }
 import ./testing/casts { id, Journal, margo }
 import ./testing/days { june, may, wait_days }
 import ./testing/starts { chens, submitted, with_three_papers }
-import ./testing/steps { record, recording, refusal, row, saving, seen_by, sheet_of }
+import ./testing/steps { correcting, late, record, recording, refusal, row, saving, sheet_of }
 import ./testing/touches { adding }
 
 with scenarios
 
-const late = Why { reason: :found_in_email }
 const already: Str = "They were already its editor."
 
 const takes_a_return: Str = "The slip already assigns it to them. A line here would put another editor's handing back or decision in their time."
@@ -79,9 +76,8 @@ test "nor does a second handing back, or a correction, go above the line that it
     expect refusal(margo(), handing_back("admin", june(1))).contains("doesn't fit")
 
     for editor in ["edwin", "florence"] { assign_on(editor, june(1)) }
-    to_edwin = Correction { on: june(1), editor_id: id("edwin") }
-    expect refusal(margo(), Server.corrections.correct(seen_by(margo(), chens), 6, to_edwin, late))
-      == already
+    to_edwin = correcting(margo(), 6, june(1), editor_id: id("edwin"), number: chens)
+    expect refusal(margo(), to_edwin) == already
   })
 }
 

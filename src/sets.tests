@@ -52,7 +52,7 @@ test "a decision and its letter are corrected together, and the other lines stay
 test "the wrong reviewer is put right, and each person learns only their own part of it" {
   on_the_first_of_june(() => {
     (office, raquel, solomon) = (margo(), signed_in("raquel"), signed_in("solomon"))
-    (raquels_slip, raquels_correction) = (sheet_of(raquel), correcting(raquel, 2, 29))
+    (raquels_slip, raquels_correction) = (sheet_of(raquel), correcting(raquel, 2, march(29)))
     touches = [
       striking_out(4),
       striking_out(6),
@@ -169,7 +169,7 @@ test "an old paper is entered in one set, though its reviewer later became its e
 test "a set with a change to a line that has been replaced is refused, even from the new slip" {
   play(() => {
     cast = in_review()
-    cast.ed.send(correcting(cast.ed, 3, 5))
+    cast.ed.send(correcting(cast.ed, 3, march(5)))
     expect refusal(cast.office, saving(cast.office, [redating(3, march(4)), striking_out(4)]))
       == "One of those lines isn't on the slip. Look at it again."
   })

@@ -4,6 +4,7 @@ import ./handovers { NewHandover }
 import ./main { play }
 import ./people { invited }
 import ./testing/days { wait_days }
+import ./testing/pages { open_slip }
 import ./testing/starts { half_reviewed, submitted }
 import ./testing/steps { record }
 
@@ -11,7 +12,7 @@ with scenarios, test_tabs
 
 test "the slip says whose desk it's on, since when, and where its days went" {
   play(() => {
-    tab = half_reviewed().office.open_tab("/manuscripts/MS-0001")
+    tab = open_slip(half_reviewed().office)
     expect tab.texts(css(".boxes dd"))
       == ["Ann", "Ed", "20 days", "Sol", "6 Mar 2027, 15 days", "3 Apr 2027"]
     expect tab.texts(css(".charged")) == ["2", "3", "15", "0", "20"]
@@ -34,7 +35,7 @@ test "the slip says whose desk it's on, since when, and where its days went" {
 
 test "each bar is drawn where its days fall" {
   play(() => {
-    tab = half_reviewed().office.open_tab("/manuscripts/MS-0001")
+    tab = open_slip(half_reviewed().office)
     for (label, left, width) in [
       ("Office: 1 Mar 2027 to 3 Mar 2027, 2 days", 0, 10),
       ("Editor: 3 Mar 2027 to 6 Mar 2027, 3 days", 10, 15),
@@ -50,9 +51,9 @@ test "it's overdue from the day after it's due" {
   play(() => {
     cast = submitted()
     wait_days(7)
-    expect cast.office.open_tab("/manuscripts/MS-0001").count(css(".badge")) == 0
+    expect open_slip(cast.office).count(css(".badge")) == 0
     wait_days(1)
-    expect cast.office.open_tab("/manuscripts/MS-0001").texts(css(".badge")) == ["1 day overdue"]
+    expect open_slip(cast.office).texts(css(".badge")) == ["1 day overdue"]
   })
 }
 
@@ -60,7 +61,7 @@ test "an author sees numbered reviewers, and the decision only once its letter h
   play(() => {
     cast = half_reviewed()
     record(cast.ed, NewHandover { kind: :decided, decision: :reject })
-    tab = cast.ann.open_tab("/manuscripts/MS-0001")
+    tab = open_slip(cast.ann)
     expect tab.texts(css("td.what"))[4..] == ["Report returned: Reviewer 1", "Decision made"]
     for hidden in ["Rae", "Sol", "Reject"] { expect not tab.screen().contains(hidden) }
 
@@ -74,19 +75,19 @@ test "an author sees numbered reviewers, and the decision only once its letter h
 
 test "a reviewer sees only their own assignment, and a stranger sees nothing" {
   play(() => {
-    tab = half_reviewed().sol.open_tab("/manuscripts/MS-0001")
+    tab = open_slip(half_reviewed().sol)
     expect tab.texts(css(".boxes dd")) == ["You", "6 Mar 2027, 15 days", "3 Apr 2027"]
     expect tab.texts(css("td")) == ["1", "6 Mar 2027", "Sent for review: You", "6 Mar 2027, Ed"]
     for hidden in ["Rae", "Ann", "Reviewer 2"] { expect not tab.screen().contains(hidden) }
 
-    stranger = invited("Flo", :editor).0.open_tab("/manuscripts/MS-0001")
+    stranger = open_slip(invited("Flo", :editor).0)
     expect stranger.is_visible("You have no manuscript with that number.")
   })
 }
 
 test "on a phone, every button is in sight, and a row's last line says when it was written" {
   play(() => {
-    tab = half_reviewed().office.open_tab("/manuscripts/MS-0001")
+    tab = open_slip(half_reviewed().office)
     tab.resize(360, 800)
     expect not tab.overflows_horizontally(css(".actions"))
     expect tab.bounding_boxes(css(".actions > button")).all(box => box.x + box.width <= 360.0)

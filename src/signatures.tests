@@ -5,13 +5,11 @@ import time { Date }
 import server/scenarios { TestClient }
 import ../share/kinds { Kind }
 import ./account { signed_in }
-import ./corrections { Correction }
 import ./draft { NewLine }
 import ./handovers { NewHandover }
 import ./main { play }
 import ./register
 import ./summary { Capacity }
-import ./writing { Why }
 import ./people
 import ./manuscripts
 import ./testing/casts { id, margo }
@@ -19,13 +17,12 @@ import ./testing/days { june, march, may, wait_days }
 import ./testing/pages { open_draft }
 import ./testing/starts { chens, submitted, tides, with_three_papers }
 import ./testing/steps {
-  assign, days_of, record, recording, refusal, saving, seen_by, send, sheet_of, striking,
+  assign, correcting, days_of, late, record, recording, refusal, saving, send_for_review, sheet_of,
+  striking,
 }
 import ./testing/touches { adding, moving_below, redating, striking_out }
 
 with scenarios, test_tabs
-
-const late = Why { reason: :found_in_email }
 
 const use_the_single_form: Str = "A draft can't record or change your own report or declining. Use the single form on the slip, which doesn't give your name."
 
@@ -40,7 +37,7 @@ fn signatures_from(number: Int) -> List<(Text, Capacity)> {
 
 // Chen's paper goes to Florence and Timur, and then she's made its editor, in entries 3 to 5.
 fn made_editor() -> TestClient {
-  send(signed_in("edwin"), chens, ["florence", "timur"])
+  send_for_review(signed_in("edwin"), chens, ["florence", "timur"])
   assign(chens, "florence")
   signed_in("florence")
 }
@@ -97,8 +94,7 @@ test "she enters her report for any day that she had it, and corrects it and str
     florence = signed_in("florence")
     report = NewHandover { kind: :reported, seat: 1, on: each(may(20), june(1)) }
     record(florence, report, late, chens)
-    seen = seen_by(florence, chens)
-    florence.send(Server.corrections.correct(seen, 5, Correction { on: may(18) }, late))
+    florence.send(correcting(florence, 5, may(18), number: chens))
     florence.send(striking(florence, 6, chens))
     expect signatures_from(5) == List.filled(3, (Text("Reviewer 1"), Capacity.reviewer))
   })
@@ -137,8 +133,7 @@ fn call_for(deed: Deed, on: Date, reviewer: TestClient, id: Text, number: Str) -
   match deed {
     :report => recording(reviewer, NewHandover { kind: :reported, on, seat: 1 }, late, number)
     :decline => recording(reviewer, NewHandover { kind: :declined, on, seat: 1 }, late, number)
-    :correct =>
-      Server.corrections.correct(seen_by(reviewer, number), entry_number, Correction { on }, late)
+    :correct => correcting(reviewer, entry_number, on, number: number)
     :strike => striking(reviewer, entry_number, number)
     :add_in_draft =>
       saving(reviewer, [adding(1, NewLine { kind: :reported, on, reviewer_id: id })], late, number)

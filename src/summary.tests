@@ -5,6 +5,7 @@ import ./handovers { NewHandover }
 import ./main { play }
 import ./people { invited }
 import ./testing/days { wait_days }
+import ./testing/pages { open_slip }
 import ./testing/starts { half_reviewed }
 import ./testing/steps { record, row }
 
@@ -41,7 +42,7 @@ test "of two reviews that are out, only the one that's past its 28 days is marke
     cast = half_reviewed()
     record(cast.ed, NewHandover { kind: :sent_for_review, reviewer_ids: [cast.rae_id] })
     wait_days(15)
-    expect signed_in("ed").open_tab("/manuscripts/MS-0001").texts(css(".out dd"))
+    expect open_slip(signed_in("ed")).texts(css(".out dd"))
       == ["Since 6 Mar 2027 2 days overdue", "Since 21 Mar 2027"]
     expect signed_in("sol").open_tab("/").texts(css(".badge")) == ["2 days overdue"]
   })
@@ -53,7 +54,7 @@ test "a reviewer who takes over from another has only had the paper since it was
     record(cast.ed, NewHandover { kind: :sent_for_review, reviewer_ids: [invited("Tam").1] })
     record(cast.sol, NewHandover { kind: :declined })
     wait_days(1)
-    expect cast.office.open_tab("/manuscripts/MS-0001").texts(css(".custody dd"))
+    expect open_slip(cast.office).texts(css(".custody dd"))
       == ["Tam", "21 Mar 2027, 1 day", "18 Apr 2027"]
     expect cast.ann.open_tab("/").texts(css(".docket-foot span:not([class])"))
       == ["Reviewer 3", "Since 21 Mar 2027, 1 day", "Due 18 Apr 2027"]

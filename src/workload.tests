@@ -1,8 +1,6 @@
 // The figures that the server gives of how busy people are.
-import calls { Seen }
 import server/scenarios { TestClient }
 import ./account { signed_in }
-import ./corrections { Correction }
 import ./directory
 import ./handovers { NewHandover }
 import ./manuscripts { Heading }
@@ -13,7 +11,7 @@ import ./register
 import ./testing/casts { id, margo, play_with_margo }
 import ./testing/days { may, wait_days }
 import ./testing/starts { annikas, boriss, chens, with_three_papers }
-import ./testing/steps { assign, record, row, seen_by, send, sheet_of }
+import ./testing/steps { assign, correcting, listing, record, send_for_review, sheet_of, striking }
 
 with scenarios
 
@@ -23,11 +21,6 @@ fn figures(reader: TestClient, name: Str, is_for_sample: Bool = false) -> (Int, 
     (reader.send(Server.directory.workloads(is_for_sample, "{name}@example.com")), id(name))
   found = sent.first_where(it => it.id == theirs) else panic("their address finds them")
   (found.out, found.overdue)
-}
-
-fn strike(number: Str, entry_number: Int) {
-  seen = Seen.of(row(margo(), number).edition)
-  margo().send(Server.corrections.strike(seen, entry_number, Why { reason: :never_happened }))
 }
 
 test "every editor's papers count, and a review is overdue on its 29th day" {
@@ -52,13 +45,12 @@ test "the figures follow a report, strikings out and a correction" {
     edwin = signed_in("edwin")
     record(signed_in("raquel"), NewHandover { kind: :reported })
     expect figures(edwin, "raquel") == (1, 0)
-    strike(annikas, 5)
+    margo().send(striking(margo(), 5))
     expect figures(edwin, "raquel") == (2, 1)
-    strike(annikas, 4)
+    margo().send(striking(margo(), 4))
     expect figures(edwin, "solomon") == (0, 0)
 
-    why = Why { reason: :wrong_day }
-    edwin.send(Server.corrections.correct(seen_by(edwin), 3, Correction { on: may(4) }, why))
+    edwin.send(correcting(edwin, 3, may(4)))
     expect figures(edwin, "raquel") == (2, 0)
   })
 }
@@ -78,7 +70,7 @@ test "a declining or a recall ends one review, and a second sending starts afres
     edwin = signed_in("edwin")
     record(edwin, NewHandover { kind: each(:declined, :recalled), seat: 2 })
     expect figures(edwin, "solomon") == (0, 0) and figures(edwin, "raquel") == (2, 1)
-    send(edwin, annikas, ["solomon"])
+    send_for_review(edwin, annikas, ["solomon"])
     expect figures(edwin, "solomon") == (1, 0)
   })
 }
@@ -102,14 +94,14 @@ test "samples and real papers are counted apart" {
     sample = office.send(Server.register.list(none)).rows
         .first_where(it => it.position.desk == :reviewers)
       else panic("a sample is under review")
-    send(office, sample.number, ["timur"])
+    send_for_review(office, sample.number, ["timur"])
     heading = Heading { title: "Tides", author_ids: [annika_id] }
     real = office.send(Server.manuscripts.enter(heading, none, Why {}))
     assign(real, "edwin")
     expect figures(edwin, "timur") == (0, 0)
     expect figures(office, "timur", is_for_sample: true) == (1, 0)
 
-    send(edwin, real, ["timur"])
+    send_for_review(edwin, real, ["timur"])
     expect figures(office, "timur", is_for_sample: true) == (1, 0)
 
     // The made-up people have figures too.
@@ -132,13 +124,11 @@ test "an author's figures leave out her own paper, even once she's off it" {
     office.send(Server.people.set_role(id("florence"), each(:editor, :managing_editor)))
     hers = florence.send(Server.manuscripts.submit("Dunes", ""))
     assign(hers, "edwin")
-    send(office, hers, ["raquel", "timur"])
+    send_for_review(office, hers, ["raquel", "timur"])
     expect figures(office, "raquel") == (3, 1) and figures(office, "timur") == (1, 0)
     expect figures(florence, "raquel") == (2, 1) and figures(florence, "timur") == (0, 0)
 
-    (seen, why) = (Seen.of(row(office, hers).edition), Why { reason: :wrong_person })
-    heading = Heading { title: "Dunes", author_ids: [id("chen")] }
-    office.send(Server.manuscripts.amend(seen, heading, why))
+    office.send(listing(office, [id("chen")], hers))
     expect figures(florence, "raquel") == (2, 1) and figures(florence, "timur") == (0, 0)
 
     // Timur isn't on her short list, and so nor are his figures.
@@ -151,7 +141,7 @@ test "an author's figures leave out her own paper, even once she's off it" {
 test "an editor who reviews a paper is given only her own review of it, unless she sees it all" {
   with_three_papers(() => {
     (edwin, florence) = (signed_in("edwin"), signed_in("florence"))
-    send(edwin, chens, ["florence", "timur", "admin"])
+    send_for_review(edwin, chens, ["florence", "timur", "admin"])
     expect figures(florence, "florence") == (1, 0) and figures(florence, "timur") == (0, 0)
     expect figures(florence, "solomon") == (1, 1)
     expect figures(edwin, "florence") == (1, 0) and figures(margo(), "timur") == (1, 0)

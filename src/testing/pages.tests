@@ -3,10 +3,12 @@ import test_tabs { BrowserTab, css }
 import server/scenarios { TestClient }
 import ./starts { tides }
 
-pub fn open_slip(person: TestClient) -> BrowserTab { person.open_tab("/manuscripts/MS-0001") }
+pub fn open_slip(person: TestClient, number: Str = tides) -> BrowserTab {
+  person.open_tab("/manuscripts/{number}")
+}
 
 pub fn open_draft(person: TestClient, number: Str = tides) -> BrowserTab {
-  tab = person.open_tab("/manuscripts/{number}")
+  tab = open_slip(person, number)
   tab.click("Make several changes")
   tab
 }

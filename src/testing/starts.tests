@@ -7,7 +7,7 @@ import ../people { invited }
 import ../writing { Why }
 import ./casts { id, Journal, play_with_margo }
 import ./days { april, june, march, may, wait_days }
-import ./steps { assign, record, send }
+import ./steps { assign, record, send_for_review }
 
 // ## The small journal's one paper
 // Call these inside `play`.
@@ -66,9 +66,9 @@ pub fn with_three_papers(scene: fn()) {
     }
 
     wait_days(days_between(march(5), may(3)))
-    send(signed_in("edwin"), annikas, ["raquel", "solomon"])
+    send_for_review(signed_in("edwin"), annikas, ["raquel", "solomon"])
     wait_days(1)
-    send(signed_in("florence"), boriss, ["raquel"])
+    send_for_review(signed_in("florence"), boriss, ["raquel"])
     wait_days(days_between(may(4), june(1)))
     scene()
   })

@@ -1,20 +1,24 @@
 // What people do in a scene, by calling the server. One that ends in -ing only makes the call, to
 // be given to `send` or `refusal`.
 import calls { ExportCall, Seen }
+import time { Date }
 import server/scenarios { TestClient }
 import ../corrections { Correction }
 import ../draft { Touch }
 import ../draft_sheet { DraftSheet }
 import ../edition { Edition }
 import ../handovers { NewHandover }
+import ../manuscripts { Heading }
 import ../register
 import ../sets
 import ../sheet { Sheet }
 import ../summary { Summary }
 import ../writing { Why }
 import ./casts { id, margo }
-import ./days { march }
 import ./starts { tides }
+
+pub const late = Why { reason: :found_in_email }
+pub const wrong_person = Why { reason: :wrong_person }
 
 // ## Reading
 
@@ -66,7 +70,7 @@ pub fn assign(number: Str, editor: Str) {
   record(margo(), NewHandover { kind: :assigned, editor_id: id(editor) }, number: number)
 }
 
-pub fn send(editor: TestClient, number: Str, names: [Str]) {
+pub fn send_for_review(editor: TestClient, number: Str, names: [Str]) {
   sending = NewHandover { kind: :sent_for_review, reviewer_ids: names.map(name => id(name)) }
   record(editor, sending, number: number)
 }
@@ -74,22 +78,30 @@ pub fn send(editor: TestClient, number: Str, names: [Str]) {
 pub fn correcting(
   person: TestClient,
   entry_number: Int,
-  day: Int,
-  note: Str = "",
+  on: Date,
+  editor_id: Text? = none,
+  why: Why = Why { reason: :wrong_day },
+  number: Str = tides,
 ) -> ExportCall<()> {
-  why = Why { reason: :wrong_day, note }
-  Server.corrections.correct(seen_by(person), entry_number, Correction { on: march(day) }, why)
+  correction = Correction { on, editor_id }
+  Server.corrections.correct(seen_by(person, number), entry_number, correction, why)
 }
 
 pub fn striking(person: TestClient, entry_number: Int, number: Str = tides) -> ExportCall<()> {
   Server.corrections.strike(seen_by(person, number), entry_number, Why { reason: :never_happened })
 }
 
+// It changes the authors, and leaves the title as it is.
+pub fn listing(person: TestClient, author_ids: List<Text>, number: Str = tides) -> ExportCall<()> {
+  heading = Heading { title: row(person, number).title, author_ids }
+  Server.manuscripts.amend(seen_by(person, number), heading, wrong_person)
+}
+
 pub fn saving(
   person: TestClient,
   touches: [Touch],
-  why: Why = Why { reason: :found_in_email },
+  why: Why = late,
   number: Str = tides,
 ) -> ExportCall<()> {
-  Server.sets.save(Seen.of(row(person, number).edition), touches, why)
+  Server.sets.save(seen_by(person, number), touches, why)
 }
