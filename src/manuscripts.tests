@@ -6,10 +6,11 @@ import ./handovers { NewHandover }
 import ./main { play, play_with }
 import ./people { invited }
 import ./register
+import ./testing/casts { margo }
 import ./testing/days { march, wait_days }
 import ./testing/pages { open_slip }
-import ./testing/starts { in_review, submitted }
-import ./testing/steps { correcting, listing, record, refusal, row }
+import ./testing/starts { in_review, submitted, with_three_papers }
+import ./testing/steps { correcting, listing, record, refusal, row, sheet_of }
 
 test "an author submits a paper, and only they find it on their desk" with scenarios, test_tabs {
   play(() => {
@@ -54,6 +55,33 @@ test "the office changes a title, and the history keeps the old one" with scenar
     tab.click("Save the change")
     tab.click("History (2)")
     expect tab.texts(css("h1")) == ["Waves"] and tab.texts(css("del")) == ["“Tides”, by Ann"]
+  })
+}
+
+test "an amendment has to change something, and to keep to each field's length"
+    with scenarios, test_tabs {
+  with_three_papers(() => {
+    tab = open_slip(margo())
+    tab.click("Change the title or authors")
+    tab.type("Reason", "It was mistyped")
+    tab.click("Save the change")
+    expect tab.is_visible("That's what the slip already says.")
+
+    for (field, limit, words) in [
+      ("Title", 300, "Enter a title of up to 300 characters."),
+      ("Co-authors who have no account", 500, "Keep the names to 500 characters."),
+      ("Note", 1_000, "Keep the note to 1,000 characters."),
+    ] {
+      tab.type(field, "é".repeat(limit + 1))
+      tab.click("Save the change")
+      expect tab.is_visible(words) and sheet_of(margo()).history.size == 4
+      tab.type(field, "é".repeat(limit))
+    }
+
+    tab.click("Save the change")
+    saved = sheet_of(margo())
+    expect saved.summary.title == "é".repeat(300) and saved.typed_co_authors == "é".repeat(500)
+    expect saved.history[4].note == "é".repeat(1_000)
   })
 }
 

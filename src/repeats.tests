@@ -13,7 +13,9 @@ import ./sheet { Sheet, SheetLine }
 import ./testing/casts { id, Journal, margo }
 import ./testing/days { june, may, wait_days }
 import ./testing/starts { chens, submitted, with_three_papers }
-import ./testing/steps { correcting, late, record, recording, refusal, row, saving, sheet_of }
+import ./testing/steps {
+  correcting, days_of, late, record, recording, refusal, row, saving, sheet_of,
+}
 import ./testing/touches { adding }
 
 with scenarios
@@ -124,6 +126,17 @@ test "an assignment that was forgotten still goes above what the office recorded
     assign_on("florence", may(22))
     assign_on("florence", on)
     expect order() == [1, 2, 7, 3, 4, 5, 6]
+  })
+}
+
+// This is one of README.md's limits.
+test "a late assignment of a new editor isn't a repeat, and goes above another's handing back" {
+  with_three_papers(() => {
+    hand_back("edwin", may(20))
+    assign_on("florence", may(10))
+    expect order() == [1, 2, 4, 3]
+    expect row(margo(), chens).position.desk == :office
+    expect days_of(margo(), chens) == [16, 76, 0, 0]
   })
 }
 
