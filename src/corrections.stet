@@ -7,6 +7,7 @@ import ./directory
 import ./edition { Edition }
 import ./handover { Handover, Step }
 import ./parties
+import ./refusals
 import ./slip { Line }
 import ./state { State }
 import ./writing { Pen, Why }
@@ -49,7 +50,7 @@ export mutation strike(
 ) {
   var pen = Pen(db, tx, zone, user, seen)
   line = own_line(pen, entry_number)
-  if line.handover.step is :submitted { fail calls.invalid(parties.keeps_its_submission) }
+  if line.handover.step is :submitted { fail calls.invalid(refusals.keeps_its_submission) }
 
   change = pen.slip.striking(line.entry) catch misfit { fail pen.refusal(misfit, none) }
 
@@ -62,7 +63,7 @@ fn own_line(pen: Pen, entry_number: Int) -> Line {
   line = pen.slip.lines().first_where(line => line.entry == visible[entry_number - 1])
     else fail calls.invalid("That line has been changed or struck out. Look at the slip again.")
   if not parties.may_replace(pen.party, pen.reviewer_ids, pen.slip.entries[line.entry]) {
-    fail calls.forbidden(parties.not_yours_to_change)
+    fail calls.forbidden(refusals.not_yours_to_change)
   }
 
   line

@@ -7,6 +7,7 @@ import ../share/roles { Role }
 import ./access
 import ./calendar
 import ./parties
+import ./refusals
 import ./roster { Person }
 import ./sample_papers { Character }
 import ./slip { Slip }
@@ -90,7 +91,7 @@ pub fn check_may_edit(account: Member?, saved: Slip, id: Str) {
 pub fn check_reviewer(tx: Tx, saved: Slip, id: Str) {
   check_may_review(tx.members.get(id), saved, id)
   if saved.route().editor_id == id {
-    fail calls.invalid(parties.editor_cannot_review, field: "reviewer_ids")
+    fail calls.invalid(refusals.editor_cannot_review, field: "reviewer_ids")
   }
 }
 

@@ -8,6 +8,7 @@ import ./directory
 import ./edition { Edition }
 import ./handover { Handover, Seat, Step }
 import ./parties
+import ./refusals
 import ./state { State }
 import ./writing { Pen, Why }
 
@@ -33,7 +34,7 @@ export mutation record(
 ) {
   var pen = Pen(db, tx, zone, user, seen)
   if not parties.may_record_kind(pen.party, new.kind) {
-    fail calls.forbidden(parties.not_yours_to_record)
+    fail calls.forbidden(refusals.not_yours_to_record)
   }
 
   on = new.on else pen.today

@@ -6,6 +6,7 @@ import server/members { Member }
 import ./directory
 import ./draft { Draft, Row }
 import ./parties
+import ./refusals
 import ./route { Route }
 import ./slip { Party, Slip }
 import ./writing
@@ -29,7 +30,10 @@ pub fn Judge.follow(self, made: Draft) -> Route {
       if index > 0 and not row.is_struck {
         is_excused = not row.is_changed() and excused.any(entry => entry == row.was?.entry)
         if not is_excused { check_not_sent_to_editor(row, made.reviewer_ids, course) }
-        course.follow(row.handover) catch misfit { fail writing.why_not(misfit, first.handover.on) }
+        course.follow(row.handover) catch misfit {
+          fail refusals.why_not(misfit, first.handover.on)
+        }
+
         if row.was is none { @check_not_a_repeat(row, made.rows[index + 1..]) }
       }
     } catch refusal {
@@ -45,10 +49,10 @@ fn Judge.check_change(self, row: Row, reviewer_ids: [Text], editor_id: Text?) {
   step = row.handover.step
   if row.was is some(line) {
     if not parties.may_replace(@party, reviewer_ids, @saved.entries[line.entry]) {
-      fail calls.forbidden(parties.not_yours_to_change)
+      fail calls.forbidden(refusals.not_yours_to_change)
     }
   } else if not parties.may_record(@party, step) {
-    fail calls.forbidden(parties.not_yours_to_record)
+    fail calls.forbidden(refusals.not_yours_to_record)
   }
 
   // A set has one writer, so it would put her name on her own review.
@@ -59,12 +63,12 @@ fn Judge.check_change(self, row: Row, reviewer_ids: [Text], editor_id: Text?) {
   }
 
   if row.is_struck {
-    if step is :submitted { fail calls.invalid(parties.keeps_its_submission) }
+    if step is :submitted { fail calls.invalid(refusals.keeps_its_submission) }
     return
   }
 
   writing.check_day(row.handover.on, @today)
-  if @party is :editor(id) and editor_id != id { fail calls.forbidden(parties.not_in_your_time) }
+  if @party is :editor(id) and editor_id != id { fail calls.forbidden(refusals.not_in_your_time) }
 
   // Someone who has left can stay on a line, but can't be put on one.
   if row.was?.handover.step == step { return }
@@ -80,7 +84,7 @@ fn Judge.check_not_a_repeat(self, added: Row, below: [Row]) {
   next = below.first_where(row => not row.is_struck and parties.ends_a_turn(row.handover.step))
     else return
   if not next.is_changed() and parties.repeat_takes_a_return(@saved, added.handover, next.was) {
-    fail calls.invalid(parties.takes_a_return)
+    fail calls.invalid(refusals.already_assigned)
   }
 }
 
@@ -88,6 +92,6 @@ fn Judge.account(self, id: Str) -> Member? { @accounts.first_where(member => mem
 
 fn check_not_sent_to_editor(row: Row, reviewer_ids: [Text], so_far: Route) {
   if row.handover.step is :sent_for_review(seat) and so_far.editor_id == reviewer_ids[seat - 1] {
-    fail calls.invalid(parties.editor_cannot_review)
+    fail calls.invalid(refusals.editor_cannot_review)
   }
 }

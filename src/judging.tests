@@ -74,25 +74,27 @@ test "nobody is put on a line who has left, or is an author, but they can stay o
 }
 
 test "nobody is sent a paper while they're its editor, but they may be before or after" {
-  expect why([sending("flo", 5)]) == "" and why([sending("flo", 6)]) == parties.editor_cannot_review
+  expect why([sending("flo", 5)]) == ""
+    and why([sending("flo", 6)]) == refusals.editor_cannot_review
   expect why([sending("flo", 7), reassigning(4, "gus", 6)]) == ""
   expect fault([sending("gus", 3), reassigning(2, "gus", 1)])
-    == (:added(1), parties.editor_cannot_review)
+    == (:added(1), refusals.editor_cannot_review)
 
   // A line that wasn't touched is marked too, unless it was already so.
   sent_to_old_editor = slip_with([(1, :assigned("rae")), (2, :sent_for_review(1))])
   expect fault([redating(2, day(0))], saved: sent_to_old_editor) is none
-  expect fault([redating(3, day(3))], saved: sent_to_old_editor)?.1 == parties.editor_cannot_review
+  expect fault([redating(3, day(3))], saved: sent_to_old_editor)?.1 == refusals.editor_cannot_review
   took_over = slip_with([(1, :assigned("ed")), (2, :sent_for_review(1)), (3, :assigned("rae"))])
-  expect fault([redating(4, day(1))], saved: took_over) == (:entry(3), parties.editor_cannot_review)
+  expect fault([redating(4, day(1))], saved: took_over)
+    == (:entry(3), refusals.editor_cannot_review)
 }
 
 test "an editor changes only their own lines, in their own time" {
   flo = Party.editor("flo")
   expect why([redating(5, day(8)), sending("tam", 6)], flo) == ""
   expect why([each(redating(5, day(5)), moving_above(5, 4), sending("tam", 5))], flo)
-    == parties.not_in_your_time
-  expect why([each(redating(4, day(5)), striking_out(3))], flo) == parties.not_yours_to_change
+    == refusals.not_in_your_time
+  expect why([each(redating(4, day(5)), striking_out(3))], flo) == refusals.not_yours_to_change
   expect why([adding(1, NewLine { kind: :withdrawn, on: day(8) })], flo)
-    == parties.not_yours_to_record
+    == refusals.not_yours_to_record
 }

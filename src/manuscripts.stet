@@ -6,6 +6,7 @@ import ../share/typed { CoAuthors, Title }
 import ./directory
 import ./edition { Edition }
 import ./parties
+import ./refusals
 import ./slip { Details }
 import ./state { State }
 import ./writing { Pen, Why }
@@ -59,7 +60,7 @@ export mutation amend(
   if details == current { fail calls.invalid("That's what the slip already says.") }
   if parties.line_giving_a_part(pen.slip, pen.reviewer_ids, details.author_ids) is some(line) {
     advice: Text =
-      "If {writing.quoted(line.handover)} is a mistake, correct that line or strike it out first."
+      "If {refusals.quoted(line.handover)} is a mistake, correct that line or strike it out first."
     fail calls.invalid(
       "Someone who has edited or reviewed it can't be its author. {advice}",
       field: "author_ids",

@@ -4,17 +4,6 @@ import ../share/roles { Role }
 import ./handover { Handover, Seat, Step }
 import ./slip { Change, Entry, Line, Party, Slip }
 
-// What a single form and a draft both say when they refuse a change.
-pub const not_yours_to_record: Str = "That handover isn't yours to record."
-pub const not_yours_to_change: Str = "That line isn't yours to change. Ask the office."
-pub const not_in_your_time: Str = "You weren't its editor then. Ask the office."
-pub const editor_cannot_review: Str = "Its editor can't also be its reviewer."
-
-pub const keeps_its_submission: Str =
-  "Every slip starts with a submission. Record a withdrawal instead."
-
-pub const takes_a_return: Str = "The slip already assigns it to them. A line here would put another editor's handing back or decision in their time."
-
 // Being an author comes before any role. Reviewer 1 is the first of `reviewer_ids`.
 pub fn party_of(saved: Slip, reviewer_ids: [Text], user_id: Str, rank: Int) -> Party? {
   if saved.has_listed_as_author(user_id) {

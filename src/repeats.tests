@@ -22,7 +22,7 @@ with scenarios
 
 const already: Str = "They were already its editor."
 
-const takes_a_return: Str = "The slip already assigns it to them. A line here would put another editor's handing back or decision in their time."
+const already_assigned: Str = "The slip already assigns it to them. A line here would put another editor's handing back or decision in their time."
 
 fn assigning(office: TestClient, editor: Str, on: Date) -> ExportCall<()> {
   recording(office, NewHandover { kind: :assigned, editor_id: id(editor), on }, late, chens)
@@ -89,16 +89,16 @@ test "nor is her assignment entered again for an earlier day, above the handing 
     assign_on("florence", may(22))
     expect refusal(margo(), assigning(margo(), "florence", may(20)))
       .starts_with("“Assigned to an editor” on 22 May 2027 would then make no sense.")
-    expect refusal(margo(), assigning(margo(), "florence", may(19))) == takes_a_return
+    expect refusal(margo(), assigning(margo(), "florence", may(19))) == already_assigned
 
     to_her = NewLine { kind: :assigned, on: may(19), editor_id: id("florence") }
     moved_up = [
       adding(1, NewLine { ..to_her, on: may(20) }),
       Touch { line: :added(1), act: :move_above(:entry(3)) },
     ]
-    expect refusal(margo(), saving(margo(), moved_up, late, chens)).ends_with(takes_a_return)
+    expect refusal(margo(), saving(margo(), moved_up, late, chens)).ends_with(already_assigned)
     expect refusal(margo(), saving(margo(), [adding(1, to_her)], late, chens))
-      .ends_with(takes_a_return)
+      .ends_with(already_assigned)
 
     // She may really have had it for a while.
     back_to_him = adding(2, NewLine { ..to_her, editor_id: id("edwin") })
@@ -111,7 +111,7 @@ test "nor for its own day, if that would change who handed the paper back later"
   with_three_papers(() => {
     for editor in ["florence", "edwin"] { assign_on(editor, may(10)) }
     hand_back(each("edwin", "admin"), may(20))
-    expect refusal(margo(), assigning(margo(), "florence", may(10))) == takes_a_return
+    expect refusal(margo(), assigning(margo(), "florence", may(10))) == already_assigned
   })
 }
 

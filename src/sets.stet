@@ -11,6 +11,7 @@ import ./draft_sheet { DraftSheet }
 import ./edition { Edition }
 import ./judging { Judge }
 import ./parties
+import ./refusals
 import ./slip { Party, Slip }
 import ./state { database, State }
 import ./writing { Pen, Why }
@@ -65,7 +66,7 @@ export mutation save(
   accounts = accounts_named(tx.members, touches)
   judge = Judge { saved: pen.slip, party: pen.party, today: pen.today, accounts }
   course = judge.follow(made) catch fault {
-    message: Text = "{writing.quoted(fault.row.handover)} can't be saved. {fault.refusal.message}"
+    message: Text = "{refusals.quoted(fault.row.handover)} can't be saved. {fault.refusal.message}"
     fail calls.CallError { ..fault.refusal, message, field: none }
   }
 

@@ -6,12 +6,12 @@ import server/backend { ServerZone, Tx, User }
 import server/private_rows { Private }
 import ../share/reasons { Reason }
 import ../share/typed { Note }
-import ../share/words
 import ./access { Dossier }
 import ./calendar
 import ./edition { Edition }
 import ./handover { Handover, Seat }
 import ./parties
+import ./refusals
 import ./route { Misfit }
 import ./slip { Change, Details, Entry, Party, Slip }
 import ./state { journal, Notes, State }
@@ -96,13 +96,13 @@ pub fn Pen.write(edit self, edit db: State, change: Change, why: Why) {
 
   by = parties.acting_as(@party, @reviewer_ids, @slip.step_of(change))
   if not parties.is_in_their_time(by, @slip, change) {
-    fail calls.forbidden(parties.not_in_your_time)
+    fail calls.forbidden(refusals.not_in_your_time)
   }
 
   if change is :recorded(handover, place) {
     next = @slip.lines()[place..].first_where(line => parties.ends_a_turn(line.handover.step))
     if parties.repeat_takes_a_return(@slip, handover, next) {
-      fail calls.invalid(parties.takes_a_return)
+      fail calls.invalid(refusals.already_assigned)
     }
   }
 
@@ -110,7 +110,7 @@ pub fn Pen.write(edit self, edit db: State, change: Change, why: Why) {
   var written = copy @slip
   written.entries.push(Entry { change, by, written_on: @today, reason: why.reason })
   if parties.makes_editor_a_reviewer(@slip, written, @reviewer_ids) {
-    fail calls.invalid(parties.editor_cannot_review)
+    fail calls.invalid(refusals.editor_cannot_review)
   }
 
   save_note(edit db, @number, @slip.entries.size, why.note)
@@ -285,29 +285,8 @@ pub fn Pen.refusal(self, misfit: Misfit, attempted: Handover?) -> CallError {
       "Correct or strike out that line first."
     }
 
-    return calls.invalid("{quoted(misfit.handover)} would then make no sense. {advice}")
+    return calls.invalid("{refusals.quoted(misfit.handover)} would then make no sense. {advice}")
   }
 
-  why_not(misfit, @slip.route().submitted_on)
-}
-
-// Says why a line doesn't follow from those above it.
-pub fn why_not(misfit: Misfit, submitted_on: Date) -> CallError {
-  Handover { step, on } = misfit.handover
-  if step is not :submitted and on < submitted_on {
-    return calls.invalid("It wasn't submitted until {words.date(submitted_on)}.", field: "on")
-  }
-
-  calls.invalid(match step {
-    :letter_sent(_) if misfit.stage is :decided => "The letter has to give the editor's decision."
-    :assigned(_) if misfit.stage is :with_editor | :in_review => "They were already its editor."
-    :sent_for_review(_) if misfit.stage is :in_review => "That reviewer already had it."
-    _ if step.seat() is not none and misfit.stage is :in_review =>
-      "That reviewer didn't have it then."
-    else => "{quoted(misfit.handover)} doesn't fit: the slip then said “{misfit.stage.label}”."
-  })
-}
-
-pub fn quoted(handover: Handover) -> Text {
-  "“{handover.step.kind().label}” on {words.date(handover.on)}"
+  refusals.why_not(misfit, @slip.route().submitted_on)
 }
