@@ -263,9 +263,20 @@ fn moved_lines(lines: [Drafted]) -> Set<LineId> {
 
 // ## The entries that it takes
 
-// The handovers of the finished slip.
-pub fn Draft.handovers(self) -> List<Handover> {
-  @rows.filter(row => not row.is_struck).map(row => copy row.handover)
+// The lines of the finished slip. Each that has changed has the entry that `changes` would give it.
+pub fn Draft.lines(self, saved: Slip) -> List<Line> {
+  var lines = List<Line>(), next_entry = saved.entries.size + @rows.count(row => row.is_struck)
+  for row in @rows {
+    if row.is_struck { continue }
+    if row.was is some(line) and not row.is_changed() {
+      lines.push(line)
+    } else {
+      lines.push(Line { entry: next_entry, handover: row.handover })
+      next_entry += 1
+    }
+  }
+
+  lines
 }
 
 // One for each row that has changed, with whether that was moved. The strikings out come first.

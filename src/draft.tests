@@ -89,7 +89,7 @@ test "new reviewers are numbered after the old, in the order of the finished sli
     Touch { line: :added(2), act: :strike },
   ])
   expect made.reviewer_ids == ["rae", "sol", "tam", "wen", "uma"]
-  expect made.handovers()[5..].map(it => copy it.step)
+  expect made.lines(sent_to_three())[5..].map(line => copy line.handover.step)
     == [:sent_for_review(4), :sent_for_review(5), :reported(1), :reported(5)]
 }
 
@@ -149,7 +149,7 @@ test "a draft has the model's order, and its entries make exactly that slip" (
 
   var finished = copy saved
   for (change, _) in made.changes(saved) { write(edit finished, change, 9) }
-  expect finished.lines().map(line => copy line.handover) == made.handovers()
+  expect finished.lines() == made.lines(saved)
   expect made.changes(saved).size == made.rows.count(row => row.is_changed())
 
   // A line that wasn't touched, or that has the same lines above it, keeps its entry.

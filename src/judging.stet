@@ -7,6 +7,7 @@ import ./directory
 import ./draft { Draft, Row }
 import ./parties
 import ./refusals
+import ./repeats
 import ./route { Route }
 import ./slip { Party, Slip }
 import ./writing
@@ -22,19 +23,23 @@ pub fn Judge.follow(self, made: Draft) -> Route {
   // As with a single form, a slip from before there was this rule can still be written on.
   excused = parties.sendings_to_editor(@saved, made.reviewer_ids)
 
-  first = made.rows[0]
+  (first, finished) = (made.rows[0], made.lines(@saved))
   var course = Route.of(first.handover, []) catch _ { panic("the submission stays first") }
+  var place = 0  // of the row among the finished lines
   for index, row in made.rows {
     {
       if row.is_changed() { @check_change(row, made.reviewer_ids, course.editor_id) }
       if index > 0 and not row.is_struck {
+        place += 1
         is_excused = not row.is_changed() and excused.any(entry => entry == row.was?.entry)
         if not is_excused { check_not_sent_to_editor(row, made.reviewer_ids, course) }
         course.follow(row.handover) catch misfit {
           fail refusals.why_not(misfit, first.handover.on)
         }
 
-        if row.was is none { @check_not_a_repeat(row, made.rows[index + 1..]) }
+        if row.was is none {
+          repeats.check_new_line(@saved, row.handover, finished[place + 1..])
+        }
       }
     } catch refusal {
       fail Fault { row, refusal }
@@ -76,15 +81,6 @@ fn Judge.check_change(self, row: Row, reviewer_ids: [Text], editor_id: Text?) {
   if step is :sent_for_review(seat) {
     id = reviewer_ids[seat - 1]
     directory.check_may_review(@account(id), @saved, id)
-  }
-}
-
-// A line that the draft changes will have the draft's writer, and not its old one.
-fn Judge.check_not_a_repeat(self, added: Row, below: [Row]) {
-  next = below.first_where(row => not row.is_struck and parties.ends_a_turn(row.handover.step))
-    else return
-  if not next.is_changed() and parties.repeat_takes_a_return(@saved, added.handover, next.was) {
-    fail calls.invalid(refusals.already_assigned)
   }
 }
 

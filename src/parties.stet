@@ -135,23 +135,6 @@ pub fn sendings_to_editor(saved: Slip, reviewer_ids: [Text]) -> List<Size> {
   entries
 }
 
-// Whether a new line assigns someone whom the slip already assigns, just before another editor
-// hands the paper back or decides on it. `next` is the first line below it that `ends_a_turn`.
-pub fn repeat_takes_a_return(saved: Slip, added: Handover, next: Line?) -> Bool {
-  (:assigned(id), some(line)) = (added.step, next) else return false
-  if line.handover.step is :assigned(_) { return false }
-  originals = saved.lines().filter(other => other.handover.step == added.step)
-  if saved.entries[line.entry].by is :editor(writer) {
-    return writer != id and not originals.is_empty()
-  }
-
-  // The office may have recorded it for either editor, so only the same day shows a repeat.
-  originals.any(original => original.handover.on == added.on)
-}
-
-// After one of these, whoever was its editor no longer has the paper.
-pub fn ends_a_turn(step: Step) -> Bool { step is :assigned(_) | :handed_back | :decided(_) }
-
 // The first line that stands and assigns or sends the paper to one of these people.
 pub fn line_giving_a_part(saved: Slip, reviewer_ids: [Text], ids: [Text]) -> Line? {
   saved.lines().first_where(line => match line.handover.step {

@@ -71,10 +71,11 @@ export mutation save(
   }
 
   for id in made.reviewer_ids { _ = pen.seat(edit db, id) }
+  finished = made.lines(pen.slip)
   pen.write_set(edit db, made.changes(pen.slip), why)
 
   // A panic saves nothing.
-  is_as_shown = pen.slip.lines().map(line => copy line.handover) == made.handovers()
+  is_as_shown = pen.slip.lines() == finished
     and pen.slip.route() == course
     and pen.reviewer_ids == made.reviewer_ids
   if not is_as_shown { panic("a set's entries make the slip that its draft showed") }

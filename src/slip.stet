@@ -5,6 +5,7 @@ import ../share/custody { Desk }
 import ../share/reasons { Reason }
 import ../share/typed { CoAuthors, Title }
 import ./handover { Handover, Seat, Step }
+import ./repeats
 import ./route { Misfit, OpenReview, Route }
 
 pub data Details { title: Title, author_ids: List<Text>, co_authors: CoAuthors = "" }
@@ -302,17 +303,11 @@ fn place_for(handover: Handover, others: [Handover], preferred: Size?) -> Size {
     if fits_at(place, handover, others) { return place }
 
     // Any higher, a repeat could only fit as a handover that never happened.
-    if repeats_at(place, handover, others) { break }
+    if repeats.is_beside_its_original(place, handover, others) { break }
   }
 
   _ = route_of(inserted(latest, handover, others))  // This fails, and says what doesn't fit.
   latest
-}
-
-// The line above says the same, or the one below assigns the same editor, on whatever day.
-fn repeats_at(place: Size, handover: Handover, others: [Handover]) -> Bool {
-  others[..place].last() == handover
-    or (handover.step is :assigned(_) and others.get(place)?.step == handover.step)
 }
 
 fn fits_at(place: Size, handover: Handover, others: [Handover]) -> Bool {

@@ -12,6 +12,7 @@ import ./edition { Edition }
 import ./handover { Handover, Seat }
 import ./parties
 import ./refusals
+import ./repeats
 import ./route { Misfit }
 import ./slip { Change, Details, Entry, Party, Slip }
 import ./state { journal, Notes, State }
@@ -100,10 +101,7 @@ pub fn Pen.write(edit self, edit db: State, change: Change, why: Why) {
   }
 
   if change is :recorded(handover, place) {
-    next = @slip.lines()[place..].first_where(line => parties.ends_a_turn(line.handover.step))
-    if parties.repeat_takes_a_return(@slip, handover, next) {
-      fail calls.invalid(refusals.already_assigned)
-    }
+    repeats.check_new_line(@slip, handover, @slip.lines()[place..])
   }
 
   check_reason(why, is_needed: not slip.is_timely(change, @today))
