@@ -7,7 +7,6 @@ import ../share/roles { Role }
 import ./access
 import ./calendar
 import ./parties
-import ./refusals
 import ./roster { Person }
 import ./sample_papers { Character }
 import ./slip { Slip }
@@ -85,13 +84,6 @@ pub fn check_may_edit(account: Member?, saved: Slip, id: Str) {
 
   if saved.has_listed_as_author(id) {
     fail calls.invalid("An author can't edit their own paper.", field: "editor_id")
-  }
-}
-
-pub fn check_reviewer(tx: Tx, saved: Slip, id: Str) {
-  check_may_review(tx.members.get(id), saved, id)
-  if saved.route().editor_id == id {
-    fail calls.invalid(refusals.editor_cannot_review, field: "reviewer_ids")
   }
 }
 

@@ -4,6 +4,7 @@ import time { Date }
 import server/backend { ServerZone, Tx, User }
 import ../share/custody { Decision }
 import ../share/kinds { Kind }
+import ./conflicts
 import ./directory
 import ./edition { Edition }
 import ./handover { Handover, Seat, Step }
@@ -92,7 +93,8 @@ fn seat_reviewers(edit db: State, tx: Tx, edit pen: Pen, ids: [Text]) -> List<Se
 
   var seats = List<Seat>()
   for id in ids {
-    directory.check_reviewer(tx, pen.slip, id)
+    directory.check_may_review(tx.members.get(id), pen.slip, id)
+    conflicts.check_not_todays_editor(pen.slip, id)
     seats.push(pen.seat(edit db, id))
   }
 

@@ -3,6 +3,7 @@
 import calls { CallError }
 import time { Date }
 import server/members { Member }
+import ./conflicts
 import ./directory
 import ./draft { Draft, Row }
 import ./parties
@@ -20,10 +21,8 @@ pub data Fault { row: Row, refusal: CallError }
 
 // Returns the finished slip's route, or fails with a Fault.
 pub fn Judge.follow(self, made: Draft) -> Route {
-  // As with a single form, a slip from before there was this rule can still be written on.
-  excused = parties.sendings_to_editor(@saved, made.reviewer_ids)
-
   (first, finished) = (made.rows[0], made.lines(@saved))
+  sent_to_editor = conflicts.first_sent_to_editor(@saved, finished, made.reviewer_ids)
   var course = Route.of(first.handover, []) catch _ { panic("the submission stays first") }
   var place = 0  // of the row among the finished lines
   for index, row in made.rows {
@@ -31,8 +30,7 @@ pub fn Judge.follow(self, made: Draft) -> Route {
       if row.is_changed() { @check_change(row, made.reviewer_ids, course.editor_id) }
       if index > 0 and not row.is_struck {
         place += 1
-        is_excused = not row.is_changed() and excused.any(entry => entry == row.was?.entry)
-        if not is_excused { check_not_sent_to_editor(row, made.reviewer_ids, course) }
+        if sent_to_editor == place { fail calls.invalid(refusals.editor_cannot_review) }
         course.follow(row.handover) catch misfit {
           fail refusals.why_not(misfit, first.handover.on)
         }
@@ -85,9 +83,3 @@ fn Judge.check_change(self, row: Row, reviewer_ids: [Text], editor_id: Text?) {
 }
 
 fn Judge.account(self, id: Str) -> Member? { @accounts.first_where(member => member.id == id) }
-
-fn check_not_sent_to_editor(row: Row, reviewer_ids: [Text], so_far: Route) {
-  if row.handover.step is :sent_for_review(seat) and so_far.editor_id == reviewer_ids[seat - 1] {
-    fail calls.invalid(refusals.editor_cannot_review)
-  }
-}

@@ -3,6 +3,7 @@ import calls { Seen }
 import time { Date }
 import server/backend { ServerZone, Staff, Tx, User }
 import ../share/typed { CoAuthors, Title }
+import ./conflicts
 import ./directory
 import ./edition { Edition }
 import ./parties
@@ -58,7 +59,7 @@ export mutation amend(
   current = pen.slip.details()
   details = details_from(tx, heading, current.author_ids)
   if details == current { fail calls.invalid("That's what the slip already says.") }
-  if parties.line_giving_a_part(pen.slip, pen.reviewer_ids, details.author_ids) is some(line) {
+  if conflicts.line_giving_a_part(pen.slip, pen.reviewer_ids, details.author_ids) is some(line) {
     advice: Text =
       "If {refusals.quoted(line.handover)} is a mistake, correct that line or strike it out first."
     fail calls.invalid(

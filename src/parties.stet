@@ -1,8 +1,8 @@
 // What part someone has in a manuscript, and what that lets them see and write.
 import ../share/kinds { Kind }
 import ../share/roles { Role }
-import ./handover { Handover, Seat, Step }
-import ./slip { Change, Entry, Line, Party, Slip }
+import ./handover { Seat, Step }
+import ./slip { Change, Entry, Party, Slip }
 
 // Being an author comes before any role. Reviewer 1 is the first of `reviewer_ids`.
 pub fn party_of(saved: Slip, reviewer_ids: [Text], user_id: Str, rank: Int) -> Party? {
@@ -113,33 +113,4 @@ pub fn may_make(party: Party, reviewer_ids: [Text], saved: Slip, change: Change)
 
   is_theirs
     and is_in_their_time(acting_as(party, reviewer_ids, saved.step_of(change)), saved, change)
-}
-
-// Whether a change leaves the manuscript sent for review to whoever was then its editor. A line
-// that already said so doesn't count, or a slip from before this rule couldn't be written on.
-pub fn makes_editor_a_reviewer(earlier: Slip, later: Slip, reviewer_ids: [Text]) -> Bool {
-  already = sendings_to_editor(earlier, reviewer_ids)
-  sendings_to_editor(later, reviewer_ids).any(entry => not already.has(entry))
-}
-
-// The entries whose lines send it to whoever was then its editor.
-pub fn sendings_to_editor(saved: Slip, reviewer_ids: [Text]) -> List<Size> {
-  var editor_id: Text? = none, entries = List<Size>()
-  for line in saved.lines() {
-    if line.handover.step is :assigned(id) { editor_id = id }
-    if line.handover.step is :sent_for_review(seat) and reviewer_ids.get(seat - 1) is some(id) {
-      if editor_id == id { entries.push(line.entry) }
-    }
-  }
-
-  entries
-}
-
-// The first line that stands and assigns or sends the paper to one of these people.
-pub fn line_giving_a_part(saved: Slip, reviewer_ids: [Text], ids: [Text]) -> Line? {
-  saved.lines().first_where(line => match line.handover.step {
-    :assigned(id) => ids.has(id)
-    :sent_for_review(seat) => reviewer_ids.get(seat - 1) is some(id) and ids.has(id)
-    else => false
-  })
 }

@@ -1,5 +1,4 @@
-// The rule on repeats: recording a handover a second time mustn't rewrite who had the paper (rule
-// 6).
+// Recording a handover a second time mustn't change who had the paper (rule 6).
 //
 // Most repeats make no sense, and are refused for that. But one can seem to fit higher up the slip.
 // If Edwin handed a paper back and it then went to Florence, a second "Assigned: Florence" fits

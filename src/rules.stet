@@ -103,6 +103,27 @@ pub spec fn keeps_seat(entries: [Entry], position: Int) -> Bool {
     and if change.handover() is some(says) { says.step.seat() == said.step.seat() }
 }
 
+// No line sends the paper to whoever was then its editor, unless it did before the write. This is
+// worked out apart from conflicts.stet, so that a mistake there is caught here.
+pub fn keeps_editor_apart(earlier: Slip, later: Slip, reviewer_ids: [Text]) -> Bool {
+  already = entries_sent_to_editor(earlier, reviewer_ids)
+  entries_sent_to_editor(later, reviewer_ids).all(entry => already.has(entry))
+}
+
+fn entries_sent_to_editor(saved: Slip, reviewer_ids: [Text]) -> List<Size> {
+  var editor_id: Text? = none, entries = List<Size>()
+  for line in saved.lines() {
+    match line.handover.step {
+      :assigned(id) => editor_id = id
+      :sent_for_review(seat) if editor_id is some(id) and reviewer_ids.get(seat - 1) == id =>
+        entries.push(line.entry)
+      else => {}
+    }
+  }
+
+  entries
+}
+
 // Each seat on the slip is someone's, and each reviewer has one seat, with an entry about it.
 pub fn seats_match(saved: Slip, reviewer_ids: [Text]) -> Bool {
   seats = Set.of(saved.entries.filter_map(entry => entry.change.handover()?.step.seat()))

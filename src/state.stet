@@ -6,7 +6,7 @@ import server/private_rows { Private, Reader }
 import server/saved_state
 import server/store
 import ../share/roles { Role }
-import ./parties
+import ./conflicts
 import ./rules
 import ./slip { Slip }
 
@@ -185,7 +185,7 @@ pub State is saved_state.Stored {
     keeps_editor_apart = slips.all_changes(before.slips, (number, old_row, new_row) => {
       (some(earlier), some(later)) =
         (inside(old_row, reader), inside(new_row, reader)) else return true
-      not parties.makes_editor_a_reviewer(earlier, later, after.reviewer_ids(number, reader))
+      rules.keeps_editor_apart(earlier, later, after.reviewer_ids(number, reader))
     })
 
     tx.guard_rule("a manuscript isn't sent for review to its own editor", keeps_editor_apart)
@@ -242,5 +242,5 @@ fn State.seats_match(self, number: Str, reader: Reader) -> Bool {
 
 fn State.is_impartial(self, number: Str, reader: Reader) -> Bool {
   saved = inside(@slips.get(number), reader) else return true
-  parties.line_giving_a_part(saved, @reviewer_ids(number, reader), saved.all_author_ids()) is none
+  conflicts.line_giving_a_part(saved, @reviewer_ids(number, reader), saved.all_author_ids()) is none
 }

@@ -8,6 +8,7 @@ import ../share/reasons { Reason }
 import ../share/typed { Note }
 import ./access { Dossier }
 import ./calendar
+import ./conflicts
 import ./edition { Edition }
 import ./handover { Handover, Seat }
 import ./parties
@@ -107,7 +108,7 @@ pub fn Pen.write(edit self, edit db: State, change: Change, why: Why) {
   check_reason(why, is_needed: not slip.is_timely(change, @today))
   var written = copy @slip
   written.entries.push(Entry { change, by, written_on: @today, reason: why.reason })
-  if parties.makes_editor_a_reviewer(@slip, written, @reviewer_ids) {
+  if conflicts.first_sent_to_editor(@slip, written.lines(), @reviewer_ids) is not none {
     fail calls.invalid(refusals.editor_cannot_review)
   }
 
