@@ -3,9 +3,10 @@ import calls { Seen }
 import time { Date }
 import server/backend { ServerZone, Tx, User }
 import ../share/custody { Decision }
+import ./choices
 import ./directory
 import ./edition { Edition }
-import ./handover { Handover, Step }
+import ./handover { Handover }
 import ./parties
 import ./refusals
 import ./slip { Line }
@@ -27,9 +28,13 @@ export mutation correct(
 ) {
   var pen = Pen(db, tx, zone, user, seen)
   line = own_line(pen, entry_number)
-  writing.check_day(correction.on, pen.today)
+  choices.check_day(correction.on, pen.today)
 
-  step = corrected_step(tx, pen, line.handover.step, correction)
+  step = choices.corrected_step(line.handover.step, correction)
+  if step is :assigned(id) and correction.editor_id is not none {
+    directory.check_may_edit(tx.members.get(id), pen.slip, id)
+  }
+
   handover = Handover { step, on: correction.on }
   if handover == line.handover { fail calls.invalid("That's what the line already says.") }
   change = pen.slip.correcting(line.entry, handover) catch misfit {
@@ -67,14 +72,4 @@ fn own_line(pen: Pen, entry_number: Int) -> Line {
   }
 
   line
-}
-
-fn corrected_step(tx: Tx, pen: Pen, step: Step, correction: Correction) -> Step {
-  match step {
-    :assigned(_) if correction.editor_id is not none =>
-      :assigned(directory.chosen_editor(tx, pen.slip, correction.editor_id))
-    :decided(decision) => :decided(correction.decision else decision)
-    :letter_sent(decision) => :letter_sent(correction.decision else decision)
-    else => step
-  }
 }

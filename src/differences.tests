@@ -1,4 +1,4 @@
-// Where a single form and a draft answer differently, on purpose.
+// Where a single form and a draft answer differently, on purpose. choices.stet lists these.
 import calls { ExportCall }
 import server/scenarios { TestClient }
 import ../share/kinds { Kind }

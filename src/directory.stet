@@ -7,6 +7,7 @@ import ../share/roles { Role }
 import ./access
 import ./calendar
 import ./parties
+import ./refusals
 import ./roster { Person }
 import ./sample_papers { Character }
 import ./slip { Slip }
@@ -71,15 +72,9 @@ fn rank_of(account: Member?, id: Str, is_for_sample: Bool) -> Int? {
   if member.disabled { none } else { member.role }
 }
 
-pub fn chosen_editor(tx: Tx, saved: Slip, editor_id: Text?) -> Text {
-  id = editor_id else ""
-  check_may_edit(tx.members.get(id), saved, id)
-  id
-}
-
 pub fn check_may_edit(account: Member?, saved: Slip, id: Str) {
   if (rank_of(account, id, saved.is_sample) else Role.member.rank) < Role.editor.rank {
-    fail calls.invalid("Choose one of the editors.", field: "editor_id")
+    fail calls.invalid(refusals.choose_an_editor, field: "editor_id")
   }
 
   if saved.has_listed_as_author(id) {
@@ -87,6 +82,7 @@ pub fn check_may_edit(account: Member?, saved: Slip, id: Str) {
   }
 }
 
+// This is about the person alone. Whether they're its editor is for conflicts.stet.
 pub fn check_may_review(account: Member?, saved: Slip, id: Str) {
   if rank_of(account, id, saved.is_sample) is none {
     fail calls.invalid(has_no_account, field: "reviewer_ids")

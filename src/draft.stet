@@ -5,8 +5,9 @@ import calls
 import time { Date }
 import ../share/custody { Decision }
 import ../share/kinds { Kind }
+import ./choices
 import ./corrections { Correction }
-import ./handover { Handover, Step }
+import ./handover { Handover, Seat, Step }
 import ./slip { Change, Line, Slip }
 
 // A line that's on the slip goes by its entry's number. The page numbers those that it adds.
@@ -45,10 +46,10 @@ pub fn Draft.new(saved: Slip, reviewer_ids: [Text], touches: [Touch]) -> Draft {
   for line in lines {
     (step, was): (Step, Line?) = match line.source {
       :slip(standing, _) => (standing.handover.step, standing)
-      :draft(new) => (step_for(new, edit ids), none)
+      :draft(new) => (added_step(new, edit ids), none)
     }
 
-    handover = Handover { step: corrected(step, line.says), on: line.says.on }
+    handover = Handover { step: choices.corrected_step(step, line.says), on: line.says.on }
     is_moved = moved.has(line.id)
     rows.push(Row { id: line.id, handover, was, is_struck: line.is_struck, is_moved })
   }
@@ -56,38 +57,20 @@ pub fn Draft.new(saved: Slip, reviewer_ids: [Text], touches: [Touch]) -> Draft {
   Draft { rows, reviewer_ids: ids }
 }
 
-// Someone who is new to the manuscript takes the next seat.
-fn step_for(new: NewLine, edit reviewer_ids: List<Text>) -> Step {
-  match new.kind {
-    :submitted => fail calls.invalid("A slip has only one submission.")
-    :sent_back => :sent_back
-    :assigned => :assigned(new.editor_id else fail calls.invalid("Choose one of the editors."))
-    :handed_back => :handed_back
-    :sent_for_review => :sent_for_review(seat_for(new, edit reviewer_ids))
-    :reported => :reported(seat_for(new, edit reviewer_ids))
-    :declined => :declined(seat_for(new, edit reviewer_ids))
-    :recalled => :recalled(seat_for(new, edit reviewer_ids))
-    :decided => :decided(new.decision else fail calls.invalid("Choose a decision."))
-    :letter_sent => :letter_sent(new.decision else fail calls.invalid("Choose a decision."))
-    :resubmitted => :resubmitted
-    :withdrawn => :withdrawn
+// The form that added the line has closed, so a refusal has no field to be shown at.
+fn added_step(new: NewLine, edit reviewer_ids: List<Text>) -> Step {
+  choices.new_step(new.kind, new.editor_id, new.decision, () => {
+    seat_of(try new.reviewer_id, edit reviewer_ids)
+  }) catch refusal {
+    fail calls.CallError { ..refusal, field: none }
   }
 }
 
-fn seat_for(new: NewLine, edit reviewer_ids: List<Text>) -> handover.Seat {
-  id = new.reviewer_id else fail calls.invalid("Choose a reviewer.")
+// Someone who is new to the manuscript takes the next seat.
+fn seat_of(id: Text, edit reviewer_ids: List<Text>) -> Seat {
   if reviewer_ids.find(id) is some(index) { return index + 1 }
   reviewer_ids.push(id)
   reviewer_ids.size
-}
-
-fn corrected(step: Step, correction: Correction) -> Step {
-  match step {
-    :assigned(id) => :assigned(correction.editor_id else id)
-    :decided(decision) => :decided(correction.decision else decision)
-    :letter_sent(decision) => :letter_sent(correction.decision else decision)
-    else => step
-  }
 }
 
 pub fn Draft.change_count(self) -> Size { @rows.count(row => row.is_changed()) }

@@ -4,6 +4,7 @@ import time { Date }
 import server/backend { ServerZone, Tx, User }
 import ../share/custody { Decision }
 import ../share/kinds { Kind }
+import ./choices
 import ./conflicts
 import ./directory
 import ./edition { Edition }
@@ -39,11 +40,11 @@ export mutation record(
   }
 
   on = new.on else pen.today
-  writing.check_day(on, pen.today)
+  choices.check_day(on, pen.today)
   steps: List<Step> = if new.kind is :sent_for_review {
     seat_reviewers(edit db, tx, edit pen, new.reviewer_ids).map(seat => Step.sent_for_review(seat))
   } else {
-    [step_for(tx, pen, new)]
+    [checked_step(tx, pen, new)]
   }
 
   spec (number, seen_slip) = (pen.number, pen.slip)
@@ -59,31 +60,16 @@ export mutation record(
   }
 }
 
-fn step_for(tx: Tx, pen: Pen, new: NewHandover) -> Step {
-  match new.kind {
-    :sent_back => :sent_back
-    :assigned => :assigned(directory.chosen_editor(tx, pen.slip, new.editor_id))
-    :handed_back => :handed_back
-    :reported => :reported(chosen_seat(pen, new.seat))
-    :declined => :declined(chosen_seat(pen, new.seat))
-    :recalled => :recalled(chosen_seat(pen, new.seat))
-    :decided => :decided(chosen_decision(new.decision))
-    :letter_sent => :letter_sent(chosen_decision(new.decision))
-    :resubmitted => :resubmitted
-    :withdrawn => :withdrawn
-    :submitted | :sent_for_review => panic("record deals with these")
-  }
+fn checked_step(tx: Tx, pen: Pen, new: NewHandover) -> Step {
+  step = choices.new_step(new.kind, new.editor_id, new.decision, () => seat_meant(pen, new.seat))
+  if step is :assigned(id) { directory.check_may_edit(tx.members.get(id), pen.slip, id) }
+  step
 }
 
 // A reviewer always answers for themselves, whatever seat they send.
-fn chosen_seat(pen: Pen, seat: Int?) -> Seat {
+fn seat_meant(pen: Pen, sent: Int?) -> Seat? {
   if parties.own_seat(pen.party) is some(own) { return own }
-  if seat is some(chosen) and 1 <= chosen <= pen.reviewer_ids.size { return chosen }
-  fail calls.invalid("Choose a reviewer.", field: "seat")
-}
-
-fn chosen_decision(decision: Decision?) -> Decision {
-  decision else fail calls.invalid("Choose a decision.", field: "decision")
+  if sent is some(seat) and 1 <= seat <= pen.reviewer_ids.size { seat } else { none }
 }
 
 fn seat_reviewers(edit db: State, tx: Tx, edit pen: Pen, ids: [Text]) -> List<Seat> {

@@ -3,6 +3,7 @@
 import calls { CallError }
 import time { Date }
 import server/members { Member }
+import ./choices
 import ./conflicts
 import ./directory
 import ./draft { Draft, Row }
@@ -70,7 +71,7 @@ fn Judge.check_change(self, row: Row, reviewer_ids: [Text], editor_id: Text?) {
     return
   }
 
-  writing.check_day(row.handover.on, @today)
+  choices.check_day(row.handover.on, @today)
   if @party is :editor(id) and editor_id != id { fail calls.forbidden(refusals.not_in_your_time) }
 
   // Someone who has left can stay on a line, but can't be put on one.

@@ -8,6 +8,7 @@ import ./route { Misfit }
 pub const not_yours_to_record: Str = "That handover isn't yours to record."
 pub const not_yours_to_change: Str = "That line isn't yours to change. Ask the office."
 pub const not_in_your_time: Str = "You weren't its editor then. Ask the office."
+pub const choose_an_editor: Str = "Choose one of the editors."
 pub const editor_cannot_review: Str = "Its editor can't also be its reviewer."
 
 pub const keeps_its_submission: Str =

@@ -8,6 +8,7 @@ import ../share/reasons { Reason }
 import ../share/typed { Note }
 import ./access { Dossier }
 import ./calendar
+import ./choices
 import ./conflicts
 import ./edition { Edition }
 import ./handover { Handover, Seat }
@@ -19,8 +20,6 @@ import ./slip { Change, Details, Entry, Party, Slip }
 import ./state { journal, Notes, State }
 
 pub data Why { reason: Reason? = none, note: Note = "" }
-
-const earliest_year = 2000
 
 // One person's leave to write on one slip, today. It's the only way to change a saved slip, and
 // only `Pen.new` makes one, so no mutation can skip the check of the edition or choose its date.
@@ -205,7 +204,7 @@ pub fn open_slip(
   }
 
   today = calendar.today(tx.now, zone)
-  check_day(on else today, today)
+  choices.check_day(on else today, today)
   change = Change.recorded(Handover { step: :submitted, on: on else today }, 0)
   check_reason(why, is_needed: not slip.is_timely(change, today))
   if by is :author(id) { check_may_submit(db, id, today) }
@@ -248,11 +247,6 @@ fn save_note(edit db: State, number: Str, position: Size, note: Str) {
 }
 
 // ## Refusals
-
-pub fn check_day(on: Date, today: Date) {
-  if on > today { fail calls.invalid("That day hasn't come yet.", field: "on") }
-  if on.year < earliest_year { fail calls.invalid("Check the year.", field: "on") }
-}
 
 fn check_may_submit(db: State, id: Str, today: Date) {
   if db.slips.count_by(it => it.submission, (Text(id), today)) >= state.max_papers_a_day {
