@@ -3,6 +3,7 @@ import time
 import server/saved_state { Tx }
 import ../share/limits
 import ../share/roles { Role }
+import ./conflicts
 import ./parties
 import ./slip { Entry, Slip }
 
@@ -124,8 +125,16 @@ fn entries_sent_to_editor(saved: Slip, reviewer_ids: [Text]) -> List<Size> {
   entries
 }
 
-// Each seat on the slip is someone's, and each reviewer has one seat, with an entry about it.
-pub fn seats_match(saved: Slip, reviewer_ids: [Text]) -> Bool {
+pub fn is_impartial(found: Slip?, reviewer_ids: List<Text>?) -> Bool {
+  saved = found else return true
+  conflicts.line_giving_a_part(saved, reviewer_ids else [], saved.all_author_ids()) is none
+}
+
+// Each seat on the slip is someone's, and each reviewer has one seat, with an entry about it. No
+// list of reviewers is left without its slip.
+pub fn seats_match(found: Slip?, listed: List<Text>?) -> Bool {
+  saved = found else return listed is none
+  reviewer_ids = listed else []
   seats = Set.of(saved.entries.filter_map(entry => entry.change.handover()?.step.seat()))
   seats.size == reviewer_ids.size
     and seats.all(seat => seat <= reviewer_ids.size)

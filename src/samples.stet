@@ -35,6 +35,11 @@ export mutation load(_: Staff, edit db: State, edit tx: Tx, zone: ServerZone) {
 export mutation clear(_: Staff, edit db: State) {
   for character in Character.all { db.names.remove(character.id()) }
   for index in 0..papers.size {
+    // It adds no slip, so nobody goes over their five papers.
+    invariant every other: Text {
+      db.slips.row(other) is none or identical(db.slips.row(other), (old db.slips).row(other))
+    }
+
     number = number_of(index)
     if not access.is_sample(db, number) { continue }
     db.slips.remove(number)

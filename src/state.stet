@@ -6,7 +6,6 @@ import server/private_rows { Private, Reader }
 import server/saved_state
 import server/store
 import ../share/roles { Role }
-import ./conflicts
 import ./rules
 import ./slip { Slip }
 
@@ -90,129 +89,56 @@ pub State is saved_state.Stored {
   keeps_jobs = true
   staff_role = Role.managing_editor.rank  // The lowest rank for an export that takes `Staff`.
 
-  // This runs after every change. If a rule is broken, nothing is saved.
+  // This runs after every change. If a rule is broken, nothing is saved. One that's followed by
+  // `proved require` is also proved for every route.
   fn rules(before: State, after: State, edit tx: saved_state.Tx) {
-    State { names, slips, reviewers, notes, numbers_issued: _, sample_loads: _ } = after
-    reader = private_rows.read_as(journal)
+    // A new table won't compile until it's listed here.
+    State { names: _, slips: _, reviewers: _, notes: _, numbers_issued: _, sample_loads: _ } = after
+    write = Write { before, after, reader: private_rows.read_as(journal) }
 
-    only_own_name = names.all_changes(before.names, (member_id, _, _) => member_id == tx.user_id)
-    is_office = tx.role >= Role.managing_editor.rank
-    tx.guard_rule("only the office can set someone else's name", only_own_name or is_office)
+    tx.guard_rule("only the office can set someone else's name", write.may_set_names(tx))
 
-    keeps_history = slips.all_changes(before.slips, (_, old_row, new_row) => {
-      rules.keeps_history(inside(old_row, reader), inside(new_row, reader))
-    })
+    kept_history = tx.keeps_rule("an entry is never changed or removed", write.keeps_history())
+    proved require kept_history
 
-    kept_keeps_history = tx.keeps_rule("an entry is never changed or removed", keeps_history)
-    proved require kept_keeps_history
+    kept_notes = tx.keeps_rule("a note is never changed or removed", write.keeps_notes())
+    proved require kept_notes
 
-    keeps_notes = notes.all_changes(before.notes, ((number, _), old_row, _) => {
-      old_row is none or not slips.has(number)
-    })
+    tx.guard_rule("a note is only written with its entry", write.adds_notes_with_entries())
+    tx.guard_rule("a reviewer's number never passes to someone else", write.keeps_reviewers())
+    tx.guard_rule("people write only their own entries, in their own name", write.is_signed(tx))
 
-    kept_keeps_notes = tx.keeps_rule("a note is never changed or removed", keeps_notes)
-    proved require kept_keeps_notes
+    kept_limit =
+      tx.keeps_rule("an account submits at most five papers in a day", write.is_within_limit())
+    proved require kept_limit
 
-    notes_come_with_entries = notes.all_changes(before.notes, ((number, position), _, new_row) => {
-      new_row is none
-        or before.entry_count(number, reader) <= position < after.entry_count(number, reader)
-    })
-
-    tx.guard_rule("a note is only written with its entry", notes_come_with_entries)
-
-    keeps_reviewers = reviewers.all_changes(before.reviewers, (number, _, _) => {
-      not slips.has(number)
-        or rules.keeps_reviewers(
-          before.reviewer_ids(number, reader),
-          after.reviewer_ids(number, reader),
-        )
-    })
-
-    tx.guard_rule("a reviewer's number never passes to someone else", keeps_reviewers)
-
-    is_signed = slips.all_changes(before.slips, (number, old_row, new_row) => {
-      later = inside(new_row, reader) else return true
-      rules.is_signed(inside(old_row, reader), later, before.reviewer_ids(number, reader), tx)
-    })
-
-    tx.guard_rule("people write only their own entries, in their own name", is_signed)
-
-    // Only a new slip is tested, since an account may have sent more before there was a limit.
-    is_within_limit = slips.all_changes(before.slips, (_, old_row, new_row) => {
-      if old_row is not none { return true }
-      by_and_day = inside(new_row, reader)?.submission() else return true
-      slips.count_by(it => it.submission, by_and_day) <= max_papers_a_day
-    })
-
-    kept_is_within_limit =
-      tx.keeps_rule("an account submits at most five papers in a day", is_within_limit)
-    proved require kept_is_within_limit
-
-    is_dated = slips.all_changes(before.slips, (_, old_row, new_row) => {
-      later = inside(new_row, reader) else return true
-      rules.is_dated(inside(old_row, reader), later, tx.now)
-    })
-
-    tx.guard_rule("an entry has the day on which it was written", is_dated)
-
-    is_in_order = slips.all_changes(before.slips, (_, old_row, new_row) => {
-      later = inside(new_row, reader) else return true
-      rules.is_in_order(inside(old_row, reader), later)
-    })
-
-    tx.guard_rule("an entry is never dated before the one above it", is_in_order)
-
-    saves_sets_whole = slips.all_changes(before.slips, (_, old_row, new_row) => {
-      later = inside(new_row, reader) else return true
-      rules.saves_sets_whole(inside(old_row, reader), later)
-    })
-
-    tx.guard_rule("a set is saved in one go, with one writer, day and reason", saves_sets_whole)
-
-    makes_sense = slips.all_changes(before.slips, (_, _, new_row) => {
-      inside(new_row, reader)?.makes_sense() else true
-    })
-
-    tx.guard_rule("a slip tells a story that could have happened", makes_sense)
-
-    replaces_fairly = slips.all_changes(before.slips, (_, old_row, new_row) => {
-      later = inside(new_row, reader) else return true
-      rules.replaces_fairly(inside(old_row, reader), later)
-    })
-
-    tx.guard_rule("a correction replaces a line that stood with one of its kind", replaces_fairly)
-
-    keeps_editor_apart = slips.all_changes(before.slips, (number, old_row, new_row) => {
-      (some(earlier), some(later)) =
-        (inside(old_row, reader), inside(new_row, reader)) else return true
-      rules.keeps_editor_apart(earlier, later, after.reviewer_ids(number, reader))
-    })
-
-    tx.guard_rule("a manuscript isn't sent for review to its own editor", keeps_editor_apart)
-
-    is_impartial = slips.all_changes(
-      before.slips,
-      (number, _, _) => after.is_impartial(number, reader),
+    tx.guard_rule("an entry has the day on which it was written", write.is_dated(tx.now))
+    tx.guard_rule(
+      "an entry is never dated before the one above it",
+      write.every_slip(rules.is_in_order),
     )
-      and reviewers.all_changes(
-        before.reviewers,
-        (number, _, _) => after.is_impartial(number, reader),
-      )
+    tx.guard_rule(
+      "a set is saved in one go, with one writer, day and reason",
+      write.every_slip(rules.saves_sets_whole),
+    )
+    tx.guard_rule("a slip tells a story that could have happened", write.makes_sense())
+    tx.guard_rule(
+      "a correction replaces a line that stood with one of its kind",
+      write.every_slip(rules.replaces_fairly),
+    )
+    tx.guard_rule(
+      "a manuscript isn't sent for review to its own editor",
+      write.keeps_editor_apart(),
+    )
     tx.guard_rule(
       "nobody reviews or edits their own paper",
-      is_impartial,
+      write.every_paper(rules.is_impartial),
       message: "Nobody can be both an author of a manuscript and its editor or reviewer.",
     )
-
-    seats_match = slips.all_changes(
-      before.slips,
-      (number, _, _) => after.seats_match(number, reader),
+    tx.guard_rule(
+      "each reviewer has one seat, and each seat a reviewer",
+      write.every_paper(rules.seats_match),
     )
-      and reviewers.all_changes(
-        before.reviewers,
-        (number, _, _) => after.seats_match(number, reader),
-      )
-    tx.guard_rule("each reviewer has one seat, and each seat a reviewer", seats_match)
   }
 }
 
@@ -225,22 +151,106 @@ pub spec fn saved_reviewer_ids(db: State, number: Str) -> [Text] {
   inside(db.reviewers.row(number), private_rows.read_as(journal)) else []
 }
 
-fn inside<T: Copy + Owned>(row: Private<T>?, reader: Reader) -> T? { row?.read(reader) }
+spec fn inside<T: Copy + Owned>(row: Private<T>?, reader: Reader) -> T? { row?.read(reader) }
+
+// ## Opening the rows for the rules
+// rules.stet has the tests that are made on them.
+
+// One change to the store, with leave to look inside its rows.
+type Write { before: read State, after: read State, reader: Reader }
+
+// Tests each slip that was added or written on, as it was and as it is.
+fn Write.every_slip(self, holds: fn(Slip?, Slip) -> Bool) -> Bool {
+  @every_numbered_slip((_, earlier, later) => holds(earlier, later))
+}
+
+fn Write.every_numbered_slip(self, holds: fn(Text, Slip?, Slip) -> Bool) -> Bool {
+  @after.slips.all_changes(@before.slips, (number, old_row, new_row) => {
+    later = new_row?.read(@reader) else return true
+    holds(number, old_row?.read(@reader), later)
+  })
+}
+
+// Tests a manuscript's slip against its reviewers, if either of them has changed.
+fn Write.every_paper(self, holds: fn(Slip?, List<Text>?) -> Bool) -> Bool {
+  @after.slips.all_changes(@before.slips, (number, _, _) => @test_paper(number, holds))
+    and @after.reviewers.all_changes(
+      @before.reviewers,
+      (number, _, _) => @test_paper(number, holds),
+    )
+}
+
+fn Write.test_paper(self, number: Str, holds: fn(Slip?, List<Text>?) -> Bool) -> Bool {
+  holds(@after.slips.get(number)?.read(@reader), @after.reviewers.get(number)?.read(@reader))
+}
+
+fn Write.may_set_names(self, tx: saved_state.Tx) -> Bool {
+  @after.names.all_changes(@before.names, (member_id, _, _) => member_id == tx.user_id)
+    or tx.role >= Role.managing_editor.rank
+}
+
+// Unlike `every_slip`, this also sees a slip that was removed.
+fn Write.keeps_history(self) -> Bool {
+  @after.slips.all_changes(@before.slips, (_, old_row, new_row) => {
+    rules.keeps_history(old_row?.read(@reader), new_row?.read(@reader))
+  })
+}
+
+fn Write.keeps_notes(self) -> Bool {
+  @after.notes.all_changes(@before.notes, ((number, _), old_row, _) => {
+    old_row is none or not @after.slips.has(number)
+  })
+}
+
+fn Write.adds_notes_with_entries(self) -> Bool {
+  @after.notes.all_changes(@before.notes, ((number, position), _, new_row) => {
+    new_row is none
+      or @before.entry_count(number, @reader) <= position < @after.entry_count(number, @reader)
+  })
+}
+
+fn Write.keeps_reviewers(self) -> Bool {
+  @after.reviewers.all_changes(@before.reviewers, (number, _, _) => {
+    not @after.slips.has(number)
+      or rules.keeps_reviewers(
+        @before.reviewer_ids(number, @reader),
+        @after.reviewer_ids(number, @reader),
+      )
+  })
+}
+
+fn Write.is_signed(self, tx: saved_state.Tx) -> Bool {
+  @every_numbered_slip((number, earlier, later) => {
+    rules.is_signed(earlier, later, @before.reviewer_ids(number, @reader), tx)
+  })
+}
+
+// Only a new slip is tested, since an account may have sent more before there was a limit.
+fn Write.is_within_limit(self) -> Bool {
+  @every_slip((earlier, later) => {
+    if earlier is not none { return true }
+    by_and_day = later.submission() else return true
+    @after.slips.count_by(it => it.submission, by_and_day) <= max_papers_a_day
+  })
+}
+
+fn Write.is_dated(self, now: Moment) -> Bool {
+  @every_slip((earlier, later) => rules.is_dated(earlier, later, now))
+}
+
+fn Write.makes_sense(self) -> Bool { @every_slip((_, later) => later.makes_sense()) }
+
+fn Write.keeps_editor_apart(self) -> Bool {
+  @every_numbered_slip((number, earlier, later) => {
+    old_slip = earlier else return true
+    rules.keeps_editor_apart(old_slip, later, @after.reviewer_ids(number, @reader))
+  })
+}
 
 fn State.reviewer_ids(self, number: Str, reader: Reader) -> List<Text> {
-  inside(@reviewers.get(number), reader) else []
+  @reviewers.get(number)?.read(reader) else []
 }
 
 fn State.entry_count(self, number: Str, reader: Reader) -> Size {
-  inside(@slips.get(number), reader)?.entries.size else 0
-}
-
-fn State.seats_match(self, number: Str, reader: Reader) -> Bool {
-  saved = inside(@slips.get(number), reader) else return not @reviewers.has(number)
-  rules.seats_match(saved, @reviewer_ids(number, reader))
-}
-
-fn State.is_impartial(self, number: Str, reader: Reader) -> Bool {
-  saved = inside(@slips.get(number), reader) else return true
-  conflicts.line_giving_a_part(saved, @reviewer_ids(number, reader), saved.all_author_ids()) is none
+  @slips.get(number)?.read(reader)?.entries.size else 0
 }
