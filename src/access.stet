@@ -86,7 +86,7 @@ fn Original.authors_copy(take self) -> Original {
   claim if not is_insider(@party) { result.party == @party }
 
   if not is_insider(@party) { return self }
-  Original { ..self, party: :author(""), reviewer_ids: [], is_copy: true }
+  Original { ..self, party: parties.unnamed_author, reviewer_ids: [], is_copy: true }
 }
 
 // Someone from the office may be a reviewer themselves. So authors aren't told which of them wrote
@@ -105,7 +105,7 @@ fn Original.unsigned(take self) -> Original {
 fn unsigned_entry(entries: [Entry], position: Size) -> Entry {
   entry = entries[position]
   is_hidden = entry.by is :office(_) and slip.comes_with_a_review(entries, position)
-  if is_hidden { Entry { ..entry, by: :office("") } } else { entry }
+  if is_hidden { Entry { ..entry, by: parties.unnamed_office } } else { entry }
 }
 
 // The note that was typed with an entry. It may name a reviewer, so only insiders and its writer
@@ -222,8 +222,9 @@ pub fn Dossier.lines(self) -> List<Line> {
 
 // ## Lists of people
 
-// A member who could list the others would have a short list of who might be reviewing them.
-pub fn check_may_name_people(user: User) {
+// This guards every list of people, every search for one, and their figures. From any of those, a
+// member could narrow down who is reviewing them.
+pub fn check_may_ask_about_people(user: User) {
   if user.role < Role.editor.rank { fail calls.forbidden("Only editors can look people up.") }
 }
 
@@ -259,7 +260,7 @@ pub fn workloads(
     }
   }
 
-  check_may_name_people(user)
+  check_may_ask_about_people(user)
   workload.tally(ids, all_to_count(db, user, is_for_sample), today)
 }
 

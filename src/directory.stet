@@ -25,7 +25,7 @@ export query contacts(user: User, is_for_sample: Bool) -> List<Contact> {
 
 // Whether the user's lists of people are short, so that they have to find the others by address.
 export query is_list_short(user: User, db: State) -> Bool {
-  access.check_may_name_people(user)
+  access.check_may_ask_about_people(user)
   access.has_been_author(db, user)
 }
 

@@ -8,7 +8,7 @@ import ../share/kinds { Kind }
 import ./choices
 import ./corrections { Correction }
 import ./handover { Handover, Seat, Step }
-import ./slip { Change, Line, Slip }
+import ./slip { Change, Line, SetChange, Slip }
 
 // A line that's on the slip goes by its entry's number. The page numbers those that it adds.
 pub type LineId = entry(Int) | added(Int)
@@ -158,8 +158,8 @@ fn Layout.play(edit self, saved: Slip, touch: Touch, turn: Size) {
       (line.says, line.is_struck) = (Correction { on: line.says.on }, true)
     }
     :correct(correction) => @correct(edit line, correction)
-    :move_above(other) => @move(edit line, as_corrected(saved, other), 0, turn)
-    :move_below(other) => @move(edit line, as_corrected(saved, other), 1, turn)
+    :move_above(other) => @move(edit line, as_corrected(saved, other), :above, turn)
+    :move_below(other) => @move(edit line, as_corrected(saved, other), :below, turn)
   }
 
   @lines[id] = line
@@ -177,8 +177,10 @@ fn Layout.correct(edit self, edit line: Drafted, correction: Correction) {
   if correction.decision is some(decision) { line.says.decision = decision }
 }
 
+type Side = above | below
+
 // It does nothing if the other line isn't in the same day.
-fn Layout.move(edit self, edit line: Drafted, other: LineId, offset: Size, turn: Size) {
+fn Layout.move(edit self, edit line: Drafted, other: LineId, side: Side, turn: Size) {
   if line.is_submission() or @lines.get(other)?.is_submission() == true {
     fail calls.invalid("Nothing goes above the submission.")
   }
@@ -186,7 +188,8 @@ fn Layout.move(edit self, edit line: Drafted, other: LineId, offset: Size, turn:
   day = line.says.on
   if other == line.id or not @order.has((other, day)) { return }
   @order.retain(slot => slot != (line.id, day))
-  @order.insert((@order.find((other, day)) else panic("it's still there")) + offset, (line.id, day))
+  others_place = @order.find((other, day)) else panic("it's still there")
+  @order.insert(if side is :above { others_place } else { others_place + 1 }, (line.id, day))
   if day == line.day_on_slip() { line.last_move = turn }
 }
 
@@ -262,11 +265,11 @@ pub fn Draft.lines(self, saved: Slip) -> List<Line> {
   lines
 }
 
-// One for each row that has changed, with whether that was moved. The strikings out come first.
-// Each of the rest puts its line just below the row above it, which is by then where it belongs.
-pub fn Draft.changes(self, saved: Slip) -> List<(Change, Bool)> {
+// One for each row that has changed. The strikings out come first. Each of the rest puts its line
+// just below the row above it, which is by then where it belongs.
+pub fn Draft.changes(self, saved: Slip) -> List<SetChange> {
   struck = @rows.filter(row => row.is_struck).filter_map(row => row.was?.entry)
-  var changes = struck.map(entry => (Change.struck(entry), false))
+  var changes = struck.map(entry => SetChange { change: :struck(entry), is_moved: false })
   var standing = saved.lines().map(line => line.entry).filter(entry => not struck.has(entry))
   var above: Size? = none
   for row in @rows {
@@ -287,7 +290,7 @@ pub fn Draft.changes(self, saved: Slip) -> List<(Change, Bool)> {
       none => :recorded(row.handover, place)
     }
 
-    changes.push((change, row.is_moved))
+    changes.push(SetChange { change, is_moved: row.is_moved })
   }
 
   changes

@@ -148,7 +148,7 @@ test "a draft has the model's order, and its entries make exactly that slip" (
   expect rows.map(row => Card { id: row.id, on: row.handover.on }) == cards
 
   var finished = copy saved
-  for (change, _) in made.changes(saved) { write(edit finished, change, 9) }
+  for one in made.changes(saved) { write(edit finished, one.change, 9) }
   expect finished.lines() == made.lines(saved)
   expect made.changes(saved).size == made.rows.count(row => row.is_changed())
 

@@ -23,8 +23,8 @@ pub fn authors(names: Names, details: Details) -> Text {
 }
 
 pub fn writer(names: Names, opened: Dossier, entry: Entry) -> Text {
+  if entry.by == parties.unnamed_office { return "The office" }
   match entry.by {
-    :office("") => "The office"
     :office(id) | :editor(id) | :author(id) => person(names, id)
     :reviewer(seat) => reviewer(names, opened, seat)
   }

@@ -4,6 +4,11 @@ import ../share/roles { Role }
 import ./handover { Seat, Step }
 import ./slip { Change, Entry, Party, Slip }
 
+// These stand for someone who isn't named, in what a reader is shown, and are never saved. No
+// account has an empty id, so neither is taken for the writer of a note.
+pub const unnamed_office = Party.office("")
+pub const unnamed_author = Party.author("")
+
 // Being an author comes before any role. Reviewer 1 is the first of `reviewer_ids`.
 pub fn party_of(saved: Slip, reviewer_ids: [Text], user_id: Str, rank: Int) -> Party? {
   if saved.has_listed_as_author(user_id) {

@@ -23,13 +23,13 @@ pub data Person {
 pub Person is fields.Fields
 
 pub fn list(user: User) -> List<Person> {
-  access.check_may_name_people(user)
+  access.check_may_ask_about_people(user)
   listed_for(database.state(), user, database.members().list().items)
 }
 
 // Finds anyone, by their whole address.
 pub fn find(user: User, address: Str) -> Person? {
-  access.check_may_name_people(user)
+  access.check_may_ask_about_people(user)
   database.members().by_name(unicode.trim(address)).map(it => in_full(database.state(), user, it))
 }
 

@@ -59,6 +59,9 @@ pub fn is_timely(change: Change, today: Date) -> Bool {
   change is :recorded(handover, _) and handover.on == today
 }
 
+// One of a set's changes, before it's written as an entry.
+pub data SetChange { change: Change, is_moved: Bool }
+
 pub data Slip { first_details: Details, entries: List<Entry>, is_sample: Bool = false }
 
 // A handover that stands, and the position of the entry that last wrote it.
@@ -294,7 +297,8 @@ pub fn Slip.striking(self, entry: Size) -> Change {
 }
 
 // A handover goes as late in its day as it can. That isn't always last: a report may be written
-// down after the decision that it led to, on the same day.
+// down after the decision that it led to, on the same day. A corrected line first tries its old
+// place, which is `preferred`.
 fn place_for(handover: Handover, others: [Handover], preferred: Size?) -> Size {
   if preferred is some(place) and fits_at(place, handover, others) { return place }
   earliest = others.count(other => other.on < handover.on)

@@ -1,5 +1,7 @@
 // Writing on a slip. Nothing else can save a slip, its list of reviewers or a note (main.stet), so
-// every entry is checked, signed and dated alike.
+// this is where every entry is signed and dated, apart from a sample's made-up past. A single
+// form's change has its last checks in `Pen.write`, and a set is checked beforehand, by
+// judging.stet.
 import calls { CallError, Seen }
 import time { Date }
 import server/backend { ServerZone, Tx, User }
@@ -16,7 +18,7 @@ import ./parties
 import ./refusals
 import ./repeats
 import ./route { Misfit }
-import ./slip { Change, Details, Entry, Party, Slip }
+import ./slip { Change, Details, Entry, Party, SetChange, Slip }
 import ./state { journal, Notes, State }
 
 pub data Why { reason: Reason? = none, note: Note = "" }
@@ -116,8 +118,8 @@ pub fn Pen.write(edit self, edit db: State, change: Change, why: Why) {
   @slip = written
 }
 
-// Writes a draft's changes, each with whether it moved its line. The draft has to have been judged.
-pub fn Pen.write_set(edit self, edit db: State, changes: [(Change, Bool)], why: Why) {
+// Writes a draft's changes. It checks only their reason, so the draft has to have been judged.
+pub fn Pen.write_set(edit self, edit db: State, changes: [SetChange], why: Why) {
   // The slip gains an entry for each, all in the writer's name and with today's date and the one
   // reason, and that's what is saved. Otherwise it gains none.
   claim (@number, @party, @today) == old (@number, @party, @today) and @slip.continues(old @slip)
@@ -126,14 +128,14 @@ pub fn Pen.write_set(edit self, edit db: State, changes: [(Change, Bool)], why: 
     @slip.entries.size == start + changes.size
       and why.reason is not none
       and state.saved_slip(db, @number) == @slip
-      and every index, (change, is_moved) in changes {
+      and every index, made in changes {
         @slip.entries[start + index] == Entry {
-          change,
+          change: made.change,
           by: @party,
           written_on: @today,
           reason: why.reason,
           set_start: start,
-          is_moved,
+          is_moved: made.is_moved,
         }
       }
   } else {
@@ -155,15 +157,15 @@ pub fn Pen.write_set(edit self, edit db: State, changes: [(Change, Bool)], why: 
   check_reason(why, is_needed: true)
   start = @slip.entries.size
   var written = copy @slip
-  for (change, is_moved) in changes {
+  for made in changes {
     save_note(edit db, @number, written.entries.size, why.note)
     written.entries.push(Entry {
-      change,
+      change: made.change,
       by: @party,
       written_on: @today,
       reason: why.reason,
       set_start: start,
-      is_moved,
+      is_moved: made.is_moved,
     })
   }
 
