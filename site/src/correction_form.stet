@@ -4,10 +4,9 @@ import ../../share/words
 import ../../src/corrections { Correction }
 import ../../src/sheet { SheetLine }
 import ../../src/writing { Why }
-import ./form_parts {
-  Buttons, CoAuthorWarning, DecisionField, EditorField, FormDialog, NoteField, ReasonField,
-}
+import ./form_parts { Buttons, CoAuthorWarning, DecisionField, FormDialog, NoteField, ReasonField }
 import ./layout { Field }
+import ./people_fields { EditorField }
 
 const reasons_to_strike: List<Reason> = [:never_happened, :wrong_person, :other]
 

@@ -3,7 +3,7 @@ import ../../share/words
 import ../../src/account
 import ../../src/register
 import ../../src/summary { Summary }
-import ./figures { DayBar, DeskKey, DeskMark, Overdue }
+import ./desks { DayBar, DeskKey, DeskMark, Overdue }
 import ./heading_forms { EnterForm }
 import ./layout { Shell }
 import ./sample_notice { ClearSamples, LoadSamples }

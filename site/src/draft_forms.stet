@@ -6,10 +6,10 @@ import ../../src/corrections { Correction }
 import ../../src/draft { NewLine }
 import ../../src/draft_sheet { DraftLine, DraftReviewer }
 import ../../src/sheet { Sheet }
-import ./form_parts {
-  Buttons, Choice, CoAuthorWarning, DecisionField, EditorField, FormDialog, ReviewersField,
-}
+import ./form_parts { Buttons, Choice, CoAuthorWarning, DecisionField, FormDialog }
 import ./layout { Field }
+import ./people_fields { EditorField }
+import ./reviewers_field { ReviewersField }
 
 // A sending to several reviewers is a line for each.
 pub view AddLineForm(

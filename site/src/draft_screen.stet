@@ -15,7 +15,7 @@ import ../../src/sets
 import ../../src/sheet { Sheet }
 import ./draft_forms { AddLineForm, CorrectLineForm }
 import ./draft_lines { DraftRow, name_of }
-import ./figures { DeskMark }
+import ./desks { DeskMark }
 import ./form_parts { NoteField, ReasonField }
 import ./layout { Shell }
 

@@ -6,9 +6,10 @@ import ../../src/handovers { NewHandover }
 import ../../src/sheet { Sheet, SheetReview }
 import ../../src/writing { Why }
 import ./form_parts {
-  Buttons, Choice, CoAuthorWarning, DecisionField, EditorField, FormDialog, LateFields, NoteField,
-  ReviewersField, WhenFields,
+  Buttons, Choice, CoAuthorWarning, DecisionField, FormDialog, LateFields, NoteField, WhenFields,
 }
+import ./people_fields { EditorField }
+import ./reviewers_field { ReviewersField }
 
 const max_buttons = 3
 

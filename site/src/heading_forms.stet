@@ -4,8 +4,9 @@ import widgets/combobox { Option }
 import ../../src/manuscripts { Heading }
 import ../../src/sheet { ShownHeading }
 import ../../src/writing { Why }
-import ./form_parts { Buttons, FormDialog, NoteField, PeopleField, ReasonField, WhenFields }
+import ./form_parts { Buttons, FormDialog, NoteField, ReasonField, WhenFields }
 import ./layout { Field }
+import ./people_fields { PeopleField }
 
 pub view EnterForm(on.close) {
   <FormDialog title="Enter a manuscript" on.close={on.close()}>

@@ -4,7 +4,7 @@ import extra/data_table
 import ../../share/custody { Days, Desk }
 import ../../share/words
 import ../../src/months { EditorRow, Month, ReviewerRow, Wait }
-import ./figures { DeskMark }
+import ./desks { DeskMark }
 import ./layout { Shell }
 
 view MonthsScreen(edit year: time.Year? = none) at "/months" in Shell {
@@ -58,7 +58,7 @@ view MonthChart(months: List<Month>) {
   <ol class="chart" aria-label="Days of waiting in each month">
     for index, entry in months key index {
       (month, charged) = (entry.month, entry.charged)
-      description = "{words.month(month.month)} {month.year}: {figures.describe(charged)}"
+      description = "{words.month(month.month)} {month.year}: {desks.describe(charged)}"
       <li>
         <div class="plot">
           <span class="sum">"{charged.total()}"</span>

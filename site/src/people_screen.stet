@@ -7,8 +7,8 @@ import ../../share/roles { Role }
 import ../../src/directory
 import ../../src/people
 import ../../src/roster { Person }
-import ./form_parts { address_to_find, why_short }
 import ./layout { Field, Shell }
+import ./people_fields { address_to_find, why_short }
 
 view PeopleScreen() at "/people" in Shell {
   live listed = await Server.people.list()

@@ -7,7 +7,7 @@ import ../../share/words
 import ../../src/register
 import ../../src/summary { Summary }
 import ./as_of { AsOfField, PastNotice }
-import ./figures { DayBar, DeskKey, DeskMark, Overdue }
+import ./desks as figures { DayBar, DeskKey, DeskMark, Overdue }
 import ./layout { Shell }
 
 fn columns() -> List<Column> {

@@ -3,7 +3,7 @@ import icons { Icon }
 import ../../share/words
 import ../../src/sheet { Sheet, SheetLine, SheetReview }
 import ../../src/summary { Summary }
-import ./figures { DeskMark, Overdue }
+import ./desks { DeskMark, Overdue }
 import ./slip_history { SlipHistory }
 import ./timeline { Timeline }
 

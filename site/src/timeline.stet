@@ -4,7 +4,7 @@ import time { Date, days_between }
 import ../../share/custody { Days, Desk }
 import ../../share/words
 import ../../src/sheet { Sheet, SheetReview, Span }
-import ./figures { DeskMark }
+import ./desks { DeskMark }
 
 pub view Timeline(sheet: Sheet, charged: Days) {
   live life = Span {
