@@ -6,7 +6,7 @@ import ./handovers { NewHandover }
 import ./main { play }
 import ./manuscripts
 import ./testing/days { wait_days }
-import ./testing/pages { open_slip }
+import ./testing/pages { open_draft, open_slip }
 import ./testing/starts { in_review, submitted }
 import ./testing/steps { record, row, sheet_of }
 
@@ -173,5 +173,30 @@ test "the warning follows the co-authors as the office amends them" {
       expect warned_of(tab).size == expected
       tab.click("Cancel")
     }
+  })
+}
+
+test "a draft's forms warn of typed co-authors too, but don't fill in a letter's decision" {
+  play(() => {
+    cast = submitted()
+    number = cast.ann.send(Server.manuscripts.submit("Dunes", "B. Lin"))
+    record(cast.office, NewHandover { kind: :assigned, editor_id: cast.ed_id }, number: number)
+    record(cast.ed, NewHandover { kind: :decided, decision: :accept }, number: number)
+
+    single = open_slip(cast.office, number)
+    single.click("Add a late entry")
+    single.type("What happened", "Decision letter sent")
+    expect single.value("Decision") == "accept"
+
+    draft = open_draft(cast.office, number)
+    draft.click("Correct entry 2")
+    expect warned_of(draft) == ["B. Lin"]
+    expect draft.texts(css("dialog form > p")) == ["Assigned to an editor: Ed, 1 Mar 2027"]
+    draft.click("Cancel")
+    draft.click("Add a handover")
+    draft.type("What happened", "Sent for review")
+    expect warned_of(draft) == ["B. Lin"]
+    draft.type("What happened", "Decision letter sent")
+    expect warned_of(draft).is_empty() and draft.value("Decision") == ""
   })
 }

@@ -1,19 +1,16 @@
 // Correcting one of a slip's lines, or striking it out.
 import ../../share/reasons { Reason }
-import ../../share/words
 import ../../src/corrections { Correction }
-import ../../src/sheet { SheetLine }
+import ../../src/sheet { Sheet, SheetLine }
 import ../../src/writing { Why }
-import ./form_parts { Buttons, CoAuthorWarning, DecisionField, FormDialog, NoteField, ReasonField }
-import ./layout { Field }
-import ./people_fields { EditorField }
+import ./form_parts { Buttons, FormDialog, NoteField, ReasonField }
+import ./line_fields { DayToCorrect, FieldsToCorrect, LineWording }
 
 const reasons_to_strike: List<Reason> = [:never_happened, :wrong_person, :other]
 
 pub view CorrectionForm(
+  sheet: Sheet,
   line: SheetLine,
-  is_sample: Bool,
-  typed_co_authors: Str,
   on.correct: (Correction, Why),
   on.strike: Why,
   on.close,
@@ -25,10 +22,8 @@ pub view CorrectionForm(
   <FormDialog title="Change entry {line.entry_number}" on.close={on.close()}>
     <div class="stack">
       <p>
-        <strong>
-          {line.kind.label} if not line.detail.is_empty() { ": {line.detail}" }
-        </strong>
-        ", {words.date(line.on)}. "
+        <LineWording kind={line.kind} detail={line.detail} day={line.on}/>
+        ". "
         <span class="muted">"This stays readable in the history, whatever you change."</span>
       </p>
       if line.kind is not :submitted {
@@ -50,13 +45,14 @@ pub view CorrectionForm(
       } else {
         // allow(unchecked-edit): it's sent with the slip's edition, and refused if that has changed.
         <form on.submit={await on.correct(entered(form))}>
-          if line.kind is :assigned {
-            <CoAuthorWarning typed={typed_co_authors}/>
-            <EditorField is_sample={is_sample} kept={line.detail}/>
-          }
-          if line.decision is not none { <DecisionField chosen={line.decision}/> }
+          <FieldsToCorrect
+            sheet={sheet}
+            kind={line.kind}
+            detail={line.detail}
+            decision={line.decision}
+          />
           <div class="pair">
-            <Field label="Day it happened" name="on" type="date" value="{line.on}" required/>
+            <DayToCorrect day={line.on}/>
             <ReasonField reasons={reasons_to_correct(line)}/>
           </div>
           <NoteField/>

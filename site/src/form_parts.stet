@@ -1,6 +1,5 @@
 // The frame and the small fields that the slip's forms share.
 import widgets/dialog
-import ../../share/custody { Decision }
 import ../../share/reasons { Reason }
 import ./layout { Field }
 
@@ -57,22 +56,4 @@ pub view NoteField() {
     <label>"Note" <textarea name="note" rows="2"></textarea></label>
     <small class="muted">"Optional. Only you, the editor and the office can read it."</small>
   </div>
-}
-
-pub view DecisionField(chosen: Decision?) {
-  <Choice label="Decision" name="decision" value={chosen?.name else ""}>
-    for decision in Decision.all { <option value={decision}>{decision.label}</option> }
-  </Choice>
-}
-
-// The register can't know who a typed name is, so it leaves that to whoever is choosing.
-pub view CoAuthorWarning(typed: Str) {
-  if not typed.is_empty() {
-    <div class="alert warning co-authors">
-      <p>"These co-authors are only typed by name: " <strong>{typed}</strong></p>
-      <p>
-        "If any of them has an account, the office has to list them as an author first. Otherwise they could be chosen here, or see the reviewers."
-      </p>
-    </div>
-  }
 }

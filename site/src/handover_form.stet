@@ -5,11 +5,8 @@ import ../../share/kinds { Kind }
 import ../../src/handovers { NewHandover }
 import ../../src/sheet { Sheet, SheetReview }
 import ../../src/writing { Why }
-import ./form_parts {
-  Buttons, Choice, CoAuthorWarning, DecisionField, FormDialog, LateFields, NoteField, WhenFields,
-}
-import ./people_fields { EditorField }
-import ./reviewers_field { ReviewersField }
+import ./form_parts { Buttons, Choice, FormDialog, LateFields, NoteField, WhenFields }
+import ./line_fields { FieldsForKind, KindField }
 
 const max_buttons = 3
 
@@ -43,7 +40,6 @@ pub view HandoverButtons(sheet: Sheet, on.choose: Kind?) {
 
 pub view HandoverForm(sheet: Sheet, given_kind: Kind?, on.record: (NewHandover, Why), on.close) {
   var kind = given_kind
-  live is_sample = sheet.summary.is_sample
 
   fn entered(new: NewHandover, why: Why) -> (NewHandover, Why) { (new, why) }
 
@@ -53,24 +49,11 @@ pub view HandoverForm(sheet: Sheet, given_kind: Kind?, on.record: (NewHandover, 
       if given_kind is some(given) {
         <input type="hidden" name="kind" value={given.name}/>
       } else {
-        <Choice label="What happened" name="kind" on.change={@kind = Kind.from_name(value)}>
-          for late in sheet.offers.late { <option value={late}>{late.label}</option> }
-        </Choice>
+        <KindField sheet={sheet} on.choose={@kind = value}/>
       }
-      if @kind is some(:assigned | :sent_for_review) {
-        <CoAuthorWarning typed={sheet.typed_co_authors}/>
-      }
-      match @kind {
-        some(:assigned) => <EditorField is_sample={@is_sample}/>
-        some(:sent_for_review) => <ReviewersField is_sample={@is_sample}/>
-        some(:reported | :declined | :recalled) => <SeatField
-          sheet={sheet}
-          is_late={given_kind is none}
-        />
-        some(:decided) => <DecisionField chosen={none}/>
-        some(:letter_sent) => <DecisionField chosen={sheet.offers.decision}/>
-        else => {}
-      }
+      <FieldsForKind sheet={sheet} kind={@kind} is_in_draft={false}>
+        <SeatField sheet={sheet} is_late={given_kind is none}/>
+      </FieldsForKind>
       if @kind is some(:decided | :withdrawn) and sheet.summary.position.desk == :reviewers {
         <p class="alert warning">"This ends the reviews that are still out."</p>
       }

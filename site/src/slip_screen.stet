@@ -154,9 +154,8 @@ view Blotter(sheet: Sheet, edit side: Side) {
       />
     }
     some(:correction(line)) => <CorrectionForm
+      sheet={sheet}
       line={line}
-      is_sample={sheet.summary.is_sample}
-      typed_co_authors={sheet.typed_co_authors}
       on.close={@open_form = none}
       on.correct={
         await Server.corrections.correct(@decision.seen, line.entry_number, value.0, value.1)
