@@ -64,27 +64,47 @@ An entry's type also checks that nothing is recorded for a day that hasn't come,
 src/random_days.tests has six people write on one slip at random while its editor changes, and reads the rules off what each of them is sent. It also makes random drafts, and compares each with the slip that's saved.
 
 ## Limits
-An editor or a managing editor who has been an author gets a short list of people, so that a reviewer who is invited for her paper doesn't appear on it. That leaves these ways to guess:
-- Trying a guessed address shows whether it has an account, and whether that can be named. A managing editor also sees whether its invitation has been accepted.
+
+### Accounts
+- **An invitation outlasts the managing editor who sent it.** If she's disabled or demoted, its link still works, and gives the role that she chose, even that of a managing editor. The office has to withdraw her invitations on People.
+- Making an editor a member gives no warning of the papers that she holds. They stay on her desk, and are charged to the editor, though she can't open them. The office has to assign them to someone else.
+- The five papers a day are for each account, and anyone with another address can join again. Setting `anyone_may_join` to false in share/joining.stet leaves only the people who are invited.
+
+### How an author could learn her reviewers
+An editor or a managing editor who has been an author gets a short list of people, so that a reviewer who is invited for her paper doesn't appear on it. That leaves these ways to guess.
+- Trying an address shows whether it has an account, and whether that can be named. A managing editor also sees whether its invitation has been accepted.
+- The reply to that try has the account's id, which begins with the time at which the account was made. The page doesn't show it, but she could match it to the day on which her paper went out.
 - A new editor is visible to all the staff, even one who was invited to review.
-- A managing editor could make herself a second account, which would see the reviewers.
 - Someone who is already on her list is seen to be disabled or enabled, or to be invited again under another name.
+- A managing editor could join under a second address and promote that account, which would see the reviewers.
 
-A co-author who is only typed by name isn't known to be an author. Until the office lists their account, they can be chosen as the paper's editor or reviewer, keep the full list of people, and as a managing editor can see its reviewers. The forms warn of this, but refuse nothing, and listing them later can't undo what they've seen.
+There are three other ways.
+- A co-author who is only typed by name isn't known to be an author, and "Submit a paper" can only take typed names. Until the office lists her account, she can be chosen as the paper's editor or reviewer, and keeps the full list of people. As an editor she sees whose figures rise when the paper goes out, and as a managing editor she reads the reviewers' names. The forms warn of this, but refuse nothing, and listing her later can't undo what she has seen.
+- A paper's reviews drop out of an editor's figures when she's listed as its author, or is first sent it for review. If she remembers the earlier figures, she can tell whose they are.
+- An entry can't be changed, so an old report that a reviewer signed by name, as the paper's editor, still has her name on it. **The office should make any correction to such a report.** She may correct it or strike it out herself, which reads as "Reviewer 1". But people change only their own lines, so the author could then be sure that it was her.
 
-The figures beside a reviewer leave out the reader's own papers, and the other reviews of a paper that she only reviews, so she may see someone as less busy than they are. Those reviews drop out of her figures when she's listed as an author, or is first sent the paper. If some were already out, an editor who remembers the earlier figures can tell whose they are. An editor who is only a typed co-author also sees whose figures rise when the paper goes out.
+### What a slip can say
+- A late assignment of a new editor, or one that's corrected or struck out, can leave an editor's own handing back or decision in another editor's time. That's allowed, since it's also how the office mends an assignment to the wrong person.
+- Authors and reviewers can move months onto other desks, with no time limit, by backdating, correcting or striking out their own lines. The history shows it, but nobody is asked or told.
+- Correcting one assignment to the day of the next can leave the paper with one editor in a single form, and with the other in a draft.
+- If the server's clock is set back past a slip's last entry, that slip takes no more until the clock has caught up. So a clock that ran a month fast holds up, for a month, the slips that were written on meanwhile. A reviewer who is refused can tell from this that something was written.
+- While the clock is set back, the other slips go on taking entries with its date, which changes what they said on days that had already ended.
+- A reviewer whose own line is moved can tell that the slip has another line on that day, though not what it is.
 
-An entry can't be changed, so a report that a reviewer once signed by name, as the paper's editor, still has her name on it. The office should make any correction to such a report. She may do it herself, and it then reads as "Reviewer 1", but an author who knows that people change only their own lines could be sure that it was her.
+### When someone's part changes
+- Someone who is listed as an author by mistake can never edit or review that paper, even once they're taken off it.
+- People can lose sight of a note that they typed in another part, as when a managing editor enters her own paper, or a reviewer is listed as an author.
+- A managing editor who returns her own report, and is then made an editor, loses its note, and has to ask the office to correct that line.
 
-A late assignment of a new editor, or one that's corrected or struck out, can leave an editor's own handing back or decision in another editor's time. That's allowed, since it's also how the office mends an assignment to the wrong person.
+### Choosing reviewers
+- The figures leave out the reader's own papers, and the other reviews of a paper that she was ever sent and doesn't see in full, even if that sending was struck out. So she may see someone as less busy than they are.
+- On a slow connection, someone who is found by their address may be offered without their figures.
+- A reviewer whose address is typed, but who isn't picked from the list, is left out with no warning.
+- Two reviewers of one paper who have the same name look alike in "Return the report", so a report could be put down to the wrong one.
 
-If the server's clock is set back past a slip's last entry, that slip takes no more until the clock has caught up. A reviewer who is refused can tell from this that something was written. The other slips go on taking entries with the clock's date, which changes what they said on days that had already ended.
-
-A draft is only in the open page, so a reload or a closed tab loses it. The page asks first, but a phone's browser may not. Showing a draft takes the server.
-
-A reviewer whose own line is moved can tell that the slip has another line on that day, though not what it is.
-
-The five papers a day are for each account, and anyone with another address can join again. Setting `anyone_may_join` to false in share/joining.stet leaves only the people who are invited.
+### Drafts
+- A draft is only in the open page, so a reload or a closed tab loses it. The page asks first, but a phone's browser may not. Showing a draft takes the server.
+- Taking back a striking out can leave another line marked "Moved", though its move had been undone. Take that back too before saving, or the move stays in the history.
 
 ## Stet's parts
 The page uses the starter's look, extra/data_table, and the dialog, toasts, tabs, menus, tooltips and combobox widgets. The slip's lines are a plain table, since they belong to a printed form, have one true order, and mustn't be split into pages. The history doesn't use extra/diff_view, since a correction replaces one short line and both have to stay readable. Nor are its dates widgets/relative_time, since the exact day is the point. A draft's lines are a plain list for the same reason as the slip's. They don't use extra/sortable, which lets any row go anywhere, since a line moves only within its day and only for someone who may change it. They don't use extra/undo, since any one change can be taken back, and not just the last. Nor is a draft kept by drafts.Autosave, since it has to leave no trace.
