@@ -1,67 +1,122 @@
 # Manuscript Custody Register
 
-A small journal's register of whose desk each manuscript is on. Every manuscript has a routing slip, on which editors, reviewers and authors record their own handovers, and each day of waiting is charged to the office, the editor, the reviewers or the author. Late entries and corrections keep both their days, so any slip, or the whole register, can be turned back to what it said on an earlier one. The office and a paper's editor can put a slip right with several changes in a draft, which are saved as one set. Whoever chooses reviewers sees how many reviews each person has out, and how many are overdue. It records handovers, and doesn't hold the papers or the reports.
+This is a web app that tells a small journal whose desk each manuscript is on, and where the months went. Every manuscript has a routing slip, on which editors, reviewers and authors record their own handovers. Each day of waiting is charged to the office, the editor, the reviewers or the author.
 
-    ADMIN_NAME=Margaret ADMIN_EMAIL=you@example.com ADMIN_PASSWORD=… stet run --watch
+Nothing on a slip is ever rubbed out. A late entry or a correction keeps both the day that something happened and the day that it was written down, so a slip can be turned back to what it said on any earlier day. Authors can follow their paper without being told who reviews it. The register records only the handovers, and doesn't hold the papers or the reports.
 
-Open http://127.0.0.1:8081, sign in as that managing editor, and press **Load sample papers**. `stet run` prints the mail that it would send. It needs Node 22.15 or later, as the tests do.
+## Running it
+You need Stet, and Node 22.15 or later. Run this in the project's folder.
 
-NOTES.md has the rules, and who may see and do what. To read the code, start with src/slip.stet (what's saved), src/route.stet (how days are charged), src/access.stet (who sees it) and src/writing.stet (how it's written on). A draft is laid out by src/draft.stet, judged by src/judging.stet and saved by src/sets.stet. A reviewer's figures are gathered at the end of src/access.stet, and added up by src/workload.stet. The page is in site/src/, and the stages and their time limits are in share/custody.stet.
+    ADMIN_NAME=Margaret ADMIN_EMAIL=margaret@example.com ADMIN_PASSWORD=tide-tables-2027 stet run --watch
+
+Open http://127.0.0.1:8081, and sign in with that address and password. You are then the journal's managing editor, whom the slips call "the office". The command prints any mail that the app would send, such as an invitation.
+
+## A first walk through it
+1. **Load some papers.** Press **Load sample papers**. Your desk then shows what is waiting for the office, and what is overdue elsewhere.
+2. **Follow a paper.** Open **Register**, and choose SAMPLE-03, the paper on oyster reefs. Its slip says that it's with two reviewers, since when, and where its days went. Press **Return the report**, choose Kwame Asante, and press **Record it**. The paper is now with Noor Haddad alone.
+3. **Correct a line.** Press the pencil on entry 17, which sent the paper to Noor Haddad. Make its day a week earlier, choose "The day was wrong", and press **Save the correction**. The line shows both days, and **History** says who changed it and why.
+4. **See what the slip said before.** Put yesterday's date in **As it read on**. Kwame Asante has the paper again, and Noor Haddad's line has its old day. Press **Back to today** to return.
+
+To put several lines right at once, press **Make several changes**, which opens a draft that is saved as one set. **Months** adds up the waiting across all the papers. When you've finished, press **Clear the samples** on your desk.
+
+## Finding your way in the code
+The server is in src/, the page is in site/src/, and what both use is in share/. NOTES.md has the rules, and AGENTS.md says what to keep in mind when you change something.
+
+| To see | Read |
+|-|-|
+| What is saved, and the rules that every write has to pass | src/slip.stet and src/state.stet |
+| How days are charged, and each stage's time limit | src/route.stet and share/custody.stet |
+| Who may see and write what | src/parties.stet and src/access.stet |
+| How a handover is made, checked and written | src/choices.stet and src/writing.stet |
+| How a draft is laid out, judged and saved | src/draft.stet, src/judging.stet and src/sets.stet |
+| How busy a reviewer is | The end of src/access.stet, and src/workload.stet |
 
 ## How sure each rule is
-Run `stet prove --thorough` and `stet test --thorough --scripts`.
+`stet prove --thorough` checks the proofs, and `stet test --thorough --scripts` runs the tests. The numbers below are those of the rules in NOTES.md.
 
-The numbers are those of the rules in NOTES.md. The proofs trust Stet's store and sign-in, and say nothing of timing, of a call that panics, or of what the page does with a reply.
+### What is proved
+A proof covers every input. These trust Stet's store and sign-in, and say nothing of timing, of a call that panics, or of what the page does with a reply.
 
-**Proved**
-- **The days add up (1).** In every row and on every slip, the days charged come to the manuscript's age, and no desk is charged less than nothing. The timeline's bars come to the age too, and so do the days beside the lines. The age runs from the slip's first line to today, or to the line that closed it. That each day goes to the right desk is only tested, against a count of the nights.
-- **So does the report (1).** Each month is charged every day that the report's manuscripts waited in it, once, and the total is the sum of the months. That it has the right manuscripts and months is only tested.
-- **A paper is with the reviewers exactly while a review is out,** and its "since" is then the day on which the oldest of those was sent. A review is out just when a line that stands sent it, and no report, declining, recall, decision or withdrawal below that ends it. "Since" for the other desks, and on a reviewer's own slip, is only tested.
-- **A reviewer's figures never count a review that has ended, or whose sending was struck out (15).** They do count every review that's out, except perhaps on a paper that the reader was ever sent or listed as an author of. A review is overdue after 28 days, samples and real papers are never mixed, and members are refused the figures. It's only tested that no review counts twice, that the right people are given figures for the right day, and what counts on a paper that the reader was sent.
-- **Nothing is lost (2).** No route changes or removes an entry or a note, apart from clearing the samples. A manuscript's history has every entry that its reader may see. One that was corrected or struck out keeps its words, is marked, and is quoted by the entry that replaced it. The words give a handover's kind and day. That they give the right person or decision, or an earlier title, is only tested.
-- **The past is fixed (5),** so long as the server's clock is never set back. A write adds its entries with the journal's date, and never one before the entry above it. The slip then has the same entries for every earlier day as it did, and a new slip has none. This leaves out the samples. Working out the date in the journal's time zone is only tested, and so is what's shown for a past day.
-- **An outdated slip can't be written on (7).** Each write has to name the edition of the slip that its writer saw, and any entry that changes what they may see makes a new edition. That relies on the server's check of corrections, below. A change to someone's name, or a day passing, outdates nothing. That a refused edit saves no part is only tested.
-- **A set is written in one go (14).** The slip gains an entry for every change, all with one writer, day and reason, or else gains none. Whatever is written later, it reads on any day with all of those entries or with none. Working out the changes from the draft, and giving each the note, are only tested.
-- **Only the office and the paper's editor are shown a draft (8, 10),** and never one of its authors, whatever their role.
-- **Slips, histories, lists, reports, drafts and figures hide who reviewed a paper from its authors (8),** whatever their role, and for any past day. A listed author gets the same answer whoever "Reviewer 1" is, and whatever others typed in notes. Nor can she tell which managing editor wrote a line about a review, or saved a set that has one. All this holds whatever part she had before she was listed. An editor's name on a line isn't hidden, which is why the next rule is needed. That the search finds no more than the list shows is only tested.
-- **A single form never puts an editor's name to her own report or declining (8),** or to her correction or striking out of it. It's saved with only her number as a reviewer, and every other entry is in its writer's name. That a draft refuses her these changes is only tested, and the server checks each signature on every write.
-- **The list of people hides an author's reviewers too (8).** Someone who is or was an author of a real paper is given the same list whoever its reviewers are. A new member doesn't appear on it, unless they're on a slip that she sees in full. Nor does it change when a member's invitation is withdrawn, accepted, or sent again under the same name. Who is on a short list, that staff who have never been authors keep the full one, and making a form's choices from the list are only tested.
-- **No route saves an account's sixth paper of a day (13).** A paper counts by the writer and the day of its first entry. That the first five are accepted, and that the office's aren't counted, is only tested.
-- **Reviewers see only their own assignments (10),** unless they're a managing editor or the paper's editor. They're given only the title, and their own entries, notes and reviews, with no sign of a set or of the lines around theirs. Their slips, lists and figures are the same whoever the other reviewers are, and whatever others typed in notes. A new entry about another review changes none of them. It's only tested that such an entry leaves no trace in their later ones, or in a set that's about both reviews.
+**The days add up (1).**
+- On every slip and in every row, the days charged come to the manuscript's age, and no desk is charged less than nothing. The age runs from the first line to today, or to the line that closed the slip.
+- The timeline's bars come to the age too, and so do the days beside the lines.
+- The report charges each of its months once for every day that its manuscripts waited in that month. Its total is the sum of the months.
 
-What's proved of authors and reviewers starts when someone is listed as an author, or is sent the paper. An editor's figures count its reviews until then, and can give its reviewers away (see Limits).
+**The reviews that are out are counted rightly (15).** A review is out when a line that stands sent it, and no line below has ended it.
+- A paper is with the reviewers exactly while a review is out. Its "since" is then the day on which the oldest of those was sent.
+- A reviewer's figures never count a review that has ended, or whose sending was struck out.
+- They count every review that's out, except perhaps on a paper that the reader was ever sent or listed as an author of.
+- They count a review as overdue after 28 days, never mix samples with real papers, and are refused to members.
 
-**Checked by the compiler,** for new code too (src/main.stet)
-- Only src/writing.stet can save a slip, a list of reviewers or a note, and only with a `Pen` can it change a slip that's there. The server can't make up the edition that a Pen needs.
-- Only four functions in src/access.stet, the store's rules, and the index of the slips' authors can look inside one. That file gives a query its reader's `Dossier`, or each person's two figures, which have no title or number (17). Any query can list the slips' numbers and search that index, and a mutation's Pen has the whole slip. That they give none of this away isn't checked by the compiler.
+**Nothing is lost (2).**
+- No route changes or removes an entry or a note, apart from clearing the samples.
+- A history has every entry that its reader may see, and gives each handover's kind and day.
+- An entry that was corrected or struck out keeps its words, is marked, and is quoted by the one that replaced it.
+
+**The past is fixed (5),** apart from the samples, and so long as the server's clock is never set back.
+- A write dates its entries today, and never before the entry above.
+- The slip then has the same entries for every earlier day as it did, and a new slip has none.
+
+**An outdated slip can't be written on (7).**
+- Each write has to name the edition of the slip that its writer saw.
+- Any entry that changes what they may see makes a new edition. This relies on the server's check of corrections, below. A day passing, or a change to someone's name, doesn't make one.
+
+**A set is written in one go (14).**
+- The slip gains an entry for every change, all with one writer, day and reason, or else it gains none.
+- On any day, the slip reads with all of those entries or with none.
+
+**An account can't submit a sixth paper in a day (13).** A paper counts by the writer and the day of its first entry.
+
+**Authors aren't told who reviewed them (8),** from the time that they're listed, and whatever their role or their earlier part.
+- Their slips, histories, lists, reports, drafts and figures are the same whoever "Reviewer 1" is, and whatever others typed in notes. That holds for any past day too.
+- They can't tell which managing editor wrote a line about a review, or saved a set that has one.
+- An editor's name on a line isn't hidden. So a single form saves her own report or declining, or her change to it, with only her number as a reviewer. It saves every other entry in its writer's name.
+- Only the office and the paper's editor are shown a draft, and never one of its authors.
+- Anyone who has been an author of a real paper gets the same list of people whoever its reviewers are. A new member doesn't appear on it, unless they're on a slip that she sees in full. Nor does it change when a member's invitation is withdrawn, accepted, or sent again under the same name.
+
+**Reviewers see only their own assignments (10),** from the time that they're sent the paper, unless they're a managing editor or its editor.
+- They're given only the title, and their own entries, notes and reviews, with no sign of a set or of the lines around theirs.
+- Their slips, lists and figures are the same whoever the other reviewers are, and whatever others typed in notes. A new entry about another review changes none of them.
+
+### What the compiler checks
+These are in src/main.stet, and cover new code too.
+- Only src/writing.stet can save a slip, a list of reviewers or a note. Changing a slip takes a `Pen`, and the server can't make up the edition that a Pen needs.
+- Only four functions in src/access.stet, the store's rules and the index of authors can look inside those. A query gets its reader's `Dossier`, or each person's two figures, which have no title or number (17).
 - Only src/roster.stet can list the accounts.
 - Nothing removes an account or changes its address, so an address always means the same person on a slip.
 
-**Checked by the server on every write,** and not proved. Tests break each on purpose
-- An entry is in its writer's name and is one that they may write, which for an editor means in their own time as editor (3, 11). An editor's own report or declining has her number as a reviewer instead, and can be for any day that she had the paper (8). It's dated within a day of the server's clock.
-- A note is only written with its entry, and a correction replaces a line that stood with one of the same kind, about the same reviewer (2, 5).
+Any query can still list the slips' numbers and search that index, and a mutation's Pen has the whole slip. The compiler doesn't check that they give none of this away.
+
+### What the server checks on every write
+These aren't proved. A write that breaks one saves nothing, and the tests break each on purpose.
+- An entry is in its writer's name, and is one that they may write, which for an editor means in their own time as editor (3, 11). Her own report or declining has her number instead, and can be for any day that she had the paper (8).
+- An entry is dated within a day of the server's clock.
+- A note is only written with its entry. A correction replaces a line that stood with one of the same kind, about the same reviewer (2, 5).
 - A slip's lines tell a story that could have happened (6). This doesn't look at who wrote them.
 - A set has at most 50 entries, with one writer, day and reason, and no later write adds to it (14).
-- No line that stands assigns or sends a paper to anyone who has been listed as its author (9), and no paper is sent for review to whoever was then its editor. Each reviewer has one number, which never passes to someone else.
+- No line that stands assigns or sends a paper to anyone who has been listed as its author (9).
+- No write leaves a paper newly sent for review to whoever was then its editor.
+- Each reviewer has one number, which never passes to someone else.
 
-Every save of a set also checks that the slip then has the lines, the days and the reviewers that its draft comes to (14), and otherwise saves nothing. No test breaks that on purpose.
+There are two more checks. An entry's type rules out a day that hasn't come, and a late entry or a correction with no reason (3, 4), and the refusals for those are tested. Saving a set checks that the slip then has the lines, days and reviewers that its draft comes to (14), which no test breaks on purpose.
 
-An entry's type also checks that nothing is recorded for a day that hasn't come, and that a late entry or a correction has a reason (3, 4). The refusals for those are tested.
+### What is only tested
+Everything else is only tested, including all that the page shows. Some of the tests are random: src/random_days.tests has six people write on one slip and make drafts, and reads the rules off what each of them is sent. These are the parts that lie closest to the proofs.
 
-**Only tested**
-- Who is a manuscript's editor or reviewer, that its authors can open it, and that a stranger can't.
-- A draft's order, against a list that's rearranged by hand. Which of its lines count as changed, which is marked and why, and what it drops when the slip changes.
-- An edit or a set is saved once or not at all when people race, a reply is lost or the server crashes.
-- The refusal of a write tells an author nothing of who reviewed them, and a reviewer nothing of the other reviews. No reply tells an author of a decision that hasn't been sent.
-- The staff find anyone by their whole address, and nobody outside a short list by less (12). Members can't look anyone up.
-- Nobody is refused for being busy, and a change in the figures outdates no slip (16).
-- The author's copy that the office prints says no more than the author's own slip. While its switch is on, no other slip is shown or printed, even on a slow or lost connection.
-- Someone can be listed as an author as soon as no line that stands assigns or sends them the paper.
-- A single form never puts a repeat above the line of its day that it repeats. No repeat leaves a handing back or a decision that an editor wrote in another editor's time (6). Other changes still can (see Limits).
-- The report's rows for editors, against a count of each slip's days.
-- The overdue rules, the report's rows for reviewers, and everything that the page shows.
-
-src/random_days.tests has six people write on one slip at random while its editor changes, and reads the rules off what each of them is sent. It also makes random drafts, and compares each with the slip that's saved.
+| Subject | What is only tested |
+|-|-|
+| Days | Each day goes to the right desk. "Since" is right for the other desks, and on a reviewer's own slip. Papers are overdue on the right day. |
+| The report | It has the right manuscripts and months, and the right rows for editors and reviewers. |
+| Figures | No review counts twice. The right people get figures for the right day, also on a paper that the reader was sent. Nobody is refused for being busy, and a change in the figures outdates no slip (16). |
+| History | An entry gives the right person, decision or earlier title. Today's date follows the journal's time zone. A past day is shown rightly. |
+| Saving | A refused edit saves no part. An edit or a set is saved once or not at all when people race, a reply is lost or the server crashes. |
+| Drafts | The order of the lines, which count as changed, which is marked and why, and what is dropped when the slip changes. A set has the draft's changes, each with the note. An editor's draft can't touch her own report. |
+| Repeats | A single form never puts a repeat above the line of its day that it repeats. No repeat leaves a handing back or a decision that an editor wrote in another editor's time (6). |
+| Parts | Who is a paper's editor or reviewer. Its authors can open it, and a stranger can't. Someone can be listed as an author once no line assigns or sends it to them. |
+| Authors | A refusal or a search tells them nothing of who reviewed them, and no reply tells them of a decision that hasn't been sent. The author's copy says no more than their own slip, and no other slip is shown or printed while its switch is on, even offline. |
+| Reviewers | A refusal tells them nothing of the other reviews. An entry about another review leaves no trace in their later entries, or in a set that's about both. |
+| Lists of people | Who is on a short list, that other staff keep the full one, and the choices that a form makes from it. The staff find anyone by their whole address, and nobody outside a short list by less (12). Members can't look anyone up. |
+| Five papers | The first five are accepted, and the office's aren't counted. |
 
 ## Limits
 
@@ -107,7 +162,9 @@ There are three other ways.
 - Taking back a striking out can leave another line marked "Moved", though its move had been undone. Take that back too before saving, or the move stays in the history.
 
 ## Stet's parts
-The page uses the starter's look, extra/data_table, and the dialog, toasts, tabs, menus, tooltips and combobox widgets. The slip's lines are a plain table, since they belong to a printed form, have one true order, and mustn't be split into pages. The history doesn't use extra/diff_view, since a correction replaces one short line and both have to stay readable. Nor are its dates widgets/relative_time, since the exact day is the point. A draft's lines are a plain list for the same reason as the slip's. They don't use extra/sortable, which lets any row go anywhere, since a line moves only within its day and only for someone who may change it. They don't use extra/undo, since any one change can be taken back, and not just the last. Nor is a draft kept by drafts.Autosave, since it has to leave no trace.
+The page has the starter's look. Its tables of papers, people and months are extra/data_table, and it uses the icons and the dialog, toasts, tabs, menus, tooltips and combobox widgets.
+
+A slip and its draft are drawn by hand, since they're a printed form with one true order. So they do without extra/data_table and extra/sortable (a line moves only within its day), extra/undo (any change can be taken back), drafts.Autosave (a draft leaves no trace), extra/diff_view (both wordings stay readable) and widgets/relative_time (the exact day matters).
 
 ## Putting it online
 Stet's pages are experimental, and `stet doc KNOWN.pages` lists their known bugs.

@@ -47,6 +47,32 @@ test "the made-up people can be named on a sample, but not on a real slip" {
   })
 }
 
+test "README.md's walk through the samples goes as it says" {
+  play(() => {
+    tab = signed_in("admin").open_tab("/")
+    tab.click("Load sample papers")
+    tab.click("Register")
+    tab.click("Why do oyster reefs fail? Forty restorations revisited")
+    expect tab.texts(css(".custody dd"))[0] == "Kwame Asante and Noor Haddad"
+    tab.click("Return the report")
+    tab.type("Reviewer", "Kwame Asante")
+    tab.click("Record it")
+    expect tab.texts(css(".custody dd"))[0] == "Noor Haddad"
+
+    tab.click("Change entry 17")
+    tab.type("Day it happened", "2027-01-29")
+    tab.type("Reason", "The day was wrong")
+    tab.click("Save the correction")
+    expect tab.texts(css("td del")).last() == "Sent for review: Noor Haddad, 5 Feb 2027"
+
+    tab.type("As it read on", "2027-02-28")
+    expect tab.texts(css(".custody dd"))[0] == "Kwame Asante and Noor Haddad"
+    expect tab.texts(css("td.happened")).last() == "5 Feb 2027"
+    tab.click("Back to today")
+    expect tab.texts(css(".custody dd"))[..2] == ["Noor Haddad", "29 Jan 2027, 31 days"]
+  })
+}
+
 // The exceptions only repeat what the slip prints: its days for each desk, and its lines' dates.
 test "no screen keeps something in a tooltip that the keyboard can't reach" {
   play(() => {
