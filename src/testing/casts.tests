@@ -28,6 +28,8 @@ pub fn play_with_margo(scene: fn()) { play_with(["ADMIN_NAME=Margo"], scene) }
 // A session lasts only a month, so people sign in as they're needed.
 pub fn margo() -> TestClient { signed_in("admin") }
 
+// Anyone's id, in either journal. It's read off the first managing editor's list, which is short
+// once she has been an author.
 pub fn id(name: Str) -> Text { id_of(margo(), name) }
 
 // Margo and Moira are managing editors, and Edwin and Florence are editors.
